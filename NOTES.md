@@ -1,0 +1,52 @@
+# Notes
+
+## Open questions
+- **Are the margin's corners round or square?** We made them square: the margin is the drilling area
+  grown by the same distance left, right, up and down. That lists every note that round corners
+  would, and a few more on the diagonals.
+- **Is a job with no notes nearby briefed?** We say yes, since there's nothing to acknowledge. Its
+  page adds that an empty log doesn't mean an empty wall.
+- **Does a margin reach round a corner?** No. The brief doesn't say which walls meet, so each stands
+  alone. A briefing says so when its margin runs past the wall's edge.
+- **Is there one house or several?** One to a server.
+
+## Rules that always hold
+
+### Who may see and do what
+- A visitor sees nothing. People get in only by an owner's invitation.
+- Everyone who is signed in sees every wall, note and job, since a hidden note could hurt someone.
+- Only owners see email addresses, invite people, give roles and disable accounts.
+- Only owners add, change or remove walls.
+- Tradespeople and owners record notes and post jobs, and only in their own name.
+- Only its author changes what a note says. Its author or an owner may retire it, or bring it back.
+- Only its worker changes a job, or acknowledges a note for it. Not even an owner can do it for them.
+
+### Places
+- A spot measured from either side of a wall is the same place, in whole millimeters.
+- Every note in force and every open job lies wholly on its wall.
+- A wall that has ever had a note or a job isn't removed, and nothing moves to another wall.
+
+### Briefings
+- A briefing lists every note within the job's margin, whichever side it was measured from.
+- A note that just touches the margin is included.
+- A job is briefed only while its worker has acknowledged every one of those notes. So it stops being
+  briefed when someone adds a nearby note, even if that's the worker.
+- An acknowledgement is of what the worker saw. It lapses when the note changes, when the job's area
+  or margin does, or when the wall's size or rooms do.
+- Nobody acknowledges a note, or a change to one, before it exists.
+- A job is marked done only while it's briefed. One that's done or canceled never changes again.
+
+### The record
+- No note or job is ever deleted.
+- The log is only added to.
+
+## Other rules that you'd notice
+- A wall is 100 to 50,000 mm each way. A rectangle is at least 1 mm each way. A margin is 0 to
+  2,000 mm, and starts at 150.
+- A wall's two rooms differ, and no two walls share a name. Capitals and spacing don't count.
+- A measurement is kept as it was taken. If an owner corrects a wall's size, each note and job keeps
+  its distance from its own corner. The correction is refused if one would no longer fit.
+- Once a wall has a note or a job, its rooms can be renamed but can't change sides.
+- A retired note needs a reason. It stays in the record, but leaves the drawings and briefings.
+- A job's day is optional, and can't be set to one that has passed in every time zone. A job whose
+  day has gone by stays open, and its worker is still warned.
