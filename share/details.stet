@@ -1,0 +1,30 @@
+// What people type into the forms. A form shows the message that follows each `where`.
+import unicode
+import ./geometry { Face, WallSize }
+
+pub type Name = Text
+  where not it.is_blank() and it.char_count() <= 80, "Enter a few words, up to 80 characters."
+
+// "Back kitchen" and " back  KITCHEN" are the same name.
+pub fn is_same_name(a: Str, b: Str) -> Bool { name_key(a) == name_key(b) }
+
+pub fn name_key(name: Str) -> Text {
+  unicode.name_key(name).split(' ').list().filter(word => not word.is_empty()).join(" ")
+}
+
+pub type Remarks = Text where it.char_count() <= 1_000, "Keep this to 1,000 characters."
+
+pub data WallDetails {
+  name: Name,
+  size: WallSize,
+  front_room: Name,
+  back_room: Name,
+  construction: Remarks = "",
+}
+
+pub fn WallDetails.room(self, face: Face) -> Str {
+  match face {
+    :front => @front_room
+    :back => @back_room
+  }
+}
