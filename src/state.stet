@@ -1,4 +1,4 @@
-// What the server saves. rules.stet says how it may change.
+// What the server saves, and the rules that every change has to keep.
 import server/members
 import server/saved_state
 import server/store
@@ -36,11 +36,21 @@ pub State is saved_state.Stored {
   keeps_jobs = true
   staff_role = Role.owner.rank()  // The lowest rank for an export that takes `Staff`.
 
+  // This runs after every change, whichever mutation made it, and nothing is saved if a rule is
+  // broken. Each `proved require` also has `stet prove` show that no mutation breaks that rule.
   fn rules(before: State, after: State, edit tx: saved_state.Tx) {
     // A new table won't compile until it's listed here, as a reminder to give it rules.
     State { names: _, walls: _ } = after
 
-    rules.for_names(before, after, edit tx)
-    rules.for_walls(before, after, edit tx)
+    tx.guard_rule(
+      "only an owner sets someone else's name",
+      rules.names_by_self_or_owner(before, after, tx),
+    )
+
+    kept_walls = tx.keeps_rule(
+      "only an owner adds, changes or removes a wall",
+      rules.walls_by_owner(before, after, tx),
+    )
+    proved require kept_walls
   }
 }
