@@ -1,6 +1,6 @@
 // What people type into the forms. A form shows the message that follows each `where`.
 import unicode
-import ./geometry { Face, WallSize }
+import ./geometry { Face, Measurement, WallSize }
 
 pub type Name = Text
   where not it.is_blank() and it.char_count() <= 80, "Enter a few words, up to 80 characters."
@@ -28,3 +28,11 @@ pub fn WallDetails.room(self, face: Face) -> Str {
     :back => @back_room
   }
 }
+
+pub table Kind | label: Str {
+  pipe         | "Pipe"
+  cable        | "Cable"
+  weak_spot    | "Weak spot"
+}
+
+pub data NoteDetails { kind: Kind, title: Name, place: Measurement, remarks: Remarks = "" }

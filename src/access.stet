@@ -4,10 +4,43 @@
 import calls
 import server/backend { User }
 import ./roles
-import ./state { State, Wall }
+import ./state { Note, State, Wall }
 
 pub fn is_owner(user: User) -> Bool { roles.with_rank(user.role) is :owner }
 
 // ## Walls
 
 pub fn walls(db: State, _user: User) -> List<(Text, Wall)> { db.walls.all().to_list() }
+
+pub fn wall(db: State, _user: User, id: Str) -> Wall {
+  db.walls.get(id)
+    else fail calls.not_found("That wall isn't in the list. It may have been removed.")
+}
+
+// ## Notes
+
+pub type NoteAction = read | change | retire
+
+pub fn notes_on(db: State, _user: User, wall_id: Str) -> List<(Text, Note)> {
+  db.notes.all_with_key(it => it.wall, wall_id).to_list()
+}
+
+pub fn note(db: State, user: User, id: Str, action: NoteAction) -> Note {
+  saved = db.notes.get(id) else fail calls.not_found("There's no such note.")
+  if note_refusal(user, saved, action) is some(reason) { fail calls.forbidden(reason) }
+  saved
+}
+
+// Why `user` may not do that, or none if they may. The queries ask this too, so that the page
+// offers only what the server would allow.
+pub fn note_refusal(user: User, saved: Note, action: NoteAction) -> Str? {
+  note_rules(action, is_author: saved.author_id == user.id, by_owner: is_owner(user))
+}
+
+table note_rules(action: NoteAction, is_author: Bool, by_owner: Bool) -> Str? {
+  :read   | _     | _     => none
+  _       | true  | _     => none
+  :retire | false | true  => none
+  :retire | false | false => "Only its author or an owner can retire a note or bring it back."
+  :change | false | _     => "Only its author can change a note."
+}

@@ -1,9 +1,12 @@
 import server/access_test { Customer }
 import server/scenarios { anonymous }
 import server/two_worlds
+import ../share/details { WallDetails }
 import ./account { joined, signed_in }
+import ./farmhouse { add_wall, cold_feed, kitchen_wall }
 import ./main { play }
 import ./people { invited }
+import ./notes
 
 // This fails if a user can see or change what's another's, or use what's only for owners. It finds
 // each export by itself, so what the app is meant to share has to be listed here.
@@ -13,6 +16,10 @@ test "each route keeps users apart" with scenarios {
     :shared("/_calls/account/join"),
     :shared("/_calls/reset/*"),
     :shared("/_calls/walls/list"),
+    :shared("/_calls/walls/one"),
+    :shared("/_calls/notes/on_wall"),
+    :shared("/_calls/notes/one"),
+    :shared("/_calls/notes/add"),
   ])
 }
 
@@ -37,6 +44,8 @@ fn set_up_users(name: Str) -> Customer {
   (user, signed_out, admin) = (joined(name), joined("old-{name}"), signed_in("admin"))
   expect signed_out.post("/_calls/sign_out", "").status() == 204
   (leaver, leaver_id) = invited("left-{name}", :owner)
+  wall_id = add_wall(WallDetails { ..kitchen_wall, name })
+  for author in [copy user, copy leaver] { _ = author.send(Server.notes.add(wall_id, cold_feed)) }
   Customer {
     people: [user],
     staff: [copy admin],  // They may see every user's data.

@@ -1,8 +1,10 @@
 // The house that the scenes work on.
+import calls { Seen }
 import server/scenarios { TestClient }
-import ../share/details { WallDetails }
-import ../share/geometry { WallSize }
+import ../share/details { NoteDetails, WallDetails }
+import ../share/geometry { Extent, Face, Measurement, Offset, WallSize }
 import ./account { signed_in }
+import ./notes
 import ./walls
 
 pub const kitchen_wall = WallDetails {
@@ -12,8 +14,30 @@ pub const kitchen_wall = WallDetails {
   back_room: "Pantry",
 }
 
+// From the Pantry, this is 2,980 to 3,000 mm from the left.
+pub const cold_feed = NoteDetails {
+  kind: :pipe,
+  title: "Cold feed",
+  place: box(:front, 1000, 0, 20, 1500),
+}
+
+// A rectangle that's measured from the bottom left corner of a face.
+pub fn box(face: Face, across: Offset, up: Offset, width: Extent, height: Extent) -> Measurement {
+  Measurement { face, corner: :bottom_left, across, up_or_down: up, width, height }
+}
+
 pub fn owner() -> TestClient { signed_in("admin") }
 
 pub fn add_wall(details: WallDetails = kitchen_wall) -> Text {
   owner().send(Server.walls.add(details))
+}
+
+pub fn retire(client: TestClient, note_id: Str) {
+  seen = Seen.of(client.send(Server.notes.one(note_id)).revision)
+  client.send(Server.notes.retire(note_id, seen, "Taken out"))
+}
+
+pub fn restore(client: TestClient, note_id: Str) {
+  seen = Seen.of(client.send(Server.notes.one(note_id)).revision)
+  client.send(Server.notes.restore(note_id, seen))
 }

@@ -1,7 +1,7 @@
 // The tests that `State.rules` makes of each change. Each is true if the change keeps its rule.
 import server/saved_state { Tx }
 import ./roles { Role }
-import ./state { State }
+import ./state { Note, State }
 
 fn is_owner(tx: Tx) -> Bool { tx.role >= Role.owner.rank() }
 
@@ -13,4 +13,43 @@ pub fn names_by_self_or_owner(before: State, after: State, tx: Tx) -> Bool {
 
 pub fn walls_by_owner(before: State, after: State, tx: Tx) -> Bool {
   after.walls.all_changes(before.walls, (_, _, _) => is_owner(tx))
+}
+
+// ## Notes
+
+pub fn notes_by_author(before: State, after: State, tx: Tx) -> Bool {
+  after.notes.all_changes(before.notes, (_, old_note, new_note) => {
+    note = new_note else return false
+    previous = old_note else return note.author_id == tx.user_id
+    retired_or_restored = Note {
+      ..previous,
+      why_retired: note.why_retired,
+      revision: note.revision,
+    }
+
+    note.author_id == previous.author_id
+      and (note.author_id == tx.user_id or (is_owner(tx) and note == retired_or_restored))
+  })
+}
+
+pub fn notes_are_kept(before: State, after: State) -> Bool {
+  after.notes.all_changes(before.notes, (_, old_note, new_note) => {
+    previous = old_note else return true
+    new_note is some(note)
+      and note.wall_id == previous.wall_id
+      and note.revision > previous.revision
+  })
+}
+
+// A change to either a note or its wall could break this.
+pub fn notes_fit(before: State, after: State) -> Bool {
+  after.notes.all_new_values(before.notes, note => note, note => note_fits(after, note))
+    and after.walls.all_changes(before.walls, (id, _, _) => {
+      after.notes.all_with_key(it => it.wall, id).values().all(note => note_fits(after, note))
+    })
+}
+
+fn note_fits(db: State, note: Note) -> Bool {
+  wall = db.walls.get(note.wall_id) else return false
+  note.why_retired is not none or note.details.place.fits(wall.details.size)
 }

@@ -2,7 +2,7 @@
 import server/members
 import server/saved_state
 import server/store
-import ../share/details { WallDetails }
+import ../share/details { Name, NoteDetails, WallDetails }
 import ./roles { Role }
 import ./rules
 
@@ -11,11 +11,28 @@ pub type UserName = Text
 
 pub data Wall { details: WallDetails }
 
+pub data Note {
+  wall_id: Text,
+  number: Int,  // Its label in the wall's drawings.
+  author_id: Text,
+  recorded_at: Moment,
+  details: NoteDetails,
+  why_retired: Name? = none,  // It's in force while this is none.
+  revision: Int = 1,          // This goes up at each change.
+}
+
+pub data NoteIndexes { wall: store.Index<Text> }
+
+pub NoteIndexes is store.Indexes<Text, Note> {
+  fn add_keys(edit self, _id: Text, note: Note) { @wall.add(note.wall_id) }
+}
+
 // Everyone who is signed in may see all of these rows, so none is private.
 pub type State {
   // By user id. Show these to others, and not email addresses.
   pub names: store.Table<Text, UserName> = store.Table(),
   pub walls: store.Table<Text, Wall> = store.Table(),
+  pub notes: store.Table<Text, Note, store.InMemory, NoteIndexes> = store.Table(),
 }
 
 pub State is store.Tables
@@ -40,7 +57,7 @@ pub State is saved_state.Stored {
   // broken. Each `proved require` also has `stet prove` show that no mutation breaks that rule.
   fn rules(before: State, after: State, edit tx: saved_state.Tx) {
     // A new table won't compile until it's listed here, as a reminder to give it rules.
-    State { names: _, walls: _ } = after
+    State { names: _, walls: _, notes: _ } = after
 
     tx.guard_rule(
       "only an owner sets someone else's name",
@@ -52,5 +69,22 @@ pub State is saved_state.Stored {
       rules.walls_by_owner(before, after, tx),
     )
     proved require kept_walls
+
+    kept_notes = tx.keeps_rule(
+      "a note is its author's, though an owner may retire it",
+      rules.notes_by_author(before, after, tx),
+    )
+    proved require kept_notes
+
+    kept_record = tx.keeps_rule(
+      "a note is never deleted, and each change gives it a new revision",
+      rules.notes_are_kept(before, after),
+    )
+    proved require kept_record
+  }
+
+  // These are also tested on all the rows when a new release starts.
+  fn invariants(before: State, after: State, edit checks: saved_state.Checks) {
+    checks.guard_rule("every note in force lies on its wall", rules.notes_fit(before, after))
   }
 }

@@ -1,0 +1,107 @@
+// Notes about what's in a wall.
+import calls { Edit, Seen }
+import server/backend { Tx, User }
+import ../share/details { Name, NoteDetails }
+import ./access
+import ./account
+import ./state { State }
+import ./walls
+
+pub data Note {
+  key id: Text,
+  wall_id: Text,
+  number: Int,
+  revision: Int,
+  details: NoteDetails,
+  author: Text,
+  recorded_at: Moment,
+  why_retired: Name?,
+  may_change: Bool,
+  may_retire: Bool,
+}
+
+pub fn shown(db: State, user: User, id: Str, saved: state.Note) -> Note {
+  Note {
+    id,
+    wall_id: saved.wall_id,
+    number: saved.number,
+    revision: saved.revision,
+    details: saved.details,
+    author: account.name_of(db, saved.author_id),
+    recorded_at: saved.recorded_at,
+    why_retired: saved.why_retired,
+    may_change: access.note_refusal(user, saved, :change) is none,
+    may_retire: access.note_refusal(user, saved, :retire) is none,
+  }
+}
+
+// All of a wall's notes, including the retired ones, oldest first.
+export query on_wall(user: User, db: State, wall_id: Text) -> List<Note> {
+  access.notes_on(db, user, wall_id).map(((id, saved)) => shown(db, user, id, saved))
+}
+
+export query one(user: User, db: State, id: Text) -> Note {
+  shown(db, user, id, access.note(db, user, id, :read))
+}
+
+export mutation add(
+  user: User,
+  edit db: State,
+  edit tx: Tx,
+  wall_id: Text,
+  details: NoteDetails,
+) -> Text {
+  walls.check_fits(details.place, access.wall(db, user, wall_id).details.size)
+  id = tx.new_id()
+  number = access.notes_on(db, user, wall_id).size + 1
+  db.notes.insert(id, state.Note {
+    wall_id,
+    number,
+    author_id: user.id,
+    recorded_at: tx.now,
+    details,
+  })
+
+  id
+}
+
+export mutation change(
+  user: User,
+  edit db: State,
+  id: Text,
+  details: Edit<NoteDetails>,
+) -> NoteDetails {
+  saved = access.note(db, user, id, :change)
+  changed = details.over(saved.details)
+
+  // Workers have to acknowledge each new revision, so saving the form as it was mustn't make one.
+  if changed != saved.details {
+    revise(edit db, user, id, state.Note { ..saved, details: changed })
+  }
+
+  changed
+}
+
+// For a pipe that has been taken out, or a note that was a mistake.
+export mutation retire(user: User, edit db: State, id: Text, revision: Seen<Int>, reason: Name) {
+  saved = access.note(db, user, id, :retire)
+  revision.check_unchanged(saved.revision)
+  if saved.why_retired is not none { fail calls.invalid("That note has already been retired.") }
+  revise(edit db, user, id, state.Note { ..saved, why_retired: reason })
+}
+
+export mutation restore(user: User, edit db: State, id: Text, revision: Seen<Int>) {
+  saved = access.note(db, user, id, :retire)
+  revision.check_unchanged(saved.revision)
+  if saved.why_retired is none { fail calls.invalid("That note is already in force.") }
+  revise(edit db, user, id, state.Note { ..saved, why_retired: none })
+}
+
+// Saves a changed note as its next revision.
+fn revise(edit db: State, user: User, id: Str, note: state.Note) {
+  if note.why_retired is none {
+    walls.check_fits(note.details.place, access.wall(db, user, note.wall_id).details.size)
+  }
+
+  db.notes.put(id, state.Note { ..note, revision: note.revision + 1 })
+}
