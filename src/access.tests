@@ -46,6 +46,9 @@ fn set_up_users(name: Str) -> Customer {
   (leaver, leaver_id) = invited("left-{name}", :owner)
   wall_id = add_wall(WallDetails { ..kitchen_wall, name })
   for author in [copy user, copy leaver] { _ = author.send(Server.notes.add(wall_id, cold_feed)) }
+  note_id = user.send(Server.notes.add(wall_id, cold_feed))
+  farmhouse.retire(user, note_id)
+  farmhouse.restore(user, note_id)
   Customer {
     people: [user],
     staff: [copy admin],  // They may see every user's data.

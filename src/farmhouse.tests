@@ -1,5 +1,6 @@
 // The house that the scenes work on.
 import calls { Seen }
+import test_tabs { BrowserTab, css }
 import server/scenarios { TestClient }
 import ../share/details { NoteDetails, WallDetails }
 import ../share/geometry { Extent, Face, Measurement, Offset, WallSize }
@@ -40,4 +41,10 @@ pub fn retire(client: TestClient, note_id: Str) {
 pub fn restore(client: TestClient, note_id: Str) {
   seen = Seen.of(client.send(Server.notes.one(note_id)).revision)
   client.send(Server.notes.restore(note_id, seen))
+}
+
+// The x, y, width and height of a rectangle in a drawing, in millimeters from its top left corner.
+pub fn drawn(tab: BrowserTab, class: Str) -> Text {
+  shape = css(".picture {class} rect")
+  ["x", "y", "width", "height"].map(name => tab.attribute(shape, name) else "?").join(" ")
 }

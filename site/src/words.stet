@@ -1,0 +1,22 @@
+// How sizes and places are put into words.
+import ../../share/details { WallDetails }
+import ../../share/geometry { Face, Measurement, WallSize }
+
+pub fn mm(length: Int) -> Text { "{length.with_commas()} mm" }
+
+pub fn size(wall: WallSize) -> Text { "{wall.width.with_commas()} × {mm(wall.height)}" }
+
+// Where to find a rectangle on `face`, whichever corner it was measured from.
+pub fn position(place: Measurement, face: Face, wall: WallSize) -> Text {
+  rect = place.seen_from(face, wall)
+  "{span(rect.left, rect.right)} from the left, {span(rect.bottom, rect.top)} up"
+}
+
+fn span(start: Int, end: Int) -> Text { "{start.with_commas()}–{mm(end)}" }
+
+// The numbers that were read off the tape.
+pub fn as_measured(place: Measurement, wall: WallDetails) -> Text {
+  direction = if place.corner.is_top { "down" } else { "up" }
+  corner = "the {place.corner.label.lower_ascii()} corner of the {wall.room(place.face)} side"
+  "{mm(place.across)} across and {mm(place.up_or_down)} {direction} from {corner}"
+}
