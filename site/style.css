@@ -81,3 +81,20 @@ fieldset[name=code] { display: contents }
 .position { font-variant-numeric: tabular-nums; font-weight: 500 }
 .remarks { white-space: pre-line }
 .byline { color: var(--muted-foreground); font-size: .8125rem }
+
+/* The house's walls */
+.rooms { display: flex; gap: .5rem; padding-block: .25rem; overflow-x: auto }
+.rooms button { flex: none; border-radius: 2rem }
+.rooms [aria-pressed=true] { border-color: var(--foreground); background: var(--foreground); color: var(--background) }
+.wall-cards { display: grid; gap: 1.25rem; grid-template-columns: repeat(auto-fill, minmax(min(18rem, 100%), 1fr)); padding: 0; list-style: none }
+.wall-card { position: relative; margin: 0; overflow: hidden; border: 1px solid var(--border); border-radius: var(--radius); background: var(--card) }
+.wall-card:hover { border-color: var(--primary-text) }
+.wall-card > div { display: grid; gap: .25rem; padding: 1rem }
+.wall-card a { color: inherit; text-decoration: none }
+.wall-card a::after { content: ""; position: absolute; inset: 0 }
+.thumbnail { background: var(--paper) }
+.thumbnail .picture { height: 9rem }
+
+/* Forms */
+.short-form { width: 100%; max-width: 36rem }
+.pair { display: grid; gap: .75rem; grid-template-columns: repeat(2, minmax(0, 1fr)); align-items: start }

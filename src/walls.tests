@@ -1,8 +1,9 @@
 import test_tabs { css }
 import server/scenarios { anonymous }
 import ./account { joined }
-import ./farmhouse { add_wall, kitchen_wall, owner }
+import ./farmhouse { add_wall, cold_feed, drawn, kitchen_wall, owner }
 import ./main { play }
+import ./notes
 
 with scenarios
 
@@ -31,5 +32,50 @@ test "the walls are listed by name" with test_tabs {
     _ = add_wall()
     _ = add_wall(WallDetails { ..kitchen_wall, name: "dresser wall" })
     expect joined("pia").open_tab("/").texts(css(".wall-card h3")) == ["dresser wall", "Sink wall"]
+  })
+}
+
+test "choosing a room shows just its walls, from its side" with test_tabs {
+  play(() => {
+    (wall_id, pia) = (add_wall(), joined("pia"))
+    _ = add_wall(WallDetails {
+      ..kitchen_wall,
+      name: "Door wall",
+      front_room: "kitchen",
+      back_room: "Hall",
+    })
+
+    _ = pia.send(Server.notes.add(wall_id, cold_feed))
+    farmhouse.retire(pia, pia.send(Server.notes.add(wall_id, cold_feed)))
+
+    tab = pia.open_tab("/")
+    expect tab.texts(css(".rooms button")) == ["Whole house", "Hall", "kitchen", "Pantry"]
+    tab.click("kitchen")
+    expect tab.count(css(".wall-card")) == 2
+    tab.click("Pantry")
+    expect tab.texts(css(".wall-card p"))
+      == ["Pantry, with Kitchen behind", "4,000 × 2,400 mm · 1 note"]
+    expect drawn(tab, ".mark") == "2980 900 20 1500" and not tab.is_visible("Add a wall")
+    tab.click("Sink wall")
+    expect drawn(tab, ".mark") == "2980 900 20 1500"
+  })
+}
+
+test "an owner adds a wall, after typing its width in meters by mistake" with test_tabs {
+  play(() => {
+    tab = owner().open_tab("/")
+    expect tab.has_text(css("main"), "Start by adding the walls")
+    tab.click("Add a wall")
+    tab.type("Name", "Sink wall")
+    tab.type("Room on one side", "Kitchen")
+    tab.type("Room on the other", "Pantry")
+    tab.type("Width in mm", "4")
+    tab.type("Height in mm", "2400")
+    tab.click("Add the wall")
+    expect tab.is_visible("Enter whole millimeters, from 100 to 50,000.")
+    tab.type("Width in mm", "4000")
+    tab.click("Add the wall")
+    expect tab.is_visible("4,000 × 2,400 mm")
+    expect owner().send(Server.walls.list())[0].details == kitchen_wall
   })
 }

@@ -1,14 +1,70 @@
 // The first screen, which has every wall of the house.
-import ../../src/walls
+import icons { Icon }
+import ../../share/details { is_same_name }
+import ../../share/geometry { Face }
+import ../../src/account
+import ../../src/house { WallSummary }
+import ./drawing { Mark, Picture }
 import ./layout { Shell }
+import ./rooms
+import ./words
 
-view HomeScreen() at "/" in Shell {
-  live all_walls = await Server.walls.list()
+view HomeScreen(edit room: Text = "") at "/" in Shell {
+  live overview = await Server.house.overview()
+  live is_owner = await Server.account.is_owner()
 
-  <h1>"Walls"</h1>
+  <header>
+    <hgroup>
+      <h1>"What is behind this wall?"</h1>
+      <p>"Choose the room that you're in, to see its walls from your side."</p>
+    </hgroup>
+    if @is_owner {
+      <a class="button primary" href="/walls/new"><Icon name={icons.plus}/>"Add a wall"</a>
+    }
+  </header>
+  if @overview.is_empty() {
+    <p class="empty">
+      if @is_owner {
+        "Start by adding the walls that will be worked on. Then invite your tradespeople."
+      } else {
+        "The owners haven't listed any walls yet."
+      }
+    </p>
+  } else {
+    <div class="rooms" role="group" aria-label="Room">
+      <button aria-pressed={@room.is_empty()} on.click={@room = ""}>"Whole house"</button>
+      for name in rooms.names(@overview.map(it => it.wall)) key name {
+        <button aria-pressed={is_same_name(@room, name)} on.click={@room = name}>{name}</button>
+      }
+    </div>
+  }
   <ul class="wall-cards">
-    for wall in @all_walls {
-      <li class="card wall-card"><h3>{wall.details.name}</h3></li>
+    for summary in @overview key summary.wall.id {
+      face = if @room.is_empty() {
+        some(Face.front)
+      } else {
+        rooms.face_toward(@room, summary.wall)
+      }
+      if face is some(shown) { <WallCard summary={summary} face={shown}/> }
     }
   </ul>
+}
+
+view WallCard(summary: WallSummary, face: Face) {
+  live wall = summary.wall.details
+
+  <li class="wall-card">
+    <div class="thumbnail">
+      <Picture wall={@wall} face={face} marks={summary.notes.map(note => Mark(note))}/>
+    </div>
+    <div>
+      <h3><a href="/walls/{summary.wall.id}?side={face.name}">{@wall.name}</a></h3>
+      <p class="sides">
+        <strong>{@wall.room(face)}</strong>", with {@wall.room(face.other())} behind"
+      </p>
+      <p class="byline">
+        "{words.size(@wall.size)} · {summary.notes.size.with_noun("note", "notes")}"
+      </p>
+    </div>
+  </li>
 }

@@ -61,3 +61,15 @@ pub view Shell(children: view()) in Layout {
 // An input and its label. If what's typed is refused, Stet puts the reason after the label, inside
 // the div.
 pub view Field(label: Str, ...input) {<div><label>{label} <input .../></label></div>}
+
+pub view LengthField(label: Str, ...input) {
+  <div>
+    <label>
+      {label}
+      <span class="input">
+        <input aria-label="{label} in mm" inputmode="numeric" autocomplete="off" required .../>
+        <span aria-hidden="true">"mm"</span>
+      </span>
+    </label>
+  </div>
+}
