@@ -4,6 +4,7 @@
 @palette { color: #a8492a; gray: warm; buttons: ink }
 
 :root {
+  --font-size: 15px;
   --font-heading: "Iowan Old Style", Charter, "Bitstream Charter", Georgia, serif;
   --paper: light-dark(#faf6ef, #1f1b17);
   --plaster: light-dark(#efe5d3, #332c24);
@@ -27,7 +28,7 @@ h1, h2, h3, p, dd { overflow-wrap: anywhere }
 fieldset[name=code] { display: contents }
 
 /* A drawing, with a list or a form beside it */
-.workbench { display: grid; gap: 1.5rem 2rem; grid-template-columns: minmax(0, 1fr); align-items: start }
+.workbench { display: grid; max-width: none; gap: 1.5rem 2rem; grid-template-columns: minmax(0, 1fr); align-items: start }
 .board { padding: 1rem; border: 1px solid var(--border); border-radius: var(--radius); background: var(--paper) }
 .viewpoint { display: flex; flex-wrap: wrap; align-items: center; gap: .5rem; color: var(--muted-foreground) }
 .viewpoint strong { color: var(--foreground) }
@@ -98,3 +99,10 @@ fieldset[name=code] { display: contents }
 /* Forms */
 .short-form { width: 100%; max-width: 36rem }
 .pair { display: grid; gap: .75rem; grid-template-columns: repeat(2, minmax(0, 1fr)); align-items: start }
+.sketchpad { position: absolute; inset: 0; width: 100%; height: 100%; cursor: crosshair; touch-action: none }
+.other-side { padding: .625rem .75rem; border-radius: var(--radius); background: var(--paper); color: var(--pencil); font-size: .875rem }
+
+/* A note in full */
+.facts { display: block }
+.facts dt { color: var(--muted-foreground); font-size: .8125rem; font-weight: 400 }
+.facts dd { margin: 0 0 .875rem }

@@ -19,7 +19,7 @@ test "each route keeps users apart" with scenarios {
     :shared("/_calls/walls/list"),
     :shared("/_calls/walls/one"),
     :shared("/_calls/notes/on_wall"),
-    :shared("/_calls/notes/one"),
+    :shared("/_calls/notes/in_context"),
     :shared("/_calls/notes/add"),
   ])
 }

@@ -34,12 +34,12 @@ pub fn add_wall(details: WallDetails = kitchen_wall) -> Text {
 }
 
 pub fn retire(client: TestClient, note_id: Str) {
-  seen = Seen.of(client.send(Server.notes.one(note_id)).revision)
+  seen = Seen.of(client.send(Server.notes.in_context(note_id)).note.revision)
   client.send(Server.notes.retire(note_id, seen, "Taken out"))
 }
 
 pub fn restore(client: TestClient, note_id: Str) {
-  seen = Seen.of(client.send(Server.notes.one(note_id)).revision)
+  seen = Seen.of(client.send(Server.notes.in_context(note_id)).note.revision)
   client.send(Server.notes.restore(note_id, seen))
 }
 

@@ -1,7 +1,7 @@
 // Notes about what's in a wall.
 import calls { Edit, Seen }
 import server/backend { Tx, User }
-import ../share/details { Name, NoteDetails }
+import ../share/details { Name, NoteDetails, WallDetails }
 import ./access
 import ./account
 import ./state { State }
@@ -40,8 +40,15 @@ export query on_wall(user: User, db: State, wall_id: Text) -> List<Note> {
   access.notes_on(db, user, wall_id).map(((id, saved)) => shown(db, user, id, saved))
 }
 
-export query one(user: User, db: State, id: Text) -> Note {
-  shown(db, user, id, access.note(db, user, id, :read))
+pub data NoteInContext { note: Note, wall: WallDetails, others: List<Note> }
+
+export query in_context(user: User, db: State, id: Text) -> NoteInContext {
+  saved = access.note(db, user, id, :read)
+  NoteInContext {
+    note: shown(db, user, id, saved),
+    wall: access.wall(db, user, saved.wall_id).details,
+    others: on_wall(user, db, saved.wall_id).filter(other => other.id != id),
+  }
 }
 
 export mutation add(

@@ -41,7 +41,7 @@ test "only its author changes a note, an owner may retire it too, and each is of
       (joined("carl"), false, false),
     ] {
       id = pia.send(Server.notes.add(wall_id, cold_feed))
-      offered = person.send(Server.notes.one(id))
+      offered = person.send(Server.notes.in_context(id)).note
       expect (offered.may_change, offered.may_retire) == (may_change, may_retire)
 
       renaming = Edit.of(cold_feed, NoteDetails { ..cold_feed, title: "Hot feed" })
@@ -67,6 +67,6 @@ test "a note isn't retired or overwritten from a screen that's out of date" {
       and e.code == "changed_elsewhere"
     late = Edit.of(cold_feed, NoteDetails { ..cold_feed, title: "Hot feed" })
     expect pia.send(Server.notes.change(id, late)) fails _
-    expect pia.send(Server.notes.one(id)).details.title == "Gas"
+    expect pia.send(Server.notes.in_context(id)).note.details.title == "Gas"
   })
 }

@@ -5,6 +5,8 @@ import site
 import ./account_screen
 import ./home_screen
 import ./layout { Layout }
+import ./note_forms
+import ./note_screen
 import ./people_screen
 import ./reset_screens
 import ./sign_in { SignInForm }

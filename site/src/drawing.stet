@@ -16,6 +16,21 @@ pub fn Mark.new(note: Note, is_faded: Bool = false) -> Mark {
 
 pub fn in_force(notes: [Note]) -> List<Note> { notes.filter(note => note.why_retired is none) }
 
+// The notes that are drawn faintly, behind the one that's being looked at.
+pub fn backdrop(notes: [Note]) -> List<Mark> {
+  in_force(notes).map(note => Mark(note, is_faded: true))
+}
+
+pub view Viewpoint(wall: WallDetails, face: Face) {
+  <p class="viewpoint">
+    <span>
+      "Seen from the "
+      <strong>{wall.room(face)}</strong>
+      " side, with {wall.room(face.other())} behind"
+    </span>
+  </p>
+}
+
 // The face with its rulers and its notes' numbers. Any children are laid over it.
 pub view Drawing(
   wall: WallDetails,
@@ -28,7 +43,9 @@ pub view Drawing(
     <div class="face" style.max-width="{max(4, 56 * wall.size.width / wall.size.height)}vh">
       <Picture wall={wall} face={face} marks={marks} targets={targets}/>
       <Rulers size={wall.size}/>
-      for mark in marks { <Pin mark={mark} face={face} size={wall.size}/> }
+      for mark in marks if mark.place.fits(wall.size) {
+        <Pin mark={mark} face={face} size={wall.size}/>
+      }
       children()
     </div>
   </div>

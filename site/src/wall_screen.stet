@@ -1,4 +1,5 @@
 // One wall, from either side, with all that's pinned to it.
+import icons { Icon }
 import extra/zoomable { Zoomable }
 import ../../share/details { WallDetails }
 import ../../share/geometry { Face }
@@ -24,6 +25,9 @@ view WallScreen(id: Text, edit side: Face = :front) at "/walls/{id}" in Shell {
         if not @wall.construction.is_blank() { " · {@wall.construction}" }
       </p>
     </hgroup>
+    <a class="button" href="/walls/{id}/notes/new?side={@side.name}">
+      <Icon name={icons.map_pin}/>"Record a note"
+    </a>
   </header>
   <div class="workbench">
     <div class="board">

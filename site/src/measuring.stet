@@ -1,0 +1,95 @@
+// The fields and the drawing with which someone places a rectangle on a wall.
+import editing { Draft }
+import ../../share/details { WallDetails }
+import ../../share/geometry { Corner, Face, Measurement, Rect, WallSize }
+import ./layout { LengthField }
+import ./words
+
+pub fn chosen_face(place: Draft<Measurement>) -> Face { place.face.value() else :front }
+
+fn chosen_corner(place: Draft<Measurement>) -> Corner { place.corner.value() else :bottom_left }
+
+pub view PlaceFields(wall: WallDetails, edit place: Draft<Measurement>) {
+  live corner = chosen_corner(@place)
+
+  <div class="pair">
+    <label>
+      "Standing in"
+      <select value={edit @place.face}>
+        for face in Face.all key face { <option value={face.name}>{wall.room(face)}</option> }
+      </select>
+    </label>
+    <label>
+      "Measuring from"
+      <select value={edit @place.corner}>
+        for choice in Corner.all key choice { <option value={choice.name}>{choice.label}</option> }
+      </select>
+    </label>
+    <LengthField
+      label={if @corner.is_right { "From the right" } else { "From the left" }}
+      value={edit @place.across}
+    />
+    <LengthField
+      label={if @corner.is_top { "From the top" } else { "From the floor" }}
+      value={edit @place.up_or_down}
+    />
+    <LengthField label="Width" value={edit @place.width}/>
+    <LengthField label="Height" value={edit @place.height}/>
+  </div>
+  <p class="other-side" role="status">
+    if @place.value() is some(measured) {
+      behind = measured.face.other()
+      if measured.fits(wall.size) {
+        "On the {wall.room(behind)} side, that's {words.position(measured, behind, wall.size)}."
+      } else {
+        <span class="danger">"That doesn't fit on a wall of {words.size(wall.size)}."</span>
+      }
+    } else {
+      "Measure from the corner to the rectangle's nearest edges, or drag on the drawing."
+    }
+  </p>
+}
+
+// Lies over a drawing, and fills in the fields from a rectangle that's dragged out on it.
+pub view Sketchpad(size: WallSize, edit place: Draft<Measurement>) {
+  var anchor: Point? = none
+
+  fn stretch_to(point: Point) {
+    start = @anchor else return
+
+    // A tap mustn't replace measurements that were typed with care.
+    if max((start.x - point.x).abs(), (start.y - point.y).abs()) < size.width / 50 { return }
+    sketched = between(start, point).measured_from(chosen_face(@place), chosen_corner(@place), size)
+    if sketched is some(measured) { @place.set(measured) }
+  }
+
+  <svg
+    class="sketchpad"
+    viewBox="0 0 {size.width} {size.height}"
+    role="img"
+    aria-label="Drag here to fill in the measurements"
+    on.pointerdown={@anchor = on_wall(event.x / event.width, event.y / event.height, size)}
+    on.pointermove={stretch_to(on_wall(event.x / event.width, event.y / event.height, size))}
+    on.pointerup={@anchor = none}
+    on.pointercancel={@anchor = none}
+  ></svg>
+}
+
+data Point { x: Int, y: Int }
+
+// `across` and `down` are fractions of the drawing.
+fn on_wall(across: F64, down: F64, size: WallSize) -> Point {
+  Point { x: snapped(across, size.width), y: snapped(1.0 - down, size.height) }
+}
+
+// A pointer is no tape measure, so this rounds to the centimeter.
+fn snapped(fraction: F64, length: Size) -> Int {
+  centimeters = (fraction * F64(length) / 10.0).round().to_int_clamped(0, length)
+  min(centimeters * 10, length)
+}
+
+// A straight line, as for a cable, is given the least thickness.
+fn between(a: Point, b: Point) -> Rect {
+  (left, bottom) = (min(a.x, b.x), min(a.y, b.y))
+  Rect { left, right: max(max(a.x, b.x), left + 1), bottom, top: max(max(a.y, b.y), bottom + 1) }
+}
