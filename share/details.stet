@@ -1,6 +1,7 @@
 // What people type into the forms. A form shows the message that follows each `where`.
+import time
 import unicode
-import ./geometry { Face, Measurement, WallSize }
+import ./geometry { Face, Margin, Measurement, WallSize }
 
 pub type Name = Text
   where not it.is_blank() and it.char_count() <= 80, "Enter a few words, up to 80 characters."
@@ -36,3 +37,5 @@ pub table Kind | label: Str {
 }
 
 pub data NoteDetails { kind: Kind, title: Name, place: Measurement, remarks: Remarks = "" }
+
+pub data JobPlan { title: Name, area: Measurement, margin: Margin = 150, day: time.Date? = none }

@@ -2,7 +2,7 @@
 import calls { Seen }
 import test_tabs { BrowserTab, css }
 import server/scenarios { TestClient }
-import ../share/details { NoteDetails, WallDetails }
+import ../share/details { JobPlan, NoteDetails, WallDetails }
 import ../share/geometry { Extent, Face, Measurement, Offset, WallSize }
 import ./account { signed_in }
 import ./notes
@@ -20,6 +20,13 @@ pub const cold_feed = NoteDetails {
   kind: :pipe,
   title: "Cold feed",
   place: box(:front, 1000, 0, 20, 1500),
+}
+
+// This is in the Pantry, and ends right behind the cold feed.
+pub const shelf = JobPlan {
+  title: "Jam shelf",
+  area: box(:back, 2200, 1200, 800, 100),
+  margin: 150,
 }
 
 // A rectangle that's measured from the bottom left corner of a face.

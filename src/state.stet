@@ -2,14 +2,17 @@
 import server/members
 import server/saved_state
 import server/store
-import ../share/details { Name, NoteDetails, WallDetails }
+import ../share/details { JobPlan, Name, NoteDetails, WallDetails }
 import ./roles { Role }
 import ./rules
 
 pub type UserName = Text
   where not it.is_blank() and it.char_count() <= 100, "Enter a name of up to 100 characters."
 
-pub data Wall { details: WallDetails }
+pub data Wall {
+  details: WallDetails,
+  revision: Int = 1,  // This goes up when its size or its rooms change.
+}
 
 pub data Note {
   wall_id: Text,
@@ -25,6 +28,23 @@ pub data NoteIndexes { wall: store.Index<Text> }
 
 pub NoteIndexes is store.Indexes<Text, Note> {
   fn add_keys(edit self, _id: Text, note: Note) { @wall.add(note.wall_id) }
+}
+
+// One note, as it stood beside one job on one wall.
+pub data Stamp { note_id: Text, note_revision: Int, job_revision: Int, wall_revision: Int }
+
+// It keeps the note's title as the worker read it, for the record.
+pub data Acknowledgement { stamp: Stamp, title: Text, at: Moment }
+
+pub type Stage = open | done | canceled
+
+pub data Job {
+  wall_id: Text,
+  worker_id: Text,
+  plan: JobPlan,
+  stage: Stage = :open,
+  acknowledgements: List<Acknowledgement> = [],  // The latest for each note.
+  revision: Int = 1,  // This goes up when its area or its margin changes.
 }
 
 // Everyone who is signed in may see all of these rows, so none is private.

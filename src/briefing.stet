@@ -1,0 +1,68 @@
+// Which notes a job's worker has to acknowledge, and whether they have. Being briefed is never
+// saved. It's worked out from the notes each time, so no change can forget to take it away.
+import ../share/geometry
+import ./state { Job, Note, Stamp, State, Wall }
+
+// What the worker would be acknowledging if they did so now.
+pub fn stamp(wall: Wall, job: Job, note_id: Str, note: Note) -> Stamp {
+  Stamp {
+    note_id,
+    note_revision: note.revision,
+    job_revision: job.revision,
+    wall_revision: wall.revision,
+  }
+}
+
+pub fn is_nearby(wall: Wall, job: Job, note: Note) -> Bool {
+  note.wall_id == job.wall_id
+    and note.why_retired is none
+    and geometry.is_within_margin(
+      note.details.place, job.plan.area, job.plan.margin, wall.details.size,
+    )
+}
+
+pub fn is_acknowledged(wall: Wall, job: Job, note_id: Str, note: Note) -> Bool {
+  job.acknowledgements.any(given => given.stamp == stamp(wall, job, note_id, note))
+}
+
+// The notes that a job's briefing lists, each with its id.
+pub fn nearby_notes(db: State, wall: Wall, job: Job) -> List<(Text, Note)> {
+  claim every id: Text {
+    if db.notes.row(id) is some(note) and is_nearby(wall, job, note) { result.has((id, note)) }
+  }
+
+  claim every listed in result {
+    db.notes.row(listed.0) == listed.1 and is_nearby(wall, job, listed.1)
+  }
+
+  on_wall = db.notes.all_with_key(it => it.wall, job.wall_id).to_list()
+  on_wall.filter(((_, note)) => is_nearby(wall, job, note))
+}
+
+pub fn is_briefed(db: State, wall: Wall, job: Job) -> Bool {
+  claim result == every id: Text {
+    if db.notes.row(id) is some(note) and is_nearby(wall, job, note) {
+      is_acknowledged(wall, job, id, note)
+    }
+  }
+
+  nearby_notes(db, wall, job).all(((id, note)) => is_acknowledged(wall, job, id, note))
+}
+
+// This is the harm to rule out, in terms that share no helper with this module. A note is in force
+// within the margin, and whatever the worker has acknowledged was another note, or came before a
+// change to this one, the job or the wall. Then the job doesn't count as briefed.
+pub proof fn unread_note_ends_briefing(db: State, wall: Wall, job: Job, id: Text, note: Note) {
+  require db.notes.row(id) == note and note.wall_id == job.wall_id and note.why_retired is none
+  require geometry.is_within_margin(
+    note.details.place, job.plan.area, job.plan.margin, wall.details.size,
+  )
+  require every given in job.acknowledgements {
+    given.stamp.note_id != id
+      or given.stamp.note_revision < note.revision
+      or given.stamp.job_revision < job.revision
+      or given.stamp.wall_revision < wall.revision
+  }
+
+  claim not is_briefed(db, wall, job)
+}
