@@ -20,6 +20,7 @@
 - Tradespeople and owners record notes and post jobs, and only in their own name.
 - Only its author changes what a note says. Its author or an owner may retire it, or bring it back.
 - Only its worker changes a job, or acknowledges a note for it. Not even an owner can do it for them.
+  An owner may cancel it, as when its worker has left.
 
 ### Places
 - A spot measured from either side of a wall is the same place, in whole millimeters.

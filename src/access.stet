@@ -4,7 +4,7 @@
 import calls
 import server/backend { User }
 import ./roles
-import ./state { Note, State, Wall }
+import ./state { Job, Note, Stage, State, Wall }
 
 pub fn is_owner(user: User) -> Bool { roles.with_rank(user.role) is :owner }
 
@@ -43,4 +43,30 @@ table note_rules(action: NoteAction, is_author: Bool, by_owner: Bool) -> Str? {
   :retire | false | true  => none
   :retire | false | false => "Only its author or an owner can retire a note or bring it back."
   :change | false | _     => "Only its author can change a note."
+}
+
+// ## Jobs
+
+pub type JobAction = read | work_on | cancel
+
+pub fn jobs(db: State, _user: User) -> List<(Text, Job)> { db.jobs.all().to_list() }
+
+pub fn job(db: State, user: User, id: Str, action: JobAction) -> Job {
+  saved = db.jobs.get(id) else fail calls.not_found("There's no such job.")
+  if job_refusal(user, saved, action) is some(reason) { fail calls.forbidden(reason) }
+  saved
+}
+
+pub fn job_refusal(user: User, saved: Job, action: JobAction) -> Str? {
+  job_rules(action, saved.stage, is_worker: saved.worker_id == user.id, by_owner: is_owner(user))
+}
+
+table job_rules(action: JobAction, stage: Stage, is_worker: Bool, by_owner: Bool) -> Str? {
+  :read    | _         | _     | _     => none
+  _        | :done     | _     | _     => "That job has already been marked done."
+  _        | :canceled | _     | _     => "That job has been canceled."
+  _        | :open     | true  | _     => none
+  :cancel  | :open     | false | true  => none
+  :cancel  | :open     | false | false => "Only its worker or an owner can cancel a job."
+  :work_on | :open     | false | _     => "Only the job's own worker can do that."
 }

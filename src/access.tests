@@ -1,12 +1,14 @@
+import calls { Edit, Seen }
 import server/access_test { Customer }
-import server/scenarios { anonymous }
+import server/scenarios { TestClient, anonymous }
 import server/two_worlds
-import ../share/details { WallDetails }
+import ../share/details { JobPlan, WallDetails }
 import ./account { joined, signed_in }
-import ./farmhouse { add_wall, cold_feed, kitchen_wall }
+import ./farmhouse { add_wall, cold_feed, kitchen_wall, shelf }
+import ./jobs
 import ./main { play }
-import ./people { invited }
 import ./notes
+import ./people { invited }
 
 // This fails if a user can see or change what's another's, or use what's only for owners. It finds
 // each export by itself, so what the app is meant to share has to be listed here.
@@ -21,6 +23,8 @@ test "each route keeps users apart" with scenarios {
     :shared("/_calls/notes/on_wall"),
     :shared("/_calls/notes/in_context"),
     :shared("/_calls/notes/add"),
+    :shared("/_calls/jobs/list"),
+    :shared("/_calls/jobs/post"),
   ])
 }
 
@@ -47,9 +51,7 @@ fn set_up_users(name: Str) -> Customer {
   (leaver, leaver_id) = invited("left-{name}", :owner)
   wall_id = add_wall(WallDetails { ..kitchen_wall, name })
   for author in [copy user, copy leaver] { _ = author.send(Server.notes.add(wall_id, cold_feed)) }
-  note_id = user.send(Server.notes.add(wall_id, cold_feed))
-  farmhouse.retire(user, note_id)
-  farmhouse.restore(user, note_id)
+  do_some_work(user, wall_id)
   Customer {
     people: [user],
     staff: [copy admin],  // They may see every user's data.
@@ -57,4 +59,17 @@ fn set_up_users(name: Str) -> Customer {
     refused: [(signed_out, "/_calls/account/my_name")],
     leavers: [(leaver, admin.new_call(Server.people.set_disabled(leaver_id, true)))],
   }
+}
+
+// These are the calls that the test can't make up, since their arguments have to agree.
+fn do_some_work(user: TestClient, wall_id: Str) {
+  note_id = user.send(Server.notes.add(wall_id, cold_feed))
+  farmhouse.retire(user, note_id)
+  farmhouse.restore(user, note_id)
+
+  hook = JobPlan { title: "Hook", area: farmhouse.box(:back, 0, 0, 10, 10) }
+  user.send(Server.jobs.finish(user.send(Server.jobs.post(wall_id, hook)), Seen.of(hook)))
+  user.send(Server.jobs.cancel(user.send(Server.jobs.post(wall_id, hook)), Seen.of(hook)))
+  job_id = user.send(Server.jobs.post(wall_id, hook))
+  _ = user.send(Server.jobs.change(job_id, Edit.of(hook, shelf)))
 }

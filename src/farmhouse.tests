@@ -5,6 +5,7 @@ import server/scenarios { TestClient }
 import ../share/details { JobPlan, NoteDetails, WallDetails }
 import ../share/geometry { Extent, Face, Measurement, Offset, WallSize }
 import ./account { signed_in }
+import ./jobs { Status }
 import ./notes
 import ./walls
 
@@ -48,6 +49,11 @@ pub fn retire(client: TestClient, note_id: Str) {
 pub fn restore(client: TestClient, note_id: Str) {
   seen = Seen.of(client.send(Server.notes.in_context(note_id)).note.revision)
   client.send(Server.notes.restore(note_id, seen))
+}
+
+pub fn status_of(client: TestClient, job_id: Str) -> Status {
+  (client.send(Server.jobs.list()).first_where(job => job.id == job_id)
+    else panic("not listed")).status
 }
 
 // The x, y, width and height of a rectangle in a drawing, in millimeters from its top left corner.

@@ -1,7 +1,8 @@
 // The tests that `State.rules` makes of each change. Each is true if the change keeps its rule.
 import server/saved_state { Tx }
+import ./briefing
 import ./roles { Role }
-import ./state { Note, State }
+import ./state { Job, Note, State }
 
 fn is_owner(tx: Tx) -> Bool { tx.role >= Role.owner.rank() }
 
@@ -52,4 +53,47 @@ pub fn notes_fit(before: State, after: State) -> Bool {
 fn note_fits(db: State, note: Note) -> Bool {
   wall = db.walls.get(note.wall_id) else return false
   note.why_retired is not none or note.details.place.fits(wall.details.size)
+}
+
+// ## Jobs
+
+pub fn jobs_by_worker(before: State, after: State, tx: Tx) -> Bool {
+  after.jobs.all_changes(before.jobs, (_, old_job, new_job) => {
+    job = new_job else return false
+    previous = old_job else return job.worker_id == tx.user_id
+    canceled = Job { ..previous, stage: :canceled }
+    job.worker_id == previous.worker_id
+      and (job.worker_id == tx.user_id or (is_owner(tx) and job == canceled))
+  })
+}
+
+pub fn jobs_are_kept(before: State, after: State) -> Bool {
+  after.jobs.all_changes(before.jobs, (_, old_job, new_job) => {
+    previous = old_job else return true
+    job = new_job else return false
+    is_in_place = job.plan.area == previous.plan.area and job.plan.margin == previous.plan.margin
+    previous.stage is :open
+      and job.wall_id == previous.wall_id
+      and (job.revision > previous.revision or (job.revision == previous.revision and is_in_place))
+  })
+}
+
+pub fn done_when_briefed(before: State, after: State) -> Bool {
+  after.jobs.all_changes(before.jobs, (_, _, new_job) => {
+    job = new_job else return true
+    job.stage is not :done
+      or (before.walls.get(job.wall_id) is some(wall) and briefing.is_briefed(before, wall, job))
+  })
+}
+
+pub fn jobs_fit(before: State, after: State) -> Bool {
+  after.jobs.all_new_values(before.jobs, job => job, job => job_fits(after, job))
+    and after.walls.all_changes(before.walls, (id, _, _) => {
+      after.jobs.all_with_key(it => it.wall, id).values().all(job => job_fits(after, job))
+    })
+}
+
+fn job_fits(db: State, job: Job) -> Bool {
+  wall = db.walls.get(job.wall_id) else return false
+  job.stage is not :open or job.plan.area.fits(wall.details.size)
 }

@@ -1,6 +1,6 @@
 // These tests break each rule on purpose. The mutations never do, so nothing else would notice if a
 // rule were weakened or removed.
-import ./farmhouse { cold_feed, kitchen_wall }
+import ./farmhouse { cold_feed, kitchen_wall, shelf }
 import ./state { Wall }
 
 fn note_by(author_id: Str) -> Note {
@@ -13,10 +13,20 @@ fn revise_note(edit db: State, make_edit: fn(edit Note)) {
   db.notes.put("pipe", note)
 }
 
+const carls_job = Job { wall_id: "wall", worker_id: "carl", plan: shelf }
+
+fn edit_job(edit db: State, make_edit: fn(edit Job)) {
+  var job = copy carls_job
+  make_edit(edit job)
+  db.jobs.put("shelf", job)
+}
+
 fn sample_state() -> State {
   var db = State {}
   db.walls.insert("wall", Wall { details: kitchen_wall })
   db.notes.insert("pipe", note_by("pia"))
+  db.jobs.insert("shelf", carls_job)
+  db.jobs.insert("closed", Job { ..carls_job, stage: :canceled })
   db
 }
 
@@ -74,5 +84,36 @@ test "every note in force lies on its wall" {
 
   var narrow = Wall { details: kitchen_wall }
   narrow.details.size.width = 1019
+  expect not is_allowed("olga", db => db.walls.put("wall", narrow))
+}
+
+test "a job is its worker's, though an owner may cancel it" {
+  person = each("pia", "olga", "carl")
+  expect is_allowed(person, db => db.jobs.put("new", carls_job)) == (person == "carl")
+  expect is_allowed(person, db => edit_job(edit db, job => { job.plan.title = "Hook" }))
+    == (person == "carl")
+  expect is_allowed(person, db => edit_job(edit db, job => { job.stage = :canceled }))
+    == (person != "pia")
+  expect not is_allowed(person, db => edit_job(edit db, job => { job.worker_id = "pia" }))
+}
+
+test "a job is never deleted or reopened, and moving it gives it a new revision" {
+  expect not is_allowed("carl", db => db.jobs.remove("shelf"))
+  expect not is_allowed("carl", db => db.jobs.put("closed", carls_job))
+  expect not is_allowed("carl", db => edit_job(edit db, job => { job.plan.margin = 151 }))
+  expect not is_allowed("carl", db => edit_job(edit db, job => { job.plan.area.face = :front }))
+}
+
+test "a job is marked done only while it's briefed" {
+  expect not is_allowed("carl", db => edit_job(edit db, job => { job.stage = :done }))
+}
+
+test "every open job lies on its wall" {
+  var too_wide = copy carls_job
+  too_wide.plan.area.width = 1801
+  expect not is_allowed("carl", db => db.jobs.put("new", too_wide))
+
+  var narrow = Wall { details: kitchen_wall, revision: 2 }
+  narrow.details.size.width = 2999
   expect not is_allowed("olga", db => db.walls.put("wall", narrow))
 }

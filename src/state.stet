@@ -47,12 +47,19 @@ pub data Job {
   revision: Int = 1,  // This goes up when its area or its margin changes.
 }
 
+pub data JobIndexes { wall: store.Index<Text> }
+
+pub JobIndexes is store.Indexes<Text, Job> {
+  fn add_keys(edit self, _id: Text, job: Job) { @wall.add(job.wall_id) }
+}
+
 // Everyone who is signed in may see all of these rows, so none is private.
 pub type State {
   // By user id. Show these to others, and not email addresses.
   pub names: store.Table<Text, UserName> = store.Table(),
   pub walls: store.Table<Text, Wall> = store.Table(),
   pub notes: store.Table<Text, Note, store.InMemory, NoteIndexes> = store.Table(),
+  pub jobs: store.Table<Text, Job, store.InMemory, JobIndexes> = store.Table(),
 }
 
 pub State is store.Tables
@@ -77,7 +84,7 @@ pub State is saved_state.Stored {
   // broken. Each `proved require` also has `stet prove` show that no mutation breaks that rule.
   fn rules(before: State, after: State, edit tx: saved_state.Tx) {
     // A new table won't compile until it's listed here, as a reminder to give it rules.
-    State { names: _, walls: _, notes: _ } = after
+    State { names: _, walls: _, notes: _, jobs: _ } = after
 
     tx.guard_rule(
       "only an owner sets someone else's name",
@@ -101,10 +108,29 @@ pub State is saved_state.Stored {
       rules.notes_are_kept(before, after),
     )
     proved require kept_record
+
+    kept_jobs = tx.keeps_rule(
+      "a job is its worker's, though an owner may cancel it",
+      rules.jobs_by_worker(before, after, tx),
+    )
+    proved require kept_jobs
+
+    kept_history = tx.keeps_rule(
+      "a job is never deleted or reopened, and moving it gives it a new revision",
+      rules.jobs_are_kept(before, after),
+    )
+    proved require kept_history
+
+    kept_briefing = tx.keeps_rule(
+      "a job is marked done only while it's briefed",
+      rules.done_when_briefed(before, after),
+    )
+    proved require kept_briefing
   }
 
   // These are also tested on all the rows when a new release starts.
   fn invariants(before: State, after: State, edit checks: saved_state.Checks) {
     checks.guard_rule("every note in force lies on its wall", rules.notes_fit(before, after))
+    checks.guard_rule("every open job lies on its wall", rules.jobs_fit(before, after))
   }
 }

@@ -1,0 +1,100 @@
+// Jobs, each of which is an area of a wall that someone plans to drill.
+import calls { Edit, Seen }
+import time
+import server/backend { Tx, User }
+import ../share/details { JobPlan, WallDetails }
+import ./access
+import ./account
+import ./briefing
+import ./state { State }
+import ./walls
+
+pub type Status = not_briefed | briefed | done | canceled
+
+pub data Job {
+  key id: Text,
+  wall_id: Text,
+  wall: WallDetails,
+  worker: Text,
+  is_mine: Bool,
+  plan: JobPlan,
+  status: Status,
+}
+
+pub fn shown(db: State, user: User, id: Str, saved: state.Job) -> Job {
+  wall = access.wall(db, user, saved.wall_id)
+  Job {
+    id,
+    wall_id: saved.wall_id,
+    wall: wall.details,
+    worker: account.name_of(db, saved.worker_id),
+    is_mine: saved.worker_id == user.id,
+    plan: saved.plan,
+    status: match saved.stage {
+      :open => if briefing.is_briefed(db, wall, saved) { :briefed } else { :not_briefed }
+      :done => :done
+      :canceled => :canceled
+    },
+  }
+}
+
+// Every job, newest first.
+export query list(user: User, db: State) -> List<Job> {
+  access.jobs(db, user).reversed().map(((id, saved)) => shown(db, user, id, saved))
+}
+
+export mutation post(
+  user: User,
+  edit db: State,
+  edit tx: Tx,
+  wall_id: Text,
+  plan: JobPlan,
+) -> Text {
+  walls.check_fits(plan.area, access.wall(db, user, wall_id).details.size)
+  check_not_past(plan.day, tx.now)
+  id = tx.new_id()
+  db.jobs.insert(id, state.Job { wall_id, worker_id: user.id, plan })
+  id
+}
+
+export mutation change(
+  user: User,
+  edit db: State,
+  edit tx: Tx,
+  id: Text,
+  plan: Edit<JobPlan>,
+) -> JobPlan {
+  var job = access.job(db, user, id, :work_on)
+  changed = plan.over(job.plan)
+  if changed == job.plan { return changed }
+  walls.check_fits(changed.area, access.wall(db, user, job.wall_id).details.size)
+  if changed.day != job.plan.day { check_not_past(changed.day, tx.now) }
+
+  if changed.area != job.plan.area or changed.margin != job.plan.margin { job.revision += 1 }
+  job.plan = changed
+  db.jobs.put(id, job)
+  changed
+}
+
+export mutation finish(user: User, edit db: State, id: Text, plan: Seen<JobPlan>) {
+  job = access.job(db, user, id, :work_on)
+  plan.check_unchanged(job.plan)
+  if not briefing.is_briefed(db, access.wall(db, user, job.wall_id), job) {
+    fail calls.invalid("There's a note near this job that you haven't acknowledged. Read it first.")
+  }
+
+  db.jobs.put(id, state.Job { ..job, stage: :done })
+}
+
+export mutation cancel(user: User, edit db: State, id: Text, plan: Seen<JobPlan>) {
+  job = access.job(db, user, id, :cancel)
+  plan.check_unchanged(job.plan)
+  db.jobs.put(id, state.Job { ..job, stage: :canceled })
+}
+
+// The server doesn't know the house's time zone, so it goes by the one that's furthest behind.
+fn check_not_past(day: time.Date?, now: Moment) {
+  if day is some(chosen) and chosen < time.date(now - 12h) {
+    fail calls.invalid("That day has already passed.")
+  }
+}

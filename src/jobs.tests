@@ -1,0 +1,80 @@
+import server/scenarios { TestClient, wait }
+import ./account { joined }
+import ./farmhouse { add_wall, box, cold_feed, owner, shelf, status_of }
+import ./main { play }
+import ./notes
+
+with scenarios
+
+test "a job stops being briefed when anyone adds a nearby note, and then can't be marked done" {
+  play(() => {
+    (wall_id, carl) = (add_wall(), joined("carl"))
+    id = carl.send(Server.jobs.post(wall_id, shelf))
+    for author in [joined("pia"), copy carl, owner()] {
+      expect status_of(carl, id) is :briefed
+      note_id = author.send(Server.notes.add(wall_id, cold_feed))
+      expect status_of(carl, id) is :not_briefed
+      expect carl.send(Server.jobs.finish(id, Seen.of(shelf))) fails e
+        and e.message.contains("you haven't acknowledged")
+      farmhouse.retire(author, note_id)
+    }
+  })
+}
+
+test "a job that's done stays as it is" {
+  play(() => {
+    (wall_id, carl) = (add_wall(), joined("carl"))
+    id = carl.send(Server.jobs.post(wall_id, shelf))
+    carl.send(Server.jobs.finish(id, Seen.of(shelf)))
+    _ = carl.send(Server.notes.add(wall_id, cold_feed))
+    expect owner().send(Server.jobs.cancel(id, Seen.of(shelf))) fails e
+      and e.message == "That job has already been marked done."
+    expect carl.send(Server.jobs.change(id, Edit.of(shelf, JobPlan { ..shelf, margin: 0 }))) fails _
+    expect status_of(carl, id) is :done
+  })
+}
+
+test "only its worker changes or finishes a job, and an owner may also cancel it" {
+  play(() => {
+    (carl, pia) = (joined("carl"), joined("pia"))
+    id = carl.send(Server.jobs.post(add_wall(), shelf))
+    narrowing = Server.jobs.change(id, Edit.of(shelf, JobPlan { ..shelf, margin: 0 }))
+    for other in [copy pia, owner()] {
+      expect other.send(narrowing) fails e and e.kind is :forbidden
+      expect other.send(Server.jobs.finish(id, Seen.of(shelf))) fails e and e.kind is :forbidden
+    }
+
+    expect pia.send(Server.jobs.cancel(id, Seen.of(shelf))) fails e and e.kind is :forbidden
+    owner().send(Server.jobs.cancel(id, Seen.of(shelf)))
+    expect carl.send(Server.jobs.finish(id, Seen.of(shelf))) fails e
+      and e.message == "That job has been canceled."
+  })
+}
+
+test "a job can't be put or moved off its wall" {
+  play(() => {
+    (wall_id, carl) = (add_wall(), joined("carl"))
+    too_high = JobPlan { ..shelf, area: box(:back, 0, 2301, 800, 100) }
+    expect carl.send(Server.jobs.post(wall_id, too_high)) fails e and e.message.contains("runs off")
+    id = carl.send(Server.jobs.post(wall_id, shelf))
+    expect carl.send(Server.jobs.change(id, Edit.of(shelf, too_high))) fails e
+      and e.message.contains("runs off")
+  })
+}
+
+test "a day that has passed can't be chosen, but a late job can be changed and is still warned" {
+  play(() => {
+    (wall_id, carl) = (add_wall(), joined("carl"))
+    past = JobPlan { ..shelf, day: time.Date.parse("2027-02-27") }
+    today = JobPlan { ..shelf, day: time.Date.parse("2027-03-01") }
+    expect carl.send(Server.jobs.post(wall_id, past)) fails e
+      and e.message == "That day has already passed."
+    id = carl.send(Server.jobs.post(wall_id, today))
+    expect carl.send(Server.jobs.change(id, Edit.of(today, past))) fails _
+
+    wait(48h)
+    _ = carl.send(Server.jobs.change(id, Edit.of(today, JobPlan { ..today, title: "Late shelf" })))
+    _ = carl.send(Server.notes.add(wall_id, cold_feed))
+    expect status_of(carl, id) is :not_briefed
+  })
+}
