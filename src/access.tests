@@ -25,6 +25,7 @@ test "each route keeps users apart" with scenarios {
     :shared("/_calls/notes/add"),
     :shared("/_calls/jobs/list"),
     :shared("/_calls/jobs/post"),
+    :shared("/_calls/hazards/for_job"),
   ])
 }
 
@@ -72,4 +73,5 @@ fn do_some_work(user: TestClient, wall_id: Str) {
   user.send(Server.jobs.cancel(user.send(Server.jobs.post(wall_id, hook)), Seen.of(hook)))
   job_id = user.send(Server.jobs.post(wall_id, hook))
   _ = user.send(Server.jobs.change(job_id, Edit.of(hook, shelf)))
+  farmhouse.acknowledge_all(user, job_id)
 }

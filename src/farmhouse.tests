@@ -4,7 +4,8 @@ import test_tabs { BrowserTab, css }
 import server/scenarios { TestClient }
 import ../share/details { JobPlan, NoteDetails, WallDetails }
 import ../share/geometry { Extent, Face, Measurement, Offset, WallSize }
-import ./account { signed_in }
+import ./account { joined, signed_in }
+import ./hazards { Hazard }
 import ./jobs { Status }
 import ./notes
 import ./walls
@@ -55,6 +56,26 @@ pub fn status_of(client: TestClient, job_id: Str) -> Status {
   (client.send(Server.jobs.list()).first_where(job => job.id == job_id)
     else panic("not listed")).status
 }
+
+pub fn acknowledge_all(client: TestClient, job_id: Str) {
+  for hazard in client.send(Server.hazards.for_job(job_id)).hazards {
+    client.send(Server.hazards.acknowledge(job_id, Seen.of(hazard.stamp)))
+  }
+}
+
+pub data Site { pia: TestClient, carl: TestClient, wall_id: Text, note_id: Text, job_id: Text }
+
+// Pia the plumber has recorded the cold feed, and Carl the carpenter has posted his shelf.
+pub fn shelf_behind_pipe() -> Site {
+  (pia, carl, wall_id) = (joined("pia"), joined("carl"), add_wall())
+  note_id = pia.send(Server.notes.add(wall_id, cold_feed))
+  job_id = carl.send(Server.jobs.post(wall_id, shelf))
+  Site { pia, carl, wall_id, note_id, job_id }
+}
+
+pub fn Site.status(self) -> Status { status_of(@carl, @job_id) }
+
+pub fn Site.hazards(self) -> List<Hazard> { @carl.send(Server.hazards.for_job(@job_id)).hazards }
 
 // The x, y, width and height of a rectangle in a drawing, in millimeters from its top left corner.
 pub fn drawn(tab: BrowserTab, class: Str) -> Text {

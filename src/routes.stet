@@ -3,6 +3,7 @@ import server/backend
 import server/http
 import ./account
 import ./account_mail
+import ./hazards
 import ./house
 import ./jobs
 import ./notes
@@ -21,6 +22,7 @@ pub fn config() -> http.Config {
 // A file's add_routes serves its queries and mutations.
 pub fn add(edit router: backend.Router) {
   account.add_routes(edit router)
+  hazards.add_routes(edit router)
   house.add_routes(edit router)
   jobs.add_routes(edit router)
   notes.add_routes(edit router)

@@ -2,7 +2,7 @@
 import server/saved_state { Tx }
 import ./briefing
 import ./roles { Role }
-import ./state { Job, Note, State }
+import ./state { Job, Note, Stamp, State }
 
 fn is_owner(tx: Tx) -> Bool { tx.role >= Role.owner.rank() }
 
@@ -76,6 +76,23 @@ pub fn jobs_are_kept(before: State, after: State) -> Bool {
       and job.wall_id == previous.wall_id
       and (job.revision > previous.revision or (job.revision == previous.revision and is_in_place))
   })
+}
+
+// Otherwise a job could hold an acknowledgement that's waiting for a later note or revision.
+pub fn acknowledged_as_it_stands(before: State, after: State) -> Bool {
+  after.jobs.all_changes(before.jobs, (_, old_job, new_job) => {
+    job = new_job else return true
+    previous = old_job else return job.acknowledgements.is_empty()
+    job.acknowledgements.all(
+      given => previous.acknowledgements.has(given) or is_current(before, previous, given.stamp)
+    )
+  })
+}
+
+fn is_current(db: State, job: Job, stamp: Stamp) -> Bool {
+  db.notes.get(stamp.note_id)?.revision == stamp.note_revision
+    and db.walls.get(job.wall_id)?.revision == stamp.wall_revision
+    and job.revision == stamp.job_revision
 }
 
 pub fn done_when_briefed(before: State, after: State) -> Bool {

@@ -1,7 +1,7 @@
 // These tests break each rule on purpose. The mutations never do, so nothing else would notice if a
 // rule were weakened or removed.
 import ./farmhouse { cold_feed, kitchen_wall, shelf }
-import ./state { Wall }
+import ./state { Acknowledgement, Wall }
 
 fn note_by(author_id: Str) -> Note {
   Note { wall_id: "wall", number: 1, author_id, recorded_at: Moment.epoch(), details: cold_feed }
@@ -102,6 +102,21 @@ test "a job is never deleted or reopened, and moving it gives it a new revision"
   expect not is_allowed("carl", db => db.jobs.put("closed", carls_job))
   expect not is_allowed("carl", db => edit_job(edit db, job => { job.plan.margin = 151 }))
   expect not is_allowed("carl", db => edit_job(edit db, job => { job.plan.area.face = :front }))
+}
+
+test "a note is acknowledged only as it stands" {
+  current = Stamp { note_id: "pipe", note_revision: 1, job_revision: 1, wall_revision: 1 }
+  stamp = Stamp {
+    note_id: each("pipe", "later"),
+    note_revision: each(1, 2),
+    job_revision: each(1, 2),
+    wall_revision: each(1, 2),
+  }
+
+  given = Acknowledgement { stamp, title: "Cold feed", at: Moment.epoch() }
+  acknowledged = Job { ..carls_job, acknowledgements: [given] }
+  expect is_allowed("carl", db => db.jobs.put("shelf", acknowledged)) == (stamp == current)
+  expect not is_allowed("olga", db => db.jobs.put("shelf", acknowledged))
 }
 
 test "a job is marked done only while it's briefed" {

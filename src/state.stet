@@ -121,6 +121,12 @@ pub State is saved_state.Stored {
     )
     proved require kept_history
 
+    kept_reading = tx.keeps_rule(
+      "a note is acknowledged only as it stands",
+      rules.acknowledged_as_it_stands(before, after),
+    )
+    proved require kept_reading
+
     kept_briefing = tx.keeps_rule(
       "a job is marked done only while it's briefed",
       rules.done_when_briefed(before, after),

@@ -1,0 +1,105 @@
+import calls { Edit }
+import tasks
+import server/scenarios { kill, start }
+import ../share/details { JobPlan, NoteDetails }
+import ./farmhouse { acknowledge_all, box, cold_feed, owner, shelf, shelf_behind_pipe, status_of }
+import ./main { play }
+
+with scenarios
+
+test "acknowledging every hazard briefs a job, through a restart, and only that job" {
+  play(() => {
+    site = shelf_behind_pipe()
+    second_job = site.carl.send(Server.jobs.post(site.wall_id, shelf))
+    acknowledge_all(site.carl, site.job_id)
+    kill()
+    start([])
+    expect site.status() is :briefed and status_of(site.carl, second_job) is :not_briefed
+    site.carl.send(Server.jobs.finish(site.job_id, Seen.of(shelf)))
+  })
+}
+
+test "nobody acknowledges a note for someone else, not even an owner" {
+  play(() => {
+    site = shelf_behind_pipe()
+    for other in [copy site.pia, owner()] {
+      expect not other.send(Server.hazards.for_job(site.job_id)).may_work
+      expect acknowledge_all(other, site.job_id) fails e
+        and e.message == "Only the job's own worker can do that."
+    }
+  })
+}
+
+test "a changed note has to be read again, but one that's saved as it was doesn't" {
+  play(() => {
+    site = shelf_behind_pipe()
+    old_stamp = site.hazards()[0].stamp
+    acknowledge_all(site.carl, site.job_id)
+    _ = site.pia.send(Server.notes.change(site.note_id, Edit.of(cold_feed, cold_feed)))
+    expect site.status() is :briefed
+
+    gas = NoteDetails { ..cold_feed, remarks: "It's gas!" }
+    _ = site.pia.send(Server.notes.change(site.note_id, Edit.of(cold_feed, gas)))
+    expect site.carl.send(Server.hazards.acknowledge(site.job_id, Seen.of(old_stamp))) fails e
+      and e.code == "changed_elsewhere"
+    expect site.status() is :not_briefed and site.hazards()[0].standing is :lapsed
+  })
+}
+
+test "a retired note can't be acknowledged, and has to be read again if it's brought back" {
+  play(() => {
+    site = shelf_behind_pipe()
+    acknowledging = Server.hazards.acknowledge(site.job_id, Seen.of(site.hazards()[0].stamp))
+    site.carl.send(acknowledging)
+    farmhouse.retire(site.pia, site.note_id)
+    expect site.carl.send(acknowledging) fails e
+      and e.message.contains("isn't in this job's briefing")
+    farmhouse.restore(site.pia, site.note_id)
+    expect site.status() is :not_briefed
+  })
+}
+
+test "moving a job or changing its margin ends its briefing, but renaming it doesn't" {
+  play(() => {
+    site = shelf_behind_pipe()
+    acknowledge_all(site.carl, site.job_id)
+    (changed, expected) = each(
+      (JobPlan { ..shelf, title: "Spice rack" }, jobs.Status.briefed),
+      (JobPlan { ..shelf, margin: 100 }, jobs.Status.not_briefed),
+      (JobPlan { ..shelf, area: box(:back, 2210, 1200, 800, 100) }, jobs.Status.not_briefed),
+    )
+
+    _ = site.carl.send(Server.jobs.change(site.job_id, Edit.of(shelf, changed)))
+    expect site.status() == expected
+  })
+}
+
+test "a note that's changed or added while the worker acknowledges is never taken as read" {
+  play(() => {
+    site = shelf_behind_pipe()
+    acknowledging = Server.hazards.acknowledge(site.job_id, Seen.of(site.hazards()[0].stamp))
+    gas = NoteDetails { ..cold_feed, title: "Gas" }
+    simulate(only: [], () => {
+      _ = tasks.map_index(3, i => match i {
+        0 => site.carl.post_call(acknowledging)
+        1 => site.pia.post_call(Server.notes.change(site.note_id, Edit.of(cold_feed, gas)))
+        else => site.pia.post_call(Server.notes.add(site.wall_id, gas))
+      })
+    })
+
+    expect site.hazards().count(hazard => hazard.standing is not :acknowledged) == 2
+  })
+}
+
+test "a nearby note is saved once and ends the briefing, even if the server or its disk fails" {
+  set_time_limit(5m)
+  play(() => {
+    site = shelf_behind_pipe()
+    acknowledge_all(site.carl, site.job_id)
+    same_call = site.pia.with_header("idempotency-key", "second-pipe")
+    _ = simulate(() => same_call.post_call(Server.notes.add(site.wall_id, cold_feed)))
+    _ = same_call.send(Server.notes.add(site.wall_id, cold_feed))
+    expect site.hazards().map(hazard => hazard.standing) == [:acknowledged, :unread]
+    expect site.status() is :not_briefed
+  })
+}
