@@ -106,3 +106,16 @@ fieldset[name=code] { display: contents }
 .facts { display: block }
 .facts dt { color: var(--muted-foreground); font-size: .8125rem; font-weight: 400 }
 .facts dd { margin: 0 0 .875rem }
+
+/* A briefing */
+.verdict {
+  --ink: light-dark(#1d6b3c, #7fd6a0);
+  display: flex; align-items: center; gap: .75rem; padding: .875rem 1rem;
+  border: 1px solid color-mix(in srgb, var(--ink) 40%, transparent); border-radius: var(--radius);
+  background: color-mix(in srgb, var(--ink) 9%, var(--card)); font-size: 1.0625rem;
+}
+.verdict.stop { --ink: var(--drill) }
+.verdict svg { flex: none; width: 1.5rem; height: 1.5rem }
+.verdict :is(svg, strong) { color: var(--ink) }
+.caption { margin-top: .75rem; padding-top: .75rem; border-top: 1px solid var(--border) }
+.note .row { margin-top: .375rem }

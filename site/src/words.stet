@@ -20,3 +20,7 @@ pub fn as_measured(place: Measurement, wall: WallDetails) -> Text {
   corner = "the {place.corner.label.lower_ascii()} corner of the {wall.room(place.face)} side"
   "{mm(place.across)} across and {mm(place.up_or_down)} {direction} from {corner}"
 }
+
+pub fn gap(length: Int) -> Text {
+  if length == 0 { "In the drilling area" } else { "{mm(length)} away" }
+}

@@ -1,0 +1,117 @@
+// A job's briefing, with the wall drawn from its worker's side.
+import calls
+import locale
+import extra/zoomable { Zoomable }
+import widgets/dialog
+import ../../src/hazards { Briefing }
+import ../../src/jobs
+import ./drawing { Drawing, Legend, Mark, Viewpoint }
+import ./hazard_list { HazardList, Verdict }
+import ./job_parts { StatusBadge }
+import ./layout { Shell }
+import ./words
+
+view JobScreen(id: Text) at "/jobs/{id}" in Shell {
+  live briefing = await Server.hazards.for_job(id)
+  live job = @briefing.job
+  live area = @job.plan.area
+  live is_open = @job.status is :not_briefed | :briefed
+  live marks =
+    drawing.backdrop(@briefing.further_off) + @briefing.hazards.map(hazard => Mark(hazard.note))
+
+  <title>{@job.plan.title}</title>
+  <header>
+    <hgroup>
+      <h1>{@job.plan.title}</h1>
+      <p>
+        "{@job.worker} · "
+        <a href="/walls/{@job.wall_id}?side={@area.face.name}">{@job.wall.name}</a>
+        if @job.plan.day is some(day) { " · {locale.date(day)}" }
+      </p>
+    </hgroup>
+    if @is_open { <JobButtons briefing={@briefing}/> } else { <StatusBadge status={@job.status}/> }
+  </header>
+  if @is_open { <Verdict briefing={@briefing}/> }
+  <div class="workbench">
+    <div class="board">
+      <Viewpoint wall={@job.wall} face={@area.face}/>
+      <Zoomable label="Drawing">
+        <Drawing
+          wall={@job.wall}
+          face={@area.face}
+          marks={@marks}
+          targets={[job_parts.target(@job)]}
+        />
+      </Zoomable>
+      <Legend has_targets={true}/>
+      <p class="caption">
+        "Drilling " <strong>{words.position(@area, @area.face, @job.wall.size)}</strong>
+      </p>
+    </div>
+    <div class="stack">
+      if @is_open { <HazardList briefing={@briefing}/> } else { <Record briefing={@briefing}/> }
+    </div>
+  </div>
+}
+
+view JobButtons(briefing: Briefing) {
+  live job = briefing.job
+  live decision = calls.deciding_on(@job.plan)
+
+  action finish() {
+    skip if running
+
+    if await dialog.confirm(
+      "Is the drilling finished?",
+      detail: "You won't be warned of new notes.",
+      accept: "It's finished",
+      decline: "Not yet",
+    ) {
+      await Server.jobs.finish(@job.id, @decision.seen)
+    }
+  }
+
+  action cancel() {
+    skip if running
+
+    if await dialog.confirm(
+      "Cancel this job?",
+      accept: "Cancel it",
+      decline: "Keep it",
+      is_destructive: true,
+    ) {
+      await Server.jobs.cancel(@job.id, @decision.seen)
+    }
+  }
+
+  <div class="row">
+    if briefing.may_cancel {
+      <button class="ghost" on.click={cancel()}>"Cancel job"</button>
+    }
+    if briefing.may_work {
+      <button
+        class.primary={@job.status is :briefed}
+        disabled={@job.status is not :briefed}
+        on.click={finish()}
+      >
+        "Mark done"
+      </button>
+    }
+  </div>
+}
+
+view Record(briefing: Briefing) {
+  <h2>"What {briefing.job.worker} acknowledged"</h2>
+  if briefing.record.is_empty() { <p class="empty">"No notes were acknowledged."</p> }
+  <ul class="list record">
+    for given in briefing.record key given.stamp.note_id {
+      <li>
+        <div>
+          <a href="/notes/{given.stamp.note_id}">{given.title}</a>
+          <small>{locale.date_time(given.at)}</small>
+        </div>
+      </li>
+    }
+  </ul>
+  <p class="byline">"The drawing shows the wall as it's known today."</p>
+}

@@ -1,0 +1,119 @@
+import calls { Edit }
+import test_tabs { css }
+import server/scenarios { becomes_true, wait }
+import ../share/details { JobPlan, NoteDetails }
+import ./farmhouse { acknowledge_all, box, cold_feed, drawn, owner, shelf, shelf_behind_pipe }
+import ./jobs
+import ./main { play }
+import ./notes
+
+with scenarios, test_tabs
+
+// On the Pantry side, its right edge is at 2,050, which is just where the shelf's margin ends.
+const socket = NoteDetails {
+  kind: :cable,
+  title: "Socket",
+  place: box(:front, 1950, 1100, 150, 90),
+}
+
+test "a briefing is drawn from the worker's side, and lists just what's within the margin" {
+  play(() => {
+    site = shelf_behind_pipe()
+    rot = NoteDetails { kind: :weak_spot, title: "Rot", place: box(:back, 2200, 1451, 300, 300) }
+    for note in [rot, socket] { _ = site.pia.send(Server.notes.add(site.wall_id, note)) }
+
+    tab = site.carl.open_tab("/jobs/{site.job_id}")
+    expect tab.is_visible("Seen from the Pantry side, with Kitchen behind")
+    expect drawn(tab, ".area") == "2200 1100 800 100"
+      and drawn(tab, ".margin") == "2050 950 1100 400"
+    expect drawn(tab, ".kind-pipe") == "2980 900 20 1500"
+      and drawn(tab, ".faded") == "2200 649 300 300"
+    expect tab.is_visible("Drilling 2,200–3,000 mm from the left, 1,200–1,300 mm up")
+    expect tab.texts(css(".stack > .notes .position")) == [
+      "2,980–3,000 mm from the left, 0–1,500 mm up",
+      "1,900–2,050 mm from the left, 1,100–1,190 mm up",
+    ]
+    expect tab.texts(css(".gap")) == ["In the drilling area", "150 mm away"]
+    expect tab.is_visible("1 note further off") and not tab.has_text(css("main"), "wall's edge")
+    expect tab.is_visible("Don't drill yet. You have 2 notes to acknowledge.")
+
+    tab.click("Acknowledge Cold feed")
+    expect tab.is_visible("Don't drill yet. You have 1 note to acknowledge.")
+      and tab.is_disabled("Mark done")
+    tab.click("Acknowledge Socket")
+    expect tab.is_visible("Briefed. Every note within the margin is acknowledged.")
+    tab.click("Mark done")
+    tab.click("It's finished")
+    expect tab.is_visible("Done") and tab.texts(css(".record a")) == ["Cold feed", "Socket"]
+  })
+}
+
+test "a briefing that's left open warns as soon as someone adds a nearby note" {
+  play(() => {
+    site = shelf_behind_pipe()
+    tab = site.carl.open_tab("/jobs/{site.job_id}")
+    tab.set_network(each(:ok, :lost_request(1), :lost_reply(1)))
+    tab.click("Acknowledge Cold feed")
+    expect becomes_true(45s, () => tab.is_visible("Briefed."))
+    _ = site.pia.send(Server.notes.add(site.wall_id, socket))
+    expect becomes_true(
+      15s,
+      () => tab.is_visible("Don't drill yet. You have 1 note to acknowledge."),
+    )
+  })
+}
+
+test "an acknowledgement that's overtaken by a change to the note is refused" {
+  play(() => {
+    site = shelf_behind_pipe()
+    tab = site.carl.open_tab("/jobs/{site.job_id}")
+    tab.set_network(:late_request(2s))
+    tab.click("Acknowledge Cold feed")
+    gas = NoteDetails { ..cold_feed, remarks: "It's gas!" }
+    _ = site.pia.send(Server.notes.change(site.note_id, Edit.of(cold_feed, gas)))
+    expect becomes_true(10s, () => tab.has_text(css("body"), "has changed since"))
+    expect site.status() is :not_briefed
+  })
+}
+
+test "marking a job done is refused if a new note gets there first" {
+  play(() => {
+    site = shelf_behind_pipe()
+    acknowledge_all(site.carl, site.job_id)
+    tab = site.carl.open_tab("/jobs/{site.job_id}")
+    tab.click("Mark done")
+    _ = site.pia.send(Server.notes.add(site.wall_id, socket))
+    tab.click("It's finished")
+    expect tab.has_text(css("body"), "you haven't acknowledged") and site.status() is :not_briefed
+  })
+}
+
+test "others can read a briefing but not act on it, though an owner can cancel the job" {
+  play(() => {
+    site = shelf_behind_pipe()
+    tab = site.pia.open_tab("/jobs/{site.job_id}")
+    expect tab.is_visible("Don't drill yet. carl has 1 note to acknowledge.")
+    for button in ["Acknowledge Cold feed", "Mark done", "Cancel job"] {
+      expect not tab.is_visible(button)
+    }
+
+    office = owner().open_tab("/jobs/{site.job_id}")
+    office.click("Cancel job")
+    office.click("Cancel it")
+    expect site.status() is :canceled
+  })
+}
+
+test "a briefing says what the log can't know" {
+  play(() => {
+    site = shelf_behind_pipe()
+    id = site.carl.send(Server.jobs.post(site.wall_id, JobPlan {
+      ..shelf,
+      area: box(:back, 149, 900, 10, 10),
+    }))
+
+    tab = site.carl.open_tab("/jobs/{id}")
+    expect tab.has_text(css(".verdict"), "the log only knows what people have put in it")
+    expect tab.has_text(css("main"), "The margin runs past this wall's edge.")
+  })
+}
