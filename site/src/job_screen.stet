@@ -89,6 +89,7 @@ view JobButtons(briefing: Briefing) {
       <button class="ghost" on.click={cancel()}>"Cancel job"</button>
     }
     if briefing.may_work {
+      <a class="button" href="/jobs/{@job.id}/edit">"Change"</a>
       <button
         class.primary={@job.status is :briefed}
         disabled={@job.status is not :briefed}

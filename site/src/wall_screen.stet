@@ -25,9 +25,14 @@ view WallScreen(id: Text, edit side: Face = :front) at "/walls/{id}" in Shell {
         if not @wall.construction.is_blank() { " · {@wall.construction}" }
       </p>
     </hgroup>
-    <a class="button" href="/walls/{id}/notes/new?side={@side.name}">
-      <Icon name={icons.map_pin}/>"Record a note"
-    </a>
+    <div class="row">
+      <a class="button" href="/walls/{id}/notes/new?side={@side.name}">
+        <Icon name={icons.map_pin}/>"Record a note"
+      </a>
+      <a class="button primary" href="/walls/{id}/jobs/new?side={@side.name}">
+        <Icon name={icons.drill}/>"Plan to drill"
+      </a>
+    </div>
   </header>
   <div class="workbench">
     <div class="board">
