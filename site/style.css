@@ -111,11 +111,15 @@ fieldset[name=code] { display: contents }
 .verdict {
   --ink: light-dark(#1d6b3c, #7fd6a0);
   display: flex; align-items: center; gap: .75rem; padding: .875rem 1rem;
-  border: 1px solid color-mix(in srgb, var(--ink) 40%, transparent); border-radius: var(--radius);
-  background: color-mix(in srgb, var(--ink) 9%, var(--card)); font-size: 1.0625rem;
+  border: 1px solid var(--ink); border-radius: var(--radius);
+  background: light-dark(#edf7f0, #15241b); font-size: 1.0625rem;
 }
-.verdict.stop { --ink: var(--drill) }
+.verdict.stop { --ink: var(--drill); background: light-dark(#fdefec, #2e1916) }
 .verdict svg { flex: none; width: 1.5rem; height: 1.5rem }
 .verdict :is(svg, strong) { color: var(--ink) }
 .caption { margin-top: .75rem; padding-top: .75rem; border-top: 1px solid var(--border) }
 .note .row { margin-top: .375rem }
+
+/* Lists of jobs */
+.jobs a { color: inherit; font-weight: 600; text-decoration-color: var(--border) }
+.wall-card .badge { justify-self: start }

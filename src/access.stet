@@ -51,6 +51,10 @@ pub type JobAction = read | work_on | cancel
 
 pub fn jobs(db: State, _user: User) -> List<(Text, Job)> { db.jobs.all().to_list() }
 
+pub fn jobs_on(db: State, _user: User, wall_id: Str) -> List<(Text, Job)> {
+  db.jobs.all_with_key(it => it.wall, wall_id).to_list()
+}
+
 pub fn job(db: State, user: User, id: Str, action: JobAction) -> Job {
   saved = db.jobs.get(id) else fail calls.not_found("There's no such job.")
   if job_refusal(user, saved, action) is some(reason) { fail calls.forbidden(reason) }

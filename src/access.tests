@@ -24,6 +24,7 @@ test "each route keeps users apart" with scenarios {
     :shared("/_calls/notes/in_context"),
     :shared("/_calls/notes/add"),
     :shared("/_calls/jobs/list"),
+    :shared("/_calls/jobs/open_on_wall"),
     :shared("/_calls/jobs/post"),
     :shared("/_calls/hazards/for_job"),
   ])

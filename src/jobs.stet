@@ -43,6 +43,18 @@ export query list(user: User, db: State) -> List<Job> {
   access.jobs(db, user).reversed().map(((id, saved)) => shown(db, user, id, saved))
 }
 
+export query open_on_wall(user: User, db: State, wall_id: Text) -> List<Job> {
+  open = access.jobs_on(db, user, wall_id).filter(((_, saved)) => saved.stage is :open)
+  open.map(((id, saved)) => shown(db, user, id, saved))
+}
+
+// The user's own open jobs.
+export query mine(user: User, db: State) -> List<Job> {
+  own = access.jobs(db, user)
+    .filter(((_, saved)) => saved.stage is :open and saved.worker_id == user.id)
+  own.map(((id, saved)) => shown(db, user, id, saved))
+}
+
 export mutation post(
   user: User,
   edit db: State,

@@ -6,6 +6,7 @@ import ./account_screen
 import ./home_screen
 import ./job_forms
 import ./job_screen
+import ./jobs_screen
 import ./layout { Layout }
 import ./note_forms
 import ./note_screen

@@ -4,15 +4,21 @@ import ../../share/details { is_same_name }
 import ../../share/geometry { Face }
 import ../../src/account
 import ../../src/house { WallSummary }
+import ../../src/jobs
 import ./drawing { Mark, Picture }
+import ./job_parts { JobList }
 import ./layout { Shell }
 import ./rooms
 import ./words
 
 view HomeScreen(edit room: Text = "") at "/" in Shell {
   live overview = await Server.house.overview()
+  live my_jobs = await Server.jobs.mine()
   live is_owner = await Server.account.is_owner()
 
+  if not @my_jobs.is_empty() {
+    <div class="card"><h2>"Your jobs"</h2><JobList listed={@my_jobs}/></div>
+  }
   <header>
     <hgroup>
       <h1>"What is behind this wall?"</h1>
@@ -52,10 +58,16 @@ view HomeScreen(edit room: Text = "") at "/" in Shell {
 
 view WallCard(summary: WallSummary, face: Face) {
   live wall = summary.wall.details
+  live not_briefed = summary.jobs.count(job => job.status is :not_briefed)
 
   <li class="wall-card">
     <div class="thumbnail">
-      <Picture wall={@wall} face={face} marks={summary.notes.map(note => Mark(note))}/>
+      <Picture
+        wall={@wall}
+        face={face}
+        marks={summary.notes.map(note => Mark(note))}
+        targets={summary.jobs.map(job_parts.target)}
+      />
     </div>
     <div>
       <h3><a href="/walls/{summary.wall.id}?side={face.name}">{@wall.name}</a></h3>
@@ -65,6 +77,9 @@ view WallCard(summary: WallSummary, face: Face) {
       <p class="byline">
         "{words.size(@wall.size)} · {summary.notes.size.with_noun("note", "notes")}"
       </p>
+      if @not_briefed > 0 {
+        <span class="badge danger">"{@not_briefed.with_noun("job", "jobs")} not briefed"</span>
+      }
     </div>
   </li>
 }

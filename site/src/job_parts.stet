@@ -1,4 +1,5 @@
 // How a job appears on several screens.
+import locale
 import ../../src/jobs { Job, Status }
 import ./drawing { Target }
 
@@ -15,4 +16,23 @@ pub view StatusBadge(status: Status) {
   <span class="badge" class.danger={status is :not_briefed} class.success={status is :briefed}>
     {status_label(status)}
   </span>
+}
+
+// Those that aren't briefed come first.
+pub view JobList(listed: List<Job>) {
+  <ul class="list jobs">
+    for job in listed.sorted_by(it => Int(it.status)) {
+      <li>
+        <div>
+          <a href="/jobs/{job.id}">{job.plan.title}</a>
+          <small>
+            if not job.is_mine { "{job.worker} · " }
+            "{job.wall.name}, {job.wall.room(job.plan.area.face)} side"
+            if job.plan.day is some(day) { " · {locale.date(day)}" }
+          </small>
+        </div>
+        <StatusBadge status={job.status}/>
+      </li>
+    }
+  </ul>
 }

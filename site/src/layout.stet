@@ -5,6 +5,7 @@ import router
 import widgets/dialog
 import widgets/toasts
 import ../../src/account
+import ../../src/jobs
 import ./sign_in { SignInAgain }
 
 // Goes around every screen.
@@ -26,6 +27,8 @@ pub view Porch(children: view()) in Layout { <main class="flow narrow">children(
 pub view Shell(children: view()) in Layout {
   live name = await Server.account.my_name()
   live is_owner = await Server.account.is_owner()
+  live my_jobs = await Server.jobs.mine()
+  live not_briefed = @my_jobs.count(job => job.status is :not_briefed)
   live section = Text(router.segments().first() else "walls")
 
   // A briefing that's left open has to show a note that someone else has just added.
@@ -37,6 +40,14 @@ pub view Shell(children: view()) in Layout {
       <nav>
         <a href="/" aria-current={if @section is "walls" | "notes" { "page" }}>
           <Icon name={icons.brick_wall}/>"Walls"
+        </a>
+        <a href="/jobs" aria-current={if @section == "jobs" { "page" }}>
+          <Icon name={icons.drill}/>"Jobs"
+          if @not_briefed > 0 {
+            <span class="badge danger" title="Jobs of yours that aren't briefed">
+              "{@not_briefed}"
+            </span>
+          }
         </a>
         if @is_owner {
           <a href="/people" aria-current={if @section == "people" { "page" }}>

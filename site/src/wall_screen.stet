@@ -3,9 +3,11 @@ import icons { Icon }
 import extra/zoomable { Zoomable }
 import ../../share/details { WallDetails }
 import ../../share/geometry { Face }
+import ../../src/jobs
 import ../../src/notes { Note }
 import ../../src/walls
 import ./drawing { Drawing, Legend, Mark }
+import ./job_parts { JobList }
 import ./layout { Shell }
 import ./note_parts { NoteSummary }
 import ./words
@@ -13,6 +15,7 @@ import ./words
 view WallScreen(id: Text, edit side: Face = :front) at "/walls/{id}" in Shell {
   live found = await Server.walls.one(id)
   live all_notes = await Server.notes.on_wall(id)
+  live open_jobs = await Server.jobs.open_on_wall(id)
   live wall = @found.details
   live current = drawing.in_force(@all_notes)
 
@@ -38,11 +41,20 @@ view WallScreen(id: Text, edit side: Face = :front) at "/walls/{id}" in Shell {
     <div class="board">
       <SidePicker wall={@wall} side={edit @side}/>
       <Zoomable label="Drawing">
-        <Drawing wall={@wall} face={@side} marks={@current.map(note => Mark(note))}/>
+        <Drawing
+          wall={@wall}
+          face={@side}
+          marks={@current.map(note => Mark(note))}
+          targets={@open_jobs.map(job_parts.target)}
+        />
       </Zoomable>
-      <Legend/>
+      <Legend has_targets={not @open_jobs.is_empty()}/>
     </div>
     <div class="stack">
+      if not @open_jobs.is_empty() {
+        <h2>"Planned drilling"</h2>
+        <JobList listed={@open_jobs}/>
+      }
       <h2>"In this wall"</h2>
       if @current.is_empty() {
         <p class="empty">"Nothing is recorded here. That doesn't mean that the wall is empty."</p>
