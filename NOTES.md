@@ -47,7 +47,7 @@
 - A wall's two rooms differ, and no two walls share a name. Capitals and spacing don't count.
 - A measurement is kept as it was taken. If an owner corrects a wall's size, each note and job keeps
   its distance from its own corner. The correction is refused if one would no longer fit.
-- Once a wall has a note or a job, its rooms can be renamed but can't change sides.
+- A wall's rooms can be renamed, but can't change sides, which would mirror all that's pinned to it.
 - A retired note needs a reason. It stays in the record, but leaves the drawings and briefings.
 - A job's day is optional, and can't be set to one that has passed in every time zone. A job whose
   day has gone by stays open, and its worker is still warned.

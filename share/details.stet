@@ -30,6 +30,11 @@ pub fn WallDetails.room(self, face: Face) -> Str {
   }
 }
 
+// Whether every measurement means the same on both.
+pub fn WallDetails.has_same_layout(self, other: WallDetails) -> Bool {
+  @size == other.size and @front_room == other.front_room and @back_room == other.back_room
+}
+
 pub table Kind | label: Str {
   pipe         | "Pipe"
   cable        | "Cable"

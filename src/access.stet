@@ -2,7 +2,7 @@
 // test the user themselves. Only invited people have accounts, and each of them may read every row,
 // so a function that only reads asks for nothing more than a `User`.
 import calls
-import server/backend { User }
+import server/backend { Staff, User }
 import ./roles
 import ./state { Job, Note, Stage, State, Wall }
 
@@ -12,7 +12,12 @@ pub fn is_owner(user: User) -> Bool { roles.with_rank(user.role) is :owner }
 
 pub fn walls(db: State, _user: User) -> List<(Text, Wall)> { db.walls.all().to_list() }
 
-pub fn wall(db: State, _user: User, id: Str) -> Wall {
+pub fn wall(db: State, _user: User, id: Str) -> Wall { find_wall(db, id) }
+
+// Only an owner's call is given a `Staff`.
+pub fn wall_to_change(db: State, _owner: Staff, id: Str) -> Wall { find_wall(db, id) }
+
+fn find_wall(db: State, id: Str) -> Wall {
   db.walls.get(id)
     else fail calls.not_found("That wall isn't in the list. It may have been removed.")
 }

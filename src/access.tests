@@ -57,7 +57,9 @@ fn set_up_users(name: Str) -> Customer {
   Customer {
     people: [user],
     staff: [copy admin],  // They may see every user's data.
-    staff_only: ["/_calls/people/*", "/_calls/walls/add"],
+    staff_only: [
+      "/_calls/people/*", "/_calls/walls/add", "/_calls/walls/change", "/_calls/walls/remove",
+    ],
     refused: [(signed_out, "/_calls/account/my_name")],
     leavers: [(leaver, admin.new_call(Server.people.set_disabled(leaver_id, true)))],
   }
@@ -74,5 +76,9 @@ fn do_some_work(user: TestClient, wall_id: Str) {
   user.send(Server.jobs.cancel(user.send(Server.jobs.post(wall_id, hook)), Seen.of(hook)))
   job_id = user.send(Server.jobs.post(wall_id, hook))
   _ = user.send(Server.jobs.change(job_id, Edit.of(hook, shelf)))
-  farmhouse.acknowledge_all(user, job_id)
+
+  // The test changes the user's own notes, so this acknowledges one of the owner's.
+  other_wall = add_wall(WallDetails { ..kitchen_wall, name: wall_id })
+  _ = farmhouse.owner().send(Server.notes.add(other_wall, cold_feed))
+  farmhouse.acknowledge_all(user, user.send(Server.jobs.post(other_wall, shelf)))
 }

@@ -1,5 +1,6 @@
 // The tests that `State.rules` makes of each change. Each is true if the change keeps its rule.
 import server/saved_state { Tx }
+import ../share/details { WallDetails }
 import ./briefing
 import ./roles { Role }
 import ./state { Job, Note, Stamp, State }
@@ -14,6 +15,21 @@ pub fn names_by_self_or_owner(before: State, after: State, tx: Tx) -> Bool {
 
 pub fn walls_by_owner(before: State, after: State, tx: Tx) -> Bool {
   after.walls.all_changes(before.walls, (_, _, _) => is_owner(tx))
+}
+
+pub fn layout_is_revised(before: State, after: State) -> Bool {
+  after.walls.all_changes(before.walls, (_, old_wall, new_wall) => {
+    previous = old_wall else return true
+    wall = new_wall else return true
+    reworded = WallDetails {
+      ..previous.details,
+      name: wall.details.name,
+      construction: wall.details.construction,
+    }
+
+    wall.revision > previous.revision
+      or (wall.revision == previous.revision and wall.details == reworded)
+  })
 }
 
 // ## Notes

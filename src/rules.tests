@@ -52,6 +52,12 @@ test "only an owner adds, changes or removes a wall" {
   expect is_allowed(person, db => db.walls.put(id, wall)) == (person == "olga")
 }
 
+test "a change to a wall's size or rooms gives it a new revision" {
+  var wall = Wall { details: kitchen_wall, revision: each(1, 2) }
+  if each(true, false) { wall.details.size.width = 4001 } else { wall.details.back_room = "Hall" }
+  expect is_allowed("olga", db => db.walls.put("wall", wall)) == (wall.revision == 2)
+}
+
 test "a note is its author's, though an owner may retire it" {
   person = each("pia", "olga", "carl")
   expect is_allowed(person, db => db.notes.put("new", note_by("pia"))) == (person == "pia")
@@ -82,8 +88,8 @@ test "every note in force lies on its wall" {
 
   expect not is_allowed("olga", db => db.walls.remove("wall"))
 
-  var narrow = Wall { details: kitchen_wall }
-  narrow.details.size.width = 1019
+  var narrow = Wall { details: kitchen_wall, revision: 2 }
+  narrow.details.size.height = 1499
   expect not is_allowed("olga", db => db.walls.put("wall", narrow))
 }
 

@@ -97,6 +97,12 @@ pub State is saved_state.Stored {
     )
     proved require kept_walls
 
+    kept_layout = tx.keeps_rule(
+      "a change to a wall's size or rooms gives it a new revision",
+      rules.layout_is_revised(before, after),
+    )
+    proved require kept_layout
+
     kept_notes = tx.keeps_rule(
       "a note is its author's, though an owner may retire it",
       rules.notes_by_author(before, after, tx),

@@ -1,5 +1,5 @@
 // The walls of the house, which the owners list.
-import calls
+import calls { Edit, Seen }
 import server/backend { Staff, Tx, User }
 import ../share/details { WallDetails, is_same_name, name_key }
 import ../share/geometry { Measurement, WallSize }
@@ -22,6 +22,59 @@ export mutation add(_: Staff, edit db: State, edit tx: Tx, details: WallDetails)
   check_names(db, id, details)
   db.walls.insert(id, state.Wall { details })
   id
+}
+
+export mutation change(
+  owner: Staff,
+  edit db: State,
+  id: Text,
+  details: Edit<WallDetails>,
+) -> WallDetails {
+  var wall = access.wall_to_change(db, owner, id)
+  changed = details.over(wall.details)
+  if changed == wall.details { return changed }
+  check_names(db, id, changed)
+  check_same_sides(wall.details, changed)
+  check_all_still_fit(db, id, changed.size)
+
+  if not changed.has_same_layout(wall.details) { wall.revision += 1 }
+  wall.details = changed
+  db.walls.put(id, wall)
+  changed
+}
+
+export mutation remove(owner: Staff, edit db: State, seen: Seen<Wall>) {
+  id = seen.value.id
+  wall = access.wall_to_change(db, owner, id)
+  seen.check_unchanged(Wall { id, details: wall.details })
+  if db.notes.count_by(it => it.wall, id) > 0 or db.jobs.count_by(it => it.wall, id) > 0 {
+    fail calls.invalid("This wall has notes or jobs, so it stays in the record.")
+  }
+
+  db.walls.remove(id)
+}
+
+fn check_same_sides(saved: WallDetails, changed: WallDetails) {
+  if is_same_name(changed.front_room, saved.back_room)
+      or is_same_name(changed.back_room, saved.front_room) {
+    fail calls.invalid(
+      "A room can't change sides, since that would mirror what was measured in it."
+    )
+  }
+}
+
+fn check_all_still_fit(db: State, id: Str, size: WallSize) {
+  for note in db.notes.all_with_key(it => it.wall, id).values() {
+    if note.why_retired is none and not note.details.place.fits(size) {
+      fail calls.invalid("At that size, the note “{note.details.title}” would be off the wall.")
+    }
+  }
+
+  for job in db.jobs.all_with_key(it => it.wall, id).values() {
+    if job.stage is :open and not job.plan.area.fits(size) {
+      fail calls.invalid("At that size, the job “{job.plan.title}” would be off the wall.")
+    }
+  }
 }
 
 // People tell walls and their sides apart by these names, so a repeated one could send them to the

@@ -1,7 +1,9 @@
 import test_tabs { css }
 import server/scenarios { anonymous }
 import ./account { joined }
-import ./farmhouse { add_wall, cold_feed, drawn, kitchen_wall, owner }
+import ./farmhouse {
+  acknowledge_all, add_wall, cold_feed, drawn, kitchen_wall, owner, shelf_behind_pipe,
+}
 import ./main { play }
 import ./notes
 
@@ -77,5 +79,66 @@ test "an owner adds a wall, after typing its width in meters by mistake" with te
     tab.click("Add the wall")
     expect tab.is_visible("4,000 × 2,400 mm")
     expect owner().send(Server.walls.list())[0].details == kitchen_wall
+  })
+}
+
+fn resizing(width: geometry.WallLength, height: geometry.WallLength) -> Edit<WallDetails> {
+  Edit.of(kitchen_wall, WallDetails { ..kitchen_wall, size: WallSize { width, height } })
+}
+
+test "correcting a wall's width keeps each measurement from its own corner, and ends briefings"
+    with test_tabs {
+  play(() => {
+    site = shelf_behind_pipe()
+    acknowledge_all(site.carl, site.job_id)
+    tab = owner().open_tab("/walls/{site.wall_id}/edit")
+    tab.type("Built of (optional)", "Brick")
+    tab.click("Save")
+    expect site.status() is :briefed
+
+    tab.click("Change")
+    tab.type("Width in mm", "4100")
+    tab.click("Save")
+    expect drawn(tab, ".mark") == "1000 900 20 1500" and drawn(tab, ".area") == "1100 1100 800 100"
+    expect site.status() is :not_briefed and site.hazards()[0].gap == 80
+  })
+}
+
+test "a wall can't shrink past a note or a job, swap its rooms, or be removed from under them" {
+  play(() => {
+    (id, olga) = (shelf_behind_pipe().wall_id, owner())
+    expect olga.send(Server.walls.change(id, resizing(4000, 1499))) fails e
+      and e.message == "At that size, the note “Cold feed” would be off the wall."
+    expect olga.send(Server.walls.change(id, resizing(2999, 2400))) fails e
+      and e.message == "At that size, the job “Jam shelf” would be off the wall."
+    swapped = WallDetails { ..kitchen_wall, front_room: "pantry", back_room: "Hall" }
+    expect olga.send(Server.walls.change(id, Edit.of(kitchen_wall, swapped))) fails e
+      and e.message.starts_with("A room can't change sides")
+    expect olga.send(Server.walls.remove(Seen.of(Wall { id, details: kitchen_wall }))) fails e
+      and e.message == "This wall has notes or jobs, so it stays in the record."
+  })
+}
+
+test "a retired note isn't brought back to a wall that has shrunk past it" {
+  play(() => {
+    site = shelf_behind_pipe()
+    farmhouse.retire(site.pia, site.note_id)
+    _ = owner().send(Server.walls.change(site.wall_id, resizing(4000, 1499)))
+    expect farmhouse.restore(site.pia, site.note_id) fails e and e.message.contains("runs off")
+  })
+}
+
+test "only an owner changes or removes a wall" with test_tabs {
+  play(() => {
+    (id, pia) = (add_wall(), joined("pia"))
+    expect not pia.open_tab("/walls/{id}").is_visible("Change")
+    expect pia.send(Server.walls.change(id, resizing(3000, 2400))) fails e and e.kind is :forbidden
+    expect pia.send(Server.walls.remove(Seen.of(Wall { id, details: kitchen_wall }))) fails e
+      and e.kind is :forbidden
+
+    tab = owner().open_tab("/walls/{id}/edit")
+    tab.click("Remove the wall")
+    tab.click("Remove it")
+    expect tab.address() == "/" and pia.send(Server.walls.list()).is_empty()
   })
 }

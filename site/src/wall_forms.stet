@@ -1,6 +1,8 @@
 // The owners' forms for a wall.
+import calls
 import editing { Draft }
 import router
+import widgets/dialog
 import ../../share/details { WallDetails }
 import ../../src/walls
 import ./layout { Field, LengthField, Shell }
@@ -24,6 +26,43 @@ view NewWallScreen() at "/walls/new" in Shell {
     <footer>
       <button type="button" on.click={router.push("/")}>"Cancel"</button>
       <button class="primary">"Add the wall"</button>
+    </footer>
+  </form>
+}
+
+view EditWallScreen(id: Text) at "/walls/{id}/edit" in Shell {
+  live wall = await Server.walls.one(id)
+  live decision = calls.deciding_on(@wall)
+  var draft = Draft.of(@wall.details)
+
+  action remove() {
+    skip if running
+
+    if await dialog.confirm("Remove this wall?", accept: "Remove it", is_destructive: true) {
+      await Server.walls.remove(@decision.seen)
+      router.push("/")
+    }
+  }
+
+  <title>"Change a wall"</title>
+  <h1>"Change a wall"</h1>
+  <form
+    class="card short-form"
+    edits={edit @draft}
+    key={id}
+    on.submit={
+      await Server.walls.change(id, form)
+      router.push("/walls/{id}")
+    }
+  >
+    <WallFields wall={edit @draft}/>
+    <p class="alert">
+      "Each note and job keeps its distance from the corner that it was measured from. If you change the size or a room, workers have to acknowledge their notes again."
+    </p>
+    <footer>
+      <button type="button" class="ghost" on.click={remove()}>"Remove the wall"</button>
+      <button type="button" on.click={router.push("/walls/{id}")}>"Cancel"</button>
+      <button class="primary">"Save"</button>
     </footer>
   </form>
 }

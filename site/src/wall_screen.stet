@@ -3,6 +3,7 @@ import icons { Icon }
 import extra/zoomable { Zoomable }
 import ../../share/details { WallDetails }
 import ../../share/geometry { Face }
+import ../../src/account
 import ../../src/jobs
 import ../../src/notes { Note }
 import ../../src/walls
@@ -16,6 +17,7 @@ view WallScreen(id: Text, edit side: Face = :front) at "/walls/{id}" in Shell {
   live found = await Server.walls.one(id)
   live all_notes = await Server.notes.on_wall(id)
   live open_jobs = await Server.jobs.open_on_wall(id)
+  live is_owner = await Server.account.is_owner()
   live wall = @found.details
   live current = drawing.in_force(@all_notes)
 
@@ -29,6 +31,7 @@ view WallScreen(id: Text, edit side: Face = :front) at "/walls/{id}" in Shell {
       </p>
     </hgroup>
     <div class="row">
+      if @is_owner { <a class="button ghost" href="/walls/{id}/edit">"Change"</a> }
       <a class="button" href="/walls/{id}/notes/new?side={@side.name}">
         <Icon name={icons.map_pin}/>"Record a note"
       </a>
