@@ -123,3 +123,6 @@ fieldset[name=code] { display: contents }
 /* Lists of jobs */
 .jobs a { color: inherit; font-weight: 600; text-decoration-color: var(--border) }
 .wall-card .badge { justify-self: start }
+
+/* The log */
+.log a { color: inherit; text-decoration-color: var(--border) }

@@ -3,8 +3,9 @@
 // so a function that only reads asks for nothing more than a `User`.
 import calls
 import server/backend { Staff, User }
+import server/store
 import ./roles
-import ./state { Job, Note, Stage, State, Wall }
+import ./state { Entry, Job, Note, Stage, State, Wall }
 
 pub fn is_owner(user: User) -> Bool { roles.with_rank(user.role) is :owner }
 
@@ -78,4 +79,10 @@ table job_rules(action: JobAction, stage: Stage, is_worker: Bool, by_owner: Bool
   :cancel  | :open     | false | true  => none
   :cancel  | :open     | false | false => "Only its worker or an owner can cancel a job."
   :work_on | :open     | false | _     => "Only the job's own worker can do that."
+}
+
+// ## The log
+
+pub fn log_page(db: State, _user: User, cursor: Str, size: Size) -> store.Page<(Text, Entry)> {
+  db.log.all().reversed().page(cursor, size, (id, entry) => some((copy id, copy entry)))
 }

@@ -5,6 +5,7 @@ import ../share/geometry
 import ./access
 import ./briefing
 import ./jobs { Job }
+import ./log
 import ./notes { Note }
 import ./state { Acknowledgement, Stamp, State }
 
@@ -68,4 +69,6 @@ export mutation acknowledge(user: User, edit db: State, edit tx: Tx, id: Text, s
   job.acknowledgements.retain(given => given.stamp.note_id != note_id)
   job.acknowledgements.push(Acknowledgement { stamp, title: note.details.title, at: tx.now })
   db.jobs.put(id, job)
+  deed = "acknowledged “{note.details.title}” for “{job.plan.title}”"
+  log.write(edit db, edit tx, job.wall_id, :job(id), deed)
 }

@@ -6,6 +6,7 @@ import ../share/details { JobPlan, WallDetails }
 import ./access
 import ./account
 import ./briefing
+import ./log
 import ./state { State }
 import ./walls
 
@@ -66,6 +67,7 @@ export mutation post(
   check_not_past(plan.day, tx.now)
   id = tx.new_id()
   db.jobs.insert(id, state.Job { wall_id, worker_id: user.id, plan })
+  log.write(edit db, edit tx, wall_id, :job(id), "posted the job “{plan.title}”")
   id
 }
 
@@ -85,10 +87,11 @@ export mutation change(
   if changed.area != job.plan.area or changed.margin != job.plan.margin { job.revision += 1 }
   job.plan = changed
   db.jobs.put(id, job)
+  log.write(edit db, edit tx, job.wall_id, :job(id), "changed the job “{changed.title}”")
   changed
 }
 
-export mutation finish(user: User, edit db: State, id: Text, plan: Seen<JobPlan>) {
+export mutation finish(user: User, edit db: State, edit tx: Tx, id: Text, plan: Seen<JobPlan>) {
   job = access.job(db, user, id, :work_on)
   plan.check_unchanged(job.plan)
   if not briefing.is_briefed(db, access.wall(db, user, job.wall_id), job) {
@@ -96,12 +99,14 @@ export mutation finish(user: User, edit db: State, id: Text, plan: Seen<JobPlan>
   }
 
   db.jobs.put(id, state.Job { ..job, stage: :done })
+  log.write(edit db, edit tx, job.wall_id, :job(id), "finished “{job.plan.title}”")
 }
 
-export mutation cancel(user: User, edit db: State, id: Text, plan: Seen<JobPlan>) {
+export mutation cancel(user: User, edit db: State, edit tx: Tx, id: Text, plan: Seen<JobPlan>) {
   job = access.job(db, user, id, :cancel)
   plan.check_unchanged(job.plan)
   db.jobs.put(id, state.Job { ..job, stage: :canceled })
+  log.write(edit db, edit tx, job.wall_id, :job(id), "canceled “{job.plan.title}”")
 }
 
 // The server doesn't know the house's time zone, so it goes by the one that's furthest behind.

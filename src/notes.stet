@@ -4,6 +4,7 @@ import server/backend { Tx, User }
 import ../share/details { Name, NoteDetails, WallDetails }
 import ./access
 import ./account
+import ./log
 import ./state { State }
 import ./walls
 
@@ -69,12 +70,14 @@ export mutation add(
     details,
   })
 
+  log.write(edit db, edit tx, wall_id, :note(id), "recorded “{details.title}”")
   id
 }
 
 export mutation change(
   user: User,
   edit db: State,
+  edit tx: Tx,
   id: Text,
   details: Edit<NoteDetails>,
 ) -> NoteDetails {
@@ -84,24 +87,35 @@ export mutation change(
   // Workers have to acknowledge each new revision, so saving the form as it was mustn't make one.
   if changed != saved.details {
     revise(edit db, user, id, state.Note { ..saved, details: changed })
+    log.write(edit db, edit tx, saved.wall_id, :note(id), "changed the note “{changed.title}”")
   }
 
   changed
 }
 
 // For a pipe that has been taken out, or a note that was a mistake.
-export mutation retire(user: User, edit db: State, id: Text, revision: Seen<Int>, reason: Name) {
+export mutation retire(
+  user: User,
+  edit db: State,
+  edit tx: Tx,
+  id: Text,
+  revision: Seen<Int>,
+  reason: Name,
+) {
   saved = access.note(db, user, id, :retire)
   revision.check_unchanged(saved.revision)
   if saved.why_retired is not none { fail calls.invalid("That note has already been retired.") }
   revise(edit db, user, id, state.Note { ..saved, why_retired: reason })
+  deed = "retired “{saved.details.title}”: {reason}"
+  log.write(edit db, edit tx, saved.wall_id, :note(id), deed)
 }
 
-export mutation restore(user: User, edit db: State, id: Text, revision: Seen<Int>) {
+export mutation restore(user: User, edit db: State, edit tx: Tx, id: Text, revision: Seen<Int>) {
   saved = access.note(db, user, id, :retire)
   revision.check_unchanged(saved.revision)
   if saved.why_retired is none { fail calls.invalid("That note is already in force.") }
   revise(edit db, user, id, state.Note { ..saved, why_retired: none })
+  log.write(edit db, edit tx, saved.wall_id, :note(id), "brought back “{saved.details.title}”")
 }
 
 // Saves a changed note as its next revision.

@@ -6,6 +6,7 @@ import ./account_mail
 import ./hazards
 import ./house
 import ./jobs
+import ./log
 import ./notes
 import ./people
 import ./reset
@@ -25,6 +26,7 @@ pub fn add(edit router: backend.Router) {
   hazards.add_routes(edit router)
   house.add_routes(edit router)
   jobs.add_routes(edit router)
+  log.add_routes(edit router)
   notes.add_routes(edit router)
   people.add_routes(edit router)
   reset.add_routes(edit router)

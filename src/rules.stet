@@ -130,3 +130,10 @@ fn job_fits(db: State, job: Job) -> Bool {
   wall = db.walls.get(job.wall_id) else return false
   job.stage is not :open or job.plan.area.fits(wall.details.size)
 }
+
+// ## The log
+
+pub fn log_only_grows(before: State, after: State, tx: Tx) -> Bool {
+  after.log.all_old_rows(before.log, _ => false)
+    and after.log.all_new_values(before.log, entry => entry.person_id, id => id == tx.user_id)
+}

@@ -1,7 +1,7 @@
 // These tests break each rule on purpose. The mutations never do, so nothing else would notice if a
 // rule were weakened or removed.
 import ./farmhouse { cold_feed, kitchen_wall, shelf }
-import ./state { Acknowledgement, Wall }
+import ./state { Acknowledgement, Entry, Wall }
 
 fn note_by(author_id: Str) -> Note {
   Note { wall_id: "wall", number: 1, author_id, recorded_at: Moment.epoch(), details: cold_feed }
@@ -21,12 +21,21 @@ fn edit_job(edit db: State, make_edit: fn(edit Job)) {
   db.jobs.put("shelf", job)
 }
 
+const pias_entry = Entry {
+  at: Moment.epoch(),
+  person_id: "pia",
+  wall_id: "wall",
+  subject: :wall,
+  deed: "looked",
+}
+
 fn sample_state() -> State {
   var db = State {}
   db.walls.insert("wall", Wall { details: kitchen_wall })
   db.notes.insert("pipe", note_by("pia"))
   db.jobs.insert("shelf", carls_job)
   db.jobs.insert("closed", Job { ..carls_job, stage: :canceled })
+  db.log.insert("first", pias_entry)
   db
 }
 
@@ -137,4 +146,11 @@ test "every open job lies on its wall" {
   var narrow = Wall { details: kitchen_wall, revision: 2 }
   narrow.details.size.width = 2999
   expect not is_allowed("olga", db => db.walls.put("wall", narrow))
+}
+
+test "the log is only added to, and in one's own name" {
+  person = each("pia", "olga")
+  expect is_allowed(person, db => db.log.put("second", pias_entry)) == (person == "pia")
+  expect not is_allowed(person, db => db.log.put("first", Entry { ..pias_entry, deed: "left" }))
+  expect not is_allowed(person, db => db.log.remove("first"))
 }

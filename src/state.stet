@@ -53,6 +53,10 @@ pub JobIndexes is store.Indexes<Text, Job> {
   fn add_keys(edit self, _id: Text, job: Job) { @wall.add(job.wall_id) }
 }
 
+pub type Subject = wall | note(id: Text) | job(id: Text)
+
+pub data Entry { at: Moment, person_id: Text, wall_id: Text, subject: Subject, deed: Text }
+
 // Everyone who is signed in may see all of these rows, so none is private.
 pub type State {
   // By user id. Show these to others, and not email addresses.
@@ -60,6 +64,7 @@ pub type State {
   pub walls: store.Table<Text, Wall> = store.Table(),
   pub notes: store.Table<Text, Note, store.InMemory, NoteIndexes> = store.Table(),
   pub jobs: store.Table<Text, Job, store.InMemory, JobIndexes> = store.Table(),
+  pub log: store.Table<Text, Entry> = store.Table(),
 }
 
 pub State is store.Tables
@@ -84,7 +89,7 @@ pub State is saved_state.Stored {
   // broken. Each `proved require` also has `stet prove` show that no mutation breaks that rule.
   fn rules(before: State, after: State, edit tx: saved_state.Tx) {
     // A new table won't compile until it's listed here, as a reminder to give it rules.
-    State { names: _, walls: _, notes: _, jobs: _ } = after
+    State { names: _, walls: _, notes: _, jobs: _, log: _ } = after
 
     tx.guard_rule(
       "only an owner sets someone else's name",
@@ -138,6 +143,12 @@ pub State is saved_state.Stored {
       rules.done_when_briefed(before, after),
     )
     proved require kept_briefing
+
+    kept_log = tx.keeps_rule(
+      "the log is only added to, and in one's own name",
+      rules.log_only_grows(before, after, tx),
+    )
+    proved require kept_log
   }
 
   // These are also tested on all the rows when a new release starts.

@@ -4,6 +4,7 @@ import server/backend { Staff, Tx, User }
 import ../share/details { WallDetails, is_same_name, name_key }
 import ../share/geometry { Measurement, WallSize }
 import ./access
+import ./log
 import ./state { State }
 
 pub data Wall { key id: Text, details: WallDetails }
@@ -21,12 +22,14 @@ export mutation add(_: Staff, edit db: State, edit tx: Tx, details: WallDetails)
   id = tx.new_id()
   check_names(db, id, details)
   db.walls.insert(id, state.Wall { details })
+  log.write(edit db, edit tx, id, :wall, "added “{details.name}”")
   id
 }
 
 export mutation change(
   owner: Staff,
   edit db: State,
+  edit tx: Tx,
   id: Text,
   details: Edit<WallDetails>,
 ) -> WallDetails {
@@ -40,10 +43,12 @@ export mutation change(
   if not changed.has_same_layout(wall.details) { wall.revision += 1 }
   wall.details = changed
   db.walls.put(id, wall)
+  size = "{changed.size.width} × {changed.size.height} mm"
+  log.write(edit db, edit tx, id, :wall, "changed “{changed.name}”, which is {size}")
   changed
 }
 
-export mutation remove(owner: Staff, edit db: State, seen: Seen<Wall>) {
+export mutation remove(owner: Staff, edit db: State, edit tx: Tx, seen: Seen<Wall>) {
   id = seen.value.id
   wall = access.wall_to_change(db, owner, id)
   seen.check_unchanged(Wall { id, details: wall.details })
@@ -52,6 +57,7 @@ export mutation remove(owner: Staff, edit db: State, seen: Seen<Wall>) {
   }
 
   db.walls.remove(id)
+  log.write(edit db, edit tx, id, :wall, "removed “{wall.details.name}”")
 }
 
 fn check_same_sides(saved: WallDetails, changed: WallDetails) {

@@ -8,6 +8,7 @@ import ./job_forms
 import ./job_screen
 import ./jobs_screen
 import ./layout { Layout }
+import ./log_screen
 import ./note_forms
 import ./note_screen
 import ./people_screen

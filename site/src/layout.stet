@@ -3,7 +3,6 @@ import avatar { Avatar }
 import icons { Icon }
 import router
 import widgets/dialog
-import widgets/toasts
 import ../../src/account
 import ../../src/jobs
 import ./sign_in { SignInAgain }
@@ -49,6 +48,9 @@ pub view Shell(children: view()) in Layout {
             </span>
           }
         </a>
+        <a href="/log" aria-current={if @section == "log" { "page" }}>
+          <Icon name={icons.notebook_text}/>"Log"
+        </a>
         if @is_owner {
           <a href="/people" aria-current={if @section == "people" { "page" }}>
             <Icon name={icons.users}/>"People"
@@ -66,7 +68,6 @@ pub view Shell(children: view()) in Layout {
     <main class="flow">children()</main>
   </div>
   <dialog.ConfirmDialog/>
-  <toasts.ToastList/>
 }
 
 // An input and its label. If what's typed is refused, Stet puts the reason after the label, inside

@@ -1,0 +1,44 @@
+import calls { Edit, Seen }
+import test_tabs { css }
+import server/scenarios
+import ../share/details { NoteDetails }
+import ./farmhouse { acknowledge_all, add_wall, cold_feed, owner, shelf, shelf_behind_pipe }
+import ./jobs
+import ./main { play }
+import ./notes
+
+with scenarios, test_tabs
+
+test "the log says who did what, and leaves out what changed nothing" {
+  play(() => {
+    site = shelf_behind_pipe()
+    for title in ["Cold feed", "Gas"] {
+      renamed = NoteDetails { ..cold_feed, title }
+      _ = site.pia.send(Server.notes.change(site.note_id, Edit.of(cold_feed, renamed)))
+    }
+
+    for _ in 0..2 { acknowledge_all(site.carl, site.job_id) }
+    site.carl.send(Server.jobs.finish(site.job_id, Seen.of(shelf)))
+    farmhouse.retire(owner(), site.note_id)
+    expect site.pia.open_tab("/log").texts(css(".log p")) == [
+      "Owner retired “Gas”: Taken out",
+      "carl finished “Jam shelf”",
+      "carl acknowledged “Gas” for “Jam shelf”",
+      "pia changed the note “Gas”",
+      "carl posted the job “Jam shelf”",
+      "pia recorded “Cold feed”",
+      "Owner added “Sink wall”",
+    ]
+  })
+}
+
+test "the second page starts where the first one ends" {
+  play(() => {
+    (wall_id, olga) = (add_wall(), owner())
+    for _ in 0..40 { _ = olga.send(Server.notes.add(wall_id, cold_feed)) }
+    tab = olga.open_tab("/log")
+    expect tab.count(css(".log p")) == 40
+    tab.click("Older")
+    expect tab.texts(css(".log p")) == ["Owner added “Sink wall”"]
+  })
+}
