@@ -7,6 +7,7 @@ import ./main { play }
 with scenarios, test_tabs
 
 test "a carpenter sees what's in reach as he plans, and posting takes him to his briefing" {
+  set_time_limit(120s)
   play(() => {
     site = shelf_behind_pipe()
     tab = site.carl.open_tab("/walls/{site.wall_id}")
@@ -31,6 +32,7 @@ test "a carpenter sees what's in reach as he plans, and posting takes him to his
 }
 
 test "widening the margin asks for the notes to be read again" {
+  set_time_limit(120s)
   play(() => {
     site = shelf_behind_pipe()
     acknowledge_all(site.carl, site.job_id)

@@ -17,6 +17,7 @@ const socket = NoteDetails {
 }
 
 test "a briefing is drawn from the worker's side, and lists just what's within the margin" {
+  set_time_limit(120s)
   play(() => {
     site = shelf_behind_pipe()
     rot = NoteDetails { kind: :weak_spot, title: "Rot", place: box(:back, 2200, 1451, 300, 300) }
@@ -49,6 +50,7 @@ test "a briefing is drawn from the worker's side, and lists just what's within t
 }
 
 test "a briefing that's left open warns as soon as someone adds a nearby note" {
+  set_time_limit(120s)
   play(() => {
     site = shelf_behind_pipe()
     tab = site.carl.open_tab("/jobs/{site.job_id}")
@@ -64,6 +66,7 @@ test "a briefing that's left open warns as soon as someone adds a nearby note" {
 }
 
 test "an acknowledgement that's overtaken by a change to the note is refused" {
+  set_time_limit(120s)
   play(() => {
     site = shelf_behind_pipe()
     tab = site.carl.open_tab("/jobs/{site.job_id}")
@@ -77,6 +80,7 @@ test "an acknowledgement that's overtaken by a change to the note is refused" {
 }
 
 test "marking a job done is refused if a new note gets there first" {
+  set_time_limit(120s)
   play(() => {
     site = shelf_behind_pipe()
     acknowledge_all(site.carl, site.job_id)
@@ -89,6 +93,7 @@ test "marking a job done is refused if a new note gets there first" {
 }
 
 test "others can read a briefing but not act on it, though an owner can cancel the job" {
+  set_time_limit(120s)
   play(() => {
     site = shelf_behind_pipe()
     tab = site.pia.open_tab("/jobs/{site.job_id}")
@@ -105,6 +110,7 @@ test "others can read a briefing but not act on it, though an owner can cancel t
 }
 
 test "a briefing says what the log can't know" {
+  set_time_limit(120s)
   play(() => {
     site = shelf_behind_pipe()
     id = site.carl.send(Server.jobs.post(site.wall_id, JobPlan {

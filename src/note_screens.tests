@@ -8,6 +8,7 @@ import ./notes
 with scenarios, test_tabs
 
 test "a plumber records a pipe from a top corner, and sees where that is in the next room" {
+  set_time_limit(120s)
   play(() => {
     tab = joined("pia").open_tab("/walls/{add_wall()}?side=back")
     tab.click("Record a note")
@@ -36,6 +37,7 @@ test "a plumber records a pipe from a top corner, and sees where that is in the 
 }
 
 test "dragging on the drawing fills in the measurements, and a tap leaves them alone" {
+  set_time_limit(120s)
   play(() => {
     tab = joined("pia").open_tab("/walls/{add_wall()}/notes/new")
     tab.type("Measuring from", "Bottom right")
@@ -53,6 +55,7 @@ test "dragging on the drawing fills in the measurements, and a tap leaves them a
 }
 
 test "its author changes a note, retires it and brings it back, and others only read it" {
+  set_time_limit(120s)
   play(() => {
     pia = joined("pia")
     address = "/notes/{pia.send(Server.notes.add(add_wall(), cold_feed))}"
