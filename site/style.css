@@ -30,6 +30,7 @@ fieldset[name=code] { display: contents }
 /* A drawing, with a list or a form beside it */
 .workbench { display: grid; max-width: none; gap: 1.5rem 2rem; grid-template-columns: minmax(0, 1fr); align-items: start }
 .board { padding: 1rem; border: 1px solid var(--border); border-radius: var(--radius); background: var(--paper) }
+.board > p { max-width: none }
 .viewpoint { display: flex; flex-wrap: wrap; align-items: center; gap: .5rem; color: var(--muted-foreground) }
 .viewpoint strong { color: var(--foreground) }
 
@@ -45,6 +46,8 @@ fieldset[name=code] { display: contents }
 .area, .margin { --ink: var(--drill) }
 
 .sheet { width: 100%; padding: 2rem 1.25rem 2.25rem 2.75rem; direction: ltr }
+/* A zoomable frame's buttons need room below the ruler. */
+.board > * .sheet { padding-bottom: 4.75rem }
 .face { position: relative; margin-inline: auto; box-shadow: 0 4px 0 var(--pencil) }
 .picture { display: block; width: 100% }
 .picture :is(rect, line) { vector-effect: non-scaling-stroke }
@@ -77,6 +80,7 @@ fieldset[name=code] { display: contents }
 .notes:empty { display: none }
 .note { display: flex; gap: .75rem; margin: 0; padding: .875rem; border: 1px solid var(--border); border-radius: var(--radius); background: var(--card); break-inside: avoid }
 .note > div { display: grid; flex: 1; gap: .25rem; min-width: 0 }
+.note p, .wall-card p { margin: 0 }
 .note h3 { font-family: var(--font-sans); font-size: 1rem }
 .note h3 a { color: inherit; text-decoration-color: var(--border) }
 .position { font-variant-numeric: tabular-nums; font-weight: 500 }
@@ -123,6 +127,8 @@ fieldset[name=code] { display: contents }
 /* Lists of jobs */
 .jobs a { color: inherit; font-weight: 600; text-decoration-color: var(--border) }
 .wall-card .badge { justify-self: start }
+.my-jobs { margin-bottom: 1.5rem }
+nav .badge.danger { background: var(--drill); color: var(--paper) }
 
 /* The log */
 .log a { color: inherit; text-decoration-color: var(--border) }

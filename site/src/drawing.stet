@@ -55,8 +55,10 @@ pub view Drawing(
 pub view Picture(wall: WallDetails, face: Face, marks: List<Mark>, targets: List<Target> = []) {
   live size = wall.size
 
+  // A zoomable frame shrinks to its picture, so this asks for more width than it will be given.
   <svg
     class="picture"
+    width="2000"
     viewBox="0 0 {@size.width} {@size.height}"
     role="img"
     aria-label="{wall.name}, from the {wall.room(face)} side"

@@ -17,7 +17,7 @@ view HomeScreen(edit room: Text = "") at "/" in Shell {
   live is_owner = await Server.account.is_owner()
 
   if not @my_jobs.is_empty() {
-    <div class="card"><h2>"Your jobs"</h2><JobList listed={@my_jobs}/></div>
+    <div class="card my-jobs"><h2>"Your jobs"</h2><JobList listed={@my_jobs}/></div>
   }
   <header>
     <hgroup>
