@@ -24,6 +24,8 @@
 
 ### Places
 - A spot measured from either side of a wall is the same place, in whole millimeters.
+- A wall's rooms never change sides, in one change or over several, since that would mirror all
+  that's pinned to it.
 - Every note in force and every open job lies wholly on its wall.
 - A wall that has ever had a note or a job isn't removed, and nothing moves to another wall.
 
@@ -47,7 +49,8 @@
 - A wall's two rooms differ, and no two walls share a name. Capitals and spacing don't count.
 - A measurement is kept as it was taken. If an owner corrects a wall's size, each note and job keeps
   its distance from its own corner. The correction is refused if one would no longer fit.
-- A wall's rooms can be renamed, but can't change sides, which would mirror all that's pinned to it.
+- A wall's rooms can be renamed. A name that one side has ever had is refused for the other, even if
+  nothing is pinned to the wall yet. Such a wall can be removed and added again.
 - A retired note needs a reason. It stays in the record, but leaves the drawings and briefings.
 - A job's day is optional, and can't be set to one that has passed in every time zone. A job whose
   day has gone by stays open, and its worker is still warned.

@@ -1,9 +1,9 @@
 // The tests that `State.rules` makes of each change. Each is true if the change keeps its rule.
 import server/saved_state { Tx }
-import ../share/details { WallDetails }
+import ../share/details { WallDetails, is_same_name }
 import ./briefing
 import ./roles { Role }
-import ./state { Job, Note, Stamp, State }
+import ./state { Job, Note, Side, Stamp, State, Wall }
 
 fn is_owner(tx: Tx) -> Bool { tx.role >= Role.owner.rank() }
 
@@ -30,6 +30,58 @@ pub fn layout_is_revised(before: State, after: State) -> Bool {
     wall.revision > previous.revision
       or (wall.revision == previous.revision and wall.details == reworded)
   })
+}
+
+// The next rule goes by this memory, so a swap can't be spread over several changes.
+pub fn rooms_are_remembered(before: State, after: State) -> Bool {
+  after.walls.all_changes(before.walls, (_, old_wall, new_wall) => {
+    previous = old_wall else return true
+    wall = new_wall else return true
+    remembers(wall, previous)
+  })
+}
+
+fn remembers(wall: Wall, earlier: Wall) -> Bool {
+  has_had(wall, Side { face: :front, room: earlier.details.front_room })
+    and has_had(wall, Side { face: :back, room: earlier.details.back_room })
+    and earlier.former_rooms.all(side => wall.former_rooms.has(side))
+}
+
+fn has_had(wall: Wall, side: Side) -> Bool {
+  wall.details.room(side.face) == side.room or wall.former_rooms.has(side)
+}
+
+pub fn rooms_keep_their_sides(before: State, after: State) -> Bool {
+  after.walls.all_new_values(before.walls, wall => wall, wall => has_distinct_sides(wall))
+}
+
+fn has_distinct_sides(wall: Wall) -> Bool {
+  not is_same_name(wall.details.front_room, wall.details.back_room)
+    and wall.former_rooms.all(side => {
+      not is_same_name(wall.details.room(side.face.other()), side.room)
+    })
+}
+
+// This is the harm to rule out. However many changes come between two versions of a wall, neither
+// of the first one's rooms is on the other side in the last.
+pub proof fn rooms_never_swap(versions: [Wall]) {
+  require versions.size > 0 and has_distinct_sides(versions[versions.size - 1])
+  require every i in 1..versions.size { remembers(versions[i], versions[i - 1]) }
+
+  spec first = versions[0].details
+  spec last = versions[versions.size - 1].details
+  claim not is_same_name(last.front_room, first.back_room)
+  claim not is_same_name(last.back_room, first.front_room)
+
+  memory_lasts(versions, versions.size - 1)
+}
+
+proof fn memory_lasts(versions: [Wall], at: Int) {
+  require 0 <= at < versions.size
+  require every i in 1..versions.size { remembers(versions[i], versions[i - 1]) }
+  claim remembers(versions[at], versions[0])
+
+  if at > 0 { memory_lasts(versions, at - 1) }
 }
 
 // ## Notes

@@ -1,7 +1,8 @@
 // These tests break each rule on purpose. The mutations never do, so nothing else would notice if a
 // rule were weakened or removed.
+import ../share/details { Name }
 import ./farmhouse { cold_feed, kitchen_wall, shelf }
-import ./state { Acknowledgement, Entry, Wall }
+import ./state { Acknowledgement, Entry }
 
 fn note_by(author_id: Str) -> Note {
   Note { wall_id: "wall", number: 1, author_id, recorded_at: Moment.epoch(), details: cold_feed }
@@ -29,9 +30,19 @@ const pias_entry = Entry {
   deed: "looked",
 }
 
+const pantry = Side { face: :back, room: "Pantry" }
+const dairy = Side { face: :back, room: "Dairy" }
+const sink_wall = Wall { details: kitchen_wall, former_rooms: [dairy] }
+
+fn edit_wall(edit db: State, make_edit: fn(edit Wall)) {
+  var wall = Wall { ..sink_wall, revision: 2 }
+  make_edit(edit wall)
+  db.walls.put("wall", wall)
+}
+
 fn sample_state() -> State {
   var db = State {}
-  db.walls.insert("wall", Wall { details: kitchen_wall })
+  db.walls.insert("wall", sink_wall)
   db.notes.insert("pipe", note_by("pia"))
   db.jobs.insert("shelf", carls_job)
   db.jobs.insert("closed", Job { ..carls_job, stage: :canceled })
@@ -56,15 +67,33 @@ test "only an owner sets someone else's name" {
 
 test "only an owner adds, changes or removes a wall" {
   (person, id) = (each("olga", "pia"), each("wall", "another"))
-  var wall = Wall { details: kitchen_wall }
+  var wall = copy sink_wall
   wall.details.name = "Renamed"
   expect is_allowed(person, db => db.walls.put(id, wall)) == (person == "olga")
 }
 
 test "a change to a wall's size or rooms gives it a new revision" {
-  var wall = Wall { details: kitchen_wall, revision: each(1, 2) }
+  var wall = Wall { details: kitchen_wall, revision: each(1, 2), former_rooms: [dairy, pantry] }
   if each(true, false) { wall.details.size.width = 4001 } else { wall.details.back_room = "Hall" }
   expect is_allowed("olga", db => db.walls.put("wall", wall)) == (wall.revision == 2)
+}
+
+test "a wall remembers each name that its rooms have had" {
+  former_rooms: List<Side> =
+    each([dairy, pantry], [dairy], [pantry], [dairy, Side { ..pantry, face: :front }])
+  remembers_all = former_rooms == [dairy, pantry]
+  expect remembers_all == is_allowed("olga", db => edit_wall(edit db, wall => {
+    wall.details.back_room = "Hall"
+    wall.former_rooms = former_rooms
+  }))
+}
+
+test "a wall's room has never been on its other side" {
+  room: Name = each("Hall", "pantry", "DAIRY")
+  expect (room == "Hall") == is_allowed("olga", db => edit_wall(edit db, wall => {
+    wall.details.front_room = room
+    wall.former_rooms.push(Side { face: :front, room: "Kitchen" })
+  }))
 }
 
 test "a note is its author's, though an owner may retire it" {
@@ -97,7 +126,7 @@ test "every note in force lies on its wall" {
 
   expect not is_allowed("olga", db => db.walls.remove("wall"))
 
-  var narrow = Wall { details: kitchen_wall, revision: 2 }
+  var narrow = Wall { ..sink_wall, revision: 2 }
   narrow.details.size.height = 1499
   expect not is_allowed("olga", db => db.walls.put("wall", narrow))
 }
@@ -143,7 +172,7 @@ test "every open job lies on its wall" {
   too_wide.plan.area.width = 1801
   expect not is_allowed("carl", db => db.jobs.put("new", too_wide))
 
-  var narrow = Wall { details: kitchen_wall, revision: 2 }
+  var narrow = Wall { ..sink_wall, revision: 2 }
   narrow.details.size.width = 2999
   expect not is_allowed("olga", db => db.walls.put("wall", narrow))
 }

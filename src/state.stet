@@ -3,6 +3,7 @@ import server/members
 import server/saved_state
 import server/store
 import ../share/details { JobPlan, Name, NoteDetails, WallDetails }
+import ../share/geometry { Face }
 import ./roles { Role }
 import ./rules
 
@@ -12,7 +13,11 @@ pub type UserName = Text
 pub data Wall {
   details: WallDetails,
   revision: Int = 1,  // This goes up when its size or its rooms change.
+  former_rooms: List<Side> = [],
 }
+
+// A name that one face's room has, or used to have.
+pub data Side { face: Face, room: Name }
 
 pub data Note {
   wall_id: Text,
@@ -108,6 +113,12 @@ pub State is saved_state.Stored {
     )
     proved require kept_layout
 
+    kept_rooms = tx.keeps_rule(
+      "a wall remembers each name that its rooms have had",
+      rules.rooms_are_remembered(before, after),
+    )
+    proved require kept_rooms
+
     kept_notes = tx.keeps_rule(
       "a note is its author's, though an owner may retire it",
       rules.notes_by_author(before, after, tx),
@@ -153,6 +164,12 @@ pub State is saved_state.Stored {
 
   // These are also tested on all the rows when a new release starts.
   fn invariants(before: State, after: State, edit checks: saved_state.Checks) {
+    kept_sides = checks.keeps_rule(
+      "a wall's room has never been on its other side",
+      rules.rooms_keep_their_sides(before, after),
+    )
+    proved require kept_sides
+
     checks.guard_rule("every note in force lies on its wall", rules.notes_fit(before, after))
     checks.guard_rule("every open job lies on its wall", rules.jobs_fit(before, after))
   }

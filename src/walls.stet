@@ -5,7 +5,7 @@ import ../share/details { WallDetails, is_same_name, name_key }
 import ../share/geometry { Measurement, WallSize }
 import ./access
 import ./log
-import ./state { State }
+import ./state { Side, State }
 
 pub data Wall { key id: Text, details: WallDetails }
 
@@ -37,7 +37,8 @@ export mutation change(
   changed = details.over(wall.details)
   if changed == wall.details { return changed }
   check_names(db, id, changed)
-  check_same_sides(wall.details, changed)
+  remember_renamed_rooms(edit wall, changed)
+  check_same_sides(wall.former_rooms, changed)
   check_all_still_fit(db, id, changed.size)
 
   if not changed.has_same_layout(wall.details) { wall.revision += 1 }
@@ -60,9 +61,15 @@ export mutation remove(owner: Staff, edit db: State, edit tx: Tx, seen: Seen<Wal
   log.write(edit db, edit tx, id, :wall, "removed “{wall.details.name}”")
 }
 
-fn check_same_sides(saved: WallDetails, changed: WallDetails) {
-  if is_same_name(changed.front_room, saved.back_room)
-      or is_same_name(changed.back_room, saved.front_room) {
+fn remember_renamed_rooms(edit wall: state.Wall, changed: WallDetails) {
+  front = Side { face: :front, room: wall.details.front_room }
+  back = Side { face: :back, room: wall.details.back_room }
+  if changed.front_room != front.room { wall.former_rooms.push(front) }
+  if changed.back_room != back.room { wall.former_rooms.push(back) }
+}
+
+fn check_same_sides(former_rooms: [Side], changed: WallDetails) {
+  if former_rooms.any(side => is_same_name(changed.room(side.face.other()), side.room)) {
     fail calls.invalid(
       "A room can't change sides, since that would mirror what was measured in it."
     )

@@ -1,5 +1,6 @@
 import test_tabs { css }
-import server/scenarios { anonymous }
+import server/scenarios { anonymous, kill, start }
+import ../share/details { Name }
 import ./account { joined }
 import ./farmhouse {
   acknowledge_all, add_wall, cold_feed, drawn, kitchen_wall, owner, shelf_behind_pipe,
@@ -116,6 +117,29 @@ test "a wall can't shrink past a note or a job, swap its rooms, or be removed fr
       and e.message.starts_with("A room can't change sides")
     expect olga.send(Server.walls.remove(Seen.of(Wall { id, details: kitchen_wall }))) fails e
       and e.message == "This wall has notes or jobs, so it stays in the record."
+  })
+}
+
+fn rename_rooms(id: Str, front_room: Name, back_room: Name) {
+  saved = owner().send(Server.walls.one(id)).details
+  renamed = WallDetails { ..saved, front_room, back_room }
+  _ = owner().send(Server.walls.change(id, Edit.of(saved, renamed)))
+}
+
+test "a room can't change sides by way of other names, but may have its old name back" {
+  play(() => {
+    id = shelf_behind_pipe().wall_id
+    rename_rooms(id, "X", "Y")
+    rename_rooms(id, "Scullery", "Larder")
+    kill()
+    start([])
+    for (front, back) in [("Pantry", "Kitchen"), (" PANTRY", "Larder"), ("Scullery", "x")] {
+      expect rename_rooms(id, front, back) fails e
+        and e.message.starts_with("A room can't change sides")
+    }
+
+    rename_rooms(id, "Kitchen", "Pantry")
+    expect owner().send(Server.walls.one(id)).details == kitchen_wall
   })
 }
 
