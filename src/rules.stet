@@ -1,6 +1,7 @@
 // The tests that `State.rules` makes of each change. Each is true if the change keeps its rule.
 import server/saved_state { Tx }
 import ../share/details { WallDetails, is_same_name }
+import ../share/geometry { Measurement }
 import ./briefing
 import ./roles { Role }
 import ./state { Job, Note, Side, Stamp, State, Wall }
@@ -110,19 +111,6 @@ pub fn notes_are_kept(before: State, after: State) -> Bool {
   })
 }
 
-// A change to either a note or its wall could break this.
-pub fn notes_fit(before: State, after: State) -> Bool {
-  after.notes.all_new_values(before.notes, note => note, note => note_fits(after, note))
-    and after.walls.all_changes(before.walls, (id, _, _) => {
-      after.notes.all_with_key(it => it.wall, id).values().all(note => note_fits(after, note))
-    })
-}
-
-fn note_fits(db: State, note: Note) -> Bool {
-  wall = db.walls.get(note.wall_id) else return false
-  note.why_retired is not none or note.details.place.fits(wall.details.size)
-}
-
 // ## Jobs
 
 pub fn jobs_by_worker(before: State, after: State, tx: Tx) -> Bool {
@@ -171,17 +159,72 @@ pub fn done_when_briefed(before: State, after: State) -> Bool {
   })
 }
 
-pub fn jobs_fit(before: State, after: State) -> Bool {
-  after.jobs.all_new_values(before.jobs, job => job, job => job_fits(after, job))
-    and after.walls.all_changes(before.walls, (id, _, _) => {
-      after.jobs.all_with_key(it => it.wall, id).values().all(job => job_fits(after, job))
+// ## Places
+// A change to a note, to a job or to its wall could break each of these.
+
+pub fn walls_stay_under_their_work(before: State, after: State) -> Bool {
+  after.notes.all_new_values(before.notes, note => note.wall_id, id => after.walls.has(id))
+    and after.jobs.all_new_values(before.jobs, job => job.wall_id, id => after.walls.has(id))
+    and after.walls.all_changes(before.walls, (id, _, new_wall) => {
+      new_wall is not none
+        or (after.notes.count_by(it => it.wall, id) == 0
+          and after.jobs.count_by(it => it.wall, id) == 0)
     })
 }
 
-fn job_fits(db: State, job: Job) -> Bool {
-  wall = db.walls.get(job.wall_id) else return false
-  job.stage is not :open or job.plan.area.fits(wall.details.size)
+pub fn notes_fit(before: State, after: State) -> Bool {
+  after.notes.all_new_values(before.notes, note => note_spot(note), spot => fits(after, spot))
+    and after.walls.all_changes(before.walls, (id, old_wall, _) => {
+      if old_wall is none { return true }  // All that's on a new wall is new too.
+      on_wall = after.notes.all_with_key(it => it.wall, id).values()
+      on_wall.all(note => fits(after, note_spot(note)))
+    })
 }
+
+pub fn jobs_fit(before: State, after: State) -> Bool {
+  after.jobs.all_new_values(before.jobs, job => job_spot(job), spot => fits(after, spot))
+    and after.walls.all_changes(before.walls, (id, old_wall, _) => {
+      if old_wall is none { return true }  // All that's on a new wall is new too.
+      on_wall = after.jobs.all_with_key(it => it.wall, id).values()
+      on_wall.all(job => fits(after, job_spot(job)))
+    })
+}
+
+// The part of a wall that something takes up. A retired note or a closed job has none.
+data Spot { wall_id: Text, place: Measurement }
+
+fn note_spot(note: Note) -> Spot? {
+  if note.why_retired is not none { return none }
+  Spot { wall_id: note.wall_id, place: note.details.place }
+}
+
+fn job_spot(job: Job) -> Spot? {
+  if job.stage is not :open { return none }
+  Spot { wall_id: job.wall_id, place: job.plan.area }
+}
+
+fn fits(db: State, spot: Spot?) -> Bool {
+  taken = spot else return true
+  db.walls.get(taken.wall_id) is some(wall) and taken.place.fits(wall.details.size)
+}
+
+// What those three rules add up to, for all the rows and not just those that a change touches.
+pub spec fn all_is_in_place(db: State) -> Bool {
+  every id: Text {
+    if db.notes.row(id) is some(note) {
+      db.walls.row(note.wall_id) is some(wall)
+        and if note.why_retired is none { note.details.place.fits(wall.details.size) }
+    }
+  }
+    and every id: Text {
+      if db.jobs.row(id) is some(job) {
+        db.walls.row(job.wall_id) is some(wall)
+          and if job.stage is :open { job.plan.area.fits(wall.details.size) }
+      }
+    }
+}
+
+pub proof fn starts_in_place() { claim all_is_in_place(State {}) }
 
 // ## The log
 

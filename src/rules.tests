@@ -15,6 +15,8 @@ fn revise_note(edit db: State, make_edit: fn(edit Note)) {
 }
 
 const carls_job = Job { wall_id: "wall", worker_id: "carl", plan: shelf }
+const canceled = Job { ..carls_job, stage: :canceled }
+const retired = Note { ..note_by("pia"), why_retired: "Gone" }
 
 fn edit_job(edit db: State, make_edit: fn(edit Job)) {
   var job = copy carls_job
@@ -45,7 +47,13 @@ fn sample_state() -> State {
   db.walls.insert("wall", sink_wall)
   db.notes.insert("pipe", note_by("pia"))
   db.jobs.insert("shelf", carls_job)
-  db.jobs.insert("closed", Job { ..carls_job, stage: :canceled })
+  db.jobs.insert("closed", canceled)
+  for name in ["with a retired note", "with a closed job", "bare"] {
+    db.walls.insert(name, Wall { details: WallDetails { ..kitchen_wall, name } })
+  }
+
+  db.notes.insert("retired", Note { ..retired, wall_id: "with a retired note" })
+  db.jobs.insert("elsewhere", Job { ..canceled, wall_id: "with a closed job" })
   db.log.insert("first", pias_entry)
   db
 }
@@ -114,17 +122,17 @@ test "a note is never deleted, and each change gives it a new revision" {
   }))
 }
 
+test "a wall that has ever had a note or a job isn't removed" {
+  wall_id = each("wall", "with a retired note", "with a closed job", "bare")
+  expect is_allowed("olga", db => db.walls.remove(wall_id)) == (wall_id == "bare")
+  expect not is_allowed("pia", db => db.notes.put("new", Note { ..retired, wall_id: "gone" }))
+  expect not is_allowed("carl", db => db.jobs.put("new", Job { ..canceled, wall_id: "gone" }))
+}
+
 test "every note in force lies on its wall" {
   expect not is_allowed("pia", db => revise_note(edit db, note => {
     note.details.place.across = 3981
   }))
-
-  expect not is_allowed("pia", db => db.notes.put("new", Note {
-    ..note_by("pia"),
-    wall_id: "gone",
-  }))
-
-  expect not is_allowed("olga", db => db.walls.remove("wall"))
 
   var narrow = Wall { ..sink_wall, revision: 2 }
   narrow.details.size.height = 1499

@@ -170,7 +170,22 @@ pub State is saved_state.Stored {
     )
     proved require kept_sides
 
-    checks.guard_rule("every note in force lies on its wall", rules.notes_fit(before, after))
-    checks.guard_rule("every open job lies on its wall", rules.jobs_fit(before, after))
+    kept_used_walls = checks.keeps_rule(
+      "a wall that has ever had a note or a job isn't removed",
+      rules.walls_stay_under_their_work(before, after),
+    )
+    proved require kept_used_walls
+
+    kept_note_places =
+      checks.keeps_rule("every note in force lies on its wall", rules.notes_fit(before, after))
+    proved require kept_note_places
+
+    kept_job_places =
+      checks.keeps_rule("every open job lies on its wall", rules.jobs_fit(before, after))
+    proved require kept_job_places
+
+    proved require if rules.all_is_in_place(before) and checks.have_passed() {
+      rules.all_is_in_place(after)
+    }
   }
 }

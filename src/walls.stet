@@ -77,16 +77,15 @@ fn check_same_sides(former_rooms: [Side], changed: WallDetails) {
 }
 
 fn check_all_still_fit(db: State, id: Str, size: WallSize) {
-  for note in db.notes.all_with_key(it => it.wall, id).values() {
-    if note.why_retired is none and not note.details.place.fits(size) {
-      fail calls.invalid("At that size, the note “{note.details.title}” would be off the wall.")
-    }
+  notes = db.notes.all_with_key(it => it.wall, id).values()
+  if notes.first_where(it => it.why_retired is none and not it.details.place.fits(size))
+      is some(note) {
+    fail calls.invalid("At that size, the note “{note.details.title}” would be off the wall.")
   }
 
-  for job in db.jobs.all_with_key(it => it.wall, id).values() {
-    if job.stage is :open and not job.plan.area.fits(size) {
-      fail calls.invalid("At that size, the job “{job.plan.title}” would be off the wall.")
-    }
+  jobs = db.jobs.all_with_key(it => it.wall, id).values()
+  if jobs.first_where(it => it.stage is :open and not it.plan.area.fits(size)) is some(job) {
+    fail calls.invalid("At that size, the job “{job.plan.title}” would be off the wall.")
   }
 }
 

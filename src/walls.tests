@@ -3,8 +3,9 @@ import server/scenarios { anonymous, kill, start }
 import ../share/details { Name }
 import ./account { joined }
 import ./farmhouse {
-  acknowledge_all, add_wall, cold_feed, drawn, kitchen_wall, owner, shelf_behind_pipe,
+  acknowledge_all, add_wall, cold_feed, drawn, kitchen_wall, owner, shelf, shelf_behind_pipe,
 }
+import ./jobs
 import ./main { play }
 import ./notes
 
@@ -140,6 +141,20 @@ test "a room can't change sides by way of other names, but may have its old name
 
     rename_rooms(id, "Kitchen", "Pantry")
     expect owner().send(Server.walls.one(id)).details == kitchen_wall
+  })
+}
+
+test "a wall stays in the record for a retired note alone, or for a canceled job" {
+  play(() => {
+    (id, olga) = (add_wall(), owner())
+    if each(true, false) {
+      farmhouse.retire(olga, olga.send(Server.notes.add(id, cold_feed)))
+    } else {
+      olga.send(Server.jobs.cancel(olga.send(Server.jobs.post(id, shelf)), Seen.of(shelf)))
+    }
+
+    expect olga.send(Server.walls.remove(Seen.of(Wall { id, details: kitchen_wall }))) fails e
+      and e.message == "This wall has notes or jobs, so it stays in the record."
   })
 }
 
