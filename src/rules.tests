@@ -24,6 +24,16 @@ fn edit_job(edit db: State, make_edit: fn(edit Job)) {
   db.jobs.put("shelf", job)
 }
 
+const pipe_read = Acknowledgement {
+  stamp: Stamp { note_id: "pipe", note_revision: 1, job_revision: 1, wall_revision: 1 },
+  title: "Cold feed",
+  at: Moment.epoch(),
+}
+
+fn acknowledge(edit db: State, acknowledgements: List<Acknowledgement>) {
+  db.jobs.put("shelf", Job { ..carls_job, acknowledgements })
+}
+
 const pias_entry = Entry {
   at: Moment.epoch(),
   person_id: "pia",
@@ -58,106 +68,132 @@ fn sample_state() -> State {
   db
 }
 
-// Whether the rules let this person make the edit. Olga is the only owner.
-fn is_allowed(user_id: Str, make_edit: fn(edit State)) -> Bool {
+// The rule that a test is about, by some words from its name.
+data Rule { words: Text }
+
+// Whether this person may make the edit. Olga is the only owner. If another rule refuses it, the
+// test fails, since it would then pass without this one.
+fn Rule.allows(self, user_id: Str, make_edit: fn(edit State)) -> Bool {
   role = if user_id == "olga" { Role.owner } else { Role.tradesperson }
   before = sample_state()
   var after = copy before, tx = saved_state.fake_tx(user_id, Moment.epoch(), role.rank())
   make_edit(edit after)
   saved_state.run_rules(before, after, edit tx)
-  tx.broken_rule is none
+  broken = tx.broken_rule else return true
+  expect broken.text().contains(@words)
+  false
 }
 
 test "only an owner sets someone else's name" {
-  expect is_allowed(each("pia", "olga"), db => db.names.put("pia", "Pia"))
-  expect not is_allowed("carl", db => db.names.put("pia", "Pia"))
+  rule = Rule { words: "someone else's name" }
+  expect rule.allows(each("pia", "olga"), db => db.names.put("pia", "Pia"))
+  expect not rule.allows("carl", db => db.names.put("pia", "Pia"))
 }
 
 test "only an owner adds, changes or removes a wall" {
+  rule = Rule { words: "only an owner adds" }
   (person, id) = (each("olga", "pia"), each("wall", "another"))
   var wall = copy sink_wall
   wall.details.name = "Renamed"
-  expect is_allowed(person, db => db.walls.put(id, wall)) == (person == "olga")
+  expect rule.allows(person, db => db.walls.put(id, wall)) == (person == "olga")
+  expect rule.allows(person, db => db.walls.remove("bare")) == (person == "olga")
 }
 
 test "a change to a wall's size or rooms gives it a new revision" {
+  rule = Rule { words: "wall's size or rooms" }
   var wall = Wall { details: kitchen_wall, revision: each(1, 2), former_rooms: [dairy, pantry] }
   if each(true, false) { wall.details.size.width = 4001 } else { wall.details.back_room = "Hall" }
-  expect is_allowed("olga", db => db.walls.put("wall", wall)) == (wall.revision == 2)
+  expect rule.allows("olga", db => db.walls.put("wall", wall)) == (wall.revision == 2)
 }
 
 test "a wall remembers each name that its rooms have had" {
+  rule = Rule { words: "remembers each name" }
   former_rooms: List<Side> =
     each([dairy, pantry], [dairy], [pantry], [dairy, Side { ..pantry, face: :front }])
   remembers_all = former_rooms == [dairy, pantry]
-  expect remembers_all == is_allowed("olga", db => edit_wall(edit db, wall => {
+  expect remembers_all == rule.allows("olga", db => edit_wall(edit db, wall => {
     wall.details.back_room = "Hall"
     wall.former_rooms = former_rooms
   }))
 }
 
 test "a wall's room has never been on its other side" {
+  rule = Rule { words: "on its other side" }
   room: Name = each("Hall", "pantry", "DAIRY")
-  expect (room == "Hall") == is_allowed("olga", db => edit_wall(edit db, wall => {
+  expect (room == "Hall") == rule.allows("olga", db => edit_wall(edit db, wall => {
     wall.details.front_room = room
     wall.former_rooms.push(Side { face: :front, room: "Kitchen" })
   }))
 }
 
 test "a note is its author's, though an owner may retire it" {
+  rule = Rule { words: "its author's" }
   person = each("pia", "olga", "carl")
-  expect is_allowed(person, db => db.notes.put("new", note_by("pia"))) == (person == "pia")
-  expect is_allowed(person, db => revise_note(edit db, note => { note.details.title = "Gas" }))
+  expect rule.allows(person, db => db.notes.put("new", note_by("pia"))) == (person == "pia")
+  expect rule.allows(person, db => revise_note(edit db, note => { note.details.title = "Gas" }))
     == (person == "pia")
-  expect is_allowed(person, db => revise_note(edit db, note => { note.why_retired = "Gone" }))
+  expect rule.allows(person, db => revise_note(edit db, note => { note.why_retired = "Gone" }))
     == (person != "carl")
-  expect not is_allowed(person, db => revise_note(edit db, note => { note.author_id = "carl" }))
+  expect not rule.allows(person, db => revise_note(edit db, note => { note.author_id = "carl" }))
 }
 
 test "a note is never deleted, and each change gives it a new revision" {
-  expect not is_allowed(each("pia", "olga"), db => db.notes.remove("pipe"))
-  expect not is_allowed("pia", db => db.notes.put("pipe", Note {
+  rule = Rule { words: "a note is never deleted" }
+  expect not rule.allows(each("pia", "olga"), db => db.notes.remove("pipe"))
+  expect not rule.allows("pia", db => db.notes.put("pipe", Note {
     ..note_by("pia"),
     why_retired: "Gone",
   }))
+
+  expect not rule.allows("pia", db => revise_note(edit db, note => { note.wall_id = "bare" }))
 }
 
 test "a wall that has ever had a note or a job isn't removed" {
+  rule = Rule { words: "isn't removed" }
   wall_id = each("wall", "with a retired note", "with a closed job", "bare")
-  expect is_allowed("olga", db => db.walls.remove(wall_id)) == (wall_id == "bare")
-  expect not is_allowed("pia", db => db.notes.put("new", Note { ..retired, wall_id: "gone" }))
-  expect not is_allowed("carl", db => db.jobs.put("new", Job { ..canceled, wall_id: "gone" }))
+  expect rule.allows("olga", db => db.walls.remove(wall_id)) == (wall_id == "bare")
+  expect not rule.allows("pia", db => db.notes.put("new", Note { ..retired, wall_id: "gone" }))
+  expect not rule.allows("carl", db => db.jobs.put("new", Job { ..canceled, wall_id: "gone" }))
 }
 
 test "every note in force lies on its wall" {
-  expect not is_allowed("pia", db => revise_note(edit db, note => {
+  rule = Rule { words: "every note in force" }
+  expect not rule.allows("pia", db => revise_note(edit db, note => {
     note.details.place.across = 3981
   }))
 
   var narrow = Wall { ..sink_wall, revision: 2 }
   narrow.details.size.height = 1499
-  expect not is_allowed("olga", db => db.walls.put("wall", narrow))
+  expect not rule.allows("olga", db => db.walls.put("wall", narrow))
 }
 
 test "a job is its worker's, though an owner may cancel it" {
+  rule = Rule { words: "its worker's" }
   person = each("pia", "olga", "carl")
-  expect is_allowed(person, db => db.jobs.put("new", carls_job)) == (person == "carl")
-  expect is_allowed(person, db => edit_job(edit db, job => { job.plan.title = "Hook" }))
+  expect rule.allows(person, db => db.jobs.put("new", carls_job)) == (person == "carl")
+  expect rule.allows(person, db => edit_job(edit db, job => { job.plan.title = "Hook" }))
     == (person == "carl")
-  expect is_allowed(person, db => edit_job(edit db, job => { job.stage = :canceled }))
+  expect rule.allows(person, db => edit_job(edit db, job => { job.stage = :canceled }))
     == (person != "pia")
-  expect not is_allowed(person, db => edit_job(edit db, job => { job.worker_id = "pia" }))
+  expect not rule.allows(person, db => edit_job(edit db, job => { job.worker_id = "pia" }))
+  expect rule.allows(person, db => acknowledge(edit db, [pipe_read])) == (person == "carl")
 }
 
 test "a job is never deleted or reopened, and moving it gives it a new revision" {
-  expect not is_allowed("carl", db => db.jobs.remove("shelf"))
-  expect not is_allowed("carl", db => db.jobs.put("closed", carls_job))
-  expect not is_allowed("carl", db => edit_job(edit db, job => { job.plan.margin = 151 }))
-  expect not is_allowed("carl", db => edit_job(edit db, job => { job.plan.area.face = :front }))
+  rule = Rule { words: "a job is never deleted" }
+  expect not rule.allows("carl", db => db.jobs.remove("shelf"))
+  expect not rule.allows("carl", db => db.jobs.put("closed", carls_job))
+  expect not rule.allows("carl", db => edit_job(edit db, job => { job.plan.margin = 151 }))
+  expect not rule.allows("carl", db => edit_job(edit db, job => { job.plan.area.face = :front }))
+  expect not rule.allows("carl", db => edit_job(edit db, job => { job.wall_id = "bare" }))
+  expect rule.allows("carl", db => edit_job(edit db, job => {
+    job.plan.margin = 151
+    job.revision = 2
+  }))
 }
 
 test "a note is acknowledged only as it stands" {
-  current = Stamp { note_id: "pipe", note_revision: 1, job_revision: 1, wall_revision: 1 }
+  rule = Rule { words: "only as it stands" }
   stamp = Stamp {
     note_id: each("pipe", "later"),
     note_revision: each(1, 2),
@@ -165,29 +201,34 @@ test "a note is acknowledged only as it stands" {
     wall_revision: each(1, 2),
   }
 
-  given = Acknowledgement { stamp, title: "Cold feed", at: Moment.epoch() }
-  acknowledged = Job { ..carls_job, acknowledgements: [given] }
-  expect is_allowed("carl", db => db.jobs.put("shelf", acknowledged)) == (stamp == current)
-  expect not is_allowed("olga", db => db.jobs.put("shelf", acknowledged))
+  given = Acknowledgement { ..pipe_read, stamp }
+  expect rule.allows("carl", db => acknowledge(edit db, [given])) == (given == pipe_read)
 }
 
 test "a job is marked done only while it's briefed" {
-  expect not is_allowed("carl", db => edit_job(edit db, job => { job.stage = :done }))
+  rule = Rule { words: "marked done" }
+  expect not rule.allows("carl", db => edit_job(edit db, job => { job.stage = :done }))
+  expect rule.allows("carl", db => edit_job(edit db, job => {
+    job.acknowledgements.push(pipe_read)
+    job.stage = :done
+  }))
 }
 
 test "every open job lies on its wall" {
+  rule = Rule { words: "every open job" }
   var too_wide = copy carls_job
   too_wide.plan.area.width = 1801
-  expect not is_allowed("carl", db => db.jobs.put("new", too_wide))
+  expect not rule.allows("carl", db => db.jobs.put("new", too_wide))
 
   var narrow = Wall { ..sink_wall, revision: 2 }
   narrow.details.size.width = 2999
-  expect not is_allowed("olga", db => db.walls.put("wall", narrow))
+  expect not rule.allows("olga", db => db.walls.put("wall", narrow))
 }
 
 test "the log is only added to, and in one's own name" {
+  rule = Rule { words: "only added to" }
   person = each("pia", "olga")
-  expect is_allowed(person, db => db.log.put("second", pias_entry)) == (person == "pia")
-  expect not is_allowed(person, db => db.log.put("first", Entry { ..pias_entry, deed: "left" }))
-  expect not is_allowed(person, db => db.log.remove("first"))
+  expect rule.allows(person, db => db.log.put("second", pias_entry)) == (person == "pia")
+  expect not rule.allows(person, db => db.log.put("first", Entry { ..pias_entry, deed: "left" }))
+  expect not rule.allows(person, db => db.log.remove("first"))
 }

@@ -119,29 +119,29 @@ pub State is saved_state.Stored {
     )
     proved require kept_rooms
 
-    kept_notes = tx.keeps_rule(
-      "a note is its author's, though an owner may retire it",
-      rules.notes_by_author(before, after, tx),
-    )
-    proved require kept_notes
-
     kept_record = tx.keeps_rule(
       "a note is never deleted, and each change gives it a new revision",
       rules.notes_are_kept(before, after),
     )
     proved require kept_record
 
-    kept_jobs = tx.keeps_rule(
-      "a job is its worker's, though an owner may cancel it",
-      rules.jobs_by_worker(before, after, tx),
+    kept_notes = tx.keeps_rule(
+      "a note is its author's, though an owner may retire it",
+      rules.notes_by_author(before, after, tx),
     )
-    proved require kept_jobs
+    proved require kept_notes
 
     kept_history = tx.keeps_rule(
       "a job is never deleted or reopened, and moving it gives it a new revision",
       rules.jobs_are_kept(before, after),
     )
     proved require kept_history
+
+    kept_jobs = tx.keeps_rule(
+      "a job is its worker's, though an owner may cancel it",
+      rules.jobs_by_worker(before, after, tx),
+    )
+    proved require kept_jobs
 
     kept_reading = tx.keeps_rule(
       "a note is acknowledged only as it stands",
