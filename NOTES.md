@@ -41,7 +41,8 @@
 
 ### The record
 - No note or job is ever deleted.
-- The log is only added to.
+- The log is only added to. Each change to a wall, a note or a job writes a line about it, with who
+  made it and when.
 
 ## Other rules that you'd notice
 - A wall is 100 to 50,000 mm each way. A rectangle is at least 1 mm each way. A margin is 0 to

@@ -4,7 +4,7 @@ import ../share/details { WallDetails, is_same_name }
 import ../share/geometry { Measurement }
 import ./briefing
 import ./roles { Role }
-import ./state { Job, Note, Side, Stamp, State, Wall }
+import ./state { Job, Note, Side, Stamp, State, Subject, Wall }
 
 fn is_owner(tx: Tx) -> Bool { tx.role >= Role.owner.rank() }
 
@@ -231,4 +231,22 @@ pub proof fn starts_in_place() { claim all_is_in_place(State {}) }
 pub fn log_only_grows(before: State, after: State, tx: Tx) -> Bool {
   after.log.all_old_rows(before.log, _ => false)
     and after.log.all_new_values(before.log, entry => entry.person_id, id => id == tx.user_id)
+    and after.log.all_new_values(before.log, entry => entry.at, at => at == tx.now)
+}
+
+pub fn changes_are_logged(before: State, after: State) -> Bool {
+  after.walls.all_changes(before.walls, (id, _, _) => adds_line(before, after, id, :wall))
+    and after.notes.all_changes(before.notes, (id, _, new_note) => {
+      new_note is some(note) and adds_line(before, after, note.wall_id, :note(id))
+    })
+    and after.jobs.all_changes(before.jobs, (id, _, new_job) => {
+      new_job is some(job) and adds_line(before, after, job.wall_id, :job(id))
+    })
+}
+
+// This looks only at the lines that the change wrote, however long the log is.
+fn adds_line(before: State, after: State, wall_id: Str, subject: Subject) -> Bool {
+  not after.log.all_changes(before.log, (_, _, new_entry) => {
+    not (new_entry is some(entry) and entry.wall_id == wall_id and entry.subject == subject)
+  })
 }

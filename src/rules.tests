@@ -2,6 +2,7 @@
 // rule were weakened or removed.
 import ../share/details { Name }
 import ./farmhouse { cold_feed, kitchen_wall, shelf }
+import ./log
 import ./state { Acknowledgement, Entry }
 
 fn note_by(author_id: Str) -> Note {
@@ -68,8 +69,22 @@ fn sample_state() -> State {
   db
 }
 
+fn log_every_row(edit db: State, edit tx: Tx) {
+  for id in sample_state().walls.all().keys() + db.walls.all().keys() {
+    log.write(edit db, edit tx, id, :wall, "did something")
+  }
+
+  for (id, note) in db.notes.all().to_list() {
+    log.write(edit db, edit tx, note.wall_id, :note(id), "did something")
+  }
+
+  for (id, job) in db.jobs.all().to_list() {
+    log.write(edit db, edit tx, job.wall_id, :job(id), "did something")
+  }
+}
+
 // The rule that a test is about, by some words from its name.
-data Rule { words: Text }
+data Rule { words: Text, writes_log: Bool = true }
 
 // Whether this person may make the edit. Olga is the only owner. If another rule refuses it, the
 // test fails, since it would then pass without this one.
@@ -78,6 +93,7 @@ fn Rule.allows(self, user_id: Str, make_edit: fn(edit State)) -> Bool {
   before = sample_state()
   var after = copy before, tx = saved_state.fake_tx(user_id, Moment.epoch(), role.rank())
   make_edit(edit after)
+  if @writes_log { log_every_row(edit after, edit tx) }
   saved_state.run_rules(before, after, edit tx)
   broken = tx.broken_rule else return true
   expect broken.text().contains(@words)
@@ -225,10 +241,38 @@ test "every open job lies on its wall" {
   expect not rule.allows("olga", db => db.walls.put("wall", narrow))
 }
 
-test "the log is only added to, and in one's own name" {
+test "the log is only added to, in one's own name and at the true time" {
   rule = Rule { words: "only added to" }
   person = each("pia", "olga")
   expect rule.allows(person, db => db.log.put("second", pias_entry)) == (person == "pia")
   expect not rule.allows(person, db => db.log.put("first", Entry { ..pias_entry, deed: "left" }))
   expect not rule.allows(person, db => db.log.remove("first"))
+  postdated = Entry { ..pias_entry, at: Moment.epoch() + 1s }
+  expect not rule.allows("pia", db => db.log.put("second", postdated))
+}
+
+test "each change to a wall, a note or a job writes a line about it in the log" {
+  rule = Rule { words: "writes a line", writes_log: false }
+  changed = each(Subject.wall, Subject.note("pipe"), Subject.job("shelf"))
+  line = Entry {
+    ..pias_entry,
+    person_id: "olga",
+    wall_id: each("wall", "bare"),
+    subject: each(copy changed, Subject.note("shelf"), Subject.job("pipe")),
+  }
+
+  // The log already has an older line about the wall.
+  expect not rule.allows("olga", db => change_as_owner(edit db, changed))
+  expect (line.wall_id == "wall" and line.subject == changed) == rule.allows("olga", db => {
+    change_as_owner(edit db, changed)
+    db.log.put("second", line)
+  })
+}
+
+fn change_as_owner(edit db: State, subject: Subject) {
+  match subject {
+    :wall => edit_wall(edit db, wall => { wall.details.construction = "Brick" })
+    :note(_) => revise_note(edit db, note => { note.why_retired = "Gone" })
+    :job(_) => edit_job(edit db, job => { job.stage = :canceled })
+  }
 }

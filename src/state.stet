@@ -156,10 +156,16 @@ pub State is saved_state.Stored {
     proved require kept_briefing
 
     kept_log = tx.keeps_rule(
-      "the log is only added to, and in one's own name",
+      "the log is only added to, in one's own name and at the true time",
       rules.log_only_grows(before, after, tx),
     )
     proved require kept_log
+
+    kept_lines = tx.keeps_rule(
+      "each change to a wall, a note or a job writes a line about it in the log",
+      rules.changes_are_logged(before, after),
+    )
+    proved require kept_lines
   }
 
   // These are also tested on all the rows when a new release starts.
