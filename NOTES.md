@@ -41,6 +41,7 @@
 
 ### The record
 - No note or job is ever deleted.
+- A note's number is unique on its wall, and never changes.
 - The log is only added to. Each change to a wall, a note or a job writes a line about it, with who
   made it and when.
 

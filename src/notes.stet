@@ -61,7 +61,7 @@ export mutation add(
 ) -> Text {
   walls.check_fits(details.place, access.wall(db, user, wall_id).details.size)
   id = tx.new_id()
-  number = access.notes_on(db, user, wall_id).size + 1
+  number = (access.notes_on(db, user, wall_id).map(((_, note)) => note.number).max() else 0) + 1
   db.notes.insert(id, state.Note {
     wall_id,
     number,

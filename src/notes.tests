@@ -1,6 +1,7 @@
+import tasks
 import server/scenarios { kill, start }
 import ./account { joined }
-import ./farmhouse { add_wall, box, cold_feed, owner }
+import ./farmhouse { add_wall, box, cold_feed, kitchen_wall, owner }
 import ./main { play }
 
 with scenarios
@@ -16,6 +17,21 @@ test "a note is saved once, even if it's sent again after the server is killed" 
     listed = joined("carl").send(Server.notes.on_wall(wall_id))
     expect listed.map(note => "{note.number} {note.details.title}, {note.author}")
       == ["1 Cold feed, pia"]
+  })
+}
+
+test "notes that are recorded together each get the next number on their own wall" {
+  play(() => {
+    (wall_id, pia) = (add_wall(), joined("pia"))
+    other_wall = add_wall(WallDetails { ..kitchen_wall, name: "Door wall" })
+    farmhouse.retire(pia, pia.send(Server.notes.add(wall_id, cold_feed)))
+    elsewhere = each(0..3)
+    _ = simulate(only: [], () => tasks.map_index(3, i => {
+      pia.send(Server.notes.add(if i == elsewhere { other_wall } else { wall_id }, cold_feed))
+    }))
+
+    expect pia.send(Server.notes.on_wall(wall_id)).map(note => note.number) == [1, 2, 3]
+    expect pia.send(Server.notes.on_wall(other_wall)).map(note => note.number) == [1]
   })
 }
 

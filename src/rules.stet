@@ -33,6 +33,15 @@ pub fn layout_is_revised(before: State, after: State) -> Bool {
   })
 }
 
+pub fn wall_names_are_unique(before: State, after: State) -> Bool {
+  after.walls.all_changes(before.walls, (id, _, new_wall) => {
+    wall = new_wall else return true
+    after.walls.all().to_list().all(((other_id, other)) => {
+      other_id == id or not is_same_name(other.details.name, wall.details.name)
+    })
+  })
+}
+
 // The next rule goes by this memory, so a swap can't be spread over several changes.
 pub fn rooms_are_remembered(before: State, after: State) -> Bool {
   after.walls.all_changes(before.walls, (_, old_wall, new_wall) => {
@@ -108,6 +117,24 @@ pub fn notes_are_kept(before: State, after: State) -> Bool {
     new_note is some(note)
       and note.wall_id == previous.wall_id
       and note.revision > previous.revision
+  })
+}
+
+pub fn notes_keep_their_origin(before: State, after: State, tx: Tx) -> Bool {
+  after.notes.all_changes(before.notes, (_, old_note, new_note) => {
+    note = new_note else return true
+    previous = old_note else return note.recorded_at == tx.now
+    note.number == previous.number and note.recorded_at == previous.recorded_at
+  })
+}
+
+// The drawings tell a wall's notes apart by their numbers.
+pub fn numbers_are_unique(before: State, after: State) -> Bool {
+  after.notes.all_changes(before.notes, (id, old_note, new_note) => {
+    note = new_note else return true
+    if old_note?.wall_id == note.wall_id and old_note?.number == note.number { return true }
+    on_wall = after.notes.all_with_key(it => it.wall, note.wall_id).to_list()
+    on_wall.all(((other_id, other)) => other_id == id or other.number != note.number)
   })
 }
 

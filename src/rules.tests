@@ -122,6 +122,14 @@ test "a change to a wall's size or rooms gives it a new revision" {
   expect rule.allows("olga", db => db.walls.put("wall", wall)) == (wall.revision == 2)
 }
 
+test "no two walls share a name" {
+  rule = Rule { words: "share a name" }
+  var wall = copy sink_wall
+  wall.details.name = each("Pier", " BARE")
+  expect rule.allows("olga", db => db.walls.put(each("wall", "another"), wall))
+    == (wall.details.name == "Pier")
+}
+
 test "a wall remembers each name that its rooms have had" {
   rule = Rule { words: "remembers each name" }
   former_rooms: List<Side> =
@@ -145,7 +153,8 @@ test "a wall's room has never been on its other side" {
 test "a note is its author's, though an owner may retire it" {
   rule = Rule { words: "its author's" }
   person = each("pia", "olga", "carl")
-  expect rule.allows(person, db => db.notes.put("new", note_by("pia"))) == (person == "pia")
+  second = Note { ..note_by("pia"), number: 2 }
+  expect rule.allows(person, db => db.notes.put("new", second)) == (person == "pia")
   expect rule.allows(person, db => revise_note(edit db, note => { note.details.title = "Gas" }))
     == (person == "pia")
   expect rule.allows(person, db => revise_note(edit db, note => { note.why_retired = "Gone" }))
@@ -162,6 +171,22 @@ test "a note is never deleted, and each change gives it a new revision" {
   }))
 
   expect not rule.allows("pia", db => revise_note(edit db, note => { note.wall_id = "bare" }))
+}
+
+test "a note keeps its number, and the time that it was recorded" {
+  rule = Rule { words: "keeps its number" }
+  later = Moment.epoch() + 1s
+  expect not rule.allows("pia", db => revise_note(edit db, note => { note.number = 2 }))
+  expect not rule.allows("pia", db => revise_note(edit db, note => { note.recorded_at = later }))
+  postdated = Note { ..note_by("pia"), number: 2, recorded_at: later }
+  expect not rule.allows("pia", db => db.notes.put("new", postdated))
+}
+
+test "no two notes on a wall share a number, even if one is retired" {
+  rule = Rule { words: "share a number" }
+  (wall_id, number) = (each("wall", "with a retired note", "bare"), each(1, 2))
+  note = Note { ..note_by("pia"), wall_id, number }
+  expect rule.allows("pia", db => db.notes.put("new", note)) == (number == 2 or wall_id == "bare")
 }
 
 test "a wall that has ever had a note or a job isn't removed" {

@@ -131,6 +131,12 @@ pub State is saved_state.Stored {
     )
     proved require kept_notes
 
+    kept_origin = tx.keeps_rule(
+      "a note keeps its number, and the time that it was recorded",
+      rules.notes_keep_their_origin(before, after, tx),
+    )
+    proved require kept_origin
+
     kept_history = tx.keeps_rule(
       "a job is never deleted or reopened, and moving it gives it a new revision",
       rules.jobs_are_kept(before, after),
@@ -170,6 +176,16 @@ pub State is saved_state.Stored {
 
   // These are also tested on all the rows when a new release starts.
   fn invariants(before: State, after: State, edit checks: saved_state.Checks) {
+    kept_names =
+      checks.keeps_rule("no two walls share a name", rules.wall_names_are_unique(before, after))
+    proved require kept_names
+
+    kept_numbers = checks.keeps_rule(
+      "no two notes on a wall share a number",
+      rules.numbers_are_unique(before, after),
+    )
+    proved require kept_numbers
+
     kept_sides = checks.keeps_rule(
       "a wall's room has never been on its other side",
       rules.rooms_keep_their_sides(before, after),

@@ -96,10 +96,9 @@ fn check_names(db: State, id: Str, details: WallDetails) {
     fail calls.invalid("Give the two sides different names, so that nobody mixes them up.")
   }
 
-  for row in db.walls.all() {
-    if row.key() != id and is_same_name(row.value().details.name, details.name) {
-      fail calls.invalid("Another wall already has that name.")
-    }
+  others = db.walls.all().to_list().filter(((other_id, _)) => other_id != id)
+  if others.any(((_, other)) => is_same_name(other.details.name, details.name)) {
+    fail calls.invalid("Another wall already has that name.")
   }
 }
 
