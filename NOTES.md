@@ -36,7 +36,10 @@
   briefed when someone adds a nearby note, even if that's the worker.
 - An acknowledgement is of what the worker saw. It lapses when the note changes, when the job's area
   or margin does, or when the wall's size or rooms do.
-- Nobody acknowledges a note, or a change to one, before it exists.
+- Nobody acknowledges a note, or a change to one, before it exists, or a note that isn't in the
+  job's briefing.
+- A job keeps its worker's latest acknowledgement of each note, with the title that they read and
+  the time.
 - A job is marked done only while it's briefed. One that's done or canceled never changes again.
 
 ### The record

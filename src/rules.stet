@@ -4,7 +4,7 @@ import ../share/details { WallDetails, is_same_name }
 import ../share/geometry { Measurement }
 import ./briefing
 import ./roles { Role }
-import ./state { Job, Note, Side, Stamp, State, Subject, Wall }
+import ./state { Acknowledgement, Job, Note, Side, State, Subject, Wall }
 
 fn is_owner(tx: Tx) -> Bool { tx.role >= Role.owner.rank() }
 
@@ -161,29 +161,58 @@ pub fn jobs_are_kept(before: State, after: State) -> Bool {
   })
 }
 
-// Otherwise a job could hold an acknowledgement that's waiting for a later note or revision.
-pub fn acknowledged_as_it_stands(before: State, after: State) -> Bool {
+// Otherwise a job could hold an acknowledgement that's waiting for a later note or revision, or the
+// record could say that its worker had read something else.
+pub fn acknowledged_as_it_stands(before: State, after: State, tx: Tx) -> Bool {
   after.jobs.all_changes(before.jobs, (_, old_job, new_job) => {
     job = new_job else return true
     previous = old_job else return job.acknowledgements.is_empty()
-    job.acknowledgements.all(
-      given => previous.acknowledgements.has(given) or is_current(before, previous, given.stamp)
-    )
+    job.acknowledgements.all(given => {
+      previous.acknowledgements.has(given)
+        or (given.at == tx.now and is_of_a_hazard(before, previous, given))
+    })
   })
 }
 
-fn is_current(db: State, job: Job, stamp: Stamp) -> Bool {
-  db.notes.get(stamp.note_id)?.revision == stamp.note_revision
-    and db.walls.get(job.wall_id)?.revision == stamp.wall_revision
-    and job.revision == stamp.job_revision
+// This shares no helper with the mutation, so a slip in src/briefing.stet can't be in both.
+fn is_of_a_hazard(db: State, job: Job, given: Acknowledgement) -> Bool {
+  note = db.notes.get(given.stamp.note_id) else return false
+  wall = db.walls.get(job.wall_id) else return false
+  note.wall_id == job.wall_id
+    and note.why_retired is none
+    and geometry.gap(note.details.place, job.plan.area, wall.details.size) <= job.plan.margin
+    and given.title == note.details.title
+    and given.stamp.note_revision == note.revision
+    and given.stamp.job_revision == job.revision
+    and given.stamp.wall_revision == wall.revision
 }
 
+// A closed job's page shows these as its record, with one row for each note.
+pub fn acknowledgements_are_kept(before: State, after: State) -> Bool {
+  after.jobs.all_changes(before.jobs, (_, old_job, new_job) => {
+    previous = old_job else return true
+    job = new_job else return true
+    previous.acknowledgements.all(given => count_for_note(job, given) > 0)
+      and job.acknowledgements.all(given => {
+        count_for_note(job, given) <= max(1, count_for_note(previous, given))
+      })
+  })
+}
+
+fn count_for_note(job: Job, given: Acknowledgement) -> Int {
+  job.acknowledgements.count(other => other.stamp.note_id == given.stamp.note_id)
+}
+
+// It tests both ends of the change, which could itself add a note or retire one.
 pub fn done_when_briefed(before: State, after: State) -> Bool {
   after.jobs.all_changes(before.jobs, (_, _, new_job) => {
     job = new_job else return true
-    job.stage is not :done
-      or (before.walls.get(job.wall_id) is some(wall) and briefing.is_briefed(before, wall, job))
+    job.stage is not :done or (is_briefed_in(before, job) and is_briefed_in(after, job))
   })
+}
+
+fn is_briefed_in(db: State, job: Job) -> Bool {
+  db.walls.get(job.wall_id) is some(wall) and briefing.is_briefed(db, wall, job)
 }
 
 // ## Places

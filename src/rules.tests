@@ -1,9 +1,9 @@
 // These tests break each rule on purpose. The mutations never do, so nothing else would notice if a
 // rule were weakened or removed.
-import ../share/details { Name }
-import ./farmhouse { cold_feed, kitchen_wall, shelf }
+import ../share/details { Name, NoteDetails }
+import ./farmhouse { box, cold_feed, kitchen_wall, shelf }
 import ./log
-import ./state { Acknowledgement, Entry }
+import ./state { Entry, Stamp }
 
 fn note_by(author_id: Str) -> Note {
   Note { wall_id: "wall", number: 1, author_id, recorded_at: Moment.epoch(), details: cold_feed }
@@ -14,6 +14,9 @@ fn revise_note(edit db: State, make_edit: fn(edit Note)) {
   make_edit(edit note)
   db.notes.put("pipe", note)
 }
+
+// This is 151 mm from the shelf.
+const just_clear = NoteDetails { ..cold_feed, place: box(:front, 829, 0, 20, 1500) }
 
 const carls_job = Job { wall_id: "wall", worker_id: "carl", plan: shelf }
 const canceled = Job { ..carls_job, stage: :canceled }
@@ -59,11 +62,15 @@ fn sample_state() -> State {
   db.notes.insert("pipe", note_by("pia"))
   db.jobs.insert("shelf", carls_job)
   db.jobs.insert("closed", canceled)
-  for name in ["with a retired note", "with a closed job", "bare"] {
+  for name in ["with a retired note", "with a closed job", "next door", "bare"] {
     db.walls.insert(name, Wall { details: WallDetails { ..kitchen_wall, name } })
   }
 
+  db.notes.insert("next door", Note { ..note_by("pia"), wall_id: "next door" })
+  db.notes.insert("taken out", Note { ..retired, number: 11 })
+  db.notes.insert("far off", Note { ..note_by("pia"), number: 12, details: just_clear })
   db.notes.insert("retired", Note { ..retired, wall_id: "with a retired note" })
+  db.jobs.insert("briefed", Job { ..carls_job, acknowledgements: [pipe_read] })
   db.jobs.insert("elsewhere", Job { ..canceled, wall_id: "with a closed job" })
   db.log.insert("first", pias_entry)
   db
@@ -246,6 +253,26 @@ test "a note is acknowledged only as it stands" {
   expect rule.allows("carl", db => acknowledge(edit db, [given])) == (given == pipe_read)
 }
 
+test "only a note in the briefing is acknowledged, under its own title and at the true time" {
+  rule = Rule { words: "only as it stands" }
+  var given = copy pipe_read
+  given.stamp.note_id = each("pipe", "next door", "taken out", "far off")
+  given.title = each("Cold feed", "Gas")
+  given.at = Moment.epoch() + each(0s, 1s)
+  expect rule.allows("carl", db => acknowledge(edit db, [given])) == (given == pipe_read)
+  expect not rule.allows("carl", db => db.jobs.put("new", Job {
+    ..carls_job,
+    acknowledgements: [given],
+  }))
+}
+
+test "a job keeps one acknowledgement for each note that its worker has read" {
+  rule = Rule { words: "keeps one acknowledgement" }
+  acknowledgements = List.filled(each(0, 1, 2), pipe_read)
+  expect rule.allows("carl", db => db.jobs.put("briefed", Job { ..carls_job, acknowledgements }))
+    == (acknowledgements.size == 1)
+}
+
 test "a job is marked done only while it's briefed" {
   rule = Rule { words: "marked done" }
   expect not rule.allows("carl", db => edit_job(edit db, job => { job.stage = :done }))
@@ -253,6 +280,11 @@ test "a job is marked done only while it's briefed" {
     job.acknowledgements.push(pipe_read)
     job.stage = :done
   }))
+
+  expect not rule.allows("carl", db => {
+    db.jobs.put("briefed", Job { ..carls_job, acknowledgements: [pipe_read], stage: :done })
+    db.notes.put("new", Note { ..note_by("carl"), number: 2 })
+  })
 }
 
 test "every open job lies on its wall" {

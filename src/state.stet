@@ -150,10 +150,16 @@ pub State is saved_state.Stored {
     proved require kept_jobs
 
     kept_reading = tx.keeps_rule(
-      "a note is acknowledged only as it stands",
-      rules.acknowledged_as_it_stands(before, after),
+      "a note is acknowledged only as it stands, and while it's in the job's briefing",
+      rules.acknowledged_as_it_stands(before, after, tx),
     )
     proved require kept_reading
+
+    kept_acknowledgements = tx.keeps_rule(
+      "a job keeps one acknowledgement for each note that its worker has read",
+      rules.acknowledgements_are_kept(before, after),
+    )
+    proved require kept_acknowledgements
 
     kept_briefing = tx.keeps_rule(
       "a job is marked done only while it's briefed",
