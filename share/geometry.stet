@@ -106,6 +106,15 @@ pub fn Rect.grown_by(self, margin: Margin) -> Rect {
 
 // The least margin round one rectangle that touches the other. It's 0 if they touch or overlap.
 pub fn gap(a: Measurement, b: Measurement, wall: WallSize) -> Int {
+  claim result >= 0
+  claim every face: Face {
+    every reach: Int {
+      if reach >= 0 {
+        (result <= reach) == is_in_reach(a.seen_from(face, wall), b.seen_from(face, wall), reach)
+      }
+    }
+  }
+
   (one, other) = (a.seen_from(:front, wall), b.seen_from(:front, wall))
   sideways = max(one.left - other.right, other.left - one.right)
   upward = max(one.bottom - other.top, other.bottom - one.top)
@@ -138,6 +147,34 @@ spec fn has_point(rect: Rect, x: Int, y: Int) -> Bool {
 
 spec fn share_a_point(a: Rect, b: Rect) -> Bool {
   a.left <= b.right and b.left <= a.right and a.bottom <= b.top and b.bottom <= a.top
+}
+
+spec fn is_in_reach(a: Rect, b: Rect, reach: Int) -> Bool {
+  a.left <= b.right + reach
+    and b.left - reach <= a.right
+    and a.bottom <= b.top + reach
+    and b.bottom - reach <= a.top
+}
+
+// This is the harm to rule out. A worker who reads "150 mm away" is told the truth: no point of
+// their area is any nearer to any point of the note, in a straight line.
+pub proof fn gap_never_overstates(
+  note: Measurement,
+  area: Measurement,
+  wall: WallSize,
+  hole: (Int, Int),
+  slip: (Int, Int),
+) {
+  require has_point(area.seen_from(area.face, wall), hole.0, hole.1)
+  require has_point(note.seen_from(area.face, wall), hole.0 + slip.0, hole.1 + slip.1)
+
+  spec shown = gap(note, area, wall)
+  claim shown * shown <= slip.0 * slip.0 + slip.1 * slip.1
+
+  // A straight line is at least as long as its longer side.
+  spec longer = max(slip.0.abs(), slip.1.abs())
+  prove 0 <= shown <= longer
+  prove shown * shown <= longer * longer
 }
 
 // A drill that goes in through a rectangle on one face comes out through it on the other.

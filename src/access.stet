@@ -58,6 +58,14 @@ pub type JobAction = read | work_on | cancel
 pub fn jobs(db: State, _user: User) -> List<(Text, Job)> { db.jobs.all().to_list() }
 
 pub fn jobs_on(db: State, _user: User, wall_id: Str) -> List<(Text, Job)> {
+  claim every listed in result {
+    db.jobs.row(listed.0) == listed.1 and listed.1.wall_id == wall_id
+  }
+
+  claim every id: Text {
+    if db.jobs.row(id) is some(job) and job.wall_id == wall_id { result.has((id, job)) }
+  }
+
   db.jobs.all_with_key(it => it.wall, wall_id).to_list()
 }
 

@@ -22,7 +22,25 @@ pub data Job {
   status: Status,
 }
 
+// Whether the page is sent the job and its wall as they're saved, and the status that they have.
+pub spec fn Job.is_true_to(self, db: State) -> Bool {
+  saved = db.jobs.row(@id) else return false
+  wall = db.walls.row(saved.wall_id) else return false
+  @wall_id == saved.wall_id
+    and @wall == wall.details
+    and @plan == saved.plan
+    and (@status is :done) == (saved.stage is :done)
+    and (@status is :canceled) == (saved.stage is :canceled)
+    and (@status is :briefed) == (saved.stage is :open and briefing.is_briefed(db, wall, saved))
+}
+
 pub fn shown(db: State, user: User, id: Str, saved: state.Job) -> Job {
+  proved require db.jobs.row(id) == saved
+  claim succeeds == (db.walls.row(saved.wall_id) is not none)
+  claim if succeeds {
+    result.id == id and result.is_true_to(db) and result.is_mine == (saved.worker_id == user.id)
+  }
+
   wall = access.wall(db, user, saved.wall_id)
   Job {
     id,
@@ -41,19 +59,40 @@ pub fn shown(db: State, user: User, id: Str, saved: state.Job) -> Job {
 
 // Every job, newest first.
 export query list(user: User, db: State) -> List<Job> {
+  claim if succeeds { lists_just(result, db, _ => true) }
+
   access.jobs(db, user).reversed().map(((id, saved)) => shown(db, user, id, saved))
 }
 
 export query open_on_wall(user: User, db: State, wall_id: Text) -> List<Job> {
+  claim if succeeds {
+    lists_just(result, db, job => job.stage is :open and job.wall_id == wall_id)
+  }
+
   open = access.jobs_on(db, user, wall_id).filter(((_, saved)) => saved.stage is :open)
   open.map(((id, saved)) => shown(db, user, id, saved))
 }
 
 // The user's own open jobs.
 export query mine(user: User, db: State) -> List<Job> {
+  claim if succeeds {
+    lists_just(result, db, job => job.stage is :open and job.worker_id == user.id)
+  }
+
   own = access.jobs(db, user)
     .filter(((_, saved)) => saved.stage is :open and saved.worker_id == user.id)
   own.map(((id, saved)) => shown(db, user, id, saved))
+}
+
+spec fn lists_just(listed: [Job], db: State, is_wanted: fn(state.Job) -> Bool) -> Bool {
+  every job in listed {
+    job.is_true_to(db) and db.jobs.row(job.id) is some(saved) and is_wanted(saved)
+  }
+    and every id: Text {
+      if db.jobs.row(id) is some(saved) and is_wanted(saved) {
+        any job in listed { job.id == id }
+      }
+    }
 }
 
 export mutation post(

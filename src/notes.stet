@@ -21,7 +21,19 @@ pub data Note {
   may_retire: Bool,
 }
 
+// Whether the page is sent the note as it's saved.
+pub spec fn Note.is_copy_of(self, saved: state.Note) -> Bool {
+  @wall_id == saved.wall_id
+    and @number == saved.number
+    and @revision == saved.revision
+    and @details == saved.details
+    and @recorded_at == saved.recorded_at
+    and @why_retired == saved.why_retired
+}
+
 pub fn shown(db: State, user: User, id: Str, saved: state.Note) -> Note {
+  claim result.id == id and result.is_copy_of(saved)
+
   Note {
     id,
     wall_id: saved.wall_id,
@@ -38,6 +50,16 @@ pub fn shown(db: State, user: User, id: Str, saved: state.Note) -> Note {
 
 // All of a wall's notes, including the retired ones, oldest first.
 export query on_wall(user: User, db: State, wall_id: Text) -> List<Note> {
+  claim succeeds and every note in result {
+    note.wall_id == wall_id and db.notes.row(note.id) is some(saved) and note.is_copy_of(saved)
+  }
+
+  claim succeeds and every id: Text {
+    if db.notes.row(id)?.wall_id == wall_id {
+      any note in result { note.id == id }
+    }
+  }
+
   access.notes_on(db, user, wall_id).map(((id, saved)) => shown(db, user, id, saved))
 }
 
