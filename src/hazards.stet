@@ -24,6 +24,50 @@ pub data Briefing {
 }
 
 export query for_job(user: User, db: State, id: Text) -> Briefing {
+  claim succeeds == (db.jobs.row(id) is some(saved) and db.walls.row(saved.wall_id) is not none)
+  claim if succeeds { result.job.id == id and result.job.is_true_to(db) }
+  claim if succeeds { db.jobs.row(id)?.acknowledgements == result.record }
+
+  // Each note in force on the wall is in the list that its distance calls for, and nothing else is.
+  claim if succeeds {
+    every note_id: Text {
+      if gap_to(db, id, note_id) is some(gap) and gap <= result.job.plan.margin {
+        any hazard in result.hazards { hazard.note.id == note_id }
+      }
+    }
+  }
+
+  claim if succeeds {
+    every hazard in result.hazards { hazard.is_true_to(db, id) }
+  }
+
+  claim if succeeds {
+    every note_id: Text {
+      if gap_to(db, id, note_id) is some(gap) and gap > result.job.plan.margin {
+        any note in result.further_off { note.id == note_id }
+      }
+    }
+  }
+
+  claim if succeeds {
+    every note in result.further_off {
+      gap_to(db, id, note.id) is some(gap)
+        and gap > result.job.plan.margin
+        and db.notes.row(note.id) is some(saved)
+        and note.is_copy_of(saved)
+    }
+  }
+
+  claim if succeeds {
+    every i in 1..result.hazards.size { result.hazards[i - 1].gap <= result.hazards[i].gap }
+  }
+
+  // The verdict at the top of the page never disagrees with the list below it.
+  claim if succeeds and result.job.status is :briefed | :not_briefed {
+    (result.job.status is :briefed)
+      == every hazard in result.hazards { hazard.standing is :acknowledged }
+  }
+
   job = access.job(db, user, id, :read)
   wall = access.wall(db, user, job.wall_id)
   hazards = briefing.nearby_notes(db, wall, job).map(((note_id, note)) => Hazard {
@@ -45,6 +89,32 @@ export query for_job(user: User, db: State, id: Text) -> Briefing {
     may_work: access.job_refusal(user, job, :work_on) is none,
     may_cancel: access.job_refusal(user, job, :cancel) is none,
   }
+}
+
+// How far a note is from a job. It's none unless the note is in force on the job's wall.
+spec fn gap_to(db: State, job_id: Str, note_id: Str) -> Int? {
+  job = try db.jobs.row(job_id)
+  wall = try db.walls.row(job.wall_id)
+  note = try db.notes.row(note_id)
+  if note.wall_id != job.wall_id or note.why_retired is not none { return none }
+  geometry.gap(note.details.place, job.plan.area, wall.details.size)
+}
+
+spec fn Hazard.is_true_to(self, db: State, job_id: Str) -> Bool {
+  job = db.jobs.row(job_id) else return false
+  wall = db.walls.row(job.wall_id) else return false
+  note = db.notes.row(@note.id) else return false
+  @note.is_copy_of(note)
+    and gap_to(db, job_id, @note.id) == @gap
+    and @gap <= job.plan.margin
+    and @stamp.note_id == @note.id
+    and @stamp.note_revision == note.revision
+    and @stamp.job_revision == job.revision
+    and @stamp.wall_revision == wall.revision
+    and (@standing is :acknowledged)
+      == (any given in job.acknowledgements { given.stamp == @stamp })
+    and (@standing is :unread)
+      == (every given in job.acknowledgements { given.stamp.note_id != @note.id })
 }
 
 fn standing(wall: state.Wall, job: state.Job, note_id: Str, note: state.Note) -> Standing {
