@@ -100,17 +100,23 @@ spec fn gap_to(db: State, job_id: Str, note_id: Str) -> Int? {
   geometry.gap(note.details.place, job.plan.area, wall.details.size)
 }
 
+// Whether the stamp is of a note within the job's margin, just as they and the wall now stand.
+spec fn is_current(stamp: Stamp, db: State, job_id: Str) -> Bool {
+  job = db.jobs.row(job_id) else return false
+  gap_to(db, job_id, stamp.note_id) is some(gap)
+    and gap <= job.plan.margin
+    and db.notes.row(stamp.note_id)?.revision == stamp.note_revision
+    and db.walls.row(job.wall_id)?.revision == stamp.wall_revision
+    and job.revision == stamp.job_revision
+}
+
 spec fn Hazard.is_true_to(self, db: State, job_id: Str) -> Bool {
   job = db.jobs.row(job_id) else return false
-  wall = db.walls.row(job.wall_id) else return false
   note = db.notes.row(@note.id) else return false
   @note.is_copy_of(note)
     and gap_to(db, job_id, @note.id) == @gap
-    and @gap <= job.plan.margin
     and @stamp.note_id == @note.id
-    and @stamp.note_revision == note.revision
-    and @stamp.job_revision == job.revision
-    and @stamp.wall_revision == wall.revision
+    and is_current(@stamp, db, job_id)
     and (@standing is :acknowledged)
       == (any given in job.acknowledgements { given.stamp == @stamp })
     and (@standing is :unread)
@@ -124,6 +130,22 @@ fn standing(wall: state.Wall, job: state.Job, note_id: Str, note: state.Note) ->
 
 // `seen` is the stamp that was on the worker's screen, so they can't acknowledge a change unread.
 export mutation acknowledge(user: User, edit db: State, edit tx: Tx, id: Text, seen: Seen<Stamp>) {
+  claim succeeds
+    == ((old db).jobs.row(id) is some(saved)
+      and saved.stage is :open
+      and saved.worker_id == user.id
+      and is_current(seen.value, old db, id))
+
+  // It saves that stamp and no other, so one press never acknowledges a second note.
+  claim if succeeds {
+    db.jobs.row(id) is some(saved)
+      and (old db).jobs.row(id) is some(previous)
+      and any given in saved.acknowledgements { given.stamp == seen.value }
+      and every given in saved.acknowledgements {
+        given.stamp == seen.value or previous.acknowledgements.has(given)
+      }
+  }
+
   var job = access.job(db, user, id, :work_on)
   wall = access.wall(db, user, job.wall_id)
   note_id = seen.value.note_id

@@ -102,6 +102,19 @@ export mutation post(
   wall_id: Text,
   plan: JobPlan,
 ) -> Text {
+  claim if db.walls.row(wall_id) is some(wall)
+      and plan.area.fits(wall.details.size)
+      and plan.day is none {
+    succeeds
+  }
+
+  claim if succeeds {
+    db.jobs.row(result) is some(saved)
+      and saved.wall_id == wall_id
+      and saved.plan == plan
+      and saved.stage is :open
+  }
+
   walls.check_fits(plan.area, access.wall(db, user, wall_id).details.size)
   check_not_past(plan.day, tx.now)
   id = tx.new_id()
@@ -117,6 +130,8 @@ export mutation change(
   id: Text,
   plan: Edit<JobPlan>,
 ) -> JobPlan {
+  claim if succeeds { db.jobs.row(id)?.plan == result }
+
   var job = access.job(db, user, id, :work_on)
   changed = plan.over(job.plan)
   if changed == job.plan { return changed }
@@ -131,6 +146,15 @@ export mutation change(
 }
 
 export mutation finish(user: User, edit db: State, edit tx: Tx, id: Text, plan: Seen<JobPlan>) {
+  claim succeeds
+    == ((old db).jobs.row(id) is some(saved)
+      and saved.stage is :open
+      and saved.worker_id == user.id
+      and saved.plan == plan.value
+      and db.walls.row(saved.wall_id) is some(wall)
+      and briefing.is_briefed(old db, wall, saved))
+  claim if succeeds { db.jobs.row(id)?.stage is some(:done) }
+
   job = access.job(db, user, id, :work_on)
   plan.check_unchanged(job.plan)
   if not briefing.is_briefed(db, access.wall(db, user, job.wall_id), job) {

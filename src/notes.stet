@@ -2,8 +2,10 @@
 import calls { Edit, Seen }
 import server/backend { Tx, User }
 import ../share/details { Name, NoteDetails, WallDetails }
+import ../share/geometry
 import ./access
 import ./account
+import ./briefing
 import ./log
 import ./state { State }
 import ./walls
@@ -81,6 +83,28 @@ export mutation add(
   wall_id: Text,
   details: NoteDetails,
 ) -> Text {
+  claim succeeds == (db.walls.row(wall_id) is some(wall) and details.place.fits(wall.details.size))
+  claim if succeeds {
+    db.notes.row(result) is some(saved)
+      and saved.wall_id == wall_id
+      and saved.details == details
+      and saved.why_retired is none
+  }
+
+  // It ends the briefing of each job that it's near, whoever records it. `State.rules` sees to it
+  // that a job's acknowledgements are all of notes that exist.
+  claim every job: state.Job {
+    if succeeds
+        and job.wall_id == wall_id
+        and db.walls.row(wall_id) is some(wall)
+        and geometry.gap(details.place, job.plan.area, wall.details.size) <= job.plan.margin
+        and every given in job.acknowledgements {
+          (old db).notes.row(given.stamp.note_id) is not none
+        } {
+      not briefing.is_briefed(db, wall, job)
+    }
+  }
+
   walls.check_fits(details.place, access.wall(db, user, wall_id).details.size)
   id = tx.new_id()
   number = (access.notes_on(db, user, wall_id).map(((_, note)) => note.number).max() else 0) + 1
@@ -103,6 +127,8 @@ export mutation change(
   id: Text,
   details: Edit<NoteDetails>,
 ) -> NoteDetails {
+  claim if succeeds { db.notes.row(id)?.details == result }
+
   saved = access.note(db, user, id, :change)
   changed = details.over(saved.details)
 
