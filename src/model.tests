@@ -1,0 +1,287 @@
+// Compares the server with a plain model of NOTES.md. The model has no revisions, and shares no
+// helper with the server. It just forgets what a worker has read whenever the rules say to.
+import calls { Edit, Seen }
+import server/scenarios { TestClient, kill, start }
+import ../share/details { JobPlan, NoteDetails, WallDetails }
+import ../share/geometry { Corner, Face, Measurement, WallSize }
+import ./farmhouse { box, cold_feed, kitchen_wall, owner, shelf }
+import ./hazards { Standing }
+import ./jobs { Status }
+import ./log
+import ./main { play }
+import ./notes
+import ./walls
+import ./house
+
+// With so few values, rectangles often touch a margin, or miss it or the wall's end by 1 mm.
+table Length | mm: geometry.Margin {
+  zero       | 0
+  short      | 99
+  middle     | 100
+  long       | 200
+}
+
+table Width | mm: geometry.WallLength {
+  narrow    | 299
+  usual     | 300
+  wide      | 301
+  wider     | 400
+}
+
+data Place { face: Face, corner: Corner, across: Length, up_or_down: Length }
+
+type Pick = first | last
+
+type Step =
+  | record(Place)
+  | move_note(Pick, Place)
+  | retire_or_restore(Pick)
+  | post(Place, Length)
+  | replan(Pick, Place, Length)
+  | rename_job(Pick)
+  | acknowledge_nearest(Pick)
+  | acknowledge_all(Pick)
+  | finish(Pick)
+  | cancel(Pick)
+  | resize(Width)
+  | rename_room
+  | rename_wall
+  | crash
+
+type Steps = List<Step> where it.size <= 20
+
+const side = 100
+const wall_height = 300
+
+fn Place.measurement(self) -> Measurement {
+  Measurement { ..box(@face, @across.mm, @up_or_down.mm, side, side), corner: @corner }
+}
+
+fn Pick.among(self, count: Int) -> Int {
+  if self is :first { 0 } else { count - 1 }
+}
+
+data PlainNote { id: Text, details: NoteDetails, is_retired: Bool = false }
+
+// `read` and `ever_read` have notes' ids.
+data PlainJob {
+  id: Text,
+  plan: JobPlan,
+  closed_as: Status? = none,
+  read: Set<Text> = Set(),
+  ever_read: Set<Text> = Set(),
+}
+
+data Row { note_id: Text, gap: Int, standing: Standing }
+
+data Model {
+  client: TestClient,
+  wall_id: Text,
+  wall: WallDetails,
+  notes: List<PlainNote> = [],
+  jobs: List<PlainJob> = [],
+  log_size: Int = 1,
+}
+
+// The middle of a square, from the bottom left of the front.
+fn Model.middle(self, place: Measurement) -> (Int, Int) {
+  var x = place.across + side / 2, y = place.up_or_down + side / 2
+  if place.corner is :bottom_right | :top_right { x = @wall.size.width - x }
+  if place.face is :back { x = @wall.size.width - x }
+  if place.corner is :top_left | :top_right { y = wall_height - y }
+  (x, y)
+}
+
+fn Model.rows(self, job: PlainJob) -> List<Row> {
+  rows = @notes.filter(note => not note.is_retired).map(note => {
+    (a, b) = (@middle(note.details.place), @middle(job.plan.area))
+    Row {
+      note_id: note.id,
+      gap: max(0, max((a.0 - b.0).abs(), (a.1 - b.1).abs()) - side),
+      standing: if job.read.has(note.id) {
+        :acknowledged
+      } else if job.ever_read.has(note.id) {
+        :lapsed
+      } else {
+        :unread
+      },
+    }
+  })
+
+  rows.filter(row => row.gap <= job.plan.margin).sorted_by(row => row.gap)
+}
+
+fn Model.status(self, job: PlainJob) -> Status {
+  is_briefed = @rows(job).all(row => row.standing is :acknowledged)
+  job.closed_as else (if is_briefed { :briefed } else { :not_briefed })
+}
+
+fn fits(place: Measurement, width: Int) -> Bool { place.across + side <= width }
+
+// Expects the server to accept the call just if the model does, and returns whether it did.
+fn Model.agrees(edit self, is_allowed: Bool, call: fn(TestClient) fails calls.CallError) -> Bool {
+  call(@client) catch e {
+    expect not is_allowed and e.kind is :invalid | :forbidden
+    return false
+  }
+
+  expect is_allowed
+  @log_size += 1
+  true
+}
+
+fn Model.record(edit self, place: Measurement) {
+  details = NoteDetails { ..cold_feed, place }
+  (call, is_allowed) = (Server.notes.add(@wall_id, details), fits(place, @wall.size.width))
+  var id = ""
+  if @agrees(is_allowed, client => { id = client.send(call) }) {
+    @notes.push(PlainNote { id, details })
+  }
+}
+
+fn Model.change_note(edit self, at: Int, take changed: PlainNote) {
+  note = copy @notes[at]
+  if changed == note { return }
+  is_allowed = changed.is_retired or fits(changed.details.place, @wall.size.width)
+  is_saved = @agrees(is_allowed, client => {
+    if changed.is_retired == note.is_retired {
+      _ = client.send(Server.notes.change(note.id, Edit.of(note.details, changed.details)))
+    } else if changed.is_retired {
+      farmhouse.retire(client, note.id)
+    } else {
+      farmhouse.restore(client, note.id)
+    }
+  })
+
+  if not is_saved { return }
+  @notes[at] = changed
+  for edit job in @jobs { job.read.swap_remove(note.id) }
+}
+
+fn Model.post(edit self, plan: JobPlan) {
+  (call, is_allowed) = (Server.jobs.post(@wall_id, plan), fits(plan.area, @wall.size.width))
+  var id = ""
+  if @agrees(is_allowed, client => { id = client.send(call) }) { @jobs.push(PlainJob { id, plan }) }
+}
+
+fn Model.replan(edit self, at: Int, plan: JobPlan) {
+  job = copy @jobs[at]
+  if plan == job.plan { return }
+  is_allowed = job.closed_as is none and fits(plan.area, @wall.size.width)
+  call = Server.jobs.change(job.id, Edit.of(job.plan, plan))
+  if not @agrees(is_allowed, client => { _ = client.send(call) }) { return }
+  @jobs[at].plan = plan
+  if plan.area != job.plan.area or plan.margin != job.plan.margin { @jobs[at].read = Set() }
+}
+
+fn Model.acknowledge(edit self, at: Int, most: Size) {
+  job = copy @jobs[at]
+  listed = @client.send(Server.hazards.for_job(job.id)).hazards
+  unread = listed.filter(hazard => not job.read.has(hazard.note.id))
+  for hazard in unread[..min(most, unread.size)] {
+    call = Server.hazards.acknowledge(job.id, Seen.of(hazard.stamp))
+    if @agrees(job.closed_as is none, client => client.send(call)) {
+      @jobs[at].read.add(hazard.note.id)
+      @jobs[at].ever_read.add(hazard.note.id)
+    }
+  }
+}
+
+fn Model.close(edit self, at: Int, status: Status) {
+  job = copy @jobs[at]
+  (call, is_allowed) = if status is :done {
+    (Server.jobs.finish(job.id, Seen.of(job.plan)), @status(job) is :briefed)
+  } else {
+    (Server.jobs.cancel(job.id, Seen.of(job.plan)), job.closed_as is none)
+  }
+
+  if @agrees(is_allowed, client => client.send(call)) { @jobs[at].closed_as = status }
+}
+
+fn Model.change_wall(edit self, wall: WallDetails, ends_briefings: Bool) {
+  if wall == @wall { return }
+  is_allowed = @notes.all(note => note.is_retired or fits(note.details.place, wall.size.width))
+    and @jobs.all(job => job.closed_as is not none or fits(job.plan.area, wall.size.width))
+  call = Server.walls.change(@wall_id, Edit.of(@wall, wall))
+  if not @agrees(is_allowed, client => { _ = client.send(call) }) { return }
+  @wall = wall
+  if ends_briefings {
+    for edit job in @jobs { job.read = Set() }
+  }
+}
+
+fn Model.take_step(edit self, step: Step) {
+  match step {
+    :record(place) => @record(place.measurement())
+    :move_note(pick, place) => {
+      var note = copy @notes[pick.among(@notes.size)]
+      note.details.place = place.measurement()
+      @change_note(pick.among(@notes.size), note)
+    }
+    :retire_or_restore(pick) => {
+      at = pick.among(@notes.size)
+      @change_note(at, PlainNote { ..@notes[at], is_retired: not @notes[at].is_retired })
+    }
+    :post(place, margin) => @post(JobPlan { ..shelf, area: place.measurement(), margin: margin.mm })
+    :replan(pick, place, margin) => {
+      at = pick.among(@jobs.size)
+      @replan(at, JobPlan { ..@jobs[at].plan, area: place.measurement(), margin: margin.mm })
+    }
+    :rename_job(pick) => {
+      at = pick.among(@jobs.size)
+      @replan(at, JobPlan { ..@jobs[at].plan, title: "Job {@log_size}" })
+    }
+    :acknowledge_nearest(pick) => @acknowledge(pick.among(@jobs.size), 1)
+    :acknowledge_all(pick) => @acknowledge(pick.among(@jobs.size), @notes.size)
+    :finish(pick) => @close(pick.among(@jobs.size), :done)
+    :cancel(pick) => @close(pick.among(@jobs.size), :canceled)
+    :resize(width) => @change_wall(
+      WallDetails { ..@wall, size: WallSize { width: width.mm, height: wall_height } },
+      ends_briefings: true,
+    )
+    :rename_room =>
+      @change_wall(WallDetails { ..@wall, back_room: "Room {@log_size}" }, ends_briefings: true)
+    :rename_wall =>
+      @change_wall(WallDetails { ..@wall, name: "Wall {@log_size}" }, ends_briefings: false)
+    :crash => {
+      kill()
+      start([])
+    }
+  }
+}
+
+fn Model.compare(self) {
+  for job in @jobs {
+    sent = @client.send(Server.hazards.for_job(job.id))
+    expect sent.job.status == @status(job) and sent.job.plan == job.plan and sent.job.wall == @wall
+    rows = sent.hazards.map(it => Row { note_id: it.note.id, gap: it.gap, standing: it.standing })
+    expect rows == @rows(job)
+    expect rows.size + sent.further_off.size == @notes.count(note => not note.is_retired)
+    expect sent.record.size == job.ever_read.size
+  }
+
+  summary = copy @client.send(Server.house.overview())[0]
+  expect summary.notes.map(note => note.details)
+    == @notes.filter(note => not note.is_retired).map(note => note.details)
+  expect summary.jobs.map(job => job.status)
+    == @jobs.filter(job => job.closed_as is none).map(job => @status(job))
+  expect @client.send(Server.log.page(none)).lines.size == min(@log_size, 40)
+}
+
+test "briefings agree with a plain model, whatever is done to the wall" (steps: Steps)
+    with scenarios {
+  set_time_limit(120s)
+  play(() => {
+    wall = WallDetails { ..kitchen_wall, size: WallSize { width: 300, height: wall_height } }
+    var model = Model { client: owner(), wall_id: farmhouse.add_wall(wall), wall }
+
+    // It starts with a briefed job, whose margin just touches a note.
+    model.record(box(:back, 0, 0, side, side))
+    model.post(JobPlan { ..shelf, area: box(:front, 0, 0, side, side), margin: 100 })
+    model.acknowledge(0, 1)
+    for step in steps {
+      model.take_step(step)
+      model.compare()
+    }
+  })
+}
