@@ -1,6 +1,6 @@
 import calls { Edit }
 import tasks
-import server/scenarios { kill, start }
+import server/scenarios { Reply, kill, start, wait }
 import ../share/details { JobPlan, NoteDetails }
 import ./farmhouse { acknowledge_all, box, cold_feed, owner, shelf, shelf_behind_pipe, status_of }
 import ./main { play }
@@ -74,20 +74,73 @@ test "moving a job or changing its margin ends its briefing, but renaming it doe
   })
 }
 
+// A simulation tries only a dozen orders of a whole server's tasks. So these races start their
+// calls in every order, both together and a little apart, and simulate each of those.
+fn race(count: Int, call: concurrent fn(Int) -> Reply) -> List<Reply> {
+  var order = List<Int>()
+  for i in 0..count { order.insert(each(0..=i), i) }
+  apart = each(0ms, 2ms)
+  replies = simulate(only: [], () => tasks.map_index(count, i => {
+    wait(apart * i)
+    call(order[i])
+  }))
+
+  List.filled_by(count, i => copy replies[order.find(i) else panic("each call has a turn")])
+}
+
 test "a note that's changed or added while the worker acknowledges is never taken as read" {
+  set_time_limit(120s)
   play(() => {
     site = shelf_behind_pipe()
     acknowledging = Server.hazards.acknowledge(site.job_id, Seen.of(site.hazards()[0].stamp))
     gas = NoteDetails { ..cold_feed, title: "Gas" }
-    simulate(only: [], () => {
-      _ = tasks.map_index(3, i => match i {
-        0 => site.carl.post_call(acknowledging)
-        1 => site.pia.post_call(Server.notes.change(site.note_id, Edit.of(cold_feed, gas)))
-        else => site.pia.post_call(Server.notes.add(site.wall_id, gas))
-      })
+    replies = race(3, i => match i {
+      0 => site.carl.post_call(acknowledging)
+      1 => site.pia.post_call(Server.notes.change(site.note_id, Edit.of(cold_feed, gas)))
+      else => site.pia.post_call(Server.notes.add(site.wall_id, gas))
     })
 
-    expect site.hazards().count(hazard => hazard.standing is not :acknowledged) == 2
+    expect replies[1].status() == 200 and replies[2].status() == 200
+    sent = site.carl.send(Server.hazards.for_job(site.job_id))
+    (standings, titles) = (sent.hazards.map(it => it.standing), sent.record.map(it => it.title))
+    expect sent.job.status is :not_briefed
+    if replies[0].status() == 200 {
+      expect standings == [:lapsed, :unread] and titles == ["Cold feed"]
+    } else {
+      expect replies[0].contains("changed_elsewhere")
+      expect standings == [:unread, :unread] and titles.is_empty()
+    }
+  })
+}
+
+test "two acknowledgements at once are both kept" {
+  set_time_limit(120s)
+  play(() => {
+    site = shelf_behind_pipe()
+    _ = site.pia.send(Server.notes.add(site.wall_id, cold_feed))
+    presses = site.hazards().map(it => Server.hazards.acknowledge(site.job_id, Seen.of(it.stamp)))
+    expect race(2, i => site.carl.post_call(presses[i])).all(reply => reply.status() == 200)
+    expect site.status() is :briefed
+  })
+}
+
+test "a job that races a new note is marked done only if it gets there first" {
+  set_time_limit(120s)
+  play(() => {
+    site = shelf_behind_pipe()
+    acknowledge_all(site.carl, site.job_id)
+    replies = race(2, i => match i {
+      0 => site.carl.post_call(Server.jobs.finish(site.job_id, Seen.of(shelf)))
+      else => site.pia.post_call(Server.notes.add(site.wall_id, cold_feed))
+    })
+
+    deeds = site.carl.send(Server.log.page(none)).lines.map(line => line.deed)
+    expect deeds[0] == "recorded “Cold feed”"
+    if replies[0].status() == 200 {
+      expect site.status() is :done and deeds[1] == "finished “Jam shelf”"
+    } else {
+      expect site.status() is :not_briefed and replies[0].contains("you haven't acknowledged")
+    }
   })
 }
 
