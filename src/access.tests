@@ -1,8 +1,10 @@
 import calls { Edit, Seen }
+import time
 import server/access_test { Customer }
 import server/scenarios { TestClient, anonymous }
 import server/two_worlds
 import ../share/details { JobPlan, WallDetails }
+import ../share/geometry { Corner }
 import ./account { joined, signed_in }
 import ./farmhouse { add_wall, cold_feed, kitchen_wall, shelf }
 import ./jobs
@@ -75,8 +77,16 @@ fn do_some_work(user: TestClient, wall_id: Str) {
   hook = JobPlan { title: "Hook", area: farmhouse.box(:back, 0, 0, 10, 10) }
   user.send(Server.jobs.finish(user.send(Server.jobs.post(wall_id, hook)), Seen.of(hook)))
   user.send(Server.jobs.cancel(user.send(Server.jobs.post(wall_id, hook)), Seen.of(hook)))
-  job_id = user.send(Server.jobs.post(wall_id, hook))
-  _ = user.send(Server.jobs.change(job_id, Edit.of(hook, shelf)))
+  for corner in Corner.all {
+    job_id = user.send(Server.jobs.post(wall_id, hook))
+    var moved = JobPlan {
+      ..shelf,
+      day: if corner.is_top { time.Date.parse("2030-01-01") } else { none },
+    }
+
+    moved.area.corner = corner
+    _ = user.send(Server.jobs.change(job_id, Edit.of(hook, moved)))
+  }
 
   // The test changes the user's own notes, so this acknowledges one of the owner's.
   other_wall = add_wall(WallDetails { ..kitchen_wall, name: wall_id })
