@@ -85,6 +85,11 @@ pub fn Measurement.taken_from(self, face: Face, corner: Corner, wall: WallSize) 
 
 // Measures a rectangle that's seen on `face`.
 pub fn Rect.measured_from(self, face: Face, corner: Corner, wall: WallSize) -> Measurement? {
+  claim if is_on_wall(self, wall) and @left < @right and @bottom < @top { result is not none }
+  claim if result is some(measured) {
+    measured.face == face and measured.corner == corner and measured.seen_from(face, wall) == self
+  }
+
   Measurement {
     face,
     corner,

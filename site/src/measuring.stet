@@ -59,7 +59,8 @@ pub view Sketchpad(size: WallSize, edit place: Draft<Measurement>) {
 
     // A tap mustn't replace measurements that were typed with care.
     if max((start.x - point.x).abs(), (start.y - point.y).abs()) < size.width / 50 { return }
-    sketched = between(start, point).measured_from(chosen_face(@place), chosen_corner(@place), size)
+    rect = between(start, point, size)
+    sketched = rect.measured_from(chosen_face(@place), chosen_corner(@place), size)
     if sketched is some(measured) { @place.set(measured) }
   }
 
@@ -77,8 +78,14 @@ pub view Sketchpad(size: WallSize, edit place: Draft<Measurement>) {
 
 data Point { x: Int, y: Int }
 
+spec fn Point.is_on(self, size: WallSize) -> Bool {
+  0 <= @x <= size.width and 0 <= @y <= size.height
+}
+
 // `across` and `down` are fractions of the drawing.
 fn on_wall(across: F64, down: F64, size: WallSize) -> Point {
+  claim result.is_on(size)
+
   Point { x: snapped(across, size.width), y: snapped(1.0 - down, size.height) }
 }
 
@@ -88,8 +95,13 @@ fn snapped(fraction: F64, length: Size) -> Int {
   min(centimeters * 10, length)
 }
 
-// A straight line, as for a cable, is given the least thickness.
-fn between(a: Point, b: Point) -> Rect {
-  (left, bottom) = (min(a.x, b.x), min(a.y, b.y))
+// A straight line, as for a cable, is given the least thickness. At the wall's edge, that goes
+// inward.
+fn between(a: Point, b: Point, size: WallSize) -> Rect {
+  claim if a.is_on(size) and b.is_on(size) {
+    0 <= result.left < result.right <= size.width and 0 <= result.bottom < result.top <= size.height
+  }
+
+  (left, bottom) = (min(min(a.x, b.x), size.width - 1), min(min(a.y, b.y), size.height - 1))
   Rect { left, right: max(max(a.x, b.x), left + 1), bottom, top: max(max(a.y, b.y), bottom + 1) }
 }
