@@ -1,6 +1,6 @@
 import calls { Edit }
 import test_tabs { css }
-import server/scenarios { becomes_true, wait }
+import server/scenarios { becomes_true, consistently, wait }
 import ../share/details { JobPlan, NoteDetails }
 import ./farmhouse { acknowledge_all, box, cold_feed, drawn, owner, shelf, shelf_behind_pipe }
 import ./jobs
@@ -65,6 +65,49 @@ test "a briefing that's left open warns as soon as someone adds a nearby note" {
   })
 }
 
+test "a briefing that has lost its network says that it's behind, and warns once that's back" {
+  set_time_limit(120s)
+  play(() => {
+    site = shelf_behind_pipe()
+    acknowledge_all(site.carl, site.job_id)
+    tab = site.carl.open_tab("/jobs/{site.job_id}")
+    behind = "couldn't be brought up to date"
+    expect tab.is_visible("Briefed.") and not tab.has_text(css("body"), behind)
+
+    tab.set_network(:offline)
+    _ = site.pia.send(Server.notes.add(site.wall_id, socket))
+    expect becomes_true(10s, () => tab.has_text(css("body"), behind))
+    expect consistently(2m, () => tab.has_text(css("body"), behind))
+
+    tab.set_network(:ok)
+    warning = "Don't drill yet. You have 1 note to acknowledge."
+    expect becomes_true(
+      45s,
+      () => tab.is_visible(warning) and not tab.has_text(css("body"), behind),
+    )
+    expect tab.is_visible("Acknowledge Socket") and tab.is_disabled("Mark done")
+  })
+}
+
+test "a briefing in a hidden tab catches up when it's looked at again" {
+  set_time_limit(120s)
+  play(() => {
+    site = shelf_behind_pipe()
+    acknowledge_all(site.carl, site.job_id)
+    tab = site.carl.open_tab("/jobs/{site.job_id}")
+    tab.hide()
+    wait(1m)
+    gas = NoteDetails { ..cold_feed, remarks: "It's gas!" }
+    _ = site.pia.send(Server.notes.change(site.note_id, Edit.of(cold_feed, gas)))
+    wait(1m)
+    tab.show()
+    expect becomes_true(
+      2s,
+      () => tab.is_visible("Don't drill yet. You have 1 note to acknowledge."),
+    )
+  })
+}
+
 test "an acknowledgement that's overtaken by a change to the note is refused" {
   set_time_limit(120s)
   play(() => {
@@ -121,5 +164,25 @@ test "a briefing says what the log can't know" {
     tab = site.carl.open_tab("/jobs/{id}")
     expect tab.has_text(css(".verdict"), "the log only knows what people have put in it")
     expect tab.has_text(css("main"), "The margin runs past this wall's edge.")
+  })
+}
+
+test "a margin may reach each of the wall's edges, and the briefing says so if it passes one" {
+  set_time_limit(120s)
+  play(() => {
+    (wall_id, olga) = (farmhouse.add_wall(), owner())
+    tab = olga.open_tab("/")
+    for (across, up, is_past) in [
+      (150, 150, false),
+      (3840, 2240, false),
+      (149, 150, true),
+      (150, 149, true),
+      (3841, 2240, true),
+      (3840, 2241, true),
+    ] {
+      plan = JobPlan { ..shelf, area: box(:front, across, up, 10, 10) }
+      tab.visit("/jobs/{olga.send(Server.jobs.post(wall_id, plan))}")
+      expect tab.has_text(css("main"), "The margin runs past this wall's edge.") == is_past
+    }
   })
 }
