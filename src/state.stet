@@ -96,10 +96,11 @@ pub State is saved_state.Stored {
     // A new table won't compile until it's listed here, as a reminder to give it rules.
     State { names: _, walls: _, notes: _, jobs: _, log: _ } = after
 
-    tx.guard_rule(
+    kept_people = tx.keeps_rule(
       "only an owner sets someone else's name",
       rules.names_by_self_or_owner(before, after, tx),
     )
+    proved require kept_people
 
     kept_walls = tx.keeps_rule(
       "only an owner adds, changes or removes a wall",
