@@ -8,6 +8,10 @@
   page adds that an empty log doesn't mean an empty wall.
 - **Does a margin reach round a corner?** No. The brief doesn't say which walls meet, so each stands
   alone. A briefing says so when its margin runs past the wall's edge.
+- **Should a briefing that has lost its network stop saying "Briefed"?** It keeps its last verdict,
+  beside a notice that it couldn't be brought up to date, and catches up once the network is back.
+  The notice can be dismissed. Hiding the verdict would be safer, but a worker in a cellar would
+  then never see one.
 - **Is there one house or several?** One to a server.
 
 ## Rules that always hold
@@ -56,8 +60,6 @@
   its distance from its own corner. The correction is refused if one would no longer fit.
 - A wall's rooms can be renamed. A name that one side has ever had is refused for the other, even if
   nothing is pinned to the wall yet. Such a wall can be removed and added again.
-- A briefing that's left open follows other people's changes. With no network it keeps its last
-  verdict, says that it couldn't be brought up to date, and catches up once the network is back.
 - A retired note needs a reason. It stays in the record, but leaves the drawings and briefings.
 - A job's day is optional, and can't be set to one that has passed in every time zone. A job whose
   day has gone by stays open, and its worker is still warned.

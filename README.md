@@ -7,22 +7,41 @@ A renovation log for one house. The owners list its walls. Tradespeople pin pipe
 That needs Node 22.15 or later. Sign in at http://127.0.0.1:8081 as that first owner, add a wall, and invite the others from People. `stet run` prints the mail that it would send. Any owner can demote or disable any other.
 
 ## What's proved, and what's only tested
-`stet prove --thorough` proves these for every input, taking Stet's store on trust:
+`stet prove --thorough` proves these for every input, taking Stet's store on trust. None of them says that a call can't panic.
+
+**Places**
 - A rectangle is the same place on both faces, to the millimeter, whichever corner it was measured from.
-- A note is within the margin exactly when it touches or overlaps it, on either face.
-- The search for a job's nearby notes finds every note in force within its margin, and no other. A job is briefed exactly when each of those is acknowledged at the current revisions of the note, the job and the wall.
-- No mutation changes a note, a job's area or margin, or a wall's size or rooms without a new revision. None saves an acknowledgement of any revision but the current one, or marks a job done that isn't briefed.
-- No mutation lets anyone but an owner change a wall, anyone but its author change a note, or anyone but its worker change a job or acknowledge for it. The exceptions are that an owner may retire or bring back a note, and cancel a job.
-- No mutation deletes a note or a job, changes a closed job, or rewrites the log.
+- A note is within the margin exactly when it touches or overlaps it, on either face. Its gap is the least margin that would, so it's never more than the distance in a straight line.
+- A rectangle that's dragged out lies on the wall, and its measurements put it in that same place. Turning the pointer into that rectangle, and choosing the face and the corner, are only tested.
 
-That notes and open jobs lie on their wall is checked at every change, and isn't proved.
+**What the server sends**
+- A briefing lists every note in force within the job's margin and no other, nearest first. Each has its saved details, its true gap, and whether it's unread, lapsed or acknowledged. The wall's other notes in force are the ones listed as further off.
+- An open job is sent as briefed exactly when each of those hazards is acknowledged at the current revisions of the note, the job and the wall. That holds in the lists of jobs too.
+- A wall's list of notes, and each list of jobs, has just the rows that it should, as they're saved.
 
-The rest is only tested, by `stet test --thorough --scripts`. That includes passing those results to the page, all that the page draws and says, that allowed changes are accepted, what's written in the log, signing in, and that only owners see email addresses. The scenes also try stale screens, races, lost replies, crashes and disk faults. Some run in Chromium.
+These proofs end at what the query returns. They leave out people's names, which buttons are offered, that no row is listed twice, the first screen's summary of each wall, and a note's own page.
+
+**What the server accepts**
+- A note that fits its wall is accepted and saved as it was sent, and ends the briefing of every job that it's near. A job that fits and has no day is accepted and saved too.
+- A worker's acknowledgement is accepted exactly when their job is open and the note is in its briefing, just as they saw it. No other note is acknowledged with it. They can mark the job done exactly when it's briefed and its plan is as they saw it.
+
+**What no mutation can do,** including any that's added later
+- Change a note, a job's area or margin, or a wall's size or rooms without a new revision.
+- Save an acknowledgement of a note that isn't in the briefing, or with any revision, title or time but the current one. Drop one other than for a newer one of the same note, or mark a job done that isn't briefed.
+- Let anyone but an owner change a wall or another person's name, anyone but its author change a note, or anyone but its worker change a job or acknowledge for it. The exceptions are that an owner may retire or bring back a note, and cancel a job.
+- Leave a note in force or an open job off its wall, move either to another wall, or remove a wall that has ever had one.
+- Give one side of a wall a name that the other has or has had, or give two walls the same name. Which spellings count as the same name is only tested. Renames from before walls kept their former names aren't known.
+- Delete a note or a job, change a closed job, change a note's number, or give two notes on a wall the same one.
+- Change a wall, a note or a job without a line about it in the log, in the caller's name and at that time, or rewrite the log. The line's wording is only tested.
+
+Those rules are also checked at every change. Rows that an earlier release saved are outside the proofs, so a new release checks their places, names and numbers before it starts.
+
+**The rest is only tested,** by `stet test --thorough --scripts`. That includes all that the page draws and says, that other allowed changes are accepted and saved as they were sent, the limit on a job's day, signing in, inviting and roles, and that only owners can tell an email address. One test compares the server with a plain model over generated steps. The scenes read each screen from both rooms, and try stale and offline screens, races, lost replies, crashes and disk faults. Some run in Chromium.
 
 ## Finding your way
 - share/geometry.stet resolves measurements, and src/briefing.stet decides who is briefed.
 - src/state.stet has the saved data and names its rules, which are in src/rules.stet. src/access.stet says who may do what. No table is private, since everyone who is invited should see every note.
-- The other files in src/ export what the screens in site/src/ call. The scenes share src/farmhouse.tests.
+- The other files in src/ export what the screens in site/src/ call. The scenes share src/farmhouse.tests. src/model.tests has the plain model, and src/faces.tests reads each screen from both rooms.
 - After changing a saved type, run `stet accept`.
 
 The page uses Stet's look, icons, dialogs, data table and zoomable frame. It leaves out tabs, since the two sides of a wall are one drawing and a segmented control says that better. It leaves out the combobox, since a room is free text for which the browser's own suggestions are enough. The forms' drawings aren't zoomable, because a drag there draws a rectangle.
