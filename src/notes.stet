@@ -107,7 +107,7 @@ export mutation add(
 
   walls.check_fits(details.place, access.wall(db, user, wall_id).details.size)
   id = tx.new_id()
-  number = (access.notes_on(db, user, wall_id).map(((_, note)) => note.number).max() else 0) + 1
+  number = next_number(db, user, wall_id)
   db.notes.insert(id, state.Note {
     wall_id,
     number,
@@ -118,6 +118,14 @@ export mutation add(
 
   log.write(edit db, edit tx, wall_id, :note(id), "recorded “{details.title}”")
   id
+}
+
+fn next_number(db: State, user: User, wall_id: Str) -> Int {
+  claim every id: Text {
+    if db.notes.row(id) is some(note) and note.wall_id == wall_id { note.number < result }
+  }
+
+  (access.notes_on(db, user, wall_id).map(((_, note)) => note.number).max() else 0) + 1
 }
 
 export mutation change(
