@@ -89,6 +89,19 @@ test "a briefing that has lost its network says that it's behind, and warns once
   })
 }
 
+test "a briefing that has lost its network stops saying that it's briefed" {
+  set_time_limit(120s)
+  play(() => {
+    site = shelf_behind_pipe()
+    acknowledge_all(site.carl, site.job_id)
+    tab = site.carl.open_tab("/jobs/{site.job_id}")
+    tab.set_network(:offline)
+    _ = site.pia.send(Server.notes.add(site.wall_id, socket))
+    wait(1m)
+    expect not tab.is_visible("Briefed.")
+  })
+}
+
 test "a briefing in a hidden tab catches up when it's looked at again" {
   set_time_limit(120s)
   play(() => {
