@@ -8,10 +8,6 @@
   page adds that an empty log doesn't mean an empty wall.
 - **Does a margin reach round a corner?** No. The brief doesn't say which walls meet, so each stands
   alone. A briefing says so when its margin runs past the wall's edge.
-- **Should a briefing that has lost its network stop saying "Briefed"?** It keeps its last verdict,
-  beside a notice that it couldn't be brought up to date, and catches up once the network is back.
-  The notice can be dismissed. Hiding the verdict would be safer, but a worker in a cellar would
-  then never see one.
 - **Is there one house or several?** One to a server.
 
 ## Rules that always hold
@@ -38,6 +34,8 @@
 - A note that just touches the margin is included.
 - A job is briefed only while its worker has acknowledged every one of those notes. So it stops being
   briefed when someone adds a nearby note, even if that's the worker.
+- No screen says "Briefed" unless it has heard from the server in the last 10 seconds. Otherwise it
+  says that it can't check, and still shows the notes that it has.
 - An acknowledgement is of what the worker saw. It lapses when the note changes, when the job's area
   or margin does, or when the wall's size or rooms do.
 - Nobody acknowledges a note, or a change to one, before it exists, or a note that isn't in the

@@ -36,7 +36,7 @@ These proofs end at what the query returns. They leave out people's names, which
 
 Those rules are also checked at every change. Rows that an earlier release saved are outside the proofs, so a new release checks their places, names and numbers before it starts.
 
-**The rest is only tested,** by `stet test --thorough --scripts`. That includes all that the page draws and says, that other allowed changes are accepted and saved as they were sent, the limit on a job's day, signing in, inviting and roles, and that only owners can tell an email address. One test compares the server with a plain model over generated steps. The scenes read each screen from both rooms, and try stale and offline screens, races, lost replies, crashes and disk faults. Some run in Chromium.
+**The rest is only tested,** by `stet test --thorough --scripts`. That includes all that the page draws and says, that it stops saying "Briefed" once it has lost touch with the server, that other allowed changes are accepted and saved as they were sent, the limit on a job's day, signing in, inviting and roles, and that only owners can tell an email address. One test compares the server with a plain model over generated steps. The scenes read each screen from both rooms, and try stale and offline screens, races, lost replies, crashes and disk faults. Some run in Chromium.
 
 ## Finding your way
 - share/geometry.stet resolves measurements, and src/briefing.stet decides who is briefed.

@@ -4,7 +4,6 @@ import server/scenarios { becomes_true, consistently, kill, start, wait }
 import ./farmhouse { Site, acknowledge_all, cold_feed, shelf_behind_pipe }
 import ./main { play }
 import ./notes
-import ./walls
 import ./jobs
 
 with scenarios, test_tabs
@@ -88,5 +87,21 @@ test "a tab that has been hidden doesn't say that a job is briefed until it has 
     expect not says_briefed(tab)
     tab.set_network(:ok)
     expect becomes_true(10s, () => says_briefed(tab))
+  })
+}
+
+// Back shows a screen's last results before it asks for new ones.
+test "going back while out of touch doesn't bring back the word that a job is briefed" {
+  set_time_limit(120s)
+  play(() => {
+    tab = open_briefed(shelf_behind_pipe(), each(Screen.all))
+    tab.click("Log")
+    wait(5s)
+    tab.set_network(:offline)
+    wait(11s)
+    tab.click("Dismiss")
+    tab.back()
+    expect tab.has_text(css("main"), "Can't check")
+    expect consistently(15s, () => not says_briefed(tab))
   })
 }

@@ -1,5 +1,5 @@
 // The whole house at a glance.
-import server/backend { User }
+import server/backend { Now, User }
 import ./jobs { Job }
 import ./notes { Note }
 import ./state { State }
@@ -14,3 +14,7 @@ export query overview(user: User, db: State) -> List<WallSummary> {
     jobs: jobs.open_on_wall(user, db, wall.id),
   })
 }
+
+// A page that follows changes is sent this every two seconds, along with any other news. So it can
+// tell a quiet house from a dead line.
+export query pulse(_: User, now: Now) -> Moment { now }

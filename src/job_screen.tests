@@ -98,7 +98,8 @@ test "a briefing that has lost its network stops saying that it's briefed" {
     tab.set_network(:offline)
     _ = site.pia.send(Server.notes.add(site.wall_id, socket))
     wait(1m)
-    expect not tab.is_visible("Briefed.")
+    expect tab.texts(css(".verdict.stop strong")) == ["Can't check for new notes."]
+    expect not tab.has_text(css("main"), "Briefed") and tab.is_visible("Cold feed")
   })
 }
 

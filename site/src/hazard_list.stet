@@ -3,6 +3,7 @@ import calls
 import icons { Icon }
 import ../../src/hazards { Briefing, Hazard }
 import ../../src/jobs { Job }
+import ./contact
 import ./note_parts { NoteSummary }
 import ./words
 
@@ -10,13 +11,23 @@ pub view Verdict(briefing: Briefing) {
   live job = briefing.job
   live waiting = briefing.hazards.count(hazard => hazard.standing is not :acknowledged)
 
-  <div class="verdict" class.stop={@job.status is :not_briefed} role="status">
+  <div
+    class="verdict"
+    class.stop={@job.status is :not_briefed or not contact.is_in_touch}
+    role="status"
+  >
     if @job.status is :not_briefed {
       who = if @job.is_mine { "You have" } else { "{@job.worker} has" }
       <Icon name={icons.triangle_alert}/>
       <p>
         <strong>"Don't drill yet."</strong>
         " {who} {@waiting.with_noun("note", "notes")} to acknowledge."
+      </p>
+    } else if not contact.is_in_touch {
+      <Icon name={icons.wifi_off}/>
+      <p>
+        <strong>"Can't check for new notes."</strong>
+        " This job was briefed when the page last heard from the server. Reconnect before you drill."
       </p>
     } else {
       <Icon name={icons.circle_check}/>

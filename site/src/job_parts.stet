@@ -1,6 +1,7 @@
 // How a job appears on several screens.
 import locale
 import ../../src/jobs { Job, Status }
+import ./contact
 import ./drawing { Target }
 
 pub table status_label(status: Status) -> Str {
@@ -13,9 +14,13 @@ pub table status_label(status: Status) -> Str {
 pub fn target(job: Job) -> Target { Target { area: job.plan.area, margin: job.plan.margin } }
 
 pub view StatusBadge(status: Status) {
-  <span class="badge" class.danger={status is :not_briefed} class.success={status is :briefed}>
-    {status_label(status)}
-  </span>
+  if status is :briefed and not contact.is_in_touch {
+    <span class="badge warning">"Can't check"</span>
+  } else {
+    <span class="badge" class.danger={status is :not_briefed} class.success={status is :briefed}>
+      {status_label(status)}
+    </span>
+  }
 }
 
 // Those that aren't briefed come first.

@@ -4,7 +4,9 @@ import icons { Icon }
 import router
 import widgets/dialog
 import ../../src/account
+import ../../src/house
 import ../../src/jobs
+import ./contact
 import ./sign_in { SignInAgain }
 
 // Goes around every screen.
@@ -27,6 +29,7 @@ pub view Shell(children: view()) in Layout {
   live name = await Server.account.my_name()
   live is_owner = await Server.account.is_owner()
   live my_jobs = await Server.jobs.mine()
+  live pulse = await Server.house.pulse()
   live not_briefed = @my_jobs.count(job => job.status is :not_briefed)
   live section = Text(router.segments().first() else "walls")
 
@@ -68,6 +71,7 @@ pub view Shell(children: view()) in Layout {
     <main class="flow">children()</main>
   </div>
   <dialog.ConfirmDialog/>
+  <contact.Listener pulse={@pulse}/>
 }
 
 // An input and its label. If what's typed is refused, Stet puts the reason after the label, inside
