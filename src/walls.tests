@@ -144,6 +144,16 @@ test "a room can't change sides by way of other names, but may have its old name
   })
 }
 
+test "a name that's pasted with a no-break space is still the same name" {
+  play(() => {
+    id = add_wall(WallDetails { ..kitchen_wall, front_room: "Back kitchen" })
+    expect rename_rooms(id, "Hall", "Back\u{a0}kitchen") fails e
+      and e.message.starts_with("A room can't change sides")
+    expect add_wall(WallDetails { ..kitchen_wall, name: "Sink\u{a0}wall" }) fails e
+      and e.message == "Another wall already has that name."
+  })
+}
+
 test "a wall stays in the record for a retired note alone, or for a canceled job" {
   play(() => {
     (id, olga) = (add_wall(), owner())
