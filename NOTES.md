@@ -53,7 +53,8 @@
 ## Other rules that you'd notice
 - A wall is 100 to 50,000 mm each way. A rectangle is at least 1 mm each way. A margin is 0 to
   2,000 mm, and starts at 150.
-- A wall's two rooms differ, and no two walls share a name. Capitals and spacing don't count.
+- A wall's two rooms differ, and no two walls share a name. Capitals, spacing and invisible
+  characters don't count.
 - A measurement is kept as it was taken. If an owner corrects a wall's size, each note and job keeps
   its distance from its own corner. The correction is refused if one would no longer fit.
 - A wall's rooms can be renamed. A name that one side has ever had is refused for the other, even if

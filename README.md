@@ -34,7 +34,7 @@ These proofs end at what the query returns. They leave out people's names, which
 - Delete a note or a job, change a closed job, change a note's number, or give two notes on a wall the same one.
 - Change a wall, a note or a job without a line about it in the log, in the caller's name and at that time, or rewrite the log. The line's wording is only tested.
 
-Those rules are also checked at every change. Rows that an earlier release saved are outside the proofs, so a new release checks their places, names and numbers before it starts.
+Those rules are also checked at every change. Rows that an earlier release saved are outside the proofs, so a new release checks their places, names and numbers before it starts. If it refuses, its log names the rule and the row, which you then mend in the earlier release.
 
 **The rest is only tested,** by `stet test --thorough --scripts`. That includes all that the page draws and says, that it stops saying "Briefed" once it has lost touch with the server, that other allowed changes are accepted and saved as they were sent, the limit on a job's day, signing in, inviting and roles, and that only owners can tell an email address. One test compares the server with a plain model over generated steps. The scenes read each screen from both rooms, and try stale and offline screens, races, lost replies, crashes and disk faults. Some run in Chromium.
 

@@ -9,8 +9,10 @@ pub type Name = Text
 // "Back kitchen" and " back  KITCHEN" are the same name.
 pub fn is_same_name(a: Str, b: Str) -> Bool { name_key(a) == name_key(b) }
 
+// Text that's pasted can have any kind of space, and marks that nobody can see.
 pub fn name_key(name: Str) -> Text {
-  unicode.name_key(name).split(' ').list().filter(word => not word.is_empty()).join(" ")
+  visible = unicode.split_where(name, unicode.is_default_ignorable).join("")
+  unicode.words(unicode.name_key(visible)).join(" ")
 }
 
 pub type Remarks = Text where it.char_count() <= 1_000, "Keep this to 1,000 characters."
