@@ -2,11 +2,12 @@
 // from the drawing's top left corner.
 import test_tabs { BrowserTab, css }
 import server/scenarios
-import ../share/geometry { Corner, Face, Measurement }
+import ../share/geometry { Corner, Face, Measurement, WallSize }
 import ./farmhouse { add_wall, drawn, owner }
 import ./jobs
 import ./main { play }
 import ./notes
+import ../share/details
 
 with scenarios, test_tabs
 
@@ -80,5 +81,40 @@ test "a line that's dragged along the top or the right end stays on the wall" {
     expect tab.count(css(".mark")) == 1 and drawn(tab, ".mark") == "400 0 1600 1"
     drag(tab, (3996.0, 600.0), (4050.0, 1200.0))
     expect drawn(tab, ".mark") == "3999 600 1 600"
+  })
+}
+
+fn measurements(tab: BrowserTab) -> List<Text> {
+  ["From the left", "From the floor", "Width", "Height"].map(it => tab.value("{it} in mm"))
+}
+
+test "swiping over the drawing to reach a note's remarks doesn't move the note" {
+  set_time_limit(120s)
+  play(() => {
+    site = farmhouse.shelf_behind_pipe()
+    tab = site.pia.open_tab("/notes/{site.note_id}/edit")
+    tab.resize(390, 800)
+    tab.finger_down(css(".sketchpad"), 3000.0, 2000.0)
+    tab.finger_move(css(".sketchpad"), 3000.0, 200.0)
+    tab.finger_up()
+    tab.type("What should the next person know?", "Stopcock under the sink")
+    tab.click("Save")
+    expect site.pia.send(Server.notes.in_context(site.note_id)).note.details
+      == details.NoteDetails { ..farmhouse.cold_feed, remarks: "Stopcock under the sink" }
+  })
+}
+
+test "a click that slips by three pixels on a narrow wall leaves the measurements alone" {
+  set_time_limit(120s)
+  play(() => {
+    pier = details.WallDetails {
+      ..farmhouse.kitchen_wall,
+      size: WallSize { width: 300, height: 2400 },
+    }
+
+    tab = owner().open_tab("/walls/{add_wall(pier)}/notes/new")
+    tab.type("From the left in mm", "137")
+    drag(tab, (150.0, 1200.0), (150.0, 1216.0))
+    expect measurements(tab) == ["137", "", "", ""]
   })
 }
