@@ -118,3 +118,82 @@ test "a click that slips by three pixels on a narrow wall leaves the measurement
     expect measurements(tab) == ["137", "", "", ""]
   })
 }
+
+// What someone may do on a drawing without meaning to draw. A slip is 7 pixels each way.
+type Accident = slipped_click | slipped_tap | swipe | pinch
+
+fn have_accident(tab: BrowserTab, size: WallSize, accident: Accident) {
+  pad = css(".sketchpad")
+  (x, y) = (F64(size.width) / 2.0, F64(size.height) / 2.0)
+  slip = 7.0 * F64(size.width) / tab.bounding_box(pad).width
+  if accident is :slipped_click { return drag(tab, (x, y), (x + slip, y + slip)) }
+
+  tab.finger_down(pad, x, y)
+  match accident {
+    :swipe => tab.finger_move(pad, x, y - 10.0 * slip)
+    :pinch => {
+      tab.finger_down(pad, x * 1.5, y * 1.5, finger: 2)
+      tab.finger_move(pad, x * 1.5 + slip, y * 1.5 + slip, finger: 2)
+      tab.finger_up(2)
+    }
+    else => tab.finger_move(pad, x + slip, y + slip)
+  }
+
+  tab.finger_up()
+}
+
+test "no accident on the drawing loses what was typed, whatever the wall's shape" {
+  set_time_limit(5m)
+  play(() => {
+    size = each(
+      WallSize { width: 4000, height: 2400 },
+      WallSize { width: 300, height: 2400 },
+      WallSize { width: 12_000, height: 2400 },
+    )
+
+    wall_id = add_wall(details.WallDetails { ..farmhouse.kitchen_wall, size })
+    tab = owner().open_tab("/walls/{wall_id}/{each("notes", "jobs")}/new")
+    tab.resize(390, 800)
+
+    // The fields are tried part filled, and then full.
+    for (label, typed) in [
+      ("Height", ["", "", "", "13"]),
+      ("From the floor", ["", "13", "", "13"]),
+      ("Width", ["", "13", "13", "13"]),
+      ("From the left", ["13", "13", "13", "13"]),
+    ] {
+      tab.type("{label} in mm", "13")
+      for accident in Accident.all {
+        have_accident(tab, size, accident)
+        expect measurements(tab).join(",") == typed.join(",")
+      }
+    }
+  })
+}
+
+fn drag_finger(tab: BrowserTab, from: (F64, F64), to: (F64, F64)) {
+  tab.finger_down(css(".sketchpad"), from.0, from.1)
+  tab.finger_move(css(".sketchpad"), to.0, to.1)
+  tab.finger_up()
+}
+
+test "a finger draws and redraws until something is typed, and a mouse draws even then" {
+  set_time_limit(120s)
+  play(() => {
+    tab = owner().open_tab("/walls/{add_wall()}/{each("notes", "jobs")}/new")
+    drag_finger(tab, (400.0, 600.0), (2000.0, 1200.0))
+    expect measurements(tab) == ["400", "1200", "1600", "600"]
+    drag_finger(tab, (1000.0, 1400.0), (3000.0, 400.0))
+    expect measurements(tab) == ["1000", "1000", "2000", "1000"]
+    for accident in [Accident.slipped_click, Accident.slipped_tap, Accident.pinch] {
+      have_accident(tab, farmhouse.kitchen_wall.size, accident)
+      expect measurements(tab) == ["1000", "1000", "2000", "1000"]
+    }
+
+    tab.type("Width in mm", "22")
+    drag_finger(tab, (400.0, 600.0), (2000.0, 1200.0))
+    expect measurements(tab) == ["1000", "1000", "22", "1000"]
+    drag(tab, (400.0, 600.0), (2000.0, 1200.0))
+    expect measurements(tab) == ["400", "1200", "1600", "600"]
+  })
+}
