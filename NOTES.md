@@ -59,6 +59,8 @@
   its distance from its own corner. The correction is refused if one would no longer fit.
 - A wall's rooms can be renamed. A name that one side has ever had is refused for the other, even if
   nothing is pinned to the wall yet. Such a wall can be removed and added again.
+- Dragging on a form's drawing fills in its measurements, to the centimeter. Once any has been typed
+  or saved, only a mouse does that, and a finger or a pen scrolls the page.
 - A retired note needs a reason. It stays in the record, but leaves the drawings and briefings.
 - A job's day is optional, and can't be set to one that has passed in every time zone. A job whose
   day has gone by stays open, and its worker is still warned.

@@ -103,7 +103,8 @@ fieldset[name=code] { display: contents }
 /* Forms */
 .short-form { width: 100%; max-width: 36rem }
 .pair { display: grid; gap: .75rem; grid-template-columns: repeat(2, minmax(0, 1fr)); align-items: start }
-.sketchpad { position: absolute; inset: 0; width: 100%; height: 100%; cursor: crosshair; touch-action: none }
+.sketchpad { position: absolute; inset: 0; width: 100%; height: 100%; cursor: crosshair }
+.sketchpad.takes-fingers { touch-action: none }
 .other-side { padding: .625rem .75rem; border-radius: var(--radius); background: var(--paper); color: var(--pencil); font-size: .875rem }
 
 /* A note in full */

@@ -50,31 +50,58 @@ pub view PlaceFields(wall: WallDetails, edit place: Draft<Measurement>) {
   </p>
 }
 
+// A press that moves fewer pixels than this is a tap, and draws nothing.
+const shortest_drag = 10.0
+
 // Lies over a drawing, and fills in the fields from a rectangle that's dragged out on it.
 pub view Sketchpad(size: WallSize, edit place: Draft<Measurement>) {
-  var anchor: Point? = none
+  var press: Press? = none
+  var sketch: Measurement? = none
 
-  fn stretch_to(point: Point) {
-    start = @anchor else return
+  // A swipe to scroll looks just like a drag, so a finger mustn't replace what was typed or saved.
+  live takes_fingers = is_blank(@place) or (@sketch is some(last) and @place.value() == last)
 
-    // A tap mustn't replace measurements that were typed with care.
-    if max((start.x - point.x).abs(), (start.y - point.y).abs()) < size.width / 50 { return }
-    rect = between(start, point, size)
-    sketched = rect.measured_from(chosen_face(@place), chosen_corner(@place), size)
-    if sketched is some(measured) { @place.set(measured) }
+  fn start(event: PointerEvent) {
+    is_allowed = event.button == 0 and (@takes_fingers or not (event.touch or event.pen))
+
+    // A second finger makes it a pinch.
+    is_pinch = event.touch and @press is not none
+    @press = if is_allowed and not is_pinch { Press { x: event.x, y: event.y } } else { none }
+  }
+
+  fn stretch_to(event: PointerEvent) {
+    from = @press else return
+    if max((event.x - from.x).abs(), (event.y - from.y).abs()) < shortest_drag { return }
+    rect = between(
+      on_wall(from.x / event.width, from.y / event.height, size),
+      on_wall(event.x / event.width, event.y / event.height, size),
+      size,
+    )
+
+    @sketch = rect.measured_from(chosen_face(@place), chosen_corner(@place), size)
+    if @sketch is some(measured) { @place.set(measured) }
   }
 
   <svg
     class="sketchpad"
+    class.takes-fingers={@takes_fingers}
     viewBox="0 0 {size.width} {size.height}"
     role="img"
     aria-label="Drag here to fill in the measurements"
-    on.pointerdown={@anchor = on_wall(event.x / event.width, event.y / event.height, size)}
-    on.pointermove={stretch_to(on_wall(event.x / event.width, event.y / event.height, size))}
-    on.pointerup={@anchor = none}
-    on.pointercancel={@anchor = none}
+    on.pointerdown={start(event)}
+    on.pointermove={stretch_to(event)}
+    on.pointerup={@press = none}
+    on.pointercancel={@press = none}
   ></svg>
 }
+
+fn is_blank(place: Draft<Measurement>) -> Bool {
+  typed = [place.across.text(), place.up_or_down.text(), place.width.text(), place.height.text()]
+  typed.all(text => text.is_blank())
+}
+
+// Where a drag began, in pixels from the drawing's top left corner.
+data Press { x: F64, y: F64 }
 
 data Point { x: Int, y: Int }
 
