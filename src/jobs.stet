@@ -7,6 +7,7 @@ import ./access
 import ./account
 import ./briefing
 import ./log
+import ./rules
 import ./state { State }
 import ./walls
 
@@ -59,12 +60,14 @@ pub fn shown(db: State, user: User, id: Str, saved: state.Job) -> Job {
 
 // Every job, newest first.
 export query list(user: User, db: State) -> List<Job> {
+  claim if rules.all_is_in_place(db) { succeeds }
   claim if succeeds { lists_just(result, db, _ => true) }
 
   access.jobs(db, user).reversed().map(((id, saved)) => shown(db, user, id, saved))
 }
 
 export query open_on_wall(user: User, db: State, wall_id: Text) -> List<Job> {
+  claim if rules.all_is_in_place(db) { succeeds }
   claim if succeeds {
     lists_just(result, db, job => job.stage is :open and job.wall_id == wall_id)
   }
@@ -75,6 +78,7 @@ export query open_on_wall(user: User, db: State, wall_id: Text) -> List<Job> {
 
 // The user's own open jobs.
 export query mine(user: User, db: State) -> List<Job> {
+  claim if rules.all_is_in_place(db) { succeeds }
   claim if succeeds {
     lists_just(result, db, job => job.stage is :open and job.worker_id == user.id)
   }
