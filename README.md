@@ -17,12 +17,13 @@ That needs Node 22.15 or later. Sign in at http://127.0.0.1:8081 as that first o
 **What the server sends**
 - A briefing lists every note in force within the job's margin and no other, nearest first. Each has its saved details, its true gap, and whether it's unread, lapsed or acknowledged. The wall's other notes in force are the ones listed as further off.
 - An open job is sent as briefed exactly when each of those hazards is acknowledged at the current revisions of the note, the job and the wall. That holds in the lists of jobs too.
-- A wall's list of notes, and each list of jobs, has just the rows that it should, as they're saved.
+- A wall's list of notes, and each list of jobs, has just the rows that it should, as they're saved, and is never refused to someone who is signed in.
 
 These proofs end at what the query returns. They leave out people's names, which buttons are offered, that no row is listed twice, the first screen's summary of each wall, and a note's own page.
 
 **What the server accepts**
 - A note that fits its wall is accepted and saved as it was sent, and ends the briefing of every job that it's near. A job that fits and has no day is accepted and saved too.
+- A change to a wall's details, a note's details or a job's plan is saved as it was sent, if it's accepted.
 - A worker's acknowledgement is accepted exactly when their job is open and the note is in its briefing, just as they saw it. No other note is acknowledged with it. They can mark the job done exactly when it's briefed and its plan is as they saw it.
 
 **What no mutation can do,** including any that's added later
@@ -36,7 +37,7 @@ These proofs end at what the query returns. They leave out people's names, which
 
 Those rules are also checked at every change. Rows that an earlier release saved are outside the proofs, so a new release checks their places, names and numbers before it starts. If it refuses, its log names the rule and the row, which you then mend in the earlier release.
 
-**The rest is only tested,** by `stet test --thorough --scripts`. That includes all that the page draws and says, that it stops saying "Briefed" once it has lost touch with the server, that other allowed changes are accepted and saved as they were sent, the limit on a job's day, signing in, inviting and roles, and that only owners can tell an email address. One test compares the server with a plain model over generated steps. The scenes read each screen from both rooms, and try stale and offline screens, races, lost replies, crashes and disk faults. Some run in Chromium.
+**The rest is only tested,** by `stet test --thorough --scripts`. That includes all that the page draws and says, that it stops saying "Briefed" once it has lost touch with the server, that other allowed changes are accepted, what the other mutations save, the limit on a job's day, signing in, inviting and roles, and that only owners can tell an email address. One test compares the server with a plain model over generated steps. The scenes read each screen from both rooms, and try stale and offline screens, races, lost replies, crashes and disk faults. Some run in Chromium.
 
 ## Finding your way
 - share/geometry.stet resolves measurements, and src/briefing.stet decides who is briefed.

@@ -135,6 +135,9 @@ export mutation change(
   plan: Edit<JobPlan>,
 ) -> JobPlan {
   claim if succeeds { db.jobs.row(id)?.plan == result }
+  claim if succeeds {
+    (old db).jobs.row(id) is some(previous) and result == plan.over(previous.plan)
+  }
 
   var job = access.job(db, user, id, :work_on)
   changed = plan.over(job.plan)

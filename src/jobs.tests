@@ -78,3 +78,18 @@ test "a day that has passed can't be chosen, but a late job can be changed and i
     expect status_of(carl, id) is :not_briefed
   })
 }
+
+// The scene starts on March 1st, just after 09:00 UTC.
+test "a day can be chosen until it has ended in the last time zone, at noon UTC" {
+  play(() => {
+    (wall_id, olga) = (add_wall(), owner())
+    yesterday = JobPlan { ..shelf, day: time.Date.parse("2027-02-28") }
+    wait(2h + 58m)
+    id = olga.send(Server.jobs.post(wall_id, shelf))
+    _ = olga.send(Server.jobs.change(id, Edit.of(shelf, yesterday)))
+    expect olga.send(Server.jobs.list()).map(job => job.plan) == [yesterday]
+    wait(2m)
+    expect olga.send(Server.jobs.post(wall_id, yesterday)) fails e
+      and e.message == "That day has already passed."
+  })
+}

@@ -136,6 +136,9 @@ export mutation change(
   details: Edit<NoteDetails>,
 ) -> NoteDetails {
   claim if succeeds { db.notes.row(id)?.details == result }
+  claim if succeeds {
+    (old db).notes.row(id) is some(previous) and result == details.over(previous.details)
+  }
 
   saved = access.note(db, user, id, :change)
   changed = details.over(saved.details)

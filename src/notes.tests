@@ -86,3 +86,21 @@ test "a note isn't retired or overwritten from a screen that's out of date" {
     expect pia.send(Server.notes.in_context(id)).note.details.title == "Gas"
   })
 }
+
+test "everyone reads a changed note as it was sent, under its author's name" {
+  play(() => {
+    (wall_id, pia) = (add_wall(), joined("pia"))
+    id = pia.send(Server.notes.add(wall_id, cold_feed))
+    ring_main = NoteDetails {
+      kind: :cable,
+      title: "Ring main",
+      place: box(:back, 1, 2, 3, 4),
+      remarks: "Live",
+    }
+
+    _ = pia.send(Server.notes.change(id, Edit.of(cold_feed, ring_main)))
+    farmhouse.retire(owner(), id)
+    shown = joined("carl").send(Server.notes.in_context(id)).note
+    expect shown.details == ring_main and shown.author == "pia"
+  })
+}

@@ -33,6 +33,11 @@ export mutation change(
   id: Text,
   details: Edit<WallDetails>,
 ) -> WallDetails {
+  claim if succeeds { db.walls.row(id)?.details == result }
+  claim if succeeds {
+    (old db).walls.row(id) is some(previous) and result == details.over(previous.details)
+  }
+
   var wall = access.wall_to_change(db, owner, id)
   changed = details.over(wall.details)
   if changed == wall.details { return changed }
