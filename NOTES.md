@@ -8,6 +8,16 @@
   page adds that an empty log doesn't mean an empty wall.
 - **Does a margin reach round a corner?** No. The brief doesn't say which walls meet, so each stands
   alone. A briefing says so when its margin runs past the wall's edge.
+- **Should the app guard against one wall being listed twice?** It refuses only a repeated name. If
+  the same wall is added from each room under two names, a pipe on one doesn't warn a job on the
+  other. It could ask before adding a second wall between the same two rooms.
+- **May a wall take a name that another has had?** Yes, and nobody's briefing ends. Someone who goes
+  by the name could then record a pipe on the wrong wall. It could be refused, as it is for rooms.
+- **Should the record keep what a note used to say?** A change replaces its place and remarks, and
+  the log says only that it changed. So a finished job shows which notes its worker acknowledged,
+  but not where they were then. The alternative is to keep every version.
+- **Should there be a limit on notes and jobs?** There's none. Someone who is invited could slow the
+  first screen for everyone by adding thousands of both to one wall.
 - **Is there one house or several?** One to a server.
 
 ## Rules that always hold
@@ -57,6 +67,9 @@
   characters don't count.
 - A measurement is kept as it was taken. If an owner corrects a wall's size, each note and job keeps
   its distance from its own corner. The correction is refused if one would no longer fit.
+- Choosing another room or corner in a form keeps the numbers, and so moves the rectangle.
+- A retired note or a closed job may lie off a wall that has since shrunk. Its position can then be
+  below zero.
 - A wall's rooms can be renamed. A name that one side has ever had is refused for the other, even if
   nothing is pinned to the wall yet. Such a wall can be removed and added again.
 - Dragging on a form's drawing fills in its measurements, to the centimeter. Once any has been typed
