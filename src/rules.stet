@@ -232,8 +232,8 @@ pub fn notes_fit(before: State, after: State) -> Bool {
   after.notes.all_new_values(before.notes, note => note_spot(note), spot => fits(after, spot))
     and after.walls.all_changes(before.walls, (id, old_wall, _) => {
       if old_wall is none { return true }  // All that's on a new wall is new too.
-      on_wall = after.notes.all_with_key(it => it.wall, id).values()
-      on_wall.all(note => fits(after, note_spot(note)))
+      on_wall = after.notes.all_with_key(it => it.wall, id).to_list()
+      on_wall.all(((_, note)) => fits(after, note_spot(note)))
     })
 }
 
@@ -241,8 +241,8 @@ pub fn jobs_fit(before: State, after: State) -> Bool {
   after.jobs.all_new_values(before.jobs, job => job_spot(job), spot => fits(after, spot))
     and after.walls.all_changes(before.walls, (id, old_wall, _) => {
       if old_wall is none { return true }  // All that's on a new wall is new too.
-      on_wall = after.jobs.all_with_key(it => it.wall, id).values()
-      on_wall.all(job => fits(after, job_spot(job)))
+      on_wall = after.jobs.all_with_key(it => it.wall, id).to_list()
+      on_wall.all(((_, job)) => fits(after, job_spot(job)))
     })
 }
 

@@ -82,6 +82,22 @@ fn check_same_sides(former_rooms: [Side], changed: WallDetails) {
 }
 
 fn check_all_still_fit(db: State, id: Str, size: WallSize) {
+  claim if succeeds {
+    every note_id: Text {
+      if db.notes.row(note_id) is some(note) and note.wall_id == id and note.why_retired is none {
+        note.details.place.fits(size)
+      }
+    }
+  }
+
+  claim if succeeds {
+    every job_id: Text {
+      if db.jobs.row(job_id) is some(job) and job.wall_id == id and job.stage is :open {
+        job.plan.area.fits(size)
+      }
+    }
+  }
+
   notes = db.notes.all_with_key(it => it.wall, id).values()
   if notes.first_where(it => it.why_retired is none and not it.details.place.fits(size))
       is some(note) {
