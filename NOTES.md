@@ -1,24 +1,9 @@
 # Notes
 
 ## Open questions
-- **Are the margin's corners round or square?** We made them square: the margin is the drilling area
-  grown by the same distance left, right, up and down. That lists every note that round corners
-  would, and a few more on the diagonals.
-- **Is a job with no notes nearby briefed?** We say yes, since there's nothing to acknowledge. Its
-  page adds that an empty log doesn't mean an empty wall.
-- **Does a margin reach round a corner?** No. The brief doesn't say which walls meet, so each stands
-  alone. A briefing says so when its margin runs past the wall's edge.
-- **Should the app guard against one wall being listed twice?** It refuses only a repeated name. If
-  the same wall is added from each room under two names, a pipe on one doesn't warn a job on the
-  other. It could ask before adding a second wall between the same two rooms.
-- **May a wall take a name that another has had?** Yes, and nobody's briefing ends. Someone who goes
-  by the name could then record a pipe on the wrong wall. It could be refused, as it is for rooms.
-- **Should the record keep what a note used to say?** A change replaces its place and remarks, and
-  the log says only that it changed. So a finished job shows which notes its worker acknowledged,
-  but not where they were then. The alternative is to keep every version.
-- **Should there be a limit on notes and jobs?** There's none. Someone who is invited could slow the
-  first screen for everyone by adding thousands of both to one wall.
-- **Is there one house or several?** One to a server.
+- **Does a closed job also show an acknowledgement that its worker gave again?** We say yes, below
+  the latest ones. A worker may drill by the first, and acknowledge a correction only in order to
+  mark the job done.
 
 ## Rules that always hold
 
@@ -39,6 +24,11 @@
 - Every note in force and every open job lies wholly on its wall.
 - A wall that has ever had a note or a job isn't removed, and nothing moves to another wall.
 
+### Telling walls apart
+- No wall comes to share both rooms with another unless an owner, shown that other wall, said that
+  they're different. The rooms' order doesn't matter.
+- A name never passes from one listed wall to another.
+
 ### Briefings
 - A briefing lists every note within the job's margin, whichever side it was measured from.
 - A note that just touches the margin is included.
@@ -50,21 +40,36 @@
   or margin does, or when the wall's size or rooms do.
 - Nobody acknowledges a note, or a change to one, before it exists, or a note that isn't in the
   job's briefing.
-- A job keeps its worker's latest acknowledgement of each note, with the title that they read and
-  the time.
+- A job keeps each of its worker's acknowledgements, with the time and what the briefing showed: the
+  note's kind, title and remarks, its position, the room that it's seen from, and its distance.
+- A note's earlier versions are never in a briefing, and never warn anyone.
 - A job is marked done only while it's briefed. One that's done or canceled never changes again.
 
 ### The record
 - No note or job is ever deleted.
+- What a note once said, and what a closed job's worker acknowledged, is never lost or rewritten.
+  Where an earlier release didn't keep it, the page says so, and doesn't put today's in its place.
 - A note's number is unique on its wall, and never changes.
 - The log is only added to. Each change to a wall, a note or a job writes a line about it, with who
   made it and when.
 
 ## Other rules that you'd notice
+- There's one house to a server, and no limit on its notes or jobs.
+- A margin has square corners, and doesn't reach round a corner to the next wall. A briefing says so
+  when its margin runs past the wall's edge.
+- A job with no notes nearby is briefed. Its page adds that an empty log doesn't mean an empty wall.
 - A wall is 100 to 50,000 mm each way. A rectangle is at least 1 mm each way. A margin is 0 to
   2,000 mm, and starts at 150.
 - A wall's two rooms differ, and no two walls share a name. Capitals, spacing and invisible
   characters don't count.
+- A name that another listed wall has had is refused, with what that wall is called now. A wall may
+  take back its own, and a removed wall's names are free again.
+- An owner who puts a wall between the same two rooms as others is shown their names and sizes, and
+  nothing is saved until they confirm. Declining keeps what they typed. They're asked again if
+  another has appeared meanwhile, or if one has a new name or size. A change that leaves a wall
+  between the same two rooms asks nothing.
+- An open job's briefing names and links the other walls between its two rooms, and says that their
+  notes aren't included. They don't affect whether it's briefed.
 - A measurement is kept as it was taken. If an owner corrects a wall's size, each note and job keeps
   its distance from its own corner. The correction is refused if one would no longer fit.
 - Choosing another room or corner in a form keeps the numbers, and so moves the rectangle.
@@ -75,5 +80,10 @@
 - Dragging on a form's drawing fills in its measurements, to the centimeter. Once any has been typed
   or saved, only a mouse does that, and a finger or a pen scrolls the page.
 - A retired note needs a reason. It stays in the record, but leaves the drawings and briefings.
+- A note's page lists each version, retirement and bringing back, newest first, with who and when.
+  Saving with nothing changed adds nothing. A version names its room as it was called then, and
+  gives today's name too if that differs.
+- A closed job links each acknowledgement to its note, and says if that has since been changed or
+  retired. It also says if the wall's size or rooms, or the job's area or margin, changed afterwards.
 - A job's day is optional, and can't be set to one that has passed in every time zone. A job whose
   day has gone by stays open, and its worker is still warned.
