@@ -42,6 +42,49 @@ pub fn wall_names_are_unique(before: State, after: State) -> Bool {
   })
 }
 
+// The next rule goes by this memory, so a name can't be handed on over several changes.
+pub fn names_are_remembered(before: State, after: State) -> Bool {
+  after.walls.all_changes(before.walls, (_, old_wall, new_wall) => {
+    previous = old_wall else return true
+    wall = new_wall else return true
+    remembers_names(wall, previous)
+  })
+}
+
+fn remembers_names(wall: Wall, earlier: Wall) -> Bool {
+  (wall.details.name == earlier.details.name or wall.former_names.has(earlier.details.name))
+    and earlier.former_names.all(name => wall.former_names.has(name))
+}
+
+pub fn names_stay_with_their_walls(before: State, after: State) -> Bool {
+  after.walls.all_changes(before.walls, (id, _, new_wall) => {
+    wall = new_wall else return true
+    after.walls.all().to_list().all(((other_id, other)) => {
+      other_id == id or not other.former_names.any(name => is_same_name(name, wall.details.name))
+    })
+  })
+}
+
+// This is the harm to rule out. However many changes a wall has been through, a name that those
+// rules then let another wall have isn't the one that it began with.
+pub proof fn name_never_passes(versions: [Wall], taken: Text) {
+  require versions.size > 0
+  require every i in 1..versions.size { remembers_names(versions[i], versions[i - 1]) }
+  require not is_same_name(versions[versions.size - 1].details.name, taken)
+  require every name in versions[versions.size - 1].former_names { not is_same_name(name, taken) }
+  claim not is_same_name(versions[0].details.name, taken)
+
+  names_last(versions, versions.size - 1)
+}
+
+proof fn names_last(versions: [Wall], at: Int) {
+  require 0 <= at < versions.size
+  require every i in 1..versions.size { remembers_names(versions[i], versions[i - 1]) }
+  claim remembers_names(versions[at], versions[0])
+
+  if at > 0 { names_last(versions, at - 1) }
+}
+
 // The next rule goes by this memory, so a swap can't be spread over several changes.
 pub fn rooms_are_remembered(before: State, after: State) -> Bool {
   after.walls.all_changes(before.walls, (_, old_wall, new_wall) => {

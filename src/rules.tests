@@ -49,6 +49,7 @@ const pias_entry = Entry {
 const pantry = Side { face: :back, room: "Pantry" }
 const dairy = Side { face: :back, room: "Dairy" }
 const sink_wall = Wall { details: kitchen_wall, former_rooms: [dairy] }
+const first_name: Name = "North wall"
 
 fn edit_wall(edit db: State, make_edit: fn(edit Wall)) {
   var wall = Wall { ..sink_wall, revision: 2 }
@@ -65,6 +66,11 @@ fn sample_state() -> State {
   for name in ["with a retired note", "with a closed job", "next door", "bare"] {
     db.walls.insert(name, Wall { details: WallDetails { ..kitchen_wall, name } })
   }
+
+  db.walls.insert("renamed", Wall {
+    details: WallDetails { ..kitchen_wall, name: "Range wall" },
+    former_names: [first_name],
+  })
 
   db.notes.insert("next door", Note { ..note_by("pia"), wall_id: "next door" })
   db.notes.insert("taken out", Note { ..retired, number: 11 })
@@ -116,7 +122,7 @@ test "only an owner sets someone else's name" {
 test "only an owner adds, changes or removes a wall" {
   rule = Rule { words: "only an owner adds" }
   (person, id) = (each("olga", "pia"), each("wall", "another"))
-  var wall = copy sink_wall
+  var wall = Wall { ..sink_wall, former_names: [kitchen_wall.name] }
   wall.details.name = "Renamed"
   expect rule.allows(person, db => db.walls.put(id, wall)) == (person == "olga")
   expect rule.allows(person, db => db.walls.remove("bare")) == (person == "olga")
@@ -131,10 +137,28 @@ test "a change to a wall's size or rooms gives it a new revision" {
 
 test "no two walls share a name" {
   rule = Rule { words: "share a name" }
-  var wall = copy sink_wall
+  var wall = Wall { ..sink_wall, former_names: [kitchen_wall.name] }
   wall.details.name = each("Pier", " BARE")
   expect rule.allows("olga", db => db.walls.put(each("wall", "another"), wall))
     == (wall.details.name == "Pier")
+}
+
+test "a wall remembers what it has been called" {
+  rule = Rule { words: "what it has been called" }
+  former_names: List<Name> = each([first_name, "Range wall"], [first_name], ["Range wall"])
+  wall = Wall { details: WallDetails { ..kitchen_wall, name: "Pier" }, former_names }
+  expect rule.allows("olga", db => db.walls.put("renamed", wall)) == (former_names.size == 2)
+}
+
+test "no wall takes a name that another has had" {
+  rule = Rule { words: "another has had" }
+  id = each("renamed", "bare", "new")
+  wall = Wall {
+    details: WallDetails { ..kitchen_wall, name: "north  WALL" },
+    former_names: if id == "renamed" { [first_name, "Range wall"] } else { ["bare"] },
+  }
+
+  expect rule.allows("olga", db => db.walls.put(id, wall)) == (id == "renamed")
 }
 
 test "a wall remembers each name that its rooms have had" {

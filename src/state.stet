@@ -14,6 +14,7 @@ pub data Wall {
   details: WallDetails,
   revision: Int = 1,  // This goes up when its size or its rooms change.
   former_rooms: List<Side> = [],
+  former_names: List<Name> = [],
 }
 
 // A name that one face's room has, or used to have.
@@ -120,6 +121,12 @@ pub State is saved_state.Stored {
     )
     proved require kept_rooms
 
+    kept_former_names = tx.keeps_rule(
+      "a wall remembers what it has been called",
+      rules.names_are_remembered(before, after),
+    )
+    proved require kept_former_names
+
     kept_record = tx.keeps_rule(
       "a note is never deleted, and each change gives it a new revision",
       rules.notes_are_kept(before, after),
@@ -186,6 +193,12 @@ pub State is saved_state.Stored {
     kept_names =
       checks.keeps_rule("no two walls share a name", rules.wall_names_are_unique(before, after))
     proved require kept_names
+
+    kept_own_names = checks.keeps_rule(
+      "no wall takes a name that another has had",
+      rules.names_stay_with_their_walls(before, after),
+    )
+    proved require kept_own_names
 
     kept_numbers = checks.keeps_rule(
       "no two notes on a wall share a number",

@@ -46,6 +46,7 @@ export mutation change(
   check_same_sides(wall.former_rooms, changed)
   check_all_still_fit(db, id, changed.size)
 
+  if changed.name != wall.details.name { wall.former_names.push(wall.details.name) }
   if not changed.has_same_layout(wall.details) { wall.revision += 1 }
   wall.details = changed
   db.walls.put(id, wall)
@@ -120,6 +121,14 @@ fn check_names(db: State, id: Str, details: WallDetails) {
   others = db.walls.all().to_list().filter(((other_id, _)) => other_id != id)
   if others.any(((_, other)) => is_same_name(other.details.name, details.name)) {
     fail calls.invalid("Another wall already has that name.")
+  }
+
+  for (_, other) in others {
+    if other.former_names.any(name => is_same_name(name, details.name)) {
+      fail calls.invalid(
+        "The wall that's now called “{other.details.name}” used to have that name. Choose another, so that nobody mixes them up."
+      )
+    }
   }
 }
 

@@ -154,6 +154,49 @@ test "a name that's pasted with a no-break space is still the same name" {
   })
 }
 
+fn rename(id: Str, name: Name) {
+  saved = owner().send(Server.walls.one(id)).details
+  _ = owner().send(Server.walls.change(id, Edit.of(saved, WallDetails { ..saved, name })))
+}
+
+fn in_the_snug(name: Name) -> WallDetails {
+  WallDetails { ..kitchen_wall, name, front_room: "Hall", back_room: "Snug" }
+}
+
+fn now_called(name: Str) -> Text {
+  "The wall that's now called “{name}” used to have that name. Choose another, so that nobody mixes them up."
+}
+
+test "a wall can't take a name that another has had, but may take back its own" {
+  play(() => {
+    sink = add_wall()
+    rename(sink, "Range wall")
+    expect add_wall(in_the_snug("sink  wall")) fails e and e.message == now_called("Range wall")
+    other = add_wall(in_the_snug("Door wall"))
+    expect rename(other, "Sink wall") fails e and e.message == now_called("Range wall")
+    kill()
+    start([])
+    expect rename(other, "Sink wall") fails e and e.message == now_called("Range wall")
+
+    rename(sink, "Sink wall")
+    expect rename(other, "Range wall") fails e and e.message == now_called("Sink wall")
+    rename(sink, "Pier")
+    for name in ["Sink wall", "Range wall"] {
+      expect rename(other, name) fails e and e.message == now_called("Pier")
+    }
+  })
+}
+
+test "a removed wall's names are free again" {
+  play(() => {
+    id = add_wall(in_the_snug("Spare"))
+    rename(id, "Extra")
+    owner().send(Server.walls.remove(Seen.of(Wall { id, details: in_the_snug("Extra") })))
+    name: Name = each("Spare", "Extra")
+    expect owner().send(Server.walls.one(add_wall(in_the_snug(name)))).details.name == name
+  })
+}
+
 test "a wall stays in the record for a retired note alone, or for a canceled job" {
   play(() => {
     (id, olga) = (add_wall(), owner())
