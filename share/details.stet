@@ -37,6 +37,15 @@ pub fn WallDetails.has_same_layout(self, other: WallDetails) -> Bool {
   @size == other.size and @front_room == other.front_room and @back_room == other.back_room
 }
 
+// Whether both lie between the same two rooms, either way round.
+pub fn WallDetails.has_same_rooms(self, other: WallDetails) -> Bool {
+  (is_same_name(@front_room, other.front_room) and is_same_name(@back_room, other.back_room))
+    or (is_same_name(@front_room, other.back_room) and is_same_name(@back_room, other.front_room))
+}
+
+// The code of a refusal that an owner gets past by confirming that their wall is a different one.
+pub const unconfirmed_wall = "unconfirmed_wall"
+
 pub table Kind | label: Str {
   pipe         | "Pipe"
   cable        | "Cable"

@@ -102,6 +102,7 @@ fieldset[name=code] { display: contents }
 
 /* Forms */
 .short-form { width: 100%; max-width: 36rem }
+dialog p { white-space: pre-line }
 .pair { display: grid; gap: .75rem; grid-template-columns: repeat(2, minmax(0, 1fr)); align-items: start }
 .sketchpad { position: absolute; inset: 0; width: 100%; height: 100%; cursor: crosshair }
 .sketchpad.takes-fingers { touch-action: none }

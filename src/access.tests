@@ -6,11 +6,12 @@ import server/two_worlds
 import ../share/details { JobPlan, WallDetails }
 import ../share/geometry { Corner }
 import ./account { joined, signed_in }
-import ./farmhouse { add_wall, cold_feed, kitchen_wall, shelf }
+import ./farmhouse { cold_feed, kitchen_wall, shelf }
 import ./jobs
 import ./main { play }
 import ./notes
 import ./people { invited }
+import ./walls
 
 // This fails if a user can see or change what's another's, or use what's only for owners. It finds
 // each export by itself, so what the app is meant to share has to be listed here.
@@ -54,7 +55,7 @@ fn set_up_users(name: Str) -> Customer {
   (user, signed_out, admin) = (joined(name), joined("old-{name}"), signed_in("admin"))
   expect signed_out.post("/_calls/sign_out", "").status() == 204
   (leaver, leaver_id) = invited("left-{name}", :owner)
-  wall_id = add_wall(WallDetails { ..kitchen_wall, name })
+  wall_id = admin.send(Server.walls.add(WallDetails { ..kitchen_wall, name, back_room: name }))
   for author in [copy user, copy leaver] { _ = author.send(Server.notes.add(wall_id, cold_feed)) }
   do_some_work(user, wall_id)
   Customer {
@@ -88,8 +89,15 @@ fn do_some_work(user: TestClient, wall_id: Str) {
     _ = user.send(Server.jobs.change(job_id, Edit.of(hook, moved)))
   }
 
+  // A second wall is confirmed as it's added, and again as it comes back from another room.
+  (olga, first) = (farmhouse.owner(), user.send(Server.walls.one(wall_id)))
+  second = WallDetails { ..first.details, name: wall_id }
+  other_wall = olga.send(Server.walls.add(second, [first]))
+  in_hall = WallDetails { ..second, front_room: "Hall" }
+  _ = olga.send(Server.walls.change(other_wall, Edit.of(second, in_hall)))
+  _ = olga.send(Server.walls.change(other_wall, Edit.of(in_hall, second), [first]))
+
   // The test changes the user's own notes, so this acknowledges one of the owner's.
-  other_wall = add_wall(WallDetails { ..kitchen_wall, name: wall_id })
-  _ = farmhouse.owner().send(Server.notes.add(other_wall, cold_feed))
+  _ = olga.send(Server.notes.add(other_wall, cold_feed))
   farmhouse.acknowledge_all(user, user.send(Server.jobs.post(other_wall, shelf)))
 }

@@ -1,7 +1,8 @@
 // The house that the scenes work on.
 import calls { Seen }
+import tasks
 import test_tabs { BrowserTab, css }
-import server/scenarios { TestClient }
+import server/scenarios { Reply, TestClient, wait }
 import ../share/details { JobPlan, NoteDetails, WallDetails }
 import ../share/geometry { Extent, Face, Measurement, Offset, WallSize }
 import ./account { joined, signed_in }
@@ -38,8 +39,10 @@ pub fn box(face: Face, across: Offset, up: Offset, width: Extent, height: Extent
 
 pub fn owner() -> TestClient { signed_in("admin") }
 
+// The owner confirms that it's different from every other.
 pub fn add_wall(details: WallDetails = kitchen_wall) -> Text {
-  owner().send(Server.walls.add(details))
+  olga = owner()
+  olga.send(Server.walls.add(details, olga.send(Server.walls.list())))
 }
 
 pub fn retire(client: TestClient, note_id: Str) {
@@ -81,4 +84,18 @@ pub fn Site.hazards(self) -> List<Hazard> { @carl.send(Server.hazards.for_job(@j
 pub fn drawn(tab: BrowserTab, class: Str) -> Text {
   shape = css(".picture {class} rect")
   ["x", "y", "width", "height"].map(name => tab.attribute(shape, name) else "?").join(" ")
+}
+
+// A simulation tries only a dozen orders of a whole server's tasks. So a race starts its
+// calls in every order, both together and a little apart, and simulates each of those.
+pub fn race(count: Int, call: concurrent fn(Int) -> Reply) -> List<Reply> {
+  var order = List<Int>()
+  for i in 0..count { order.insert(each(0..=i), i) }
+  apart = each(0ms, 2ms)
+  replies = simulate(only: [], () => tasks.map_index(count, i => {
+    wait(apart * i)
+    call(order[i])
+  }))
+
+  List.filled_by(count, i => copy replies[order.find(i) else panic("each call has a turn")])
 }

@@ -1,8 +1,9 @@
 import calls { Edit }
-import tasks
-import server/scenarios { Reply, kill, start, wait }
+import server/scenarios { kill, start }
 import ../share/details { JobPlan, NoteDetails }
-import ./farmhouse { acknowledge_all, box, cold_feed, owner, shelf, shelf_behind_pipe, status_of }
+import ./farmhouse {
+  acknowledge_all, box, cold_feed, owner, race, shelf, shelf_behind_pipe, status_of,
+}
 import ./main { play }
 
 with scenarios
@@ -72,20 +73,6 @@ test "moving a job or changing its margin ends its briefing, but renaming it doe
     _ = site.carl.send(Server.jobs.change(site.job_id, Edit.of(shelf, changed)))
     expect site.status() == expected
   })
-}
-
-// A simulation tries only a dozen orders of a whole server's tasks. So these races start their
-// calls in every order, both together and a little apart, and simulate each of those.
-fn race(count: Int, call: concurrent fn(Int) -> Reply) -> List<Reply> {
-  var order = List<Int>()
-  for i in 0..count { order.insert(each(0..=i), i) }
-  apart = each(0ms, 2ms)
-  replies = simulate(only: [], () => tasks.map_index(count, i => {
-    wait(apart * i)
-    call(order[i])
-  }))
-
-  List.filled_by(count, i => copy replies[order.find(i) else panic("each call has a turn")])
 }
 
 test "a note that's changed or added while the worker acknowledges is never taken as read" {

@@ -1,7 +1,7 @@
 // The walls of the house, which the owners list.
 import calls { Edit, Seen }
 import server/backend { Staff, Tx, User }
-import ../share/details { WallDetails, is_same_name, name_key }
+import ../share/details { WallDetails, is_same_name, name_key, unconfirmed_wall }
 import ../share/geometry { Measurement, WallSize }
 import ./access
 import ./log
@@ -18,9 +18,21 @@ export query one(user: User, db: State, id: Text) -> Wall {
   Wall { id, details: access.wall(db, user, id).details }
 }
 
-export mutation add(_: Staff, edit db: State, edit tx: Tx, details: WallDetails) -> Text {
+// `different_from` has the walls that the owner was shown, and has said that this one isn't.
+export mutation add(
+  _: Staff,
+  edit db: State,
+  edit tx: Tx,
+  details: WallDetails,
+  different_from: List<Wall> = [],
+) -> Text {
+  claim if succeeds {
+    db.walls.row(result)?.details == details and is_told_apart(db, result, different_from)
+  }
+
   id = tx.new_id()
   check_names(db, id, details)
+  check_confirmed(db, details, different_from)
   db.walls.insert(id, state.Wall { details })
   log.write(edit db, edit tx, id, :wall, "added “{details.name}”")
   id
@@ -32,10 +44,15 @@ export mutation change(
   edit tx: Tx,
   id: Text,
   details: Edit<WallDetails>,
+  different_from: List<Wall> = [],
 ) -> WallDetails {
   claim if succeeds { db.walls.row(id)?.details == result }
   claim if succeeds {
     (old db).walls.row(id) is some(previous) and result == details.over(previous.details)
+  }
+
+  claim if succeeds and (old db).walls.row(id) is some(previous) {
+    are_between_same_rooms(result, previous.details) or is_told_apart(db, id, different_from)
   }
 
   var wall = access.wall_to_change(db, owner, id)
@@ -45,6 +62,7 @@ export mutation change(
   remember_renamed_rooms(edit wall, changed)
   check_same_sides(wall.former_rooms, changed)
   check_all_still_fit(db, id, changed.size)
+  if not changed.has_same_rooms(wall.details) { check_confirmed(db, changed, different_from) }
 
   if changed.name != wall.details.name { wall.former_names.push(wall.details.name) }
   if not changed.has_same_layout(wall.details) { wall.revision += 1 }
@@ -130,6 +148,48 @@ fn check_names(db: State, id: Str, details: WallDetails) {
       )
     }
   }
+}
+
+// Two rooms can share two walls. But if one wall is listed twice, its notes warn only half its
+// jobs.
+fn check_confirmed(db: State, details: WallDetails, different_from: [Wall]) {
+  is_confirmed = db.walls.all().to_list().all(((id, other)) => {
+    not other.details.has_same_rooms(details) or different_from.any(shown => {
+      shown.id == id
+        and shown.details.name == other.details.name
+        and shown.details.size == other.details.size
+    })
+  })
+
+  if not is_confirmed {
+    fail calls.invalid("Another wall lies between those rooms. Check that this is a different one.")
+      .with_code(unconfirmed_wall)
+  }
+}
+
+// Whether each other wall between this one's rooms was shown, with the name and size that it has.
+spec fn is_told_apart(db: State, id: Str, shown: [Wall]) -> Bool {
+  wall = db.walls.row(id) else return false
+  every other_id: Text {
+    if other_id != id
+        and db.walls.row(other_id) is some(other)
+        and are_between_same_rooms(other.details, wall.details) {
+      any seen in shown {
+        seen.id == other_id
+          and seen.details.name == other.details.name
+          and seen.details.size == other.details.size
+      }
+    }
+  }
+}
+
+// This says it as sets do, and so can't share a slip with `has_same_rooms`.
+pub spec fn are_between_same_rooms(a: WallDetails, b: WallDetails) -> Bool {
+  every room: Text { faces_room(a, room) == faces_room(b, room) }
+}
+
+spec fn faces_room(wall: WallDetails, room_key: Text) -> Bool {
+  name_key(wall.front_room) == room_key or name_key(wall.back_room) == room_key
 }
 
 pub fn check_fits(place: Measurement, size: WallSize) {

@@ -1,27 +1,32 @@
 // The owners' forms for a wall.
-import calls
+import calls { CallError, Edit }
 import editing { Draft }
 import router
 import widgets/dialog
-import ../../share/details { WallDetails }
-import ../../src/walls
+import ../../share/details { WallDetails, unconfirmed_wall }
+import ../../src/walls { Wall }
 import ./layout { Field, LengthField, Shell }
 import ./rooms
+import ./words
 
 view NewWallScreen() at "/walls/new" in Shell {
   var draft = Draft<WallDetails>.blank()
 
+  fn add(details: WallDetails) {
+    var different_from = List<Wall>()
+    loop {
+      id = await Server.walls.add(details, different_from) catch refusal {
+        different_from = await ask_if_different(refusal, details) else return
+        continue
+      }
+
+      return router.push("/walls/{id}")
+    }
+  }
+
   <title>"Add a wall"</title>
   <h1>"Add a wall"</h1>
-  <form
-    class="card short-form"
-    edits={edit @draft}
-    key={1}
-    on.submit={
-      id = await Server.walls.add(form)
-      router.push("/walls/{id}")
-    }
-  >
+  <form class="card short-form" edits={edit @draft} key={1} on.submit={await add(form)}>
     <WallFields wall={edit @draft}/>
     <footer>
       <button type="button" on.click={router.push("/")}>"Cancel"</button>
@@ -35,6 +40,19 @@ view EditWallScreen(id: Text) at "/walls/{id}/edit" in Shell {
   live decision = calls.deciding_on(@wall)
   var draft = Draft.of(@wall.details)
 
+  fn save(change: Edit<WallDetails>) {
+    details = @draft.value() else return
+    var different_from = List<Wall>()
+    loop {
+      await Server.walls.change(id, change, different_from) catch refusal {
+        different_from = await ask_if_different(refusal, details) else return
+        continue
+      }
+
+      return router.push("/walls/{id}")
+    }
+  }
+
   action remove() {
     skip if running
 
@@ -46,15 +64,7 @@ view EditWallScreen(id: Text) at "/walls/{id}/edit" in Shell {
 
   <title>"Change a wall"</title>
   <h1>"Change a wall"</h1>
-  <form
-    class="card short-form"
-    edits={edit @draft}
-    key={id}
-    on.submit={
-      await Server.walls.change(id, form)
-      router.push("/walls/{id}")
-    }
-  >
+  <form class="card short-form" edits={edit @draft} key={id} on.submit={await save(form)}>
     <WallFields wall={edit @draft}/>
     <p class="alert">
       "Each note and job keeps its distance from the corner that it was measured from. If you change the size or a room, workers have to acknowledge their notes again."
@@ -65,6 +75,25 @@ view EditWallScreen(id: Text) at "/walls/{id}/edit" in Shell {
       <button class="primary">"Save"</button>
     </footer>
   </form>
+}
+
+// If a save was refused for the walls that are already between its rooms, this shows them. It
+// returns them if the owner says that theirs is different, and passes any other refusal on.
+fn ask_if_different(refusal: CallError, details: WallDetails) -> List<Wall>? {
+  if refusal.code != unconfirmed_wall { fail refusal }
+  others = (await Server.walls.list()).filter(other => other.details.has_same_rooms(details))
+  if others.is_empty() { fail refusal }  // They've just gone, so the next press will work.
+
+  listed = others.map(other => "“{other.details.name}”, {words.size(other.details.size)}")
+  is_different = await dialog.confirm(
+    "Is this a different wall?",
+    detail: "Already between {details.front_room} and {details.back_room}:\n{listed.join("\n")}\n\nIf one wall is listed twice, the notes on one won't warn a job on the other.",
+    accept: "It's a different wall",
+    decline: "Go back",
+    is_destructive: true,
+  )
+
+  if is_different { others } else { none }
 }
 
 view WallFields(edit wall: Draft<WallDetails>) {
