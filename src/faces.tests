@@ -2,9 +2,9 @@
 // send a drill to the mirror image of a safe spot.
 import test_tabs { BrowserTab, css }
 import server/scenarios { TestClient }
-import ../share/details { JobPlan, NoteDetails }
+import ../share/details { JobPlan, NoteDetails, WallDetails }
 import ../share/geometry { Face, Measurement }
-import ./farmhouse { add_wall, box, cold_feed, drawn, owner, shelf }
+import ./farmhouse { add_wall, box, cold_feed, drawn, kitchen_wall, owner, shelf }
 import ./jobs
 import ./main { play }
 import ./notes
@@ -153,6 +153,24 @@ test "all of a briefing is from its worker's side, whichever that is" {
     tab.click("Cancel")
     tab.click("Sink wall")
     expect_wall_screen(tab, sight)
+  })
+}
+
+test "a briefing opens another wall from its worker's room, whichever way round that's listed" {
+  set_time_limit(120s)
+  play(() => {
+    (sight, first) = (each(kitchen, pantry), each(kitchen, pantry))
+    scene = set_up(sight)
+    _ = add_wall(WallDetails {
+      ..kitchen_wall,
+      name: "Pier",
+      front_room: first.room,
+      back_room: first.behind,
+    })
+
+    tab = scene.olga.open_tab("/jobs/{scene.job_id}")
+    tab.click("Pier")
+    expect tab.texts(css(".segmented [aria-pressed=true]")) == [sight.room]
   })
 }
 

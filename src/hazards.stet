@@ -8,6 +8,7 @@ import ./jobs { Job }
 import ./log
 import ./notes { Note }
 import ./state { Acknowledgement, Stamp, State }
+import ./walls { Wall }
 
 // A hazard's acknowledgement has `lapsed` if the note, the job or the wall has changed since.
 pub type Standing = unread | lapsed | acknowledged
@@ -18,6 +19,7 @@ pub data Briefing {
   job: Job,
   hazards: List<Hazard>,  // Nearest first.
   further_off: List<Note>,
+  other_walls: List<Wall>,  // Those between the same two rooms, whose notes aren't included.
   record: List<Acknowledgement>,
   may_work: Bool,
   may_cancel: Bool,
@@ -68,6 +70,10 @@ export query for_job(user: User, db: State, id: Text) -> Briefing {
       == every hazard in result.hazards { hazard.standing is :acknowledged }
   }
 
+  claim if succeeds {
+    result.other_walls == walls.sharing_rooms(db, user, result.job.wall_id, result.job.wall)
+  }
+
   job = access.job(db, user, id, :read)
   wall = access.wall(db, user, job.wall_id)
   hazards = briefing.nearby_notes(db, wall, job).map(((note_id, note)) => Hazard {
@@ -85,6 +91,7 @@ export query for_job(user: User, db: State, id: Text) -> Briefing {
     job: jobs.shown(db, user, id, job),
     hazards: hazards.sorted_by(hazard => hazard.gap),
     further_off,
+    other_walls: walls.sharing_rooms(db, user, job.wall_id, wall.details),
     record: job.acknowledgements,
     may_work: access.job_refusal(user, job, :work_on) is none,
     may_cancel: access.job_refusal(user, job, :cancel) is none,

@@ -4,9 +4,11 @@ import test_tabs { BrowserTab, css }
 import server/scenarios { becomes_true, wait }
 import ../share/details { Name, WallDetails, unconfirmed_wall }
 import ../share/geometry { WallSize }
-import ./farmhouse { add_wall, kitchen_wall, owner }
+import ./farmhouse { add_wall, cold_feed, kitchen_wall, owner, shelf }
+import ./jobs
 import ./log
 import ./main { play }
+import ./notes
 import ./people { invited }
 import ./walls { Wall }
 
@@ -173,5 +175,38 @@ test "of two walls that are put between the same rooms at once, only the first i
     expect replies.count(reply => reply.status() == 200) == 1
     expect replies.count(reply => reply.contains(unconfirmed_wall)) == 1
     expect listed().count(wall => wall.has_same_rooms(kitchen_wall)) == 2
+  })
+}
+
+test "an open job's briefing links the other walls between its rooms, and is briefed all the same" {
+  set_time_limit(120s)
+  play(() => {
+    (sink_id, shelf_id, olga) = (add_wall(), add_wall(shelf_wall), owner())
+    _ = add_wall(door_wall)
+    _ = olga.send(Server.notes.add(sink_id, cold_feed))
+    job_id = olga.send(Server.jobs.post(shelf_id, shelf))
+    tab = olga.open_tab("/jobs/{job_id}")
+    expect tab.is_visible("Briefed.")
+      and tab.texts(css(".other-walls")) == [
+        "Also between pantry and KITCHEN: Sink wall. Notes there aren't included in this briefing.",
+      ]
+
+    _ = add_wall(nook_wall)
+    expect becomes_true(10s, () => tab.texts(css(".other-walls a")) == ["Sink wall", "Nook wall"])
+    expect tab.is_visible("Briefed.")
+    tab.click("Sink wall")
+    expect tab.texts(css("h1")) == ["Sink wall"] and tab.is_visible("Cold feed")
+
+    olga.send(Server.jobs.finish(job_id, Seen.of(shelf)))
+    tab.visit("/jobs/{job_id}")
+    expect tab.is_visible("Done") and tab.count(css(".other-walls")) == 0
+  })
+}
+
+test "a briefing says nothing of a wall that shares only one of its rooms" {
+  play(() => {
+    (wall_id, _) = (add_wall(), add_wall(door_wall))
+    tab = owner().open_tab("/jobs/{owner().send(Server.jobs.post(wall_id, shelf))}")
+    expect tab.is_visible("Briefed.") and tab.count(css(".other-walls")) == 0
   })
 }

@@ -18,6 +18,27 @@ export query one(user: User, db: State, id: Text) -> Wall {
   Wall { id, details: access.wall(db, user, id).details }
 }
 
+// The other walls between the two rooms of the one that has this id and these details.
+pub fn sharing_rooms(db: State, user: User, id: Str, details: WallDetails) -> List<Wall> {
+  claim every listed in result {
+    listed.id != id
+      and db.walls.row(listed.id)?.details == listed.details
+      and are_between_same_rooms(listed.details, details)
+  }
+
+  claim every other_id: Text {
+    if other_id != id
+        and db.walls.row(other_id) is some(other)
+        and are_between_same_rooms(other.details, details) {
+      any listed in result { listed.id == other_id }
+    }
+  }
+
+  others = access.walls(db, user)
+    .filter(((other_id, other)) => other_id != id and other.details.has_same_rooms(details))
+  others.map(((other_id, other)) => Wall { id: other_id, details: other.details })
+}
+
 // `different_from` has the walls that the owner was shown, and has said that this one isn't.
 export mutation add(
   _: Staff,

@@ -5,6 +5,7 @@ import ../../src/hazards { Briefing, Hazard }
 import ../../src/jobs { Job }
 import ./contact
 import ./note_parts { NoteSummary }
+import ./rooms
 import ./words
 
 pub view Verdict(briefing: Briefing) {
@@ -41,6 +42,26 @@ pub view Verdict(briefing: Briefing) {
       </p>
     }
   </div>
+}
+
+// One of these may be the job's own wall, listed again. Each link opens it from the worker's room.
+pub view OtherWalls(briefing: Briefing) {
+  live wall = briefing.job.wall
+  live room = Text(@wall.room(briefing.job.plan.area.face))
+
+  if not briefing.other_walls.is_empty() {
+    <p class="alert warning other-walls">
+      <span>
+        "Also between {@wall.front_room} and {@wall.back_room}: "
+        for i, other in briefing.other_walls {
+          face = rooms.face_toward(@room, other) else panic("it's between the same rooms")
+          if i > 0 { ", " }
+          <a href="/walls/{other.id}?side={face.name}">{other.details.name}</a>
+        }
+        ". Notes there aren't included in this briefing."
+      </span>
+    </p>
+  }
 }
 
 pub view HazardList(briefing: Briefing) {

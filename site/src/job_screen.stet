@@ -6,7 +6,7 @@ import widgets/dialog
 import ../../src/hazards { Briefing }
 import ../../src/jobs
 import ./drawing { Drawing, Legend, Mark, Viewpoint }
-import ./hazard_list { HazardList, Verdict }
+import ./hazard_list { HazardList, OtherWalls, Verdict }
 import ./job_parts { StatusBadge }
 import ./layout { Shell }
 import ./words
@@ -31,7 +31,10 @@ view JobScreen(id: Text) at "/jobs/{id}" in Shell {
     </hgroup>
     if @is_open { <JobButtons briefing={@briefing}/> } else { <StatusBadge status={@job.status}/> }
   </header>
-  if @is_open { <Verdict briefing={@briefing}/> }
+  if @is_open {
+    <Verdict briefing={@briefing}/>
+    <OtherWalls briefing={@briefing}/>
+  }
   <div class="workbench">
     <div class="board">
       <Viewpoint wall={@job.wall} face={@area.face}/>
