@@ -112,6 +112,8 @@ dialog p { white-space: pre-line }
 .facts { display: block }
 .facts dt { color: var(--muted-foreground); font-size: .8125rem; font-weight: 400 }
 .facts dd { margin: 0 0 .875rem }
+.version { margin-top: .375rem; padding-inline-start: .75rem; border-inline-start: 2px solid var(--border) }
+.version p { margin: 0 }
 
 /* A briefing */
 .verdict {

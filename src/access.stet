@@ -94,3 +94,8 @@ table job_rules(action: JobAction, stage: Stage, is_worker: Bool, by_owner: Bool
 pub fn log_page(db: State, _user: User, cursor: Str, size: Size) -> store.Page<(Text, Entry)> {
   db.log.all().reversed().page(cursor, size, (id, entry) => some((copy id, copy entry)))
 }
+
+// One for each of the note's revisions, oldest first.
+pub fn lines_about(db: State, _user: User, note_id: Str) -> List<(Text, Entry)> {
+  db.log.all_with_key(it => it.note, note_id).to_list()
+}

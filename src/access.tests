@@ -26,6 +26,7 @@ test "each route keeps users apart" with scenarios {
     :shared("/_calls/notes/on_wall"),
     :shared("/_calls/notes/in_context"),
     :shared("/_calls/notes/add"),
+    :shared("/_calls/history/of_note"),
     :shared("/_calls/jobs/list"),
     :shared("/_calls/jobs/open_on_wall"),
     :shared("/_calls/jobs/post"),

@@ -3,7 +3,7 @@ import calls { Seen }
 import tasks
 import test_tabs { BrowserTab, css }
 import server/scenarios { Reply, TestClient, wait }
-import ../share/details { JobPlan, NoteDetails, WallDetails }
+import ../share/details { JobPlan, Name, NoteDetails, WallDetails }
 import ../share/geometry { Extent, Face, Measurement, Offset, WallSize }
 import ./account { joined, signed_in }
 import ./hazards { Hazard }
@@ -45,9 +45,9 @@ pub fn add_wall(details: WallDetails = kitchen_wall) -> Text {
   olga.send(Server.walls.add(details, olga.send(Server.walls.list())))
 }
 
-pub fn retire(client: TestClient, note_id: Str) {
+pub fn retire(client: TestClient, note_id: Str, reason: Name = "Taken out") {
   seen = Seen.of(client.send(Server.notes.in_context(note_id)).note.revision)
-  client.send(Server.notes.retire(note_id, seen, "Taken out"))
+  client.send(Server.notes.retire(note_id, seen, reason))
 }
 
 pub fn restore(client: TestClient, note_id: Str) {

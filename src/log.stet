@@ -2,7 +2,7 @@
 import server/backend { Tx, User }
 import ./access
 import ./account
-import ./state { Entry, State, Subject }
+import ./state { Entry, State, Subject, Version }
 
 pub data Line { key id: Text, at: Moment, person: Text, deed: Text, subject: Subject, wall: Text }
 
@@ -27,6 +27,22 @@ export query page(user: User, db: State, before: Text?) -> LogPage {
 }
 
 // `deed` goes on from the person's name, as in "recorded “Cold feed”".
-pub fn write(edit db: State, edit tx: Tx, wall_id: Str, subject: Subject, deed: Str) {
-  db.log.insert(tx.new_id(), Entry { at: tx.now, person_id: tx.user_id, wall_id, subject, deed })
+pub fn write(
+  edit db: State,
+  edit tx: Tx,
+  wall_id: Str,
+  subject: Subject,
+  deed: Str,
+  saved: Version? = none,
+  replaced: Version? = none,
+) {
+  db.log.insert(tx.new_id(), Entry {
+    at: tx.now,
+    person_id: tx.user_id,
+    wall_id,
+    subject,
+    deed,
+    saved,
+    replaced,
+  })
 }

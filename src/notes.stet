@@ -6,6 +6,7 @@ import ../share/geometry
 import ./access
 import ./account
 import ./briefing
+import ./history
 import ./log
 import ./state { State }
 import ./walls
@@ -105,7 +106,8 @@ export mutation add(
     }
   }
 
-  walls.check_fits(details.place, access.wall(db, user, wall_id).details.size)
+  wall = access.wall(db, user, wall_id).details
+  walls.check_fits(details.place, wall.size)
   id = tx.new_id()
   number = next_number(db, user, wall_id)
   db.notes.insert(id, state.Note {
@@ -116,7 +118,8 @@ export mutation add(
     details,
   })
 
-  log.write(edit db, edit tx, wall_id, :note(id), "recorded “{details.title}”")
+  version = history.version(details, wall)
+  log.write(edit db, edit tx, wall_id, :note(id), "recorded “{details.title}”", saved: version)
   id
 }
 
@@ -146,7 +149,8 @@ export mutation change(
   // Workers have to acknowledge each new revision, so saving the form as it was mustn't make one.
   if changed != saved.details {
     revise(edit db, user, id, state.Note { ..saved, details: changed })
-    log.write(edit db, edit tx, saved.wall_id, :note(id), "changed the note “{changed.title}”")
+    wall = access.wall(db, user, saved.wall_id).details
+    log.write(edit db, edit tx, saved.wall_id, :note(id), "changed the note “{changed.title}”", saved: history.version(changed, wall), replaced: history.version(saved.details, wall))
   }
 
   changed

@@ -4,6 +4,7 @@ import server/http
 import ./account
 import ./account_mail
 import ./hazards
+import ./history
 import ./house
 import ./jobs
 import ./log
@@ -24,6 +25,7 @@ pub fn config() -> http.Config {
 pub fn add(edit router: backend.Router) {
   account.add_routes(edit router)
   hazards.add_routes(edit router)
+  history.add_routes(edit router)
   house.add_routes(edit router)
   jobs.add_routes(edit router)
   log.add_routes(edit router)

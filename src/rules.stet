@@ -4,7 +4,7 @@ import ../share/details { WallDetails, is_same_name }
 import ../share/geometry { Measurement }
 import ./briefing
 import ./roles { Role }
-import ./state { Acknowledgement, Job, Note, Side, State, Subject, Wall }
+import ./state { Acknowledgement, Entry, Job, Note, Side, State, Subject, Wall }
 
 fn is_owner(tx: Tx) -> Bool { tx.role >= Role.owner.rank() }
 
@@ -348,4 +348,32 @@ fn adds_line(before: State, after: State, wall_id: Str, subject: Subject) -> Boo
   not after.log.all_changes(before.log, (_, _, new_entry) => {
     not (new_entry is some(entry) and entry.wall_id == wall_id and entry.subject == subject)
   })
+}
+
+// The log is never rewritten, so with this, nothing that a note has said is ever lost.
+pub fn versions_are_logged(before: State, after: State) -> Bool {
+  after.notes.all_changes(before.notes, (id, old_note, new_note) => {
+    old_note?.details == new_note?.details or adds_version(before, after, id)
+  })
+    and after.log.all_changes(before.log, (_, _, new_entry) => {
+      entry = new_entry else return true
+      (entry.saved is none and entry.replaced is none) or has_true_versions(before, after, entry)
+    })
+}
+
+fn adds_version(before: State, after: State, note_id: Str) -> Bool {
+  not after.log.all_changes(before.log, (_, _, new_entry) => {
+    not (new_entry is some(entry) and entry.subject == :note(note_id) and entry.saved is not none)
+  })
+}
+
+fn has_true_versions(before: State, after: State, entry: Entry) -> Bool {
+  :note(id) = entry.subject else return false
+  saved = entry.saved else return false
+  note = after.notes.get(id) else return false
+  wall = after.walls.get(note.wall_id) else return true  // Another rule refuses that.
+  saved.details == note.details
+    and saved.room == wall.details.room(note.details.place.face)
+    and entry.replaced?.details == before.notes.get(id)?.details
+    and entry.replaced?.details != saved.details
 }

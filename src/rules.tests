@@ -2,8 +2,9 @@
 // rule were weakened or removed.
 import ../share/details { Name, NoteDetails }
 import ./farmhouse { box, cold_feed, kitchen_wall, shelf }
+import ./history
 import ./log
-import ./state { Entry, Stamp }
+import ./state { Entry, Stamp, Version }
 
 fn note_by(author_id: Str) -> Note {
   Note { wall_id: "wall", number: 1, author_id, recorded_at: Moment.epoch(), details: cold_feed }
@@ -88,7 +89,22 @@ fn log_every_row(edit db: State, edit tx: Tx) {
   }
 
   for (id, note) in db.notes.all().to_list() {
-    log.write(edit db, edit tx, note.wall_id, :note(id), "did something")
+    earlier = sample_state().notes.get(id)?.details
+    var saved: Version? = none, replaced: Version? = none
+    if earlier != note.details {
+      saved = history.version(note.details, kitchen_wall)
+      replaced = earlier.map(details => history.version(details, kitchen_wall))
+    }
+
+    log.write(
+      edit db,
+      edit tx,
+      note.wall_id,
+      :note(id),
+      "did something",
+      saved: saved,
+      replaced: replaced,
+    )
   }
 
   for (id, job) in db.jobs.all().to_list() {
@@ -347,6 +363,38 @@ test "each change to a wall, a note or a job writes a line about it in the log" 
   expect (line.wall_id == "wall" and line.subject == changed) == rule.allows("olga", db => {
     change_as_owner(edit db, changed)
     db.log.put("second", line)
+  })
+}
+
+test "the log keeps each version of a note, and none that it never had" {
+  rule = Rule { words: "each version", writes_log: false }
+  (was, now) = (
+    Version { details: cold_feed, room: "Kitchen" },
+    Version { details: just_clear, room: "Kitchen" },
+  )
+  line = Entry {
+    ..pias_entry,
+    subject: :note("pipe"),
+    saved: each(some(copy now), some(copy was), some(Version { ..now, room: "Pantry" }), none),
+    replaced: each(some(copy was), some(copy now), none),
+  }
+
+  expect (line.saved == now and line.replaced == was) == rule.allows("pia", db => {
+    revise_note(edit db, note => { note.details = just_clear })
+    db.log.put("second", line)
+  })
+
+  // Here the note doesn't change.
+  expect (line.saved is none and line.replaced is none)
+    == rule.allows("pia", db => db.log.put("second", line))
+}
+
+test "the log keeps a new note's first version" {
+  rule = Rule { words: "each version", writes_log: false }
+  saved = each(some(Version { details: cold_feed, room: "Kitchen" }), none)
+  expect (saved is not none) == rule.allows("pia", db => {
+    db.notes.put("new", Note { ..note_by("pia"), number: 2 })
+    db.log.put("second", Entry { ..pias_entry, subject: :note("new"), saved })
   })
 }
 

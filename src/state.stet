@@ -61,7 +61,28 @@ pub JobIndexes is store.Indexes<Text, Job> {
 
 pub type Subject = wall | note(id: Text) | job(id: Text)
 
-pub data Entry { at: Moment, person_id: Text, wall_id: Text, subject: Subject, deed: Text }
+// What a note said, with the name of the room that it was measured in.
+pub data Version { details: NoteDetails, room: Text }
+
+// A line that records or changes a note has the version that it `saved`, unless an earlier release
+// wrote it. So a change also keeps the one that it `replaced`, which may be in no other line.
+pub data Entry {
+  at: Moment,
+  person_id: Text,
+  wall_id: Text,
+  subject: Subject,
+  deed: Text,
+  saved: Version? = none,
+  replaced: Version? = none,
+}
+
+pub data LogIndexes { note: store.Index<Text> }
+
+pub LogIndexes is store.Indexes<Text, Entry> {
+  fn add_keys(edit self, _id: Text, entry: Entry) {
+    if entry.subject is :note(note_id) { @note.add(note_id) }
+  }
+}
 
 // Everyone who is signed in may see all of these rows, so none is private.
 pub type State {
@@ -70,7 +91,7 @@ pub type State {
   pub walls: store.Table<Text, Wall> = store.Table(),
   pub notes: store.Table<Text, Note, store.InMemory, NoteIndexes> = store.Table(),
   pub jobs: store.Table<Text, Job, store.InMemory, JobIndexes> = store.Table(),
-  pub log: store.Table<Text, Entry> = store.Table(),
+  pub log: store.Table<Text, Entry, store.InMemory, LogIndexes> = store.Table(),
 }
 
 pub State is store.Tables
@@ -186,6 +207,12 @@ pub State is saved_state.Stored {
       rules.changes_are_logged(before, after),
     )
     proved require kept_lines
+
+    kept_versions = tx.keeps_rule(
+      "the log keeps each version of a note, and none that it never had",
+      rules.versions_are_logged(before, after),
+    )
+    proved require kept_versions
   }
 
   // These are also tested on all the rows when a new release starts.

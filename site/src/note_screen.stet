@@ -1,7 +1,9 @@
 // One note in full.
 import calls
 import locale
+import ../../share/details { WallDetails, is_same_name }
 import ../../share/geometry { Face }
+import ../../src/history { Event }
 import ../../src/notes { Note }
 import ./drawing { Drawing, Legend, Mark, Viewpoint }
 import ./layout { Field, Shell }
@@ -9,6 +11,7 @@ import ./words
 
 view NoteScreen(id: Text) at "/notes/{id}" in Shell {
   live found = await Server.notes.in_context(id)
+  live events = await Server.history.of_note(id)
   live note = @found.note
   live wall = @found.wall
   live place = @note.details.place
@@ -48,13 +51,43 @@ view NoteScreen(id: Text) at "/notes/{id}" in Shell {
           <dd class="position">{words.position(@place, face, @wall.size)}</dd>
         }
         <dt>"As measured"</dt>
-        <dd>{words.as_measured(@place, @wall)}</dd>
+        <dd>{words.as_measured(@place, @wall.room(@place.face))}</dd>
         <dt>"Recorded"</dt>
         <dd>"{locale.date_time(@note.recorded_at)}, by {@note.author}"</dd>
       </dl>
       if @note.may_retire { <Retirement note={@note}/> }
     </div>
   </div>
+  <section>
+    <h2>"History"</h2>
+    <ol class="list history">
+      for past in @events { <HistoryEntry past={past} wall={@wall}/> }
+    </ol>
+  </section>
+}
+
+view HistoryEntry(past: Event, wall: WallDetails) {
+  <li>
+    <div>
+      <p class="deed"><strong>"{past.person} "</strong>{past.deed}</p>
+      <small>{locale.date_time(past.at)}</small>
+      if past.said is :version(version) {
+        said = version.details
+        room_today = wall.room(said.place.face)
+        <div class="version">
+          <p>"{said.kind.label}: {said.title}"</p>
+          <p>
+            "{words.mm(said.place.width)} wide and {words.mm(said.place.height)} high, "
+            {words.as_measured(said.place, version.room)}
+            if not is_same_name(version.room, room_today) { " (now the {room_today} side)" }
+          </p>
+          if not said.remarks.is_blank() { <p class="remarks">{said.remarks}</p> }
+        </div>
+      } else if past.said is :not_kept {
+        <div class="version"><p class="muted">"This earlier version wasn't kept."</p></div>
+      }
+    </div>
+  </li>
 }
 
 view Retirement(note: Note) {

@@ -1,5 +1,4 @@
 // How sizes and places are put into words.
-import ../../share/details { WallDetails }
 import ../../share/geometry { Face, Measurement, WallSize }
 
 pub fn mm(length: Int) -> Text { "{length.with_commas()} mm" }
@@ -15,9 +14,9 @@ pub fn position(place: Measurement, face: Face, wall: WallSize) -> Text {
 fn span(start: Int, end: Int) -> Text { "{start.with_commas()}–{mm(end)}" }
 
 // The numbers that were read off the tape.
-pub fn as_measured(place: Measurement, wall: WallDetails) -> Text {
+pub fn as_measured(place: Measurement, room: Str) -> Text {
   direction = if place.corner.is_top { "down" } else { "up" }
-  corner = "the {place.corner.label.lower_ascii()} corner of the {wall.room(place.face)} side"
+  corner = "the {place.corner.label.lower_ascii()} corner of the {room} side"
   "{mm(place.across)} across and {mm(place.up_or_down)} {direction} from {corner}"
 }
 
