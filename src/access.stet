@@ -99,3 +99,7 @@ pub fn log_page(db: State, _user: User, cursor: Str, size: Size) -> store.Page<(
 pub fn lines_about(db: State, _user: User, note_id: Str) -> List<(Text, Entry)> {
   db.log.all_with_key(it => it.note, note_id).to_list()
 }
+
+pub fn latest_lines_about(db: State, _user: User, note_id: Str, count: Int) -> List<Entry> {
+  db.log.all_with_key(it => it.note, note_id).reversed().limit(count).values()
+}

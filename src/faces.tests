@@ -156,6 +156,20 @@ test "all of a briefing is from its worker's side, whichever that is" {
   })
 }
 
+test "a closed job's record is from its worker's side, whichever that is" {
+  set_time_limit(120s)
+  play(() => {
+    sight = each(kitchen, pantry)
+    scene = set_up(sight)
+    farmhouse.acknowledge_all(scene.olga, scene.job_id)
+    tab = scene.olga.open_tab("/jobs/{scene.job_id}")
+    tab.click("Mark done")
+    tab.click("It's finished")
+    expect tab.texts(css(".record .position")) == [sight.pipe_words]
+    expect tab.is_visible("Pipe · seen from the {sight.room} side")
+  })
+}
+
 test "a briefing opens another wall from its worker's room, whichever way round that's listed" {
   set_time_limit(120s)
   play(() => {

@@ -4,10 +4,11 @@ import server/backend { Tx, User }
 import ../share/geometry
 import ./access
 import ./briefing
+import ./history { Receipt }
 import ./jobs { Job }
 import ./log
 import ./notes { Note }
-import ./state { Acknowledgement, Stamp, State }
+import ./state { Acknowledgement, Sighting, Stamp, State }
 import ./walls { Wall }
 
 // A hazard's acknowledgement has `lapsed` if the note, the job or the wall has changed since.
@@ -20,7 +21,10 @@ pub data Briefing {
   hazards: List<Hazard>,  // Nearest first.
   further_off: List<Note>,
   other_walls: List<Wall>,  // Those between the same two rooms, whose notes aren't included.
-  record: List<Acknowledgement>,
+  // A closed job's latest acknowledgement of each note, and those that came before them. An open
+  // job is sent neither, since they may be of earlier versions.
+  record: List<Receipt>,
+  superseded: List<Receipt>,
   may_work: Bool,
   may_cancel: Bool,
 }
@@ -28,7 +32,14 @@ pub data Briefing {
 export query for_job(user: User, db: State, id: Text) -> Briefing {
   claim succeeds == (db.jobs.row(id) is some(saved) and db.walls.row(saved.wall_id) is not none)
   claim if succeeds { result.job.id == id and result.job.is_true_to(db) }
-  claim if succeeds { db.jobs.row(id)?.acknowledgements == result.record }
+  claim if succeeds and db.jobs.row(id) is some(saved) {
+    if saved.stage is :open {
+      result.record.is_empty() and result.superseded.is_empty()
+    } else {
+      history.are_receipts_for(result.record, saved.acknowledgements, db)
+        and history.are_receipts_for(result.superseded, saved.superseded, db)
+    }
+  }
 
   // Each note in force on the wall is in the list that its distance calls for, and nothing else is.
   claim if succeeds {
@@ -87,12 +98,14 @@ export query for_job(user: User, db: State, id: Text) -> Briefing {
     note.why_retired is none and not hazards.any(hazard => hazard.note.id == note.id)
   })
 
+  is_open = job.stage is :open
   Briefing {
     job: jobs.shown(db, user, id, job),
     hazards: hazards.sorted_by(hazard => hazard.gap),
     further_off,
     other_walls: walls.sharing_rooms(db, user, job.wall_id, wall.details),
-    record: job.acknowledgements,
+    record: if is_open { [] } else { history.receipts(db, user, wall, job, job.acknowledgements) },
+    superseded: if is_open { [] } else { history.receipts(db, user, wall, job, job.superseded) },
     may_work: access.job_refusal(user, job, :work_on) is none,
     may_cancel: access.job_refusal(user, job, :cancel) is none,
   }
@@ -165,8 +178,17 @@ export mutation acknowledge(user: User, edit db: State, edit tx: Tx, id: Text, s
   seen.check_unchanged(stamp)
   if briefing.is_acknowledged(wall, job, note_id, note) { return }
 
+  shown = Sighting {
+    kind: note.details.kind,
+    remarks: note.details.remarks,
+    position: note.details.place.seen_from(job.plan.area.face, wall.details.size),
+    room: wall.details.room(job.plan.area.face),
+    gap: geometry.gap(note.details.place, job.plan.area, wall.details.size),
+  }
+
+  job.superseded.append(job.acknowledgements.filter(given => given.stamp.note_id == note_id))
   job.acknowledgements.retain(given => given.stamp.note_id != note_id)
-  job.acknowledgements.push(Acknowledgement { stamp, title: note.details.title, at: tx.now })
+  job.acknowledgements.push(Acknowledgement { stamp, title: note.details.title, at: tx.now, shown })
   db.jobs.put(id, job)
   deed = "acknowledged “{note.details.title}” for “{job.plan.title}”"
   log.write(edit db, edit tx, job.wall_id, :job(id), deed)

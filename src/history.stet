@@ -1,9 +1,12 @@
-// What a note used to say. Its history is its lines in the log, which keep each version.
+// What a note used to say, and what a closed job's worker acknowledged. A note's history is its
+// lines in the log, which keep each version.
 import server/backend { User }
 import ../share/details { NoteDetails, WallDetails }
 import ./access
 import ./account
-import ./state { Entry, State, Subject, Version }
+import ./state { Acknowledgement, Entry, Job, Sighting, Stamp, State, Subject, Version, Wall }
+
+// ## A note's history
 
 // Retiring a note, or bringing it back, leaves it saying the same `as_before`.
 pub type Said = version(Version) | not_kept | as_before
@@ -67,4 +70,74 @@ fn saves_version(entry: Entry) -> Bool {
   entry.saved is not none
     or entry.deed.starts_with("recorded ")
     or entry.deed.starts_with("changed ")
+}
+
+// ## A closed job's record
+
+// What has become of a note since it was acknowledged.
+pub type Fate = untouched | changed | retired | changed_and_retired | brought_back
+
+// An acknowledgement, and what has happened since.
+pub data Receipt {
+  stamp: Stamp,
+  title: Text,
+  at: Moment,
+  shown: Sighting?,
+  fate: Fate,
+  is_job_revised: Bool,
+  is_wall_revised: Bool,
+}
+
+pub fn receipts(
+  db: State,
+  user: User,
+  wall: Wall,
+  job: Job,
+  listed: [Acknowledgement],
+) -> List<Receipt> {
+  claim are_receipts_for(result, listed, db)
+
+  listed.map(given => Receipt {
+    stamp: given.stamp,
+    title: given.title,
+    at: given.at,
+    shown: given.shown,
+    fate: fate(db, user, given.stamp),
+    is_job_revised: job.revision != given.stamp.job_revision,
+    is_wall_revised: wall.revision != given.stamp.wall_revision,
+  })
+}
+
+// Whether the page is sent each acknowledgement as it's saved, and told if its note has moved on.
+pub spec fn are_receipts_for(sent: [Receipt], saved: [Acknowledgement], db: State) -> Bool {
+  sent.size == saved.size and every i in 0..sent.size {
+    sent[i].stamp == saved[i].stamp
+      and sent[i].title == saved[i].title
+      and sent[i].at == saved[i].at
+      and sent[i].shown == saved[i].shown
+      and fate_is_true(sent[i].fate, saved[i].stamp, db)
+  }
+}
+
+spec fn fate_is_true(sent: Fate, stamp: Stamp, db: State) -> Bool {
+  note = db.notes.row(stamp.note_id) else return false
+  is_revised = note.revision > stamp.note_revision
+  (sent is not :untouched) == is_revised
+    and (sent is :retired | :changed_and_retired) == (is_revised and note.why_retired is not none)
+}
+
+fn fate(db: State, user: User, stamp: Stamp) -> Fate {
+  claim fate_is_true(result, stamp, db)
+
+  note = db.notes.get(stamp.note_id) else panic("a note is never deleted")
+  if note.revision <= stamp.note_revision { return :untouched }
+  since = access.latest_lines_about(db, user, stamp.note_id, note.revision - stamp.note_revision)
+  fate_of_revised(is_changed: since.any(saves_version), is_retired: note.why_retired is not none)
+}
+
+table fate_of_revised(is_changed: Bool, is_retired: Bool) -> Fate {
+  true  | true  => :changed_and_retired
+  true  | false => :changed
+  false | true  => :retired
+  false | false => :brought_back
 }

@@ -1,8 +1,8 @@
-import calls { Edit }
-import test_tabs { css }
+import calls { Edit, Seen }
+import test_tabs { BrowserTab, css }
 import server/scenarios { anonymous, kill, start, wait }
 import ./account { joined }
-import ./farmhouse { add_wall, box, kitchen_wall, owner }
+import ./farmhouse { Site, acknowledge_all, add_wall, box, kitchen_wall, owner }
 import ./hazards
 import ./jobs
 import ./main { play }
@@ -104,5 +104,115 @@ test "a version keeps its own kind, title, corner and room, whatever happens to 
       "Cable: Lights",
       "900 mm wide and 30 mm high, 300 mm across and 200 mm down from the top right corner of the Pantry side (now the Larder side)",
     ]
+  })
+}
+
+// ## A closed job's record
+
+const carls_shelf = JobPlan { title: "Shelf", area: box(:back, 2700, 1200, 200, 50), margin: 150 }
+
+fn acknowledged_pipe() -> Site {
+  (wall_id, pia, carl) = (add_wall(), joined("pia"), joined("carl"))
+  note_id = pia.send(Server.notes.add(wall_id, hot_feed))
+  job_id = carl.send(Server.jobs.post(wall_id, carls_shelf))
+  acknowledge_all(carl, job_id)
+  Site { pia, carl, wall_id, note_id, job_id }
+}
+
+fn lines_in(tab: BrowserTab, list: Str) -> List<Text> { tab.texts(css("{list} :is(h3, p, .gap)")) }
+
+const as_first_shown: List<Text> = [
+  "Hot feed",
+  "2,978–3,000 mm from the left, 0–2,400 mm up",
+  "15 mm copper",
+  "Pipe · seen from the Pantry side",
+  "78 mm away",
+  "Acknowledged Mar 1, 2027, 9:00 AM",
+]
+
+test "a closed job shows what was acknowledged, whatever then happens to the note and the wall" {
+  set_time_limit(120s)
+  play(() => {
+    site = acknowledged_pipe()
+    seen = Seen.of(carls_shelf)
+    site.carl.send(
+      each(Server.jobs.finish(site.job_id, seen), Server.jobs.cancel(site.job_id, seen))
+    )
+    tab = site.pia.open_tab("/jobs/{site.job_id}")
+    expect lines_in(tab, ".record") == as_first_shown
+
+    wait(1h)
+    _ = site.pia.send(Server.notes.change(site.note_id, Edit.of(hot_feed, corrected)))
+    var wider = copy kitchen_wall
+    wider.size.width = 4100
+    _ = owner().send(Server.walls.change(site.wall_id, Edit.of(kitchen_wall, wider)))
+    since = as_first_shown
+      + ["The note has changed since.", "The wall's size or rooms have changed since."]
+    tab.reload()
+    expect lines_in(tab, ".record") == since
+
+    gas = NoteDetails { ..corrected, kind: :cable, title: "Ring main" }
+    _ = site.pia.send(Server.notes.change(site.note_id, Edit.of(corrected, gas)))
+    _ = owner().send(Server.walls.change(site.wall_id, Edit.of(wider, WallDetails {
+      ..wider,
+      back_room: "Larder",
+    })))
+
+    kill()
+    start([])
+    tab.reload()
+    expect lines_in(tab, ".record") == since and not tab.is_visible("Earlier acknowledgements")
+    tab.click(css(".record a"))
+    expect tab.address() == "/notes/{site.note_id}"
+  })
+}
+
+test "a closed job tells a note that has been retired from one that has been changed" {
+  set_time_limit(120s)
+  play(() => {
+    site = acknowledged_pipe()
+    site.carl.send(Server.jobs.finish(site.job_id, Seen.of(carls_shelf)))
+    tab = site.carl.open_tab("/jobs/{site.job_id}")
+    farmhouse.retire(site.pia, site.note_id)
+    expect warnings(tab) == ["The note has been retired since."]
+    farmhouse.restore(site.pia, site.note_id)
+    expect warnings(tab) == ["The note has been retired since, and brought back."]
+    _ = site.pia.send(Server.notes.change(site.note_id, Edit.of(hot_feed, corrected)))
+    farmhouse.retire(site.pia, site.note_id)
+    expect warnings(tab) == ["The note has changed since, and has been retired."]
+  })
+}
+
+fn warnings(tab: BrowserTab) -> List<Text> {
+  tab.reload()
+  tab.texts(css(".record .warning"))
+}
+
+test "an acknowledgement that was given again is kept too, but is in no briefing" {
+  set_time_limit(120s)
+  play(() => {
+    site = acknowledged_pipe()
+    wait(1h)
+    _ = site.pia.send(Server.notes.change(site.note_id, Edit.of(hot_feed, corrected)))
+    lower = JobPlan { ..carls_shelf, area: box(:back, 2700, 900, 200, 50) }
+    _ = site.carl.send(Server.jobs.change(site.job_id, Edit.of(carls_shelf, lower)))
+    briefing = Server.hazards.for_job(site.job_id)
+    expect not site.carl.post_call(briefing).contains("15 mm copper")
+    acknowledge_all(site.carl, site.job_id)
+    expect not site.carl.post_call(briefing).contains("15 mm copper")
+
+    site.carl.send(Server.jobs.finish(site.job_id, Seen.of(lower)))
+    tab = site.carl.open_tab("/jobs/{site.job_id}")
+    expect lines_in(tab, ".record") == [
+      "Hot feed",
+      "2,778–2,800 mm from the left, 0–2,400 mm up",
+      "22 mm copper",
+      "Pipe · seen from the Pantry side",
+      "In the drilling area",
+      "Acknowledged Mar 1, 2027, 10:00 AM",
+    ]
+    expect lines_in(tab, ".superseded")
+      == as_first_shown
+        + ["The note has changed since.", "The job's area or margin was changed afterwards."]
   })
 }

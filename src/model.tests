@@ -257,7 +257,7 @@ fn Model.compare(self) {
     rows = sent.hazards.map(it => Row { note_id: it.note.id, gap: it.gap, standing: it.standing })
     expect rows == @rows(job)
     expect rows.size + sent.further_off.size == @notes.count(note => not note.is_retired)
-    expect sent.record.size == job.ever_read.size
+    expect sent.record.size == (if job.closed_as is none { 0 } else { job.ever_read.size })
   }
 
   summary = copy @client.send(Server.house.overview())[0]
@@ -283,5 +283,9 @@ test "briefings agree with a plain model, whatever is done to the wall" (steps: 
       model.take_step(step)
       model.compare()
     }
+
+    // Only a closed job is sent its record.
+    for at in 0..model.jobs.size { model.close(at, :canceled) }
+    model.compare()
   })
 }

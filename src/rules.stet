@@ -225,6 +225,12 @@ fn is_of_a_hazard(db: State, job: Job, given: Acknowledgement) -> Bool {
     and note.why_retired is none
     and geometry.gap(note.details.place, job.plan.area, wall.details.size) <= job.plan.margin
     and given.title == note.details.title
+    and given.shown is some(shown)
+    and shown.kind == note.details.kind
+    and shown.remarks == note.details.remarks
+    and shown.position == note.details.place.seen_from(job.plan.area.face, wall.details.size)
+    and shown.room == wall.details.room(job.plan.area.face)
+    and shown.gap == geometry.gap(note.details.place, job.plan.area, wall.details.size)
     and given.stamp.note_revision == note.revision
     and given.stamp.job_revision == job.revision
     and given.stamp.wall_revision == wall.revision
@@ -244,6 +250,21 @@ pub fn acknowledgements_are_kept(before: State, after: State) -> Bool {
 
 fn count_for_note(job: Job, given: Acknowledgement) -> Int {
   job.acknowledgements.count(other => other.stamp.note_id == given.stamp.note_id)
+}
+
+// A worker may have drilled by a note's first version, before acknowledging its second.
+pub fn superseded_are_kept(before: State, after: State) -> Bool {
+  after.jobs.all_changes(before.jobs, (_, old_job, new_job) => {
+    job = new_job else return true
+    previous = old_job else return job.superseded.is_empty()
+    previous.acknowledgements.all(given => has_kept(job, given))
+      and previous.superseded.all(given => job.superseded.has(given))
+      and job.superseded.all(given => has_kept(previous, given))
+  })
+}
+
+fn has_kept(job: Job, given: Acknowledgement) -> Bool {
+  job.acknowledgements.has(given) or job.superseded.has(given)
 }
 
 // It tests both ends of the change, which could itself add a note or retire one.

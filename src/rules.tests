@@ -1,10 +1,11 @@
 // These tests break each rule on purpose. The mutations never do, so nothing else would notice if a
 // rule were weakened or removed.
 import ../share/details { Name, NoteDetails }
+import ../share/geometry { Rect }
 import ./farmhouse { box, cold_feed, kitchen_wall, shelf }
 import ./history
 import ./log
-import ./state { Entry, Stamp, Version }
+import ./state { Entry, Sighting, Stamp, Version }
 
 fn note_by(author_id: Str) -> Note {
   Note { wall_id: "wall", number: 1, author_id, recorded_at: Moment.epoch(), details: cold_feed }
@@ -29,11 +30,25 @@ fn edit_job(edit db: State, make_edit: fn(edit Job)) {
   db.jobs.put("shelf", job)
 }
 
+const pipe_shown = Sighting {
+  kind: :pipe,
+  remarks: "",
+  position: Rect { left: 2980, right: 3000, bottom: 0, top: 1500 },
+  room: "Pantry",
+  gap: 0,
+}
+
 const pipe_read = Acknowledgement {
   stamp: Stamp { note_id: "pipe", note_revision: 1, job_revision: 1, wall_revision: 1 },
   title: "Cold feed",
   at: Moment.epoch(),
+  shown: pipe_shown,
 }
+
+// These two were given for the same note.
+const first_read = Acknowledgement { ..pipe_read, at: Moment.epoch() - 2s }
+const second_read = Acknowledgement { ..pipe_read, at: Moment.epoch() - 1s }
+const reread = Job { ..carls_job, acknowledgements: [second_read], superseded: [first_read] }
 
 fn acknowledge(edit db: State, acknowledgements: List<Acknowledgement>) {
   db.jobs.put("shelf", Job { ..carls_job, acknowledgements })
@@ -78,6 +93,7 @@ fn sample_state() -> State {
   db.notes.insert("far off", Note { ..note_by("pia"), number: 12, details: just_clear })
   db.notes.insert("retired", Note { ..retired, wall_id: "with a retired note" })
   db.jobs.insert("briefed", Job { ..carls_job, acknowledgements: [pipe_read] })
+  db.jobs.insert("reread", reread)
   db.jobs.insert("elsewhere", Job { ..canceled, wall_id: "with a closed job" })
   db.log.insert("first", pias_entry)
   db
@@ -304,6 +320,35 @@ test "only a note in the briefing is acknowledged, under its own title and at th
     ..carls_job,
     acknowledgements: [given],
   }))
+}
+
+test "an acknowledgement keeps just what the briefing showed" {
+  rule = Rule { words: "only as it stands" }
+  shown: Sighting? = each(
+    some(pipe_shown),
+    some(Sighting { ..pipe_shown, kind: :cable }),
+    some(Sighting { ..pipe_shown, remarks: "Dead" }),
+    some(Sighting {
+      ..pipe_shown,
+      position: Rect { left: 1000, right: 1020, bottom: 0, top: 1500 },
+    }),
+    some(Sighting { ..pipe_shown, room: "Kitchen" }),
+    some(Sighting { ..pipe_shown, gap: 1 }),
+    none,
+  )
+
+  given = Acknowledgement { ..pipe_read, shown }
+  expect rule.allows("carl", db => acknowledge(edit db, [given])) == (given == pipe_read)
+}
+
+test "an acknowledgement that's given again stays in the record as it was" {
+  rule = Rule { words: "given again" }
+  forged = Acknowledgement { ..second_read, title: "Gas" }
+  superseded: List<Acknowledgement> =
+    each([first_read, second_read], [first_read], [second_read], [first_read, second_read, forged])
+  job = Job { ..carls_job, acknowledgements: [pipe_read], superseded }
+  expect rule.allows("carl", db => db.jobs.put("reread", job)) == (superseded.size == 2)
+  expect not rule.allows("carl", db => db.jobs.put("new", Job { ..carls_job, superseded }))
 }
 
 test "a job keeps one acknowledgement for each note that its worker has read" {

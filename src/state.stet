@@ -2,8 +2,8 @@
 import server/members
 import server/saved_state
 import server/store
-import ../share/details { JobPlan, Name, NoteDetails, WallDetails }
-import ../share/geometry { Face }
+import ../share/details { JobPlan, Kind, Name, NoteDetails, Remarks, WallDetails }
+import ../share/geometry { Face, Rect }
 import ./roles { Role }
 import ./rules
 
@@ -39,8 +39,11 @@ pub NoteIndexes is store.Indexes<Text, Note> {
 // One note, as it stood beside one job on one wall.
 pub data Stamp { note_id: Text, note_revision: Int, job_revision: Int, wall_revision: Int }
 
-// It keeps the note's title as the worker read it, for the record.
-pub data Acknowledgement { stamp: Stamp, title: Text, at: Moment }
+// It keeps the note as the worker read it, for the record. An earlier release kept only the title.
+pub data Acknowledgement { stamp: Stamp, title: Text, at: Moment, shown: Sighting? = none }
+
+// What a briefing showed of a note. `position` is as it's seen from `room`.
+pub data Sighting { kind: Kind, remarks: Remarks, position: Rect, room: Text, gap: Int }
 
 pub type Stage = open | done | canceled
 
@@ -51,6 +54,7 @@ pub data Job {
   stage: Stage = :open,
   acknowledgements: List<Acknowledgement> = [],  // The latest for each note.
   revision: Int = 1,  // This goes up when its area or its margin changes.
+  superseded: List<Acknowledgement> = [],  // Those that lapsed, and were given again.
 }
 
 pub data JobIndexes { wall: store.Index<Text> }
@@ -189,6 +193,12 @@ pub State is saved_state.Stored {
       rules.acknowledgements_are_kept(before, after),
     )
     proved require kept_acknowledgements
+
+    kept_superseded = tx.keeps_rule(
+      "an acknowledgement that's given again stays in the record as it was",
+      rules.superseded_are_kept(before, after),
+    )
+    proved require kept_superseded
 
     kept_briefing = tx.keeps_rule(
       "a job is marked done only while it's briefed",

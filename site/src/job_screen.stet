@@ -8,6 +8,7 @@ import ../../src/jobs
 import ./drawing { Drawing, Legend, Mark, Viewpoint }
 import ./hazard_list { HazardList, OtherWalls, Verdict }
 import ./job_parts { StatusBadge }
+import ./job_record { Record }
 import ./layout { Shell }
 import ./words
 
@@ -102,20 +103,4 @@ view JobButtons(briefing: Briefing) {
       </button>
     }
   </div>
-}
-
-view Record(briefing: Briefing) {
-  <h2>"What {briefing.job.worker} acknowledged"</h2>
-  if briefing.record.is_empty() { <p class="empty">"No notes were acknowledged."</p> }
-  <ul class="list record">
-    for given in briefing.record key given.stamp.note_id {
-      <li>
-        <div>
-          <a href="/notes/{given.stamp.note_id}">{given.title}</a>
-          <small>{locale.date_time(given.at)}</small>
-        </div>
-      </li>
-    }
-  </ul>
-  <p class="byline">"The drawing shows the wall as it's known today."</p>
 }

@@ -1,5 +1,5 @@
 // How sizes and places are put into words.
-import ../../share/geometry { Face, Measurement, WallSize }
+import ../../share/geometry { Face, Measurement, Rect, WallSize }
 
 pub fn mm(length: Int) -> Text { "{length.with_commas()} mm" }
 
@@ -7,7 +7,10 @@ pub fn size(wall: WallSize) -> Text { "{wall.width.with_commas()} × {mm(wall.he
 
 // Where to find a rectangle on `face`, whichever corner it was measured from.
 pub fn position(place: Measurement, face: Face, wall: WallSize) -> Text {
-  rect = place.seen_from(face, wall)
+  rectangle(place.seen_from(face, wall))
+}
+
+pub fn rectangle(rect: Rect) -> Text {
   "{span(rect.left, rect.right)} from the left, {span(rect.bottom, rect.top)} up"
 }
 

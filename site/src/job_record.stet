@@ -1,0 +1,50 @@
+// What a closed job's worker acknowledged, as their briefing showed it then.
+import locale
+import ../../src/hazards { Briefing }
+import ../../src/history { Fate, Receipt }
+import ./words
+
+pub view Record(briefing: Briefing) {
+  <h2>"What {briefing.job.worker} acknowledged"</h2>
+  if briefing.record.is_empty() { <p class="empty">"No notes were acknowledged."</p> }
+  <ul class="notes record">
+    for given in briefing.record key given.stamp.note_id { <ReceiptRow given={given}/> }
+  </ul>
+  if not briefing.superseded.is_empty() {
+    <h2>"Earlier acknowledgements"</h2>
+    <ul class="notes superseded">
+      for i, given in briefing.superseded.reversed() key i { <ReceiptRow given={given}/> }
+    </ul>
+  }
+  <p class="byline">"The drawing shows the wall as it's known today."</p>
+}
+
+view ReceiptRow(given: Receipt) {
+  <li class="note">
+    <div>
+      <h3><a href="/notes/{given.stamp.note_id}">{given.title}</a></h3>
+      if given.shown is some(shown) {
+        <p class="position">{words.rectangle(shown.position)}</p>
+        if not shown.remarks.is_blank() { <p class="remarks">{shown.remarks}</p> }
+        <p class="byline">"{shown.kind.label} · seen from the {shown.room} side"</p>
+        <div class="row">
+          <span class="badge gap" class.danger={shown.gap == 0}>{words.gap(shown.gap)}</span>
+        </div>
+      } else {
+        <p class="muted">"The rest of what the briefing showed wasn't kept."</p>
+      }
+      <p class="byline">"Acknowledged {locale.date_time(given.at)}"</p>
+      if fate_in_words(given.fate) is some(fate) { <p class="warning">{fate}</p> }
+      if given.is_wall_revised { <p class="warning">"The wall's size or rooms have changed since."</p> }
+      if given.is_job_revised { <p class="warning">"The job's area or margin was changed afterwards."</p> }
+    </div>
+  </li>
+}
+
+table fate_in_words(fate: Fate) -> Str? {
+  :untouched => none
+  :changed => "The note has changed since."
+  :retired => "The note has been retired since."
+  :changed_and_retired => "The note has changed since, and has been retired."
+  :brought_back => "The note has been retired since, and brought back."
+}
