@@ -100,6 +100,17 @@ pub fn lines_about(db: State, _user: User, note_id: Str) -> List<(Text, Entry)> 
   db.log.all_with_key(it => it.note, note_id).to_list()
 }
 
-pub fn latest_lines_about(db: State, _user: User, note_id: Str, count: Int) -> List<Entry> {
-  db.log.all_with_key(it => it.note, note_id).reversed().limit(count).values()
+// Tests the note's newest `count` lines, and reads no more of them than it has to.
+pub fn any_recent_line(
+  db: State,
+  _user: User,
+  note_id: Str,
+  count: Int,
+  test: fn(Entry) -> Bool,
+) -> Bool {
+  for line in db.log.all_with_key(it => it.note, note_id).reversed().limit(count) {
+    if test(line.value()) { return true }
+  }
+
+  false
 }

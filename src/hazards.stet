@@ -188,7 +188,13 @@ export mutation acknowledge(user: User, edit db: State, edit tx: Tx, id: Text, s
 
   job.superseded.append(job.acknowledgements.filter(given => given.stamp.note_id == note_id))
   job.acknowledgements.retain(given => given.stamp.note_id != note_id)
-  job.acknowledgements.push(Acknowledgement { stamp, title: note.details.title, at: tx.now, shown })
+  job.acknowledgements.push(Acknowledgement {
+    stamp,
+    title: note.details.title,
+    at: tx.now,
+    shown: Frozen.of(shown),
+  })
+
   db.jobs.put(id, job)
   deed = "acknowledged “{note.details.title}” for “{job.plan.title}”"
   log.write(edit db, edit tx, job.wall_id, :job(id), deed)

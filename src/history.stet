@@ -82,7 +82,7 @@ pub data Receipt {
   stamp: Stamp,
   title: Text,
   at: Moment,
-  shown: Sighting?,
+  shown: Frozen<Sighting>?,
   fate: Fate,
   is_job_revised: Bool,
   is_wall_revised: Bool,
@@ -131,8 +131,9 @@ fn fate(db: State, user: User, stamp: Stamp) -> Fate {
 
   note = db.notes.get(stamp.note_id) else panic("a note is never deleted")
   if note.revision <= stamp.note_revision { return :untouched }
-  since = access.latest_lines_about(db, user, stamp.note_id, note.revision - stamp.note_revision)
-  fate_of_revised(is_changed: since.any(saves_version), is_retired: note.why_retired is not none)
+  lines_since = note.revision - stamp.note_revision
+  is_changed = access.any_recent_line(db, user, stamp.note_id, lines_since, saves_version)
+  fate_of_revised(is_changed, is_retired: note.why_retired is not none)
 }
 
 table fate_of_revised(is_changed: Bool, is_retired: Bool) -> Fate {

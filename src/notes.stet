@@ -150,7 +150,15 @@ export mutation change(
   if changed != saved.details {
     revise(edit db, user, id, state.Note { ..saved, details: changed })
     wall = access.wall(db, user, saved.wall_id).details
-    log.write(edit db, edit tx, saved.wall_id, :note(id), "changed the note “{changed.title}”", saved: history.version(changed, wall), replaced: history.version(saved.details, wall))
+    log.write(
+      edit db,
+      edit tx,
+      saved.wall_id,
+      :note(id),
+      "changed the note “{changed.title}”",
+      saved: history.version(changed, wall),
+      replaced: history.version(saved.details, wall),
+    )
   }
 
   changed

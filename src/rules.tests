@@ -42,7 +42,7 @@ const pipe_read = Acknowledgement {
   stamp: Stamp { note_id: "pipe", note_revision: 1, job_revision: 1, wall_revision: 1 },
   title: "Cold feed",
   at: Moment.epoch(),
-  shown: pipe_shown,
+  shown: Frozen.of(pipe_shown),
 }
 
 // These two were given for the same note.
@@ -337,7 +337,7 @@ test "an acknowledgement keeps just what the briefing showed" {
     none,
   )
 
-  given = Acknowledgement { ..pipe_read, shown }
+  given = Acknowledgement { ..pipe_read, shown: shown.map(it => Frozen.of(it)) }
   expect rule.allows("carl", db => acknowledge(edit db, [given])) == (given == pipe_read)
 }
 

@@ -40,7 +40,8 @@ pub NoteIndexes is store.Indexes<Text, Note> {
 pub data Stamp { note_id: Text, note_revision: Int, job_revision: Int, wall_revision: Int }
 
 // It keeps the note as the worker read it, for the record. An earlier release kept only the title.
-pub data Acknowledgement { stamp: Stamp, title: Text, at: Moment, shown: Sighting? = none }
+// The rest is Frozen, so that the lists of jobs don't copy each note's remarks.
+pub data Acknowledgement { stamp: Stamp, title: Text, at: Moment, shown: Frozen<Sighting>? = none }
 
 // What a briefing showed of a note. `position` is as it's seen from `room`.
 pub data Sighting { kind: Kind, remarks: Remarks, position: Rect, room: Text, gap: Int }

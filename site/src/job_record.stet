@@ -35,16 +35,20 @@ view ReceiptRow(given: Receipt) {
       }
       <p class="byline">"Acknowledged {locale.date_time(given.at)}"</p>
       if fate_in_words(given.fate) is some(fate) { <p class="warning">{fate}</p> }
-      if given.is_wall_revised { <p class="warning">"The wall's size or rooms have changed since."</p> }
-      if given.is_job_revised { <p class="warning">"The job's area or margin was changed afterwards."</p> }
+      if given.is_wall_revised {
+        <p class="warning">"The wall's size or rooms have changed since."</p>
+      }
+      if given.is_job_revised {
+        <p class="warning">"The job's area or margin was changed afterwards."</p>
+      }
     </div>
   </li>
 }
 
 table fate_in_words(fate: Fate) -> Str? {
-  :untouched => none
-  :changed => "The note has changed since."
-  :retired => "The note has been retired since."
+  :untouched           => none
+  :changed             => "The note has changed since."
+  :retired             => "The note has been retired since."
   :changed_and_retired => "The note has changed since, and has been retired."
-  :brought_back => "The note has been retired since, and brought back."
+  :brought_back        => "The note has been retired since, and brought back."
 }
