@@ -1,0 +1,147 @@
+// These scenes start on data that was saved by the last release that kept no versions, in a scene
+// of its own. The files are as it left them, less their trailing zeros. This is what happened:
+// - The owner added "Sink wall" and, between the same rooms, "North wall", renamed "Shelf wall".
+// - At 9:00 Pia recorded "Cold feed", "Hot feed" and "Rot" on the first. The owner acknowledged the
+//   two feeds for "Done shelf", and finished it.
+// - At 9:01 Pia changed the hot feed from 1,000 across to 1,200. The owner retired the rot, and Pia
+//   brought it back. The owner posted "Jam shelf" and was briefed, and posted "Hook" on the other.
+import calls { Edit, Seen }
+import test_tabs { BrowserTab, css }
+import server/scenarios { kill, start, wait }
+import ../share/details { NoteDetails, WallDetails }
+import ./account { signed_in }
+import ./farmhouse { kitchen_wall, owner, shelf }
+import ./jobs { Job }
+import ./main { play_on }
+import ./notes { Note }
+import ./walls
+
+with scenarios, test_tabs
+
+const journal: [u8] = embed "earlier_data/state.0"
+const spare_journal: [u8] = embed "earlier_data/state.1"
+const journal_end: [u8] = embed "earlier_data/state.end"
+
+fn play_after_upgrade(scene: fn()) {
+  files: [(Str, [u8])] = [
+    ("data/state.0", journal),
+    ("data/state.1", spare_journal),
+    ("data/state.end", journal_end),
+  ]
+  play_on(files, () => {
+    // Every scene's clients use the same idempotency keys, so this waits for the old ones to
+    // expire.
+    wait(49h)
+    scene()
+  })
+}
+
+fn job(title: Str) -> Job {
+  owner().send(Server.jobs.list()).first_where(it => it.plan.title == title) else panic("no job")
+}
+
+fn note(title: Str) -> Note {
+  listed = owner().send(Server.notes.on_wall(job("Jam shelf").wall_id))
+  listed.first_where(it => it.details.title == title) else panic("no note")
+}
+
+fn record(tab: BrowserTab) -> List<Text> { tab.texts(css(".record :is(h3, p, .gap)")) }
+
+const rest_not_kept = "The rest of what the briefing showed wasn't kept."
+
+test "an earlier release's briefed job is still briefed, and gains no details when it's done" {
+  set_time_limit(120s)
+  play_after_upgrade(() => {
+    tab = owner().open_tab("/jobs/{job("Jam shelf").id}")
+    expect tab.is_visible("Briefed. Every note within the margin is acknowledged.")
+    tab.click("Mark done")
+    tab.click("It's finished")
+    time = "Acknowledged Mar 1, 2027, 9:01 AM"
+    expect record(tab) == ["Cold feed", rest_not_kept, time, "Hot feed", rest_not_kept, time]
+  })
+}
+
+test "an earlier release's done job has each title and time, and says that the rest wasn't kept" {
+  set_time_limit(120s)
+  play_after_upgrade(() => {
+    time = "Acknowledged Mar 1, 2027, 9:00 AM"
+    expect record(owner().open_tab("/jobs/{job("Done shelf").id}")) == [
+      "Cold feed",
+      rest_not_kept,
+      time,
+      "Hot feed",
+      rest_not_kept,
+      time,
+      "The note has changed since.",
+    ]
+  })
+}
+
+fn history_of(title: Str) -> List<Text> {
+  owner().open_tab("/notes/{note(title).id}").texts(css(".history :is(p, small)"))
+}
+
+fn measured(size: Str, across: Str) -> Text {
+  "{size} mm high, {across} mm across and 0 mm up from the bottom left corner of the Kitchen side"
+}
+
+test "an earlier release's changed note has its present version, which later changes keep" {
+  set_time_limit(120s)
+  play_after_upgrade(() => {
+    early: List<Text> = [
+      "pia changed the note “Hot feed”",
+      "Mar 1, 2027, 9:01 AM",
+      "Pipe: Hot feed",
+      measured("22 mm wide and 2,400", "1,200"),
+      "22 mm copper",
+      "pia recorded “Hot feed”",
+      "Mar 1, 2027, 9:00 AM",
+      "This earlier version wasn't kept.",
+    ]
+
+    expect history_of("Hot feed") == early
+
+    var later = List<Text>()
+    for remarks in ["Lead", "Plastic"] {
+      saved = note("Hot feed")
+      change = Edit.of(saved.details, NoteDetails { ..saved.details, remarks })
+      _ = signed_in("pia").send(Server.notes.change(saved.id, change))
+      later = [early[0], "Mar 3, 2027, 10:00 AM", early[2], early[3], remarks] + later
+    }
+
+    kill()
+    start([])
+    expect history_of("Hot feed") == later + early
+  })
+}
+
+test "an earlier release's note that was never changed has its whole history" {
+  set_time_limit(120s)
+  play_after_upgrade(() => {
+    expect history_of("Rot") == [
+      "pia brought back “Rot”",
+      "Mar 1, 2027, 9:01 AM",
+      "Owner retired “Rot”: Taken out",
+      "Mar 1, 2027, 9:01 AM",
+      "pia recorded “Rot”",
+      "Mar 1, 2027, 9:00 AM",
+      "Weak spot: Rot",
+      measured("100 mm wide and 100", "3,500"),
+    ]
+  })
+}
+
+test "an earlier release's walls between the same rooms stay listed, and each names the other" {
+  set_time_limit(120s)
+  play_after_upgrade(() => {
+    tab = owner().open_tab("/")
+    expect tab.texts(css(".wall-card h3")) == ["Shelf wall", "Sink wall"]
+    for (title, other) in [("Jam shelf", "Shelf wall"), ("Hook", "Sink wall")] {
+      tab.visit("/jobs/{job(title).id}")
+      expect tab.texts(css(".other-walls a")) == [other] and tab.is_visible("Briefed.")
+    }
+
+    brick = Edit.of(kitchen_wall, WallDetails { ..kitchen_wall, construction: "Brick" })
+    expect owner().send(Server.walls.change(job("Jam shelf").wall_id, brick)) succeeds
+  })
+}
