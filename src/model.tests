@@ -6,10 +6,12 @@ import ../share/details { JobPlan, NoteDetails, WallDetails }
 import ../share/geometry { Corner, Face, Measurement, WallSize }
 import ./farmhouse { box, cold_feed, kitchen_wall, owner, shelf }
 import ./hazards { Standing }
+import ./history { Fate, Receipt, Said }
 import ./jobs { Status }
 import ./log
 import ./main { play }
 import ./notes
+import ./state { Version }
 import ./walls
 import ./house
 
@@ -61,7 +63,11 @@ fn Pick.among(self, count: Int) -> Int {
   if self is :first { 0 } else { count - 1 }
 }
 
-data PlainNote { id: Text, details: NoteDetails, is_retired: Bool = false }
+// `history` is newest first.
+data PlainNote { id: Text, details: NoteDetails, history: List<Said>, is_retired: Bool = false }
+
+// `middle` is as it's seen from `room`.
+data Reading { note_id: Text, middle: (Int, Int), room: Text, gap: Int, fate: Fate = :untouched }
 
 // `read` and `ever_read` have notes' ids.
 data PlainJob {
@@ -70,6 +76,8 @@ data PlainJob {
   closed_as: Status? = none,
   read: Set<Text> = Set(),
   ever_read: Set<Text> = Set(),
+  latest: List<Reading> = [],
+  earlier: List<Reading> = [],
 }
 
 data Row { note_id: Text, gap: Int, standing: Standing }
@@ -90,6 +98,44 @@ fn Model.middle(self, place: Measurement) -> (Int, Int) {
   if place.face is :back { x = @wall.size.width - x }
   if place.corner is :top_left | :top_right { y = wall_height - y }
   (x, y)
+}
+
+fn Model.room(self, face: Face) -> Text {
+  if face is :front { @wall.front_room } else { @wall.back_room }
+}
+
+fn Model.version(self, details: NoteDetails) -> Said {
+  :version(Version { details, room: @room(details.place.face) })
+}
+
+fn Model.reading(self, job: PlainJob, note_id: Str) -> Reading {
+  note = @notes.first_where(it => it.id == note_id) else panic("it's in the model")
+  row = @rows(job).first_where(it => it.note_id == note_id) else panic("it's nearby")
+  (x, y) = @middle(note.details.place)
+  face = job.plan.area.face
+  middle = (if face is :front { x } else { @wall.size.width - x }, y)
+  Reading { note_id, middle, room: @room(face), gap: row.gap }
+}
+
+fn reading_in(receipt: Receipt) -> Reading {
+  shown = receipt.shown else panic("this release keeps it")
+  middle = (shown.position.left + side / 2, shown.position.bottom + side / 2)
+  Reading {
+    note_id: receipt.stamp.note_id,
+    middle,
+    room: shown.room,
+    gap: shown.gap,
+    fate: receipt.fate,
+  }
+}
+
+fn Reading.follow(edit self, note: PlainNote, is_reworded: Bool) {
+  if @note_id != note.id { return }
+  @fate = if is_reworded or @fate is :changed | :changed_and_retired {
+    if note.is_retired { :changed_and_retired } else { :changed }
+  } else {
+    if note.is_retired { :retired } else { :brought_back }
+  }
 }
 
 fn Model.rows(self, job: PlainJob) -> List<Row> {
@@ -135,7 +181,7 @@ fn Model.record(edit self, place: Measurement) {
   (call, is_allowed) = (Server.notes.add(@wall_id, details), fits(place, @wall.size.width))
   var id = ""
   if @agrees(is_allowed, client => { id = client.send(call) }) {
-    @notes.push(PlainNote { id, details })
+    @notes.push(PlainNote { id, details, history: [@version(details)] })
   }
 }
 
@@ -154,8 +200,15 @@ fn Model.change_note(edit self, at: Int, take changed: PlainNote) {
   })
 
   if not is_saved { return }
+  is_reworded = changed.details != note.details
+  changed.history.insert(0, if is_reworded { @version(changed.details) } else { :as_before })
+  for edit job in @jobs {
+    job.read.swap_remove(note.id)
+    for edit reading in job.latest { reading.follow(changed, is_reworded) }
+    for edit reading in job.earlier { reading.follow(changed, is_reworded) }
+  }
+
   @notes[at] = changed
-  for edit job in @jobs { job.read.swap_remove(note.id) }
 }
 
 fn Model.post(edit self, plan: JobPlan) {
@@ -183,6 +236,13 @@ fn Model.acknowledge(edit self, at: Int, most: Size) {
     if @agrees(job.closed_as is none, client => client.send(call)) {
       @jobs[at].read.add(hazard.note.id)
       @jobs[at].ever_read.add(hazard.note.id)
+      if @jobs[at].latest.find_where(it => it.note_id == hazard.note.id) is some(i) {
+        lapsed = @jobs[at].latest.remove(i)
+        @jobs[at].earlier.push(lapsed)
+      }
+
+      reading = @reading(job, hazard.note.id)
+      @jobs[at].latest.push(reading)
     }
   }
 }
@@ -258,6 +318,14 @@ fn Model.compare(self) {
     expect rows == @rows(job)
     expect rows.size + sent.further_off.size == @notes.count(note => not note.is_retired)
     expect sent.record.size == (if job.closed_as is none { 0 } else { job.ever_read.size })
+    if job.closed_as is not none {
+      expect sent.record.map(reading_in) == job.latest
+      expect sent.superseded.map(reading_in) == job.earlier
+    }
+  }
+
+  for note in @notes {
+    expect @client.send(Server.history.of_note(note.id)).map(event => event.said) == note.history
   }
 
   summary = copy @client.send(Server.house.overview())[0]
