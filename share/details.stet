@@ -39,8 +39,18 @@ pub fn WallDetails.has_same_layout(self, other: WallDetails) -> Bool {
 
 // Whether both lie between the same two rooms, either way round.
 pub fn WallDetails.has_same_rooms(self, other: WallDetails) -> Bool {
+  claim result
+    == (@faces(other.front_room)
+      and @faces(other.back_room)
+      and other.faces(@front_room)
+      and other.faces(@back_room))
+
   (is_same_name(@front_room, other.front_room) and is_same_name(@back_room, other.back_room))
     or (is_same_name(@front_room, other.back_room) and is_same_name(@back_room, other.front_room))
+}
+
+spec fn WallDetails.faces(self, room: Str) -> Bool {
+  is_same_name(@front_room, room) or is_same_name(@back_room, room)
 }
 
 // The code of a refusal that an owner gets past by confirming that their wall is a different one.

@@ -11,7 +11,14 @@ pub fn is_owner(user: User) -> Bool { roles.with_rank(user.role) is :owner }
 
 // ## Walls
 
-pub fn walls(db: State, _user: User) -> List<(Text, Wall)> { db.walls.all().to_list() }
+pub fn walls(db: State, _user: User) -> List<(Text, Wall)> {
+  claim every listed in result { db.walls.row(listed.0) == listed.1 }
+  claim every id: Text {
+    if db.walls.row(id) is some(saved) { result.has((id, saved)) }
+  }
+
+  db.walls.all().to_list()
+}
 
 pub fn wall(db: State, _user: User, id: Str) -> Wall { find_wall(db, id) }
 

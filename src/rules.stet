@@ -36,10 +36,28 @@ pub fn layout_is_revised(before: State, after: State) -> Bool {
 pub fn wall_names_are_unique(before: State, after: State) -> Bool {
   after.walls.all_changes(before.walls, (id, _, new_wall) => {
     wall = new_wall else return true
-    after.walls.all().to_list().all(((other_id, other)) => {
-      other_id == id or not is_same_name(other.details.name, wall.details.name)
-    })
+    not is_anothers_name(after, id, wall.details.name)
   })
+}
+
+fn all_walls(db: State) -> List<(Text, Wall)> {
+  claim every listed in result { db.walls.row(listed.0) == listed.1 }
+  claim every id: Text {
+    if db.walls.row(id) is some(wall) { result.has((id, wall)) }
+  }
+
+  db.walls.all().to_list()
+}
+
+fn is_anothers_name(db: State, id: Str, name: Str) -> Bool {
+  claim result == any other_id: Text {
+    other_id != id
+      and db.walls.row(other_id) is some(other)
+      and is_same_name(other.details.name, name)
+  }
+
+  all_walls(db)
+    .any(((other_id, other)) => other_id != id and is_same_name(other.details.name, name))
 }
 
 // The next rule goes by this memory, so a name can't be handed on over several changes.
@@ -59,9 +77,19 @@ fn remembers_names(wall: Wall, earlier: Wall) -> Bool {
 pub fn names_stay_with_their_walls(before: State, after: State) -> Bool {
   after.walls.all_changes(before.walls, (id, _, new_wall) => {
     wall = new_wall else return true
-    after.walls.all().to_list().all(((other_id, other)) => {
-      other_id == id or not other.former_names.any(name => is_same_name(name, wall.details.name))
-    })
+    not was_anothers_name(after, id, wall.details.name)
+  })
+}
+
+fn was_anothers_name(db: State, id: Str, name: Str) -> Bool {
+  claim result == any other_id: Text {
+    other_id != id
+      and db.walls.row(other_id) is some(other)
+      and other.former_names.any(former => is_same_name(former, name))
+  }
+
+  all_walls(db).any(((other_id, other)) => {
+    other_id != id and other.former_names.any(former => is_same_name(former, name))
   })
 }
 
@@ -296,18 +324,34 @@ pub fn notes_fit(before: State, after: State) -> Bool {
   after.notes.all_new_values(before.notes, note => note_spot(note), spot => fits(after, spot))
     and after.walls.all_changes(before.walls, (id, old_wall, _) => {
       if old_wall is none { return true }  // All that's on a new wall is new too.
-      on_wall = after.notes.all_with_key(it => it.wall, id).to_list()
-      on_wall.all(((_, note)) => fits(after, note_spot(note)))
+      all_notes_fit(after, id)
     })
+}
+
+fn all_notes_fit(db: State, wall_id: Str) -> Bool {
+  claim result == every id: Text {
+    if db.notes.row(id) is some(note) and note.wall_id == wall_id { fits(db, note_spot(note)) }
+  }
+
+  on_wall = db.notes.all_with_key(it => it.wall, wall_id).to_list()
+  on_wall.all(((_, note)) => fits(db, note_spot(note)))
 }
 
 pub fn jobs_fit(before: State, after: State) -> Bool {
   after.jobs.all_new_values(before.jobs, job => job_spot(job), spot => fits(after, spot))
     and after.walls.all_changes(before.walls, (id, old_wall, _) => {
       if old_wall is none { return true }  // All that's on a new wall is new too.
-      on_wall = after.jobs.all_with_key(it => it.wall, id).to_list()
-      on_wall.all(((_, job)) => fits(after, job_spot(job)))
+      all_jobs_fit(after, id)
     })
+}
+
+fn all_jobs_fit(db: State, wall_id: Str) -> Bool {
+  claim result == every id: Text {
+    if db.jobs.row(id) is some(job) and job.wall_id == wall_id { fits(db, job_spot(job)) }
+  }
+
+  on_wall = db.jobs.all_with_key(it => it.wall, wall_id).to_list()
+  on_wall.all(((_, job)) => fits(db, job_spot(job)))
 }
 
 // The part of a wall that something takes up. A retired note or a closed job has none.

@@ -23,13 +23,13 @@ pub fn sharing_rooms(db: State, user: User, id: Str, details: WallDetails) -> Li
   claim every listed in result {
     listed.id != id
       and db.walls.row(listed.id)?.details == listed.details
-      and are_between_same_rooms(listed.details, details)
+      and listed.details.has_same_rooms(details)
   }
 
   claim every other_id: Text {
     if other_id != id
         and db.walls.row(other_id) is some(other)
-        and are_between_same_rooms(other.details, details) {
+        and other.details.has_same_rooms(details) {
       any listed in result { listed.id == other_id }
     }
   }
@@ -73,19 +73,18 @@ export mutation change(
   }
 
   claim if succeeds and (old db).walls.row(id) is some(previous) {
-    are_between_same_rooms(result, previous.details) or is_told_apart(db, id, different_from)
+    result.has_same_rooms(previous.details) or is_told_apart(db, id, different_from)
   }
 
   var wall = access.wall_to_change(db, owner, id)
   changed = details.over(wall.details)
   if changed == wall.details { return changed }
   check_names(db, id, changed)
-  remember_renamed_rooms(edit wall, changed)
+  remember_former_names(edit wall, changed)
   check_same_sides(wall.former_rooms, changed)
   check_all_still_fit(db, id, changed.size)
   if not changed.has_same_rooms(wall.details) { check_confirmed(db, changed, different_from) }
 
-  if changed.name != wall.details.name { wall.former_names.push(wall.details.name) }
   if not changed.has_same_layout(wall.details) { wall.revision += 1 }
   wall.details = changed
   db.walls.put(id, wall)
@@ -106,11 +105,12 @@ export mutation remove(owner: Staff, edit db: State, edit tx: Tx, seen: Seen<Wal
   log.write(edit db, edit tx, id, :wall, "removed “{wall.details.name}”")
 }
 
-fn remember_renamed_rooms(edit wall: state.Wall, changed: WallDetails) {
+fn remember_former_names(edit wall: state.Wall, changed: WallDetails) {
   front = Side { face: :front, room: wall.details.front_room }
   back = Side { face: :back, room: wall.details.back_room }
   if changed.front_room != front.room { wall.former_rooms.push(front) }
   if changed.back_room != back.room { wall.former_rooms.push(back) }
+  if changed.name != wall.details.name { wall.former_names.push(wall.details.name) }
 }
 
 fn check_same_sides(former_rooms: [Side], changed: WallDetails) {
@@ -153,6 +153,16 @@ fn check_all_still_fit(db: State, id: Str, size: WallSize) {
 // People tell walls and their sides apart by these names, so a repeated one could send them to the
 // wrong place.
 fn check_names(db: State, id: Str, details: WallDetails) {
+  claim if succeeds { not is_same_name(details.front_room, details.back_room) }
+  claim if succeeds {
+    every other_id: Text {
+      if other_id != id and db.walls.row(other_id) is some(other) {
+        not is_same_name(other.details.name, details.name)
+          and not other.former_names.any(name => is_same_name(name, details.name))
+      }
+    }
+  }
+
   if is_same_name(details.front_room, details.back_room) {
     fail calls.invalid("Give the two sides different names, so that nobody mixes them up.")
   }
@@ -162,12 +172,12 @@ fn check_names(db: State, id: Str, details: WallDetails) {
     fail calls.invalid("Another wall already has that name.")
   }
 
-  for (_, other) in others {
-    if other.former_names.any(name => is_same_name(name, details.name)) {
-      fail calls.invalid(
-        "The wall that's now called “{other.details.name}” used to have that name. Choose another, so that nobody mixes them up."
-      )
-    }
+  if others.first_where(
+    ((_, other)) => other.former_names.any(name => is_same_name(name, details.name))
+  ) is some((_, renamed)) {
+    fail calls.invalid(
+      "The wall that's now called “{renamed.details.name}” used to have that name. Choose another, so that nobody mixes them up."
+    )
   }
 }
 
@@ -194,7 +204,7 @@ spec fn is_told_apart(db: State, id: Str, shown: [Wall]) -> Bool {
   every other_id: Text {
     if other_id != id
         and db.walls.row(other_id) is some(other)
-        and are_between_same_rooms(other.details, wall.details) {
+        and other.details.has_same_rooms(wall.details) {
       any seen in shown {
         seen.id == other_id
           and seen.details.name == other.details.name
@@ -202,15 +212,6 @@ spec fn is_told_apart(db: State, id: Str, shown: [Wall]) -> Bool {
       }
     }
   }
-}
-
-// This says it as sets do, and so can't share a slip with `has_same_rooms`.
-pub spec fn are_between_same_rooms(a: WallDetails, b: WallDetails) -> Bool {
-  every room: Text { faces_room(a, room) == faces_room(b, room) }
-}
-
-spec fn faces_room(wall: WallDetails, room_key: Text) -> Bool {
-  name_key(wall.front_room) == room_key or name_key(wall.back_room) == room_key
 }
 
 pub fn check_fits(place: Measurement, size: WallSize) {
