@@ -1,6 +1,6 @@
 # What Is Behind This Wall
 
-A renovation log for one house. The owners list its walls. Tradespeople pin pipes, cables and weak spots to them, measured from any corner of either side, and post where they plan to drill. Each job's briefing draws the wall from its worker's side, and lists every note within their safety margin for them to acknowledge. NOTES.md has the rules.
+A renovation log for one house. The owners list its walls. Tradespeople pin pipes, cables and weak spots to them, measured from any corner of either side, and post where they plan to drill. Each job's briefing draws the wall from its worker's side, and lists every note within their safety margin for them to acknowledge. A note's page has its history, and a closed job shows what its worker acknowledged as it stood then. NOTES.md has the rules.
 
     ADMIN_EMAIL=you@example.com ADMIN_PASSWORD=a-long-password stet run --watch
 
@@ -17,32 +17,44 @@ That needs Node 22.15 or later. Sign in at http://127.0.0.1:8081 as that first o
 **What the server sends**
 - A briefing lists every note in force within the job's margin and no other, nearest first. Each has its saved details, its true gap, and whether it's unread, lapsed or acknowledged. The wall's other notes in force are the ones listed as further off.
 - An open job is sent as briefed exactly when each of those hazards is acknowledged at the current revisions of the note, the job and the wall. That holds in the lists of jobs too.
+- A briefing's other walls are just those between the same two rooms.
+- A closed job's record has each saved acknowledgement as it was saved, and says whether its note has been revised since, and whether it's now retired. An open job is sent no record. Telling a change from a retirement that was undone, and saying that the job or the wall has changed, are only tested.
+- A note's history has each of its lines in the log and no other, with its time, its wording and the version that it saved. Their order, and what's shown for an earlier release's lines, are only tested.
 - A wall's list of notes, and each list of jobs, has just the rows that it should, as they're saved, and is never refused to someone who is signed in.
 
-These proofs end at what the query returns. They leave out people's names, which buttons are offered, that no row is listed twice, the first screen's summary of each wall, and a note's own page.
+These proofs end at what the query returns. They leave out people's names, which buttons are offered, that no row is listed twice, the first screen's summary of each wall, and the rest of a note's own page.
 
 **What the server accepts**
 - A note that fits its wall is accepted and saved as it was sent, and ends the briefing of every job that it's near. A job that fits and has no day is accepted and saved too.
 - A change to a wall's details, a note's details or a job's plan is saved as it was sent, if it's accepted.
+- A wall is added, or changed to lie between other rooms, only if the call confirms every other wall between them, with the name and size that it has now. That the page confirms just the walls that the owner was shown and agreed to is only tested.
 - A worker's acknowledgement is accepted exactly when their job is open and the note is in its briefing, just as they saw it. No other note is acknowledged with it. They can mark the job done exactly when it's briefed and its plan is as they saw it.
 
 **What no mutation can do,** including any that's added later
 - Change a note, a job's area or margin, or a wall's size or rooms without a new revision.
-- Save an acknowledgement of a note that isn't in the briefing, or with any revision, title or time but the current one. Drop one other than for a newer one of the same note, or mark a job done that isn't briefed.
+- Save an acknowledgement of a note that isn't in the briefing, or with any revision, time, kind, title, remarks, position, room or distance but the current one. Drop or alter one, even if it has been given again, or mark a job done that isn't briefed.
 - Let anyone but an owner change a wall or another person's name, anyone but its author change a note, or anyone but its worker change a job or acknowledge for it. The exceptions are that an owner may retire or bring back a note, and cancel a job.
 - Leave a note in force or an open job off its wall, move either to another wall, or remove a wall that has ever had one.
-- Give one side of a wall a name that the other has or has had, or give two walls the same name. Which spellings count as the same name is only tested. Renames from before walls kept their former names aren't known.
+- Give one side of a wall a name that the other has or has had, or give a wall a name that another listed wall has or has had. Which spellings count as the same name is only tested.
 - Delete a note or a job, change a closed job, change a note's number, or give two notes on a wall the same one.
-- Change a wall, a note or a job without a line about it in the log, in the caller's name and at that time, or rewrite the log. The line's wording is only tested.
+- Change a wall, a note or a job without a line about it in the log, in the caller's name and at that time, or rewrite the log. The line's wording, which has a retirement's reason, is only tested.
+- Record or change a note without keeping in that line what it now says and what it said before, or keep a version that it never had.
 
 Those rules are also checked at every change. Rows that an earlier release saved are outside the proofs, so a new release checks their places, names and numbers before it starts. If it refuses, its log names the rule and the row, which you then mend in the earlier release.
 
-**The rest is only tested,** by `stet test --thorough --scripts`. That includes all that the page draws and says, that it stops saying "Briefed" once it has lost touch with the server, that other allowed changes are accepted, what the other mutations save, the limit on a job's day, signing in, inviting and roles, and that only owners can tell an email address. One test compares the server with a plain model over generated steps. The scenes read each screen from both rooms, and try stale and offline screens, races, lost replies, crashes and disk faults. Some run in Chromium.
+**The rest is only tested,** by `stet test --thorough --scripts`. That includes all that the page draws and says, that it stops saying "Briefed" once it has lost touch with the server, that other allowed changes are accepted, what the other mutations save, the limit on a job's day, signing in, inviting and roles, and that only owners can tell an email address. Two tests compare the server with plain models over generated steps. The scenes read each screen from both rooms, and try stale and offline screens, races, lost replies, crashes and disk faults. Some run in Chromium.
+
+## What earlier releases didn't keep
+Their data opens, and briefed jobs stay briefed. Once this release has saved anything new to it, going back takes a backup.
+- A name that a wall or a room gave up before former names were kept isn't known, so it isn't refused.
+- A note that had been changed has only the version that was current then. Its history says that each earlier one wasn't kept. That version names its room as it's called today, or as it was called when the version was replaced.
+- An acknowledgement has only its title and time, and the job's page says so. If it had been given again, only the log has the first.
+- Walls that already shared both rooms stay listed, though nobody has confirmed that they differ.
 
 ## Finding your way
-- share/geometry.stet resolves measurements, and src/briefing.stet decides who is briefed.
+- share/geometry.stet resolves measurements, and src/briefing.stet decides who is briefed. src/history.stet reads a note's versions from the log, and a closed job's record.
 - src/state.stet has the saved data and names its rules, which are in src/rules.stet. src/access.stet says who may do what. No table is private, since everyone who is invited should see every note.
-- The other files in src/ export what the screens in site/src/ call. The scenes share src/farmhouse.tests. src/model.tests has the plain model, and src/faces.tests reads each screen from both rooms.
+- The other files in src/ export what the screens in site/src/ call. The scenes share src/farmhouse.tests. src/model.tests and src/walls_model.tests have the plain models, src/faces.tests reads each screen from both rooms, and src/upgrade.tests starts on an earlier release's data.
 - After changing a saved type, run `stet accept`.
 
 The page uses Stet's look, icons, dialogs, data table and zoomable frame. It leaves out tabs, since the two sides of a wall are one drawing and a segmented control says that better. It leaves out the combobox, since a room is free text for which the browser's own suggestions are enough. The forms' drawings aren't zoomable, because a drag there draws a rectangle.
