@@ -1,9 +1,10 @@
 # Notes
 
 ## Open questions
-- **Does a closed job also show an acknowledgement that its worker gave again?** We say yes, below
-  the latest ones. A worker may drill by the first, and acknowledge a correction only in order to
-  mark the job done.
+- **Can two go-aheads stand for the same note and job?** We say no, so that withdrawing one always
+  stops the drilling. A second is refused. To change the conditions, withdraw it and give another.
+- **Does a go-ahead still stand once its giver is demoted or disabled?** We say yes, since an
+  acknowledgement wouldn't lapse then. An owner can withdraw it.
 
 ## Rules that always hold
 
@@ -16,12 +17,18 @@
 - Only its author changes what a note says. Its author or an owner may retire it, or bring it back.
 - Only its worker changes a job, or acknowledges a note for it. Not even an owner can do it for them.
   An owner may cancel it, as when its worker has left.
+- Only a note's author or an owner gives or withdraws a go-ahead for it. A tradesperson never does
+  either for their own job, but an owner may.
 
 ### Places
 - A spot measured from either side of a wall is the same place, in whole millimeters.
+- So is a depth. It's kept from the face that its note was measured from. From the other face it
+  follows from the wall's thickness, and is unknown without one.
+- A wall's thickness is part of its size, and a job's deepest hole is part of its area.
 - A wall's rooms never change sides, in one change or over several, since that would mirror all
   that's pinned to it.
-- Every note in force and every open job lies wholly on its wall.
+- Every note in force and every open job lies wholly on its wall, and no such note goes deeper than
+  the wall is thick.
 - A wall that has ever had a note or a job isn't removed, and nothing moves to another wall.
 
 ### Telling walls apart
@@ -31,9 +38,11 @@
 
 ### Briefings
 - A briefing lists every note within the job's margin, whichever side it was measured from.
-- A note that just touches the margin is included.
+- A note that just touches the margin is included, and so is one that's out of reach, however deep.
 - A job is briefed only while its worker has acknowledged every one of those notes. So it stops being
   briefed when someone adds a nearby note, even if that's the worker.
+- A note is out of reach only if the hole and the note's depth from the worker's side are both known,
+  and the hole stops more than 10 mm short of it. A missing figure never puts it out of reach.
 - No screen says "Briefed" unless it has heard from the server in the last 10 seconds. Otherwise it
   says that it can't check, and still shows the notes that it has.
 - An acknowledgement is of what the worker saw. It lapses when the note changes, when the job's area
@@ -41,9 +50,20 @@
 - Nobody acknowledges a note, or a change to one, before it exists, or a note that isn't in the
   job's briefing.
 - A job keeps each of its worker's acknowledgements, with the time and what the briefing showed: the
-  note's kind, title and remarks, its position, the room that it's seen from, and its distance.
+  note's kind, title and remarks, its position, the room that it's seen from, its distance, its
+  depth, the hole and the reach.
 - A note's earlier versions are never in a briefing, and never warn anyone.
 - A job is marked done only while it's briefed. One that's done or canceled never changes again.
+
+### Go-aheads
+- A pipe or cable is in the drill's path if it overlaps or touches the drilling area, and isn't out
+  of reach. A weak spot never is.
+- No job is briefed, or gets marked done, with one in its path that has no standing go-ahead.
+- A go-ahead is given only for a note in an open job's path, and is of what its giver saw. It lapses
+  for good whenever an acknowledgement would.
+- It can be withdrawn only while the job is open, and that leaves the acknowledgement standing.
+- A job keeps every go-ahead, with its note, giver, time and reason. A closed one also keeps whether
+  each still stood at the close.
 
 ### The record
 - No note or job is ever deleted.
@@ -51,7 +71,7 @@
   Where an earlier release didn't keep it, the page says so, and doesn't put today's in its place.
 - A note's number is unique on its wall, and never changes.
 - The log is only added to. Each change to a wall, a note or a job writes a line about it, with who
-  made it and when.
+  made it and when. So does giving or withdrawing a go-ahead.
 
 ## Other rules that you'd notice
 - There's one house to a server, and no limit on its notes or jobs.
@@ -60,6 +80,17 @@
 - A job with no notes nearby is briefed. Its page adds that an empty log doesn't mean an empty wall.
 - A wall is 100 to 50,000 mm each way. A rectangle is at least 1 mm each way. A margin is 0 to
   2,000 mm, and starts at 150.
+- Depths are optional. A wall is 10 to 2,000 mm thick. A hole is 1 to 2,000 mm deep, and may go right
+  through. A note has both a start and an end or neither, at least 1 mm apart and from 0 to 2,000.
+- A briefing gives each note's depth from the worker's side. For those within the margin, it says by
+  how much each is out of reach, or that it's within reach, or every figure that's missing.
+- Where the thickness is known, an open job's briefing draws a section through the wall. A note or a
+  hole with no depth is drawn there in outline, right across the wall.
+- While only go-aheads are missing, a job says "Needs a go-ahead", and its page says who can give
+  each. The count beside "Jobs" includes it, and a wall's card counts it separately.
+- A go-ahead needs a reason of up to 80 characters, and may come before the acknowledgement. It's
+  given on the job's page. Each person's first screen links those that wait and that they could give.
+- A briefed job's verdict has each standing go-ahead's giver and reason.
 - A wall's two rooms differ, and no two walls share a name. Capitals, spacing and invisible
   characters don't count.
 - A name that another listed wall has had is refused, with what that wall is called now. A wall may
@@ -71,10 +102,12 @@
 - An open job's briefing names and links the other walls between its two rooms, and says that their
   notes aren't included. They don't affect whether it's briefed.
 - A measurement is kept as it was taken. If an owner corrects a wall's size, each note and job keeps
-  its distance from its own corner. The correction is refused if one would no longer fit.
-- Choosing another room or corner in a form keeps the numbers, and so moves the rectangle.
-- A retired note or a closed job may lie off a wall that has since shrunk. Its position can then be
-  below zero.
+  its distance from its own corner, and each note its depth from its own face. The correction is
+  refused if one would no longer fit.
+- Choosing another room or corner in a form keeps the numbers, and so moves the rectangle. Its depths
+  are then from that room too.
+- A retired note or a closed job may lie off a wall that has since shrunk. Its position or its
+  depth can then be below zero, and such a note can't be brought back until it fits.
 - A wall's rooms can be renamed. A name that one side has ever had is refused for the other, even if
   nothing is pinned to the wall yet. Such a wall can be removed and added again.
 - Dragging on a form's drawing fills in its measurements, to the centimeter. Once any has been typed
@@ -85,5 +118,6 @@
   gives today's name too if that differs.
 - A closed job links each acknowledgement to its note, and says if that has since been changed or
   retired. It also says if the wall's size or rooms, or the job's area or margin, changed afterwards.
+  Acknowledgements that were given again are listed below the latest ones.
 - A job's day is optional, and can't be set to one that has passed in every time zone. A job whose
   day has gone by stays open, and its worker is still warned.
