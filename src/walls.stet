@@ -88,7 +88,8 @@ export mutation change(
   if not changed.has_same_layout(wall.details) { wall.revision += 1 }
   wall.details = changed
   db.walls.put(id, wall)
-  size = "{changed.size.width} × {changed.size.height} mm"
+  var size = "{changed.size.width} × {changed.size.height} mm"
+  if changed.size.thickness is some(thickness) { size.add(", {thickness} mm thick") }
   log.write(edit db, edit tx, id, :wall, "changed “{changed.name}”, which is {size}")
   changed
 }

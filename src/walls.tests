@@ -106,6 +106,34 @@ test "correcting a wall's width keeps each measurement from its own corner, and 
   })
 }
 
+test "a wall's thickness is optional, and giving or clearing it is a change of size"
+    with test_tabs {
+  set_time_limit(120s)
+  play(() => {
+    site = shelf_behind_pipe()
+    acknowledge_all(site.carl, site.job_id)
+    tab = owner().open_tab("/walls/{site.wall_id}/edit")
+    for outside in ["9", "2001"] {
+      tab.type("Thickness in mm", outside)
+      tab.click("Save")
+      expect tab.is_visible("Enter whole millimeters, from 10 to 2,000.")
+    }
+
+    tab.type("Thickness in mm", "150")
+    tab.click("Save")
+    expect tab.is_visible("4,000 × 2,400 mm, 150 mm thick")
+      and site.hazards()[0].standing is :lapsed
+    expect site.carl.send(Server.log.page(none)).lines[0].deed
+      == "changed “Sink wall”, which is 4000 × 2400 mm, 150 mm thick"
+
+    acknowledge_all(site.carl, site.job_id)
+    tab.click("Change")
+    tab.type("Thickness in mm", "")
+    tab.click("Save")
+    expect tab.is_visible("4,000 × 2,400 mm") and site.hazards()[0].standing is :lapsed
+  })
+}
+
 test "a wall can't shrink past a note or a job, swap its rooms, or be removed from under them" {
   play(() => {
     (id, olga) = (shelf_behind_pipe().wall_id, owner())

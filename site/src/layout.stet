@@ -78,12 +78,12 @@ pub view Shell(children: view()) in Layout {
 // the div.
 pub view Field(label: Str, ...input) {<div><label>{label} <input .../></label></div>}
 
-pub view LengthField(label: Str, ...input) {
+pub view LengthField(label: Str, is_optional: Bool = false, ...input) {
   <div>
     <label>
-      {label}
+      if is_optional { "{label} (optional)" } else { {label} }
       <span class="input">
-        <input aria-label="{label} in mm" inputmode="numeric" autocomplete="off" required .../>
+        <input aria-label="{label} in mm" inputmode="numeric" autocomplete="off" required={not is_optional} .../>
         <span aria-hidden="true">"mm"</span>
       </span>
     </label>

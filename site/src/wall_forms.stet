@@ -111,6 +111,7 @@ view WallFields(edit wall: Draft<WallDetails>) {
     />
     <LengthField label="Width" value={edit @wall.size.width}/>
     <LengthField label="Height" value={edit @wall.size.height}/>
+    <LengthField label="Thickness" is_optional={true} value={edit @wall.size.thickness}/>
   </div>
   <p class="byline">
     "Measure from corner to corner, with care. The size is how a spot in one room is found in the other, so both sides must share the same ends and floor."

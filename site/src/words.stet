@@ -3,7 +3,10 @@ import ../../share/geometry { Face, Measurement, Rect, WallSize }
 
 pub fn mm(length: Int) -> Text { "{length.with_commas()} mm" }
 
-pub fn size(wall: WallSize) -> Text { "{wall.width.with_commas()} × {mm(wall.height)}" }
+pub fn size(wall: WallSize) -> Text {
+  face = "{wall.width.with_commas()} × {mm(wall.height)}"
+  if wall.thickness is some(thickness) { "{face}, {mm(thickness)} thick" } else { face }
+}
 
 // Where to find a rectangle on `face`, whichever corner it was measured from.
 pub fn position(place: Measurement, face: Face, wall: WallSize) -> Text {
