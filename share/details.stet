@@ -1,6 +1,7 @@
 // What people type into the forms. A form shows the message that follows each `where`.
 import time
 import unicode
+import ./depths { Depth, Span }
 import ./geometry { Face, Margin, Measurement, WallSize }
 
 pub type Name = Text
@@ -62,6 +63,20 @@ pub table Kind | label: Str {
   weak_spot    | "Weak spot"
 }
 
-pub data NoteDetails { kind: Kind, title: Name, place: Measurement, remarks: Remarks = "" }
+pub data NoteDetails {
+  kind: Kind,
+  title: Name,
+  place: Measurement,
+  remarks: Remarks = "",
+  depth: Depth? = none,
+}
+
+pub fn NoteDetails.fits(self, wall: WallSize) -> Bool {
+  @place.fits(wall) and depths.fits(@depth, wall)
+}
+
+pub fn NoteDetails.depth_from(self, face: Face, wall: WallSize) -> Span? {
+  depths.seen_from(@depth, @place.face, face, wall)
+}
 
 pub data JobPlan { title: Name, area: Measurement, margin: Margin = 150, day: time.Date? = none }

@@ -83,7 +83,7 @@ fieldset[name=code] { display: contents }
 .note p, .wall-card p { margin: 0 }
 .note h3 { font-family: var(--font-sans); font-size: 1rem }
 .note h3 a { color: inherit; text-decoration-color: var(--border) }
-.position { font-variant-numeric: tabular-nums; font-weight: 500 }
+.position, .depth { font-variant-numeric: tabular-nums; font-weight: 500 }
 .remarks { white-space: pre-line }
 .byline { color: var(--muted-foreground); font-size: .8125rem }
 
@@ -112,6 +112,7 @@ dialog p { white-space: pre-line }
 .facts { display: block }
 .facts dt { color: var(--muted-foreground); font-size: .8125rem; font-weight: 400 }
 .facts dd { margin: 0 0 .875rem }
+.facts dd:has(+ dd) { margin-bottom: 0 }
 .version { margin-top: .375rem; padding-inline-start: .75rem; border-inline-start: 2px solid var(--border) }
 .version p { margin: 0 }
 

@@ -1,10 +1,11 @@
 // The house that the scenes work on.
-import calls { Seen }
+import calls { Edit, Seen }
 import tasks
 import test_tabs { BrowserTab, css }
 import server/scenarios { Reply, TestClient, wait }
+import ../share/depths { Depth }
 import ../share/details { JobPlan, Name, NoteDetails, WallDetails }
-import ../share/geometry { Extent, Face, Measurement, Offset, WallSize }
+import ../share/geometry { Extent, Face, Measurement, Offset, Thickness, WallSize }
 import ./account { joined, signed_in }
 import ./hazards { Hazard }
 import ./jobs { Status }
@@ -32,6 +33,19 @@ pub const shelf = JobPlan {
   margin: 150,
 }
 
+pub const thick_wall = WallDetails {
+  ..kitchen_wall,
+  size: WallSize { ..kitchen_wall.size, thickness: 150 },
+}
+
+// From the Pantry, this is 2,978 to 3,000 mm from the left, and 98 to 120 mm into the thick wall.
+pub const deep_pipe = NoteDetails {
+  kind: :pipe,
+  title: "Hot feed",
+  place: box(:front, 1000, 0, 22, 2400),
+  depth: Depth { start: 30, end: 52 },
+}
+
 // A rectangle that's measured from the bottom left corner of a face.
 pub fn box(face: Face, across: Offset, up: Offset, width: Extent, height: Extent) -> Measurement {
   Measurement { face, corner: :bottom_left, across, up_or_down: up, width, height }
@@ -43,6 +57,12 @@ pub fn owner() -> TestClient { signed_in("admin") }
 pub fn add_wall(details: WallDetails = kitchen_wall) -> Text {
   olga = owner()
   olga.send(Server.walls.add(details, olga.send(Server.walls.list())))
+}
+
+pub fn set_thickness(wall_id: Str, thickness: Thickness?) {
+  saved = owner().send(Server.walls.one(wall_id)).details
+  changed = WallDetails { ..saved, size: WallSize { ..saved.size, thickness } }
+  _ = owner().send(Server.walls.change(wall_id, Edit.of(saved, changed)))
 }
 
 pub fn retire(client: TestClient, note_id: Str, reason: Name = "Taken out") {

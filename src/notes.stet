@@ -2,7 +2,8 @@
 import calls { Edit, Seen }
 import server/backend { Tx, User }
 import ../share/details { Name, NoteDetails, WallDetails }
-import ../share/geometry
+import ../share/depths
+import ../share/geometry { WallSize }
 import ./access
 import ./account
 import ./briefing
@@ -84,7 +85,7 @@ export mutation add(
   wall_id: Text,
   details: NoteDetails,
 ) -> Text {
-  claim succeeds == (db.walls.row(wall_id) is some(wall) and details.place.fits(wall.details.size))
+  claim succeeds == (db.walls.row(wall_id) is some(wall) and details.fits(wall.details.size))
   claim if succeeds {
     db.notes.row(result) is some(saved)
       and saved.wall_id == wall_id
@@ -107,7 +108,7 @@ export mutation add(
   }
 
   wall = access.wall(db, user, wall_id).details
-  walls.check_fits(details.place, wall.size)
+  check_fits(details, wall.size)
   id = tx.new_id()
   number = next_number(db, user, wall_id)
   db.notes.insert(id, state.Note {
@@ -192,8 +193,15 @@ export mutation restore(user: User, edit db: State, edit tx: Tx, id: Text, revis
 // Saves a changed note as its next revision.
 fn revise(edit db: State, user: User, id: Str, note: state.Note) {
   if note.why_retired is none {
-    walls.check_fits(note.details.place, access.wall(db, user, note.wall_id).details.size)
+    check_fits(note.details, access.wall(db, user, note.wall_id).details.size)
   }
 
   db.notes.put(id, state.Note { ..note, revision: note.revision + 1 })
+}
+
+fn check_fits(details: NoteDetails, size: WallSize) {
+  walls.check_fits(details.place, size)
+  if size.thickness is some(thickness) and not depths.fits(details.depth, size) {
+    fail calls.invalid("That goes deeper than the wall, which is {thickness} mm thick.")
+  }
 }

@@ -1,5 +1,6 @@
 // The tests that `State.rules` makes of each change. Each is true if the change keeps its rule.
 import server/saved_state { Tx }
+import ../share/depths { Depth }
 import ../share/details { WallDetails, is_same_name }
 import ../share/geometry { Measurement }
 import ./briefing
@@ -355,11 +356,11 @@ fn all_jobs_fit(db: State, wall_id: Str) -> Bool {
 }
 
 // The part of a wall that something takes up. A retired note or a closed job has none.
-data Spot { wall_id: Text, place: Measurement }
+data Spot { wall_id: Text, place: Measurement, depth: Depth? = none }
 
 fn note_spot(note: Note) -> Spot? {
   if note.why_retired is not none { return none }
-  Spot { wall_id: note.wall_id, place: note.details.place }
+  Spot { wall_id: note.wall_id, place: note.details.place, depth: note.details.depth }
 }
 
 fn job_spot(job: Job) -> Spot? {
@@ -369,7 +370,9 @@ fn job_spot(job: Job) -> Spot? {
 
 fn fits(db: State, spot: Spot?) -> Bool {
   taken = spot else return true
-  db.walls.get(taken.wall_id) is some(wall) and taken.place.fits(wall.details.size)
+  db.walls.get(taken.wall_id) is some(wall)
+    and taken.place.fits(wall.details.size)
+    and depths.fits(taken.depth, wall.details.size)
 }
 
 // What those three rules add up to, for all the rows and not just those that a change touches.
@@ -377,7 +380,7 @@ pub spec fn all_is_in_place(db: State) -> Bool {
   every id: Text {
     if db.notes.row(id) is some(note) {
       db.walls.row(note.wall_id) is some(wall)
-        and if note.why_retired is none { note.details.place.fits(wall.details.size) }
+        and if note.why_retired is none { note.details.fits(wall.details.size) }
     }
   }
     and every id: Text {

@@ -2,7 +2,7 @@
 // rule were weakened or removed.
 import ../share/details { Name, NoteDetails }
 import ../share/geometry { Rect }
-import ./farmhouse { box, cold_feed, kitchen_wall, shelf }
+import ./farmhouse { box, cold_feed, deep_pipe, kitchen_wall, shelf, thick_wall }
 import ./history
 import ./log
 import ./state { Entry, Sighting, Stamp, Version }
@@ -86,6 +86,14 @@ fn sample_state() -> State {
   db.walls.insert("renamed", Wall {
     details: WallDetails { ..kitchen_wall, name: "Range wall" },
     former_names: [first_name],
+  })
+
+  db.walls.insert("thick", Wall { details: WallDetails { ..thick_wall, name: "thick" } })
+  db.notes.insert("deep", Note {
+    ..note_by("pia"),
+    wall_id: "thick",
+    number: 2,
+    details: deep_pipe,
   })
 
   db.notes.insert("next door", Note { ..note_by("pia"), wall_id: "next door" })
@@ -269,6 +277,19 @@ test "every note in force lies on its wall" {
   var narrow = Wall { ..sink_wall, revision: 2 }
   narrow.details.size.height = 1499
   expect not rule.allows("olga", db => db.walls.put("wall", narrow))
+}
+
+test "no note in force goes deeper than its wall is thick" {
+  rule = Rule { words: "every note in force" }
+  depth = Depth { start: 30, end: each(150, 151) }
+  deep = Note { ..note_by("pia"), wall_id: "thick", details: NoteDetails { ..cold_feed, depth } }
+  expect rule.allows("pia", db => db.notes.put("new", deep)) == (depth.end == 150)
+
+  var thinner = Wall { details: thick_wall, revision: 2 }
+  thinner.details.name = "thick"
+  thinner.details.size.thickness = each(51, 52)
+  expect rule.allows("olga", db => db.walls.put("thick", thinner))
+    == (thinner.details.size.thickness == 52)
 }
 
 test "a job is its worker's, though an owner may cancel it" {

@@ -1,6 +1,7 @@
 // The walls of the house, which the owners list.
 import calls { Edit, Seen }
 import server/backend { Staff, Tx, User }
+import ../share/depths
 import ../share/details { WallDetails, is_same_name, name_key, unconfirmed_wall }
 import ../share/geometry { Measurement, WallSize }
 import ./access
@@ -126,7 +127,7 @@ fn check_all_still_fit(db: State, id: Str, size: WallSize) {
   claim if succeeds {
     every note_id: Text {
       if db.notes.row(note_id) is some(note) and note.wall_id == id and note.why_retired is none {
-        note.details.place.fits(size)
+        note.details.fits(size)
       }
     }
   }
@@ -143,6 +144,13 @@ fn check_all_still_fit(db: State, id: Str, size: WallSize) {
   if notes.first_where(it => it.why_retired is none and not it.details.place.fits(size))
       is some(note) {
     fail calls.invalid("At that size, the note “{note.details.title}” would be off the wall.")
+  }
+
+  if notes.first_where(it => it.why_retired is none and not depths.fits(it.details.depth, size))
+      is some(note) {
+    fail calls.invalid(
+      "At that thickness, the note “{note.details.title}” wouldn't fit in the wall."
+    )
   }
 
   jobs = db.jobs.all_with_key(it => it.wall, id).values()

@@ -83,7 +83,13 @@ pub view LengthField(label: Str, is_optional: Bool = false, ...input) {
     <label>
       if is_optional { "{label} (optional)" } else { {label} }
       <span class="input">
-        <input aria-label="{label} in mm" inputmode="numeric" autocomplete="off" required={not is_optional} .../>
+        <input
+          aria-label="{label} in mm"
+          inputmode="numeric"
+          autocomplete="off"
+          required={not is_optional}
+          ...
+        />
         <span aria-hidden="true">"mm"</span>
       </span>
     </label>

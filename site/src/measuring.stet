@@ -1,5 +1,6 @@
 // The fields and the drawing with which someone places a rectangle on a wall.
 import editing { Draft }
+import ../../share/depths { Depth }
 import ../../share/details { WallDetails }
 import ../../share/geometry { Corner, Face, Measurement, Rect, WallSize }
 import ./layout { LengthField }
@@ -47,6 +48,31 @@ pub view PlaceFields(wall: WallDetails, edit place: Draft<Measurement>) {
     } else {
       "Measure from the corner to the rectangle's nearest edges, or drag on the drawing."
     }
+  </p>
+}
+
+pub view DepthFields(wall: WallDetails, face: Face, edit depth: Draft<Depth?>) {
+  // Clearing both fields leaves the note with no depth.
+  fn follow_typing() {
+    @depth.switch(not (@depth.start.text().is_blank() and @depth.end.text().is_blank()))
+  }
+
+  <div class="pair">
+    <LengthField
+      label="Depth starts at"
+      is_optional={true}
+      value={edit @depth.start}
+      on.input={follow_typing()}
+    />
+    <LengthField
+      label="Depth ends at"
+      is_optional={true}
+      value={edit @depth.end}
+      on.input={follow_typing()}
+    />
+  </div>
+  <p class="byline">
+    "Give both, measured in from the {wall.room(face)} side, or leave both blank."
   </p>
 }
 

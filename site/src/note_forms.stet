@@ -7,7 +7,7 @@ import ../../src/notes { Note }
 import ../../src/walls
 import ./drawing { Drawing, Legend, Mark, Viewpoint }
 import ./layout { Field, Shell }
-import ./measuring { PlaceFields, Sketchpad }
+import ./measuring { DepthFields, PlaceFields, Sketchpad }
 
 view NewNoteScreen(id: Text, side: Face = :front) at "/walls/{id}/notes/new" in Shell {
   live wall = await Server.walls.one(id)
@@ -95,12 +95,13 @@ view NoteFields(
       <Field label="What is it?" value={edit @note.title} placeholder="Cold feed" required/>
     </div>
     <PlaceFields wall={wall} place={edit @note.place}/>
+    <DepthFields wall={wall} face={@face} depth={edit @note.depth}/>
     <div>
       <label>
         "What should the next person know?"
         <textarea
           value={edit @note.remarks}
-          placeholder="How deep it is, where to shut it off…"
+          placeholder="What it carries, where to shut it off…"
         ></textarea>
       </label>
     </div>

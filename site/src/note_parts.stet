@@ -11,6 +11,7 @@ pub view NoteSummary(note: Note, wall: WallDetails, face: Face, children: view()
     <div>
       <h3><a href="/notes/{note.id}">{note.details.title}</a></h3>
       <p class="position">{words.position(note.details.place, face, wall.size)}</p>
+      if words.depth(note.details, face, wall) is some(depth) { <p class="depth">{depth}</p> }
       if not note.details.remarks.is_blank() { <p class="remarks">{note.details.remarks}</p> }
       <p class="byline">
         "{note.details.kind.label} · measured by {note.author} from the {wall.room(note.details.place.face)} side"

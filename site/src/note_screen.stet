@@ -49,6 +49,9 @@ view NoteScreen(id: Text) at "/notes/{id}" in Shell {
         for face in Face.all key face {
           <dt>"On the {@wall.room(face)} side"</dt>
           <dd class="position">{words.position(@place, face, @wall.size)}</dd>
+          if words.depth(@note.details, face, @wall) is some(depth) {
+            <dd class="depth">{depth}</dd>
+          }
         }
         <dt>"As measured"</dt>
         <dd>{words.as_measured(@place, @wall.room(@place.face))}</dd>
@@ -81,6 +84,9 @@ view HistoryEntry(past: Event, wall: WallDetails) {
             {words.as_measured(said.place, version.room)}
             if not is_same_name(version.room, room_today) { " (now the {room_today} side)" }
           </p>
+          if said.depth is some(depth) {
+            <p class="depth">{words.depth_from(depth.start, depth.end, version.room)}</p>
+          }
           if not said.remarks.is_blank() { <p class="remarks">{said.remarks}</p> }
         </div>
       } else if past.said is :not_kept {

@@ -1,4 +1,5 @@
 // How sizes and places are put into words.
+import ../../share/details { NoteDetails, WallDetails }
 import ../../share/geometry { Face, Measurement, Rect, WallSize }
 
 pub fn mm(length: Int) -> Text { "{length.with_commas()} mm" }
@@ -15,6 +16,19 @@ pub fn position(place: Measurement, face: Face, wall: WallSize) -> Text {
 
 pub fn rectangle(rect: Rect) -> Text {
   "{span(rect.left, rect.right)} from the left, {span(rect.bottom, rect.top)} up"
+}
+
+// It's none if the note has no depth.
+pub fn depth(note: NoteDetails, face: Face, wall: WallDetails) -> Text? {
+  if note.depth is none { return none }
+  room = wall.room(face)
+  seen = note.depth_from(face, wall.size)
+    else return "Depth from the {room} side isn't known without the wall's thickness"
+  depth_from(seen.start, seen.end, room)
+}
+
+pub fn depth_from(start: Int, end: Int, room: Str) -> Text {
+  "{span(start, end)} deep from the {room} side"
 }
 
 fn span(start: Int, end: Int) -> Text { "{start.with_commas()}–{mm(end)}" }
