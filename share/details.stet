@@ -1,7 +1,7 @@
 // What people type into the forms. A form shows the message that follows each `where`.
 import time
 import unicode
-import ./depths { Depth, Span }
+import ./depths { Depth, Hole, Sounding, Span }
 import ./geometry { Face, Margin, Measurement, WallSize }
 
 pub type Name = Text
@@ -79,4 +79,14 @@ pub fn NoteDetails.depth_from(self, face: Face, wall: WallSize) -> Span? {
   depths.seen_from(@depth, @place.face, face, wall)
 }
 
-pub data JobPlan { title: Name, area: Measurement, margin: Margin = 150, day: time.Date? = none }
+pub data JobPlan {
+  title: Name,
+  area: Measurement,
+  margin: Margin = 150,
+  day: time.Date? = none,
+  hole: Hole? = none,
+}
+
+pub fn JobPlan.sounding(self, note: NoteDetails, wall: WallSize) -> Sounding {
+  depths.sounding(note.depth, note.place.face, @hole, @area.face, wall)
+}

@@ -84,6 +84,7 @@ fn do_some_work(user: TestClient, wall_id: Str) {
     var moved = JobPlan {
       ..shelf,
       day: if corner.is_top { time.Date.parse("2030-01-01") } else { none },
+      hole: if corner.is_right { 50 } else { none },
     }
 
     moved.area.corner = corner

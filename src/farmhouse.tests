@@ -3,7 +3,7 @@ import calls { Edit, Seen }
 import tasks
 import test_tabs { BrowserTab, css }
 import server/scenarios { Reply, TestClient, wait }
-import ../share/depths { Depth }
+import ../share/depths { Depth, Hole }
 import ../share/details { JobPlan, Name, NoteDetails, WallDetails }
 import ../share/geometry { Extent, Face, Measurement, Offset, Thickness, WallSize }
 import ./account { joined, signed_in }
@@ -95,6 +95,21 @@ pub fn shelf_behind_pipe() -> Site {
   job_id = carl.send(Server.jobs.post(wall_id, shelf))
   Site { pia, carl, wall_id, note_id, job_id }
 }
+
+// In the Pantry, right behind the deep pipe.
+pub fn deep_shelf(hole: Hole?) -> JobPlan {
+  JobPlan { title: "Shelf", area: box(:back, 2700, 1200, 400, 50), margin: 150, hole }
+}
+
+// Pia has recorded the deep pipe, and Carl has posted this job.
+pub fn job_by_deep_pipe(plan: JobPlan, wall: WallDetails = thick_wall) -> Site {
+  (pia, carl, wall_id) = (joined("pia"), joined("carl"), add_wall(wall))
+  note_id = pia.send(Server.notes.add(wall_id, deep_pipe))
+  job_id = carl.send(Server.jobs.post(wall_id, plan))
+  Site { pia, carl, wall_id, note_id, job_id }
+}
+
+pub fn Site.open_as(self, client: TestClient) -> BrowserTab { client.open_tab("/jobs/{@job_id}") }
 
 pub fn Site.status(self) -> Status { status_of(@carl, @job_id) }
 

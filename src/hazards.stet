@@ -1,6 +1,7 @@
 // A job's briefing. Each note within the job's margin is a hazard, for its worker to acknowledge.
 import calls { Seen }
 import server/backend { Tx, User }
+import ../share/depths { Sounding }
 import ../share/geometry
 import ./access
 import ./briefing
@@ -14,7 +15,7 @@ import ./walls { Wall }
 // A hazard's acknowledgement has `lapsed` if the note, the job or the wall has changed since.
 pub type Standing = unread | lapsed | acknowledged
 
-pub data Hazard { note: Note, stamp: Stamp, gap: Int, standing: Standing }
+pub data Hazard { note: Note, stamp: Stamp, gap: Int, sounding: Sounding, standing: Standing }
 
 pub data Briefing {
   job: Job,
@@ -91,6 +92,7 @@ export query for_job(user: User, db: State, id: Text) -> Briefing {
     note: notes.shown(db, user, note_id, note),
     stamp: briefing.stamp(wall, job, note_id, note),
     gap: geometry.gap(note.details.place, job.plan.area, wall.details.size),
+    sounding: job.plan.sounding(note.details, wall.details.size),
     standing: standing(wall, job, note_id, note),
   })
 
@@ -133,7 +135,9 @@ spec fn is_current(stamp: Stamp, db: State, job_id: Str) -> Bool {
 spec fn Hazard.is_true_to(self, db: State, job_id: Str) -> Bool {
   job = db.jobs.row(job_id) else return false
   note = db.notes.row(@note.id) else return false
+  wall = db.walls.row(job.wall_id) else return false
   @note.is_copy_of(note)
+    and @sounding == depths.sounding(note.details.depth, note.details.place.face, job.plan.hole, job.plan.area.face, wall.details.size)
     and gap_to(db, job_id, @note.id) == @gap
     and @stamp.note_id == @note.id
     and is_current(@stamp, db, job_id)

@@ -145,7 +145,7 @@ export mutation change(
   walls.check_fits(changed.area, access.wall(db, user, job.wall_id).details.size)
   if changed.day != job.plan.day { check_not_past(changed.day, tx.now) }
 
-  if changed.area != job.plan.area or changed.margin != job.plan.margin { job.revision += 1 }
+  if changed.area != job.plan.area or changed.margin != job.plan.margin or changed.hole != job.plan.hole { job.revision += 1 }
   job.plan = changed
   db.jobs.put(id, job)
   log.write(edit db, edit tx, job.wall_id, :job(id), "changed the job “{changed.title}”")

@@ -226,7 +226,9 @@ pub fn jobs_are_kept(before: State, after: State) -> Bool {
   after.jobs.all_changes(before.jobs, (_, old_job, new_job) => {
     previous = old_job else return true
     job = new_job else return false
-    is_in_place = job.plan.area == previous.plan.area and job.plan.margin == previous.plan.margin
+    is_in_place = job.plan.area == previous.plan.area
+      and job.plan.margin == previous.plan.margin
+      and job.plan.hole == previous.plan.hole
     previous.stage is :open
       and job.wall_id == previous.wall_id
       and (job.revision > previous.revision or (job.revision == previous.revision and is_in_place))

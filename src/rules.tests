@@ -309,6 +309,7 @@ test "a job is never deleted or reopened, and moving it gives it a new revision"
   expect not rule.allows("carl", db => db.jobs.remove("shelf"))
   expect not rule.allows("carl", db => db.jobs.put("closed", carls_job))
   expect not rule.allows("carl", db => edit_job(edit db, job => { job.plan.margin = 151 }))
+  expect not rule.allows("carl", db => edit_job(edit db, job => { job.plan.hole = 50 }))
   expect not rule.allows("carl", db => edit_job(edit db, job => { job.plan.area.face = :front }))
   expect not rule.allows("carl", db => edit_job(edit db, job => { job.wall_id = "bare" }))
   expect rule.allows("carl", db => edit_job(edit db, job => {

@@ -54,7 +54,7 @@ pub data Job {
   plan: JobPlan,
   stage: Stage = :open,
   acknowledgements: List<Acknowledgement> = [],  // The latest for each note.
-  revision: Int = 1,  // This goes up when its area or its margin changes.
+  revision: Int = 1,  // This goes up when its area, its margin or its hole changes.
   superseded: List<Acknowledgement> = [],  // Those that lapsed, and were given again.
 }
 

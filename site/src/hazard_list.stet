@@ -97,6 +97,7 @@ view HazardRow(hazard: Hazard, job: Job, may_acknowledge: Bool) {
   live decision = calls.deciding_on(hazard.stamp)
 
   <NoteSummary note={hazard.note} wall={job.wall} face={job.plan.area.face}>
+    <p class="reach">{words.reach(hazard.sounding)}</p>
     if hazard.standing is :lapsed {
       <p class="warning">
         "The note, the job or the wall has changed since this was acknowledged."

@@ -45,7 +45,7 @@ view EditJobScreen(id: Text) at "/jobs/{id}/edit" in Shell {
   <title>"Change a job"</title>
   <hgroup>
     <h1>"Change a job"</h1>
-    <p>"If you change the area or the margin, you'll have to acknowledge its notes again."</p>
+    <p>"If you change the area, the hole or the margin, you'll have to acknowledge its notes again."</p>
   </hgroup>
   <form
     class="workbench"
@@ -86,6 +86,7 @@ view JobFields(wall: WallDetails, known: List<Note>, edit plan: Draft<JobPlan>, 
     <Field label="What's the job?" value={edit @plan.title} placeholder="Hang a shelf" required/>
     <PlaceFields wall={wall} place={edit @plan.area}/>
     <div class="pair">
+      <LengthField label="Deepest hole" is_optional={true} value={edit @plan.hole}/>
       <LengthField label="Safety margin" value={edit @plan.margin}/>
       <Field label="Day (optional)" type="date" value={edit @plan.day}/>
     </div>

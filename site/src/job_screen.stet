@@ -50,6 +50,7 @@ view JobScreen(id: Text) at "/jobs/{id}" in Shell {
       <Legend has_targets={true}/>
       <p class="caption">
         "Drilling " <strong>{words.position(@area, @area.face, @job.wall.size)}</strong>
+        if @job.plan.hole is some(hole) { ", to a depth of " <strong>{words.mm(hole)}</strong> }
       </p>
     </div>
     <div class="stack">

@@ -1,4 +1,5 @@
 // How sizes and places are put into words.
+import ../../share/depths { Sounding }
 import ../../share/details { NoteDetails, WallDetails }
 import ../../share/geometry { Face, Measurement, Rect, WallSize }
 
@@ -42,4 +43,19 @@ pub fn as_measured(place: Measurement, room: Str) -> Text {
 
 pub fn gap(length: Int) -> Text {
   if length == 0 { "In the drilling area" } else { "{mm(length)} away" }
+}
+
+pub fn reach(sounding: Sounding) -> Text {
+  hole = if sounding.hole is some(deepest) { "a hole of {mm(deepest)}" } else { "the hole" }
+  match sounding.reach {
+    :out_of_reach(short_by) => "Out of reach by {mm(short_by)}, with {hole}."
+    :within_reach => "Within reach of {hole}."
+    :unknown(missing) => {
+      var text = "May be within reach of {hole}."
+      if missing.hole { text.add(" The hole's depth is missing.") }
+      if missing.note_depth { text.add(" The note's depth is missing.") }
+      if missing.thickness { text.add(" The wall's thickness is missing.") }
+      text
+    }
+  }
 }
