@@ -75,6 +75,19 @@ fieldset[name=code] { display: contents }
 .swatch { width: .75rem; height: .75rem; border-radius: 2px; background: var(--ink); print-color-adjust: exact }
 .swatch.margin { border: 1.5px dashed var(--ink); background: none }
 
+/* A section through a wall */
+.section { margin: 0; padding: .875rem; border: 1px solid var(--border); border-radius: var(--radius); background: var(--paper); break-inside: avoid }
+.section figcaption { margin: 0 0 .5rem; color: var(--muted-foreground); font-size: .8125rem }
+.cut { display: grid; grid-template-columns: 4.25rem minmax(0, 1fr) 4.25rem; font-size: .8125rem; direction: ltr }
+.cut .room { align-self: center; padding-inline: .25rem; font-weight: 600; text-align: center; overflow-wrap: anywhere }
+.core { position: relative; padding-block: .25rem .75rem; background: var(--plaster); box-shadow: -2px 0 var(--pencil), 2px 0 var(--pencil) }
+.swept { position: absolute; inset: 0 auto 0 0; box-sizing: border-box; border-right: 1.5px dashed var(--ink); background: color-mix(in srgb, var(--ink) 8%, transparent) }
+.lane { position: relative }
+.lane p { margin: .375rem .375rem .125rem }
+.lane .bar { box-sizing: border-box; min-width: 2px; height: .875rem; background: var(--ink) }
+.lane .bar.unknown { border: 1.5px dashed var(--ink); background: none }
+.core, .core * { print-color-adjust: exact }
+
 /* Lists of notes */
 .notes { display: grid; gap: .625rem; margin: 0; padding: 0; list-style: none }
 .notes:empty { display: none }

@@ -1,8 +1,8 @@
 import test_tabs { BrowserTab, css }
 import server/scenarios
-import ../share/depths { Depth, Hole }
+import ../share/depths { Hole }
 import ../share/details { JobPlan, NoteDetails }
-import ./farmhouse { acknowledge_all, box, deep_pipe, deep_shelf, job_by_deep_pipe, kitchen_wall }
+import ./farmhouse { box, deep_pipe, deep_shelf, job_by_deep_pipe, kitchen_wall }
 import ./main { play }
 import ./notes
 import ./jobs
@@ -101,5 +101,54 @@ test "a briefing names every figure that's missing, and no other" {
       "{start} The note's depth is missing. The wall's thickness is missing.",
       "{start} The note's depth is missing.",
     ]
+  })
+}
+
+// Where a part of the section starts and ends, in millimeters from the left of a wall of 150. This
+// goes by where the browser has laid things out, so it covers the style sheet too.
+fn in_section(tab: BrowserTab, part: Str) -> (F64, F64) {
+  (wall, found) = (tab.bounding_box(css(".core")), tab.bounding_box(css(".section {part}")))
+  (start, scale) = (found.x - wall.x, 150.0 / wall.width)
+  ((start * scale).round(), ((start + found.width) * scale).round())
+}
+
+test "a section has both rooms, the hole and the notes within the margin, from the worker's side" {
+  set_time_limit(120s)
+  play(() => {
+    (plan, rooms, pipe, label) = each(
+      (deep_shelf(50), ["Pantry", "Kitchen"], (98.0, 120.0), "1. Hot feed, 98–120 mm"),
+      (from_kitchen(50), ["Kitchen", "Pantry"], (30.0, 52.0), "1. Hot feed, 30–52 mm"),
+    )
+
+    site = job_by_deep_pipe(plan)
+    cable = NoteDetails { kind: :cable, title: "Lights", place: box(:front, 1100, 1300, 10, 10) }
+    far_off = NoteDetails { ..deep_pipe, place: box(:front, 0, 0, 10, 10) }
+    for note in [cable, far_off] { _ = site.pia.send(Server.notes.add(site.wall_id, note)) }
+
+    tab = site.open_as(site.carl)
+    expect tab.is_visible("Section through the wall, 150 mm thick")
+    expect tab.texts(css(".lane")) == ["Hole, 50 mm", label, "2. Lights, depth unknown"]
+    (near, far) = (css(".room", text: rooms[0]), css(".room", text: rooms[1]))
+    expect tab.bounding_box(near).x < tab.bounding_box(css(".core")).x < tab.bounding_box(far).x
+    expect in_section(tab, ".area .bar") == (0.0, 50.0) and in_section(tab, ".swept") == (0.0, 50.0)
+    expect in_section(tab, ".kind-pipe .bar") == pipe
+    expect in_section(tab, ".kind-cable .unknown") == (0.0, 150.0)
+  })
+}
+
+test "a section shows a hole that goes right through, or may, and needs a thickness" {
+  set_time_limit(120s)
+  play(() => {
+    (plan, label) = each(
+      (deep_shelf(2000), "Hole, 2,000 mm, right through"),
+      (deep_shelf(none), "Hole, depth unknown"),
+    )
+
+    site = job_by_deep_pipe(plan)
+    tab = site.open_as(site.carl)
+    expect tab.texts(css(".lane.area")) == [label] and in_section(tab, ".area .bar") == (0.0, 150.0)
+    farmhouse.set_thickness(site.wall_id, none)
+    tab.reload()
+    expect tab.count(css(".section")) == 0
   })
 }

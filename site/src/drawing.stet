@@ -129,7 +129,7 @@ fn pin_point(rect: Rect, number: Int) -> (Int, Int) {
   }
 }
 
-fn percent(part: Int, whole: Int) -> F64 { 100.0 * F64(part) / F64(whole) }
+pub fn percent(part: Int, whole: Int) -> F64 { 100.0 * F64(part) / F64(whole) }
 
 // Where the grid's lines go. They're a round number apart, and few enough to label on a phone.
 fn ticks(length: Int, size: WallSize) -> List<Int> {

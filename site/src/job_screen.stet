@@ -10,6 +10,7 @@ import ./hazard_list { HazardList, OtherWalls, Verdict }
 import ./job_parts { StatusBadge }
 import ./job_record { Record }
 import ./layout { Shell }
+import ./section { Section }
 import ./words
 
 view JobScreen(id: Text) at "/jobs/{id}" in Shell {
@@ -54,6 +55,9 @@ view JobScreen(id: Text) at "/jobs/{id}" in Shell {
       </p>
     </div>
     <div class="stack">
+      if @is_open and @job.wall.size.thickness is some(thickness) {
+        <Section briefing={@briefing} thickness={thickness}/>
+      }
       if @is_open { <HazardList briefing={@briefing}/> } else { <Record briefing={@briefing}/> }
     </div>
   </div>

@@ -32,7 +32,7 @@ pub fn depth_from(start: Int, end: Int, room: Str) -> Text {
   "{span(start, end)} deep from the {room} side"
 }
 
-fn span(start: Int, end: Int) -> Text { "{start.with_commas()}–{mm(end)}" }
+pub fn span(start: Int, end: Int) -> Text { "{start.with_commas()}–{mm(end)}" }
 
 // The numbers that were read off the tape.
 pub fn as_measured(place: Measurement, room: Str) -> Text {
