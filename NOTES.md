@@ -117,7 +117,7 @@
   Saving with nothing changed adds nothing. A version names its room as it was called then, and
   gives today's name too if that differs.
 - A closed job links each acknowledgement to its note, and says if that has since been changed or
-  retired. It also says if the wall's size or rooms, or the job's area or margin, changed afterwards.
-  Acknowledgements that were given again are listed below the latest ones.
+  retired. It also says if the wall's size or rooms, or the job's area, hole or margin, changed
+  afterwards. Acknowledgements that were given again are listed below the latest ones.
 - A job's day is optional, and can't be set to one that has passed in every time zone. A job whose
   day has gone by stays open, and its worker is still warned.

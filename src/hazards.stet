@@ -188,6 +188,7 @@ export mutation acknowledge(user: User, edit db: State, edit tx: Tx, id: Text, s
     position: note.details.place.seen_from(job.plan.area.face, wall.details.size),
     room: wall.details.room(job.plan.area.face),
     gap: geometry.gap(note.details.place, job.plan.area, wall.details.size),
+    sounding: job.plan.sounding(note.details, wall.details.size),
   }
 
   job.superseded.append(job.acknowledgements.filter(given => given.stamp.note_id == note_id))

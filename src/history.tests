@@ -2,7 +2,7 @@ import calls { Edit, Seen }
 import test_tabs { BrowserTab, css }
 import server/scenarios { anonymous, kill, start, wait }
 import ./account { joined }
-import ./farmhouse { Site, acknowledge_all, add_wall, box, kitchen_wall, owner }
+import ./farmhouse { Site, acknowledge_all, add_wall, box, deep_shelf, kitchen_wall, owner }
 import ./hazards
 import ./jobs
 import ./main { play }
@@ -121,11 +121,14 @@ fn acknowledged_pipe() -> Site {
 
 fn lines_in(tab: BrowserTab, list: Str) -> List<Text> { tab.texts(css("{list} :is(h3, p, .gap)")) }
 
+const no_figures = "May be within reach of the hole. The hole's depth is missing. The note's depth is missing. The wall's thickness is missing."
+
 const as_first_shown: List<Text> = [
   "Hot feed",
   "2,978–3,000 mm from the left, 0–2,400 mm up",
   "15 mm copper",
   "Pipe · seen from the Pantry side",
+  no_figures,
   "78 mm away",
   "Acknowledged Mar 1, 2027, 9:00 AM",
 ]
@@ -208,11 +211,31 @@ test "an acknowledgement that was given again is kept too, but is in no briefing
       "2,778–2,800 mm from the left, 0–2,400 mm up",
       "22 mm copper",
       "Pipe · seen from the Pantry side",
+      no_figures,
       "In the drilling area",
       "Acknowledged Mar 1, 2027, 10:00 AM",
     ]
     expect lines_in(tab, ".superseded")
       == as_first_shown
-        + ["The note has changed since.", "The job's area or margin was changed afterwards."]
+        + ["The note has changed since.", "The job's area, hole or margin was changed afterwards."]
+  })
+}
+
+test "a closed job keeps each acknowledgement's depth, hole and reach, though they've all changed" {
+  set_time_limit(120s)
+  play(() => {
+    site = farmhouse.job_by_deep_pipe(deep_shelf(50))
+    acknowledge_all(site.carl, site.job_id)
+    _ = site.carl.send(Server.jobs.change(site.job_id, Edit.of(deep_shelf(50), deep_shelf(140))))
+    farmhouse.set_thickness(site.wall_id, 200)
+    acknowledge_all(site.carl, site.job_id)
+    site.carl.send(Server.jobs.cancel(site.job_id, Seen.of(deep_shelf(140))))
+    farmhouse.set_thickness(site.wall_id, none)
+
+    tab = site.open_as(site.pia)
+    expect tab.texts(css(".record :is(.depth, .reach)"))
+      == ["148–170 mm deep from the Pantry side", "Within reach of a hole of 140 mm."]
+    expect tab.texts(css(".superseded :is(.depth, .reach)"))
+      == ["98–120 mm deep from the Pantry side", "Out of reach by 48 mm, with a hole of 50 mm."]
   })
 }

@@ -1,6 +1,6 @@
 // The tests that `State.rules` makes of each change. Each is true if the change keeps its rule.
 import server/saved_state { Tx }
-import ../share/depths { Depth }
+import ../share/depths { Depth, Sounding }
 import ../share/details { WallDetails, is_same_name }
 import ../share/geometry { Measurement }
 import ./briefing
@@ -262,9 +262,15 @@ fn is_of_a_hazard(db: State, job: Job, given: Acknowledgement) -> Bool {
     and shown.position == note.details.place.seen_from(job.plan.area.face, wall.details.size)
     and shown.room == wall.details.room(job.plan.area.face)
     and shown.gap == geometry.gap(note.details.place, job.plan.area, wall.details.size)
+    and shown.sounding == sounding_in(wall, job, note)
     and given.stamp.note_revision == note.revision
     and given.stamp.job_revision == job.revision
     and given.stamp.wall_revision == wall.revision
+}
+
+fn sounding_in(wall: Wall, job: Job, note: Note) -> Sounding {
+  (said, plan) = (note.details, job.plan)
+  depths.sounding(said.depth, said.place.face, plan.hole, plan.area.face, wall.details.size)
 }
 
 // A closed job's page shows these as its record, with one row for each note.

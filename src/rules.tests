@@ -1,5 +1,6 @@
 // These tests break each rule on purpose. The mutations never do, so nothing else would notice if a
 // rule were weakened or removed.
+import ../share/depths { Missing }
 import ../share/details { Name, NoteDetails }
 import ../share/geometry { Rect }
 import ./farmhouse { box, cold_feed, deep_pipe, kitchen_wall, shelf, thick_wall }
@@ -30,12 +31,19 @@ fn edit_job(edit db: State, make_edit: fn(edit Job)) {
   db.jobs.put("shelf", job)
 }
 
+const nothing_known = Sounding {
+  depth: none,
+  hole: none,
+  reach: :unknown(Missing { hole: true, note_depth: true, thickness: true }),
+}
+
 const pipe_shown = Sighting {
   kind: :pipe,
   remarks: "",
   position: Rect { left: 2980, right: 3000, bottom: 0, top: 1500 },
   room: "Pantry",
   gap: 0,
+  sounding: nothing_known,
 }
 
 const pipe_read = Acknowledgement {
@@ -356,6 +364,12 @@ test "an acknowledgement keeps just what the briefing showed" {
     }),
     some(Sighting { ..pipe_shown, room: "Kitchen" }),
     some(Sighting { ..pipe_shown, gap: 1 }),
+    some(Sighting {
+      ..pipe_shown,
+      sounding: Sounding { ..nothing_known, reach: :out_of_reach(48) },
+    }),
+    some(Sighting { ..pipe_shown, sounding: Sounding { ..nothing_known, hole: 50 } }),
+    some(Sighting { ..pipe_shown, sounding: none }),
     none,
   )
 

@@ -2,6 +2,7 @@
 import server/members
 import server/saved_state
 import server/store
+import ../share/depths { Sounding }
 import ../share/details { JobPlan, Kind, Name, NoteDetails, Remarks, WallDetails }
 import ../share/geometry { Face, Rect }
 import ./roles { Role }
@@ -43,8 +44,16 @@ pub data Stamp { note_id: Text, note_revision: Int, job_revision: Int, wall_revi
 // The rest is Frozen, so that the lists of jobs don't copy each note's remarks.
 pub data Acknowledgement { stamp: Stamp, title: Text, at: Moment, shown: Frozen<Sighting>? = none }
 
-// What a briefing showed of a note. `position` is as it's seen from `room`.
-pub data Sighting { kind: Kind, remarks: Remarks, position: Rect, room: Text, gap: Int }
+// What a briefing showed of a note, as it's seen from `room`. An earlier release's briefings showed
+// no `sounding`.
+pub data Sighting {
+  kind: Kind,
+  remarks: Remarks,
+  position: Rect,
+  room: Text,
+  gap: Int,
+  sounding: Sounding? = none,
+}
 
 pub type Stage = open | done | canceled
 

@@ -25,8 +25,12 @@ view ReceiptRow(given: Receipt) {
       <h3><a href="/notes/{given.stamp.note_id}">{given.title}</a></h3>
       if given.shown is some(shown) {
         <p class="position">{words.rectangle(shown.position)}</p>
+        if shown.sounding?.depth is some(depth) {
+          <p class="depth">{words.depth_from(depth.start, depth.end, shown.room)}</p>
+        }
         if not shown.remarks.is_blank() { <p class="remarks">{shown.remarks}</p> }
         <p class="byline">"{shown.kind.label} · seen from the {shown.room} side"</p>
+        if shown.sounding is some(sounding) { <p class="reach">{words.reach(sounding)}</p> }
         <div class="row">
           <span class="badge gap" class.danger={shown.gap == 0}>{words.gap(shown.gap)}</span>
         </div>
@@ -39,7 +43,8 @@ view ReceiptRow(given: Receipt) {
         <p class="warning">"The wall's size or rooms have changed since."</p>
       }
       if given.is_job_revised {
-        <p class="warning">"The job's area or margin was changed afterwards."</p>
+        parts = if given.shown?.sounding is none { "area or margin" } else { "area, hole or margin" }
+        <p class="warning">"The job's {parts} was changed afterwards."</p>
       }
     </div>
   </li>
