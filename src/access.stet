@@ -96,6 +96,33 @@ table job_rules(action: JobAction, stage: Stage, is_worker: Bool, by_owner: Bool
   :work_on | :open     | false | _     => "Only the job's own worker can do that."
 }
 
+// ## Go-aheads
+
+// Why `user` may not give or withdraw a go-ahead for that note in that job, or none if they may.
+pub fn go_ahead_refusal(user: User, job: Job, note: Note) -> Str? {
+  go_ahead_rules(
+    job.stage,
+    by_owner: is_owner(user),
+    is_worker: job.worker_id == user.id,
+    is_author: note.author_id == user.id,
+  )
+}
+
+table go_ahead_rules(stage: Stage, by_owner: Bool, is_worker: Bool, is_author: Bool) -> Str? {
+  :done     | _     | _     | _     => "That job has already been marked done."
+  :canceled | _     | _     | _     => "That job has been canceled."
+  :open     | true  | _     | _     => none
+  :open     | false | true  | _     => "You can't give or withdraw a go-ahead for your own job."
+  :open     | false | false | true  => none
+  :open     | false | false | false => "Only the note's author or an owner can do that."
+}
+
+pub fn note_to_decide_on(db: State, user: User, job: Job, note_id: Str) -> Note {
+  saved = note(db, user, note_id, :read)
+  if go_ahead_refusal(user, job, saved) is some(reason) { fail calls.forbidden(reason) }
+  saved
+}
+
 // ## The log
 
 pub fn log_page(db: State, _user: User, cursor: Str, size: Size) -> store.Page<(Text, Entry)> {

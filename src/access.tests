@@ -3,10 +3,11 @@ import time
 import server/access_test { Customer }
 import server/scenarios { TestClient, anonymous }
 import server/two_worlds
-import ../share/details { JobPlan, WallDetails }
+import ../share/details { JobPlan, NoteDetails, WallDetails }
 import ../share/geometry { Corner }
 import ./account { joined, signed_in }
 import ./farmhouse { cold_feed, kitchen_wall, shelf }
+import ./go_aheads
 import ./jobs
 import ./main { play }
 import ./notes
@@ -103,4 +104,10 @@ fn do_some_work(user: TestClient, wall_id: Str) {
   // The test changes the user's own notes, so this acknowledges one of the owner's.
   _ = olga.send(Server.notes.add(other_wall, cold_feed))
   farmhouse.acknowledge_all(user, user.send(Server.jobs.post(other_wall, shelf)))
+
+  // A tradesperson's go-ahead is for their own note, and someone else's job.
+  _ = user.send(Server.notes.add(other_wall, NoteDetails { ..cold_feed, place: hook.area }))
+  olgas_hook = olga.send(Server.jobs.post(other_wall, hook))
+  farmhouse.give_all(user, olgas_hook)
+  user.send(Server.go_aheads.withdraw(olgas_hook, 0))
 }

@@ -25,6 +25,20 @@ pub fn is_acknowledged(wall: Wall, job: Job, note_id: Str, note: Note) -> Bool {
   job.acknowledgements.any(given => given.stamp == stamp(wall, job, note_id, note))
 }
 
+// Whether the note needs a go-ahead.
+pub fn is_in_path(wall: Wall, job: Job, note: Note) -> Bool {
+  is_nearby(wall, job, note)
+    and note.details.kind is :pipe | :cable
+    and geometry.gap(note.details.place, job.plan.area, wall.details.size) == 0
+    and job.plan.sounding(note.details, wall.details.size).reach is not :out_of_reach(_)
+}
+
+// The position of the note's standing go-ahead among the job's.
+pub fn find_go_ahead(wall: Wall, job: Job, note_id: Str, note: Note) -> Int? {
+  current = stamp(wall, job, note_id, note)
+  job.go_aheads.find_where(given => given.stamp == current and given.withdrawal is none)
+}
+
 // The notes that a job's briefing lists, each with its id.
 pub fn nearby_notes(db: State, wall: Wall, job: Job) -> List<(Text, Note)> {
   claim every id: Text {

@@ -7,6 +7,7 @@ import ../share/depths { Depth, Hole }
 import ../share/details { JobPlan, Name, NoteDetails, WallDetails }
 import ../share/geometry { Extent, Face, Measurement, Offset, Thickness, WallSize }
 import ./account { joined, signed_in }
+import ./go_aheads
 import ./hazards { Hazard }
 import ./jobs { Status }
 import ./notes
@@ -86,6 +87,15 @@ pub fn acknowledge_all(client: TestClient, job_id: Str) {
   }
 }
 
+// Gives a go-ahead for each note that's waiting for one.
+pub fn give_all(client: TestClient, job_id: Str, reason: Name = "Water off first") {
+  for hazard in client.send(Server.hazards.for_job(job_id)).hazards {
+    if hazard.permission is :waiting {
+      client.send(Server.go_aheads.give(job_id, Seen.of(hazard.stamp), reason))
+    }
+  }
+}
+
 pub data Site { pia: TestClient, carl: TestClient, wall_id: Text, note_id: Text, job_id: Text }
 
 // Pia the plumber has recorded the cold feed, and Carl the carpenter has posted his shelf.
@@ -114,6 +124,15 @@ pub fn Site.open_as(self, client: TestClient) -> BrowserTab { client.open_tab("/
 pub fn Site.status(self) -> Status { status_of(@carl, @job_id) }
 
 pub fn Site.hazards(self) -> List<Hazard> { @carl.send(Server.hazards.for_job(@job_id)).hazards }
+
+// Gives a go-ahead for the nearest note.
+pub fn Site.give(self, giver: TestClient, reason: Name = "Water off first") {
+  giver.send(Server.go_aheads.give(@job_id, Seen.of(@hazards()[0].stamp), reason))
+}
+
+pub fn Site.withdraw(self, person: TestClient, position: Int) {
+  person.send(Server.go_aheads.withdraw(@job_id, position))
+}
 
 // The x, y, width and height of a rectangle in a drawing, in millimeters from its top left corner.
 pub fn drawn(tab: BrowserTab, class: Str) -> Text {

@@ -5,6 +5,7 @@ import ../share/depths { Sounding }
 import ../share/geometry
 import ./access
 import ./briefing
+import ./go_aheads { Permission }
 import ./history { Receipt }
 import ./jobs { Job }
 import ./log
@@ -15,7 +16,7 @@ import ./walls { Wall }
 // A hazard's acknowledgement has `lapsed` if the note, the job or the wall has changed since.
 pub type Standing = unread | lapsed | acknowledged
 
-pub data Hazard { note: Note, stamp: Stamp, gap: Int, sounding: Sounding, standing: Standing }
+pub data Hazard { note: Note, stamp: Stamp, gap: Int, sounding: Sounding, standing: Standing, permission: Permission }
 
 pub data Briefing {
   job: Job,
@@ -94,6 +95,7 @@ export query for_job(user: User, db: State, id: Text) -> Briefing {
     gap: geometry.gap(note.details.place, job.plan.area, wall.details.size),
     sounding: job.plan.sounding(note.details, wall.details.size),
     standing: standing(wall, job, note_id, note),
+    permission: go_aheads.permission(db, wall, job, note_id, note),
   })
 
   further_off = notes.on_wall(user, db, job.wall_id).filter(note => {

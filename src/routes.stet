@@ -3,6 +3,7 @@ import server/backend
 import server/http
 import ./account
 import ./account_mail
+import ./go_aheads
 import ./hazards
 import ./history
 import ./house
@@ -24,6 +25,7 @@ pub fn config() -> http.Config {
 // A file's add_routes serves its queries and mutations.
 pub fn add(edit router: backend.Router) {
   account.add_routes(edit router)
+  go_aheads.add_routes(edit router)
   hazards.add_routes(edit router)
   history.add_routes(edit router)
   house.add_routes(edit router)

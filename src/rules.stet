@@ -5,7 +5,9 @@ import ../share/details { WallDetails, is_same_name }
 import ../share/geometry { Measurement }
 import ./briefing
 import ./roles { Role }
-import ./state { Acknowledgement, Entry, Job, Note, Side, State, Subject, Wall }
+import ./state {
+  Acknowledgement, Entry, GoAhead, Job, Note, Side, Stamp, State, Subject, Wall, Withdrawal,
+}
 
 fn is_owner(tx: Tx) -> Bool { tx.role >= Role.owner.rank() }
 
@@ -217,8 +219,9 @@ pub fn jobs_by_worker(before: State, after: State, tx: Tx) -> Bool {
     job = new_job else return false
     previous = old_job else return job.worker_id == tx.user_id
     canceled = Job { ..previous, stage: :canceled }
+    decided_on = Job { ..previous, go_aheads: job.go_aheads }  // Those have their own rules.
     job.worker_id == previous.worker_id
-      and (job.worker_id == tx.user_id or (is_owner(tx) and job == canceled))
+      and (job.worker_id == tx.user_id or job == decided_on or (is_owner(tx) and job == canceled))
   })
 }
 
@@ -314,6 +317,62 @@ pub fn done_when_briefed(before: State, after: State) -> Bool {
 
 fn is_briefed_in(db: State, job: Job) -> Bool {
   db.walls.get(job.wall_id) is some(wall) and briefing.is_briefed(db, wall, job)
+}
+
+// ## Go-aheads
+
+pub fn go_aheads_are_due(before: State, after: State, tx: Tx) -> Bool {
+  after.jobs.all_changes(before.jobs, (_, old_job, new_job) => {
+    job = new_job else return true
+    previous = old_job else return job.go_aheads.is_empty()
+    if job.go_aheads.size <= previous.go_aheads.size { return true }
+    job.go_aheads[previous.go_aheads.size..].all(given => {
+      given.giver_id == tx.user_id
+        and given.at == tx.now
+        and given.withdrawal is none
+        and before.notes.get(given.stamp.note_id)?.details.title == given.title
+        and may_decide(before, previous, given, tx)
+        and is_in_path(before, previous, given.stamp)
+        and job.go_aheads.count(other => other.stamp == given.stamp and other.withdrawal is none)
+          == 1
+    })
+  })
+}
+
+pub fn go_aheads_are_kept(before: State, after: State, tx: Tx) -> Bool {
+  after.jobs.all_changes(before.jobs, (_, old_job, new_job) => {
+    previous = old_job else return true
+    job = new_job else return true
+    withdrawal = Withdrawal { person_id: tx.user_id, at: tx.now }
+    job.go_aheads.size >= previous.go_aheads.size
+      and List.filled_by(previous.go_aheads.size, i => i).all(i => {
+        given = previous.go_aheads[i]
+        job.go_aheads[i] == given
+          or (job.go_aheads[i] == GoAhead { ..given, withdrawal }
+            and given.withdrawal is none
+            and may_decide(before, previous, given, tx))
+      })
+  })
+}
+
+fn may_decide(db: State, job: Job, given: GoAhead, tx: Tx) -> Bool {
+  is_author = db.notes.get(given.stamp.note_id)?.author_id == tx.user_id
+  is_owner(tx) or (is_author and job.worker_id != tx.user_id)
+}
+
+// Whether the stamp is of a note in the drill's path, just as it, the job and the wall stand. This
+// too shares no helper with src/briefing.stet.
+fn is_in_path(db: State, job: Job, stamp: Stamp) -> Bool {
+  note = db.notes.get(stamp.note_id) else return false
+  wall = db.walls.get(job.wall_id) else return false
+  note.wall_id == job.wall_id
+    and note.why_retired is none
+    and note.details.kind is not :weak_spot
+    and geometry.gap(note.details.place, job.plan.area, wall.details.size) == 0
+    and sounding_in(wall, job, note).reach is :within_reach | :unknown(_)
+    and stamp.note_revision == note.revision
+    and stamp.job_revision == job.revision
+    and stamp.wall_revision == wall.revision
 }
 
 // ## Places

@@ -3,10 +3,10 @@
 import ../share/depths { Missing }
 import ../share/details { Name, NoteDetails }
 import ../share/geometry { Rect }
-import ./farmhouse { box, cold_feed, deep_pipe, kitchen_wall, shelf, thick_wall }
+import ./farmhouse { box, cold_feed, deep_pipe, deep_shelf, kitchen_wall, shelf, thick_wall }
 import ./history
 import ./log
-import ./state { Entry, Sighting, Stamp, Version }
+import ./state { Entry, Sighting, Version }
 
 fn note_by(author_id: Str) -> Note {
   Note { wall_id: "wall", number: 1, author_id, recorded_at: Moment.epoch(), details: cold_feed }
@@ -58,6 +58,22 @@ const first_read = Acknowledgement { ..pipe_read, at: Moment.epoch() - 2s }
 const second_read = Acknowledgement { ..pipe_read, at: Moment.epoch() - 1s }
 const reread = Job { ..carls_job, acknowledgements: [second_read], superseded: [first_read] }
 
+const pias_go_ahead = GoAhead {
+  stamp: pipe_read.stamp,
+  title: "Cold feed",
+  giver_id: "pia",
+  at: Moment.epoch(),
+  reason: "Water off first",
+}
+
+const briefed = Job { ..carls_job, acknowledgements: [pipe_read], go_aheads: [pias_go_ahead] }
+const olgas_withdrawal = Withdrawal { person_id: "olga", at: Moment.epoch() - 1s }
+
+const stopped = Job {
+  ..briefed,
+  go_aheads: [GoAhead { ..pias_go_ahead, withdrawal: olgas_withdrawal }],
+}
+
 fn acknowledge(edit db: State, acknowledgements: List<Acknowledgement>) {
   db.jobs.put("shelf", Job { ..carls_job, acknowledgements })
 }
@@ -108,7 +124,18 @@ fn sample_state() -> State {
   db.notes.insert("taken out", Note { ..retired, number: 11 })
   db.notes.insert("far off", Note { ..note_by("pia"), number: 12, details: just_clear })
   db.notes.insert("retired", Note { ..retired, wall_id: "with a retired note" })
-  db.jobs.insert("briefed", Job { ..carls_job, acknowledgements: [pipe_read] })
+  db.notes.insert("rot", Note {
+    ..note_by("pia"),
+    wall_id: "thick",
+    number: 3,
+    details: NoteDetails { ..deep_pipe, kind: :weak_spot },
+  })
+
+  db.jobs.insert("briefed", briefed)
+  db.jobs.insert("stopped", stopped)
+  db.jobs.insert("pia's", Job { ..carls_job, worker_id: "pia" })
+  db.jobs.insert("shallow", Job { ..carls_job, wall_id: "thick", plan: deep_shelf(87) })
+  db.jobs.insert("deep", Job { ..carls_job, wall_id: "thick", plan: deep_shelf(88) })
   db.jobs.insert("reread", reread)
   db.jobs.insert("elsewhere", Job { ..canceled, wall_id: "with a closed job" })
   db.log.insert("first", pias_entry)
@@ -390,8 +417,82 @@ test "an acknowledgement that's given again stays in the record as it was" {
 test "a job keeps one acknowledgement for each note that its worker has read" {
   rule = Rule { words: "keeps one acknowledgement" }
   acknowledgements = List.filled(each(0, 1, 2), pipe_read)
-  expect rule.allows("carl", db => db.jobs.put("briefed", Job { ..carls_job, acknowledgements }))
+  expect rule.allows("carl", db => db.jobs.put("briefed", Job { ..briefed, acknowledgements }))
     == (acknowledgements.size == 1)
+}
+
+fn set_go_aheads(edit db: State, job_id: Str, go_aheads: List<GoAhead>) {
+  expect db.jobs.update(job_id, job => { job.go_aheads = go_aheads })
+}
+
+test "a go-ahead is given by the note's author or an owner, but by no tradesperson for her own job" {
+  rule = Rule { words: "given only by someone who may" }
+  (person, job_id) = (each("pia", "olga", "carl", "eli"), each("shelf", "pia's"))
+  given = GoAhead { ..pias_go_ahead, giver_id: each("pia", "olga", "carl", "eli") }
+  expect rule.allows(person, db => set_go_aheads(edit db, job_id, [given]))
+    == (given.giver_id == person and (person == "olga" or (person == "pia" and job_id == "shelf")))
+}
+
+test "a go-ahead is given once, for a note in the drill's path as it stands" {
+  rule = Rule { words: "in the drill's path" }
+  stamp = pias_go_ahead.stamp
+  wrong = each(
+    GoAhead { ..pias_go_ahead, stamp: Stamp { ..stamp, note_id: "next door" } },
+    GoAhead { ..pias_go_ahead, stamp: Stamp { ..stamp, note_id: "taken out" } },
+    GoAhead { ..pias_go_ahead, stamp: Stamp { ..stamp, note_id: "far off" } },
+    GoAhead { ..pias_go_ahead, stamp: Stamp { ..stamp, note_revision: 2 } },
+    GoAhead { ..pias_go_ahead, stamp: Stamp { ..stamp, job_revision: 2 } },
+    GoAhead { ..pias_go_ahead, stamp: Stamp { ..stamp, wall_revision: 2 } },
+    GoAhead { ..pias_go_ahead, title: "Gas" },
+    GoAhead { ..pias_go_ahead, at: Moment.epoch() + 1s },
+    GoAhead { ..pias_go_ahead, withdrawal: Withdrawal { person_id: "olga", at: Moment.epoch() } },
+  )
+
+  expect not rule.allows("pia", db => set_go_aheads(edit db, "shelf", [wrong]))
+  expect not rule.allows("pia", db => set_go_aheads(edit db, "briefed", [
+    pias_go_ahead,
+    pias_go_ahead,
+  ]))
+  expect not rule.allows("carl", db => db.jobs.put("new", Job {
+    ..carls_job,
+    go_aheads: [pias_go_ahead],
+  }))
+}
+
+test "no go-ahead is given for a weak spot, or for a pipe that's out of reach" {
+  rule = Rule { words: "in the drill's path" }
+  (job_id, note_id) = (each("shallow", "deep"), each("deep", "rot"))
+  given = GoAhead {
+    ..pias_go_ahead,
+    title: "Hot feed",
+    stamp: Stamp { ..pipe_read.stamp, note_id },
+  }
+
+  expect rule.allows("pia", db => set_go_aheads(edit db, job_id, [given]))
+    == (job_id == "deep" and note_id == "deep")
+}
+
+test "a go-ahead stays as it was given, though someone who could give it may withdraw it" {
+  rule = Rule { words: "stays as it was given" }
+  person = each("pia", "olga", "carl")
+  withdrawal = Withdrawal {
+    person_id: each("pia", "olga", "carl"),
+    at: Moment.epoch() + each(0s, 1s),
+  }
+
+  withdrawn = GoAhead { ..pias_go_ahead, withdrawal }
+  expect rule.allows(person, db => set_go_aheads(edit db, "briefed", [withdrawn]))
+    == (person != "carl" and withdrawal == Withdrawal { person_id: person, at: Moment.epoch() })
+  for altered in [
+    GoAhead { ..pias_go_ahead, reason: "Fine" },
+    GoAhead { ..withdrawn, reason: "Fine" },
+  ] {
+    expect not rule.allows(person, db => set_go_aheads(edit db, "briefed", [altered]))
+  }
+
+  expect not rule.allows(person, db => set_go_aheads(edit db, "briefed", []))
+  expect not rule.allows(person, db => set_go_aheads(edit db, "stopped", [pias_go_ahead]))
+  expect not rule.allows(person, db => set_go_aheads(edit db, "stopped", [withdrawn]))
 }
 
 test "a job is marked done only while it's briefed" {
@@ -403,7 +504,7 @@ test "a job is marked done only while it's briefed" {
   }))
 
   expect not rule.allows("carl", db => {
-    db.jobs.put("briefed", Job { ..carls_job, acknowledgements: [pipe_read], stage: :done })
+    db.jobs.put("briefed", Job { ..briefed, stage: :done })
     db.notes.put("new", Note { ..note_by("carl"), number: 2 })
   })
 }

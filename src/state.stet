@@ -55,6 +55,19 @@ pub data Sighting {
   sounding: Sounding? = none,
 }
 
+// Leave to drill at the pipe or cable in `stamp`. Like an acknowledgement, it lapses once that stamp
+// is out of date.
+pub data GoAhead {
+  stamp: Stamp,
+  title: Text,
+  giver_id: Text,
+  at: Moment,
+  reason: Name,
+  withdrawal: Withdrawal? = none,
+}
+
+pub data Withdrawal { person_id: Text, at: Moment }
+
 pub type Stage = open | done | canceled
 
 pub data Job {
@@ -65,6 +78,7 @@ pub data Job {
   acknowledgements: List<Acknowledgement> = [],  // The latest for each note.
   revision: Int = 1,  // This goes up when its area, its margin or its hole changes.
   superseded: List<Acknowledgement> = [],  // Those that lapsed, and were given again.
+  go_aheads: List<GoAhead> = [],  // Oldest first. Each is known by its position.
 }
 
 pub data JobIndexes { wall: store.Index<Text> }
@@ -187,7 +201,7 @@ pub State is saved_state.Stored {
     proved require kept_history
 
     kept_jobs = tx.keeps_rule(
-      "a job is its worker's, though an owner may cancel it",
+      "a job is its worker's, apart from its go-aheads, though an owner may cancel it",
       rules.jobs_by_worker(before, after, tx),
     )
     proved require kept_jobs
@@ -209,6 +223,18 @@ pub State is saved_state.Stored {
       rules.superseded_are_kept(before, after),
     )
     proved require kept_superseded
+
+    kept_giving = tx.keeps_rule(
+      "a go-ahead is given only by someone who may, for a note in the drill's path that has none",
+      rules.go_aheads_are_due(before, after, tx),
+    )
+    proved require kept_giving
+
+    kept_go_aheads = tx.keeps_rule(
+      "a go-ahead stays as it was given, though someone who could give it may withdraw it",
+      rules.go_aheads_are_kept(before, after, tx),
+    )
+    proved require kept_go_aheads
 
     kept_briefing = tx.keeps_rule(
       "a job is marked done only while it's briefed",

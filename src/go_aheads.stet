@@ -1,0 +1,89 @@
+// Go-aheads, each of which lets a job drill at one pipe or cable that's in its path.
+import calls { Seen }
+import server/backend { Tx, User }
+import ../share/details { Name }
+import ./access
+import ./account
+import ./briefing
+import ./log
+import ./state { Job, Note, Stamp, State, Wall, Withdrawal }
+
+// `position` is its place among its job's.
+pub data GoAhead {
+  key position: Int,
+  note_id: Text,
+  title: Text,
+  giver: Text,
+  at: Moment,
+  reason: Text,
+}
+
+fn shown(db: State, job: Job, position: Int) -> GoAhead {
+  given = job.go_aheads[position]
+  GoAhead {
+    position,
+    note_id: given.stamp.note_id,
+    title: given.title,
+    giver: account.name_of(db, given.giver_id),
+    at: given.at,
+    reason: given.reason,
+  }
+}
+
+pub type Permission = not_needed | waiting | given(GoAhead)
+
+pub fn permission(db: State, wall: Wall, job: Job, note_id: Str, note: Note) -> Permission {
+  if not briefing.is_in_path(wall, job, note) { return :not_needed }
+  position = briefing.find_go_ahead(wall, job, note_id, note) else return :waiting
+  :given(shown(db, job, position))
+}
+
+// `seen` is the stamp that was on the giver's screen, so it never covers a change that they missed.
+export mutation give(
+  user: User,
+  edit db: State,
+  edit tx: Tx,
+  id: Text,
+  seen: Seen<Stamp>,
+  reason: Name,
+) {
+  var job = access.job(db, user, id, :read)
+  wall = access.wall(db, user, job.wall_id)
+  note_id = seen.value.note_id
+  note = access.note_to_decide_on(db, user, job, note_id)
+  if not briefing.is_in_path(wall, job, note) {
+    fail calls.invalid("That note isn't in the drill's path, so it needs no go-ahead.")
+  }
+
+  stamp = briefing.stamp(wall, job, note_id, note)
+  seen.check_unchanged(stamp)
+  if briefing.find_go_ahead(wall, job, note_id, note) is not none {
+    fail calls.invalid("That note already has a go-ahead, so yours wasn't saved.")
+  }
+
+  title = note.details.title
+  job.go_aheads.push(state.GoAhead { stamp, title, giver_id: tx.user_id, at: tx.now, reason })
+  db.jobs.put(id, job)
+  deed = "gave “{job.plan.title}” a go-ahead at “{title}”: {reason}"
+  log.write(edit db, edit tx, job.wall_id, :job(id), deed)
+}
+
+// It goes by position, so a late call can't withdraw one that has been given since.
+export mutation withdraw(user: User, edit db: State, edit tx: Tx, id: Text, position: Int) {
+  var job = access.job(db, user, id, :read)
+  wall = access.wall(db, user, job.wall_id)
+  given = copy job.go_aheads.get(position) else fail calls.not_found("There's no such go-ahead.")
+  note = access.note_to_decide_on(db, user, job, given.stamp.note_id)
+  if given.withdrawal is not none {
+    fail calls.invalid("That go-ahead has already been withdrawn.")
+  }
+
+  if given.stamp != briefing.stamp(wall, job, given.stamp.note_id, note) {
+    fail calls.invalid("That go-ahead has already lapsed.")
+  }
+
+  job.go_aheads[position].withdrawal = Withdrawal { person_id: tx.user_id, at: tx.now }
+  db.jobs.put(id, job)
+  deed = "withdrew the go-ahead for “{job.plan.title}” at “{given.title}”"
+  log.write(edit db, edit tx, job.wall_id, :job(id), deed)
+}

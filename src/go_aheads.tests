@@ -1,0 +1,128 @@
+import calls { Edit }
+import server/scenarios
+import ../share/details { JobPlan }
+import ./account { joined }
+import ./farmhouse { Site, box, deep_shelf, job_by_deep_pipe, owner, race }
+import ./jobs
+import ./main { play }
+
+with scenarios
+
+const shelf = deep_shelf(100)
+
+// The pipe's standing go-ahead.
+fn standing(site: Site) -> Text? {
+  :given(given) = site.hazards()[0].permission else return none
+  "{given.giver}: {given.reason}"
+}
+
+fn deeds(site: Site) -> List<Text> {
+  site.carl.send(Server.log.page(none)).lines.map(line => "{line.person} {line.deed}")
+}
+
+test "only a note's author or an owner gives or withdraws a go-ahead, and each is logged" {
+  play(() => {
+    (site, eli) = (job_by_deep_pipe(shelf), joined("eli"))
+    for other in [copy site.carl, copy eli] {
+      expect site.give(other) fails e and e.kind is :forbidden
+    }
+
+    site.give(site.pia)
+    for other in [copy site.carl, eli] {
+      expect site.withdraw(other, 0) fails e and e.kind is :forbidden
+    }
+
+    expect standing(site) == "pia: Water off first"
+
+    site.withdraw(owner(), 0)
+    site.give(owner(), reason: "Pipe drained")
+    expect standing(site) == "Owner: Pipe drained"
+    site.withdraw(site.pia, 1)
+    expect standing(site) is none
+      and deeds(site)[..5] == [
+        "pia withdrew the go-ahead for “Shelf” at “Hot feed”",
+        "Owner gave “Shelf” a go-ahead at “Hot feed”: Pipe drained",
+        "Owner withdrew the go-ahead for “Shelf” at “Hot feed”",
+        "pia gave “Shelf” a go-ahead at “Hot feed”: Water off first",
+        "carl posted the job “Shelf”",
+      ]
+  })
+}
+
+test "a tradesperson gives no go-ahead for her own job, even at her own note, but an owner may" {
+  play(() => {
+    carls = job_by_deep_pipe(shelf)
+    pias = Site { ..carls, job_id: carls.pia.send(Server.jobs.post(carls.wall_id, shelf)) }
+    refusal = "You can't give or withdraw a go-ahead for your own job."
+    expect pias.give(pias.pia) fails e and e.message == refusal
+    pias.give(owner())
+    expect pias.withdraw(pias.pia, 0) fails e and e.message == refusal
+
+    olgas = Site { ..carls, job_id: owner().send(Server.jobs.post(carls.wall_id, shelf)) }
+    olgas.give(owner())
+    expect standing(olgas) == "Owner: Water off first" and standing(carls) is none
+  })
+}
+
+test "a go-ahead for a job as it no longer stands saves nothing" {
+  play(() => {
+    site = job_by_deep_pipe(shelf)
+    late = Server.go_aheads.give(site.job_id, Seen.of(site.hazards()[0].stamp), "Water off first")
+    _ = site.carl.send(Server.jobs.change(site.job_id, Edit.of(shelf, deep_shelf(120))))
+    expect site.pia.send(late) fails e and e.code == "changed_elsewhere"
+    expect standing(site) is none and deeds(site)[0] == "carl changed the job “Shelf”"
+  })
+}
+
+test "a pipe that's 1 mm from the area, or out of reach, takes no go-ahead" {
+  play(() => {
+    site = job_by_deep_pipe(
+      each(JobPlan { ..shelf, area: box(:back, 2577, 1200, 400, 50) }, deep_shelf(87))
+    )
+    expect site.hazards()[0].permission is :not_needed
+    expect site.give(owner()) fails e and e.message.contains("isn't in the drill's path")
+  })
+}
+
+test "a closed job takes no go-ahead, and none of its own is withdrawn" {
+  play(() => {
+    site = job_by_deep_pipe(shelf)
+    is_given = each(false, true)
+    if is_given { site.give(site.pia) }
+    site.carl.send(Server.jobs.cancel(site.job_id, Seen.of(shelf)))
+    expect site.give(owner()) fails e and e.message == "That job has been canceled."
+    if is_given {
+      expect site.withdraw(owner(), 0) fails e and e.message == "That job has been canceled."
+    }
+  })
+}
+
+test "a late withdrawal leaves a newer go-ahead standing" {
+  play(() => {
+    site = job_by_deep_pipe(shelf)
+    site.give(site.pia)
+    site.withdraw(site.pia, 0)
+    site.give(site.pia)
+    _ = site.carl.send(Server.jobs.change(site.job_id, Edit.of(shelf, deep_shelf(120))))
+    site.give(owner(), reason: "Pipe drained")
+    expect site.withdraw(owner(), 0) fails e and e.message.contains("already been withdrawn")
+    expect site.withdraw(owner(), 1) fails e and e.message.contains("already lapsed")
+    for unknown in [-1, 3] {
+      expect site.withdraw(owner(), unknown) fails e and e.kind is :not_found
+    }
+
+    expect standing(site) == "Owner: Pipe drained"
+  })
+}
+
+test "of two go-aheads at once, one stands and the other's giver is told" {
+  set_time_limit(120s)
+  play(() => {
+    site = job_by_deep_pipe(shelf)
+    (givers, seen) = ([copy site.pia, owner()], Seen.of(site.hazards()[0].stamp))
+    replies = race(2, i => givers[i].post_call(Server.go_aheads.give(site.job_id, seen, "{i}")))
+    first = if replies[0].status() == 200 { 0 } else { 1 }
+    expect standing(site) == ["pia: 0", "Owner: 1"][first]
+    expect replies[1 - first].contains("already has a go-ahead")
+  })
+}
