@@ -141,6 +141,9 @@ dialog p { white-space: pre-line }
 .verdict :is(svg, strong) { color: var(--ink) }
 .caption { margin-top: .75rem; padding-top: .75rem; border-top: 1px solid var(--border) }
 .note .row { margin-top: .375rem }
+.go-ahead { display: grid; gap: .375rem; margin-top: .5rem; padding-top: .625rem; border-top: 1px solid var(--border) }
+.go-ahead form { gap: .5rem }
+.go-ahead button { justify-self: end }
 
 /* Lists of jobs */
 .jobs a { color: inherit; font-weight: 600; text-decoration-color: var(--border) }

@@ -108,6 +108,12 @@ pub fn go_ahead_refusal(user: User, job: Job, note: Note) -> Str? {
   )
 }
 
+// Whether the note's author may, even without being an owner.
+pub fn author_may_decide(job: Job, note: Note) -> Bool {
+  is_worker = job.worker_id == note.author_id
+  go_ahead_rules(job.stage, by_owner: false, is_worker: is_worker, is_author: true) is none
+}
+
 table go_ahead_rules(stage: Stage, by_owner: Bool, is_worker: Bool, is_author: Bool) -> Str? {
   :done     | _     | _     | _     => "That job has already been marked done."
   :canceled | _     | _     | _     => "That job has been canceled."

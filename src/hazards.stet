@@ -16,7 +16,16 @@ import ./walls { Wall }
 // A hazard's acknowledgement has `lapsed` if the note, the job or the wall has changed since.
 pub type Standing = unread | lapsed | acknowledged
 
-pub data Hazard { note: Note, stamp: Stamp, gap: Int, sounding: Sounding, standing: Standing, permission: Permission }
+pub data Hazard {
+  note: Note,
+  stamp: Stamp,
+  gap: Int,
+  sounding: Sounding,
+  standing: Standing,
+  permission: Permission,
+  may_decide: Bool,  // Whether the user may give or withdraw its go-ahead.
+  author_may_decide: Bool,
+}
 
 pub data Briefing {
   job: Job,
@@ -96,6 +105,8 @@ export query for_job(user: User, db: State, id: Text) -> Briefing {
     sounding: job.plan.sounding(note.details, wall.details.size),
     standing: standing(wall, job, note_id, note),
     permission: go_aheads.permission(db, wall, job, note_id, note),
+    may_decide: access.go_ahead_refusal(user, job, note) is none,
+    author_may_decide: access.author_may_decide(job, note),
   })
 
   further_off = notes.on_wall(user, db, job.wall_id).filter(note => {

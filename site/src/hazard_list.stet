@@ -4,6 +4,7 @@ import icons { Icon }
 import ../../src/hazards { Briefing, Hazard }
 import ../../src/jobs { Job }
 import ./contact
+import ./go_ahead_parts { GoAheadControls }
 import ./note_parts { NoteSummary }
 import ./rooms
 import ./words
@@ -119,6 +120,7 @@ view HazardRow(hazard: Hazard, job: Job, may_acknowledge: Bool) {
         <span class="status danger end">"Not acknowledged"</span>
       }
     </div>
+    <GoAheadControls hazard={hazard} job_id={job.id}/>
   </NoteSummary>
 }
 

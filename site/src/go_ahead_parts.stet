@@ -1,0 +1,47 @@
+// How go-aheads appear, and are given and withdrawn.
+import calls
+import ../../src/go_aheads
+import ../../src/hazards { Hazard }
+import ./layout { Field }
+
+pub fn possible_givers(hazard: Hazard) -> Text {
+  if hazard.author_may_decide { "{hazard.note.author} or an owner" } else { "an owner" }
+}
+
+// A hazard's go-ahead, if it needs one.
+pub view GoAheadControls(hazard: Hazard, job_id: Text) {
+  live decision = calls.deciding_on(hazard.stamp)
+  live title = hazard.note.details.title
+
+  if hazard.permission is not :not_needed {
+    <div class="go-ahead">
+      <p class="danger"><strong>"In the drill's path"</strong></p>
+      if hazard.permission is :given(given) {
+        <p>"Go-ahead from {given.giver}: “{given.reason}”"</p>
+        if hazard.may_decide {
+          <button
+            aria-label="Withdraw the go-ahead for {@title}"
+            on.click={await Server.go_aheads.withdraw(job_id, given.position)}
+          >
+            "Withdraw the go-ahead"
+          </button>
+        }
+      } else {
+        <p>"Needs a go-ahead from {possible_givers(hazard)}."</p>
+        if hazard.may_decide {
+          <form on.submit={await Server.go_aheads.give(job_id, @decision.seen, form)}>
+            <Field
+              label="Reason"
+              aria-label="Reason to drill at {@title}"
+              name="reason"
+              placeholder="Water off first"
+              autocomplete="off"
+              required
+            />
+            <button aria-label="Give a go-ahead for {@title}">"Give a go-ahead"</button>
+          </form>
+        }
+      }
+    </div>
+  }
+}

@@ -1,0 +1,110 @@
+import calls { Edit }
+import test_tabs { BrowserTab, css }
+import server/scenarios { becomes_true, wait }
+import ./account { joined }
+import ./farmhouse { deep_shelf, job_by_deep_pipe, owner }
+import ./jobs
+import ./main { play }
+
+with scenarios, test_tabs
+
+const shelf = deep_shelf(100)
+
+fn give_in(tab: BrowserTab, reason: Str, title: Str = "Hot feed") {
+  tab.type("Reason to drill at {title}", reason)
+  tab.click("Give a go-ahead for {title}")
+}
+
+fn go_ahead_lines(tab: BrowserTab) -> List<Text> { tab.texts(css(".go-ahead > :is(p, button)")) }
+
+const in_path = "In the drill's path"
+
+test "a job's page says who can give a go-ahead, and offers it only to them" {
+  set_time_limit(120s)
+  play(() => {
+    site = job_by_deep_pipe(shelf)
+    people = [
+      (copy site.carl, false),
+      (joined("eli"), false),
+      (copy site.pia, true),
+      (owner(), true),
+    ]
+    for (person, may_give) in people {
+      tab = site.open_as(person)
+      expect go_ahead_lines(tab) == [in_path, "Needs a go-ahead from pia or an owner."]
+      expect tab.is_visible("Give a go-ahead for Hot feed") == may_give
+    }
+
+    site.give(site.pia)
+    for (person, may_withdraw) in people {
+      tab = site.open_as(person)
+      expect tab.is_visible("Go-ahead from pia: “Water off first”")
+      expect tab.is_visible("Withdraw the go-ahead for Hot feed") == may_withdraw
+    }
+
+    own = site.pia.open_tab("/jobs/{site.pia.send(Server.jobs.post(site.wall_id, shelf))}")
+    expect go_ahead_lines(own) == [in_path, "Needs a go-ahead from an owner."]
+    expect not own.is_visible("Give a go-ahead for Hot feed")
+  })
+}
+
+test "a go-ahead takes a reason of up to 80 characters, and is saved once if its reply is lost" {
+  set_time_limit(120s)
+  play(() => {
+    site = job_by_deep_pipe(shelf)
+    tab = site.open_as(site.pia)
+    for reason in [" ", "é".repeat(81)] {
+      give_in(tab, reason)
+      expect site.hazards()[0].permission is :waiting
+    }
+
+    expect tab.is_visible("Enter a few words, up to 80 characters.")
+    tab.set_network(:lost_reply(1))
+    give_in(tab, "é".repeat(80))
+    wait(45s)
+    expect go_ahead_lines(tab)
+      == [in_path, "Go-ahead from pia: “{"é".repeat(80)}”", "Withdraw the go-ahead"]
+    expect not tab.has_text(css("body"), "already has a go-ahead")
+
+    tab.click("Withdraw the go-ahead for Hot feed")
+    expect site.hazards()[0].permission is :waiting
+      and tab.value("Reason to drill at Hot feed") == ""
+  })
+}
+
+test "a hole that's deepened while someone is looking stops their go-ahead, shown yet or not" {
+  set_time_limit(120s)
+  play(() => {
+    site = job_by_deep_pipe(shelf)
+    tab = site.open_as(site.pia)
+    tab.type("Reason to drill at Hot feed", "Water off first")
+    deepening = Server.jobs.change(site.job_id, Edit.of(shelf, deep_shelf(120)))
+    if each(false, true) {
+      _ = site.carl.send(deepening)
+      expect becomes_true(15s, () => tab.is_visible("Within reach of a hole of 120 mm."))
+      tab.click("Give a go-ahead for Hot feed")
+    } else {
+      tab.set_network(:late_request(2s))
+      tab.click("Give a go-ahead for Hot feed")
+      _ = site.carl.send(deepening)
+    }
+
+    wait(10s)
+    expect tab.has_text(css("body"), "has changed since")
+      and site.hazards()[0].permission is :waiting
+  })
+}
+
+test "someone whose go-ahead comes second is told that their condition wasn't saved" {
+  set_time_limit(120s)
+  play(() => {
+    site = job_by_deep_pipe(shelf)
+    tab = site.open_as(site.pia)
+    tab.set_network(each(:late_request(2s), :late_request(100ms)))
+    give_in(tab, "Water off first")
+    site.give(owner(), reason: "Fine by me")
+    wait(5s)
+    expect tab.is_visible("Go-ahead from Owner: “Fine by me”")
+    expect tab.has_text(css("body"), "already has a go-ahead, so yours wasn't saved")
+  })
+}
