@@ -100,9 +100,9 @@ pub proof fn sides_agree(depth: Depth, measured_from: Face, wall: WallSize, inse
   }
 }
 
-// This is the harm to rule out. A worker who reads "out of reach" has given a hole, and the note has
-// a depth. Wherever the tip of the bit then is, no part of the note is within 10 mm of it, going by
-// the note's own face.
+// This is the harm to rule out. A worker who reads "out of reach" has given a hole, and the note
+// has a depth. Wherever the tip of the bit then is, no part of the note is within 10 mm of it,
+// going by the note's own face.
 pub proof fn bit_stops_short(
   depth: Depth?,
   measured_from: Face,

@@ -1,5 +1,6 @@
-// Which notes a job's worker has to acknowledge, and whether they have. Being briefed is never
-// saved. It's worked out from the notes each time, so no change can forget to take it away.
+// Which notes a job's worker has to acknowledge, which need a go-ahead, and what's still missing.
+// Being briefed is never saved. It's worked out from the notes each time, so no change can forget
+// to take it away.
 import ../share/geometry
 import ./state { Job, Note, Stamp, State, Wall }
 
@@ -39,6 +40,10 @@ pub fn find_go_ahead(wall: Wall, job: Job, note_id: Str, note: Note) -> Int? {
   job.go_aheads.find_where(given => given.stamp == current and given.withdrawal is none)
 }
 
+pub fn awaits_go_ahead(wall: Wall, job: Job, note_id: Str, note: Note) -> Bool {
+  is_in_path(wall, job, note) and find_go_ahead(wall, job, note_id, note) is none
+}
+
 // The notes that a job's briefing lists, each with its id.
 pub fn nearby_notes(db: State, wall: Wall, job: Job) -> List<(Text, Note)> {
   claim every id: Text {
@@ -53,15 +58,32 @@ pub fn nearby_notes(db: State, wall: Wall, job: Job) -> List<(Text, Note)> {
   on_wall.filter(((_, note)) => is_nearby(wall, job, note))
 }
 
-pub fn is_briefed(db: State, wall: Wall, job: Job) -> Bool {
-  claim result == every id: Text {
+pub type Readiness = needs_acknowledging | needs_go_ahead | briefed
+
+pub fn readiness(db: State, wall: Wall, job: Job) -> Readiness {
+  claim (result is :needs_acknowledging) == any id: Text {
+    db.notes.row(id) is some(note)
+      and is_nearby(wall, job, note)
+      and not is_acknowledged(wall, job, id, note)
+  }
+
+  claim (result is :briefed) == every id: Text {
     if db.notes.row(id) is some(note) and is_nearby(wall, job, note) {
-      is_acknowledged(wall, job, id, note)
+      is_acknowledged(wall, job, id, note) and not awaits_go_ahead(wall, job, id, note)
     }
   }
 
-  nearby_notes(db, wall, job).all(((id, note)) => is_acknowledged(wall, job, id, note))
+  nearby = nearby_notes(db, wall, job)
+  if not nearby.all(((id, note)) => is_acknowledged(wall, job, id, note)) {
+    :needs_acknowledging
+  } else if nearby.any(((id, note)) => awaits_go_ahead(wall, job, id, note)) {
+    :needs_go_ahead
+  } else {
+    :briefed
+  }
 }
+
+pub fn is_briefed(db: State, wall: Wall, job: Job) -> Bool { readiness(db, wall, job) is :briefed }
 
 // This is the harm to rule out, in terms that share no helper with this module. A note is in force
 // within the margin, and whatever the worker has acknowledged was another note, or came before a
@@ -73,6 +95,33 @@ pub proof fn unread_note_ends_briefing(db: State, wall: Wall, job: Job, id: Text
   )
   require every given in job.acknowledgements {
     given.stamp.note_id != id
+      or given.stamp.note_revision < note.revision
+      or given.stamp.job_revision < job.revision
+      or given.stamp.wall_revision < wall.revision
+  }
+
+  claim not is_briefed(db, wall, job)
+}
+
+// This is the harm to rule out for a drill. A pipe or cable in force touches the area. No figures
+// show that the hole stops short of it, and each go-ahead was for another note, has been withdrawn
+// or came before a change. Then the job doesn't count as briefed, whatever its worker has
+// acknowledged.
+pub proof fn pipe_in_path_ends_briefing(db: State, wall: Wall, job: Job, id: Text, note: Note) {
+  require db.notes.row(id) == note and note.wall_id == job.wall_id and note.why_retired is none
+  require note.details.kind is not :weak_spot
+  require geometry.is_within_margin(note.details.place, job.plan.area, 0, wall.details.size)
+  require if job.plan.hole is some(hole) and note.details.depth is some(depth) {
+    if note.details.place.face == job.plan.area.face {
+      depth.start <= hole + 10
+    } else {
+      if wall.details.size.thickness is some(thickness) { thickness <= depth.end + hole + 10 }
+    }
+  }
+
+  require every given in job.go_aheads {
+    given.stamp.note_id != id
+      or given.withdrawal is not none
       or given.stamp.note_revision < note.revision
       or given.stamp.job_revision < job.revision
       or given.stamp.wall_revision < wall.revision

@@ -1,6 +1,6 @@
 import ../share/details { NoteDetails }
 import ./farmhouse { box, cold_feed, kitchen_wall, shelf }
-import ./state { Acknowledgement }
+import ./state { Acknowledgement, GoAhead }
 
 const wall = Wall { details: kitchen_wall }
 
@@ -12,11 +12,25 @@ const pipe = Note {
   details: cold_feed,
 }
 
-// Carl's shelf, for which he has acknowledged the pipe.
+// Carl's shelf, for which he has acknowledged the pipe and has a go-ahead.
 fn briefed_job() -> Job {
   seen = Stamp { note_id: "pipe", note_revision: 1, job_revision: 1, wall_revision: 1 }
   given = Acknowledgement { stamp: seen, title: "Cold feed", at: Moment.epoch() }
-  Job { wall_id: "wall", worker_id: "carl", plan: shelf, acknowledgements: [given] }
+  go_ahead = GoAhead {
+    stamp: seen,
+    title: "Cold feed",
+    giver_id: "pia",
+    at: Moment.epoch(),
+    reason: "Dry",
+  }
+
+  Job {
+    wall_id: "wall",
+    worker_id: "carl",
+    plan: shelf,
+    acknowledgements: [given],
+    go_aheads: [go_ahead],
+  }
 }
 
 fn house_with(note: Note) -> State {
@@ -50,10 +64,17 @@ test "a new note ends a briefing only if it's in force, on that wall and within 
   expect is_briefed(db, wall, briefed_job()) == stays_briefed
 }
 
-test "an acknowledgement lapses when the note, the job or the wall is revised" {
-  expect not is_briefed(house_with(Note { ..pipe, revision: 2 }), wall, briefed_job())
-  expect not is_briefed(house_with(pipe), wall, Job { ..briefed_job(), revision: 2 })
-  expect not is_briefed(house_with(pipe), Wall { ..wall, revision: 2 }, briefed_job())
+test "an acknowledgement and a go-ahead each lapse when the note, the job or the wall is revised" {
+  (note, revised_wall, job) = each(
+    (Note { ..pipe, revision: 2 }, wall, briefed_job()),
+    (pipe, wall, Job { ..briefed_job(), revision: 2 }),
+    (pipe, Wall { ..wall, revision: 2 }, briefed_job()),
+  )
+
+  expect readiness(house_with(note), revised_wall, job) is :needs_acknowledging
+  var reread = copy job
+  reread.acknowledgements[0].stamp = stamp(revised_wall, job, "pipe", note)
+  expect readiness(house_with(note), revised_wall, reread) is :needs_go_ahead
 }
 
 test "a job with nothing nearby is briefed" {

@@ -1,7 +1,7 @@
 // A page that isn't hearing from the server can't know of a new note, so it mustn't say "Briefed".
 import test_tabs { BrowserTab, css }
 import server/scenarios { becomes_true, consistently, kill, start, wait }
-import ./farmhouse { Site, acknowledge_all, cold_feed, shelf_behind_pipe }
+import ./farmhouse { Site, brief, cold_feed, shelf_behind_pipe }
 import ./main { play }
 import ./notes
 import ./jobs
@@ -12,7 +12,7 @@ with scenarios, test_tabs
 type Screen = home | wall | all_jobs | briefing
 
 fn open_briefed(site: Site, screen: Screen) -> BrowserTab {
-  acknowledge_all(site.carl, site.job_id)
+  brief(site.carl, site.job_id)
   site.carl.open_tab(match screen {
     :home => "/"
     :wall => "/walls/{site.wall_id}"

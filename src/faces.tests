@@ -161,7 +161,7 @@ test "a closed job's record is from its worker's side, whichever that is" {
   play(() => {
     sight = each(kitchen, pantry)
     scene = set_up(sight)
-    farmhouse.acknowledge_all(scene.olga, scene.job_id)
+    farmhouse.brief(scene.olga, scene.job_id)
     tab = scene.olga.open_tab("/jobs/{scene.job_id}")
     tab.click("Mark done")
     tab.click("It's finished")

@@ -96,6 +96,12 @@ pub fn give_all(client: TestClient, job_id: Str, reason: Name = "Water off first
   }
 }
 
+// The worker acknowledges every note, and an owner gives every go-ahead.
+pub fn brief(worker: TestClient, job_id: Str) {
+  acknowledge_all(worker, job_id)
+  give_all(owner(), job_id)
+}
+
 pub data Site { pia: TestClient, carl: TestClient, wall_id: Text, note_id: Text, job_id: Text }
 
 // Pia the plumber has recorded the cold feed, and Carl the carpenter has posted his shelf.

@@ -1,10 +1,12 @@
 import calls { Edit }
 import test_tabs { BrowserTab, css }
 import server/scenarios { becomes_true, wait }
+import ../share/details { NoteDetails }
 import ./account { joined }
-import ./farmhouse { deep_shelf, job_by_deep_pipe, owner }
+import ./farmhouse { acknowledge_all, deep_shelf, job_by_deep_pipe, owner }
 import ./jobs
 import ./main { play }
+import ./notes
 
 with scenarios, test_tabs
 
@@ -106,5 +108,55 @@ test "someone whose go-ahead comes second is told that their condition wasn't sa
     wait(5s)
     expect tab.is_visible("Go-ahead from Owner: “Fine by me”")
     expect tab.has_text(css("body"), "already has a go-ahead, so yours wasn't saved")
+  })
+}
+
+test "a job that lacks only a go-ahead says so on every screen, and isn't green" {
+  set_time_limit(120s)
+  play(() => {
+    site = job_by_deep_pipe(each(deep_shelf(88), deep_shelf(none)))
+    tab = site.open_as(site.carl)
+    tab.click("Acknowledge Hot feed")
+    expect tab.texts(css(".verdict.stop :is(p, li)"))
+      == ["Needs a go-ahead. Don't drill yet.", "Hot feed, from pia or an owner"]
+    expect tab.is_disabled("Mark done") and tab.texts(css("nav .badge")) == ["1"]
+    screens: List<(Text, List<Text>)> = [
+      ("/jobs", ["Needs a go-ahead"]),
+      ("/walls/{site.wall_id}", ["Needs a go-ahead"]),
+      ("/", ["Needs a go-ahead", "1 job needs a go-ahead"]),
+    ]
+
+    for (address, badges) in screens {
+      tab.visit(address)
+      expect tab.texts(css("main .badge.danger")) == badges and tab.count(css(".success")) == 0
+    }
+  })
+}
+
+test "a briefed job's verdict has each go-ahead's condition, until one is withdrawn" {
+  set_time_limit(120s)
+  play(() => {
+    site = job_by_deep_pipe(shelf)
+    lights = NoteDetails { ..farmhouse.deep_pipe, kind: :cable, title: "Lights" }
+    _ = site.pia.send(Server.notes.add(site.wall_id, lights))
+    acknowledge_all(site.carl, site.job_id)
+    (tab, office) = (site.open_as(site.carl), site.open_as(owner()))
+    give_in(office, "Breaker 4 off", title: "Lights")
+    site.give(site.pia)
+    expect becomes_true(
+      15s,
+      () => tab.texts(css(".verdict:not(.stop) :is(p, li)")) == [
+        "Briefed. Every note within the margin is acknowledged.",
+        "Go-ahead at Hot feed from pia: “Water off first”",
+        "Go-ahead at Lights from Owner: “Breaker 4 off”",
+      ],
+    )
+
+    office.click("Withdraw the go-ahead for Lights")
+    expect becomes_true(
+      15s,
+      () => tab.texts(css(".verdict.stop li")) == ["Lights, from pia or an owner"],
+    )
+    expect tab.count(css(".status.success", text: "Acknowledged")) == 2
   })
 }

@@ -1,10 +1,12 @@
 import calls { Edit }
 import server/scenarios
-import ../share/details { JobPlan }
+import ../share/details { JobPlan, NoteDetails }
 import ./account { joined }
-import ./farmhouse { Site, box, deep_shelf, job_by_deep_pipe, owner, race }
+import ./farmhouse { Site, acknowledge_all, box, brief, deep_shelf, job_by_deep_pipe, owner, race }
 import ./jobs
+import ./notes
 import ./main { play }
+import ./hazards
 
 with scenarios
 
@@ -124,5 +126,106 @@ test "of two go-aheads at once, one stands and the other's giver is told" {
     first = if replies[0].status() == 200 { 0 } else { 1 }
     expect standing(site) == ["pia: 0", "Owner: 1"][first]
     expect replies[1 - first].contains("already has a go-ahead")
+  })
+}
+
+// ## Being briefed
+
+test "a job needs both the acknowledgement and the go-ahead, in either order" {
+  play(() => {
+    site = job_by_deep_pipe(each(deep_shelf(88), deep_shelf(none)))
+    if each(false, true) {
+      site.give(site.pia)
+      expect site.status() is :not_briefed
+      acknowledge_all(site.carl, site.job_id)
+    } else {
+      acknowledge_all(site.carl, site.job_id)
+      expect site.status() is :needs_go_ahead
+      site.give(site.pia)
+    }
+
+    expect site.status() is :briefed
+    site.withdraw(owner(), 0)
+    expect site.status() is :needs_go_ahead and site.hazards()[0].standing is :acknowledged
+    plan = site.carl.send(Server.hazards.for_job(site.job_id)).job.plan
+    expect site.carl.send(Server.jobs.finish(site.job_id, Seen.of(plan))) fails e
+      and e.message == "A pipe or cable in the drill's path needs a go-ahead."
+  })
+}
+
+test "a go-ahead outlasts a new title, but lapses for good with the wall's thickness" {
+  play(() => {
+    site = job_by_deep_pipe(shelf)
+    brief(site.carl, site.job_id)
+    retitling = Edit.of(shelf, JobPlan { ..shelf, title: "Spice rack" })
+    _ = site.carl.send(Server.jobs.change(site.job_id, retitling))
+    expect site.status() is :briefed
+
+    farmhouse.set_thickness(site.wall_id, 200)
+    expect site.status() is :not_briefed and standing(site) is none
+    acknowledge_all(site.carl, site.job_id)
+    expect site.status() is :briefed
+
+    farmhouse.set_thickness(site.wall_id, 150)
+    expect site.status() is :not_briefed
+    acknowledge_all(site.carl, site.job_id)
+    expect site.status() is :needs_go_ahead
+  })
+}
+
+test "a wall with no thickness leaves a pipe from its other side in the path of any hole" {
+  play(() => {
+    site = job_by_deep_pipe(deep_shelf(10), wall: farmhouse.kitchen_wall)
+    acknowledge_all(site.carl, site.job_id)
+    expect site.status() is :needs_go_ahead
+  })
+}
+
+test "a pipe or a cable that touches the area needs a go-ahead, and a weak spot doesn't" {
+  play(() => {
+    touching = JobPlan { ..shelf, area: box(:back, 2578, 1200, 400, 50) }
+    (site, eli) = (job_by_deep_pipe(touching), joined("eli"))
+    acknowledge_all(site.carl, site.job_id)
+    expect site.status() is :needs_go_ahead
+    clear = JobPlan { ..shelf, area: box(:back, 2577, 1200, 400, 50) }
+    _ = site.carl.send(Server.jobs.change(site.job_id, Edit.of(touching, clear)))
+    acknowledge_all(site.carl, site.job_id)
+    expect site.status() is :briefed
+
+    rot = NoteDetails { kind: :weak_spot, title: "Rot", place: box(:back, 2600, 1210, 20, 20) }
+    _ = eli.send(Server.notes.add(site.wall_id, rot))
+    cable_id = eli.send(Server.notes.add(site.wall_id, NoteDetails { ..rot, kind: :cable }))
+    expect site.hazards().map(it => it.standing) == [:unread, :unread, :acknowledged]
+    expect site.hazards().map(it => it.permission) == [:not_needed, :waiting, :not_needed]
+    acknowledge_all(site.carl, site.job_id)
+    expect site.status() is :needs_go_ahead
+    expect site.give(eli) fails e and e.message.contains("isn't in the drill's path")
+    expect farmhouse.give_all(site.pia, site.job_id) fails e and e.kind is :forbidden
+
+    match each(0..3) {
+      0 => farmhouse.give_all(eli, site.job_id)
+      1 => farmhouse.give_all(owner(), site.job_id)
+      else => farmhouse.retire(eli, cable_id)
+    }
+
+    expect site.status() is :briefed
+  })
+}
+
+test "a job that races a withdrawal is marked done only if it gets there first" {
+  set_time_limit(120s)
+  play(() => {
+    site = job_by_deep_pipe(shelf)
+    brief(site.carl, site.job_id)
+    replies = race(2, i => match i {
+      0 => site.carl.post_call(Server.jobs.finish(site.job_id, Seen.of(shelf)))
+      else => site.pia.post_call(Server.go_aheads.withdraw(site.job_id, 0))
+    })
+
+    if replies[0].status() == 200 {
+      expect site.status() is :done and replies[1].contains("already been marked done")
+    } else {
+      expect site.status() is :needs_go_ahead and replies[0].contains("needs a go-ahead")
+    }
   })
 }

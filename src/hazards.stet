@@ -87,9 +87,14 @@ export query for_job(user: User, db: State, id: Text) -> Briefing {
   }
 
   // The verdict at the top of the page never disagrees with the list below it.
-  claim if succeeds and result.job.status is :briefed | :not_briefed {
-    (result.job.status is :briefed)
+  claim if succeeds and result.job.status is not :done | :canceled {
+    (result.job.status is :needs_go_ahead | :briefed)
       == every hazard in result.hazards { hazard.standing is :acknowledged }
+  }
+
+  claim if succeeds and result.job.status is :needs_go_ahead | :briefed {
+    (result.job.status is :briefed)
+      == every hazard in result.hazards { hazard.permission is not :waiting }
   }
 
   claim if succeeds {
@@ -150,7 +155,10 @@ spec fn Hazard.is_true_to(self, db: State, job_id: Str) -> Bool {
   note = db.notes.row(@note.id) else return false
   wall = db.walls.row(job.wall_id) else return false
   @note.is_copy_of(note)
-    and @sounding == depths.sounding(note.details.depth, note.details.place.face, job.plan.hole, job.plan.area.face, wall.details.size)
+    and @sounding == depths.sounding(
+      note.details.depth, note.details.place.face, job.plan.hole, job.plan.area.face,
+      wall.details.size,
+    )
     and gap_to(db, job_id, @note.id) == @gap
     and @stamp.note_id == @note.id
     and is_current(@stamp, db, job_id)

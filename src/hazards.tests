@@ -2,7 +2,7 @@ import calls { Edit }
 import server/scenarios { kill, start }
 import ../share/details { JobPlan, NoteDetails }
 import ./farmhouse {
-  acknowledge_all, box, cold_feed, owner, race, shelf, shelf_behind_pipe, status_of,
+  acknowledge_all, box, brief, cold_feed, owner, race, shelf, shelf_behind_pipe, status_of,
 }
 import ./main { play }
 
@@ -12,7 +12,7 @@ test "acknowledging every hazard briefs a job, through a restart, and only that 
   play(() => {
     site = shelf_behind_pipe()
     second_job = site.carl.send(Server.jobs.post(site.wall_id, shelf))
-    acknowledge_all(site.carl, site.job_id)
+    brief(site.carl, site.job_id)
     kill()
     start([])
     expect site.status() is :briefed and status_of(site.carl, second_job) is :not_briefed
@@ -35,7 +35,7 @@ test "a changed note has to be read again, but one that's saved as it was doesn'
   play(() => {
     site = shelf_behind_pipe()
     old_stamp = site.hazards()[0].stamp
-    acknowledge_all(site.carl, site.job_id)
+    brief(site.carl, site.job_id)
     _ = site.pia.send(Server.notes.change(site.note_id, Edit.of(cold_feed, cold_feed)))
     expect site.status() is :briefed
 
@@ -63,7 +63,7 @@ test "a retired note can't be acknowledged, and has to be read again if it's bro
 test "moving a job or changing its margin ends its briefing, but renaming it doesn't" {
   play(() => {
     site = shelf_behind_pipe()
-    acknowledge_all(site.carl, site.job_id)
+    brief(site.carl, site.job_id)
     (changed, expected) = each(
       (JobPlan { ..shelf, title: "Spice rack" }, jobs.Status.briefed),
       (JobPlan { ..shelf, margin: 100 }, jobs.Status.not_briefed),
@@ -107,6 +107,7 @@ test "two acknowledgements at once are both kept" {
   play(() => {
     site = shelf_behind_pipe()
     _ = site.pia.send(Server.notes.add(site.wall_id, cold_feed))
+    farmhouse.give_all(site.pia, site.job_id)
     presses = site.hazards().map(it => Server.hazards.acknowledge(site.job_id, Seen.of(it.stamp)))
     expect race(2, i => site.carl.post_call(presses[i])).all(reply => reply.status() == 200)
     expect site.status() is :briefed
@@ -117,7 +118,7 @@ test "a job that races a new note is marked done only if it gets there first" {
   set_time_limit(120s)
   play(() => {
     site = shelf_behind_pipe()
-    acknowledge_all(site.carl, site.job_id)
+    brief(site.carl, site.job_id)
     replies = race(2, i => match i {
       0 => site.carl.post_call(Server.jobs.finish(site.job_id, Seen.of(shelf)))
       else => site.pia.post_call(Server.notes.add(site.wall_id, cold_feed))
@@ -137,7 +138,7 @@ test "a nearby note is saved once and ends the briefing, even if the server or i
   set_time_limit(5m)
   play(() => {
     site = shelf_behind_pipe()
-    acknowledge_all(site.carl, site.job_id)
+    brief(site.carl, site.job_id)
     same_call = site.pia.with_header("idempotency-key", "second-pipe")
     _ = simulate(() => same_call.post_call(Server.notes.add(site.wall_id, cold_feed)))
     _ = same_call.send(Server.notes.add(site.wall_id, cold_feed))

@@ -201,7 +201,7 @@ test "an acknowledgement that was given again is kept too, but is in no briefing
     _ = site.carl.send(Server.jobs.change(site.job_id, Edit.of(carls_shelf, lower)))
     briefing = Server.hazards.for_job(site.job_id)
     expect not site.carl.post_call(briefing).contains("15 mm copper")
-    acknowledge_all(site.carl, site.job_id)
+    farmhouse.brief(site.carl, site.job_id)
     expect not site.carl.post_call(briefing).contains("15 mm copper")
 
     site.carl.send(Server.jobs.finish(site.job_id, Seen.of(lower)))

@@ -2,7 +2,7 @@ import calls { Seen }
 import test_tabs { css }
 import server/scenarios { becomes_true }
 import ../share/details { JobPlan, WallDetails }
-import ./farmhouse { Site, acknowledge_all, add_wall, drawn, kitchen_wall, owner, shelf }
+import ./farmhouse { Site, brief, add_wall, drawn, kitchen_wall, owner, shelf }
 import ./jobs
 import ./main { play }
 
@@ -45,7 +45,7 @@ test "a worker is shown their own open jobs first, and a count of those that are
     expect tab.texts(css(".jobs a")) == ["Jam shelf"]
     expect tab.texts(css("nav .badge")) == ["1"]
     expect tab.texts(css(".wall-card .badge")) == ["1 job not briefed"]
-    acknowledge_all(site.carl, site.job_id)
+    brief(site.carl, site.job_id)
     expect becomes_true(15s, () => tab.texts(css(".badge")) == ["Briefed"])
   })
 }

@@ -2,7 +2,7 @@ import calls { Edit }
 import test_tabs { css }
 import server/scenarios { becomes_true, consistently, wait }
 import ../share/details { JobPlan, NoteDetails }
-import ./farmhouse { acknowledge_all, box, cold_feed, drawn, owner, shelf, shelf_behind_pipe }
+import ./farmhouse { brief, box, cold_feed, drawn, owner, shelf, shelf_behind_pipe }
 import ./jobs
 import ./main { play }
 import ./notes
@@ -23,6 +23,7 @@ test "a briefing is drawn from the worker's side, and lists just what's within t
     rot = NoteDetails { kind: :weak_spot, title: "Rot", place: box(:back, 2200, 1451, 300, 300) }
     for note in [rot, socket] { _ = site.pia.send(Server.notes.add(site.wall_id, note)) }
 
+    site.give(site.pia)
     tab = site.carl.open_tab("/jobs/{site.job_id}")
     expect tab.is_visible("Seen from the Pantry side, with Kitchen behind")
     expect drawn(tab, ".area") == "2200 1100 800 100"
@@ -53,6 +54,7 @@ test "a briefing that's left open warns as soon as someone adds a nearby note" {
   set_time_limit(120s)
   play(() => {
     site = shelf_behind_pipe()
+    site.give(site.pia)
     tab = site.carl.open_tab("/jobs/{site.job_id}")
     tab.set_network(each(:ok, :lost_request(1), :lost_reply(1)))
     tab.click("Acknowledge Cold feed")
@@ -69,7 +71,7 @@ test "a briefing that has lost its network says that it's behind, and warns once
   set_time_limit(120s)
   play(() => {
     site = shelf_behind_pipe()
-    acknowledge_all(site.carl, site.job_id)
+    brief(site.carl, site.job_id)
     tab = site.carl.open_tab("/jobs/{site.job_id}")
     behind = "couldn't be brought up to date"
     expect tab.is_visible("Briefed.") and not tab.has_text(css("body"), behind)
@@ -93,7 +95,7 @@ test "a briefing that has lost its network stops saying that it's briefed" {
   set_time_limit(120s)
   play(() => {
     site = shelf_behind_pipe()
-    acknowledge_all(site.carl, site.job_id)
+    brief(site.carl, site.job_id)
     tab = site.carl.open_tab("/jobs/{site.job_id}")
     tab.set_network(:offline)
     _ = site.pia.send(Server.notes.add(site.wall_id, socket))
@@ -107,7 +109,7 @@ test "a briefing in a hidden tab catches up when it's looked at again" {
   set_time_limit(120s)
   play(() => {
     site = shelf_behind_pipe()
-    acknowledge_all(site.carl, site.job_id)
+    brief(site.carl, site.job_id)
     tab = site.carl.open_tab("/jobs/{site.job_id}")
     tab.hide()
     wait(1m)
@@ -140,7 +142,7 @@ test "marking a job done is refused if a new note gets there first" {
   set_time_limit(120s)
   play(() => {
     site = shelf_behind_pipe()
-    acknowledge_all(site.carl, site.job_id)
+    brief(site.carl, site.job_id)
     tab = site.carl.open_tab("/jobs/{site.job_id}")
     tab.click("Mark done")
     _ = site.pia.send(Server.notes.add(site.wall_id, socket))

@@ -11,7 +11,7 @@ import ./rules
 import ./state { State }
 import ./walls
 
-pub type Status = not_briefed | briefed | done | canceled
+pub type Status = not_briefed | needs_go_ahead | briefed | done | canceled
 
 pub data Job {
   key id: Text,
@@ -33,6 +33,8 @@ pub spec fn Job.is_true_to(self, db: State) -> Bool {
     and (@status is :done) == (saved.stage is :done)
     and (@status is :canceled) == (saved.stage is :canceled)
     and (@status is :briefed) == (saved.stage is :open and briefing.is_briefed(db, wall, saved))
+    and (@status is :needs_go_ahead)
+      == (saved.stage is :open and briefing.readiness(db, wall, saved) is :needs_go_ahead)
 }
 
 pub fn shown(db: State, user: User, id: Str, saved: state.Job) -> Job {
@@ -51,7 +53,11 @@ pub fn shown(db: State, user: User, id: Str, saved: state.Job) -> Job {
     is_mine: saved.worker_id == user.id,
     plan: saved.plan,
     status: match saved.stage {
-      :open => if briefing.is_briefed(db, wall, saved) { :briefed } else { :not_briefed }
+      :open => match briefing.readiness(db, wall, saved) {
+        :needs_acknowledging => :not_briefed
+        :needs_go_ahead => :needs_go_ahead
+        :briefed => :briefed
+      }
       :done => :done
       :canceled => :canceled
     },
@@ -145,7 +151,12 @@ export mutation change(
   walls.check_fits(changed.area, access.wall(db, user, job.wall_id).details.size)
   if changed.day != job.plan.day { check_not_past(changed.day, tx.now) }
 
-  if changed.area != job.plan.area or changed.margin != job.plan.margin or changed.hole != job.plan.hole { job.revision += 1 }
+  if changed.area != job.plan.area
+      or changed.margin != job.plan.margin
+      or changed.hole != job.plan.hole {
+    job.revision += 1
+  }
+
   job.plan = changed
   db.jobs.put(id, job)
   log.write(edit db, edit tx, job.wall_id, :job(id), "changed the job “{changed.title}”")
@@ -164,8 +175,12 @@ export mutation finish(user: User, edit db: State, edit tx: Tx, id: Text, plan: 
 
   job = access.job(db, user, id, :work_on)
   plan.check_unchanged(job.plan)
-  if not briefing.is_briefed(db, access.wall(db, user, job.wall_id), job) {
-    fail calls.invalid("There's a note near this job that you haven't acknowledged. Read it first.")
+  match briefing.readiness(db, access.wall(db, user, job.wall_id), job) {
+    :needs_acknowledging => fail calls.invalid(
+      "There's a note near this job that you haven't acknowledged. Read it first."
+    )
+    :needs_go_ahead => fail calls.invalid("A pipe or cable in the drill's path needs a go-ahead.")
+    :briefed => {}
   }
 
   db.jobs.put(id, state.Job { ..job, stage: :done })

@@ -2,7 +2,7 @@ import calls { Edit, Seen }
 import test_tabs { css }
 import server/scenarios
 import ../share/details { NoteDetails }
-import ./farmhouse { acknowledge_all, add_wall, cold_feed, owner, shelf, shelf_behind_pipe }
+import ./farmhouse { brief, add_wall, cold_feed, owner, shelf, shelf_behind_pipe }
 import ./jobs
 import ./main { play }
 import ./notes
@@ -17,12 +17,13 @@ test "the log says who did what, and leaves out what changed nothing" {
       _ = site.pia.send(Server.notes.change(site.note_id, Edit.of(cold_feed, renamed)))
     }
 
-    for _ in 0..2 { acknowledge_all(site.carl, site.job_id) }
+    for _ in 0..2 { brief(site.carl, site.job_id) }
     site.carl.send(Server.jobs.finish(site.job_id, Seen.of(shelf)))
     farmhouse.retire(owner(), site.note_id)
     expect site.pia.open_tab("/log").texts(css(".log p")) == [
       "Owner retired “Gas”: Taken out",
       "carl finished “Jam shelf”",
+      "Owner gave “Jam shelf” a go-ahead at “Gas”: Water off first",
       "carl acknowledged “Gas” for “Jam shelf”",
       "pia changed the note “Gas”",
       "carl posted the job “Jam shelf”",

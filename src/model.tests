@@ -158,8 +158,12 @@ fn Model.rows(self, job: PlainJob) -> List<Row> {
 }
 
 fn Model.status(self, job: PlainJob) -> Status {
-  is_briefed = @rows(job).all(row => row.standing is :acknowledged)
-  job.closed_as else (if is_briefed { :briefed } else { :not_briefed })
+  is_read = @rows(job).all(row => row.standing is :acknowledged)
+
+  // Every note is a pipe with no depth, and nobody gives a go-ahead.
+  is_clear = @rows(job).all(row => row.gap > 0)
+  job.closed_as
+    else (if not is_read { :not_briefed } else if is_clear { :briefed } else { :needs_go_ahead })
 }
 
 fn fits(place: Measurement, width: Int) -> Bool { place.across + side <= width }

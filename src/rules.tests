@@ -498,7 +498,9 @@ test "a go-ahead stays as it was given, though someone who could give it may wit
 test "a job is marked done only while it's briefed" {
   rule = Rule { words: "marked done" }
   expect not rule.allows("carl", db => edit_job(edit db, job => { job.stage = :done }))
-  expect rule.allows("carl", db => edit_job(edit db, job => {
+  expect rule.allows("carl", db => db.jobs.put("briefed", Job { ..briefed, stage: :done }))
+  expect not rule.allows("carl", db => db.jobs.put("stopped", Job { ..stopped, stage: :done }))
+  expect not rule.allows("carl", db => edit_job(edit db, job => {
     job.acknowledgements.push(pipe_read)
     job.stage = :done
   }))

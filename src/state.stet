@@ -55,8 +55,8 @@ pub data Sighting {
   sounding: Sounding? = none,
 }
 
-// Leave to drill at the pipe or cable in `stamp`. Like an acknowledgement, it lapses once that stamp
-// is out of date.
+// Leave to drill at the pipe or cable in `stamp`. Like an acknowledgement, it lapses once that
+// stamp is out of date.
 pub data GoAhead {
   stamp: Stamp,
   title: Text,

@@ -49,9 +49,11 @@ fn record(tab: BrowserTab) -> List<Text> { tab.texts(css(".record :is(h3, p, .ga
 
 const rest_not_kept = "The rest of what the briefing showed wasn't kept."
 
-test "an earlier release's briefed job is still briefed, and gains no details when it's done" {
+test "an earlier release's acknowledgements stand, and gain no details when their job is done" {
   set_time_limit(120s)
   play_after_upgrade(() => {
+    expect job("Jam shelf").status is :needs_go_ahead
+    farmhouse.give_all(owner(), job("Jam shelf").id)
     tab = owner().open_tab("/jobs/{job("Jam shelf").id}")
     expect tab.is_visible("Briefed. Every note within the margin is acknowledged.")
     tab.click("Mark done")
@@ -134,6 +136,7 @@ test "an earlier release's note that was never changed has its whole history" {
 test "an earlier release's walls between the same rooms stay listed, and each names the other" {
   set_time_limit(120s)
   play_after_upgrade(() => {
+    farmhouse.give_all(owner(), job("Jam shelf").id)
     tab = owner().open_tab("/")
     expect tab.texts(css(".wall-card h3")) == ["Shelf wall", "Sink wall"]
     for (title, other) in [("Jam shelf", "Shelf wall"), ("Hook", "Sink wall")] {

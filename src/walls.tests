@@ -92,7 +92,7 @@ test "correcting a wall's width keeps each measurement from its own corner, and 
     with test_tabs {
   play(() => {
     site = shelf_behind_pipe()
-    acknowledge_all(site.carl, site.job_id)
+    farmhouse.brief(site.carl, site.job_id)
     tab = owner().open_tab("/walls/{site.wall_id}/edit")
     tab.type("Built of (optional)", "Brick")
     tab.click("Save")

@@ -8,6 +8,17 @@ pub fn possible_givers(hazard: Hazard) -> Text {
   if hazard.author_may_decide { "{hazard.note.author} or an owner" } else { "an owner" }
 }
 
+// A reason such as "Water off first" is a condition, so a briefed job's verdict lists them.
+pub view Conditions(hazards: List<Hazard>) {
+  <ul>
+    for hazard in hazards key hazard.note.id {
+      if hazard.permission is :given(given) {
+        <li>"Go-ahead at {given.title} from {given.giver}: " <b>"“{given.reason}”"</b></li>
+      }
+    }
+  </ul>
+}
+
 // A hazard's go-ahead, if it needs one.
 pub view GoAheadControls(hazard: Hazard, job_id: Text) {
   live decision = calls.deciding_on(hazard.stamp)

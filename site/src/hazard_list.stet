@@ -4,7 +4,7 @@ import icons { Icon }
 import ../../src/hazards { Briefing, Hazard }
 import ../../src/jobs { Job }
 import ./contact
-import ./go_ahead_parts { GoAheadControls }
+import ./go_ahead_parts { Conditions, GoAheadControls }
 import ./note_parts { NoteSummary }
 import ./rooms
 import ./words
@@ -15,7 +15,7 @@ pub view Verdict(briefing: Briefing) {
 
   <div
     class="verdict"
-    class.stop={@job.status is :not_briefed or not contact.is_in_touch}
+    class.stop={@job.status is not :briefed or not contact.is_in_touch}
     role="status"
   >
     if @job.status is :not_briefed {
@@ -25,6 +25,16 @@ pub view Verdict(briefing: Briefing) {
         <strong>"Don't drill yet."</strong>
         " {who} {@waiting.with_noun("note", "notes")} to acknowledge."
       </p>
+    } else if @job.status is :needs_go_ahead {
+      <Icon name={icons.hand}/>
+      <div>
+        <p><strong>"Needs a go-ahead."</strong>" Don't drill yet."</p>
+        <ul>
+          for hazard in briefing.hazards if hazard.permission is :waiting key hazard.note.id {
+            <li>"{hazard.note.details.title}, from {go_ahead_parts.possible_givers(hazard)}"</li>
+          }
+        </ul>
+      </div>
     } else if not contact.is_in_touch {
       <Icon name={icons.wifi_off}/>
       <p>
@@ -33,14 +43,17 @@ pub view Verdict(briefing: Briefing) {
       </p>
     } else {
       <Icon name={icons.circle_check}/>
-      <p>
-        <strong>"Briefed."</strong>
-        if briefing.hazards.is_empty() {
-          " Nothing is recorded within the margin, but the log only knows what people have put in it."
-        } else {
-          " Every note within the margin is acknowledged."
-        }
-      </p>
+      <div>
+        <p>
+          <strong>"Briefed."</strong>
+          if briefing.hazards.is_empty() {
+            " Nothing is recorded within the margin, but the log only knows what people have put in it."
+          } else {
+            " Every note within the margin is acknowledged."
+          }
+        </p>
+        <Conditions hazards={briefing.hazards}/>
+      </div>
     }
   </div>
 }

@@ -59,6 +59,7 @@ view HomeScreen(edit room: Text = "") at "/" in Shell {
 view WallCard(summary: WallSummary, face: Face) {
   live wall = summary.wall.details
   live not_briefed = summary.jobs.count(job => job.status is :not_briefed)
+  live held_up = summary.jobs.count(job => job.status is :needs_go_ahead)
 
   <li class="wall-card">
     <div class="thumbnail">
@@ -79,6 +80,11 @@ view WallCard(summary: WallSummary, face: Face) {
       </p>
       if @not_briefed > 0 {
         <span class="badge danger">"{@not_briefed.with_noun("job", "jobs")} not briefed"</span>
+      }
+      if @held_up > 0 {
+        <span class="badge danger">
+          "{@held_up.with_noun("job needs", "jobs need")} a go-ahead"
+        </span>
       }
     </div>
   </li>

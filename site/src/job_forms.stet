@@ -45,7 +45,9 @@ view EditJobScreen(id: Text) at "/jobs/{id}/edit" in Shell {
   <title>"Change a job"</title>
   <hgroup>
     <h1>"Change a job"</h1>
-    <p>"If you change the area, the hole or the margin, you'll have to acknowledge its notes again."</p>
+    <p>
+      "If you change the area, the hole or the margin, you'll have to acknowledge its notes again."
+    </p>
   </hgroup>
   <form
     class="workbench"

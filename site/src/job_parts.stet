@@ -5,10 +5,11 @@ import ./contact
 import ./drawing { Target }
 
 pub table status_label(status: Status) -> Str {
-  :not_briefed => "Not briefed"
-  :briefed     => "Briefed"
-  :done        => "Done"
-  :canceled    => "Canceled"
+  :not_briefed    => "Not briefed"
+  :needs_go_ahead => "Needs a go-ahead"
+  :briefed        => "Briefed"
+  :done           => "Done"
+  :canceled       => "Canceled"
 }
 
 pub fn target(job: Job) -> Target { Target { area: job.plan.area, margin: job.plan.margin } }
@@ -17,7 +18,11 @@ pub view StatusBadge(status: Status) {
   if status is :briefed and not contact.is_in_touch {
     <span class="badge warning">"Can't check"</span>
   } else {
-    <span class="badge" class.danger={status is :not_briefed} class.success={status is :briefed}>
+    <span
+      class="badge"
+      class.danger={status is :not_briefed | :needs_go_ahead}
+      class.success={status is :briefed}
+    >
       {status_label(status)}
     </span>
   }

@@ -43,7 +43,11 @@ view ReceiptRow(given: Receipt) {
         <p class="warning">"The wall's size or rooms have changed since."</p>
       }
       if given.is_job_revised {
-        parts = if given.shown?.sounding is none { "area or margin" } else { "area, hole or margin" }
+        parts = if given.shown?.sounding is none {
+          "area or margin"
+        } else {
+          "area, hole or margin"
+        }
         <p class="warning">"The job's {parts} was changed afterwards."</p>
       }
     </div>

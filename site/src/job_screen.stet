@@ -17,7 +17,7 @@ view JobScreen(id: Text) at "/jobs/{id}" in Shell {
   live briefing = await Server.hazards.for_job(id)
   live job = @briefing.job
   live area = @job.plan.area
-  live is_open = @job.status is :not_briefed | :briefed
+  live is_open = @job.status is :not_briefed | :needs_go_ahead | :briefed
   live marks =
     drawing.backdrop(@briefing.further_off) + @briefing.hazards.map(hazard => Mark(hazard.note))
 

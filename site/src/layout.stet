@@ -30,7 +30,7 @@ pub view Shell(children: view()) in Layout {
   live is_owner = await Server.account.is_owner()
   live my_jobs = await Server.jobs.mine()
   live pulse = await Server.house.pulse()
-  live not_briefed = @my_jobs.count(job => job.status is :not_briefed)
+  live not_briefed = @my_jobs.count(job => job.status is not :briefed)
   live section = Text(router.segments().first() else "walls")
 
   // A briefing that's left open has to show a note that someone else has just added.
