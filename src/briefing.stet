@@ -58,6 +58,19 @@ pub fn nearby_notes(db: State, wall: Wall, job: Job) -> List<(Text, Note)> {
   on_wall.filter(((_, note)) => is_nearby(wall, job, note))
 }
 
+// The notes that are in the drill's path, as they stand.
+pub fn path(db: State, wall: Wall, job: Job) -> List<Stamp> {
+  claim every wanted: Stamp {
+    result.has(wanted)
+      == (db.notes.row(wanted.note_id) is some(note)
+        and is_in_path(wall, job, note)
+        and wanted == stamp(wall, job, wanted.note_id, note))
+  }
+
+  in_path = nearby_notes(db, wall, job).filter(((_, note)) => is_in_path(wall, job, note))
+  in_path.map(((id, note)) => stamp(wall, job, id, note))
+}
+
 pub type Readiness = needs_acknowledging | needs_go_ahead | briefed
 
 pub fn readiness(db: State, wall: Wall, job: Job) -> Readiness {

@@ -18,6 +18,10 @@ pub data GoAhead {
   reason: Text,
 }
 
+pub spec fn GoAhead.is_copy_of(self, saved: state.GoAhead) -> Bool {
+  @note_id == saved.stamp.note_id and @title == saved.title and @at == saved.at and @reason == saved.reason
+}
+
 fn shown(db: State, job: Job, position: Int) -> GoAhead {
   given = job.go_aheads[position]
   GoAhead {
@@ -36,6 +40,39 @@ pub fn permission(db: State, wall: Wall, job: Job, note_id: Str, note: Note) -> 
   if not briefing.is_in_path(wall, job, note) { return :not_needed }
   position = briefing.find_go_ahead(wall, job, note_id, note) else return :waiting
   :given(shown(db, job, position))
+}
+
+// How a go-ahead was when its job closed.
+pub type Outcome = stood | lapsed | withdrawn(person: Text, at: Moment)
+
+pub data PastGoAhead { given: GoAhead, outcome: Outcome }
+
+// It reads nothing but the closed job and people's names, so no later change can alter it.
+pub fn record(db: State, job: Job) -> List<PastGoAhead> {
+  claim is_record_of(result, job)
+
+  List.filled_by(job.go_aheads.size, position => {
+    saved = job.go_aheads[position]
+    PastGoAhead {
+      given: shown(db, job, position),
+      outcome: if saved.withdrawal is some(withdrawal) {
+        :withdrawn(account.name_of(db, withdrawal.person_id), withdrawal.at)
+      } else if job.path_at_close.has(saved.stamp) {
+        :stood
+      } else {
+        :lapsed
+      },
+    }
+  })
+}
+
+pub spec fn is_record_of(sent: [PastGoAhead], job: Job) -> Bool {
+  sent.size == job.go_aheads.size and every i in 0..sent.size {
+    sent[i].given.is_copy_of(job.go_aheads[i])
+      and (sent[i].outcome is :withdrawn(_, _)) == (job.go_aheads[i].withdrawal is not none)
+      and (sent[i].outcome is :stood)
+        == (job.go_aheads[i].withdrawal is none and job.path_at_close.has(job.go_aheads[i].stamp))
+  }
 }
 
 // `seen` is the stamp that was on the giver's screen, so it never covers a change that they missed.

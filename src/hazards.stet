@@ -5,7 +5,7 @@ import ../share/depths { Sounding }
 import ../share/geometry
 import ./access
 import ./briefing
-import ./go_aheads { Permission }
+import ./go_aheads { PastGoAhead, Permission }
 import ./history { Receipt }
 import ./jobs { Job }
 import ./log
@@ -36,6 +36,7 @@ pub data Briefing {
   // job is sent neither, since they may be of earlier versions.
   record: List<Receipt>,
   superseded: List<Receipt>,
+  past_go_aheads: List<PastGoAhead>,  // All of a closed job's, oldest first.
   may_work: Bool,
   may_cancel: Bool,
 }
@@ -45,10 +46,11 @@ export query for_job(user: User, db: State, id: Text) -> Briefing {
   claim if succeeds { result.job.id == id and result.job.is_true_to(db) }
   claim if succeeds and db.jobs.row(id) is some(saved) {
     if saved.stage is :open {
-      result.record.is_empty() and result.superseded.is_empty()
+      result.record.is_empty() and result.superseded.is_empty() and result.past_go_aheads.is_empty()
     } else {
       history.are_receipts_for(result.record, saved.acknowledgements, db)
         and history.are_receipts_for(result.superseded, saved.superseded, db)
+        and go_aheads.is_record_of(result.past_go_aheads, saved)
     }
   }
 
@@ -126,6 +128,7 @@ export query for_job(user: User, db: State, id: Text) -> Briefing {
     other_walls: walls.sharing_rooms(db, user, job.wall_id, wall.details),
     record: if is_open { [] } else { history.receipts(db, user, wall, job, job.acknowledgements) },
     superseded: if is_open { [] } else { history.receipts(db, user, wall, job, job.superseded) },
+    past_go_aheads: if is_open { [] } else { go_aheads.record(db, job) },
     may_work: access.job_refusal(user, job, :work_on) is none,
     may_cancel: access.job_refusal(user, job, :cancel) is none,
   }

@@ -2,12 +2,15 @@ import calls { Edit, Seen }
 import test_tabs { BrowserTab, css }
 import server/scenarios { anonymous, kill, start, wait }
 import ./account { joined }
-import ./farmhouse { Site, acknowledge_all, add_wall, box, deep_shelf, kitchen_wall, owner }
+import ./farmhouse {
+  Site, acknowledge_all, add_wall, box, deep_pipe, deep_shelf, kitchen_wall, owner,
+}
 import ./hazards
 import ./jobs
 import ./main { play }
 import ./notes
 import ./walls
+import ../share/depths { Depth }
 import ../share/details { JobPlan }
 import ../share/geometry { Measurement }
 
@@ -237,5 +240,55 @@ test "a closed job keeps each acknowledgement's depth, hole and reach, though th
       == ["148–170 mm deep from the Pantry side", "Within reach of a hole of 140 mm."]
     expect tab.texts(css(".superseded :is(.depth, .reach)"))
       == ["98–120 mm deep from the Pantry side", "Out of reach by 48 mm, with a hole of 50 mm."]
+  })
+}
+
+test "a done job keeps its depths and go-aheads, whatever then happens to the note" {
+  set_time_limit(120s)
+  play(() => {
+    site = farmhouse.job_by_deep_pipe(deep_shelf(100))
+    acknowledge_all(site.carl, site.job_id)
+    site.give(site.pia, reason: "Water off first")
+    wait(1h)
+    site.withdraw(owner(), 0)
+    wait(1h)
+    site.give(owner(), reason: "Pipe drained")
+    site.carl.send(Server.jobs.finish(site.job_id, Seen.of(deep_shelf(100))))
+    shallower = NoteDetails { ..deep_pipe, title: "Gas", depth: Depth { start: 20, end: 42 } }
+    _ = site.pia.send(Server.notes.change(site.note_id, Edit.of(deep_pipe, shallower)))
+    kill()
+    start([])
+
+    tab = site.open_as(site.carl)
+    expect tab.texts(css(".record :is(.depth, .reach)"))
+      == ["98–120 mm deep from the Pantry side", "Within reach of a hole of 100 mm."]
+    expect lines_in(tab, ".past-go-aheads") == [
+      "Hot feed",
+      "“Pipe drained”",
+      "Given by Owner, Mar 1, 2027, 11:00 AM",
+      "Still stood when the job closed.",
+      "Hot feed",
+      "“Water off first”",
+      "Given by pia, Mar 1, 2027, 9:00 AM",
+      "Withdrawn by Owner, Mar 1, 2027, 10:00 AM",
+    ]
+
+    tab.click(css(".past-go-aheads li:first-child a"))
+    expect tab.texts(css(".history .depth"))
+      == ["20–42 mm deep from the Kitchen side", "30–52 mm deep from the Kitchen side"]
+  })
+}
+
+test "a canceled job tells a go-ahead that had lapsed from one that still stood" {
+  set_time_limit(120s)
+  play(() => {
+    site = farmhouse.job_by_deep_pipe(deep_shelf(100))
+    site.give(site.pia)
+    farmhouse.set_thickness(site.wall_id, 140)
+    site.give(site.pia)
+    owner().send(Server.jobs.cancel(site.job_id, Seen.of(deep_shelf(100))))
+    farmhouse.set_thickness(site.wall_id, 150)
+    expect site.open_as(site.carl).texts(css(".past-go-aheads p:last-child"))
+      == ["Still stood when the job closed.", "Had lapsed when the job closed."]
   })
 }

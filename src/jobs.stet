@@ -175,7 +175,8 @@ export mutation finish(user: User, edit db: State, edit tx: Tx, id: Text, plan: 
 
   job = access.job(db, user, id, :work_on)
   plan.check_unchanged(job.plan)
-  match briefing.readiness(db, access.wall(db, user, job.wall_id), job) {
+  wall = access.wall(db, user, job.wall_id)
+  match briefing.readiness(db, wall, job) {
     :needs_acknowledging => fail calls.invalid(
       "There's a note near this job that you haven't acknowledged. Read it first."
     )
@@ -183,14 +184,15 @@ export mutation finish(user: User, edit db: State, edit tx: Tx, id: Text, plan: 
     :briefed => {}
   }
 
-  db.jobs.put(id, state.Job { ..job, stage: :done })
+  db.jobs.put(id, state.Job { ..job, stage: :done, path_at_close: briefing.path(db, wall, job) })
   log.write(edit db, edit tx, job.wall_id, :job(id), "finished “{job.plan.title}”")
 }
 
 export mutation cancel(user: User, edit db: State, edit tx: Tx, id: Text, plan: Seen<JobPlan>) {
   job = access.job(db, user, id, :cancel)
   plan.check_unchanged(job.plan)
-  db.jobs.put(id, state.Job { ..job, stage: :canceled })
+  path_at_close = briefing.path(db, access.wall(db, user, job.wall_id), job)
+  db.jobs.put(id, state.Job { ..job, stage: :canceled, path_at_close })
   log.write(edit db, edit tx, job.wall_id, :job(id), "canceled “{job.plan.title}”")
 }
 

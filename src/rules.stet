@@ -218,7 +218,7 @@ pub fn jobs_by_worker(before: State, after: State, tx: Tx) -> Bool {
   after.jobs.all_changes(before.jobs, (_, old_job, new_job) => {
     job = new_job else return false
     previous = old_job else return job.worker_id == tx.user_id
-    canceled = Job { ..previous, stage: :canceled }
+    canceled = Job { ..previous, stage: :canceled, path_at_close: job.path_at_close }
     decided_on = Job { ..previous, go_aheads: job.go_aheads }  // Those have their own rules.
     job.worker_id == previous.worker_id
       and (job.worker_id == tx.user_id or job == decided_on or (is_owner(tx) and job == canceled))
@@ -352,6 +352,16 @@ pub fn go_aheads_are_kept(before: State, after: State, tx: Tx) -> Bool {
             and given.withdrawal is none
             and may_decide(before, previous, given, tx))
       })
+  })
+}
+
+// The note and the wall may change later, so this can't be worked out afterwards.
+pub fn lapses_are_recorded(before: State, after: State) -> Bool {
+  after.jobs.all_changes(before.jobs, (_, _, new_job) => {
+    job = new_job else return true
+    job.stage is :open or job.go_aheads.all(given => {
+      job.path_at_close.has(given.stamp) == is_in_path(before, job, given.stamp)
+    })
   })
 }
 

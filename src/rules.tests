@@ -67,6 +67,7 @@ const pias_go_ahead = GoAhead {
 }
 
 const briefed = Job { ..carls_job, acknowledgements: [pipe_read], go_aheads: [pias_go_ahead] }
+const moved = Job { ..briefed, revision: 2 }
 const olgas_withdrawal = Withdrawal { person_id: "olga", at: Moment.epoch() - 1s }
 
 const stopped = Job {
@@ -132,6 +133,7 @@ fn sample_state() -> State {
   })
 
   db.jobs.insert("briefed", briefed)
+  db.jobs.insert("moved", moved)
   db.jobs.insert("stopped", stopped)
   db.jobs.insert("pia's", Job { ..carls_job, worker_id: "pia" })
   db.jobs.insert("shallow", Job { ..carls_job, wall_id: "thick", plan: deep_shelf(87) })
@@ -495,18 +497,31 @@ test "a go-ahead stays as it was given, though someone who could give it may wit
   expect not rule.allows(person, db => set_go_aheads(edit db, "stopped", [withdrawn]))
 }
 
+test "a closed job keeps which of its go-aheads had lapsed" {
+  rule = Rule { words: "had lapsed" }
+  (id, job) = each(("briefed", briefed), ("moved", moved))
+  path_at_close: List<Stamp> = each([], [pias_go_ahead.stamp])
+  closed = Job { ..job, stage: :canceled, path_at_close }
+  expect rule.allows(each("carl", "olga"), db => db.jobs.put(id, closed))
+    == (path_at_close.is_empty() == (id == "moved"))
+}
+
+fn finished(job: Job) -> Job {
+  Job { ..job, stage: :done, path_at_close: [pipe_read.stamp] }
+}
+
 test "a job is marked done only while it's briefed" {
   rule = Rule { words: "marked done" }
   expect not rule.allows("carl", db => edit_job(edit db, job => { job.stage = :done }))
-  expect rule.allows("carl", db => db.jobs.put("briefed", Job { ..briefed, stage: :done }))
-  expect not rule.allows("carl", db => db.jobs.put("stopped", Job { ..stopped, stage: :done }))
+  expect rule.allows("carl", db => db.jobs.put("briefed", finished(briefed)))
+  expect not rule.allows("carl", db => db.jobs.put("stopped", finished(stopped)))
   expect not rule.allows("carl", db => edit_job(edit db, job => {
     job.acknowledgements.push(pipe_read)
     job.stage = :done
   }))
 
   expect not rule.allows("carl", db => {
-    db.jobs.put("briefed", Job { ..briefed, stage: :done })
+    db.jobs.put("briefed", finished(briefed))
     db.notes.put("new", Note { ..note_by("carl"), number: 2 })
   })
 }

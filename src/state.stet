@@ -79,6 +79,7 @@ pub data Job {
   revision: Int = 1,  // This goes up when its area, its margin or its hole changes.
   superseded: List<Acknowledgement> = [],  // Those that lapsed, and were given again.
   go_aheads: List<GoAhead> = [],  // Oldest first. Each is known by its position.
+  path_at_close: List<Stamp> = [],  // The notes that were then in the drill's path.
 }
 
 pub data JobIndexes { wall: store.Index<Text> }
@@ -235,6 +236,12 @@ pub State is saved_state.Stored {
       rules.go_aheads_are_kept(before, after, tx),
     )
     proved require kept_go_aheads
+
+    kept_close = tx.keeps_rule(
+      "a closed job keeps which of its go-aheads had lapsed",
+      rules.lapses_are_recorded(before, after),
+    )
+    proved require kept_close
 
     kept_briefing = tx.keeps_rule(
       "a job is marked done only while it's briefed",

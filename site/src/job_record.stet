@@ -1,5 +1,6 @@
-// What a closed job's worker acknowledged, as their briefing showed it then.
+// What a closed job's worker acknowledged, as their briefing showed it then, and its go-aheads.
 import locale
+import ../../src/go_aheads { PastGoAhead }
 import ../../src/hazards { Briefing }
 import ../../src/history { Fate, Receipt }
 import ./words
@@ -10,6 +11,12 @@ pub view Record(briefing: Briefing) {
   <ul class="notes record">
     for given in briefing.record key given.stamp.note_id { <ReceiptRow given={given}/> }
   </ul>
+  if not briefing.past_go_aheads.is_empty() {
+    <h2>"Go-aheads"</h2>
+    <ul class="notes past-go-aheads">
+      for past in briefing.past_go_aheads.reversed() key past.given.position { <GoAheadRow past={past}/> }
+    </ul>
+  }
   if not briefing.superseded.is_empty() {
     <h2>"Earlier acknowledgements"</h2>
     <ul class="notes superseded">
@@ -60,4 +67,21 @@ table fate_in_words(fate: Fate) -> Str? {
   :retired             => "The note has been retired since."
   :changed_and_retired => "The note has changed since, and has been retired."
   :brought_back        => "The note has been retired since, and brought back."
+}
+
+view GoAheadRow(past: PastGoAhead) {
+  live given = past.given
+
+  <li class="note">
+    <div>
+      <h3><a href="/notes/{@given.note_id}">{@given.title}</a></h3>
+      <p>"“{@given.reason}”"</p>
+      <p class="byline">"Given by {@given.giver}, {locale.date_time(@given.at)}"</p>
+      match past.outcome {
+        :stood => <p>"Still stood when the job closed."</p>
+        :lapsed => <p class="warning">"Had lapsed when the job closed."</p>
+        :withdrawn(person, at) => <p class="warning">"Withdrawn by {person}, {locale.date_time(at)}"</p>
+      }
+    </div>
+  </li>
 }
