@@ -148,7 +148,7 @@ dialog p { white-space: pre-line }
 .go-ahead button { justify-self: end }
 
 /* Lists of jobs */
-.jobs a { color: inherit; font-weight: 600; text-decoration-color: var(--border) }
+.jobs a, .requests a { color: inherit; font-weight: 600; text-decoration-color: var(--border) }
 .wall-card .badge { justify-self: start }
 .my-jobs { margin-bottom: 1.5rem }
 nav .badge.danger { background: var(--drill); color: var(--paper) }

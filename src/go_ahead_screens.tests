@@ -1,7 +1,7 @@
-import calls { Edit }
+import calls { Edit, Seen }
 import test_tabs { BrowserTab, css }
-import server/scenarios { becomes_true, wait }
-import ../share/details { NoteDetails }
+import server/scenarios { TestClient, becomes_true, wait }
+import ../share/details { JobPlan, NoteDetails }
 import ./account { joined }
 import ./farmhouse { acknowledge_all, deep_shelf, job_by_deep_pipe, owner }
 import ./jobs
@@ -158,5 +158,33 @@ test "a briefed job's verdict has each go-ahead's condition, until one is withdr
       () => tab.texts(css(".verdict.stop li")) == ["Lights, from pia or an owner"],
     )
     expect tab.count(css(".status.success", text: "Acknowledged")) == 2
+  })
+}
+
+fn requests_for(person: TestClient) -> List<Text> {
+  person.open_tab("/").texts(css(".requests :is(a, small)"))
+}
+
+test "each person's first screen lists the go-aheads that are waiting which they could give" {
+  set_time_limit(120s)
+  play(() => {
+    site = job_by_deep_pipe(shelf)
+    _ = site.pia.send(Server.jobs.post(site.wall_id, JobPlan { ..shelf, title: "Bracket" }))
+    _ = site.carl.send(Server.jobs.post(site.wall_id, deep_shelf(50)))
+    canceled = site.carl.send(Server.jobs.post(site.wall_id, shelf))
+    site.carl.send(Server.jobs.cancel(canceled, Seen.of(shelf)))
+
+    carls: List<Text> = ["Shelf, at Hot feed", "carl · Sink wall"]
+    pias: List<Text> = ["Bracket, at Hot feed", "pia · Sink wall"]
+    expect requests_for(site.carl).is_empty() and requests_for(joined("eli")).is_empty()
+    expect requests_for(site.pia) == carls and requests_for(owner()) == carls + pias
+
+    tab = site.pia.open_tab("/")
+    tab.click("Shelf, at Hot feed")
+    give_in(tab, "Water off first")
+    tab.click("Walls")
+    expect not tab.is_visible("Go-aheads that you could give") and requests_for(owner()) == pias
+    site.withdraw(owner(), 0)
+    expect becomes_true(15s, () => tab.is_visible("Shelf, at Hot feed"))
   })
 }

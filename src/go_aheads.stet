@@ -42,6 +42,55 @@ pub fn permission(db: State, wall: Wall, job: Job, note_id: Str, note: Note) -> 
   :given(shown(db, job, position))
 }
 
+// A go-ahead that a job is waiting for.
+pub data Request { job_id: Text, note_id: Text, job: Text, note: Text, worker: Text, wall: Text }
+
+// Those that the user could give, whether or not the worker has acknowledged the note.
+export query waiting(user: User, db: State) -> List<Request> {
+  claim succeeds and every request in result { could_give(user, db, request.job_id, request.note_id) }
+  claim succeeds and every job_id: Text {
+    every note_id: Text {
+      if could_give(user, db, job_id, note_id) {
+        any request in result { request.job_id == job_id and request.note_id == note_id }
+      }
+    }
+  }
+
+  access.walls(db, user).flat_map(((wall_id, wall)) => waiting_on(db, user, wall_id, wall))
+}
+
+fn waiting_on(db: State, user: User, wall_id: Str, wall: Wall) -> List<Request> {
+  open = access.jobs_on(db, user, wall_id).filter(((_, job)) => job.stage is :open)
+  if open.is_empty() { return [] }
+  notes = access.notes_on(db, user, wall_id)
+  open.flat_map(((job_id, job)) => {
+    awaited = notes.filter(((note_id, note)) => {
+      briefing.awaits_go_ahead(wall, job, note_id, note) and access.go_ahead_refusal(user, job, note) is none
+    })
+
+    awaited.map(((note_id, note)) => Request {
+      job_id,
+      note_id,
+      job: job.plan.title,
+      note: note.details.title,
+      worker: account.name_of(db, job.worker_id),
+      wall: wall.details.name,
+    })
+  })
+}
+
+spec fn could_give(user: User, db: State, job_id: Str, note_id: Str) -> Bool {
+  job = db.jobs.row(job_id) else return false
+  wall = db.walls.row(job.wall_id) else return false
+  note = db.notes.row(note_id) else return false
+  may_decide(user, job, note) and briefing.awaits_go_ahead(wall, job, note_id, note)
+}
+
+spec fn may_decide(user: User, job: Job, note: Note) -> Bool {
+  job.stage is :open
+    and (access.is_owner(user) or (note.author_id == user.id and job.worker_id != user.id))
+}
+
 // How a go-ahead was when its job closed.
 pub type Outcome = stood | lapsed | withdrawn(person: Text, at: Moment)
 

@@ -1,11 +1,25 @@
 // How go-aheads appear, and are given and withdrawn.
 import calls
-import ../../src/go_aheads
+import ../../src/go_aheads { Request }
 import ../../src/hazards { Hazard }
 import ./layout { Field }
 
 pub fn possible_givers(hazard: Hazard) -> Text {
   if hazard.author_may_decide { "{hazard.note.author} or an owner" } else { "an owner" }
+}
+
+// Each links to its job, so that the giver sees the briefing first.
+pub view RequestList(requests: List<Request>) {
+  <ul class="list requests">
+    for request in requests key "{request.job_id} {request.note_id}" {
+      <li>
+        <div>
+          <a href="/jobs/{request.job_id}">"{request.job}, at {request.note}"</a>
+          <small>"{request.worker} · {request.wall}"</small>
+        </div>
+      </li>
+    }
+  </ul>
 }
 
 // A reason such as "Water off first" is a condition, so a briefed job's verdict lists them.

@@ -3,9 +3,11 @@ import icons { Icon }
 import ../../share/details { is_same_name }
 import ../../share/geometry { Face }
 import ../../src/account
+import ../../src/go_aheads
 import ../../src/house { WallSummary }
 import ../../src/jobs
 import ./drawing { Mark, Picture }
+import ./go_ahead_parts { RequestList }
 import ./job_parts { JobList }
 import ./layout { Shell }
 import ./rooms
@@ -14,10 +16,14 @@ import ./words
 view HomeScreen(edit room: Text = "") at "/" in Shell {
   live overview = await Server.house.overview()
   live my_jobs = await Server.jobs.mine()
+  live requests = await Server.go_aheads.waiting()
   live is_owner = await Server.account.is_owner()
 
   if not @my_jobs.is_empty() {
     <div class="card my-jobs"><h2>"Your jobs"</h2><JobList listed={@my_jobs}/></div>
+  }
+  if not @requests.is_empty() {
+    <div class="card my-jobs"><h2>"Go-aheads that you could give"</h2><RequestList requests={@requests}/></div>
   }
   <header>
     <hgroup>
