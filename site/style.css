@@ -137,6 +137,7 @@ dialog p { white-space: pre-line }
   background: light-dark(#edf7f0, #15241b); font-size: 1.0625rem;
 }
 .verdict.stop { --ink: var(--drill); background: light-dark(#fdefec, #2e1916) }
+.verdict p { margin: 0 }
 .verdict ul { margin: .25rem 0 0; padding-inline-start: 1.25rem; overflow-wrap: anywhere }
 .verdict ul:not(:has(li)) { display: none }
 .verdict svg { flex: none; width: 1.5rem; height: 1.5rem }

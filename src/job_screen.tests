@@ -101,6 +101,7 @@ test "a briefing that has lost its network stops saying that it's briefed" {
     _ = site.pia.send(Server.notes.add(site.wall_id, socket))
     wait(1m)
     expect tab.texts(css(".verdict.stop strong")) == ["Can't check for new notes."]
+    expect tab.texts(css(".verdict li")) == ["Go-ahead at Cold feed from Owner: “Water off first”"]
     expect not tab.has_text(css("main"), "Briefed") and tab.is_visible("Cold feed")
   })
 }

@@ -37,10 +37,13 @@ pub view Verdict(briefing: Briefing) {
       </div>
     } else if not contact.is_in_touch {
       <Icon name={icons.wifi_off}/>
-      <p>
-        <strong>"Can't check for new notes."</strong>
-        " This job was briefed when the page last heard from the server. Reconnect before you drill."
-      </p>
+      <div>
+        <p>
+          <strong>"Can't check for new notes."</strong>
+          " This job was briefed when the page last heard from the server. Reconnect before you drill."
+        </p>
+        <Conditions hazards={briefing.hazards}/>
+      </div>
     } else {
       <Icon name={icons.circle_check}/>
       <div>

@@ -11,16 +11,16 @@ pub view Record(briefing: Briefing) {
   <ul class="notes record">
     for given in briefing.record key given.stamp.note_id { <ReceiptRow given={given}/> }
   </ul>
-  if not briefing.past_go_aheads.is_empty() {
-    <h2>"Go-aheads"</h2>
-    <ul class="notes past-go-aheads">
-      for past in briefing.past_go_aheads.reversed() key past.given.position { <GoAheadRow past={past}/> }
-    </ul>
-  }
   if not briefing.superseded.is_empty() {
     <h2>"Earlier acknowledgements"</h2>
     <ul class="notes superseded">
       for i, given in briefing.superseded.reversed() key i { <ReceiptRow given={given}/> }
+    </ul>
+  }
+  if not briefing.past_go_aheads.is_empty() {
+    <h2>"Go-aheads"</h2>
+    <ul class="notes past-go-aheads">
+      for past in briefing.past_go_aheads.reversed() key past.given.position { <GoAheadRow past={past}/> }
     </ul>
   }
   <p class="byline">"The drawing shows the wall as it's known today."</p>

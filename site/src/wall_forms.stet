@@ -67,7 +67,7 @@ view EditWallScreen(id: Text) at "/walls/{id}/edit" in Shell {
   <form class="card short-form" edits={edit @draft} key={id} on.submit={await save(form)}>
     <WallFields wall={edit @draft}/>
     <p class="alert">
-      "Each note and job keeps its distance from the corner that it was measured from. If you change the size or a room, workers have to acknowledge their notes again."
+      "Each note and job keeps its distance from the corner that it was measured from, and each note its depth from that side. If you change the size, the thickness or a room, workers have to acknowledge their notes again, and go-aheads lapse."
     </p>
     <footer>
       <button type="button" class="ghost" on.click={remove()}>"Remove the wall"</button>
