@@ -22,11 +22,13 @@ const journal: [u8] = embed "earlier_data/state.0"
 const spare_journal: [u8] = embed "earlier_data/state.1"
 const journal_end: [u8] = embed "earlier_data/state.end"
 
-fn play_after_upgrade(scene: fn()) {
+fn play_after_upgrade(scene: fn()) { play_on_data(journal, spare_journal, journal_end, scene) }
+
+fn play_on_data(first: [u8], second: [u8], end: [u8], scene: fn()) {
   files: [(Str, [u8])] = [
-    ("data/state.0", journal),
-    ("data/state.1", spare_journal),
-    ("data/state.end", journal_end),
+    ("data/state.0", first),
+    ("data/state.1", second),
+    ("data/state.end", end),
   ]
   play_on(files, () => {
     // Every scene's clients use the same idempotency keys, so this waits for the old ones to
@@ -146,5 +148,43 @@ test "an earlier release's walls between the same rooms stay listed, and each na
 
     brick = Edit.of(kitchen_wall, WallDetails { ..kitchen_wall, construction: "Brick" })
     expect owner().send(Server.walls.change(job("Jam shelf").wall_id, brick)) succeeds
+  })
+}
+
+// ## Data from the last release that had no depths
+// It was saved in the same way. Pia recorded "Hot feed", and Carl acknowledged it for three jobs.
+// It's 78 mm from "Near shelf", and in the area of "Jam shelf" and of "Done shelf", which he
+// finished.
+
+const depthless_0: [u8] = embed "earlier_data/without_depths/state.0"
+const depthless_1: [u8] = embed "earlier_data/without_depths/state.1"
+const depthless_end: [u8] = embed "earlier_data/without_depths/state.end"
+
+test "an earlier release's open job needs a go-ahead for a pipe in its area, and nothing more" {
+  set_time_limit(120s)
+  play_on_data(depthless_0, depthless_1, depthless_end, () => {
+    expect job("Near shelf").status is :briefed and job("Jam shelf").status is :needs_go_ahead
+    tab = signed_in("pia").open_tab("/")
+    tab.click("Jam shelf, at Hot feed")
+    expect tab.is_visible("Acknowledged") and tab.count(css(".depth, .section")) == 0
+    tab.type("Reason to drill at Hot feed", "Water off first")
+    tab.click("Give a go-ahead for Hot feed")
+    expect job("Jam shelf").status is :briefed
+  })
+}
+
+test "an earlier release's done job stays done, and shows no depths or go-aheads" {
+  set_time_limit(120s)
+  play_on_data(depthless_0, depthless_1, depthless_end, () => {
+    tab = owner().open_tab("/jobs/{job("Done shelf").id}")
+    expect tab.is_visible("Done")
+      and record(tab) == [
+        "Hot feed",
+        "2,978–3,000 mm from the left, 0–2,400 mm up",
+        "Pipe · seen from the Pantry side",
+        "In the drilling area",
+        "Acknowledged Mar 1, 2027, 9:00 AM",
+      ]
+    for word in ["depth", "deep", "reach", "o-ahead"] { expect not tab.has_text(css("main"), word) }
   })
 }
