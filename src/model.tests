@@ -1,10 +1,13 @@
 // Compares the server with a plain model of NOTES.md. The model has no revisions, and shares no
-// helper with the server. It just forgets what a worker has read whenever the rules say to.
+// helper with the server. It just forgets what a worker has read, and lets go-aheads lapse,
+// whenever the rules say to.
 import calls { Edit, Seen }
 import server/scenarios { TestClient, kill, start }
-import ../share/details { JobPlan, NoteDetails, WallDetails }
-import ../share/geometry { Corner, Face, Measurement, WallSize }
+import ../share/depths { Depth, Hole }
+import ../share/details { JobPlan, Kind, NoteDetails, WallDetails }
+import ../share/geometry { Corner, Face, Measurement, Thickness, WallSize }
 import ./farmhouse { box, cold_feed, kitchen_wall, owner, shelf }
+import ./go_aheads { Outcome }
 import ./hazards { Standing }
 import ./history { Fate, Receipt, Said }
 import ./jobs { Status }
@@ -30,6 +33,29 @@ table Width | mm: geometry.WallLength {
   wider     | 400
 }
 
+// Likewise, a hole often stops 10 or 11 mm short of a note, from one side or the other, and a note
+// often ends just at the wall's far face or past it.
+table Layer | depth: Depth? {
+  unknown   | none
+  near      | Depth { start: 30, end: 52 }
+  far       | Depth { start: 98, end: 150 }
+}
+
+table Bit       | hole: Hole? {
+  unknown       | none
+  clear_of_near | 19
+  at_near       | 20
+  clear_of_far  | 87
+  at_far        | 88
+}
+
+table Build | thickness: Thickness? {
+  unknown   | none
+  thin      | 149
+  usual     | 150
+  thick     | 180
+}
+
 data Place { face: Face, corner: Corner, across: Length, up_or_down: Length }
 
 type Pick = first | last
@@ -37,15 +63,20 @@ type Pick = first | last
 type Step =
   | record(Place)
   | move_note(Pick, Place)
+  | describe_note(Pick, Kind, Layer)
   | retire_or_restore(Pick)
   | post(Place, Length)
   | replan(Pick, Place, Length)
+  | change_hole(Pick, Bit)
   | rename_job(Pick)
   | acknowledge_nearest(Pick)
   | acknowledge_all(Pick)
+  | give(job: Pick, note: Pick)
+  | withdraw(job: Pick, go_ahead: Pick)
   | finish(Pick)
   | cancel(Pick)
   | resize(Width)
+  | rebuild(Build)
   | rename_room
   | rename_wall
   | crash
@@ -67,7 +98,18 @@ fn Pick.among(self, count: Int) -> Int {
 data PlainNote { id: Text, details: NoteDetails, history: List<Said>, is_retired: Bool = false }
 
 // `middle` is as it's seen from `room`.
-data Reading { note_id: Text, middle: (Int, Int), room: Text, gap: Int, fate: Fate = :untouched }
+data Reading {
+  note_id: Text,
+  middle: (Int, Int),
+  room: Text,
+  gap: Int,
+  short_by: Int?,
+  fate: Fate = :untouched,
+}
+
+type Ending = standing | lapsed | withdrawn
+
+data PlainGoAhead { note_id: Text, reason: Text, ending: Ending = :standing }
 
 // `read` and `ever_read` have notes' ids.
 data PlainJob {
@@ -78,9 +120,22 @@ data PlainJob {
   ever_read: Set<Text> = Set(),
   latest: List<Reading> = [],
   earlier: List<Reading> = [],
+  go_aheads: List<PlainGoAhead> = [],
 }
 
-data Row { note_id: Text, gap: Int, standing: Standing }
+// For a change to one note, or with none, for a change that affects them all.
+fn PlainJob.lapse(edit self, note_id: Str?) {
+  if note_id is some(id) { @read.swap_remove(id) } else { @read = Set() }
+  if @closed_as is not none { return }
+  for edit given in @go_aheads {
+    if given.ending is :standing and (note_id is none or note_id == given.note_id) {
+      given.ending = :lapsed
+    }
+  }
+}
+
+// `short_by` is none unless the note is out of reach.
+data Row { note_id: Text, gap: Int, short_by: Int?, standing: Standing, is_waiting: Bool }
 
 data Model {
   client: TestClient,
@@ -114,7 +169,29 @@ fn Model.reading(self, job: PlainJob, note_id: Str) -> Reading {
   (x, y) = @middle(note.details.place)
   face = job.plan.area.face
   middle = (if face is :front { x } else { @wall.size.width - x }, y)
-  Reading { note_id, middle, room: @room(face), gap: row.gap }
+  Reading { note_id, middle, room: @room(face), gap: row.gap, short_by: row.short_by }
+}
+
+fn short_by_in(sounding: depths.Sounding) -> Int? {
+  if sounding.reach is :out_of_reach(short_by) { short_by } else { none }
+}
+
+// Goes into the wall a millimeter at a time, until it meets the note.
+fn Model.short_by(self, plan: JobPlan, note: NoteDetails) -> Int? {
+  (hole, depth) = (try plan.hole, try note.depth)
+  for inset in 0..=2000 {
+    from_its_face = if note.place.face == plan.area.face {
+      inset
+    } else {
+      (try @wall.size.thickness) - inset
+    }
+
+    if depth.start <= from_its_face <= depth.end {
+      return if inset - hole > 10 { inset - hole } else { none }
+    }
+  }
+
+  panic("a note in force is in the wall")
 }
 
 fn reading_in(receipt: Receipt) -> Reading {
@@ -125,6 +202,7 @@ fn reading_in(receipt: Receipt) -> Reading {
     middle,
     room: shown.room,
     gap: shown.gap,
+    short_by: short_by_in(shown.sounding else panic("this release keeps it")),
     fate: receipt.fate,
   }
 }
@@ -141,9 +219,15 @@ fn Reading.follow(edit self, note: PlainNote, is_reworded: Bool) {
 fn Model.rows(self, job: PlainJob) -> List<Row> {
   rows = @notes.filter(note => not note.is_retired).map(note => {
     (a, b) = (@middle(note.details.place), @middle(job.plan.area))
+    gap = max(0, max((a.0 - b.0).abs(), (a.1 - b.1).abs()) - side)
+    short_by = @short_by(job.plan, note.details)
+    is_in_path = note.details.kind is not :weak_spot and gap == 0 and short_by is none
+    has_go_ahead = job.go_aheads.any(it => it.note_id == note.id and it.ending is :standing)
     Row {
       note_id: note.id,
-      gap: max(0, max((a.0 - b.0).abs(), (a.1 - b.1).abs()) - side),
+      gap,
+      short_by,
+      is_waiting: job.closed_as is none and is_in_path and not has_go_ahead,
       standing: if job.read.has(note.id) {
         :acknowledged
       } else if job.ever_read.has(note.id) {
@@ -159,14 +243,16 @@ fn Model.rows(self, job: PlainJob) -> List<Row> {
 
 fn Model.status(self, job: PlainJob) -> Status {
   is_read = @rows(job).all(row => row.standing is :acknowledged)
-
-  // Every note is a pipe with no depth, and nobody gives a go-ahead.
-  is_clear = @rows(job).all(row => row.gap > 0)
+  is_clear = @rows(job).all(row => not row.is_waiting)
   job.closed_as
     else (if not is_read { :not_briefed } else if is_clear { :briefed } else { :needs_go_ahead })
 }
 
 fn fits(place: Measurement, width: Int) -> Bool { place.across + side <= width }
+
+fn note_fits(note: NoteDetails, size: WallSize) -> Bool {
+  fits(note.place, size.width) and (note.depth?.end else 0) <= (size.thickness else 2000)
+}
 
 // Expects the server to accept the call just if the model does, and returns whether it did.
 fn Model.agrees(edit self, is_allowed: Bool, call: fn(TestClient) fails calls.CallError) -> Bool {
@@ -181,7 +267,7 @@ fn Model.agrees(edit self, is_allowed: Bool, call: fn(TestClient) fails calls.Ca
 }
 
 fn Model.record(edit self, place: Measurement) {
-  details = NoteDetails { ..cold_feed, place }
+  details = NoteDetails { ..cold_feed, place, depth: Layer.near.depth }
   (call, is_allowed) = (Server.notes.add(@wall_id, details), fits(place, @wall.size.width))
   var id = ""
   if @agrees(is_allowed, client => { id = client.send(call) }) {
@@ -192,7 +278,7 @@ fn Model.record(edit self, place: Measurement) {
 fn Model.change_note(edit self, at: Int, take changed: PlainNote) {
   note = copy @notes[at]
   if changed == note { return }
-  is_allowed = changed.is_retired or fits(changed.details.place, @wall.size.width)
+  is_allowed = changed.is_retired or note_fits(changed.details, @wall.size)
   is_saved = @agrees(is_allowed, client => {
     if changed.is_retired == note.is_retired {
       _ = client.send(Server.notes.change(note.id, Edit.of(note.details, changed.details)))
@@ -207,7 +293,7 @@ fn Model.change_note(edit self, at: Int, take changed: PlainNote) {
   is_reworded = changed.details != note.details
   changed.history.insert(0, if is_reworded { @version(changed.details) } else { :as_before })
   for edit job in @jobs {
-    job.read.swap_remove(note.id)
+    job.lapse(note.id)
     for edit reading in job.latest { reading.follow(changed, is_reworded) }
     for edit reading in job.earlier { reading.follow(changed, is_reworded) }
   }
@@ -228,7 +314,9 @@ fn Model.replan(edit self, at: Int, plan: JobPlan) {
   call = Server.jobs.change(job.id, Edit.of(job.plan, plan))
   if not @agrees(is_allowed, client => { _ = client.send(call) }) { return }
   @jobs[at].plan = plan
-  if plan.area != job.plan.area or plan.margin != job.plan.margin { @jobs[at].read = Set() }
+  if plan.area != job.plan.area or plan.margin != job.plan.margin or plan.hole != job.plan.hole {
+    @jobs[at].lapse(none)
+  }
 }
 
 fn Model.acknowledge(edit self, at: Int, most: Size) {
@@ -251,6 +339,34 @@ fn Model.acknowledge(edit self, at: Int, most: Size) {
   }
 }
 
+fn Model.give(edit self, at: Int, pick: Pick) {
+  job = copy @jobs[at]
+  listed = @client.send(Server.hazards.for_job(job.id)).hazards
+  if listed.is_empty() { return }
+  chosen = pick.among(listed.size)
+  (row, reason) = (copy @rows(job)[chosen], "Reason {@log_size}")
+  call = Server.go_aheads.give(job.id, Seen.of(listed[chosen].stamp), reason)
+  if @agrees(row.is_waiting, client => client.send(call)) {
+    @jobs[at].go_aheads.push(PlainGoAhead { note_id: row.note_id, reason })
+  }
+}
+
+fn Model.withdraw(edit self, at: Int, pick: Pick) {
+  job = copy @jobs[at]
+  if job.go_aheads.is_empty() { return }
+  position = pick.among(job.go_aheads.size)
+  is_allowed = job.closed_as is none and job.go_aheads[position].ending is :standing
+  if @agrees(is_allowed, client => client.send(Server.go_aheads.withdraw(job.id, position))) {
+    @jobs[at].go_aheads[position].ending = :withdrawn
+  }
+}
+
+table ending_of(outcome: Outcome) -> Ending {
+  :stood           => :standing
+  :lapsed          => :lapsed
+  :withdrawn(_, _) => :withdrawn
+}
+
 fn Model.close(edit self, at: Int, status: Status) {
   job = copy @jobs[at]
   (call, is_allowed) = if status is :done {
@@ -264,13 +380,13 @@ fn Model.close(edit self, at: Int, status: Status) {
 
 fn Model.change_wall(edit self, wall: WallDetails, ends_briefings: Bool) {
   if wall == @wall { return }
-  is_allowed = @notes.all(note => note.is_retired or fits(note.details.place, wall.size.width))
+  is_allowed = @notes.all(note => note.is_retired or note_fits(note.details, wall.size))
     and @jobs.all(job => job.closed_as is not none or fits(job.plan.area, wall.size.width))
   call = Server.walls.change(@wall_id, Edit.of(@wall, wall))
   if not @agrees(is_allowed, client => { _ = client.send(call) }) { return }
   @wall = wall
   if ends_briefings {
-    for edit job in @jobs { job.read = Set() }
+    for edit job in @jobs { job.lapse(none) }
   }
 }
 
@@ -282,6 +398,11 @@ fn Model.take_step(edit self, step: Step) {
       note.details.place = place.measurement()
       @change_note(pick.among(@notes.size), note)
     }
+    :describe_note(pick, kind, layer) => {
+      var note = copy @notes[pick.among(@notes.size)]
+      note.details = NoteDetails { ..note.details, kind, depth: layer.depth }
+      @change_note(pick.among(@notes.size), note)
+    }
     :retire_or_restore(pick) => {
       at = pick.among(@notes.size)
       @change_note(at, PlainNote { ..@notes[at], is_retired: not @notes[at].is_retired })
@@ -291,16 +412,26 @@ fn Model.take_step(edit self, step: Step) {
       at = pick.among(@jobs.size)
       @replan(at, JobPlan { ..@jobs[at].plan, area: place.measurement(), margin: margin.mm })
     }
+    :change_hole(pick, bit) => {
+      at = pick.among(@jobs.size)
+      @replan(at, JobPlan { ..@jobs[at].plan, hole: bit.hole })
+    }
     :rename_job(pick) => {
       at = pick.among(@jobs.size)
       @replan(at, JobPlan { ..@jobs[at].plan, title: "Job {@log_size}" })
     }
     :acknowledge_nearest(pick) => @acknowledge(pick.among(@jobs.size), 1)
     :acknowledge_all(pick) => @acknowledge(pick.among(@jobs.size), @notes.size)
+    :give(job, note) => @give(job.among(@jobs.size), note)
+    :withdraw(job, go_ahead) => @withdraw(job.among(@jobs.size), go_ahead)
     :finish(pick) => @close(pick.among(@jobs.size), :done)
     :cancel(pick) => @close(pick.among(@jobs.size), :canceled)
     :resize(width) => @change_wall(
-      WallDetails { ..@wall, size: WallSize { width: width.mm, height: wall_height } },
+      WallDetails { ..@wall, size: WallSize { ..@wall.size, width: width.mm } },
+      ends_briefings: true,
+    )
+    :rebuild(build) => @change_wall(
+      WallDetails { ..@wall, size: WallSize { ..@wall.size, thickness: build.thickness } },
       ends_briefings: true,
     )
     :rename_room =>
@@ -318,15 +449,33 @@ fn Model.compare(self) {
   for job in @jobs {
     sent = @client.send(Server.hazards.for_job(job.id))
     expect sent.job.status == @status(job) and sent.job.plan == job.plan and sent.job.wall == @wall
-    rows = sent.hazards.map(it => Row { note_id: it.note.id, gap: it.gap, standing: it.standing })
+    rows = sent.hazards.map(it => Row {
+      note_id: it.note.id,
+      gap: it.gap,
+      short_by: short_by_in(it.sounding),
+      standing: it.standing,
+      is_waiting: job.closed_as is none and it.permission is :waiting,
+    })
+
     expect rows == @rows(job)
     expect rows.size + sent.further_off.size == @notes.count(note => not note.is_retired)
     expect sent.record.size == (if job.closed_as is none { 0 } else { job.ever_read.size })
     if job.closed_as is not none {
       expect sent.record.map(reading_in) == job.latest
       expect sent.superseded.map(reading_in) == job.earlier
+      expect job.go_aheads == sent.past_go_aheads.map(past => PlainGoAhead {
+        note_id: past.given.note_id,
+        reason: past.given.reason,
+        ending: ending_of(past.outcome),
+      })
     }
   }
+
+  waiting = @jobs.flat_map(
+    job => @rows(job).filter(row => row.is_waiting).map(row => (copy job.id, copy row.note_id))
+  )
+  expect @client.send(Server.go_aheads.waiting()).map(it => (copy it.job_id, copy it.note_id))
+    == waiting
 
   for note in @notes {
     expect @client.send(Server.history.of_note(note.id)).map(event => event.said) == note.history
@@ -344,13 +493,22 @@ test "briefings agree with a plain model, whatever is done to the wall" (steps: 
     with scenarios {
   set_time_limit(120s)
   play(() => {
-    wall = WallDetails { ..kitchen_wall, size: WallSize { width: 300, height: wall_height } }
+    wall = WallDetails {
+      ..kitchen_wall,
+      size: WallSize { width: 300, height: wall_height, thickness: 150 },
+    }
+
     var model = Model { client: owner(), wall_id: farmhouse.add_wall(wall), wall }
 
     // It starts with a briefed job, whose margin just touches a note.
     model.record(box(:back, 0, 0, side, side))
     model.post(JobPlan { ..shelf, area: box(:front, 0, 0, side, side), margin: 100 })
     model.acknowledge(0, 1)
+
+    // A second job drills at that note, and has its go-ahead.
+    model.post(JobPlan { ..shelf, area: box(:front, 100, 0, side, side), hole: Bit.at_far.hole })
+    model.acknowledge(1, 1)
+    model.give(1, :first)
     for step in steps {
       model.take_step(step)
       model.compare()
