@@ -1,6 +1,7 @@
 // Which notes a job's worker has to acknowledge, which need a go-ahead, and what's still missing.
 // Being briefed is never saved. It's worked out from the notes each time, so no change can forget
 // to take it away.
+import ../share/depths
 import ../share/geometry
 import ./state { Job, Note, Stamp, State, Wall }
 
@@ -28,6 +29,16 @@ pub fn is_acknowledged(wall: Wall, job: Job, note_id: Str, note: Note) -> Bool {
 
 // Whether the note needs a go-ahead.
 pub fn is_in_path(wall: Wall, job: Job, note: Note) -> Bool {
+  spec size = wall.details.size
+  spec depth =
+    depths.seen_from(note.details.depth, note.details.place.face, job.plan.area.face, size)
+  claim result
+    == (note.wall_id == job.wall_id
+      and note.why_retired is none
+      and note.details.kind is not :weak_spot
+      and geometry.is_within_margin(note.details.place, job.plan.area, 0, size)
+      and not (job.plan.hole is some(hole) and depth is some(span) and hole + 10 < span.start))
+
   is_nearby(wall, job, note)
     and note.details.kind is :pipe | :cable
     and geometry.gap(note.details.place, job.plan.area, wall.details.size) == 0

@@ -5,6 +5,7 @@ import ../share/details { Name }
 import ./access
 import ./account
 import ./briefing
+import ./hazards
 import ./log
 import ./state { Job, Note, Stamp, State, Wall, Withdrawal }
 
@@ -19,7 +20,10 @@ pub data GoAhead {
 }
 
 pub spec fn GoAhead.is_copy_of(self, saved: state.GoAhead) -> Bool {
-  @note_id == saved.stamp.note_id and @title == saved.title and @at == saved.at and @reason == saved.reason
+  @note_id == saved.stamp.note_id
+    and @title == saved.title
+    and @at == saved.at
+    and @reason == saved.reason
 }
 
 fn shown(db: State, job: Job, position: Int) -> GoAhead {
@@ -37,9 +41,25 @@ fn shown(db: State, job: Job, position: Int) -> GoAhead {
 pub type Permission = not_needed | waiting | given(GoAhead)
 
 pub fn permission(db: State, wall: Wall, job: Job, note_id: Str, note: Note) -> Permission {
+  claim result.is_true_to(wall, job, note_id, note)
+
   if not briefing.is_in_path(wall, job, note) { return :not_needed }
   position = briefing.find_go_ahead(wall, job, note_id, note) else return :waiting
   :given(shown(db, job, position))
+}
+
+pub spec fn Permission.is_true_to(self, wall: Wall, job: Job, note_id: Str, note: Note) -> Bool {
+  (self is not :not_needed) == briefing.is_in_path(wall, job, note)
+    and (self is :waiting) == briefing.awaits_go_ahead(wall, job, note_id, note)
+    and if self is :given(sent) {
+      job.go_aheads.get(sent.position) is some(saved)
+        and sent.is_copy_of(saved)
+        and stands(saved, wall, job, note_id, note)
+    }
+}
+
+spec fn stands(given: state.GoAhead, wall: Wall, job: Job, note_id: Str, note: Note) -> Bool {
+  given.withdrawal is none and given.stamp == briefing.stamp(wall, job, note_id, note)
 }
 
 // A go-ahead that a job is waiting for.
@@ -47,7 +67,8 @@ pub data Request { job_id: Text, note_id: Text, job: Text, note: Text, worker: T
 
 // Those that the user could give, whether or not the worker has acknowledged the note.
 export query waiting(user: User, db: State) -> List<Request> {
-  claim succeeds and every request in result { could_give(user, db, request.job_id, request.note_id) }
+  claim succeeds
+    and every request in result { could_give(user, db, request.job_id, request.note_id) }
   claim succeeds and every job_id: Text {
     every note_id: Text {
       if could_give(user, db, job_id, note_id) {
@@ -56,26 +77,49 @@ export query waiting(user: User, db: State) -> List<Request> {
     }
   }
 
-  access.walls(db, user).flat_map(((wall_id, wall)) => waiting_on(db, user, wall_id, wall))
+  open = access.jobs(db, user).filter(((_, job)) => job.stage is :open)
+  var requests = List<Request>()
+  for at, (id, job) in open {
+    invariant every request in requests { could_give(user, db, request.job_id, request.note_id) }
+    invariant every i in 0..at {
+      every note_id: Text {
+        if could_give(user, db, open[i].0, note_id) {
+          any request in requests { request.job_id == open[i].0 and request.note_id == note_id }
+        }
+      }
+    }
+
+    requests.append(waiting_for(db, user, id, job))
+  }
+
+  requests
 }
 
-fn waiting_on(db: State, user: User, wall_id: Str, wall: Wall) -> List<Request> {
-  open = access.jobs_on(db, user, wall_id).filter(((_, job)) => job.stage is :open)
-  if open.is_empty() { return [] }
-  notes = access.notes_on(db, user, wall_id)
-  open.flat_map(((job_id, job)) => {
-    awaited = notes.filter(((note_id, note)) => {
-      briefing.awaits_go_ahead(wall, job, note_id, note) and access.go_ahead_refusal(user, job, note) is none
-    })
+fn waiting_for(db: State, user: User, job_id: Str, job: Job) -> List<Request> {
+  proved require db.jobs.row(job_id) == job
+  claim every request in result {
+    request.job_id == job_id and could_give(user, db, job_id, request.note_id)
+  }
 
-    awaited.map(((note_id, note)) => Request {
-      job_id,
-      note_id,
-      job: job.plan.title,
-      note: note.details.title,
-      worker: account.name_of(db, job.worker_id),
-      wall: wall.details.name,
-    })
+  claim every note_id: Text {
+    if could_give(user, db, job_id, note_id) {
+      any request in result { request.note_id == note_id }
+    }
+  }
+
+  wall = db.walls.get(job.wall_id) else panic("a wall that has a job isn't removed")
+  awaited = briefing.nearby_notes(db, wall, job).filter(((note_id, note)) => {
+    briefing.awaits_go_ahead(wall, job, note_id, note)
+      and access.go_ahead_refusal(user, job, note) is none
+  })
+
+  awaited.map(((note_id, note)) => Request {
+    job_id,
+    note_id,
+    job: job.plan.title,
+    note: note.details.title,
+    worker: account.name_of(db, job.worker_id),
+    wall: wall.details.name,
   })
 }
 
@@ -133,6 +177,21 @@ export mutation give(
   seen: Seen<Stamp>,
   reason: Name,
 ) {
+  claim succeeds
+    == (could_give(user, old db, id, seen.value.note_id)
+      and hazards.is_current(seen.value, old db, id))
+
+  // It saves that one, and leaves the rest of the job as it was.
+  claim if succeeds {
+    db.jobs.row(id) is some(saved)
+      and (old db).jobs.row(id) is some(previous)
+      and saved == Job { ..previous, go_aheads: saved.go_aheads }
+      and saved.go_aheads.size == previous.go_aheads.size + 1
+      and saved.go_aheads.last() is some(added)
+      and added.stamp == seen.value
+      and added.reason == reason
+  }
+
   var job = access.job(db, user, id, :read)
   wall = access.wall(db, user, job.wall_id)
   note_id = seen.value.note_id
@@ -156,6 +215,26 @@ export mutation give(
 
 // It goes by position, so a late call can't withdraw one that has been given since.
 export mutation withdraw(user: User, edit db: State, edit tx: Tx, id: Text, position: Int) {
+  claim succeeds
+    == ((old db).jobs.row(id) is some(previous)
+      and previous.go_aheads.get(position) is some(chosen)
+      and db.walls.row(previous.wall_id) is some(its_wall)
+      and db.notes.row(chosen.stamp.note_id) is some(its_note)
+      and may_decide(user, previous, its_note)
+      and stands(chosen, its_wall, previous, chosen.stamp.note_id, its_note))
+
+  // It withdraws that one and no other, and the acknowledgements stand.
+  claim if succeeds {
+    db.jobs.row(id) is some(saved)
+      and (old db).jobs.row(id) is some(previous)
+      and saved == Job { ..previous, go_aheads: saved.go_aheads }
+      and saved.go_aheads.size == previous.go_aheads.size
+      and saved.go_aheads[position].withdrawal is not none
+      and every i in 0..saved.go_aheads.size {
+        i == position or saved.go_aheads[i] == previous.go_aheads[i]
+      }
+  }
+
   var job = access.job(db, user, id, :read)
   wall = access.wall(db, user, job.wall_id)
   given = copy job.go_aheads.get(position) else fail calls.not_found("There's no such go-ahead.")

@@ -105,6 +105,43 @@ export query for_job(user: User, db: State, id: Text) -> Briefing {
 
   job = access.job(db, user, id, :read)
   wall = access.wall(db, user, job.wall_id)
+  hazards = nearest_first(db, user, id, wall, job)
+  further_off = notes.on_wall(user, db, job.wall_id).filter(note => {
+    note.why_retired is none and not hazards.any(hazard => hazard.note.id == note.id)
+  })
+
+  is_open = job.stage is :open
+  Briefing {
+    job: jobs.shown(db, user, id, job),
+    hazards,
+    further_off,
+    other_walls: walls.sharing_rooms(db, user, job.wall_id, wall.details),
+    record: if is_open { [] } else { history.receipts(db, user, wall, job, job.acknowledgements) },
+    superseded: if is_open { [] } else { history.receipts(db, user, wall, job, job.superseded) },
+    past_go_aheads: if is_open { [] } else { go_aheads.record(db, job) },
+    may_work: access.job_refusal(user, job, :work_on) is none,
+    may_cancel: access.job_refusal(user, job, :cancel) is none,
+  }
+}
+
+fn nearest_first(db: State, user: User, id: Str, wall: state.Wall, job: state.Job) -> List<Hazard> {
+  proved require db.jobs.row(id) == job and db.walls.row(job.wall_id) == wall
+  claim every hazard in result { hazard.is_true_to(db, id) }
+  claim every note_id: Text {
+    if db.notes.row(note_id) is some(note) and briefing.is_nearby(wall, job, note) {
+      any hazard in result { hazard.note.id == note_id }
+    }
+  }
+
+  claim every i in 1..result.size { result[i - 1].gap <= result[i].gap }
+
+  spec readiness = briefing.readiness(db, wall, job)
+  claim (readiness is :needs_acknowledging)
+    == any hazard in result { hazard.standing is not :acknowledged }
+  claim (readiness is :briefed) == every hazard in result {
+    hazard.standing is :acknowledged and hazard.permission is not :waiting
+  }
+
   hazards = briefing.nearby_notes(db, wall, job).map(((note_id, note)) => Hazard {
     note: notes.shown(db, user, note_id, note),
     stamp: briefing.stamp(wall, job, note_id, note),
@@ -116,22 +153,7 @@ export query for_job(user: User, db: State, id: Text) -> Briefing {
     author_may_decide: access.author_may_decide(job, note),
   })
 
-  further_off = notes.on_wall(user, db, job.wall_id).filter(note => {
-    note.why_retired is none and not hazards.any(hazard => hazard.note.id == note.id)
-  })
-
-  is_open = job.stage is :open
-  Briefing {
-    job: jobs.shown(db, user, id, job),
-    hazards: hazards.sorted_by(hazard => hazard.gap),
-    further_off,
-    other_walls: walls.sharing_rooms(db, user, job.wall_id, wall.details),
-    record: if is_open { [] } else { history.receipts(db, user, wall, job, job.acknowledgements) },
-    superseded: if is_open { [] } else { history.receipts(db, user, wall, job, job.superseded) },
-    past_go_aheads: if is_open { [] } else { go_aheads.record(db, job) },
-    may_work: access.job_refusal(user, job, :work_on) is none,
-    may_cancel: access.job_refusal(user, job, :cancel) is none,
-  }
+  hazards.sorted_by(hazard => hazard.gap)
 }
 
 // How far a note is from a job. It's none unless the note is in force on the job's wall.
@@ -144,7 +166,7 @@ spec fn gap_to(db: State, job_id: Str, note_id: Str) -> Int? {
 }
 
 // Whether the stamp is of a note within the job's margin, just as they and the wall now stand.
-spec fn is_current(stamp: Stamp, db: State, job_id: Str) -> Bool {
+pub spec fn is_current(stamp: Stamp, db: State, job_id: Str) -> Bool {
   job = db.jobs.row(job_id) else return false
   gap_to(db, job_id, stamp.note_id) is some(gap)
     and gap <= job.plan.margin
@@ -162,6 +184,7 @@ spec fn Hazard.is_true_to(self, db: State, job_id: Str) -> Bool {
       note.details.depth, note.details.place.face, job.plan.hole, job.plan.area.face,
       wall.details.size,
     )
+    and @permission.is_true_to(wall, job, @note.id, note)
     and gap_to(db, job_id, @note.id) == @gap
     and @stamp.note_id == @note.id
     and is_current(@stamp, db, job_id)
@@ -215,16 +238,24 @@ export mutation acknowledge(user: User, edit db: State, edit tx: Tx, id: Text, s
     sounding: job.plan.sounding(note.details, wall.details.size),
   }
 
+  latest = Acknowledgement { stamp, title: note.details.title, at: tx.now, shown: Frozen.of(shown) }
   job.superseded.append(job.acknowledgements.filter(given => given.stamp.note_id == note_id))
-  job.acknowledgements.retain(given => given.stamp.note_id != note_id)
-  job.acknowledgements.push(Acknowledgement {
-    stamp,
-    title: note.details.title,
-    at: tx.now,
-    shown: Frozen.of(shown),
-  })
-
+  job.acknowledgements = with_latest(job.acknowledgements, latest)
   db.jobs.put(id, job)
   deed = "acknowledged “{note.details.title}” for “{job.plan.title}”"
   log.write(edit db, edit tx, job.wall_id, :job(id), deed)
+}
+
+// Puts `latest` in place of any other acknowledgement of its note.
+fn with_latest(earlier: [Acknowledgement], latest: Acknowledgement) -> List<Acknowledgement> {
+  claim every note_id: Text {
+    result.count(given => given.stamp.note_id == note_id)
+      == (if note_id == latest.stamp.note_id {
+        1
+      } else {
+        earlier.count(given => given.stamp.note_id == note_id)
+      })
+  }
+
+  earlier.filter(given => given.stamp.note_id != latest.stamp.note_id) + [latest]
 }

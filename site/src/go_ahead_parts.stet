@@ -59,7 +59,13 @@ pub view GoAheadControls(hazard: Hazard, job_id: Text) {
               label="Reason"
               aria-label="Reason to drill at {@title}"
               name="reason"
-              placeholder={if hazard.note.details.kind is :cable { "Power off first" } else { "Water off first" }}
+              placeholder={
+                if hazard.note.details.kind is :cable {
+                  "Power off first"
+                } else {
+                  "Water off first"
+                }
+              }
               autocomplete="off"
               required
             />

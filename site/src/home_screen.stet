@@ -23,7 +23,9 @@ view HomeScreen(edit room: Text = "") at "/" in Shell {
     <div class="card my-jobs"><h2>"Your jobs"</h2><JobList listed={@my_jobs}/></div>
   }
   if not @requests.is_empty() {
-    <div class="card my-jobs"><h2>"Go-aheads that you could give"</h2><RequestList requests={@requests}/></div>
+    <div class="card my-jobs">
+      <h2>"Go-aheads that you could give"</h2><RequestList requests={@requests}/>
+    </div>
   }
   <header>
     <hgroup>

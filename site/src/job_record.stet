@@ -20,7 +20,9 @@ pub view Record(briefing: Briefing) {
   if not briefing.past_go_aheads.is_empty() {
     <h2>"Go-aheads"</h2>
     <ul class="notes past-go-aheads">
-      for past in briefing.past_go_aheads.reversed() key past.given.position { <GoAheadRow past={past}/> }
+      for past in briefing.past_go_aheads.reversed() key past.given.position {
+        <GoAheadRow past={past}/>
+      }
     </ul>
   }
   <p class="byline">"The drawing shows the wall as it's known today."</p>
@@ -80,7 +82,9 @@ view GoAheadRow(past: PastGoAhead) {
       match past.outcome {
         :stood => <p>"Still stood when the job closed."</p>
         :lapsed => <p class="warning">"Had lapsed when the job closed."</p>
-        :withdrawn(person, at) => <p class="warning">"Withdrawn by {person}, {locale.date_time(at)}"</p>
+        :withdrawn(person, at) => <p class="warning">
+          "Withdrawn by {person}, {locale.date_time(at)}"
+        </p>
       }
     </div>
   </li>

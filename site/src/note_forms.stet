@@ -44,7 +44,9 @@ view EditNoteScreen(id: Text) at "/notes/{id}/edit" in Shell {
   <title>"Change a note"</title>
   <hgroup>
     <h1>"Change a note"</h1>
-    <p>"Anyone who is drilling nearby will have to acknowledge it again, and its go-aheads lapse."</p>
+    <p>
+      "Anyone who is drilling nearby will have to acknowledge it again, and its go-aheads lapse."
+    </p>
   </hgroup>
   <form
     class="workbench"
