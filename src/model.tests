@@ -251,7 +251,11 @@ fn Model.status(self, job: PlainJob) -> Status {
 fn fits(place: Measurement, width: Int) -> Bool { place.across + side <= width }
 
 fn note_fits(note: NoteDetails, size: WallSize) -> Bool {
-  fits(note.place, size.width) and (note.depth?.end else 0) <= (size.thickness else 2000)
+  fits(note.place, size.width) and depth_fits(note, size)
+}
+
+fn depth_fits(note: NoteDetails, size: WallSize) -> Bool {
+  (note.depth?.end else 0) <= (size.thickness else 2000)
 }
 
 // Expects the server to accept the call just if the model does, and returns whether it did.
@@ -278,7 +282,13 @@ fn Model.record(edit self, place: Measurement) {
 fn Model.change_note(edit self, at: Int, take changed: PlainNote) {
   note = copy @notes[at]
   if changed == note { return }
-  is_allowed = changed.is_retired or note_fits(changed.details, @wall.size)
+  keeps_depth = changed.details.depth == note.details.depth
+  is_allowed = if changed.is_retired {
+    keeps_depth or depth_fits(changed.details, @wall.size)
+  } else {
+    note_fits(changed.details, @wall.size)
+  }
+
   is_saved = @agrees(is_allowed, client => {
     if changed.is_retired == note.is_retired {
       _ = client.send(Server.notes.change(note.id, Edit.of(note.details, changed.details)))

@@ -108,10 +108,18 @@ test "a note isn't changed to go deeper than its wall, or brought back to one th
     (wall_id, pia) = (add_wall(thick_wall), joined("pia"))
     id = pia.send(Server.notes.add(wall_id, deep_pipe))
     deeper = NoteDetails { ..deep_pipe, depth: Depth { start: 30, end: 151 } }
-    expect pia.send(Server.notes.change(id, Edit.of(deep_pipe, deeper))) fails e
-      and e.message == "That goes deeper than the wall, which is 150 mm thick."
-    farmhouse.retire(pia, id)
+    for is_retired in [false, true] {
+      if is_retired { farmhouse.retire(pia, id) }
+      expect pia.send(Server.notes.change(id, Edit.of(deep_pipe, deeper))) fails e
+        and e.message == "That goes deeper than the wall, which is 150 mm thick."
+    }
+
     set_thickness(wall_id, 51)
+    _ = pia.send(Server.notes.change(id, Edit.of(deep_pipe, NoteDetails {
+      ..deep_pipe,
+      remarks: "Cut",
+    })))
+
     expect farmhouse.restore(pia, id) fails e
       and e.message == "That goes deeper than the wall, which is 51 mm thick."
   })

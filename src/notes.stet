@@ -2,7 +2,7 @@
 import calls { Edit, Seen }
 import server/backend { Tx, User }
 import ../share/details { Name, NoteDetails, WallDetails }
-import ../share/depths
+import ../share/depths { Depth }
 import ../share/geometry { WallSize }
 import ./access
 import ./account
@@ -149,8 +149,11 @@ export mutation change(
 
   // Workers have to acknowledge each new revision, so saving the form as it was mustn't make one.
   if changed != saved.details {
-    revise(edit db, user, id, state.Note { ..saved, details: changed })
     wall = access.wall(db, user, saved.wall_id).details
+
+    // A retired note may keep a depth that no longer fits, but isn't given one.
+    if changed.depth != saved.details.depth { check_depth(changed.depth, wall.size) }
+    revise(edit db, user, id, state.Note { ..saved, details: changed })
     log.write(
       edit db,
       edit tx,
@@ -201,7 +204,11 @@ fn revise(edit db: State, user: User, id: Str, note: state.Note) {
 
 fn check_fits(details: NoteDetails, size: WallSize) {
   walls.check_fits(details.place, size)
-  if size.thickness is some(thickness) and not depths.fits(details.depth, size) {
+  check_depth(details.depth, size)
+}
+
+fn check_depth(depth: Depth?, size: WallSize) {
+  if size.thickness is some(thickness) and not depths.fits(depth, size) {
     fail calls.invalid("That goes deeper than the wall, which is {thickness} mm thick.")
   }
 }
