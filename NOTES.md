@@ -4,7 +4,8 @@
 - **Can two go-aheads stand for the same note and job?** We say no, so that withdrawing one always
   stops the drilling. A second is refused. To change the conditions, withdraw it and give another.
 - **Does a go-ahead still stand once its giver is demoted or disabled?** We say yes, since an
-  acknowledgement wouldn't lapse then. An owner can withdraw it.
+  acknowledgement wouldn't lapse then. An owner can withdraw it. A job's page also still names a
+  disabled author as someone who can give one, beside the owners.
 
 ## Rules that always hold
 
@@ -107,7 +108,8 @@
 - Choosing another room or corner in a form keeps the numbers, and so moves the rectangle. Its depths
   are then from that room too.
 - A retired note or a closed job may lie off a wall that has since shrunk. Its position or its
-  depth can then be below zero, and such a note can't be brought back until it fits.
+  depth can then be below zero, and such a note can't be brought back until it fits. A new depth
+  always has to fit.
 - A wall's rooms can be renamed. A name that one side has ever had is refused for the other, even if
   nothing is pinned to the wall yet. Such a wall can be removed and added again.
 - Dragging on a form's drawing fills in its measurements, to the centimeter. Once any has been typed
