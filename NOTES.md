@@ -1,11 +1,10 @@
 # Notes
 
 ## Open questions
-- **Can two go-aheads stand for the same note and job?** We say no, so that withdrawing one always
-  stops the drilling. A second is refused. To change the conditions, withdraw it and give another.
-- **Does a go-ahead still stand once its giver is demoted or disabled?** We say yes, since an
-  acknowledgement wouldn't lapse then. An owner can withdraw it. A job's page also still names a
-  disabled author as someone who can give one, beside the owners.
+- **Do acknowledgements and go-aheads pass to a job's new worker?** We say no, so a handover ends a
+  briefing. The new worker hasn't read the notes, and a go-ahead lapses whenever an acknowledgement
+  would. Otherwise a note's author could also be handed a job that has her own go-ahead. Handing the
+  job back revives neither. Both stay in its record.
 
 ## Rules that always hold
 
@@ -18,6 +17,7 @@
 - Only its author changes what a note says. Its author or an owner may retire it, or bring it back.
 - Only its worker changes a job, or acknowledges a note for it. Not even an owner can do it for them.
   An owner may cancel it, as when its worker has left.
+- Only its worker or an owner hands a job over, and only while it's open.
 - Only a note's author or an owner gives or withdraws a go-ahead for it. A tradesperson never does
   either for their own job, but an owner may.
 
@@ -40,19 +40,19 @@
 ### Briefings
 - A briefing lists every note within the job's margin, whichever side it was measured from.
 - A note that just touches the margin is included, and so is one that's out of reach, however deep.
-- A job is briefed only while its worker has acknowledged every one of those notes. So it stops being
-  briefed when someone adds a nearby note, even if that's the worker.
+- A job is briefed only while its present worker has acknowledged every one of those notes. So it
+  stops being briefed when someone adds a nearby note, even if that's the worker.
 - A note is out of reach only if the hole and the note's depth from the worker's side are both known,
   and the hole stops more than 10 mm short of it. A missing figure never puts it out of reach.
 - No screen says "Briefed" unless it has heard from the server in the last 10 seconds. Otherwise it
   says that it can't check, and still shows the notes that it has.
 - An acknowledgement is of what the worker saw. It lapses when the note changes, when the job's area
-  or margin does, or when the wall's size or rooms do.
+  or margin does, when the wall's size or rooms do, or when the job is handed over.
 - Nobody acknowledges a note, or a change to one, before it exists, or a note that isn't in the
   job's briefing.
-- A job keeps each of its worker's acknowledgements, with the time and what the briefing showed: the
-  note's kind, title and remarks, its position, the room that it's seen from, its distance, its
-  depth, the hole and the reach.
+- A job keeps each of its workers' acknowledgements, with who gave it, the time and what the briefing
+  showed: the note's kind, title and remarks, its position, the room that it's seen from, its
+  distance, its depth, the hole and the reach.
 - A note's earlier versions are never in a briefing, and never warn anyone.
 - A job is marked done only while it's briefed. One that's done or canceled never changes again.
 
@@ -61,10 +61,20 @@
   of reach. A weak spot never is.
 - No job is briefed, or gets marked done, with one in its path that has no standing go-ahead.
 - A go-ahead is given only for a note in an open job's path, and is of what its giver saw. It lapses
-  for good whenever an acknowledgement would.
+  for good whenever an acknowledgement would. It outlasts its giver being demoted or disabled.
+- Only one stands for a note and a job at a time, so withdrawing it always stops the drilling.
 - It can be withdrawn only while the job is open, and that leaves the acknowledgement standing.
 - A job keeps every go-ahead, with its note, giver, time and reason. A closed one also keeps whether
   each still stood at the close.
+
+### Handovers
+- A job has exactly one worker at a time, and no handover is ever lost from its record.
+- A handover keeps the job's address, wall and plan, even a day that has gone by. From then on the
+  job is the new worker's in every way, and the earlier one has no more say than others in their role.
+- It's never to the job's present worker, or to someone who is disabled or hasn't accepted their
+  invitation.
+- It saves nothing if the job's worker or plan has changed since the page showed them, even if the
+  job has come back to the same worker.
 
 ### The record
 - No note or job is ever deleted.
@@ -72,7 +82,7 @@
   Where an earlier release didn't keep it, the page says so, and doesn't put today's in its place.
 - A note's number is unique on its wall, and never changes.
 - The log is only added to. Each change to a wall, a note or a job writes a line about it, with who
-  made it and when. So does giving or withdrawing a go-ahead.
+  made it and when. So does giving or withdrawing a go-ahead, and handing a job over.
 
 ## Other rules that you'd notice
 - There's one house to a server, and no limit on its notes or jobs.
@@ -88,10 +98,15 @@
 - Where the thickness is known, an open job's briefing draws a section through the wall. A note or a
   hole with no depth is drawn there in outline, right across the wall.
 - While only go-aheads are missing, a job says "Needs a go-ahead", and its page says who can give
-  each. The count beside "Jobs" includes it, and a wall's card counts it separately.
+  each. It doesn't name an author who is disabled. The count beside "Jobs" includes such a job, and
+  a wall's card counts it separately.
 - A go-ahead needs a reason of up to 80 characters, and may come before the acknowledgement. It's
   given on the job's page. Each person's first screen links those that wait and that they could give.
 - A briefed job's verdict has each standing go-ahead's giver and reason.
+- "Hand over" offers the other people who can sign in, by name alone and in alphabetical order. The
+  new worker's notes start as unread.
+- A job's page lists its handovers, open or closed and newest first: from whom, to whom, by whom and
+  when. If it has any, its record says who gave each acknowledgement.
 - A wall's two rooms differ, and no two walls share a name. Capitals, spacing and invisible
   characters don't count.
 - A name that another listed wall has had is refused, with what that wall is called now. A wall may
@@ -114,6 +129,8 @@
   nothing is pinned to the wall yet. Such a wall can be removed and added again.
 - Dragging on a form's drawing fills in its measurements, to the centimeter. Once any has been typed
   or saved, only a mouse does that, and a finger or a pen scrolls the page.
+- A pin always points at its own note. If it would cover another, it moves along its note or turns
+  to another side, wherever there's room. A range such as "1,200–1,250 mm" stays on one line.
 - A retired note needs a reason. It stays in the record, but leaves the drawings and briefings.
 - A note's page lists each version, retirement and bringing back, newest first, with who and when.
   Saving with nothing changed adds nothing. A version names its room as it was called then, and
