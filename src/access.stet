@@ -3,11 +3,14 @@
 // so a function that only reads asks for nothing more than a `User`.
 import calls
 import server/backend { Staff, User }
+import server/members { Member, Members }
 import server/store
 import ./roles
 import ./state { Entry, Job, Note, Stage, State, Wall }
 
 pub fn is_owner(user: User) -> Bool { roles.with_rank(user.role) is :owner }
+
+pub fn can_sign_in(member: Member) -> Bool { not member.disabled and not member.invited }
 
 // ## Walls
 
@@ -108,10 +111,12 @@ pub fn go_ahead_refusal(user: User, job: Job, note: Note) -> Str? {
   )
 }
 
-// Whether the note's author may, even without being an owner.
-pub fn author_may_decide(job: Job, note: Note) -> Bool {
+// Whether the note's author can sign in and do so, even without being an owner.
+pub fn author_may_decide(accounts: Members, job: Job, note: Note) -> Bool {
   is_worker = job.worker_id == note.author_id
-  go_ahead_rules(job.stage, by_owner: false, is_worker: is_worker, is_author: true) is none
+  accounts.get(note.author_id) is some(author)
+    and can_sign_in(author)
+    and go_ahead_rules(job.stage, by_owner: false, is_worker: is_worker, is_author: true) is none
 }
 
 table go_ahead_rules(stage: Stage, by_owner: Bool, is_worker: Bool, is_author: Bool) -> Str? {

@@ -7,6 +7,7 @@ import ./farmhouse { acknowledge_all, deep_shelf, job_by_deep_pipe, owner }
 import ./jobs
 import ./main { play }
 import ./notes
+import ./people { set_disabled_by_name }
 
 with scenarios, test_tabs
 
@@ -47,6 +48,22 @@ test "a job's page says who can give a go-ahead, and offers it only to them" {
     own = site.pia.open_tab("/jobs/{site.pia.send(Server.jobs.post(site.wall_id, shelf))}")
     expect go_ahead_lines(own) == [in_path, "Needs a go-ahead from an owner."]
     expect not own.is_visible("Give a go-ahead for Hot feed")
+  })
+}
+
+test "a disabled author isn't named as someone who can give a go-ahead, until she's enabled" {
+  set_time_limit(120s)
+  play(() => {
+    site = job_by_deep_pipe(deep_shelf(50))
+    _ = site.carl.send(Server.jobs.change(site.job_id, Edit.of(deep_shelf(50), shelf)))
+    acknowledge_all(site.carl, site.job_id)
+    tab = site.open_as(site.carl)
+    expect go_ahead_lines(tab) == [in_path, "Needs a go-ahead from pia or an owner."]
+    for (is_disabled, givers) in [(true, "an owner"), (false, "pia or an owner")] {
+      set_disabled_by_name("pia", is_disabled)
+      expect becomes_true(15s, () => tab.is_visible("Needs a go-ahead from {givers}."))
+      expect tab.texts(css(".verdict li")) == ["Hot feed, from {givers}"]
+    }
   })
 }
 

@@ -1,6 +1,7 @@
 // A job's briefing. Each note within the job's margin is a hazard, for its worker to acknowledge.
 import calls { Seen }
-import server/backend { Tx, User }
+import server/backend { Request, Tx, User }
+import server/members { Members }
 import ../share/depths { Sounding }
 import ../share/geometry
 import ./access
@@ -10,7 +11,7 @@ import ./history { Receipt }
 import ./jobs { Job }
 import ./log
 import ./notes { Note }
-import ./state { Acknowledgement, Sighting, Stamp, State }
+import ./state { Acknowledgement, Sighting, Stamp, State, database }
 import ./walls { Wall }
 
 // A hazard's acknowledgement has `lapsed` if the note, the job or the wall has changed since.
@@ -41,7 +42,13 @@ pub data Briefing {
   may_cancel: Bool,
 }
 
-export query for_job(user: User, db: State, id: Text) -> Briefing {
+// A briefing depends on who can sign in, which a query that takes the State can't ask.
+export query for_job(request: Request, user: User, id: Text) -> Briefing {
+  accounts = database.members()
+  database.read(request, db => briefing_for(user, db, accounts, id))
+}
+
+fn briefing_for(user: User, db: State, accounts: Members, id: Text) -> Briefing {
   claim succeeds == (db.jobs.row(id) is some(saved) and db.walls.row(saved.wall_id) is not none)
   claim if succeeds { result.job.id == id and result.job.is_true_to(db) }
   claim if succeeds and db.jobs.row(id) is some(saved) {
@@ -105,7 +112,7 @@ export query for_job(user: User, db: State, id: Text) -> Briefing {
 
   job = access.job(db, user, id, :read)
   wall = access.wall(db, user, job.wall_id)
-  hazards = nearest_first(db, user, id, wall, job)
+  hazards = nearest_first(db, accounts, user, id, wall, job)
   further_off = notes.on_wall(user, db, job.wall_id).filter(note => {
     note.why_retired is none and not hazards.any(hazard => hazard.note.id == note.id)
   })
@@ -124,7 +131,7 @@ export query for_job(user: User, db: State, id: Text) -> Briefing {
   }
 }
 
-fn nearest_first(db: State, user: User, id: Str, wall: state.Wall, job: state.Job) -> List<Hazard> {
+fn nearest_first(db: State, accounts: Members, user: User, id: Str, wall: state.Wall, job: state.Job) -> List<Hazard> {
   proved require db.jobs.row(id) == job and db.walls.row(job.wall_id) == wall
   claim every hazard in result { hazard.is_true_to(db, id) }
   claim every note_id: Text {
@@ -150,7 +157,7 @@ fn nearest_first(db: State, user: User, id: Str, wall: state.Wall, job: state.Jo
     standing: standing(wall, job, note_id, note),
     permission: go_aheads.permission(db, wall, job, note_id, note),
     may_decide: access.go_ahead_refusal(user, job, note) is none,
-    author_may_decide: access.author_may_decide(job, note),
+    author_may_decide: access.author_may_decide(accounts, job, note),
   })
 
   hazards.sorted_by(hazard => hazard.gap)

@@ -14,7 +14,12 @@ pub fn invited(name: Str, role: Role = :tradesperson) -> (TestClient, Text) {
   (signed_in(name), id_of(admin, name))
 }
 
-fn id_of(staff: TestClient, name: Str) -> Text {
+pub fn set_disabled_by_name(name: Str, is_disabled: Bool) {
+  admin = signed_in("admin")
+  admin.send(Server.people.set_disabled(id_of(admin, name), is_disabled))
+}
+
+pub fn id_of(staff: TestClient, name: Str) -> Text {
   everyone = staff.send(Server.people.list())
   copy (everyone.first_where(it => it.email == "{name}@example.com") else panic("not listed")).id
 }
