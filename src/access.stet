@@ -63,7 +63,7 @@ table note_rules(action: NoteAction, is_author: Bool, by_owner: Bool) -> Str? {
 
 // ## Jobs
 
-pub type JobAction = read | work_on | cancel
+pub type JobAction = read | work_on | cancel | hand_over
 
 pub fn jobs(db: State, _user: User) -> List<(Text, Job)> { db.jobs.all().to_list() }
 
@@ -90,13 +90,22 @@ pub fn job_refusal(user: User, saved: Job, action: JobAction) -> Str? {
 }
 
 table job_rules(action: JobAction, stage: Stage, is_worker: Bool, by_owner: Bool) -> Str? {
-  :read    | _         | _     | _     => none
-  _        | :done     | _     | _     => "That job has already been marked done."
-  _        | :canceled | _     | _     => "That job has been canceled."
-  _        | :open     | true  | _     => none
-  :cancel  | :open     | false | true  => none
-  :cancel  | :open     | false | false => "Only its worker or an owner can cancel a job."
-  :work_on | :open     | false | _     => "Only the job's own worker can do that."
+  :read      | _         | _     | _     => none
+  _          | :done     | _     | _     => "That job has already been marked done."
+  _          | :canceled | _     | _     => "That job has been canceled."
+  _          | :open     | true  | _     => none
+  :cancel    | :open     | false | true  => none
+  :cancel    | :open     | false | false => "Only its worker or an owner can cancel a job."
+  :hand_over | :open     | false | true  => none
+  :hand_over | :open     | false | false => "Only its worker or an owner can hand a job over."
+  :work_on   | :open     | false | _     => "Only the job's own worker can do that."
+}
+
+// Why the job can't be handed to that person, or none if it can.
+pub fn successor_refusal(accounts: Members, job: Job, person_id: Str) -> Str? {
+  if person_id == job.worker_id { return "It's already their job." }
+  if accounts.get(person_id) is some(person) and can_sign_in(person) { return none }
+  "A job can only be handed to someone who can sign in."
 }
 
 // ## Go-aheads

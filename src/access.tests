@@ -8,10 +8,11 @@ import ../share/geometry { Corner }
 import ./account { joined, signed_in }
 import ./farmhouse { cold_feed, kitchen_wall, shelf }
 import ./go_aheads
+import ./handovers { Assignment }
 import ./jobs
 import ./main { play }
 import ./notes
-import ./people { invited }
+import ./people { id_of, invited }
 import ./walls
 
 // This fails if a user can see or change what's another's, or use what's only for owners. It finds
@@ -111,4 +112,8 @@ fn do_some_work(user: TestClient, wall_id: Str) {
   olgas_hook = olga.send(Server.jobs.post(other_wall, hook))
   farmhouse.give_all(user, olgas_hook)
   user.send(Server.go_aheads.withdraw(olgas_hook, 0))
+
+  (own_hook, seen) =
+    (user.send(Server.jobs.post(other_wall, hook)), Assignment { turn: 0, plan: hook })
+  user.send(Server.handovers.hand_over(own_hook, Seen.of(seen), id_of(olga, "admin")))
 }

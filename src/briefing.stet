@@ -12,6 +12,7 @@ pub fn stamp(wall: Wall, job: Job, note_id: Str, note: Note) -> Stamp {
     note_revision: note.revision,
     job_revision: job.revision,
     wall_revision: wall.revision,
+    turn: job.turn(),
   }
 }
 

@@ -8,9 +8,11 @@ import ../share/details { JobPlan, Name, NoteDetails, WallDetails }
 import ../share/geometry { Extent, Face, Measurement, Offset, Thickness, WallSize }
 import ./account { joined, signed_in }
 import ./go_aheads
+import ./handovers { Assignment }
 import ./hazards { Hazard }
 import ./jobs { Status }
 import ./notes
+import ./people { id_of }
 import ./walls
 
 pub const kitchen_wall = WallDetails {
@@ -138,6 +140,16 @@ pub fn Site.give(self, giver: TestClient, reason: Name = "Water off first") {
 
 pub fn Site.withdraw(self, person: TestClient, position: Int) {
   person.send(Server.go_aheads.withdraw(@job_id, position))
+}
+
+pub fn Site.worker(self) -> Text { @pia.send(Server.hazards.for_job(@job_id)).job.worker }
+
+pub fn Site.seen(self) -> Seen<Assignment> {
+  Seen.of(@pia.send(Server.hazards.for_job(@job_id)).assignment)
+}
+
+pub fn Site.hand_over(self, person: TestClient, to: Str) {
+  person.send(Server.handovers.hand_over(@job_id, @seen(), id_of(owner(), to)))
 }
 
 // The x, y, width and height of a rectangle in a drawing, in millimeters from its top left corner.

@@ -7,6 +7,7 @@ import ../share/geometry
 import ./access
 import ./briefing
 import ./go_aheads { PastGoAhead, Permission }
+import ./handovers { Assignment }
 import ./history { Receipt }
 import ./jobs { Job }
 import ./log
@@ -15,6 +16,7 @@ import ./state { Acknowledgement, Sighting, Stamp, State, database }
 import ./walls { Wall }
 
 // A hazard's acknowledgement has `lapsed` if the note, the job or the wall has changed since.
+// After a handover, each is `unread` again.
 pub type Standing = unread | lapsed | acknowledged
 
 pub data Hazard {
@@ -38,6 +40,7 @@ pub data Briefing {
   record: List<Receipt>,
   superseded: List<Receipt>,
   past_go_aheads: List<PastGoAhead>,  // All of a closed job's, oldest first.
+  assignment: Assignment,
   may_work: Bool,
   may_cancel: Bool,
 }
@@ -126,6 +129,7 @@ fn briefing_for(user: User, db: State, accounts: Members, id: Text) -> Briefing 
     record: if is_open { [] } else { history.receipts(db, user, wall, job, job.acknowledgements) },
     superseded: if is_open { [] } else { history.receipts(db, user, wall, job, job.superseded) },
     past_go_aheads: if is_open { [] } else { go_aheads.record(db, job) },
+    assignment: handovers.assignment(job),
     may_work: access.job_refusal(user, job, :work_on) is none,
     may_cancel: access.job_refusal(user, job, :cancel) is none,
   }
@@ -180,6 +184,7 @@ pub spec fn is_current(stamp: Stamp, db: State, job_id: Str) -> Bool {
     and db.notes.row(stamp.note_id)?.revision == stamp.note_revision
     and db.walls.row(job.wall_id)?.revision == stamp.wall_revision
     and job.revision == stamp.job_revision
+    and job.handovers.size == stamp.turn
 }
 
 spec fn Hazard.is_true_to(self, db: State, job_id: Str) -> Bool {
@@ -198,12 +203,13 @@ spec fn Hazard.is_true_to(self, db: State, job_id: Str) -> Bool {
     and (@standing is :acknowledged)
       == (any given in job.acknowledgements { given.stamp == @stamp })
     and (@standing is :unread)
-      == (every given in job.acknowledgements { given.stamp.note_id != @note.id })
+      == (every given in job.acknowledgements { given.stamp.note_id != @note.id or given.stamp.turn != @stamp.turn })
 }
 
 fn standing(wall: state.Wall, job: state.Job, note_id: Str, note: state.Note) -> Standing {
   if briefing.is_acknowledged(wall, job, note_id, note) { return :acknowledged }
-  if job.acknowledgements.any(given => given.stamp.note_id == note_id) { :lapsed } else { :unread }
+  was_read = job.acknowledgements.any(given => given.stamp.note_id == note_id and given.stamp.turn == job.turn())
+  if was_read { :lapsed } else { :unread }
 }
 
 // `seen` is the stamp that was on the worker's screen, so they can't acknowledge a change unread.

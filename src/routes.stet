@@ -4,6 +4,7 @@ import server/http
 import ./account
 import ./account_mail
 import ./go_aheads
+import ./handovers
 import ./hazards
 import ./history
 import ./house
@@ -26,6 +27,7 @@ pub fn config() -> http.Config {
 pub fn add(edit router: backend.Router) {
   account.add_routes(edit router)
   go_aheads.add_routes(edit router)
+  handovers.add_routes(edit router)
   hazards.add_routes(edit router)
   history.add_routes(edit router)
   house.add_routes(edit router)

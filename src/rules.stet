@@ -6,7 +6,8 @@ import ../share/geometry { Measurement }
 import ./briefing
 import ./roles { Role }
 import ./state {
-  Acknowledgement, Entry, GoAhead, Job, Note, Side, Stamp, State, Subject, Wall, Withdrawal,
+  Acknowledgement, Entry, GoAhead, Handover, Job, Note, Side, Stamp, State, Subject, Wall,
+  Withdrawal,
 }
 
 fn is_owner(tx: Tx) -> Bool { tx.role >= Role.owner.rank() }
@@ -220,8 +221,29 @@ pub fn jobs_by_worker(before: State, after: State, tx: Tx) -> Bool {
     previous = old_job else return job.worker_id == tx.user_id
     canceled = Job { ..previous, stage: :canceled, path_at_close: job.path_at_close }
     decided_on = Job { ..previous, go_aheads: job.go_aheads }  // Those have their own rules.
-    job.worker_id == previous.worker_id
-      and (job.worker_id == tx.user_id or job == decided_on or (is_owner(tx) and job == canceled))
+    handed_over = Job { ..previous, worker_id: job.worker_id, handovers: job.handovers }
+    if job.worker_id != previous.worker_id {
+      return job == handed_over and (previous.worker_id == tx.user_id or is_owner(tx))
+    }
+
+    job.worker_id == tx.user_id or job == decided_on or (is_owner(tx) and job == canceled)
+  })
+}
+
+// Each new worker therefore has a new turn, in which nothing from an earlier one counts.
+pub fn handovers_are_recorded(before: State, after: State, tx: Tx) -> Bool {
+  after.jobs.all_changes(before.jobs, (_, old_job, new_job) => {
+    job = new_job else return true
+    previous = old_job else return job.handovers.is_empty()
+    if job.worker_id == previous.worker_id { return job.handovers == previous.handovers }
+    latest = Handover {
+      from_id: previous.worker_id,
+      to_id: job.worker_id,
+      person_id: tx.user_id,
+      at: tx.now,
+    }
+
+    job.handovers == previous.handovers + [latest]
   })
 }
 
@@ -269,6 +291,7 @@ fn is_of_a_hazard(db: State, job: Job, given: Acknowledgement) -> Bool {
     and given.stamp.note_revision == note.revision
     and given.stamp.job_revision == job.revision
     and given.stamp.wall_revision == wall.revision
+    and given.stamp.turn == job.handovers.size
 }
 
 fn sounding_in(wall: Wall, job: Job, note: Note) -> Sounding {
@@ -383,6 +406,7 @@ fn is_in_path(db: State, job: Job, stamp: Stamp) -> Bool {
     and stamp.note_revision == note.revision
     and stamp.job_revision == job.revision
     and stamp.wall_revision == wall.revision
+    and stamp.turn == job.handovers.size
 }
 
 // ## Places

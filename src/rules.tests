@@ -68,6 +68,17 @@ const pias_go_ahead = GoAhead {
 
 const briefed = Job { ..carls_job, acknowledgements: [pipe_read], go_aheads: [pias_go_ahead] }
 const moved = Job { ..briefed, revision: 2 }
+
+// It was Eli's when he acknowledged the pipe, and when Pia gave her go-ahead.
+const from_eli = Handover {
+  from_id: "eli",
+  to_id: "carl",
+  person_id: "eli",
+  at: Moment.epoch() - 1s,
+}
+
+const inherited = Job { ..briefed, handovers: [from_eli] }
+
 const olgas_withdrawal = Withdrawal { person_id: "olga", at: Moment.epoch() - 1s }
 
 const stopped = Job {
@@ -134,6 +145,7 @@ fn sample_state() -> State {
 
   db.jobs.insert("briefed", briefed)
   db.jobs.insert("moved", moved)
+  db.jobs.insert("inherited", inherited)
   db.jobs.insert("stopped", stopped)
   db.jobs.insert("pia's", Job { ..carls_job, worker_id: "pia" })
   db.jobs.insert("shallow", Job { ..carls_job, wall_id: "thick", plan: deep_shelf(87) })
@@ -337,8 +349,68 @@ test "a job is its worker's, though an owner may cancel it" {
     == (person == "carl")
   expect rule.allows(person, db => edit_job(edit db, job => { job.stage = :canceled }))
     == (person != "pia")
-  expect not rule.allows(person, db => edit_job(edit db, job => { job.worker_id = "pia" }))
+  taking = Rule { words: if person == "pia" { "its worker's" } else { "changes hands" } }
+  expect not taking.allows(person, db => edit_job(edit db, job => { job.worker_id = "pia" }))
   expect rule.allows(person, db => acknowledge(edit db, [pipe_read])) == (person == "carl")
+}
+
+fn handed_to_pia(job: Job, person_id: Str) -> Job {
+  latest = Handover { from_id: job.worker_id, to_id: "pia", person_id, at: Moment.epoch() }
+  Job { ..job, worker_id: "pia", handovers: job.handovers + [latest] }
+}
+
+test "only its worker or an owner hands a job over, and changes nothing else in doing so" {
+  rule = Rule { words: "hand it over" }
+  person = each("pia", "eli", "olga", "carl")
+  var handed = handed_to_pia(inherited, person)
+  expect rule.allows(person, db => db.jobs.put("inherited", handed)) == (person is "olga" | "carl")
+  handed.plan.title = "Hook"
+  expect not rule.allows(person, db => db.jobs.put("inherited", handed))
+}
+
+test "a closed job isn't handed over" {
+  (rule, person) = (Rule { words: "never deleted or reopened" }, each("olga", "carl"))
+  expect not rule.allows(person, db => db.jobs.put("closed", handed_to_pia(canceled, person)))
+}
+
+test "a job changes hands only by a handover, which stays in its record" {
+  rule = Rule { words: "changes hands" }
+  handed = handed_to_pia(inherited, "carl")
+  latest = handed.handovers[1]
+  handovers: List<Handover> = each(
+    [from_eli],
+    [latest],
+    [latest, from_eli],
+    [from_eli, latest, latest],
+    [Handover { ..from_eli, person_id: "olga" }, latest],
+    [from_eli, Handover { ..latest, from_id: "eli" }],
+    [from_eli, Handover { ..latest, to_id: "eli" }],
+    [from_eli, Handover { ..latest, person_id: "olga" }],
+    [from_eli, Handover { ..latest, at: from_eli.at }],
+  )
+
+  expect not rule.allows("carl", db => db.jobs.put("inherited", Job { ..handed, handovers }))
+  expect not rule.allows("carl", db => db.jobs.put("inherited", briefed))
+  expect not rule.allows("carl", db => db.jobs.put("briefed", inherited))
+  expect not rule.allows("carl", db => db.jobs.put("new", Job { ..carls_job, handovers }))
+}
+
+test "an acknowledgement or a go-ahead is given only for the present worker's turn" {
+  stamp = Stamp { ..pipe_read.stamp, turn: each(-1, 1, 2) }
+  read = Job {
+    ..inherited,
+    acknowledgements: [Acknowledgement { ..pipe_read, stamp }],
+    superseded: [pipe_read],
+  }
+
+  expect (stamp.turn == 1)
+    == Rule { words: "only as it stands" }.allows("carl", db => db.jobs.put("inherited", read))
+  go_aheads = inherited.go_aheads + [GoAhead { ..pias_go_ahead, stamp }]
+  expect (stamp.turn == 1)
+    == Rule { words: "a go-ahead is given" }.allows("pia", db => db.jobs.put("inherited", Job {
+      ..inherited,
+      go_aheads,
+    }))
 }
 
 test "a job is never deleted or reopened, and moving it gives it a new revision" {
@@ -515,6 +587,7 @@ test "a job is marked done only while it's briefed" {
   expect not rule.allows("carl", db => edit_job(edit db, job => { job.stage = :done }))
   expect rule.allows("carl", db => db.jobs.put("briefed", finished(briefed)))
   expect not rule.allows("carl", db => db.jobs.put("stopped", finished(stopped)))
+  expect not rule.allows("carl", db => db.jobs.put("inherited", Job { ..inherited, stage: :done }))
   expect not rule.allows("carl", db => edit_job(edit db, job => {
     job.acknowledgements.push(pipe_read)
     job.stage = :done

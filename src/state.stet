@@ -37,8 +37,8 @@ pub NoteIndexes is store.Indexes<Text, Note> {
   fn add_keys(edit self, _id: Text, note: Note) { @wall.add(note.wall_id) }
 }
 
-// One note, as it stood beside one job on one wall.
-pub data Stamp { note_id: Text, note_revision: Int, job_revision: Int, wall_revision: Int }
+// One note, as it stood beside one job on one wall, in one worker's `turn` at that job.
+pub data Stamp { note_id: Text, note_revision: Int, job_revision: Int, wall_revision: Int, turn: Int = 0 }
 
 // It keeps the note as the worker read it, for the record. An earlier release kept only the title.
 // The rest is Frozen, so that the lists of jobs don't copy each note's remarks.
@@ -68,6 +68,9 @@ pub data GoAhead {
 
 pub data Withdrawal { person_id: Text, at: Moment }
 
+// `person_id` is whoever handed the job over.
+pub data Handover { from_id: Text, to_id: Text, person_id: Text, at: Moment }
+
 pub type Stage = open | done | canceled
 
 pub data Job {
@@ -80,7 +83,11 @@ pub data Job {
   superseded: List<Acknowledgement> = [],  // Those that lapsed, and were given again.
   go_aheads: List<GoAhead> = [],  // Oldest first. Each is known by its position.
   path_at_close: List<Stamp> = [],  // The notes that were then in the drill's path.
+  handovers: List<Handover> = [],  // Oldest first.
 }
+
+// Its first worker has turn 0, and each handover begins the next.
+pub fn Job.turn(self) -> Int { @handovers.size }
 
 pub data JobIndexes { wall: store.Index<Text> }
 
@@ -202,10 +209,16 @@ pub State is saved_state.Stored {
     proved require kept_history
 
     kept_jobs = tx.keeps_rule(
-      "a job is its worker's, apart from its go-aheads, though an owner may cancel it",
+      "a job is its worker's, apart from its go-aheads, though an owner may cancel it or hand it over",
       rules.jobs_by_worker(before, after, tx),
     )
     proved require kept_jobs
+
+    kept_handovers = tx.keeps_rule(
+      "a job changes hands only by a handover, which stays in its record",
+      rules.handovers_are_recorded(before, after, tx),
+    )
+    proved require kept_handovers
 
     kept_reading = tx.keeps_rule(
       "a note is acknowledged only as it stands, and while it's in the job's briefing",

@@ -1,0 +1,47 @@
+// Handing a job over to another worker.
+import calls { Seen }
+import server/backend { Tx, User }
+import ../share/details { JobPlan }
+import ./access
+import ./account
+import ./log
+import ./state { Job, State }
+
+// What someone saw when they chose to hand a job over. The turn stands for its worker, and is new
+// even if the job has gone away and come back.
+pub data Assignment { turn: Int, plan: JobPlan }
+
+pub fn assignment(job: Job) -> Assignment { Assignment { turn: job.turn(), plan: job.plan } }
+
+export mutation hand_over(
+  user: User,
+  edit db: State,
+  edit tx: Tx,
+  id: Text,
+  seen: Seen<Assignment>,
+  worker_id: Text,
+) {
+  var job = access.job(db, user, id, :hand_over)
+  seen.check_unchanged(assignment(job))
+  if access.successor_refusal(tx.members, job, worker_id) is some(reason) {
+    fail calls.invalid(reason)
+  }
+
+  (from, to) = (account.name_of(db, job.worker_id), account.name_of(db, worker_id))
+  job.handovers.push(state.Handover {
+    from_id: job.worker_id,
+    to_id: worker_id,
+    person_id: tx.user_id,
+    at: tx.now,
+  })
+
+  job.worker_id = worker_id
+  db.jobs.put(id, job)
+  log.write(
+    edit db,
+    edit tx,
+    job.wall_id,
+    :job(id),
+    "handed “{job.plan.title}” over from {from} to {to}",
+  )
+}
