@@ -7,6 +7,19 @@ import ./account
 import ./log
 import ./state { Job, State }
 
+// It has people's names. `person` is whoever handed the job over.
+pub data Handover { from: Text, to: Text, person: Text, at: Moment }
+
+// Oldest first.
+pub fn record(db: State, job: Job) -> List<Handover> {
+  job.handovers.map(saved => Handover {
+    from: account.name_of(db, saved.from_id),
+    to: account.name_of(db, saved.to_id),
+    person: account.name_of(db, saved.person_id),
+    at: saved.at,
+  })
+}
+
 // What someone saw when they chose to hand a job over. The turn stands for its worker, and is new
 // even if the job has gone away and come back.
 pub data Assignment { turn: Int, plan: JobPlan }

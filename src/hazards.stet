@@ -7,7 +7,7 @@ import ../share/geometry
 import ./access
 import ./briefing
 import ./go_aheads { PastGoAhead, Permission }
-import ./handovers { Assignment }
+import ./handovers { Assignment, Handover }
 import ./history { Receipt }
 import ./jobs { Job }
 import ./log
@@ -40,6 +40,7 @@ pub data Briefing {
   record: List<Receipt>,
   superseded: List<Receipt>,
   past_go_aheads: List<PastGoAhead>,  // All of a closed job's, oldest first.
+  handovers: List<Handover>,
   assignment: Assignment,
   may_work: Bool,
   may_cancel: Bool,
@@ -129,6 +130,7 @@ fn briefing_for(user: User, db: State, accounts: Members, id: Text) -> Briefing 
     record: if is_open { [] } else { history.receipts(db, user, wall, job, job.acknowledgements) },
     superseded: if is_open { [] } else { history.receipts(db, user, wall, job, job.superseded) },
     past_go_aheads: if is_open { [] } else { go_aheads.record(db, job) },
+    handovers: handovers.record(db, job),
     assignment: handovers.assignment(job),
     may_work: access.job_refusal(user, job, :work_on) is none,
     may_cancel: access.job_refusal(user, job, :cancel) is none,

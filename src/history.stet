@@ -1,4 +1,4 @@
-// What a note used to say, and what a closed job's worker acknowledged. A note's history is its
+// What a note used to say, and what a closed job's workers acknowledged. A note's history is its
 // lines in the log, which keep each version.
 import server/backend { User }
 import ../share/details { NoteDetails, WallDetails }
@@ -81,6 +81,7 @@ pub type Fate = untouched | changed | retired | changed_and_retired | brought_ba
 pub data Receipt {
   stamp: Stamp,
   title: Text,
+  worker: Text,  // Whoever had the job then.
   at: Moment,
   shown: Frozen<Sighting>?,
   fate: Fate,
@@ -100,6 +101,7 @@ pub fn receipts(
   listed.map(given => Receipt {
     stamp: given.stamp,
     title: given.title,
+    worker: account.name_of(db, job.worker_in(given.stamp.turn)),
     at: given.at,
     shown: given.shown,
     fate: fate(db, user, given.stamp),

@@ -89,6 +89,8 @@ pub data Job {
 // Its first worker has turn 0, and each handover begins the next.
 pub fn Job.turn(self) -> Int { @handovers.size }
 
+pub fn Job.worker_in(self, turn: Int) -> Text { @handovers.get(turn)?.from_id else @worker_id }
+
 pub data JobIndexes { wall: store.Index<Text> }
 
 pub JobIndexes is store.Indexes<Text, Job> {

@@ -1,4 +1,4 @@
-// What a closed job's worker acknowledged, as their briefing showed it then, and its go-aheads.
+// What a closed job's workers acknowledged, as their briefing showed it then, and its go-aheads.
 import locale
 import ../../src/go_aheads { PastGoAhead }
 import ../../src/hazards { Briefing }
@@ -6,15 +6,18 @@ import ../../src/history { Fate, Receipt }
 import ./words
 
 pub view Record(briefing: Briefing) {
-  <h2>"What {briefing.job.worker} acknowledged"</h2>
+  live has_changed_hands = not briefing.handovers.is_empty()
+  live workers = if @has_changed_hands { "its workers" } else { briefing.job.worker }
+
+  <h2>"What {@workers} acknowledged"</h2>
   if briefing.record.is_empty() { <p class="empty">"No notes were acknowledged."</p> }
   <ul class="notes record">
-    for given in briefing.record key given.stamp.note_id { <ReceiptRow given={given}/> }
+    for given in briefing.record key given.stamp.note_id { <ReceiptRow given={given} names_worker={@has_changed_hands}/> }
   </ul>
   if not briefing.superseded.is_empty() {
     <h2>"Earlier acknowledgements"</h2>
     <ul class="notes superseded">
-      for i, given in briefing.superseded.reversed() key i { <ReceiptRow given={given}/> }
+      for i, given in briefing.superseded.reversed() key i { <ReceiptRow given={given} names_worker={@has_changed_hands}/> }
     </ul>
   }
   if not briefing.past_go_aheads.is_empty() {
@@ -28,7 +31,7 @@ pub view Record(briefing: Briefing) {
   <p class="byline">"The drawing shows the wall as it's known today."</p>
 }
 
-view ReceiptRow(given: Receipt) {
+view ReceiptRow(given: Receipt, names_worker: Bool) {
   <li class="note">
     <div>
       <h3><a href="/notes/{given.stamp.note_id}">{given.title}</a></h3>
@@ -46,7 +49,10 @@ view ReceiptRow(given: Receipt) {
       } else {
         <p class="muted">"The rest of what the briefing showed wasn't kept."</p>
       }
-      <p class="byline">"Acknowledged {locale.date_time(given.at)}"</p>
+      <p class="byline">
+        if names_worker { "Acknowledged by {given.worker}, " } else { "Acknowledged " }
+        {locale.date_time(given.at)}
+      </p>
       if fate_in_words(given.fate) is some(fate) { <p class="warning">{fate}</p> }
       if given.is_wall_revised {
         <p class="warning">"The wall's size or rooms have changed since."</p>

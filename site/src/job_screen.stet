@@ -6,6 +6,7 @@ import widgets/dialog
 import ../../src/hazards { Briefing }
 import ../../src/jobs
 import ./drawing { Drawing, Legend, Mark, Viewpoint }
+import ./handover_parts { HandoverList }
 import ./hazard_list { HazardList, OtherWalls, Verdict }
 import ./job_parts { StatusBadge }
 import ./job_record { Record }
@@ -59,6 +60,7 @@ view JobScreen(id: Text) at "/jobs/{id}" in Shell {
         <Section briefing={@briefing} thickness={thickness}/>
       }
       if @is_open { <HazardList briefing={@briefing}/> } else { <Record briefing={@briefing}/> }
+      <HandoverList listed={@briefing.handovers}/>
     </div>
   </div>
 }
