@@ -63,7 +63,7 @@ Their data opens with no depths, and its acknowledgements stand. An open job wit
 - The other files in src/ export what the screens in site/src/ call. The scenes share src/farmhouse.tests. src/model.tests and src/walls_model.tests have the plain models, src/faces.tests reads each screen from both rooms, and src/upgrade.tests starts on two earlier releases' data.
 - After changing a saved type, run `stet accept`.
 
-The page uses Stet's look, icons, dialogs, data table and zoomable frame. It leaves out tabs, since the two sides of a wall are one drawing and a segmented control says that better. It leaves out the combobox, since a room is free text for which the browser's own suggestions are enough. It leaves out the diff view, since a note's history has to show each version whole. The forms' drawings aren't zoomable, because a drag there draws a rectangle. Nor is the section through a wall, whose lanes give their figures in words.
+The page uses Stet's look, icons, dialogs, data table and zoomable frame. It leaves out tabs, since the two sides of a wall are one drawing and a segmented control says that better. It leaves out the combobox, since a room is free text for which the browser's own suggestions are enough, and a house has few enough people for a plain select. It leaves out the diff view, since a note's history has to show each version whole. The forms' drawings aren't zoomable, because a drag there draws a rectangle. Nor is the section through a wall, whose lanes give their figures in words.
 
 ## Putting it online
 Stet's pages are experimental, and `stet doc KNOWN.pages` lists their known bugs.

@@ -130,6 +130,12 @@ dialog p { white-space: pre-line }
 .version p { margin: 0 }
 
 /* A briefing */
+/* A worker's four buttons then fit across a phone. */
+@media (max-width: 30rem) {
+  .job-buttons { --gap: .25rem }
+  .job-buttons > .ghost { padding-inline: .25rem }
+}
+
 .verdict {
   --ink: light-dark(#1d6b3c, #7fd6a0);
   display: flex; align-items: center; gap: .75rem; padding: .875rem 1rem;

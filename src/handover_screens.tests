@@ -1,6 +1,6 @@
 import calls { Edit, Seen }
 import test_tabs { BrowserTab, css }
-import server/scenarios { kill, start, wait }
+import server/scenarios { becomes_true, kill, start, wait }
 import ./account { joined }
 import ./farmhouse { acknowledge_all, deep_shelf, job_by_deep_pipe, owner }
 import ./jobs
@@ -12,6 +12,115 @@ with scenarios, test_tabs
 const shelf = deep_shelf(50)
 
 fn listed_handovers(tab: BrowserTab) -> List<Text> { tab.texts(css(".handovers :is(p, small)")) }
+
+fn choose(tab: BrowserTab, name: Str) {
+  tab.click("Hand over")
+  tab.type("New worker", name)
+}
+
+test "a job that's handed over is the new worker's on every screen, and he finishes it" {
+  set_time_limit(120s)
+  play(() => {
+    (site, eli) = (job_by_deep_pipe(shelf), joined("eli"))
+    carls = site.open_as(site.carl)
+    figures = carls.texts(css("h1, .caption, .stack > h2"))
+    expect carls.texts(css("nav .badge")) == ["1"]
+    choose(carls, "eli")
+    carls.set_network(each(:ok, :lost_reply(1)))
+    carls.click("Hand it over")
+    wait(45s)
+    expect carls.address() == "/jobs/{site.job_id}"
+      and carls.count(css("nav .badge, dialog, main button.ghost")) == 0
+    expect carls.texts(css("h1, .caption, .stack > h2")) == figures + ["Handovers"]
+    expect carls.is_visible("eli · Sink wall")
+      and carls.is_visible("Don't drill yet. eli has 1 note to acknowledge.")
+    for button in ["Change", "Mark done", "Acknowledge Hot feed"] {
+      expect not carls.is_visible(button)
+    }
+
+    carls.visit("/jobs")
+    expect carls.has_text(css("tbody"), "eli") and not carls.has_text(css("tbody"), "carl")
+    carls.visit("/walls/{site.wall_id}")
+    expect carls.texts(css(".jobs small")) == ["eli · Sink wall, Pantry side"]
+    carls.visit("/")
+    expect not carls.is_visible("Your jobs")
+    carls.visit("/log")
+    expect carls.texts(css(".log p"))[..2]
+      == ["carl handed “Shelf” over from carl to eli", "carl posted the job “Shelf”"]
+
+    elis = eli.open_tab("/")
+    expect elis.texts(css("nav .badge")) == ["1"]
+    elis.click("Shelf")
+    elis.click("Acknowledge Hot feed")
+    expect elis.is_visible("Briefed.")
+    elis.click("Mark done")
+    elis.click("It's finished")
+    expect elis.is_visible("Done") and not elis.is_visible("Hand over")
+    expect listed_handovers(elis) == ["From carl to eli", "By carl, Mar 1, 2027, 9:00 AM"]
+  })
+}
+
+fn offered(tab: BrowserTab) -> List<Text> { tab.texts(css("dialog option")) }
+
+test "only its worker and owners are offered a handover, to the others who can sign in" {
+  set_time_limit(120s)
+  play(() => {
+    (site, _) = (job_by_deep_pipe(shelf), joined("eli"))
+    owner().send(Server.people.invite("tom", "tom@example.com", :tradesperson))
+    expect not site.open_as(site.pia).is_visible("Hand over")
+    (tab, office) = (site.open_as(site.carl), site.open_as(owner()))
+    choose(tab, "eli")
+    office.click("Hand over")
+    expect offered(office) == ["Choose someone", "eli", "Owner", "pia"]
+
+    // Nobody takes the place of someone who was chosen, and is then disabled.
+    set_disabled_by_name("eli", true)
+    expect becomes_true(15s, () => offered(tab) == ["Choose someone", "Owner", "pia"])
+    tab.click("Hand it over")
+    expect site.worker() == "carl" and not tab.received_text().contains("@example.com")
+
+    tab.click("Not now")
+    tab.click("Cancel job")
+    tab.click("Cancel it")
+    expect becomes_true(15s, () => office.is_visible("Canceled"))
+    expect not tab.is_visible("Hand over") and not office.is_visible("Hand over")
+  })
+}
+
+test "an owner who is alone is told that there's nobody to hand a job to" {
+  set_time_limit(120s)
+  play(() => {
+    tab = owner().open_tab("/jobs/{owner().send(Server.jobs.post(farmhouse.add_wall(), shelf))}")
+    tab.click("Hand over")
+    expect offered(tab) == ["Nobody else can sign in"] and tab.is_disabled("Hand it over")
+  })
+}
+
+test "a handover while an owner is looking stops hers, shown yet or not" {
+  set_time_limit(120s)
+  play(() => {
+    (site, _) = (job_by_deep_pipe(shelf), joined("eli"))
+    tab = site.open_as(owner())
+    choose(tab, "pia")
+    if each(false, true) {
+      site.hand_over(site.carl, to: "eli")
+      expect becomes_true(15s, () => tab.is_visible("Hand over eli's job"))
+      tab.click("Hand it over")
+    } else {
+      tab.set_network(:late_request(2s))
+      tab.click("Hand it over")
+      site.hand_over(site.carl, to: "eli")
+    }
+
+    wait(10s)
+    expect tab.has_text(css("dialog"), "has changed since") and site.worker() == "eli"
+
+    // Now that she has been told, she can go on.
+    tab.set_network(:ok)
+    tab.click("Hand it over")
+    expect site.worker() == "pia" and tab.count(css("dialog")) == 0
+  })
+}
 
 test "a job's page lists each handover, newest first, after a restart" {
   set_time_limit(120s)

@@ -7,7 +7,7 @@ import ../share/geometry
 import ./access
 import ./briefing
 import ./go_aheads { PastGoAhead, Permission }
-import ./handovers { Assignment, Handover }
+import ./handovers { Assignment, Handover, Successor }
 import ./history { Receipt }
 import ./jobs { Job }
 import ./log
@@ -42,8 +42,10 @@ pub data Briefing {
   past_go_aheads: List<PastGoAhead>,  // All of a closed job's, oldest first.
   handovers: List<Handover>,
   assignment: Assignment,
+  successors: List<Successor>,  // It's empty unless the user may hand the job over.
   may_work: Bool,
   may_cancel: Bool,
+  may_hand_over: Bool,
 }
 
 // A briefing depends on who can sign in, which a query that takes the State can't ask.
@@ -122,6 +124,7 @@ fn briefing_for(user: User, db: State, accounts: Members, id: Text) -> Briefing 
   })
 
   is_open = job.stage is :open
+  may_hand_over = access.job_refusal(user, job, :hand_over) is none
   Briefing {
     job: jobs.shown(db, user, id, job),
     hazards,
@@ -132,8 +135,10 @@ fn briefing_for(user: User, db: State, accounts: Members, id: Text) -> Briefing 
     past_go_aheads: if is_open { [] } else { go_aheads.record(db, job) },
     handovers: handovers.record(db, job),
     assignment: handovers.assignment(job),
+    successors: if may_hand_over { handovers.successors(db, accounts, job) } else { [] },
     may_work: access.job_refusal(user, job, :work_on) is none,
     may_cancel: access.job_refusal(user, job, :cancel) is none,
+    may_hand_over,
   }
 }
 

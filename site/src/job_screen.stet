@@ -6,7 +6,7 @@ import widgets/dialog
 import ../../src/hazards { Briefing }
 import ../../src/jobs
 import ./drawing { Drawing, Legend, Mark, Viewpoint }
-import ./handover_parts { HandoverList }
+import ./handover_parts { HandOverButton, HandoverList }
 import ./hazard_list { HazardList, OtherWalls, Verdict }
 import ./job_parts { StatusBadge }
 import ./job_record { Record }
@@ -95,10 +95,11 @@ view JobButtons(briefing: Briefing) {
     }
   }
 
-  <div class="row">
+  <div class="row job-buttons">
     if briefing.may_cancel {
       <button class="ghost" on.click={cancel()}>"Cancel job"</button>
     }
+    if briefing.may_hand_over { <HandOverButton briefing={briefing}/> }
     if briefing.may_work {
       <a class="button" href="/jobs/{@job.id}/edit">"Change"</a>
       <button
