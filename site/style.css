@@ -69,6 +69,9 @@ fieldset[name=code] { display: contents }
   font-size: .75rem; font-weight: 700; print-color-adjust: exact;
 }
 .face .pin { position: absolute; box-shadow: 0 0 0 1.5px var(--paper) }
+.pin.turned-left { translate: -100% 0; border-radius: 50% 50% 0 50% }
+.pin.turned-down { translate: 0 100%; border-radius: 0 50% 50% 50% }
+.pin.turned-left.turned-down { translate: -100% 100%; border-radius: 50% 0 50% 50% }
 
 .legend { display: flex; flex-wrap: wrap; gap: .25rem 1rem; color: var(--muted-foreground); font-size: .8125rem }
 .legend span { display: flex; align-items: center; gap: .375rem }

@@ -3,6 +3,7 @@
 import ../../share/details { Kind, WallDetails }
 import ../../share/geometry { Face, Margin, Measurement, Rect, WallSize }
 import ../../src/notes { Note }
+import ./pins { NumberedRect, Spot }
 
 // A note in a drawing.
 pub data Mark { key number: Int, kind: Kind, place: Measurement, is_faded: Bool = false }
@@ -39,12 +40,14 @@ pub view Drawing(
   targets: List<Target> = [],
   children: view(),
 ) {
+  live pinned = with_spots(marks, face, wall.size)
+
   <div class="sheet">
     <div class="face" style.max-width="{max(4, 56 * wall.size.width / wall.size.height)}vh">
       <Picture wall={wall} face={face} marks={marks} targets={targets}/>
       <Rulers size={wall.size}/>
-      for mark in marks if mark.place.fits(wall.size) {
-        <Pin mark={mark} face={face} size={wall.size}/>
+      for (mark, spot) in @pinned key mark.number {
+        <Pin mark={mark} spot={spot} size={wall.size}/>
       }
       children()
     </div>
@@ -104,29 +107,25 @@ view Rulers(size: WallSize) {
   </div>
 }
 
-view Pin(mark: Mark, face: Face, size: WallSize) {
-  live point = pin_point(mark.place.seen_from(face, size), mark.number)
-
+view Pin(mark: Mark, spot: Spot, size: WallSize) {
   <span
     class="pin kind-{mark.kind.name}"
     class.faded={mark.is_faded}
-    style.left="{percent(@point.0, size.width)}%"
-    style.bottom="{percent(@point.1, size.height)}%"
+    class.turned-left={spot.is_turned_left}
+    class.turned-down={spot.is_turned_down}
+    style.left="{percent(spot.x, size.width)}%"
+    style.bottom="{percent(spot.y, size.height)}%"
     aria-hidden="true"
   >
     "{mark.number}"
   </span>
 }
 
-// Pipes often run side by side, so their pins take turns at three places along the longer side.
-fn pin_point(rect: Rect, number: Int) -> (Int, Int) {
-  (width, height) = (rect.right - rect.left, rect.top - rect.bottom)
-  quarters = 1 + number.floor_mod(3)
-  if width > height {
-    (rect.left + width * quarters / 4, rect.bottom + height / 2)
-  } else {
-    (rect.left + width / 2, rect.bottom + height * quarters / 4)
-  }
+// The marks that lie on the wall, each with the spot for its pin.
+fn with_spots(marks: [Mark], face: Face, size: WallSize) -> List<(Mark, Spot)> {
+  pinned = marks.filter(mark => mark.place.fits(size))
+  spots = pins.arrange(pinned.map(mark => NumberedRect { number: mark.number, rect: mark.place.seen_from(face, size) }), size)
+  List.filled_by(pinned.size, i => (pinned[i], spots[i]))
 }
 
 pub fn percent(part: Int, whole: Int) -> F64 { 100.0 * F64(part) / F64(whole) }
