@@ -26,7 +26,9 @@ pub data Successor { key id: Text, name: Text }
 // Those whom the job could be handed to, in order of their names.
 pub fn successors(db: State, accounts: Members, job: Job) -> List<Successor> {
   able = accounts.list().items.filter(it => access.successor_refusal(accounts, job, it.id) is none)
-  able.map(it => Successor { id: it.id, name: account.name_of(db, it.id) }).sorted_by(it => name_key(it.name))
+  able
+    .map(it => Successor { id: it.id, name: account.name_of(db, it.id) })
+    .sorted_by(it => name_key(it.name))
 }
 
 // What someone saw when they chose to hand a job over. The turn stands for its worker, and is new

@@ -142,7 +142,14 @@ fn briefing_for(user: User, db: State, accounts: Members, id: Text) -> Briefing 
   }
 }
 
-fn nearest_first(db: State, accounts: Members, user: User, id: Str, wall: state.Wall, job: state.Job) -> List<Hazard> {
+fn nearest_first(
+  db: State,
+  accounts: Members,
+  user: User,
+  id: Str,
+  wall: state.Wall,
+  job: state.Job,
+) -> List<Hazard> {
   proved require db.jobs.row(id) == job and db.walls.row(job.wall_id) == wall
   claim every hazard in result { hazard.is_true_to(db, id) }
   claim every note_id: Text {
@@ -209,13 +216,16 @@ spec fn Hazard.is_true_to(self, db: State, job_id: Str) -> Bool {
     and is_current(@stamp, db, job_id)
     and (@standing is :acknowledged)
       == (any given in job.acknowledgements { given.stamp == @stamp })
-    and (@standing is :unread)
-      == (every given in job.acknowledgements { given.stamp.note_id != @note.id or given.stamp.turn != @stamp.turn })
+    and (@standing is :unread) == (every given in job.acknowledgements {
+      given.stamp.note_id != @note.id or given.stamp.turn != @stamp.turn
+    })
 }
 
 fn standing(wall: state.Wall, job: state.Job, note_id: Str, note: state.Note) -> Standing {
   if briefing.is_acknowledged(wall, job, note_id, note) { return :acknowledged }
-  was_read = job.acknowledgements.any(given => given.stamp.note_id == note_id and given.stamp.turn == job.turn())
+  was_read = job.acknowledgements.any(
+    given => given.stamp.note_id == note_id and given.stamp.turn == job.turn()
+  )
   if was_read { :lapsed } else { :unread }
 }
 

@@ -38,7 +38,13 @@ pub NoteIndexes is store.Indexes<Text, Note> {
 }
 
 // One note, as it stood beside one job on one wall, in one worker's `turn` at that job.
-pub data Stamp { note_id: Text, note_revision: Int, job_revision: Int, wall_revision: Int, turn: Int = 0 }
+pub data Stamp {
+  note_id: Text,
+  note_revision: Int,
+  job_revision: Int,
+  wall_revision: Int,
+  turn: Int = 0,
+}
 
 // It keeps the note as the worker read it, for the record. An earlier release kept only the title.
 // The rest is Frozen, so that the lists of jobs don't copy each note's remarks.

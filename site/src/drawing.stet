@@ -124,7 +124,13 @@ view Pin(mark: Mark, spot: Spot, size: WallSize) {
 // The marks that lie on the wall, each with the spot for its pin.
 fn with_spots(marks: [Mark], face: Face, size: WallSize) -> List<(Mark, Spot)> {
   pinned = marks.filter(mark => mark.place.fits(size))
-  spots = pins.arrange(pinned.map(mark => NumberedRect { number: mark.number, rect: mark.place.seen_from(face, size) }), size)
+  spots = pins.arrange(
+    pinned.map(mark => NumberedRect {
+      number: mark.number,
+      rect: mark.place.seen_from(face, size),
+    }),
+    size,
+  )
   List.filled_by(pinned.size, i => (pinned[i], spots[i]))
 }
 

@@ -27,7 +27,11 @@ pub view HandOverButton(briefing: Briefing) {
           "New worker"
           <select name="worker_id" required>
             <option value="">
-              if briefing.successors.is_empty() { "Nobody else can sign in" } else { "Choose someone" }
+              if briefing.successors.is_empty() {
+                "Nobody else can sign in"
+              } else {
+                "Choose someone"
+              }
             </option>
             for person in briefing.successors { <option value={person.id}>{person.name}</option> }
           </select>
