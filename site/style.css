@@ -100,6 +100,7 @@ fieldset[name=code] { display: contents }
 .note h3 { font-family: var(--font-sans); font-size: 1rem }
 .note h3 a { color: inherit; text-decoration-color: var(--border) }
 .position, .depth { font-variant-numeric: tabular-nums; font-weight: 500 }
+.range { white-space: nowrap }
 .remarks { white-space: pre-line }
 .byline { color: var(--muted-foreground); font-size: .8125rem }
 

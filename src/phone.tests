@@ -1,8 +1,10 @@
 // How the screens are laid out on a phone. These run in Chromium.
+import calls { Seen }
 import test_tabs { BrowserTab, css }
 import server/scenarios
 import ../share/details { NoteDetails }
 import ./farmhouse { Site, box, deep_shelf, job_by_deep_pipe }
+import ./jobs
 import ./main { play }
 import ./notes
 
@@ -50,6 +52,34 @@ test "the pins of four notes in one place turn aside, and each still points at i
     for pin in tab.bounding_boxes(css(".face .pin")) {
       expect [pin.x, pin.x + pin.width].any(x => (x - mark.x).abs() < 1.0)
       expect [pin.y, pin.y + pin.height].any(y => (y - mark.y).abs() < 1.0)
+    }
+  })
+}
+
+fn expect_whole_ranges(tab: BrowserTab) {
+  ranges = tab.bounding_boxes(css(".range"))
+  dashes = tab.texts(css("main"))[0].split_text("–").list().size - 1
+  expect dashes > 0 and ranges.size == dashes
+  expect ranges.all(range => range.height < 25.0) and not tab.overflows_horizontally(css("html"))
+}
+
+test "no range breaks across lines" {
+  set_time_limit(120s)
+  play(() => {
+    site = shelf_by_pipe_and_cable()
+    tab = site.open_as(site.carl)
+    tab.resize(each(390, 320), 800)
+    expect_whole_ranges(tab)
+    farmhouse.brief(site.carl, site.job_id)
+    site.carl.send(Server.jobs.finish(site.job_id, Seen.of(deep_shelf(50))))
+    for address in [
+      "/jobs/{site.job_id}",
+      "/walls/{site.wall_id}",
+      "/notes/{site.note_id}",
+      "/notes/{site.note_id}/edit",
+    ] {
+      tab.visit(address)
+      expect_whole_ranges(tab)
     }
   })
 }

@@ -3,6 +3,7 @@ import locale
 import ../../src/go_aheads { PastGoAhead }
 import ../../src/hazards { Briefing }
 import ../../src/history { Fate, Receipt }
+import ./ranges { DepthFrom, Position }
 import ./words
 
 pub view Record(briefing: Briefing) {
@@ -12,12 +13,16 @@ pub view Record(briefing: Briefing) {
   <h2>"What {@workers} acknowledged"</h2>
   if briefing.record.is_empty() { <p class="empty">"No notes were acknowledged."</p> }
   <ul class="notes record">
-    for given in briefing.record key given.stamp.note_id { <ReceiptRow given={given} names_worker={@has_changed_hands}/> }
+    for given in briefing.record key given.stamp.note_id {
+      <ReceiptRow given={given} names_worker={@has_changed_hands}/>
+    }
   </ul>
   if not briefing.superseded.is_empty() {
     <h2>"Earlier acknowledgements"</h2>
     <ul class="notes superseded">
-      for i, given in briefing.superseded.reversed() key i { <ReceiptRow given={given} names_worker={@has_changed_hands}/> }
+      for i, given in briefing.superseded.reversed() key i {
+        <ReceiptRow given={given} names_worker={@has_changed_hands}/>
+      }
     </ul>
   }
   if not briefing.past_go_aheads.is_empty() {
@@ -36,9 +41,9 @@ view ReceiptRow(given: Receipt, names_worker: Bool) {
     <div>
       <h3><a href="/notes/{given.stamp.note_id}">{given.title}</a></h3>
       if given.shown is some(shown) {
-        <p class="position">{words.rectangle(shown.position)}</p>
+        <p class="position"><Position rect={shown.position}/></p>
         if shown.sounding?.depth is some(depth) {
-          <p class="depth">{words.depth_from(depth.start, depth.end, shown.room)}</p>
+          <p class="depth"><DepthFrom start={depth.start} end={depth.end} room={shown.room}/></p>
         }
         if not shown.remarks.is_blank() { <p class="remarks">{shown.remarks}</p> }
         <p class="byline">"{shown.kind.label} · seen from the {shown.room} side"</p>

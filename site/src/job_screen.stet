@@ -11,6 +11,7 @@ import ./hazard_list { HazardList, OtherWalls, Verdict }
 import ./job_parts { StatusBadge }
 import ./job_record { Record }
 import ./layout { Shell }
+import ./ranges { Position }
 import ./section { Section }
 import ./words
 
@@ -51,7 +52,7 @@ view JobScreen(id: Text) at "/jobs/{id}" in Shell {
       </Zoomable>
       <Legend has_targets={true}/>
       <p class="caption">
-        "Drilling " <strong>{words.position(@area, @area.face, @job.wall.size)}</strong>
+        "Drilling " <strong><Position rect={@area.seen_from(@area.face, @job.wall.size)}/></strong>
         if @job.plan.hole is some(hole) { ", to a depth of " <strong>{words.mm(hole)}</strong> }
       </p>
     </div>

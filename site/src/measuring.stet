@@ -4,6 +4,7 @@ import ../../share/depths { Depth }
 import ../../share/details { WallDetails }
 import ../../share/geometry { Corner, Face, Measurement, Rect, WallSize }
 import ./layout { LengthField }
+import ./ranges { Position }
 import ./words
 
 pub fn chosen_face(place: Draft<Measurement>) -> Face { place.face.value() else :front }
@@ -41,7 +42,8 @@ pub view PlaceFields(wall: WallDetails, edit place: Draft<Measurement>) {
     if @place.value() is some(measured) {
       behind = measured.face.other()
       if measured.fits(wall.size) {
-        "On the {wall.room(behind)} side, that's {words.position(measured, behind, wall.size)}."
+        "On the {wall.room(behind)} side, that's "
+        <Position rect={measured.seen_from(behind, wall.size)}/>"."
       } else {
         <span class="danger">"That doesn't fit on a wall of {words.size(wall.size)}."</span>
       }

@@ -7,6 +7,7 @@ import ../../src/history { Event }
 import ../../src/notes { Note }
 import ./drawing { Drawing, Legend, Mark, Viewpoint }
 import ./layout { Field, Shell }
+import ./ranges { DepthFrom, NoteDepth, Position }
 import ./words
 
 view NoteScreen(id: Text) at "/notes/{id}" in Shell {
@@ -48,9 +49,9 @@ view NoteScreen(id: Text) at "/notes/{id}" in Shell {
         }
         for face in Face.all key face {
           <dt>"On the {@wall.room(face)} side"</dt>
-          <dd class="position">{words.position(@place, face, @wall.size)}</dd>
-          if words.depth(@note.details, face, @wall) is some(depth) {
-            <dd class="depth">{depth}</dd>
+          <dd class="position"><Position rect={@place.seen_from(face, @wall.size)}/></dd>
+          if @note.details.depth is not none {
+            <dd class="depth"><NoteDepth note={@note.details} face={face} wall={@wall}/></dd>
           }
         }
         <dt>"As measured"</dt>
@@ -85,7 +86,9 @@ view HistoryEntry(past: Event, wall: WallDetails) {
             if not is_same_name(version.room, room_today) { " (now the {room_today} side)" }
           </p>
           if said.depth is some(depth) {
-            <p class="depth">{words.depth_from(depth.start, depth.end, version.room)}</p>
+            <p class="depth">
+              <DepthFrom start={depth.start} end={depth.end} room={version.room}/>
+            </p>
           }
           if not said.remarks.is_blank() { <p class="remarks">{said.remarks}</p> }
         </div>

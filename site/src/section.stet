@@ -4,6 +4,7 @@ import ../../share/depths { Span }
 import ../../share/geometry { Thickness }
 import ../../src/hazards { Briefing }
 import ./drawing { percent }
+import ./ranges { Range }
 import ./words
 
 pub view Section(briefing: Briefing, thickness: Thickness) {
@@ -38,7 +39,11 @@ pub view Section(briefing: Briefing, thickness: Thickness) {
           <div class="lane kind-{note.details.kind.name}">
             <p>
               "{note.number}. {note.details.title}, "
-              if depth is some(span) { {words.span(span.start, span.end)} } else { "depth unknown" }
+              if depth is some(span) {
+                <Range start={span.start} end={span.end}/>
+              } else {
+                "depth unknown"
+              }
             </p>
             <Bar span={depth} thickness={thickness}/>
           </div>

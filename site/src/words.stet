@@ -1,7 +1,6 @@
-// How sizes and places are put into words.
+// How sizes and distances are put into words.
 import ../../share/depths { Sounding }
-import ../../share/details { NoteDetails, WallDetails }
-import ../../share/geometry { Face, Measurement, Rect, WallSize }
+import ../../share/geometry { Measurement, WallSize }
 
 pub fn mm(length: Int) -> Text { "{length.with_commas()} mm" }
 
@@ -9,30 +8,6 @@ pub fn size(wall: WallSize) -> Text {
   face = "{wall.width.with_commas()} × {mm(wall.height)}"
   if wall.thickness is some(thickness) { "{face}, {mm(thickness)} thick" } else { face }
 }
-
-// Where to find a rectangle on `face`, whichever corner it was measured from.
-pub fn position(place: Measurement, face: Face, wall: WallSize) -> Text {
-  rectangle(place.seen_from(face, wall))
-}
-
-pub fn rectangle(rect: Rect) -> Text {
-  "{span(rect.left, rect.right)} from the left, {span(rect.bottom, rect.top)} up"
-}
-
-// It's none if the note has no depth.
-pub fn depth(note: NoteDetails, face: Face, wall: WallDetails) -> Text? {
-  if note.depth is none { return none }
-  room = wall.room(face)
-  seen = note.depth_from(face, wall.size)
-    else return "Depth from the {room} side isn't known without the wall's thickness"
-  depth_from(seen.start, seen.end, room)
-}
-
-pub fn depth_from(start: Int, end: Int, room: Str) -> Text {
-  "{span(start, end)} deep from the {room} side"
-}
-
-pub fn span(start: Int, end: Int) -> Text { "{start.with_commas()}–{mm(end)}" }
 
 // The numbers that were read off the tape.
 pub fn as_measured(place: Measurement, room: Str) -> Text {
