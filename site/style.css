@@ -121,6 +121,10 @@ fieldset[name=code] { display: contents }
 .short-form { width: 100%; max-width: 36rem }
 dialog p { white-space: pre-line }
 .pair { display: grid; gap: .75rem; grid-template-columns: repeat(2, minmax(0, 1fr)); align-items: start }
+/* Its labels, its boxes and their messages each share a row, however the words wrap. */
+.pair.level { row-gap: 0 }
+.pair.level > div { display: grid; grid-row: span 3; grid-template-rows: subgrid }
+.pair.level label { grid-row: span 2; grid-template-rows: subgrid }
 .sketchpad { position: absolute; inset: 0; width: 100%; height: 100%; cursor: crosshair }
 .sketchpad.takes-fingers { touch-action: none }
 .other-side { padding: .625rem .75rem; border-radius: var(--radius); background: var(--paper); color: var(--pencil); font-size: .875rem }
@@ -136,7 +140,7 @@ dialog p { white-space: pre-line }
 /* A briefing */
 /* A worker's four buttons then fit across a phone. */
 @media (max-width: 30rem) {
-  .job-buttons { --gap: .25rem }
+  .job-buttons { gap: .25rem }
   .job-buttons > .ghost { padding-inline: .25rem }
 }
 

@@ -83,3 +83,23 @@ test "no range breaks across lines" {
     }
   })
 }
+
+fn expect_level_depths(tab: BrowserTab) {
+  (start, end) =
+    (tab.bounding_box("Depth starts at in mm"), tab.bounding_box("Depth ends at in mm"))
+  expect start.y == end.y and start.height == end.height and start.x < end.x
+}
+
+test "a note's two depth boxes are level, even while one has a message" {
+  set_time_limit(120s)
+  play(() => {
+    site = job_by_deep_pipe(deep_shelf(50))
+    tab = site.pia.open_tab("/notes/{site.note_id}/edit")
+    tab.resize(each(320, 390, 1200), 800)
+    expect_level_depths(tab)
+    tab.type("Depth ends at in mm", "deep")
+    tab.click("Save")
+    expect tab.attribute("Depth ends at in mm", "aria-invalid") == "true"
+    expect_level_depths(tab)
+  })
+}

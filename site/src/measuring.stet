@@ -59,7 +59,7 @@ pub view DepthFields(wall: WallDetails, face: Face, edit depth: Draft<Depth?>) {
     @depth.switch(not (@depth.start.text().is_blank() and @depth.end.text().is_blank()))
   }
 
-  <div class="pair">
+  <div class="pair level">
     <LengthField
       label="Depth starts at"
       is_optional={true}
