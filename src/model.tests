@@ -8,12 +8,14 @@ import ../share/details { JobPlan, Kind, NoteDetails, WallDetails }
 import ../share/geometry { Corner, Face, Measurement, Thickness, WallSize }
 import ./farmhouse { box, cold_feed, kitchen_wall, owner, shelf }
 import ./go_aheads { Outcome }
+import ./handovers
 import ./hazards { Standing }
 import ./history { Fate, Receipt, Said }
 import ./jobs { Status }
 import ./log
 import ./main { play }
 import ./notes
+import ./people { id_of, invited }
 import ./state { Version }
 import ./walls
 import ./house
@@ -60,6 +62,11 @@ data Place { face: Face, corner: Corner, across: Length, up_or_down: Length }
 
 type Pick = first | last
 
+table Person | shown_as: Str {
+  admin      | "Owner"
+  eli        | "eli"
+}
+
 type Step =
   | record(Place)
   | move_note(Pick, Place)
@@ -73,6 +80,7 @@ type Step =
   | acknowledge_all(Pick)
   | give(job: Pick, note: Pick)
   | withdraw(job: Pick, go_ahead: Pick)
+  | hand_over(Pick, by: Person, to: Person)
   | finish(Pick)
   | cancel(Pick)
   | resize(Width)
@@ -100,6 +108,7 @@ data PlainNote { id: Text, details: NoteDetails, history: List<Said>, is_retired
 // `middle` is as it's seen from `room`.
 data Reading {
   note_id: Text,
+  worker: Text,
   middle: (Int, Int),
   room: Text,
   gap: Int,
@@ -111,10 +120,12 @@ type Ending = standing | lapsed | withdrawn
 
 data PlainGoAhead { note_id: Text, reason: Text, ending: Ending = :standing }
 
-// `read` and `ever_read` have notes' ids.
+// `read` and `ever_read` have notes' ids, and start afresh with each worker.
 data PlainJob {
   id: Text,
   plan: JobPlan,
+  worker: Person = :admin,
+  handovers: List<[Text; 3]> = [],  // From, to and by.
   closed_as: Status? = none,
   read: Set<Text> = Set(),
   ever_read: Set<Text> = Set(),
@@ -139,6 +150,7 @@ data Row { note_id: Text, gap: Int, short_by: Int?, standing: Standing, is_waiti
 
 data Model {
   client: TestClient,
+  eli: TestClient,
   wall_id: Text,
   wall: WallDetails,
   notes: List<PlainNote> = [],
@@ -169,7 +181,14 @@ fn Model.reading(self, job: PlainJob, note_id: Str) -> Reading {
   (x, y) = @middle(note.details.place)
   face = job.plan.area.face
   middle = (if face is :front { x } else { @wall.size.width - x }, y)
-  Reading { note_id, middle, room: @room(face), gap: row.gap, short_by: row.short_by }
+  Reading {
+    note_id,
+    worker: job.worker.shown_as,
+    middle,
+    room: @room(face),
+    gap: row.gap,
+    short_by: row.short_by,
+  }
 }
 
 fn short_by_in(sounding: depths.Sounding) -> Int? {
@@ -199,6 +218,7 @@ fn reading_in(receipt: Receipt) -> Reading {
   middle = (shown.position.left + side / 2, shown.position.bottom + side / 2)
   Reading {
     note_id: receipt.stamp.note_id,
+    worker: receipt.worker,
     middle,
     room: shown.room,
     gap: shown.gap,
@@ -259,8 +279,13 @@ fn depth_fits(note: NoteDetails, size: WallSize) -> Bool {
 }
 
 // Expects the server to accept the call just if the model does, and returns whether it did.
-fn Model.agrees(edit self, is_allowed: Bool, call: fn(TestClient) fails calls.CallError) -> Bool {
-  call(@client) catch e {
+fn Model.agrees(
+  edit self,
+  is_allowed: Bool,
+  call: fn(TestClient) fails calls.CallError,
+  by: Person = :admin,
+) -> Bool {
+  call(if by is :eli { @eli } else { @client }) catch e {
     expect not is_allowed and e.kind is :invalid | :forbidden
     return false
   }
@@ -322,7 +347,7 @@ fn Model.replan(edit self, at: Int, plan: JobPlan) {
   if plan == job.plan { return }
   is_allowed = job.closed_as is none and fits(plan.area, @wall.size.width)
   call = Server.jobs.change(job.id, Edit.of(job.plan, plan))
-  if not @agrees(is_allowed, client => { _ = client.send(call) }) { return }
+  if not @agrees(is_allowed, client => { _ = client.send(call) }, by: job.worker) { return }
   @jobs[at].plan = plan
   if plan.area != job.plan.area or plan.margin != job.plan.margin or plan.hole != job.plan.hole {
     @jobs[at].lapse(none)
@@ -335,7 +360,7 @@ fn Model.acknowledge(edit self, at: Int, most: Size) {
   unread = listed.filter(hazard => not job.read.has(hazard.note.id))
   for hazard in unread[..min(most, unread.size)] {
     call = Server.hazards.acknowledge(job.id, Seen.of(hazard.stamp))
-    if @agrees(job.closed_as is none, client => client.send(call)) {
+    if @agrees(job.closed_as is none, client => client.send(call), by: job.worker) {
       @jobs[at].read.add(hazard.note.id)
       @jobs[at].ever_read.add(hazard.note.id)
       if @jobs[at].latest.find_where(it => it.note_id == hazard.note.id) is some(i) {
@@ -371,6 +396,19 @@ fn Model.withdraw(edit self, at: Int, pick: Pick) {
   }
 }
 
+fn Model.hand_over(edit self, at: Int, by: Person, to: Person) {
+  job = copy @jobs[at]
+  is_allowed = job.closed_as is none and (by == job.worker or by is :admin) and to != job.worker
+  seen = Seen.of(@client.send(Server.hazards.for_job(job.id)).assignment)
+  call = Server.handovers.hand_over(job.id, seen, id_of(@client, to.name))
+  if not @agrees(is_allowed, client => client.send(call), by: by) { return }
+  edit handed = @jobs[at]
+  handed.handovers.push([job.worker.shown_as, to.shown_as, by.shown_as])
+  handed.worker = to
+  handed.ever_read = Set()
+  handed.lapse(none)
+}
+
 table ending_of(outcome: Outcome) -> Ending {
   :stood           => :standing
   :lapsed          => :lapsed
@@ -385,7 +423,9 @@ fn Model.close(edit self, at: Int, status: Status) {
     (Server.jobs.cancel(job.id, Seen.of(job.plan)), job.closed_as is none)
   }
 
-  if @agrees(is_allowed, client => client.send(call)) { @jobs[at].closed_as = status }
+  if @agrees(is_allowed, client => client.send(call), by: job.worker) {
+    @jobs[at].closed_as = status
+  }
 }
 
 fn Model.change_wall(edit self, wall: WallDetails, ends_briefings: Bool) {
@@ -434,6 +474,7 @@ fn Model.take_step(edit self, step: Step) {
     :acknowledge_all(pick) => @acknowledge(pick.among(@jobs.size), @notes.size)
     :give(job, note) => @give(job.among(@jobs.size), note)
     :withdraw(job, go_ahead) => @withdraw(job.among(@jobs.size), go_ahead)
+    :hand_over(pick, by, to) => @hand_over(pick.among(@jobs.size), by, to)
     :finish(pick) => @close(pick.among(@jobs.size), :done)
     :cancel(pick) => @close(pick.among(@jobs.size), :canceled)
     :resize(width) => @change_wall(
@@ -459,6 +500,8 @@ fn Model.compare(self) {
   for job in @jobs {
     sent = @client.send(Server.hazards.for_job(job.id))
     expect sent.job.status == @status(job) and sent.job.plan == job.plan and sent.job.wall == @wall
+    expect sent.job.worker == job.worker.shown_as
+    expect sent.handovers.map(it => [copy it.from, copy it.to, copy it.person]) == job.handovers
     rows = sent.hazards.map(it => Row {
       note_id: it.note.id,
       gap: it.gap,
@@ -469,7 +512,7 @@ fn Model.compare(self) {
 
     expect rows == @rows(job)
     expect rows.size + sent.further_off.size == @notes.count(note => not note.is_retired)
-    expect sent.record.size == (if job.closed_as is none { 0 } else { job.ever_read.size })
+    expect sent.record.size == (if job.closed_as is none { 0 } else { job.latest.size })
     if job.closed_as is not none {
       expect sent.record.map(reading_in) == job.latest
       expect sent.superseded.map(reading_in) == job.earlier
@@ -502,13 +545,44 @@ fn Model.compare(self) {
 test "briefings agree with a plain model, whatever is done to the wall" (steps: Steps)
     with scenarios {
   set_time_limit(120s)
+  compare_after_each(steps)
+}
+
+// Generated steps seldom pass one job round, and brief it again each time.
+test "briefings agree with the model while a job goes back and forth" with scenarios {
+  set_time_limit(120s)
+  compare_after_each([
+    :hand_over(:last, by: :eli, to: :eli),
+    :hand_over(:last, by: :admin, to: :eli),
+    :withdraw(job: :last, go_ahead: :first),
+    :acknowledge_all(:last),
+    :give(job: :last, note: :first),
+    :change_hole(:last, :unknown),
+    :acknowledge_all(:last),
+    :hand_over(:last, by: :eli, to: :admin),
+    :crash,
+    :finish(:last),
+    :acknowledge_all(:last),
+    :give(job: :last, note: :first),
+    :finish(:last),
+    :hand_over(:last, by: :admin, to: :eli),
+    :hand_over(:first, by: :admin, to: :eli),
+  ])
+}
+
+fn compare_after_each(steps: [Step]) {
   play(() => {
     wall = WallDetails {
       ..kitchen_wall,
       size: WallSize { width: 300, height: wall_height, thickness: 150 },
     }
 
-    var model = Model { client: owner(), wall_id: farmhouse.add_wall(wall), wall }
+    var model = Model {
+      client: owner(),
+      eli: invited("eli").0,
+      wall_id: farmhouse.add_wall(wall),
+      wall,
+    }
 
     // It starts with a briefed job, whose margin just touches a note.
     model.record(box(:back, 0, 0, side, side))
