@@ -11,9 +11,12 @@ import server/scenarios { kill, start, wait }
 import ../share/details { NoteDetails, WallDetails }
 import ./account { signed_in }
 import ./farmhouse { kitchen_wall, owner, shelf }
+import ./handovers
+import ./hazards
 import ./jobs { Job }
 import ./main { play_on }
 import ./notes { Note }
+import ./people { id_of }
 import ./walls
 
 with scenarios, test_tabs
@@ -186,5 +189,31 @@ test "an earlier release's done job stays done, and shows no depths or go-aheads
         "Acknowledged Mar 1, 2027, 9:00 AM",
       ]
     for word in ["depth", "deep", "reach", "o-ahead"] { expect not tab.has_text(css("main"), word) }
+  })
+}
+
+// ## Data from the last release that had no handovers
+// Pia recorded "Hot feed". Carl acknowledged it for "Jam shelf" and "Done shelf", and she gave each
+// a go-ahead. He finished the second.
+
+const unhanded_0: [u8] = embed "earlier_data/without_handovers/state.0"
+const unhanded_1: [u8] = embed "earlier_data/without_handovers/state.1"
+const unhanded_end: [u8] = embed "earlier_data/without_handovers/state.end"
+
+test "an earlier release's go-aheads stand, and its acknowledgements stay their worker's" {
+  set_time_limit(120s)
+  play_on_data(unhanded_0, unhanded_1, unhanded_end, () => {
+    (olga, jam) = (owner(), job("Jam shelf"))
+    tab = olga.open_tab("/jobs/{job("Done shelf").id}")
+    expect tab.texts(css("main h2")) == ["What carl acknowledged", "Go-aheads"]
+    expect tab.is_visible("Still stood when the job closed.") and jam.status is :briefed
+
+    seen = Seen.of(olga.send(Server.hazards.for_job(jam.id)).assignment)
+    olga.send(Server.handovers.hand_over(jam.id, seen, id_of(olga, "pia")))
+    expect job("Jam shelf").status is :not_briefed
+    olga.send(Server.jobs.cancel(jam.id, Seen.of(jam.plan)))
+    tab.visit("/jobs/{jam.id}")
+    expect record(tab).last() == "Acknowledged by carl, Mar 1, 2027, 9:00 AM"
+    expect tab.is_visible("Had lapsed when the job closed.")
   })
 }

@@ -1,0 +1,2 @@
+
+4252346535 21117 28 2 6094
