@@ -112,7 +112,7 @@ pub fn is_briefed(db: State, wall: Wall, job: Job) -> Bool { readiness(db, wall,
 
 // This is the harm to rule out, in terms that share no helper with this module. A note is in force
 // within the margin, and whatever the worker has acknowledged was another note, or came before a
-// change to this one, the job or the wall. Then the job doesn't count as briefed.
+// handover or a change to this one, the job or the wall. Then the job doesn't count as briefed.
 pub proof fn unread_note_ends_briefing(db: State, wall: Wall, job: Job, id: Text, note: Note) {
   require db.notes.row(id) == note and note.wall_id == job.wall_id and note.why_retired is none
   require geometry.is_within_margin(
@@ -123,6 +123,7 @@ pub proof fn unread_note_ends_briefing(db: State, wall: Wall, job: Job, id: Text
       or given.stamp.note_revision < note.revision
       or given.stamp.job_revision < job.revision
       or given.stamp.wall_revision < wall.revision
+      or given.stamp.turn < job.handovers.size
   }
 
   claim not is_briefed(db, wall, job)
@@ -130,8 +131,8 @@ pub proof fn unread_note_ends_briefing(db: State, wall: Wall, job: Job, id: Text
 
 // This is the harm to rule out for a drill. A pipe or cable in force touches the area. No figures
 // show that the hole stops short of it, and each go-ahead was for another note, has been withdrawn
-// or came before a change. Then the job doesn't count as briefed, whatever its worker has
-// acknowledged.
+// or came before a change or a handover. Then the job doesn't count as briefed, whatever its worker
+// has acknowledged.
 pub proof fn pipe_in_path_ends_briefing(db: State, wall: Wall, job: Job, id: Text, note: Note) {
   require db.notes.row(id) == note and note.wall_id == job.wall_id and note.why_retired is none
   require note.details.kind is not :weak_spot
@@ -150,6 +151,7 @@ pub proof fn pipe_in_path_ends_briefing(db: State, wall: Wall, job: Job, id: Tex
       or given.stamp.note_revision < note.revision
       or given.stamp.job_revision < job.revision
       or given.stamp.wall_revision < wall.revision
+      or given.stamp.turn < job.handovers.size
   }
 
   claim not is_briefed(db, wall, job)

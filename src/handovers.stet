@@ -13,12 +13,23 @@ pub data Handover { from: Text, to: Text, person: Text, at: Moment }
 
 // Oldest first.
 pub fn record(db: State, job: Job) -> List<Handover> {
+  claim is_record_of(result, job, db)
+
   job.handovers.map(saved => Handover {
     from: account.name_of(db, saved.from_id),
     to: account.name_of(db, saved.to_id),
     person: account.name_of(db, saved.person_id),
     at: saved.at,
   })
+}
+
+pub spec fn is_record_of(sent: [Handover], job: Job, db: State) -> Bool {
+  sent.size == job.handovers.size and every i in 0..sent.size {
+    sent[i].from == account.name_of(db, job.handovers[i].from_id)
+      and sent[i].to == account.name_of(db, job.handovers[i].to_id)
+      and sent[i].person == account.name_of(db, job.handovers[i].person_id)
+      and sent[i].at == job.handovers[i].at
+  }
 }
 
 pub data Successor { key id: Text, name: Text }
@@ -45,6 +56,23 @@ export mutation hand_over(
   seen: Seen<Assignment>,
   worker_id: Text,
 ) {
+  claim succeeds
+    == ((old db).jobs.row(id) is some(previous)
+      and previous.stage is :open
+      and (previous.worker_id == user.id or access.is_owner(user))
+      and previous.handovers.size == seen.value.turn
+      and previous.plan == seen.value.plan
+      and previous.worker_id != worker_id
+      and (old tx).members.get(worker_id) is some(successor)
+      and not (successor.disabled or successor.invited))
+
+  // It goes to the person who was chosen, and the rest of the job is as it was.
+  claim if succeeds {
+    db.jobs.row(id) is some(saved)
+      and (old db).jobs.row(id) is some(previous)
+      and saved == Job { ..previous, worker_id, handovers: saved.handovers }
+  }
+
   var job = access.job(db, user, id, :hand_over)
   seen.check_unchanged(assignment(job))
   if access.successor_refusal(tx.members, job, worker_id) is some(reason) {

@@ -67,6 +67,10 @@ fn briefing_for(user: User, db: State, accounts: Members, id: Text) -> Briefing 
     }
   }
 
+  claim if succeeds and db.jobs.row(id) is some(saved) {
+    handovers.is_record_of(result.handovers, saved, db)
+  }
+
   // Each note in force on the wall is in the list that its distance calls for, and nothing else is.
   claim if succeeds {
     every note_id: Text {

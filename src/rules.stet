@@ -230,21 +230,28 @@ pub fn jobs_by_worker(before: State, after: State, tx: Tx) -> Bool {
   })
 }
 
-// Each new worker therefore has a new turn, in which nothing from an earlier one counts.
 pub fn handovers_are_recorded(before: State, after: State, tx: Tx) -> Bool {
   after.jobs.all_changes(before.jobs, (_, old_job, new_job) => {
     job = new_job else return true
     previous = old_job else return job.handovers.is_empty()
-    if job.worker_id == previous.worker_id { return job.handovers == previous.handovers }
-    latest = Handover {
-      from_id: previous.worker_id,
-      to_id: job.worker_id,
-      person_id: tx.user_id,
-      at: tx.now,
-    }
-
-    job.handovers == previous.handovers + [latest]
+    records_handover(job, previous, tx.user_id, tx.now)
   })
+}
+
+fn records_handover(job: Job, previous: Job, person_id: Str, at: Moment) -> Bool {
+  if job.worker_id == previous.worker_id { return job.handovers == previous.handovers }
+  latest = Handover { from_id: previous.worker_id, to_id: job.worker_id, person_id, at }
+  job.handovers == previous.handovers + [latest]
+}
+
+// This is the harm to rule out. No change lets a second worker share a turn, and so be briefed by
+// what the first one read, or puts an earlier turn in someone else's name.
+pub proof fn turns_keep_their_workers(job: Job, previous: Job, person_id: Text, at: Moment) {
+  require records_handover(job, previous, person_id, at)
+  claim job.turn() >= previous.turn()
+  claim job.worker_id == previous.worker_id or job.turn() > previous.turn()
+  claim job.worker_in(job.turn()) == job.worker_id
+  claim every turn in 0..=previous.turn() { job.worker_in(turn) == previous.worker_in(turn) }
 }
 
 pub fn jobs_are_kept(before: State, after: State) -> Bool {
