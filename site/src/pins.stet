@@ -9,16 +9,19 @@ pub data NumberedRect { number: Int, rect: Rect }
 // A spot for each note. A pin that overlaps another moves if it can get clear of them all.
 pub fn arrange(notes: [NumberedRect], size: WallSize) -> List<Spot> {
   // This is a pin's size on a phone. Pins that are apart there are apart on any larger screen.
-  pin_size = max(size.width, size.height) / 9
+  var board = Board { pin_size: max(size.width, size.height) / 9 }
   var spots = notes.map(note => along(note.rect, usual_twelfth(note)))
+  for at, spot in spots { board.add(at, spot) }
 
   // A pin that has moved stays clear, so this ends. Later pins give way to earlier ones.
   var has_moved = true
   while has_moved {
     has_moved = false
     for at, note in reverse notes {
-      if is_clear(spots[at], spots, at, pin_size) { continue }
-      clear = choices(note).first_where(it => is_clear(it, spots, at, pin_size)) else continue
+      if board.is_clear(at, spots[at]) { continue }
+      clear = choices(note).first_where(it => board.is_clear(at, it)) else continue
+      board.remove(at, spots[at])
+      board.add(at, clear)
       spots[at] = clear
       has_moved = true
     }
@@ -48,21 +51,46 @@ fn choices(note: NumberedRect) -> List<Spot> {
   })
 }
 
-// Whether the pin at position `own` would overlap none of the others there.
-fn is_clear(spot: Spot, spots: [Spot], own: Int, pin_size: Int) -> Bool {
-  (left, bottom) = spot.corner(pin_size)
-  for at, other in spots {
-    (x, y) = other.corner(pin_size)
-    if (x - left).abs() < pin_size and (y - bottom).abs() < pin_size and at != own { return false }
+// A pin's bottom left corner. `at` is its note's position in the list.
+data Corner { at: Int, x: Int, y: Int }
+
+// The corners are filed by squares of a pin's size, so a pin is only compared with its neighbors.
+type Board { pin_size: Int, squares: Map<(Int, Int), List<Corner>> = Map() }
+
+fn Board.corner(self, at: Int, spot: Spot) -> Corner {
+  Corner {
+    at,
+    x: if spot.is_turned_left { spot.x - @pin_size } else { spot.x },
+    y: if spot.is_turned_down { spot.y - @pin_size } else { spot.y },
+  }
+}
+
+fn Board.square(self, corner: Corner) -> (Int, Int) {
+  (corner.x.floor_div(@pin_size), corner.y.floor_div(@pin_size))
+}
+
+fn Board.add(edit self, at: Int, spot: Spot) {
+  corner = @corner(at, spot)
+  @squares.get_or_insert(@square(corner), []).push(corner)
+}
+
+fn Board.remove(edit self, at: Int, spot: Spot) {
+  @squares.get_or_insert(@square(@corner(at, spot)), []).retain(other => other.at != at)
+}
+
+// Whether that pin would overlap none of the others there.
+fn Board.is_clear(self, at: Int, spot: Spot) -> Bool {
+  own = @corner(at, spot)
+  (column, row) = @square(own)
+  for right in [0, -1, 1] {
+    for up in [0, -1, 1] {
+      others = @squares.get((column + right, row + up)) else continue
+      for other in others {
+        distance = max((other.x - own.x).abs(), (other.y - own.y).abs())
+        if distance < @pin_size and other.at != at { return false }
+      }
+    }
   }
 
   true
-}
-
-// The pin's bottom left corner.
-fn Spot.corner(self, pin_size: Int) -> (Int, Int) {
-  (
-    if @is_turned_left { @x - pin_size } else { @x },
-    if @is_turned_down { @y - pin_size } else { @y },
-  )
 }
