@@ -78,7 +78,7 @@
 
 ### The record
 - No note or job is ever deleted.
-- What a note once said, and what a closed job's worker acknowledged, is never lost or rewritten.
+- What a note once said, and what a closed job's workers acknowledged, is never lost or rewritten.
   Where an earlier release didn't keep it, the page says so, and doesn't put today's in its place.
 - A note's number is unique on its wall, and never changes.
 - The log is only added to. Each change to a wall, a note or a job writes a line about it, with who
@@ -103,8 +103,8 @@
 - A go-ahead needs a reason of up to 80 characters, and may come before the acknowledgement. It's
   given on the job's page. Each person's first screen links those that wait and that they could give.
 - A briefed job's verdict has each standing go-ahead's giver and reason.
-- "Hand over" offers the other people who can sign in, by name alone and in alphabetical order. The
-  new worker's notes start as unread.
+- "Hand over" offers the other people who can sign in, by name alone and in alphabetical order, so
+  two people with one name look alike there. The new worker's notes start as unread.
 - A job's page lists its handovers, open or closed and newest first: from whom, to whom, by whom and
   when. If it has any, its record says who gave each acknowledgement.
 - A wall's two rooms differ, and no two walls share a name. Capitals, spacing and invisible
@@ -130,7 +130,8 @@
 - Dragging on a form's drawing fills in its measurements, to the centimeter. Once any has been typed
   or saved, only a mouse does that, and a finger or a pen scrolls the page.
 - A pin always points at its own note. If it would cover another, it moves along its note or turns
-  to another side, wherever there's room. A range such as "1,200–1,250 mm" stays on one line.
+  to another side, if there's room at a phone's size.
+- A range such as "1,200–1,250 mm" stays on one line.
 - A retired note needs a reason. It stays in the record, but leaves the drawings and briefings.
 - A note's page lists each version, retirement and bringing back, newest first, with who and when.
   Saving with nothing changed adds nothing. A version names its room as it was called then, and

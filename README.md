@@ -1,6 +1,6 @@
 # What Is Behind This Wall
 
-A renovation log for one house. The owners list its walls. Tradespeople pin pipes, cables and weak spots to them, measured from any corner of either side, and post where they plan to drill. Each job's briefing draws the wall from its worker's side, and lists every note within their safety margin for them to acknowledge. It says how deep each is, and whether the hole could reach it. A pipe or cable in the drill's path also needs a go-ahead from its author or an owner. A note's page has its history, and a closed job shows its acknowledgements and go-aheads as they stood then. NOTES.md has the rules.
+A renovation log for one house. The owners list its walls. Tradespeople pin pipes, cables and weak spots to them, measured from any corner of either side, and post where they plan to drill. Each job's briefing draws the wall from its worker's side, and lists every note within their safety margin for them to acknowledge. It says how deep each is, and whether the hole could reach it. A pipe or cable in the drill's path also needs a go-ahead from its author or an owner. A job can be handed over to someone else, who then has to be briefed afresh. A note's page has its history, and a closed job shows its acknowledgements and go-aheads as they stood then. NOTES.md has the rules.
 
     ADMIN_EMAIL=you@example.com ADMIN_PASSWORD=a-long-password stet run --watch
 
@@ -18,15 +18,16 @@ That needs Node 22.15 or later. Sign in at http://127.0.0.1:8081 as that first o
 
 **What the server sends**
 - A briefing lists every note in force within the job's margin and no other, nearest first, however deep it lies. Each has its saved details, its true gap, its depth and reach from the worker's side, and whether it's unread, lapsed or acknowledged. It's sent as in the drill's path exactly when it's a pipe or cable that touches the area and isn't out of reach, and then with its standing go-ahead, if it has one. The wall's other notes in force are the ones listed as further off.
-- An open job is sent as briefed exactly when each of those hazards is acknowledged, and each in the drill's path has a go-ahead that isn't withdrawn, all at the current revisions of the note, the job and the wall. It's sent as needing a go-ahead exactly when only go-aheads are missing. That holds in the lists of jobs too.
+- An open job is sent as briefed exactly when each of those hazards is acknowledged, and each in the drill's path has a go-ahead that isn't withdrawn, all at the current revisions of the note, the job and the wall, and since the job's last handover. It's sent as needing a go-ahead exactly when only go-aheads are missing. That holds in the lists of jobs too.
 - The first screen's list has just the waiting go-aheads that the user could give. The titles beside them are only tested.
 - A briefing's other walls are just those between the same two rooms.
-- A closed job's record has each saved acknowledgement as it was saved, and says whether its note has been revised since, and whether it's now retired. An open job is sent no record. Telling a change from a retirement that was undone, and saying that the job or the wall has changed, are only tested.
+- A closed job's record has each saved acknowledgement as it was saved, and says whether its note has been revised since, and whether it's now retired. An open job is sent no record. Naming the worker who gave it, telling a change from a retirement that was undone, and saying that the job or the wall has changed, are only tested.
 - A closed job lists each of its go-aheads, with its note, time and reason, and whether it was withdrawn, had lapsed or still stood at the close. A withdrawal's time is only tested.
+- A job, open or closed, is sent with each of its handovers: from whom, to whom, by whom and when.
 - A note's history has each of its lines in the log and no other, with its time, its wording and the version that it saved. Their order, and what's shown for an earlier release's lines, are only tested.
 - A wall's list of notes, and each list of jobs, has just the rows that it should, as they're saved, and is never refused to someone who is signed in.
 
-These proofs end at what the query returns. They leave out people's names, which buttons are offered, who is named as able to give a go-ahead, that no row is listed twice, the first screen's summary of each wall, and the rest of a note's own page.
+These proofs end at what the query returns, or for a job's page, at the function whose answer its query passes on. They leave out people's names, which buttons are offered, who is offered a job or named as able to give a go-ahead, that no row is listed twice, the first screen's summary of each wall, and the rest of a note's own page.
 
 **What the server accepts**
 - A note that fits its wall, in depth too, is accepted and saved as it was sent, and ends the briefing of every job that it's near. A job that fits and has no day is accepted and saved too.
@@ -34,12 +35,14 @@ These proofs end at what the query returns. They leave out people's names, which
 - A wall is added, or changed to lie between other rooms, only if the call confirms every other wall between them, with the name and size that it has now. That the page confirms just the walls that the owner was shown and agreed to is only tested.
 - A worker's acknowledgement is accepted exactly when their job is open and the note is in its briefing, just as they saw it. No other note is acknowledged with it. They can mark the job done exactly when it's briefed and its plan is as they saw it.
 - A go-ahead is accepted exactly when the job is open, the note is in its path and has none standing, they and the wall are as the giver saw them, and the giver is an owner, or else the note's author and not the job's worker. Just those people can withdraw a standing one, while the job is open. Neither changes the rest of the job.
+- A handover is accepted exactly when the job is open, the caller is its worker or an owner, it hasn't been handed over since they saw it, its plan is as they saw it, and it's to someone else who has accepted their invitation and isn't disabled. That person becomes its worker, and the rest of the job stays as it was.
 
 **What no mutation can do,** including any that's added later
 - Change a note, a job's area, hole or margin, or a wall's size, thickness or rooms without a new revision.
 - Save an acknowledgement of a note that isn't in the briefing, or with any revision, time, kind, title, remarks, position, room, distance, depth, hole or reach but the current one. Drop or alter one, even if it has been given again, or mark a job done that isn't briefed.
 - Save a go-ahead for a note that isn't in the drill's path or already has one, at any revision or time but the current one, in another's name, or from someone who may not give it. Drop or alter one, except that someone who could give it may withdraw it once. Close a job without keeping which had lapsed.
-- Let anyone but an owner change a wall or another person's name, anyone but its author change a note, or anyone but its worker change a job or acknowledge for it. The exceptions are go-aheads, and that an owner may retire or bring back a note, and cancel a job.
+- Let anyone but an owner change a wall or another person's name, anyone but its author change a note, or anyone but its worker change a job or acknowledge for it. The exceptions are go-aheads, and that an owner may retire or bring back a note, and cancel a job or hand it over.
+- Change a job's worker without adding a handover that says from whom, to whom, by whom and when. Drop or alter a handover, or make one up. Save an acknowledgement or a go-ahead that would count under a later worker.
 - Leave a note in force or an open job off its wall, or such a note deeper than its wall is thick. Move either to another wall, or remove a wall that has ever had one.
 - Give one side of a wall a name that the other has or has had, or give a wall a name that another listed wall has or has had. Which spellings count as the same name is only tested.
 - Delete a note or a job, change a closed job, change a note's number, or give two notes on a wall the same one.
@@ -51,16 +54,16 @@ Those rules are also checked at every change. Rows that an earlier release saved
 **The rest is only tested,** by `stet test --thorough --scripts`. That includes all that the page draws and says, that it stops saying "Briefed" once it has lost touch with the server, that other allowed changes are accepted, what the other mutations save, the limit on a job's day, signing in, inviting and roles, and that only owners can tell an email address. Two tests compare the server with plain models over generated steps. The scenes read each screen from both rooms, and try stale and offline screens, races, lost replies, crashes and disk faults. Some run in Chromium.
 
 ## What earlier releases didn't keep
-Their data opens with no depths, and its acknowledgements stand. An open job with a pipe or cable in its area needs a go-ahead, even if it was briefed. Closed jobs stay as they are. Once this release has saved anything new to it, going back takes a backup.
+Their data opens with no handovers, and its acknowledgements and go-aheads stand. In data from before there were depths, an open job with a pipe or cable in its area needs a go-ahead, even if it was briefed. Closed jobs stay as they are. Once this release has saved anything new to it, going back takes a backup.
 - A name that a wall or a room gave up before former names were kept isn't known, so it isn't refused.
 - A note that had been changed has only the version that was current then. Its history says that each earlier one wasn't kept. That version names its room as it's called today, or as it was called when the version was replaced.
 - An acknowledgement has only its title and time, and the job's page says so. If it had been given again, only the log has the first.
 - Walls that already shared both rooms stay listed, though nobody has confirmed that they differ.
 
 ## Finding your way
-- share/geometry.stet resolves measurements, share/depths.stet works out depth and reach, and src/briefing.stet decides who is briefed. src/history.stet reads a note's versions from the log, and a closed job's record.
+- share/geometry.stet resolves measurements, share/depths.stet works out depth and reach, and src/briefing.stet decides who is briefed. src/handovers.stet hands a job over, and src/history.stet reads a note's versions from the log, and a closed job's record.
 - src/state.stet has the saved data and names its rules, which are in src/rules.stet. src/access.stet says who may do what. No table is private, since everyone who is invited should see every note.
-- The other files in src/ export what the screens in site/src/ call. The scenes share src/farmhouse.tests. src/model.tests and src/walls_model.tests have the plain models, src/faces.tests reads each screen from both rooms, and src/upgrade.tests starts on two earlier releases' data.
+- The other files in src/ export what the screens in site/src/ call. The scenes share src/farmhouse.tests. src/model.tests and src/walls_model.tests have the plain models, src/faces.tests reads each screen from both rooms, src/phone.tests checks the layout on a phone, and src/upgrade.tests starts on three earlier releases' data.
 - After changing a saved type, run `stet accept`.
 
 The page uses Stet's look, icons, dialogs, data table and zoomable frame. It leaves out tabs, since the two sides of a wall are one drawing and a segmented control says that better. It leaves out the combobox, since a room is free text for which the browser's own suggestions are enough, and a house has few enough people for a plain select. It leaves out the diff view, since a note's history has to show each version whole. The forms' drawings aren't zoomable, because a drag there draws a rectangle. Nor is the section through a wall, whose lanes give their figures in words.
