@@ -7,51 +7,61 @@ A renovation log for one house. The owners list its walls. Tradespeople pin pipe
 That needs Node 22.15 or later. Sign in at http://127.0.0.1:8081 as that first owner, add a wall, and invite the others from People. `stet run` prints the mail that it would send. Any owner can demote or disable any other.
 
 ## What's proved, and what's only tested
-`stet prove --thorough` proves these for every input, taking Stet's store on trust. None of them says that a call can't panic.
+`stet prove --thorough` proves the rules below for every input, taking Stet's store on trust. None of them says that a call can't panic. Many rely on these three things, which are only tested:
+- **Which spellings are the same name,** for a wall or a room. So a rule about the same name or the same rooms can miss two that look alike, as REVIEWS.md shows.
+- **Who is named.** That includes whose job it's shown as, and the names on a note, an acknowledgement, a go-ahead or a handover.
+- **Who counts as an owner,** and who is signed in.
+
+A note is *in force* unless it's retired. A pipe or cable in force is *in the drill's path* if it touches the drilling area and isn't out of reach. An acknowledgement or a go-ahead *lapses* when its note, job or wall gets a new revision, or the job is handed over.
 
 **Places**
 - A rectangle is the same place on both faces, to the millimeter, whichever corner it was measured from.
-- A note is within the margin exactly when it touches or overlaps it, on either face. Its gap is the least margin that would, so it's never more than the distance in a straight line.
-- A depth is the same place from both faces. From the far one it's unknown exactly when the wall has no thickness.
-- A note is out of reach exactly when the hole and its depth from the drilled face are both known, and the hole stops more than 10 mm short. If a figure is missing, the answer is that it's unknown, and names just the missing ones.
+- A note is within the margin exactly when it touches or overlaps it, on either face. The distance that's given is never more than the distance in a straight line.
+- A depth is the same place from both faces. From the far one, it's unknown exactly when the wall's thickness is.
+- A note is out of reach exactly when the hole is known to stop more than 10 mm short of it. If a figure is missing, its reach is unknown, and just the missing figures are named.
 - A rectangle that's dragged out lies on the wall, and its measurements put it in that same place. Turning the pointer into that rectangle, and choosing the face and the corner, are only tested.
 
 **What the server sends**
-- A briefing lists every note in force within the job's margin and no other, nearest first, however deep it lies. Each has its saved details, its true gap, its depth and reach from the worker's side, and whether it's unread, lapsed or acknowledged. It's sent as in the drill's path exactly when it's a pipe or cable that touches the area and isn't out of reach, and then with its standing go-ahead, if it has one. The wall's other notes in force are the ones listed as further off.
-- An open job is sent as briefed exactly when each of those hazards is acknowledged, and each in the drill's path has a go-ahead that isn't withdrawn, all at the current revisions of the note, the job and the wall, and since the job's last handover. It's sent as needing a go-ahead exactly when only go-aheads are missing. That holds in the lists of jobs too.
-- The first screen's list has just the waiting go-aheads that the user could give. The titles beside them are only tested.
+- A briefing lists every note in force within the job's margin and no other, nearest first, however deep it lies. The wall's other notes in force are listed as further off.
+- Each note in a briefing has its saved details, its distance, and its depth and reach from the worker's side. It says whether it's unread, lapsed or acknowledged, and whether it's in the drill's path. If it is, it has any go-ahead that stands.
+- An open job is briefed exactly when each of those notes is acknowledged, and each in the drill's path has a go-ahead. Lapsed and withdrawn ones don't count. It needs a go-ahead exactly when only go-aheads are missing. The lists of jobs say the same.
 - A briefing's other walls are just those between the same two rooms.
-- A closed job's record has each saved acknowledgement as it was saved, and says whether its note has been revised since, and whether it's now retired. An open job is sent no record. Naming the worker who gave it, telling a change from a retirement that was undone, and saying that the job or the wall has changed, are only tested.
-- A closed job lists each of its go-aheads, with its note, time and reason, and whether it was withdrawn, had lapsed or still stood at the close. A withdrawal's time is only tested.
-- A job, open or closed, is sent with each of its handovers: from whom, to whom, by whom and when.
-- A note's history has each of its lines in the log and no other, with its time, its wording and the version that it saved. Their order, and what's shown for an earlier release's lines, are only tested.
-- A wall's list of notes, and each list of jobs, has just the rows that it should, as they're saved, and is never refused to someone who is signed in.
+- The first screen lists just the waiting go-aheads that the user could give. The titles beside them are only tested.
+- A closed job has each acknowledgement as it was saved, and says whether its note has been revised since, and whether it's now retired. An open job is sent no such record. Telling a changed note from one that was retired and brought back is only tested. So is saying that the job or the wall has changed.
+- A closed job lists each go-ahead, with its note, time and reason, and whether it was withdrawn, had lapsed or still stood at the close. A withdrawal's time is only tested.
+- A job, open or closed, lists each of its handovers, with its time.
+- A note's history has just its own lines from the log, each with its time, its wording and the version that it saved. Their order, and what's shown for an earlier release's lines, are only tested.
+- A wall's list of notes, and each list of jobs, has just the rows that it should, with their saved details. Nobody who is signed in is refused one.
 
-These proofs end at what the query returns, or for a job's page, at the function whose answer its query passes on. They leave out people's names, which buttons are offered, who is offered a job or named as able to give a go-ahead, that no row is listed twice, the first screen's summary of each wall, and the rest of a note's own page.
+These proofs stop before the page, and for a job's page, just before its query passes the answer on. They leave out which buttons are offered, who is offered a job or named as able to give a go-ahead, that no row is listed twice, the first screen's summary of each wall, and the rest of a note's own page.
 
 **What the server accepts**
-- A note that fits its wall, in depth too, is accepted and saved as it was sent, and ends the briefing of every job that it's near. A job that fits and has no day is accepted and saved too.
-- A change to a wall's details, a note's details or a job's plan is saved as it was sent, if it's accepted.
-- A wall is added, or changed to lie between other rooms, only if the call confirms every other wall between them, with the name and size that it has now. That the page confirms just the walls that the owner was shown and agreed to is only tested.
-- A worker's acknowledgement is accepted exactly when their job is open and the note is in its briefing, just as they saw it. No other note is acknowledged with it. They can mark the job done exactly when it's briefed and its plan is as they saw it.
-- A go-ahead is accepted exactly when the job is open, the note is in its path and has none standing, they and the wall are as the giver saw them, and the giver is an owner, or else the note's author and not the job's worker. Just those people can withdraw a standing one, while the job is open. Neither changes the rest of the job.
-- A handover is accepted exactly when the job is open, the caller is its worker or an owner, it hasn't been handed over since they saw it, its plan is as they saw it, and it's to someone else who has accepted their invitation and isn't disabled. That person becomes its worker, and the rest of the job stays as it was.
+- A note that fits its wall, in depth too, is saved as it was sent, and ends the briefing of every job that it's near. A job that fits and has no day is saved as it was sent too.
+- If a change to a wall, a note or a job's plan is accepted, it's saved as it was sent.
+- A wall is added, or changed to lie between other rooms, only if every other wall between them is confirmed, with the name and size that it has now. That the page confirms just what the owner agreed to is only tested.
+- A worker can acknowledge a note exactly when their job is open and the note is in its briefing, just as they saw it. No other note is acknowledged with it.
+- A worker can mark their job done exactly when it's briefed and its plan is as they saw it.
+- An owner may give or withdraw a go-ahead, and so may the note's author unless it's their own job. They can give one exactly when the job is open, the note is in its path with none standing, and the note, job and wall are as they saw them. They can withdraw one exactly when it stands and the job is open. Neither changes the rest of the job.
+- A job's worker or an owner can hand it over exactly when it's open, its plan is as they saw it, and it hasn't changed hands since. The new worker has to be someone else who has accepted their invitation and isn't disabled. The rest of the job stays as it was.
 
-**What no mutation can do,** including any that's added later
+**What no change to the saved data can do,** even by code that's added later
 - Change a note, a job's area, hole or margin, or a wall's size, thickness or rooms without a new revision.
-- Save an acknowledgement of a note that isn't in the briefing, or with any revision, time, kind, title, remarks, position, room, distance, depth, hole or reach but the current one. Drop or alter one, even if it has been given again, or mark a job done that isn't briefed.
-- Save a go-ahead for a note that isn't in the drill's path or already has one, at any revision or time but the current one, in another's name, or from someone who may not give it. Drop or alter one, except that someone who could give it may withdraw it once. Close a job without keeping which had lapsed.
+- Acknowledge a note that isn't in the briefing, or save the acknowledgement with a false time, revision, kind, title, remarks, position, room, distance, depth, hole or reach.
+- Drop or alter an acknowledgement, even one that has been given again.
+- Mark a job done that isn't briefed.
+- Give a go-ahead for a note that isn't in the drill's path or already has one, with a false time, revision or giver, or from someone who may not give it.
+- Drop or alter a go-ahead, except that someone who could give it may withdraw it once. Close a job without keeping which had lapsed.
 - Let anyone but an owner change a wall or another person's name, anyone but its author change a note, or anyone but its worker change a job or acknowledge for it. The exceptions are go-aheads, and that an owner may retire or bring back a note, and cancel a job or hand it over.
-- Change a job's worker without adding a handover that says from whom, to whom, by whom and when. Drop or alter a handover, or make one up. Save an acknowledgement or a go-ahead that would count under a later worker.
+- Change a job's worker without saving from whom, to whom, by whom and when. Drop or alter a handover, or make one up. Save an acknowledgement or a go-ahead that would count under a later worker.
 - Leave a note in force or an open job off its wall, or such a note deeper than its wall is thick. Move either to another wall, or remove a wall that has ever had one.
-- Give one side of a wall a name that the other has or has had, or give a wall a name that another listed wall has or has had. Which spellings count as the same name is only tested.
+- Give one side of a wall a name that the other has or has had, or give a wall a name that another listed wall has or has had.
 - Delete a note or a job, change a closed job, change a note's number, or give two notes on a wall the same one.
-- Change a wall, a note or a job without a line about it in the log, in the caller's name and at that time, or rewrite the log. The line's wording, which has a retirement's or a go-ahead's reason, is only tested.
+- Rewrite the log, or change a wall, a note or a job without a line there that says who did it and when. The line's wording, which has a retirement's or a go-ahead's reason, is only tested.
 - Record or change a note without keeping in that line what it now says and what it said before, or keep a version that it never had.
 
-Those rules are also checked at every change. Rows that an earlier release saved are outside the proofs, so a new release checks their places, names and numbers before it starts. If it refuses, its log names the rule and the row, which you then mend in the earlier release.
+That last list is also checked at every change. Rows that an earlier release saved are outside the proofs, so a new release checks their places, names and numbers before it starts. If it refuses, its log names the rule and the row, which you then mend in the earlier release.
 
-**The rest is only tested,** by `stet test --thorough --scripts`. That includes all that the page draws and says, that it stops saying "Briefed" once it has lost touch with the server, that other allowed changes are accepted, what the other mutations save, the limit on a job's day, signing in, inviting and roles, and that only owners can tell an email address. Two tests compare the server with plain models over generated steps. The scenes read each screen from both rooms, and try stale and offline screens, races, lost replies, crashes and disk faults. Some run in Chromium.
+**The rest is only tested,** by `stet test --thorough --scripts`. That includes all that the page draws and says, that it stops saying "Briefed" once it has lost touch with the server, that other allowed changes are accepted, what the other changes save, the limit on a job's day, inviting people and giving roles, and that only owners can tell an email address. Two tests compare the server with plain models over generated steps. The scenes read each screen from both rooms, and try stale and offline screens, races, lost replies, crashes and disk faults. Some run in Chromium.
 
 ## What earlier releases didn't keep
 Their data opens with no handovers, and its acknowledgements and go-aheads stand. In data from before there were depths, an open job with a pipe or cable in its area needs a go-ahead, even if it was briefed. Closed jobs stay as they are. Once this release has saved anything new to it, going back takes a backup.
