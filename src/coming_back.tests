@@ -1,12 +1,15 @@
 // Leaving a form before it's saved, and coming back to it.
+import calls { Edit }
 import test_tabs { BrowserTab, css }
-import server/scenarios
+import server/scenarios { wait }
 import ../share/depths { Depth }
-import ../share/details { NoteDetails }
+import ../share/details { JobPlan, NoteDetails, WallDetails }
 import ../share/geometry { Rect }
-import ./farmhouse { Site, box, deep_pipe, deep_shelf, job_by_deep_pipe, thick_wall }
+import ./farmhouse { Site, box, deep_pipe, deep_shelf, job_by_deep_pipe, owner, thick_wall }
+import ./jobs
 import ./main { play }
 import ./notes
+import ./walls
 
 with scenarios, test_tabs
 
@@ -116,5 +119,180 @@ test "a changed note comes back with its depth cleared, and is saved with none" 
 
     tab.click("Save")
     expect saved_notes(site) == [NoteDetails { ..deep_pipe, title: "Old feed", depth: none }]
+  })
+}
+
+// ## Every form, however it's filled in
+
+type Form = new_note | changed_note | new_job | changed_job | new_wall | changed_wall
+
+fn Form.open(self, site: Site) -> BrowserTab {
+  match self {
+    :new_note => site.pia.open_tab("/walls/{site.wall_id}/notes/new")
+    :changed_note => site.pia.open_tab("/notes/{site.note_id}/edit")
+    :new_job => site.carl.open_tab("/walls/{site.wall_id}/jobs/new?side=back")
+    :changed_job => site.carl.open_tab("/jobs/{site.job_id}/edit")
+    :new_wall => owner().open_tab("/walls/new")
+    :changed_wall => owner().open_tab("/walls/{site.wall_id}/edit")
+  }
+}
+
+// A control, and what might be entered in it.
+data Control { target: Text, entries: List<Text> }
+
+fn wording(label: Str) -> Control { Control { target: label, entries: ["Tom’s", "", " "] } }
+
+fn length(target: Str) -> Control { Control { target, entries: ["900", "", "4o", "30"] } }
+
+fn Form.controls(self) -> List<Control> {
+  place: List<Control> = [
+    length(css("[aria-label^='From the left'], [aria-label^='From the right']")),
+    length(css("[aria-label^='From the floor'], [aria-label^='From the top']")),
+    length("Width in mm"),
+    length("Height in mm"),
+    Control { target: "Standing in", entries: ["Pantry", "Kitchen"] },
+    Control {
+      target: "Measuring from",
+      entries: geometry.Corner.all.reversed().map(it => it.label),
+    },
+  ]
+
+  match self {
+    :new_note | :changed_note => place + [
+      Control { target: "Kind", entries: ["Cable", "Pipe"] },
+      wording("What is it?"),
+      length("Depth starts at in mm"),
+      length("Depth ends at in mm"),
+      wording("What should the next person know?"),
+    ]
+    :new_job | :changed_job => place + [
+      wording("What's the job?"),
+      length("Deepest hole in mm"),
+      length("Safety margin in mm"),
+      Control { target: "Day (optional)", entries: ["2027-03-19", ""] },
+    ]
+    :new_wall | :changed_wall => [
+      wording("Name"),
+      wording("Room on one side"),
+      wording("Room on the other"),
+      length("Width in mm"),
+      length("Height in mm"),
+      length("Thickness in mm"),
+      wording("Built of (optional)"),
+    ]
+  }
+}
+
+fn Form.contents(self, tab: BrowserTab) -> List<Text> {
+  // A control that's added to a form has to be listed above.
+  expect tab.count(css("form :is(input, select, textarea)")) == @controls().size
+  @controls().map(control => tab.value(control.target))
+}
+
+fn Form.fill_in(self, tab: BrowserTab) {
+  for control in @controls() { tab.type(control.target, control.entries[0]) }
+}
+
+fn Form.expect_kept(self, tab: BrowserTab, way: Way) {
+  left = @contents(tab)
+  come_back(tab, way)
+  expect @contents(tab) == left
+}
+
+type Step = enter(control: u8, entry: u8) | leave(Way)
+type Steps = List<Step> where it.size <= 12
+
+test "a form comes back as it was left, in whatever order it was filled in" (
+  form: Form,
+  steps: Steps,
+  last_way: Way,
+) {
+  set_time_limit(120s)
+  play(() => {
+    (tab, controls) = (form.open(job_by_deep_pipe(shelf)), form.controls())
+    for step in steps {
+      match step {
+        :enter(at, entry) => {
+          control = controls[Int(at) % controls.size]
+          tab.type(control.target, control.entries[Int(entry) % control.entries.size])
+        }
+        :leave(way) => form.expect_kept(tab, way)
+      }
+    }
+
+    form.expect_kept(tab, last_way)
+  })
+}
+
+test "each form comes back with every control changed, and Cancel forgets it all" {
+  set_time_limit(120s)
+  play(() => {
+    form = each(Form.all)
+    tab = form.open(job_by_deep_pipe(shelf))
+    (address, fresh) = (tab.address(), form.contents(tab))
+    form.fill_in(tab)
+    for way in Way.all { form.expect_kept(tab, way) }
+
+    tab.click("Cancel")
+    tab.visit(address)
+    expect form.contents(tab) == fresh and not tab.has_text(css("main"), "You typed this")
+  })
+}
+
+test "a rectangle that was dragged out comes back" {
+  set_time_limit(120s)
+  play(() => {
+    form = each(Form.changed_job, Form.new_note)
+    tab = form.open(job_by_deep_pipe(shelf))
+    tab.point_at(css(".sketchpad"), 400.0, 600.0)
+    tab.pointer_down()
+    tab.point_at(css(".sketchpad"), 2000.0, 1200.0)
+    tab.pointer_up()
+    expect tab.value("Width in mm") == "1600"
+    for way in Way.all { form.expect_kept(tab, way) }
+  })
+}
+
+// Changes a part of the record that the next test doesn't type in.
+fn change_on_another_device(site: Site, form: Form) {
+  if form is :changed_job {
+    var plan = copy shelf
+    plan.area.corner = :bottom_right
+    _ = site.carl.send(Server.jobs.change(site.job_id, Edit.of(shelf, plan)))
+  } else if form is :changed_note {
+    var note = copy deep_pipe
+    note.place.corner = :bottom_right
+    _ = site.pia.send(Server.notes.change(site.note_id, Edit.of(deep_pipe, note)))
+  } else {
+    var wall = copy thick_wall
+    wall.size.height = 2500
+    _ = owner().send(Server.walls.change(site.wall_id, Edit.of(thick_wall, wall)))
+  }
+}
+
+const started_afresh =
+  "This has changed since you typed what's below, so the form has started afresh."
+
+test "a form whose record has changed meanwhile starts wholly afresh, and says so" {
+  set_time_limit(120s)
+  play(() => {
+    (site, form) =
+      (job_by_deep_pipe(shelf), each(Form.changed_job, Form.changed_note, Form.changed_wall))
+    tab = form.open(site)
+    tab.type("Width in mm", "4321")
+    if each(Way.all) is :back {
+      tab.click("Log")
+      change_on_another_device(site, form)
+      tab.back()
+    } else {
+      change_on_another_device(site, form)
+      wait(each(0s, 5s))
+      tab.reload()
+    }
+
+    expect tab.is_visible(started_afresh) and tab.has_text(css("main"), "4321")
+    contents = form.contents(tab)
+    tab.click("Discard")
+    expect not tab.is_visible(started_afresh) and contents == form.contents(form.open(site))
   })
 }
