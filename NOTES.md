@@ -76,6 +76,10 @@
 - It saves nothing if the job's worker or plan has changed since the page showed them, even if the
   job has come back to the same worker.
 
+### Forms
+- A form that someone comes back to never pairs some of what they entered with other values for the
+  rest. It's just as they left it, or else it starts wholly afresh and says so.
+
 ### The record
 - No note or job is ever deleted.
 - What a note once said, and what a closed job's workers acknowledged, is never lost or rewritten.
@@ -127,6 +131,9 @@
   always has to fit.
 - A wall's rooms can be renamed. A name that one side has ever had is refused for the other, even if
   nothing is pinned to the wall yet. Such a wall can be removed and added again.
+- What's entered for a wall, a note or a job, even by dragging, stays on that device for that account
+  until it's saved, canceled or discarded, or for six months. It outlasts a sign-out. The form opens
+  with it, and says that it isn't saved. If the record has changed meanwhile, it's only listed.
 - Dragging on a form's drawing fills in its measurements, to the centimeter. Once any has been typed
   or saved, only a mouse does that, and a finger or a pen scrolls the page.
 - A pin always points at its own note. If it would cover another, it moves along its note or turns

@@ -29,6 +29,7 @@ fieldset[name=code] { display: contents }
 
 /* A drawing, with a list or a form beside it */
 .workbench { display: grid; max-width: none; gap: 1.5rem 2rem; grid-template-columns: minmax(0, 1fr); align-items: start }
+.workbench > .draft { grid-column: 1 / -1 }
 .board { padding: 1rem; border: 1px solid var(--border); border-radius: var(--radius); background: var(--paper) }
 .board > p { max-width: none }
 .viewpoint { display: flex; flex-wrap: wrap; align-items: center; gap: .5rem; color: var(--muted-foreground) }

@@ -239,6 +239,26 @@ test "each form comes back with every control changed, and Cancel forgets it all
   })
 }
 
+test "a form that has added something opens blank the next time" {
+  set_time_limit(120s)
+  play(() => {
+    form = each(Form.new_note, Form.new_job, Form.new_wall)
+    tab = form.open(job_by_deep_pipe(shelf))
+    (address, fresh) = (tab.address(), form.contents(tab))
+    form.fill_in(tab)
+    if form is :new_note {
+      tab.type("Depth starts at in mm", "30")
+      tab.type("Depth ends at in mm", "52")
+    }
+
+    if form is :new_wall { tab.type("Room on the other", "Hall") }
+    tab.click(css("form .primary"))
+    expect tab.address() != address
+    tab.visit(address)
+    expect form.contents(tab) == fresh and not tab.has_text(css("main"), "You typed this")
+  })
+}
+
 test "a rectangle that was dragged out comes back" {
   set_time_limit(120s)
   play(() => {

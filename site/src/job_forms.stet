@@ -1,4 +1,5 @@
 // Posting a job, and changing one.
+import drafts
 import editing { Draft }
 import router
 import ../../share/details { JobPlan, WallDetails }
@@ -10,6 +11,7 @@ import ../../src/walls
 import ./drawing { Drawing, Legend, Mark, Target, Viewpoint }
 import ./layout { Field, LengthField, Shell }
 import ./measuring { PlaceFields, Sketchpad }
+import ./unsaved
 
 view NewJobScreen(id: Text, side: Face = :front) at "/walls/{id}/jobs/new" in Shell {
   live wall = await Server.walls.one(id)
@@ -30,9 +32,18 @@ view NewJobScreen(id: Text, side: Face = :front) at "/walls/{id}/jobs/new" in Sh
       router.push("/jobs/{job_id}")
     }
   >
+    <drafts.Autosave name="new"/>
     <JobFields wall={@wall.details} known={drawing.in_force(@all_notes)} plan={edit @draft}>
       <button class="primary">"Post the job"</button>
-      <button type="button" on.click={router.push("/walls/{id}?side={side.name}")}>"Cancel"</button>
+      <button
+        type="button"
+        on.click={
+          form.reset()
+          router.push("/walls/{id}?side={side.name}")
+        }
+      >
+        "Cancel"
+      </button>
     </JobFields>
   </form>
 }
@@ -41,6 +52,7 @@ view EditJobScreen(id: Text) at "/jobs/{id}/edit" in Shell {
   live briefing = await Server.hazards.for_job(id)
   live known = @briefing.further_off + @briefing.hazards.map(hazard => hazard.note)
   var draft = Draft.of(@briefing.job.plan)
+  var draft_name = unsaved.draft_name(:job(@briefing.job.plan))
 
   <title>"Change a job"</title>
   <hgroup>
@@ -58,9 +70,18 @@ view EditJobScreen(id: Text) at "/jobs/{id}/edit" in Shell {
       router.push("/jobs/{id}")
     }
   >
+    <drafts.Autosave name={@draft_name}/>
     <JobFields wall={@briefing.job.wall} known={@known} plan={edit @draft}>
       <button class="primary">"Save"</button>
-      <button type="button" on.click={router.push("/jobs/{id}")}>"Cancel"</button>
+      <button
+        type="button"
+        on.click={
+          form.reset()
+          router.push("/jobs/{id}")
+        }
+      >
+        "Cancel"
+      </button>
     </JobFields>
   </form>
 }

@@ -8,6 +8,7 @@ import ../../src/house
 import ../../src/jobs
 import ./contact
 import ./sign_in { SignInAgain }
+import ./unsaved { SetAsideDrafts }
 
 // Goes around every screen.
 pub view Layout(children: view()) {
@@ -68,7 +69,7 @@ pub view Shell(children: view()) in Layout {
         <button class="ghost small" on.click={Server.sign_out("/")}>"Sign out"</button>
       </div>
     </header>
-    <main class="flow">children()</main>
+    <main class="flow"><SetAsideDrafts/> children()</main>
   </div>
   <dialog.ConfirmDialog/>
   <contact.Listener pulse={@pulse}/>

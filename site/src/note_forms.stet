@@ -1,4 +1,5 @@
 // Recording a note, and changing one.
+import drafts
 import editing { Draft }
 import router
 import ../../share/details { Kind, NoteDetails, WallDetails }
@@ -8,6 +9,7 @@ import ../../src/walls
 import ./drawing { Drawing, Legend, Mark, Viewpoint }
 import ./layout { Field, Shell }
 import ./measuring { DepthFields, PlaceFields, Sketchpad }
+import ./unsaved
 
 view NewNoteScreen(id: Text, side: Face = :front) at "/walls/{id}/notes/new" in Shell {
   live wall = await Server.walls.one(id)
@@ -30,9 +32,18 @@ view NewNoteScreen(id: Text, side: Face = :front) at "/walls/{id}/notes/new" in 
       router.push("/walls/{id}?side={face.name}")
     }
   >
+    <drafts.Autosave name="new"/>
     <NoteFields wall={@wall.details} others={@others} number={@others.size + 1} note={edit @draft}>
       <button class="primary">"Pin it to the wall"</button>
-      <button type="button" on.click={router.push("/walls/{id}?side={side.name}")}>"Cancel"</button>
+      <button
+        type="button"
+        on.click={
+          form.reset()
+          router.push("/walls/{id}?side={side.name}")
+        }
+      >
+        "Cancel"
+      </button>
     </NoteFields>
   </form>
 }
@@ -40,6 +51,7 @@ view NewNoteScreen(id: Text, side: Face = :front) at "/walls/{id}/notes/new" in 
 view EditNoteScreen(id: Text) at "/notes/{id}/edit" in Shell {
   live found = await Server.notes.in_context(id)
   var draft = Draft.of(@found.note.details)
+  var draft_name = unsaved.draft_name(:note(@found.note.details))
 
   <title>"Change a note"</title>
   <hgroup>
@@ -57,6 +69,7 @@ view EditNoteScreen(id: Text) at "/notes/{id}/edit" in Shell {
       router.push("/notes/{id}")
     }
   >
+    <drafts.Autosave name={@draft_name}/>
     <NoteFields
       wall={@found.wall}
       others={@found.others}
@@ -64,7 +77,15 @@ view EditNoteScreen(id: Text) at "/notes/{id}/edit" in Shell {
       note={edit @draft}
     >
       <button class="primary">"Save"</button>
-      <button type="button" on.click={router.push("/notes/{id}")}>"Cancel"</button>
+      <button
+        type="button"
+        on.click={
+          form.reset()
+          router.push("/notes/{id}")
+        }
+      >
+        "Cancel"
+      </button>
     </NoteFields>
   </form>
 }

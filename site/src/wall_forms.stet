@@ -1,5 +1,6 @@
 // The owners' forms for a wall.
 import calls { CallError, Edit }
+import drafts
 import editing { Draft }
 import router
 import widgets/dialog
@@ -7,29 +8,49 @@ import ../../share/details { WallDetails, unconfirmed_wall }
 import ../../src/walls { Wall }
 import ./layout { Field, LengthField, Shell }
 import ./rooms
+import ./unsaved
 import ./words
 
 view NewWallScreen() at "/walls/new" in Shell {
   var draft = Draft<WallDetails>.blank()
 
-  fn add(details: WallDetails) {
+  // Returns its id, or none if the owner went back.
+  fn add(details: WallDetails) -> Text? {
     var different_from = List<Wall>()
     loop {
       id = await Server.walls.add(details, different_from) catch refusal {
-        different_from = await ask_if_different(refusal, details) else return
+        different_from = await ask_if_different(refusal, details) else return none
         continue
       }
 
-      return router.push("/walls/{id}")
+      return id
     }
   }
 
   <title>"Add a wall"</title>
   <h1>"Add a wall"</h1>
-  <form class="card short-form" edits={edit @draft} key={1} on.submit={await add(form)}>
+  <form
+    class="card short-form"
+    edits={edit @draft}
+    key={1}
+    on.submit={
+      id = await add(form) else return
+      form.reset()
+      router.push("/walls/{id}")
+    }
+  >
+    <drafts.Autosave name="new"/>
     <WallFields wall={edit @draft}/>
     <footer>
-      <button type="button" on.click={router.push("/")}>"Cancel"</button>
+      <button
+        type="button"
+        on.click={
+          form.reset()
+          router.push("/")
+        }
+      >
+        "Cancel"
+      </button>
       <button class="primary">"Add the wall"</button>
     </footer>
   </form>
@@ -39,6 +60,7 @@ view EditWallScreen(id: Text) at "/walls/{id}/edit" in Shell {
   live wall = await Server.walls.one(id)
   live decision = calls.deciding_on(@wall)
   var draft = Draft.of(@wall.details)
+  var draft_name = unsaved.draft_name(:wall(@wall.details))
 
   fn save(change: Edit<WallDetails>) {
     details = @draft.value() else return
@@ -65,13 +87,22 @@ view EditWallScreen(id: Text) at "/walls/{id}/edit" in Shell {
   <title>"Change a wall"</title>
   <h1>"Change a wall"</h1>
   <form class="card short-form" edits={edit @draft} key={id} on.submit={await save(form)}>
+    <drafts.Autosave name={@draft_name}/>
     <WallFields wall={edit @draft}/>
     <p class="alert">
       "Each note and job keeps its distance from the corner that it was measured from, and each note its depth from that side. If you change the size, the thickness or a room, workers have to acknowledge their notes again, and go-aheads lapse."
     </p>
     <footer>
       <button type="button" class="ghost" on.click={remove()}>"Remove the wall"</button>
-      <button type="button" on.click={router.push("/walls/{id}")}>"Cancel"</button>
+      <button
+        type="button"
+        on.click={
+          form.reset()
+          router.push("/walls/{id}")
+        }
+      >
+        "Cancel"
+      </button>
       <button class="primary">"Save"</button>
     </footer>
   </form>
