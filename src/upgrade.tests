@@ -14,6 +14,7 @@ import ./farmhouse { kitchen_wall, owner, shelf }
 import ./handovers
 import ./hazards
 import ./jobs { Job }
+import ./look_alikes { between, change_wall }
 import ./main { play_on }
 import ./notes { Note }
 import ./people { id_of }
@@ -215,5 +216,52 @@ test "an earlier release's go-aheads stand, and its acknowledgements stay their 
     tab.visit("/jobs/{jam.id}")
     expect record(tab).last() == "Acknowledged by carl, Mar 1, 2027, 9:00 AM"
     expect tab.is_visible("Had lapsed when the job closed.")
+  })
+}
+
+// ## Data from the last release that told look-alike names apart
+// Carl acknowledged "Hot feed" for "Shelf", Pia gave a go-ahead, and he then changed its day. The
+// owner added the walls below. "Party wall" was first between "Ann's room" and "Bo's room".
+
+const alike_0: [u8] = embed "earlier_data/with_look_alikes/state.0"
+const alike_1: [u8] = embed "earlier_data/with_look_alikes/state.1"
+const alike_end: [u8] = embed "earlier_data/with_look_alikes/state.end"
+
+const party_wall = between("Party wall", "Bo’s room", "Ann’s room")
+const stud_wall = between("Stud wall", "Bedroom 2", "Bedroom2")
+const straight_wall = between("Tom's wall", "Tom's room", "Landing")
+const curly_wall = between("Tom’s wall", "Tom’s room", "Landing")
+
+fn id_of_wall(wall: WallDetails) -> Text {
+  listed = owner().send(Server.walls.list())
+  listed.first_where(it => it.details.name == wall.name)?.id else panic("no wall")
+}
+
+fn raised(wall: WallDetails) -> WallDetails {
+  var higher = copy wall
+  higher.size.height = 2500
+  higher
+}
+
+test "an earlier release's look-alike walls stay as they were, link each other and can be corrected" {
+  set_time_limit(120s)
+  play_on_data(alike_0, alike_1, alike_end, () => {
+    olga = owner()
+    expect olga.send(Server.walls.list()).map(wall => wall.details)
+      == [party_wall, farmhouse.thick_wall, stud_wall, straight_wall, curly_wall]
+    (first, second) = (id_of_wall(straight_wall), id_of_wall(curly_wall))
+    tab = olga.open_tab("/jobs/{olga.send(Server.jobs.post(second, shelf))}")
+    expect tab.texts(css(".other-walls a")) == ["Tom's wall"]
+
+    for wall in [party_wall, stud_wall, straight_wall, curly_wall] {
+      change_wall(id_of_wall(wall), raised(wall))
+    }
+
+    change_wall(second, WallDetails { ..curly_wall, name: "Landing wall" })
+    kill()
+    start([])
+    change_wall(first, straight_wall)
+    expect farmhouse.add_wall(between("Toms wall", "Hall", "Snug")) fails e
+      and e.message == "Another wall already has that name."
   })
 }

@@ -1,0 +1,2 @@
+
+781712986 24812 35 2 6209
