@@ -25,8 +25,38 @@ test "a character that can't be seen doesn't make another name" {
   }
 }
 
+// Unicode doesn't class the last of these as quotation marks or dashes, but people type them as
+// such.
+fn marks_that_dont_count() -> List<Char> {
+  ["White_Space", "Quotation_Mark", "Dash", "Default_Ignorable_Code_Point"].flat_map(chars_with) + [
+    '`', '´', '\u{ff40}', 'ʼ', 'ʻ', 'ʽ', 'ʹ', '\u{02ee}', '′', '\u{2033}', '՚', '׳', 'Ꞌ', 'ꞌ', '❜',
+    '\u{275d}', '⁃', '˗', '➖',
+  ]
+}
+
+test "no space, apostrophe, quotation mark, hyphen or dash counts, wherever it is" {
+  for mark in marks_that_dont_count() {
+    expect is_same_name("{mark}Tom{mark}s{mark}{mark}room{mark}2{mark}", "TOMSROOM2")
+    expect is_same_name("Cafe{mark}\u{301}", "CAFÉ")
+  }
+}
+
+test "a mark that's put into any name leaves it the same name" (front: Text, back: Text, pick: u8) {
+  marks = [" ", "'", "’", "“", "\"", "-", "–", "—"]
+  expect is_same_name("{front}{marks[Int(pick) % marks.size]}{back}", "{front}{back}")
+}
+
+test "each character is the same in capitals, and with its accent typed apart" {
+  for c in ["L", "M", "N", "P", "S", "Z"].flat_map(chars_with) {
+    expect is_same_name("{c}", unicode.fold_full("{c}")) and is_same_name("{c}", unicode.nfd("{c}"))
+  }
+}
+
 test "names that look different are different" {
-  names = ["Wall 1", "Wall 11", "Wall 1 1", "Wall 1.1", "Cafe", "Café", "台所", "居間"]
+  names = [
+    "Wall 1", "Wall 11", "Wall 1.1", "Wall 1/1", "Wall one", "Tom's", "Tim's", "Cafe", "Café",
+    "台所", "居間", "ホール", "ホル",
+  ]
   (a, b) = (each(names), each(names))
   expect is_same_name(a, b) == (a == b)
 }

@@ -10,19 +10,28 @@ import ./walls { Wall }
 type Label = north | south | east | west
 type Room = kitchen | pantry | hall
 
-data Plan { label: Label, front: Room, back: Room, is_shouted: Bool }
+type Spelling = plain | shouted | curly | run_together | dashed | quoted
+
+data Plan { label: Label, front: Room, back: Room, spelling: Spelling }
 
 fn Plan.details(self) -> WallDetails {
   WallDetails {
     ..kitchen_wall,
-    name: spell(@label.name, @is_shouted),
-    front_room: spell(@front.name, @is_shouted),
-    back_room: spell(@back.name, @is_shouted),
+    name: spell(@label.name, @spelling),
+    front_room: spell(@front.name, @spelling),
+    back_room: spell(@back.name, @spelling),
   }
 }
 
-fn spell(word: Str, is_shouted: Bool) -> Name {
-  if is_shouted { " {word.upper_ascii()}" } else { word }
+fn spell(word: Str, spelling: Spelling) -> Name {
+  match spelling {
+    :plain => "Tom's {word}"
+    :shouted => " TOM'S {word.upper_ascii()}"
+    :curly => "Tom’s {word}"
+    :run_together => "Toms{word}"
+    :dashed => "Tom's–{word}"
+    :quoted => "“Tom's” {word}"
+  }
 }
 
 fn Plan.shares_rooms(self, other: Plan) -> Bool {
@@ -105,7 +114,7 @@ test "walls are refused and asked about just as in a plain model" (steps: Steps)
     var model = Model { client: owner() }
 
     // It starts with a wall that has been renamed.
-    first = Plan { label: :north, front: :kitchen, back: :pantry, is_shouted: false }
+    first = Plan { label: :north, front: :kitchen, back: :pantry, spelling: :plain }
     for step in [Step.add(first), :change(true, Plan { ..first, label: :south })] {
       model.take_step(step)
     }
