@@ -35,7 +35,10 @@
 ### Telling walls apart
 - No wall comes to share both rooms with another unless an owner, shown that other wall, said that
   they're different. The rooms' order doesn't matter.
+- Names of walls or rooms that differ only in capitals, spaces, apostrophes, quotation marks, hyphens,
+  dashes or invisible characters are the same name. Each is shown as it was typed.
 - A name never passes from one listed wall to another.
+- Look-alikes that an earlier release saved are never renamed or merged, and don't stop a correction.
 
 ### Briefings
 - A briefing lists every note within the job's margin, whichever side it was measured from.
@@ -111,8 +114,10 @@
   two people with one name look alike there. The new worker's notes start as unread.
 - A job's page lists its handovers, open or closed and newest first: from whom, to whom, by whom and
   when. If it has any, its record says who gave each acknowledgement.
-- A wall's two rooms differ, and no two walls share a name. Capitals, spacing and invisible
-  characters don't count.
+- A wall can't take another's name, and a side can't take the other side's. A look-alike from an
+  earlier release may keep its name or respell it, but not as the other is or was spelled, capitals
+  and extra spaces aside. Once it has given that name up, it can't have it back while they clash.
+- Respelling a room, even in capitals, is a change of rooms, so it ends the wall's briefings.
 - A name that another listed wall has had is refused, with what that wall is called now. A wall may
   take back its own, and a removed wall's names are free again.
 - An owner who puts a wall between the same two rooms as others is shown their names and sizes, and

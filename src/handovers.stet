@@ -2,7 +2,7 @@
 import calls { Seen }
 import server/backend { Tx, User }
 import server/members { Members }
-import ../share/details { JobPlan, name_key }
+import ../share/details { JobPlan, spelling }
 import ./access
 import ./account
 import ./log
@@ -39,7 +39,7 @@ pub fn successors(db: State, accounts: Members, job: Job) -> List<Successor> {
   able = accounts.list().items.filter(it => access.successor_refusal(accounts, job, it.id) is none)
   able
     .map(it => Successor { id: it.id, name: account.name_of(db, it.id) })
-    .sorted_by(it => name_key(it.name))
+    .sorted_by(it => spelling(it.name))
 }
 
 // What someone saw when they chose to hand a job over. The turn stands for its worker, and is new

@@ -16,7 +16,8 @@ pub fn between(name: Name, front_room: Name, back_room: Name) -> WallDetails {
 
 pub fn change_wall(id: Str, changed: WallDetails) {
   saved = owner().send(Server.walls.one(id)).details
-  expect owner().send(Server.walls.change(id, Edit.of(saved, changed))) == changed
+  answer = owner().send(Server.walls.change(id, Edit.of(saved, changed)))
+  expect answer == changed
 }
 
 const toms_wall = between("Tom's wall", "Tom's room", "En-suite 2")
@@ -73,5 +74,15 @@ test "rooms can't swap sides under look-alike names, but one can be spelled anot
 
     change_wall(id, between("Tom's wall", "Tom’s room", "En-suite 2"))
     expect owner().open_tab("/").texts(css(".sides")) == ["Tom’s room, with En-suite 2 behind"]
+  })
+}
+
+test "the marks still count in the order of walls, and a room of marks alone isn't the whole house" {
+  set_time_limit(120s)
+  play(() => {
+    for name in ["Bedroom wall", "Bed wall"] { _ = add_wall(between(name, "Hall", "—")) }
+    tab = owner().open_tab("/")
+    expect tab.texts(css(".wall-card h3")) == ["Bed wall", "Bedroom wall"]
+    expect tab.texts(css(".rooms [aria-pressed=true]")) == ["Whole house"]
   })
 }

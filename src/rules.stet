@@ -1,8 +1,8 @@
 // The tests that `State.rules` makes of each change. Each is true if the change keeps its rule.
 import server/saved_state { Tx }
 import ../share/depths { Depth, Sounding }
-import ../share/details { WallDetails, is_same_name }
-import ../share/geometry { Measurement }
+import ../share/details { WallDetails, is_same_name, is_same_spelling }
+import ../share/geometry { Face, Measurement }
 import ./briefing
 import ./roles { Role }
 import ./state {
@@ -37,33 +37,6 @@ pub fn layout_is_revised(before: State, after: State) -> Bool {
   })
 }
 
-pub fn wall_names_are_unique(before: State, after: State) -> Bool {
-  after.walls.all_changes(before.walls, (id, _, new_wall) => {
-    wall = new_wall else return true
-    not is_anothers_name(after, id, wall.details.name)
-  })
-}
-
-fn all_walls(db: State) -> List<(Text, Wall)> {
-  claim every listed in result { db.walls.row(listed.0) == listed.1 }
-  claim every id: Text {
-    if db.walls.row(id) is some(wall) { result.has((id, wall)) }
-  }
-
-  db.walls.all().to_list()
-}
-
-fn is_anothers_name(db: State, id: Str, name: Str) -> Bool {
-  claim result == any other_id: Text {
-    other_id != id
-      and db.walls.row(other_id) is some(other)
-      and is_same_name(other.details.name, name)
-  }
-
-  all_walls(db)
-    .any(((other_id, other)) => other_id != id and is_same_name(other.details.name, name))
-}
-
 // The next rule goes by this memory, so a name can't be handed on over several changes.
 pub fn names_are_remembered(before: State, after: State) -> Bool {
   after.walls.all_changes(before.walls, (_, old_wall, new_wall) => {
@@ -78,23 +51,44 @@ fn remembers_names(wall: Wall, earlier: Wall) -> Bool {
     and earlier.former_names.all(name => wall.former_names.has(name))
 }
 
+// An earlier release may have saved look-alikes, so this tests only a name that's being taken.
 pub fn names_stay_with_their_walls(before: State, after: State) -> Bool {
-  after.walls.all_changes(before.walls, (id, _, new_wall) => {
+  after.walls.all_changes(before.walls, (id, old_wall, new_wall) => {
     wall = new_wall else return true
-    not was_anothers_name(after, id, wall.details.name)
+    if old_wall is some(previous) and is_same_name(previous.details.name, wall.details.name) {
+      return true
+    }
+
+    all_walls(after)
+      .all(((other_id, other)) => other_id == id or not has_had_name(other, wall.details.name))
   })
 }
 
-fn was_anothers_name(db: State, id: Str, name: Str) -> Bool {
-  claim result == any other_id: Text {
-    other_id != id
-      and db.walls.row(other_id) is some(other)
-      and other.former_names.any(former => is_same_name(former, name))
+pub fn has_had_name(wall: Wall, name: Str) -> Bool {
+  is_same_name(name, wall.details.name) or wall.former_names.any(it => is_same_name(name, it))
+}
+
+// Even those look-alikes are never spelled the same.
+pub fn spellings_stay_with_their_walls(before: State, after: State) -> Bool {
+  after.walls.all_changes(before.walls, (id, _, new_wall) => {
+    wall = new_wall else return true
+    all_walls(after)
+      .all(((other_id, other)) => other_id == id or not has_had_spelling(other, wall.details.name))
+  })
+}
+
+pub fn has_had_spelling(wall: Wall, name: Str) -> Bool {
+  is_same_spelling(name, wall.details.name)
+    or wall.former_names.any(it => is_same_spelling(name, it))
+}
+
+fn all_walls(db: State) -> List<(Text, Wall)> {
+  claim every listed in result { db.walls.row(listed.0) == listed.1 }
+  claim every id: Text {
+    if db.walls.row(id) is some(wall) { result.has((id, wall)) }
   }
 
-  all_walls(db).any(((other_id, other)) => {
-    other_id != id and other.former_names.any(former => is_same_name(former, name))
-  })
+  db.walls.all().to_list()
 }
 
 // This is the harm to rule out. However many changes a wall has been through, a name that those
@@ -136,27 +130,60 @@ fn has_had(wall: Wall, side: Side) -> Bool {
   wall.details.room(side.face) == side.room or wall.former_rooms.has(side)
 }
 
+// As for a wall's name, this tests only one that's being taken, and the next rule every spelling.
 pub fn rooms_keep_their_sides(before: State, after: State) -> Bool {
+  after.walls.all_changes(before.walls, (_, old_wall, new_wall) => {
+    wall = new_wall else return true
+    keeps_to_its_side(wall, old_wall, :front) and keeps_to_its_side(wall, old_wall, :back)
+  })
+}
+
+fn keeps_to_its_side(wall: Wall, previous: Wall?, face: Face) -> Bool {
+  room = wall.details.room(face)
+  if previous is some(earlier) and is_same_name(earlier.details.room(face), room) { return true }
+  not is_same_name(room, wall.details.room(face.other()))
+    and wall.former_rooms.all(side => side.face == face or not is_same_name(room, side.room))
+}
+
+pub fn spellings_keep_their_sides(before: State, after: State) -> Bool {
   after.walls.all_new_values(before.walls, wall => wall, wall => has_distinct_sides(wall))
 }
 
 fn has_distinct_sides(wall: Wall) -> Bool {
-  not is_same_name(wall.details.front_room, wall.details.back_room)
+  not is_same_spelling(wall.details.front_room, wall.details.back_room)
     and wall.former_rooms.all(side => {
-      not is_same_name(wall.details.room(side.face.other()), side.room)
+      not is_same_spelling(wall.details.room(side.face.other()), side.room)
     })
 }
 
 // This is the harm to rule out. However many changes come between two versions of a wall, neither
-// of the first one's rooms is on the other side in the last.
-pub proof fn rooms_never_swap(versions: [Wall]) {
+// of the first one's rooms is on the other side in the last, unless it began on both.
+pub proof fn rooms_never_swap(versions: [Wall], face: Face) {
+  require versions.size > 0
+  require not is_same_name(versions[0].details.front_room, versions[0].details.back_room)
+  require every i in 1..versions.size {
+    remembers(versions[i], versions[i - 1])
+      and keeps_to_its_side(versions[i], versions[i - 1], face)
+  }
+
+  claim not is_same_name(
+    versions[versions.size - 1].details.room(face),
+    versions[0].details.room(face.other()),
+  )
+
+  if versions.size > 1 { rooms_never_swap(versions[..versions.size - 1], face) }
+  memory_lasts(versions, versions.size - 1)
+}
+
+// If it did begin on both, its two spellings don't swap.
+pub proof fn spellings_never_swap(versions: [Wall]) {
   require versions.size > 0 and has_distinct_sides(versions[versions.size - 1])
   require every i in 1..versions.size { remembers(versions[i], versions[i - 1]) }
 
   spec first = versions[0].details
   spec last = versions[versions.size - 1].details
-  claim not is_same_name(last.front_room, first.back_room)
-  claim not is_same_name(last.back_room, first.front_room)
+  claim not is_same_spelling(last.front_room, first.back_room)
+  claim not is_same_spelling(last.back_room, first.front_room)
 
   memory_lasts(versions, versions.size - 1)
 }

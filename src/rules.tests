@@ -109,6 +109,16 @@ fn edit_wall(edit db: State, make_edit: fn(edit Wall)) {
   db.walls.put("wall", wall)
 }
 
+// An earlier release saved this beside "Sink wall".
+const look_alike = Wall {
+  details: WallDetails {
+    ..kitchen_wall,
+    name: "Sink-wall",
+    front_room: "Bedroom 2",
+    back_room: "Bedroom2",
+  },
+}
+
 fn sample_state() -> State {
   var db = State {}
   db.walls.insert("wall", sink_wall)
@@ -124,6 +134,7 @@ fn sample_state() -> State {
     former_names: [first_name],
   })
 
+  db.walls.insert("alike", look_alike)
   db.walls.insert("thick", Wall { details: WallDetails { ..thick_wall, name: "thick" } })
   db.notes.insert("deep", Note {
     ..note_by("pia"),
@@ -225,9 +236,9 @@ test "a change to a wall's size or rooms gives it a new revision" {
 }
 
 test "no two walls share a name" {
-  rule = Rule { words: "share a name" }
+  rule = Rule { words: "another has or has had" }
   var wall = Wall { ..sink_wall, former_names: [kitchen_wall.name] }
-  wall.details.name = each("Pier", " BARE")
+  wall.details.name = each("Pier", " BARE", "Range-wall")
   expect rule.allows("olga", db => db.walls.put(each("wall", "another"), wall))
     == (wall.details.name == "Pier")
 }
@@ -240,10 +251,10 @@ test "a wall remembers what it has been called" {
 }
 
 test "no wall takes a name that another has had" {
-  rule = Rule { words: "another has had" }
+  rule = Rule { words: "another has or has had" }
   id = each("renamed", "bare", "new")
   wall = Wall {
-    details: WallDetails { ..kitchen_wall, name: "north  WALL" },
+    details: WallDetails { ..kitchen_wall, name: each("north  WALL", "Northwall") },
     former_names: if id == "renamed" { [first_name, "Range wall"] } else { ["bare"] },
   }
 
@@ -263,11 +274,20 @@ test "a wall remembers each name that its rooms have had" {
 
 test "a wall's room has never been on its other side" {
   rule = Rule { words: "on its other side" }
-  room: Name = each("Hall", "pantry", "DAIRY")
+  room: Name = each("Hall", "pantry", "DAIRY", "“Pantry”", "Dai-ry")
   expect (room == "Hall") == rule.allows("olga", db => edit_wall(edit db, wall => {
     wall.details.front_room = room
     wall.former_rooms.push(Side { face: :front, room: "Kitchen" })
   }))
+}
+
+test "a look-alike that an earlier release saved may stay, but isn't given the other's spelling" {
+  var wall = Wall { ..look_alike, revision: 2, former_names: [look_alike.details.name] }
+  wall.former_rooms = [Side { face: :front, room: "Bedroom 2" }]
+  wall.details.name = each("Sink-wall", "Sinkwall", "sink wall")
+  wall.details.front_room = each("Bedroom 2", "Bedroom-2", "Hall", "bedroom2")
+  expect Rule { words: "is spelled as" }.allows("olga", db => db.walls.put("alike", wall))
+    == (wall.details.name != "sink wall" and wall.details.front_room != "bedroom2")
 }
 
 test "a note is its author's, though an owner may retire it" {

@@ -192,6 +192,18 @@ pub State is saved_state.Stored {
     )
     proved require kept_former_names
 
+    kept_own_names = tx.keeps_rule(
+      "no wall takes a name that another has or has had",
+      rules.names_stay_with_their_walls(before, after),
+    )
+    proved require kept_own_names
+
+    kept_sides = tx.keeps_rule(
+      "no room takes a name that is or has been on its other side",
+      rules.rooms_keep_their_sides(before, after),
+    )
+    proved require kept_sides
+
     kept_record = tx.keeps_rule(
       "a note is never deleted, and each change gives it a new revision",
       rules.notes_are_kept(before, after),
@@ -291,15 +303,11 @@ pub State is saved_state.Stored {
 
   // These are also tested on all the rows when a new release starts.
   fn invariants(before: State, after: State, edit checks: saved_state.Checks) {
-    kept_names =
-      checks.keeps_rule("no two walls share a name", rules.wall_names_are_unique(before, after))
-    proved require kept_names
-
-    kept_own_names = checks.keeps_rule(
-      "no wall takes a name that another has had",
-      rules.names_stay_with_their_walls(before, after),
+    kept_names = checks.keeps_rule(
+      "no wall's name is spelled as another's is or has been",
+      rules.spellings_stay_with_their_walls(before, after),
     )
-    proved require kept_own_names
+    proved require kept_names
 
     kept_numbers = checks.keeps_rule(
       "no two notes on a wall share a number",
@@ -308,8 +316,8 @@ pub State is saved_state.Stored {
     proved require kept_numbers
 
     kept_sides = checks.keeps_rule(
-      "a wall's room has never been on its other side",
-      rules.rooms_keep_their_sides(before, after),
+      "no room is spelled as the one behind it is or has been",
+      rules.spellings_keep_their_sides(before, after),
     )
     proved require kept_sides
 

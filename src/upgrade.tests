@@ -265,3 +265,37 @@ test "an earlier release's look-alike walls stay as they were, link each other a
       and e.message == "Another wall already has that name."
   })
 }
+
+test "an earlier release's look-alikes can be told apart, but no change brings in another clash" {
+  set_time_limit(120s)
+  play_on_data(alike_0, alike_1, alike_end, () => {
+    (stud, second) = (id_of_wall(stud_wall), id_of_wall(curly_wall))
+    expect change_wall(stud, WallDetails { ..stud_wall, name: "Toms wall" }) fails e
+      and e.message == "Another wall already has that name."
+    expect change_wall(stud, between("Stud wall", "Bedroom2", "Bedroom 2")) fails e
+      and e.message.starts_with("A room can't change sides")
+    expect change_wall(stud, between("Stud wall", "Bedroom 2", "Bedroom 2")) fails e
+      and e.message.starts_with("Give the two sides different names")
+    change_wall(stud, between("Stud wall", "Bedroom 2", "Bedroom 3"))
+    change_wall(stud, raised(between("Stud wall", "Bedroom 2", "Bedroom 3")))
+    expect change_wall(stud, stud_wall) fails e and e.message.starts_with("Give the two sides")
+
+    expect change_wall(second, WallDetails { ..curly_wall, name: "Tom's wall" }) fails e
+      and e.message == "Another wall already has that name."
+    change_wall(second, WallDetails { ..curly_wall, name: "Toms Wall" })
+    change_wall(second, WallDetails { ..curly_wall, name: "Landing wall" })
+    expect change_wall(second, curly_wall) fails e
+      and e.message == "Another wall already has that name."
+  })
+}
+
+test "an earlier release's wall with one name on both sides is seen from the side that's spelled so" {
+  set_time_limit(120s)
+  play_on_data(alike_0, alike_1, alike_end, () => {
+    tab = owner().open_tab("/")
+    for room in ["Bedroom 2", "Bedroom2"] {
+      tab.visit("/?room={room.replace(" ", "%20")}")
+      expect tab.texts(css(".sides strong")) == [room]
+    }
+  })
+}

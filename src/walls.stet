@@ -2,17 +2,18 @@
 import calls { Edit, Seen }
 import server/backend { Staff, Tx, User }
 import ../share/depths
-import ../share/details { WallDetails, is_same_name, name_key, unconfirmed_wall }
+import ../share/details { WallDetails, is_same_name, is_same_spelling, spelling, unconfirmed_wall }
 import ../share/geometry { Measurement, WallSize }
 import ./access
 import ./log
+import ./rules
 import ./state { Side, State }
 
 pub data Wall { key id: Text, details: WallDetails }
 
 export query list(user: User, db: State) -> List<Wall> {
   found = access.walls(db, user).map(((id, saved)) => Wall { id, details: saved.details })
-  found.sorted_by(wall => name_key(wall.details.name))
+  found.sorted_by(wall => spelling(wall.details.name))
 }
 
 export query one(user: User, db: State, id: Text) -> Wall {
@@ -53,7 +54,7 @@ export mutation add(
   }
 
   id = tx.new_id()
-  check_names(db, id, details)
+  check_names(db, id, details, previous: none)
   check_confirmed(db, details, different_from)
   db.walls.insert(id, state.Wall { details })
   log.write(edit db, edit tx, id, :wall, "added “{details.name}”")
@@ -80,9 +81,9 @@ export mutation change(
   var wall = access.wall_to_change(db, owner, id)
   changed = details.over(wall.details)
   if changed == wall.details { return changed }
-  check_names(db, id, changed)
+  check_names(db, id, changed, previous: wall.details)
   remember_former_names(edit wall, changed)
-  check_same_sides(wall.former_rooms, changed)
+  check_same_sides(wall, changed)
   check_all_still_fit(db, id, changed.size)
   if not changed.has_same_rooms(wall.details) { check_confirmed(db, changed, different_from) }
 
@@ -115,8 +116,18 @@ fn remember_former_names(edit wall: state.Wall, changed: WallDetails) {
   if changed.name != wall.details.name { wall.former_names.push(wall.details.name) }
 }
 
-fn check_same_sides(former_rooms: [Side], changed: WallDetails) {
-  if former_rooms.any(side => is_same_name(changed.room(side.face.other()), side.room)) {
+// Whether a wall or a side that `was` called one thing can't have `name`, because of `other`. One
+// that an earlier release gave a look-alike may keep it, so long as they're spelled differently.
+fn clashes(name: Str, was: Str?, other: Str) -> Bool {
+  is_same_spelling(name, other)
+    or (is_same_name(name, other) and not (was is some(kept) and is_same_name(kept, name)))
+}
+
+fn check_same_sides(wall: state.Wall, changed: WallDetails) {
+  if wall.former_rooms.any(side => {
+    face = side.face.other()
+    clashes(changed.room(face), wall.details.room(face), side.room)
+  }) {
     fail calls.invalid(
       "A room can't change sides, since that would mirror what was measured in it."
     )
@@ -161,33 +172,47 @@ fn check_all_still_fit(db: State, id: Str, size: WallSize) {
 
 // People tell walls and their sides apart by these names, so a repeated one could send them to the
 // wrong place.
-fn check_names(db: State, id: Str, details: WallDetails) {
-  claim if succeeds { not is_same_name(details.front_room, details.back_room) }
+fn check_names(db: State, id: Str, details: WallDetails, previous: WallDetails?) {
+  claim if succeeds {
+    not clashes(details.front_room, previous?.front_room, details.back_room)
+      and not clashes(details.back_room, previous?.back_room, details.front_room)
+  }
+
   claim if succeeds {
     every other_id: Text {
       if other_id != id and db.walls.row(other_id) is some(other) {
-        not is_same_name(other.details.name, details.name)
-          and not other.former_names.any(name => is_same_name(name, details.name))
+        not rules.has_had_spelling(other, details.name)
       }
     }
   }
 
-  if is_same_name(details.front_room, details.back_room) {
+  claim if succeeds and not (previous is some(was) and is_same_name(was.name, details.name)) {
+    every other_id: Text {
+      if other_id != id and db.walls.row(other_id) is some(other) {
+        not rules.has_had_name(other, details.name)
+      }
+    }
+  }
+
+  if clashes(details.front_room, previous?.front_room, details.back_room)
+      or clashes(details.back_room, previous?.back_room, details.front_room) {
     fail calls.invalid("Give the two sides different names, so that nobody mixes them up.")
   }
 
   others = db.walls.all().to_list().filter(((other_id, _)) => other_id != id)
-  if others.any(((_, other)) => is_same_name(other.details.name, details.name)) {
+  if others.any(((_, other)) => clashes(details.name, previous?.name, other.details.name)) {
     fail calls.invalid("Another wall already has that name.")
   }
 
   if others.first_where(
-    ((_, other)) => other.former_names.any(name => is_same_name(name, details.name))
+    ((_, other)) => other.former_names.any(name => clashes(details.name, previous?.name, name))
   ) is some((_, renamed)) {
     fail calls.invalid(
       "The wall that's now called “{renamed.details.name}” used to have that name. Choose another, so that nobody mixes them up."
     )
   }
+
+  prove every listed in others { not rules.has_had_spelling(listed.1, details.name) }
 }
 
 // Two rooms can share two walls. But if one wall is listed twice, its notes warn only half its

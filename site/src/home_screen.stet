@@ -48,7 +48,12 @@ view HomeScreen(edit room: Text = "") at "/" in Shell {
     <div class="rooms" role="group" aria-label="Room">
       <button aria-pressed={@room.is_empty()} on.click={@room = ""}>"Whole house"</button>
       for name in rooms.names(@overview.map(it => it.wall)) key name {
-        <button aria-pressed={is_same_name(@room, name)} on.click={@room = name}>{name}</button>
+        <button
+          aria-pressed={not @room.is_empty() and is_same_name(@room, name)}
+          on.click={@room = name}
+        >
+          {name}
+        </button>
       }
     </div>
   }

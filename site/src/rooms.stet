@@ -1,5 +1,5 @@
 // There's no list of rooms to keep up. A room exists while a wall names it.
-import ../../share/details { is_same_name, name_key }
+import ../../share/details { is_same_name, is_same_spelling, spelling }
 import ../../share/geometry { Face }
 import ../../src/walls { Wall }
 
@@ -12,9 +12,12 @@ pub fn names(all_walls: [Wall]) -> List<Text> {
     }
   }
 
-  found.sorted_by(name => name_key(name))
+  found.sorted_by(name => spelling(name))
 }
 
+// Only their spelling tells the sides apart if an earlier release gave both the same name.
 pub fn face_toward(room: Str, wall: Wall) -> Face? {
-  Face.all.first_where(face => is_same_name(wall.details.room(face), room))
+  facing = Face.all.filter(face => is_same_name(wall.details.room(face), room))
+  facing.first_where(face => is_same_spelling(wall.details.room(face), room))
+    else try facing.first()
 }
