@@ -8,7 +8,7 @@
 import calls { Edit, Seen }
 import test_tabs { BrowserTab, css }
 import server/scenarios { kill, start, wait }
-import ../share/details { NoteDetails, WallDetails }
+import ../share/details { JobPlan, NoteDetails, WallDetails }
 import ./account { signed_in }
 import ./farmhouse { kitchen_wall, owner, shelf }
 import ./handovers
@@ -297,5 +297,16 @@ test "an earlier release's wall with one name on both sides is seen from the sid
       tab.visit("/?room={room.replace(" ", "%20")}")
       expect tab.texts(css(".sides strong")) == [room]
     }
+  })
+}
+
+test "an earlier release's go-ahead stands though its day had changed, until that changes again" {
+  set_time_limit(120s)
+  play_on_data(alike_0, alike_1, alike_end, () => {
+    moved = job("Shelf")
+    expect moved.status is :briefed
+    clearing = Edit.of(moved.plan, JobPlan { ..moved.plan, day: none })
+    _ = signed_in("carl").send(Server.jobs.change(moved.id, clearing))
+    expect job("Shelf").status is :needs_go_ahead
   })
 }
