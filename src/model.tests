@@ -2,6 +2,7 @@
 // helper with the server. It just forgets what a worker has read, and lets go-aheads lapse,
 // whenever the rules say to.
 import calls { Edit, Seen }
+import time
 import server/scenarios { TestClient, kill, start }
 import ../share/depths { Depth, Hole }
 import ../share/details { JobPlan, Kind, NoteDetails, WallDetails }
@@ -58,6 +59,12 @@ table Build | thickness: Thickness? {
   thick     | 180
 }
 
+table Day | date: Str {
+  unset   | ""
+  tuesday | "2027-03-02"
+  friday  | "2027-03-19"
+}
+
 data Place { face: Face, corner: Corner, across: Length, up_or_down: Length }
 
 type Pick = first | last
@@ -76,6 +83,7 @@ type Step =
   | replan(Pick, Place, Length)
   | change_hole(Pick, Bit)
   | rename_job(Pick)
+  | reschedule(Pick, Day)
   | acknowledge_nearest(Pick)
   | acknowledge_all(Pick)
   | give(job: Pick, note: Pick)
@@ -137,6 +145,10 @@ data PlainJob {
 // For a change to one note, or with none, for a change that affects them all.
 fn PlainJob.lapse(edit self, note_id: Str?) {
   if note_id is some(id) { @read.swap_remove(id) } else { @read = Set() }
+  @end_go_aheads(note_id)
+}
+
+fn PlainJob.end_go_aheads(edit self, note_id: Str?) {
   if @closed_as is not none { return }
   for edit given in @go_aheads {
     if given.ending is :standing and (note_id is none or note_id == given.note_id) {
@@ -349,6 +361,7 @@ fn Model.replan(edit self, at: Int, plan: JobPlan) {
   call = Server.jobs.change(job.id, Edit.of(job.plan, plan))
   if not @agrees(is_allowed, client => { _ = client.send(call) }, by: job.worker) { return }
   @jobs[at].plan = plan
+  if plan.day != job.plan.day { @jobs[at].end_go_aheads(none) }
   if plan.area != job.plan.area or plan.margin != job.plan.margin or plan.hole != job.plan.hole {
     @jobs[at].lapse(none)
   }
@@ -470,6 +483,10 @@ fn Model.take_step(edit self, step: Step) {
       at = pick.among(@jobs.size)
       @replan(at, JobPlan { ..@jobs[at].plan, title: "Job {@log_size}" })
     }
+    :reschedule(pick, day) => {
+      at = pick.among(@jobs.size)
+      @replan(at, JobPlan { ..@jobs[at].plan, day: time.Date.parse(day.date) })
+    }
     :acknowledge_nearest(pick) => @acknowledge(pick.among(@jobs.size), 1)
     :acknowledge_all(pick) => @acknowledge(pick.among(@jobs.size), @notes.size)
     :give(job, note) => @give(job.among(@jobs.size), note)
@@ -567,6 +584,23 @@ test "briefings agree with the model while a job goes back and forth" with scena
     :finish(:last),
     :hand_over(:last, by: :admin, to: :eli),
     :hand_over(:first, by: :admin, to: :eli),
+  ])
+}
+
+test "briefings agree with the model while a job goes from one day to another" with scenarios {
+  set_time_limit(120s)
+  compare_after_each([
+    :reschedule(:last, :tuesday),
+    :withdraw(job: :last, go_ahead: :first),
+    :give(job: :last, note: :first),
+    :reschedule(:last, :tuesday),
+    :rename_job(:last),
+    :reschedule(:last, :friday),
+    :crash,
+    :reschedule(:last, :tuesday),
+    :finish(:last),
+    :give(job: :last, note: :first),
+    :reschedule(:last, :unset),
   ])
 }
 
