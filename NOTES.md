@@ -65,6 +65,8 @@
 - No job is briefed, or gets marked done, with one in its path that has no standing go-ahead.
 - A go-ahead is given only for a note in an open job's path, and is of what its giver saw. It lapses
   for good whenever an acknowledgement would. It outlasts its giver being demoted or disabled.
+- It also lapses for good when its job's day is changed, set or cleared, though the acknowledgements
+  stand. A new title, or the day going by, ends neither.
 - Only one stands for a note and a job at a time, so withdrawing it always stops the drilling.
 - It can be withdrawn only while the job is open, and that leaves the acknowledgement standing.
 - A job keeps every go-ahead, with its note, giver, time and reason. A closed one also keeps whether

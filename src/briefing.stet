@@ -49,7 +49,9 @@ pub fn is_in_path(wall: Wall, job: Job, note: Note) -> Bool {
 // The position of the note's standing go-ahead among the job's.
 pub fn find_go_ahead(wall: Wall, job: Job, note_id: Str, note: Note) -> Int? {
   current = stamp(wall, job, note_id, note)
-  job.go_aheads.find_where(given => given.stamp == current and given.withdrawal is none)
+  job.go_aheads.find_where(given => {
+    given.stamp == current and given.day_revision == job.day_revision and given.withdrawal is none
+  })
 }
 
 pub fn awaits_go_ahead(wall: Wall, job: Job, note_id: Str, note: Note) -> Bool {
@@ -131,8 +133,8 @@ pub proof fn unread_note_ends_briefing(db: State, wall: Wall, job: Job, id: Text
 
 // This is the harm to rule out for a drill. A pipe or cable in force touches the area. No figures
 // show that the hole stops short of it, and each go-ahead was for another note, has been withdrawn
-// or came before a change or a handover. Then the job doesn't count as briefed, whatever its worker
-// has acknowledged.
+// or came before a change, a new day or a handover. Then the job doesn't count as briefed, whatever
+// its worker has acknowledged.
 pub proof fn pipe_in_path_ends_briefing(db: State, wall: Wall, job: Job, id: Text, note: Note) {
   require db.notes.row(id) == note and note.wall_id == job.wall_id and note.why_retired is none
   require note.details.kind is not :weak_spot
@@ -148,6 +150,7 @@ pub proof fn pipe_in_path_ends_briefing(db: State, wall: Wall, job: Job, id: Tex
   require every given in job.go_aheads {
     given.stamp.note_id != id
       or given.withdrawal is not none
+      or given.day_revision < job.day_revision
       or given.stamp.note_revision < note.revision
       or given.stamp.job_revision < job.revision
       or given.stamp.wall_revision < wall.revision

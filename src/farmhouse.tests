@@ -93,7 +93,7 @@ pub fn acknowledge_all(client: TestClient, job_id: Str) {
 pub fn give_all(client: TestClient, job_id: Str, reason: Name = "Water off first") {
   for hazard in client.send(Server.hazards.for_job(job_id)).hazards {
     if hazard.permission is :waiting {
-      client.send(Server.go_aheads.give(job_id, Seen.of(hazard.stamp), reason))
+      client.send(Server.go_aheads.give(job_id, Seen.of(hazard.occasion), reason))
     }
   }
 }
@@ -135,7 +135,7 @@ pub fn Site.hazards(self) -> List<Hazard> { @carl.send(Server.hazards.for_job(@j
 
 // Gives a go-ahead for the nearest note.
 pub fn Site.give(self, giver: TestClient, reason: Name = "Water off first") {
-  giver.send(Server.go_aheads.give(@job_id, Seen.of(@hazards()[0].stamp), reason))
+  giver.send(Server.go_aheads.give(@job_id, Seen.of(@hazards()[0].occasion), reason))
 }
 
 pub fn Site.withdraw(self, person: TestClient, position: Int) {

@@ -59,7 +59,9 @@ pub spec fn Permission.is_true_to(self, wall: Wall, job: Job, note_id: Str, note
 }
 
 spec fn stands(given: state.GoAhead, wall: Wall, job: Job, note_id: Str, note: Note) -> Bool {
-  given.withdrawal is none and given.stamp == briefing.stamp(wall, job, note_id, note)
+  given.withdrawal is none
+    and given.stamp == briefing.stamp(wall, job, note_id, note)
+    and given.day_revision == job.day_revision
 }
 
 // A go-ahead that a job is waiting for.
@@ -150,7 +152,7 @@ pub fn record(db: State, job: Job) -> List<PastGoAhead> {
       given: shown(db, job, position),
       outcome: if saved.withdrawal is some(withdrawal) {
         :withdrawn(account.name_of(db, withdrawal.person_id), withdrawal.at)
-      } else if job.path_at_close.has(saved.stamp) {
+      } else if job.path_at_close.has(saved.stamp) and saved.day_revision == job.day_revision {
         :stood
       } else {
         :lapsed
@@ -164,22 +166,32 @@ pub spec fn is_record_of(sent: [PastGoAhead], job: Job) -> Bool {
     sent[i].given.is_copy_of(job.go_aheads[i])
       and (sent[i].outcome is :withdrawn(_, _)) == (job.go_aheads[i].withdrawal is not none)
       and (sent[i].outcome is :stood)
-        == (job.go_aheads[i].withdrawal is none and job.path_at_close.has(job.go_aheads[i].stamp))
+        == (job.go_aheads[i].withdrawal is none
+          and job.path_at_close.has(job.go_aheads[i].stamp)
+          and job.go_aheads[i].day_revision == job.day_revision)
   }
 }
 
-// `seen` is the stamp that was on the giver's screen, so it never covers a change that they missed.
+// All that a go-ahead is given for.
+pub data Occasion { stamp: Stamp, day_revision: Int }
+
+pub fn occasion(wall: Wall, job: Job, note_id: Str, note: Note) -> Occasion {
+  Occasion { stamp: briefing.stamp(wall, job, note_id, note), day_revision: job.day_revision }
+}
+
+// `seen` is what was on the giver's screen, so it never covers a change that they missed.
 export mutation give(
   user: User,
   edit db: State,
   edit tx: Tx,
   id: Text,
-  seen: Seen<Stamp>,
+  seen: Seen<Occasion>,
   reason: Name,
 ) {
   claim succeeds
-    == (could_give(user, old db, id, seen.value.note_id)
-      and hazards.is_current(seen.value, old db, id))
+    == (could_give(user, old db, id, seen.value.stamp.note_id)
+      and hazards.is_current(seen.value.stamp, old db, id)
+      and (old db).jobs.row(id)?.day_revision == seen.value.day_revision)
 
   // It saves that one, and leaves the rest of the job as it was.
   claim if succeeds {
@@ -188,26 +200,35 @@ export mutation give(
       and saved == Job { ..previous, go_aheads: saved.go_aheads }
       and saved.go_aheads.size == previous.go_aheads.size + 1
       and saved.go_aheads.last() is some(added)
-      and added.stamp == seen.value
+      and added.stamp == seen.value.stamp
+      and added.day_revision == seen.value.day_revision
       and added.reason == reason
   }
 
   var job = access.job(db, user, id, :read)
   wall = access.wall(db, user, job.wall_id)
-  note_id = seen.value.note_id
+  note_id = seen.value.stamp.note_id
   note = access.note_to_decide_on(db, user, job, note_id)
   if not briefing.is_in_path(wall, job, note) {
     fail calls.invalid("That note isn't in the drill's path, so it needs no go-ahead.")
   }
 
-  stamp = briefing.stamp(wall, job, note_id, note)
-  seen.check_unchanged(stamp)
+  current = occasion(wall, job, note_id, note)
+  seen.check_unchanged(current)
   if briefing.find_go_ahead(wall, job, note_id, note) is not none {
     fail calls.invalid("That note already has a go-ahead, so yours wasn't saved.")
   }
 
   title = note.details.title
-  job.go_aheads.push(state.GoAhead { stamp, title, giver_id: tx.user_id, at: tx.now, reason })
+  job.go_aheads.push(state.GoAhead {
+    stamp: current.stamp,
+    title,
+    giver_id: tx.user_id,
+    at: tx.now,
+    reason,
+    day_revision: current.day_revision,
+  })
+
   db.jobs.put(id, job)
   deed = "gave “{job.plan.title}” a go-ahead at “{title}”: {reason}"
   log.write(edit db, edit tx, job.wall_id, :job(id), deed)
@@ -243,7 +264,8 @@ export mutation withdraw(user: User, edit db: State, edit tx: Tx, id: Text, posi
     fail calls.invalid("That go-ahead has already been withdrawn.")
   }
 
-  if given.stamp != briefing.stamp(wall, job, given.stamp.note_id, note) {
+  if given.stamp != briefing.stamp(wall, job, given.stamp.note_id, note)
+      or given.day_revision != job.day_revision {
     fail calls.invalid("That go-ahead has already lapsed.")
   }
 

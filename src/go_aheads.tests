@@ -69,7 +69,8 @@ test "a tradesperson gives no go-ahead for her own job, even at her own note, bu
 test "a go-ahead for a job as it no longer stands saves nothing" {
   play(() => {
     site = job_by_deep_pipe(shelf)
-    late = Server.go_aheads.give(site.job_id, Seen.of(site.hazards()[0].stamp), "Water off first")
+    late =
+      Server.go_aheads.give(site.job_id, Seen.of(site.hazards()[0].occasion), "Water off first")
     _ = site.carl.send(Server.jobs.change(site.job_id, Edit.of(shelf, deep_shelf(120))))
     expect site.pia.send(late) fails e and e.code == "changed_elsewhere"
     expect standing(site) is none and deeds(site)[0] == "carl changed the job “Shelf”"
@@ -121,7 +122,7 @@ test "of two go-aheads at once, one stands and the other's giver is told" {
   set_time_limit(120s)
   play(() => {
     site = job_by_deep_pipe(shelf)
-    (givers, seen) = ([copy site.pia, owner()], Seen.of(site.hazards()[0].stamp))
+    (givers, seen) = ([copy site.pia, owner()], Seen.of(site.hazards()[0].occasion))
     replies = race(2, i => givers[i].post_call(Server.go_aheads.give(site.job_id, seen, "{i}")))
     first = if replies[0].status() == 200 { 0 } else { 1 }
     expect standing(site) == ["pia: 0", "Owner: 1"][first]

@@ -144,7 +144,7 @@ test "a note's author who is handed the job can't drill on her own go-ahead" {
     expect site.give(site.pia) fails e and e.kind is :forbidden
 
     // She may once it's someone else's again, but not for the job as it was.
-    stale = Seen.of(site.hazards()[0].stamp)
+    stale = Seen.of(site.hazards()[0].occasion)
     site.hand_over(site.pia, to: "carl")
     expect site.pia.send(Server.go_aheads.give(site.job_id, stale, "Fine")) fails e
       and e.message.contains("has changed since")

@@ -6,7 +6,7 @@ import ../share/depths { Sounding }
 import ../share/geometry
 import ./access
 import ./briefing
-import ./go_aheads { PastGoAhead, Permission }
+import ./go_aheads { Occasion, PastGoAhead, Permission }
 import ./handovers { Assignment, Handover, Successor }
 import ./history { Receipt }
 import ./jobs { Job }
@@ -26,6 +26,7 @@ pub data Hazard {
   sounding: Sounding,
   standing: Standing,
   permission: Permission,
+  occasion: Occasion,
   may_decide: Bool,  // Whether the user may give or withdraw its go-ahead.
   author_may_decide: Bool,
 }
@@ -178,6 +179,7 @@ fn nearest_first(
     sounding: job.plan.sounding(note.details, wall.details.size),
     standing: standing(wall, job, note_id, note),
     permission: go_aheads.permission(db, wall, job, note_id, note),
+    occasion: go_aheads.occasion(wall, job, note_id, note),
     may_decide: access.go_ahead_refusal(user, job, note) is none,
     author_may_decide: access.author_may_decide(accounts, job, note),
   })
@@ -218,6 +220,8 @@ spec fn Hazard.is_true_to(self, db: State, job_id: Str) -> Bool {
     and gap_to(db, job_id, @note.id) == @gap
     and @stamp.note_id == @note.id
     and is_current(@stamp, db, job_id)
+    and @occasion.stamp == @stamp
+    and @occasion.day_revision == job.day_revision
     and (@standing is :acknowledged)
       == (any given in job.acknowledgements { given.stamp == @stamp })
     and (@standing is :unread) == (every given in job.acknowledgements {

@@ -145,11 +145,22 @@ export mutation change(
     (old db).jobs.row(id) is some(previous) and result == plan.over(previous.plan)
   }
 
+  // A new day ends no acknowledgement, and a new title ends nothing.
+  claim if succeeds and (old db).jobs.row(id) is some(previous) and db.jobs.row(id) is some(saved) {
+    if result == JobPlan { ..previous.plan, title: result.title, day: result.day } {
+      saved == state.Job { ..previous, plan: result, day_revision: saved.day_revision }
+        and (saved.day_revision == previous.day_revision) == (result.day == previous.plan.day)
+    }
+  }
+
   var job = access.job(db, user, id, :work_on)
   changed = plan.over(job.plan)
   if changed == job.plan { return changed }
   walls.check_fits(changed.area, access.wall(db, user, job.wall_id).details.size)
-  if changed.day != job.plan.day { check_not_past(changed.day, tx.now) }
+  if changed.day != job.plan.day {
+    check_not_past(changed.day, tx.now)
+    job.day_revision += 1
+  }
 
   if changed.area != job.plan.area
       or changed.margin != job.plan.margin

@@ -393,7 +393,7 @@ fn Model.give(edit self, at: Int, pick: Pick) {
   if listed.is_empty() { return }
   chosen = pick.among(listed.size)
   (row, reason) = (copy @rows(job)[chosen], "Reason {@log_size}")
-  call = Server.go_aheads.give(job.id, Seen.of(listed[chosen].stamp), reason)
+  call = Server.go_aheads.give(job.id, Seen.of(listed[chosen].occasion), reason)
   if @agrees(row.is_waiting, client => client.send(call)) {
     @jobs[at].go_aheads.push(PlainGoAhead { note_id: row.note_id, reason })
   }

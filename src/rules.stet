@@ -294,6 +294,16 @@ pub fn jobs_are_kept(before: State, after: State) -> Bool {
   })
 }
 
+// A go-ahead is given only for the present revision, so with this, none outlasts its day.
+pub fn days_are_revised(before: State, after: State) -> Bool {
+  after.jobs.all_changes(before.jobs, (_, old_job, new_job) => {
+    previous = old_job else return true
+    job = new_job else return true
+    job.day_revision > previous.day_revision
+      or (job.day_revision == previous.day_revision and job.plan.day == previous.plan.day)
+  })
+}
+
 // Otherwise a job could hold an acknowledgement that's waiting for a later note or revision, or the
 // record could say that its worker had read something else.
 pub fn acknowledged_as_it_stands(before: State, after: State, tx: Tx) -> Bool {
@@ -390,8 +400,12 @@ pub fn go_aheads_are_due(before: State, after: State, tx: Tx) -> Bool {
         and before.notes.get(given.stamp.note_id)?.details.title == given.title
         and may_decide(before, previous, given, tx)
         and is_in_path(before, previous, given.stamp)
-        and job.go_aheads.count(other => other.stamp == given.stamp and other.withdrawal is none)
-          == 1
+        and given.day_revision == previous.day_revision
+        and job.go_aheads.count(other => {
+          other.stamp == given.stamp
+            and other.day_revision == given.day_revision
+            and other.withdrawal is none
+        }) == 1
     })
   })
 }

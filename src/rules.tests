@@ -1,5 +1,6 @@
 // These tests break each rule on purpose. The mutations never do, so nothing else would notice if a
 // rule were weakened or removed.
+import time
 import ../share/depths { Missing }
 import ../share/details { Name, NoteDetails }
 import ../share/geometry { Rect }
@@ -68,6 +69,7 @@ const pias_go_ahead = GoAhead {
 
 const briefed = Job { ..carls_job, acknowledgements: [pipe_read], go_aheads: [pias_go_ahead] }
 const moved = Job { ..briefed, revision: 2 }
+const postponed = Job { ..briefed, day_revision: 1 }
 
 // It was Eli's when he acknowledged the pipe, and when Pia gave her go-ahead.
 const from_eli = Handover {
@@ -156,6 +158,7 @@ fn sample_state() -> State {
 
   db.jobs.insert("briefed", briefed)
   db.jobs.insert("moved", moved)
+  db.jobs.insert("postponed", postponed)
   db.jobs.insert("inherited", inherited)
   db.jobs.insert("stopped", stopped)
   db.jobs.insert("pia's", Job { ..carls_job, worker_id: "pia" })
@@ -447,6 +450,20 @@ test "a job is never deleted or reopened, and moving it gives it a new revision"
   }))
 }
 
+test "a change to a job's day gives the day a new revision, and none is used again" {
+  var job = Job { ..postponed, day_revision: each(0, 1, 2) }
+  job.plan.day = time.Date.parse(each("", "2027-03-19"))
+  expect Rule { words: "a job's day" }.allows("carl", db => db.jobs.put("postponed", job))
+    == (job.day_revision == 2 or job == postponed)
+}
+
+test "a go-ahead is given only for the job's present day" {
+  given = GoAhead { ..pias_go_ahead, day_revision: each(0, 1, 2) }
+  rule = Rule { words: "a go-ahead is given" }
+  expect rule.allows("pia", db => set_go_aheads(edit db, "postponed", [pias_go_ahead, given]))
+    == (given.day_revision == 1)
+}
+
 test "a note is acknowledged only as it stands" {
   rule = Rule { words: "only as it stands" }
   stamp = Stamp {
@@ -607,6 +624,7 @@ test "a job is marked done only while it's briefed" {
   expect not rule.allows("carl", db => edit_job(edit db, job => { job.stage = :done }))
   expect rule.allows("carl", db => db.jobs.put("briefed", finished(briefed)))
   expect not rule.allows("carl", db => db.jobs.put("stopped", finished(stopped)))
+  expect not rule.allows("carl", db => db.jobs.put("postponed", finished(postponed)))
   expect not rule.allows("carl", db => db.jobs.put("inherited", Job { ..inherited, stage: :done }))
   expect not rule.allows("carl", db => edit_job(edit db, job => {
     job.acknowledgements.push(pipe_read)

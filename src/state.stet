@@ -62,7 +62,7 @@ pub data Sighting {
 }
 
 // Leave to drill at the pipe or cable in `stamp`. Like an acknowledgement, it lapses once that
-// stamp is out of date.
+// stamp is out of date. It also lapses once its job has a later `day_revision`.
 pub data GoAhead {
   stamp: Stamp,
   title: Text,
@@ -70,6 +70,7 @@ pub data GoAhead {
   at: Moment,
   reason: Name,
   withdrawal: Withdrawal? = none,
+  day_revision: Int = 0,
 }
 
 pub data Withdrawal { person_id: Text, at: Moment }
@@ -90,6 +91,7 @@ pub data Job {
   go_aheads: List<GoAhead> = [],  // Oldest first. Each is known by its position.
   path_at_close: List<Stamp> = [],  // The notes that were then in the drill's path.
   handovers: List<Handover> = [],  // Oldest first.
+  day_revision: Int = 0,  // This goes up when its day is changed, set or cleared.
 }
 
 // Its first worker has turn 0, and each handover begins the next.
@@ -227,6 +229,12 @@ pub State is saved_state.Stored {
       rules.jobs_are_kept(before, after),
     )
     proved require kept_history
+
+    kept_days = tx.keeps_rule(
+      "a change to a job's day gives the day a new revision",
+      rules.days_are_revised(before, after),
+    )
+    proved require kept_days
 
     kept_jobs = tx.keeps_rule(
       "a job is its worker's, apart from its go-aheads, though an owner may cancel it or hand it over",

@@ -35,7 +35,7 @@ pub view Conditions(hazards: List<Hazard>) {
 
 // A hazard's go-ahead, if it needs one.
 pub view GoAheadControls(hazard: Hazard, job_id: Text) {
-  live decision = calls.deciding_on(hazard.stamp)
+  live decision = calls.deciding_on(hazard.occasion)
   live title = hazard.note.details.title
 
   if hazard.permission is not :not_needed {

@@ -58,7 +58,7 @@ view EditJobScreen(id: Text) at "/jobs/{id}/edit" in Shell {
   <hgroup>
     <h1>"Change a job"</h1>
     <p>
-      "If you change the area, the hole or the margin, you'll have to acknowledge its notes again, and its go-aheads lapse."
+      "If you change the area, the hole or the margin, you'll have to acknowledge its notes again, and its go-aheads lapse. If you change, set or clear its day, its go-aheads lapse too."
     </p>
   </hgroup>
   <form
