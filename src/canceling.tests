@@ -1,10 +1,14 @@
 // Canceling a job that changes while the question is open.
+import calls { Edit }
 import test_tabs { BrowserTab, css }
+import time
 import server/scenarios { wait }
 import ./account { joined }
 import ./farmhouse { Site, deep_shelf, job_by_deep_pipe, owner }
+import ./jobs
 import ./log
 import ./main { play }
+import ./notes
 
 with scenarios, test_tabs
 
@@ -34,5 +38,56 @@ test "a handover stops an owner's cancel, shown yet or not, even if the job has 
     if each(false, true) { site.hand_over(eli, to: "carl") }
     wait(each(0s, 5s))
     expect_stopped(site, tab)
+  })
+}
+
+type Change = hand_over | retitle | move | reschedule | acknowledge | record_note
+type Changes = List<Change> where it.size <= 4
+
+// No plan comes twice, since `count` is different each time.
+fn make(change: Change, site: Site, eli: scenarios.TestClient, count: Int) {
+  (worker, other) = if site.worker() == "carl" {
+    (copy site.carl, "eli")
+  } else {
+    (copy eli, "carl")
+  }
+
+  saved = site.seen().value.plan
+  var plan = copy saved
+  match change {
+    :hand_over => site.hand_over(worker, to: other)
+    :retitle => plan.title = "Shelf {count}"
+    :move => plan.area.across = 2701 + count
+    :reschedule => plan.day = time.Date.parse("2027-03-1{count}")
+    :acknowledge => farmhouse.acknowledge_all(worker, site.job_id)
+    :record_note => _ = site.pia.send(Server.notes.add(site.wall_id, farmhouse.cold_feed))
+  }
+
+  if plan != saved {
+    _ = worker.send(Server.jobs.change(site.job_id, Edit.of(saved, plan)))
+  }
+}
+
+test "a job is canceled just if its worker and plan haven't changed since the question was opened" (
+  is_handed_over_first: Bool,
+  meanwhile: Changes,
+  is_shown: Bool,
+) {
+  set_time_limit(120s)
+  play(() => {
+    (site, eli) = (job_by_deep_pipe(shelf), joined("eli"))
+    tab = site.open_as(owner())
+    if is_handed_over_first { site.hand_over(site.carl, to: "eli") }
+    wait(5s)
+    tab.click("Cancel job")
+    for i, change in meanwhile { make(change, site, eli, i) }
+    if is_shown { wait(5s) }
+
+    if meanwhile.all(change => change is :acknowledge | :record_note) {
+      tab.click("Cancel it")
+      expect site.status() is :canceled
+    } else {
+      expect_stopped(site, tab)
+    }
   })
 }
