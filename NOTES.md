@@ -80,6 +80,8 @@
   invitation.
 - It saves nothing if the job's worker or plan has changed since the page showed them, even if the
   job has come back to the same worker.
+- Nor does canceling, if either has changed since its question was opened. The page says why, and
+  the job can then be canceled afresh.
 
 ### Forms
 - A form that someone comes back to never pairs some of what they entered with other values for the

@@ -81,7 +81,9 @@ fn do_some_work(user: TestClient, wall_id: Str) {
 
   hook = JobPlan { title: "Hook", area: farmhouse.box(:back, 0, 0, 10, 10) }
   user.send(Server.jobs.finish(user.send(Server.jobs.post(wall_id, hook)), Seen.of(hook)))
-  user.send(Server.jobs.cancel(user.send(Server.jobs.post(wall_id, hook)), Seen.of(hook)))
+  user.send(
+    Server.jobs.cancel(user.send(Server.jobs.post(wall_id, hook)), Seen.of(hook), Seen.of(0))
+  )
   for corner in Corner.all {
     job_id = user.send(Server.jobs.post(wall_id, hook))
     var moved = JobPlan {

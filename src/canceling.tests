@@ -1,14 +1,16 @@
 // Canceling a job that changes while the question is open.
-import calls { Edit }
+import calls { Edit, Seen }
 import test_tabs { BrowserTab, css }
 import time
 import server/scenarios { wait }
 import ./account { joined }
 import ./farmhouse { Site, deep_shelf, job_by_deep_pipe, owner }
+import ./handovers
 import ./jobs
 import ./log
 import ./main { play }
 import ./notes
+import ./people { id_of }
 
 with scenarios, test_tabs
 
@@ -34,10 +36,31 @@ test "a handover stops an owner's cancel, shown yet or not, even if the job has 
     (site, eli) = (job_by_deep_pipe(shelf), joined("eli"))
     tab = site.open_as(owner())
     tab.click("Cancel job")
+    expect tab.is_visible("It's carl's job.")
     site.hand_over(site.carl, to: "eli")
     if each(false, true) { site.hand_over(eli, to: "carl") }
     wait(each(0s, 5s))
     expect_stopped(site, tab)
+  })
+}
+
+test "of a cancel and a handover at the same time, just the first is saved" {
+  set_time_limit(120s)
+  play(() => {
+    (site, _, olga) = (job_by_deep_pipe(shelf), joined("eli"), owner())
+    to_eli = Server.handovers.hand_over(site.job_id, site.seen(), id_of(olga, "eli"))
+    replies = farmhouse.race(2, i => match i {
+      0 => olga.post_call(Server.jobs.cancel(site.job_id, Seen.of(shelf), Seen.of(0)))
+      else => site.carl.post_call(to_eli)
+    })
+
+    if replies[0].status() == 200 {
+      expect site.status() is :canceled and site.worker() == "carl"
+      expect replies[1].contains("has been canceled")
+    } else {
+      expect site.status() is :not_briefed and site.worker() == "eli"
+      expect replies[0].contains("It was handed over")
+    }
   })
 }
 

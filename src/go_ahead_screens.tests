@@ -189,7 +189,7 @@ test "each person's first screen lists the go-aheads that are waiting which they
     _ = site.pia.send(Server.jobs.post(site.wall_id, JobPlan { ..shelf, title: "Bracket" }))
     _ = site.carl.send(Server.jobs.post(site.wall_id, deep_shelf(50)))
     canceled = site.carl.send(Server.jobs.post(site.wall_id, shelf))
-    site.carl.send(Server.jobs.cancel(canceled, Seen.of(shelf)))
+    site.carl.send(Server.jobs.cancel(canceled, Seen.of(shelf), Seen.of(0)))
 
     carls: List<Text> = ["Shelf, at Hot feed", "carl · Sink wall"]
     pias: List<Text> = ["Bracket, at Hot feed", "pia · Sink wall"]

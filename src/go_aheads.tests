@@ -92,7 +92,7 @@ test "a closed job takes no go-ahead, and none of its own is withdrawn" {
     site = job_by_deep_pipe(shelf)
     is_given = each(false, true)
     if is_given { site.give(site.pia) }
-    site.carl.send(Server.jobs.cancel(site.job_id, Seen.of(shelf)))
+    site.carl.send(Server.jobs.cancel(site.job_id, Seen.of(shelf), Seen.of(0)))
     expect site.give(owner()) fails e and e.message == "That job has been canceled."
     if is_given {
       expect site.withdraw(owner(), 0) fails e and e.message == "That job has been canceled."

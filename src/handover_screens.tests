@@ -152,7 +152,7 @@ test "a closed job doesn't put an earlier worker's acknowledgement in the new on
     (site, _) = (job_by_deep_pipe(shelf), joined("eli"))
     acknowledge_all(site.carl, site.job_id)
     site.hand_over(site.carl, to: "eli")
-    owner().send(Server.jobs.cancel(site.job_id, Seen.of(shelf)))
+    owner().send(Server.jobs.cancel(site.job_id, Seen.of(shelf), Seen.of(1)))
     tab = site.open_as(site.pia)
     expect tab.texts(css("main h2")) == ["What its workers acknowledged", "Handovers"]
     expect signatures(tab, ".record") == ["Acknowledged by carl, Mar 1, 2027, 9:00 AM"]

@@ -33,7 +33,7 @@ test "a job that's handed over is the new worker's to change, until he hands it 
     acknowledging = Server.hazards.acknowledge(site.job_id, Seen.of(site.hazards()[0].stamp))
     expect site.carl.send(moving) fails e and e.kind is :forbidden
     expect site.carl.send(acknowledging) fails e and e.kind is :forbidden
-    expect site.carl.send(Server.jobs.cancel(site.job_id, Seen.of(shelf))) fails e
+    expect site.carl.send(Server.jobs.cancel(site.job_id, Seen.of(shelf), Seen.of(1))) fails e
       and e.kind is :forbidden
     expect site.carl.send(Server.jobs.finish(site.job_id, Seen.of(shelf))) fails e
       and e.kind is :forbidden
@@ -80,7 +80,7 @@ test "a job isn't handed to its worker or to someone who can't sign in, or once 
     acknowledge_all(site.carl, site.job_id)
     site.carl.send(
       each(
-        Server.jobs.cancel(site.job_id, Seen.of(shelf)),
+        Server.jobs.cancel(site.job_id, Seen.of(shelf), Seen.of(0)),
         Server.jobs.finish(site.job_id, Seen.of(shelf)),
       )
     )

@@ -90,7 +90,7 @@ test "a note that's changed or added while the worker acknowledges is never take
     expect replies[1].status() == 200 and replies[2].status() == 200
     sent = site.carl.send(Server.hazards.for_job(site.job_id))
     expect sent.job.status is :not_briefed
-    site.carl.send(Server.jobs.cancel(site.job_id, Seen.of(shelf)))
+    site.carl.send(Server.jobs.cancel(site.job_id, Seen.of(shelf), Seen.of(0)))
     record = site.carl.send(Server.hazards.for_job(site.job_id)).record
     (standings, titles) = (sent.hazards.map(it => it.standing), record.map(it => it.title))
     if replies[0].status() == 200 {

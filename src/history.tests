@@ -142,7 +142,7 @@ test "a closed job shows what was acknowledged, whatever then happens to the not
     site = acknowledged_pipe()
     seen = Seen.of(carls_shelf)
     site.carl.send(
-      each(Server.jobs.finish(site.job_id, seen), Server.jobs.cancel(site.job_id, seen))
+      each(Server.jobs.finish(site.job_id, seen), Server.jobs.cancel(site.job_id, seen, Seen.of(0)))
     )
     tab = site.pia.open_tab("/jobs/{site.job_id}")
     expect lines_in(tab, ".record") == as_first_shown
@@ -232,7 +232,7 @@ test "a closed job keeps each acknowledgement's depth, hole and reach, though th
     _ = site.carl.send(Server.jobs.change(site.job_id, Edit.of(deep_shelf(50), deep_shelf(140))))
     farmhouse.set_thickness(site.wall_id, 200)
     acknowledge_all(site.carl, site.job_id)
-    site.carl.send(Server.jobs.cancel(site.job_id, Seen.of(deep_shelf(140))))
+    site.carl.send(Server.jobs.cancel(site.job_id, Seen.of(deep_shelf(140)), Seen.of(0)))
     farmhouse.set_thickness(site.wall_id, none)
 
     tab = site.open_as(site.pia)
@@ -286,7 +286,7 @@ test "a canceled job tells a go-ahead that had lapsed from one that still stood"
     site.give(site.pia)
     farmhouse.set_thickness(site.wall_id, 140)
     site.give(site.pia)
-    owner().send(Server.jobs.cancel(site.job_id, Seen.of(deep_shelf(100))))
+    owner().send(Server.jobs.cancel(site.job_id, Seen.of(deep_shelf(100)), Seen.of(0)))
     farmhouse.set_thickness(site.wall_id, 150)
     expect site.open_as(site.carl).texts(css(".past-go-aheads p:last-child"))
       == ["Still stood when the job closed.", "Had lapsed when the job closed."]

@@ -15,7 +15,7 @@ fn busy_site() -> Site {
   _ = site.pia.send(Server.jobs.post(door_wall, JobPlan { ..shelf, title: "Radiator" }))
   hook = JobPlan { ..shelf, title: "Hook" }
   hook_id = site.carl.send(Server.jobs.post(site.wall_id, hook))
-  site.carl.send(Server.jobs.cancel(hook_id, Seen.of(hook)))
+  site.carl.send(Server.jobs.cancel(hook_id, Seen.of(hook), Seen.of(0)))
   site
 }
 

@@ -199,8 +199,29 @@ export mutation finish(user: User, edit db: State, edit tx: Tx, id: Text, plan: 
   log.write(edit db, edit tx, job.wall_id, :job(id), "finished “{job.plan.title}”")
 }
 
-export mutation cancel(user: User, edit db: State, edit tx: Tx, id: Text, plan: Seen<JobPlan>) {
+// The `turn` stands for its worker, and is new even if the job has gone away and come back.
+export mutation cancel(
+  user: User,
+  edit db: State,
+  edit tx: Tx,
+  id: Text,
+  plan: Seen<JobPlan>,
+  turn: Seen<Int>,
+) {
+  claim succeeds
+    == ((old db).jobs.row(id) is some(saved)
+      and saved.stage is :open
+      and (saved.worker_id == user.id or access.is_owner(user))
+      and saved.plan == plan.value
+      and saved.handovers.size == turn.value
+      and db.walls.row(saved.wall_id) is not none)
+  claim if succeeds { db.jobs.row(id)?.stage is some(:canceled) }
+
   job = access.job(db, user, id, :cancel)
+  turn.check_unchanged(
+    job.turn(),
+    message: "This job has changed since you were asked. It was handed over, so it wasn't canceled.",
+  )
   plan.check_unchanged(job.plan)
   path_at_close = briefing.path(db, access.wall(db, user, job.wall_id), job)
   db.jobs.put(id, state.Job { ..job, stage: :canceled, path_at_close })

@@ -27,7 +27,7 @@ test "a job that's done stays as it is" {
     id = carl.send(Server.jobs.post(wall_id, shelf))
     carl.send(Server.jobs.finish(id, Seen.of(shelf)))
     _ = carl.send(Server.notes.add(wall_id, cold_feed))
-    expect owner().send(Server.jobs.cancel(id, Seen.of(shelf))) fails e
+    expect owner().send(Server.jobs.cancel(id, Seen.of(shelf), Seen.of(0))) fails e
       and e.message == "That job has already been marked done."
     expect carl.send(Server.jobs.change(id, Edit.of(shelf, JobPlan { ..shelf, margin: 0 }))) fails _
     expect status_of(carl, id) is :done
@@ -44,8 +44,9 @@ test "only its worker changes or finishes a job, and an owner may also cancel it
       expect other.send(Server.jobs.finish(id, Seen.of(shelf))) fails e and e.kind is :forbidden
     }
 
-    expect pia.send(Server.jobs.cancel(id, Seen.of(shelf))) fails e and e.kind is :forbidden
-    owner().send(Server.jobs.cancel(id, Seen.of(shelf)))
+    expect pia.send(Server.jobs.cancel(id, Seen.of(shelf), Seen.of(0))) fails e
+      and e.kind is :forbidden
+    owner().send(Server.jobs.cancel(id, Seen.of(shelf), Seen.of(0)))
     expect carl.send(Server.jobs.finish(id, Seen.of(shelf))) fails e
       and e.message == "That job has been canceled."
   })

@@ -433,7 +433,10 @@ fn Model.close(edit self, at: Int, status: Status) {
   (call, is_allowed) = if status is :done {
     (Server.jobs.finish(job.id, Seen.of(job.plan)), @status(job) is :briefed)
   } else {
-    (Server.jobs.cancel(job.id, Seen.of(job.plan)), job.closed_as is none)
+    (
+      Server.jobs.cancel(job.id, Seen.of(job.plan), Seen.of(job.handovers.size)),
+      job.closed_as is none,
+    )
   }
 
   if @agrees(is_allowed, client => client.send(call), by: job.worker) {

@@ -212,7 +212,7 @@ test "an earlier release's go-aheads stand, and its acknowledgements stay their 
     seen = Seen.of(olga.send(Server.hazards.for_job(jam.id)).assignment)
     olga.send(Server.handovers.hand_over(jam.id, seen, id_of(olga, "pia")))
     expect job("Jam shelf").status is :not_briefed
-    olga.send(Server.jobs.cancel(jam.id, Seen.of(jam.plan)))
+    olga.send(Server.jobs.cancel(jam.id, Seen.of(jam.plan), Seen.of(1)))
     tab.visit("/jobs/{jam.id}")
     expect record(tab).last() == "Acknowledged by carl, Mar 1, 2027, 9:00 AM"
     expect tab.is_visible("Had lapsed when the job closed.")

@@ -1,5 +1,5 @@
 // A job's briefing, with the wall drawn from its worker's side.
-import calls
+import calls { Seen }
 import locale
 import extra/zoomable { Zoomable }
 import widgets/dialog
@@ -86,13 +86,17 @@ view JobButtons(briefing: Briefing) {
   action cancel() {
     skip if running
 
+    // The page follows changes while the question is open, so these are taken before it.
+    // allow(unchecked-edit): the question itself says whose job it is.
+    (plan, turn) = (@decision.seen, Seen.of(briefing.assignment.turn))
     if await dialog.confirm(
       "Cancel this job?",
+      detail: "It's {@job.worker}'s job.",
       accept: "Cancel it",
       decline: "Keep it",
       is_destructive: true,
     ) {
-      await Server.jobs.cancel(@job.id, @decision.seen)
+      await Server.jobs.cancel(@job.id, plan, turn)
     }
   }
 
