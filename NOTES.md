@@ -1,10 +1,9 @@
 # Notes
 
 ## Open questions
-- **Do acknowledgements and go-aheads pass to a job's new worker?** We say no, so a handover ends a
-  briefing. The new worker hasn't read the notes, and a go-ahead lapses whenever an acknowledgement
-  would. Otherwise a note's author could also be handed a job that has her own go-ahead. Handing the
-  job back revives neither. Both stay in its record.
+- **May look-alikes from an earlier release be made identical?** We say no, though that clash isn't
+  new. "Tom’s wall" can't be respelled "Tom's wall" beside a wall that has or had that spelling, and
+  "Bedroom 2" and "Bedroom2" can't swap sides. Either would pass a name on, or mirror a wall.
 
 ## Rules that always hold
 
@@ -48,7 +47,7 @@
 - A note is out of reach only if the hole and the note's depth from the worker's side are both known,
   and the hole stops more than 10 mm short of it. A missing figure never puts it out of reach.
 - No screen says "Briefed" unless it has heard from the server in the last 10 seconds. Otherwise it
-  says that it can't check, and still shows the notes that it has.
+  says that it can't check, and shows the notes that it has for as long as it stays open.
 - An acknowledgement is of what the worker saw. It lapses when the note changes, when the job's area
   or margin does, when the wall's size or rooms do, or when the job is handed over.
 - Nobody acknowledges a note, or a change to one, before it exists, or a note that isn't in the
@@ -67,7 +66,7 @@
   for good whenever an acknowledgement would. It outlasts its giver being demoted or disabled.
 - It also lapses for good when its job's day is changed, set or cleared, though the acknowledgements
   stand. A new title, or the day going by, ends neither.
-- Only one stands for a note and a job at a time, so withdrawing it always stops the drilling.
+- Only one stands for a note and a job at a time, so withdrawing it always ends the briefing.
 - It can be withdrawn only while the job is open, and that leaves the acknowledgement standing.
 - A job keeps every go-ahead, with its note, giver, time and reason. A closed one also keeps whether
   each still stood at the close.
@@ -76,16 +75,18 @@
 - A job has exactly one worker at a time, and no handover is ever lost from its record.
 - A handover keeps the job's address, wall and plan, even a day that has gone by. From then on the
   job is the new worker's in every way, and the earlier one has no more say than others in their role.
+- It ends the job's acknowledgements and go-aheads, and handing it back revives neither.
 - It's never to the job's present worker, or to someone who is disabled or hasn't accepted their
   invitation.
 - It saves nothing if the job's worker or plan has changed since the page showed them, even if the
   job has come back to the same worker.
-- Nor does canceling, if either has changed since its question was opened. The page says why, and
-  the job can then be canceled afresh.
+- Canceling likewise saves nothing if either has changed since its question was opened. The page
+  says why, and the job can then be canceled afresh.
 
 ### Forms
 - A form that someone comes back to never pairs some of what they entered with other values for the
-  rest. It's just as they left it, or else it starts wholly afresh and says so.
+  rest. It's just as they left it, or else it starts wholly afresh and says so. README.md gives the
+  one exception, which is a device whose storage fills up.
 
 ### The record
 - No note or job is ever deleted.
@@ -116,12 +117,17 @@
 - A briefed job's verdict has each standing go-ahead's giver and reason.
 - "Hand over" offers the other people who can sign in, by name alone and in alphabetical order, so
   two people with one name look alike there. The new worker's notes start as unread.
+- "Cancel job" says whose job it is. A plan that has been changed and changed back doesn't stop a
+  cancel or a handover, though a day that has does stop a go-ahead.
 - A job's page lists its handovers, open or closed and newest first: from whom, to whom, by whom and
   when. If it has any, its record says who gave each acknowledgement.
 - A wall can't take another's name, and a side can't take the other side's. A look-alike from an
   earlier release may keep its name or respell it, but not as the other is or was spelled, capitals
   and extra spaces aside. Once it has given that name up, it can't have it back while they clash.
-- Respelling a room, even in capitals, is a change of rooms, so it ends the wall's briefings.
+- Respelling a room, even in capitals, lapses the wall's acknowledgements and go-aheads.
+- Walls and rooms are listed in the order of their spellings, where spaces and marks do count. The
+  first screen has one button for a room, however many ways it's spelled. The search on "Jobs" goes
+  by the text as it's shown.
 - A name that another listed wall has had is refused, with what that wall is called now. A wall may
   take back its own, and a removed wall's names are free again.
 - An owner who puts a wall between the same two rooms as others is shown their names and sizes, and
@@ -146,7 +152,8 @@
 - Dragging on a form's drawing fills in its measurements, to the centimeter. Once any has been typed
   or saved, only a mouse does that, and a finger or a pen scrolls the page.
 - A pin always points at its own note. If it would cover another, it moves along its note or turns
-  to another side, if there's room at a phone's size.
+  to another side, if that alone gets it clear at a phone's size. Crowded pins can still overlap,
+  even where there's room for them all.
 - A range such as "1,200–1,250 mm" stays on one line.
 - A retired note needs a reason. It stays in the record, but leaves the drawings and briefings.
 - A note's page lists each version, retirement and bringing back, newest first, with who and when.

@@ -1,4 +1,4 @@
-// Where a drawing's pins go, so that they don't cover each other's numbers.
+// Where a drawing's pins go, so that they seldom cover each other's numbers.
 import ../../share/geometry { Rect, WallSize }
 
 // The pin points at (x, y). It stands above that and to the right, unless it's turned.
