@@ -6,7 +6,7 @@ import server/two_worlds
 import ../share/details { JobPlan, NoteDetails, WallDetails }
 import ../share/geometry { Corner }
 import ./account { joined, signed_in }
-import ./farmhouse { cold_feed, kitchen_wall, shelf }
+import ./farmhouse { change_wall, cold_feed, kitchen_wall, shelf }
 import ./go_aheads
 import ./handovers { Assignment }
 import ./jobs
@@ -103,7 +103,7 @@ fn do_some_work(user: TestClient, wall_id: Str) {
   in_hall = WallDetails { ..second, front_room: "Hall" }
   _ = olga.send(Server.walls.change(other_wall, Edit.of(second, in_hall)))
   _ = olga.send(Server.walls.change(other_wall, Edit.of(in_hall, second), [first]))
-  farmhouse.set_thickness(other_wall, 150)
+  change_wall(other_wall, wall => { wall.size.thickness = 150 })
 
   // The test changes the user's own notes, so this acknowledges one of the owner's.
   _ = olga.send(Server.notes.add(other_wall, cold_feed))

@@ -4,10 +4,9 @@ import test_tabs { BrowserTab, css }
 import time
 import server/scenarios { wait }
 import ./account { joined }
-import ./farmhouse { Site, deep_shelf, job_by_deep_pipe, owner }
+import ./farmhouse { Site, deep_shelf, job_by_deep_pipe, log_lines, owner }
 import ./handovers
 import ./jobs
-import ./log
 import ./main { play }
 import ./notes
 import ./people { id_of }
@@ -16,12 +15,10 @@ with scenarios, test_tabs
 
 const shelf = deep_shelf(100)
 
-fn log_size() -> Int { owner().send(Server.log.page(none)).lines.size }
-
 fn expect_stopped(site: Site, tab: BrowserTab) {
-  earlier = log_size()
+  earlier = log_lines()
   tab.click("Cancel it")
-  expect site.status() is not :canceled and log_size() == earlier
+  expect site.status() is not :canceled and log_lines() == earlier
   expect tab.has_text(css("body"), "has changed since")
 
   // Now that she has been told, she can go on.

@@ -9,7 +9,6 @@ import ./farmhouse { Site, box, deep_pipe, deep_shelf, job_by_deep_pipe, owner, 
 import ./jobs
 import ./main { play }
 import ./notes
-import ./walls
 
 with scenarios, test_tabs
 
@@ -284,9 +283,7 @@ fn change_on_another_device(site: Site, form: Form) {
     note.place.corner = :bottom_right
     _ = site.pia.send(Server.notes.change(site.note_id, Edit.of(deep_pipe, note)))
   } else {
-    var wall = copy thick_wall
-    wall.size.height = 2500
-    _ = owner().send(Server.walls.change(site.wall_id, Edit.of(thick_wall, wall)))
+    farmhouse.change_wall(site.wall_id, wall => { wall.size.height = 2500 })
   }
 }
 

@@ -5,12 +5,13 @@ import test_tabs { BrowserTab, css }
 import server/scenarios { Reply, TestClient, wait }
 import ../share/depths { Depth, Hole }
 import ../share/details { JobPlan, Name, NoteDetails, WallDetails }
-import ../share/geometry { Extent, Face, Measurement, Offset, Thickness, WallSize }
+import ../share/geometry { Extent, Face, Measurement, Offset, WallSize }
 import ./account { joined, signed_in }
 import ./go_aheads
 import ./handovers { Assignment }
 import ./hazards { Hazard }
 import ./jobs { Status }
+import ./log
 import ./notes
 import ./people { id_of }
 import ./walls
@@ -54,6 +55,15 @@ pub fn box(face: Face, across: Offset, up: Offset, width: Extent, height: Extent
   Measurement { face, corner: :bottom_left, across, up_or_down: up, width, height }
 }
 
+pub fn between(
+  name: Name,
+  front_room: Name,
+  back_room: Name,
+  size: WallSize = kitchen_wall.size,
+) -> WallDetails {
+  WallDetails { name, size, front_room, back_room }
+}
+
 pub fn owner() -> TestClient { signed_in("admin") }
 
 // The owner confirms that it's different from every other.
@@ -62,10 +72,19 @@ pub fn add_wall(details: WallDetails = kitchen_wall) -> Text {
   olga.send(Server.walls.add(details, olga.send(Server.walls.list())))
 }
 
-pub fn set_thickness(wall_id: Str, thickness: Thickness?) {
-  saved = owner().send(Server.walls.one(wall_id)).details
-  changed = WallDetails { ..saved, size: WallSize { ..saved.size, thickness } }
-  _ = owner().send(Server.walls.change(wall_id, Edit.of(saved, changed)))
+// The owner edits the wall as it's now saved.
+pub fn change_wall(id: Str, make_edit: fn(edit WallDetails)) {
+  olga = owner()
+  saved = olga.send(Server.walls.one(id)).details
+  var changed = copy saved
+  make_edit(edit changed)
+  answer = olga.send(Server.walls.change(id, Edit.of(saved, changed)))
+  expect answer == changed
+}
+
+// The log's first page, newest first.
+pub fn log_lines() -> List<Text> {
+  owner().send(Server.log.page(none)).lines.map(line => "{line.person} {line.deed}")
 }
 
 pub fn retire(client: TestClient, note_id: Str, reason: Name = "Taken out") {

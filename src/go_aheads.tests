@@ -2,7 +2,10 @@ import calls { Edit }
 import server/scenarios
 import ../share/details { JobPlan, NoteDetails }
 import ./account { joined }
-import ./farmhouse { Site, acknowledge_all, box, brief, deep_shelf, job_by_deep_pipe, owner, race }
+import ./farmhouse {
+  Site, acknowledge_all, box, brief, change_wall, deep_shelf, job_by_deep_pipe, log_lines, owner,
+  race,
+}
 import ./jobs
 import ./notes
 import ./main { play }
@@ -16,10 +19,6 @@ const shelf = deep_shelf(100)
 fn standing(site: Site) -> Text? {
   :given(given) = site.hazards()[0].permission else return none
   "{given.giver}: {given.reason}"
-}
-
-fn deeds(site: Site) -> List<Text> {
-  site.carl.send(Server.log.page(none)).lines.map(line => "{line.person} {line.deed}")
 }
 
 test "only a note's author or an owner gives or withdraws a go-ahead, and each is logged" {
@@ -41,7 +40,7 @@ test "only a note's author or an owner gives or withdraws a go-ahead, and each i
     expect standing(site) == "Owner: Pipe drained"
     site.withdraw(site.pia, 1)
     expect standing(site) is none
-      and deeds(site)[..5] == [
+      and log_lines()[..5] == [
         "pia withdrew the go-ahead for “Shelf” at “Hot feed”",
         "Owner gave “Shelf” a go-ahead at “Hot feed”: Pipe drained",
         "Owner withdrew the go-ahead for “Shelf” at “Hot feed”",
@@ -73,7 +72,7 @@ test "a go-ahead for a job as it no longer stands saves nothing" {
       Server.go_aheads.give(site.job_id, Seen.of(site.hazards()[0].occasion), "Water off first")
     _ = site.carl.send(Server.jobs.change(site.job_id, Edit.of(shelf, deep_shelf(120))))
     expect site.pia.send(late) fails e and e.code == "changed_elsewhere"
-    expect standing(site) is none and deeds(site)[0] == "carl changed the job “Shelf”"
+    expect standing(site) is none and log_lines()[0] == "carl changed the job “Shelf”"
   })
 }
 
@@ -162,12 +161,12 @@ test "a go-ahead outlasts a new title, but lapses for good with the wall's thick
     _ = site.carl.send(Server.jobs.change(site.job_id, retitling))
     expect site.status() is :briefed
 
-    farmhouse.set_thickness(site.wall_id, 200)
+    change_wall(site.wall_id, wall => { wall.size.thickness = 200 })
     expect site.status() is :not_briefed and standing(site) is none
     acknowledge_all(site.carl, site.job_id)
     expect site.status() is :briefed
 
-    farmhouse.set_thickness(site.wall_id, 150)
+    change_wall(site.wall_id, wall => { wall.size.thickness = 150 })
     expect site.status() is :not_briefed
     acknowledge_all(site.carl, site.job_id)
     expect site.status() is :needs_go_ahead

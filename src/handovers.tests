@@ -2,7 +2,7 @@ import calls { Edit }
 import time
 import server/scenarios { TestClient, wait }
 import ./account { joined }
-import ./farmhouse { acknowledge_all, deep_shelf, job_by_deep_pipe, owner, race }
+import ./farmhouse { acknowledge_all, deep_shelf, job_by_deep_pipe, log_lines, owner, race }
 import ./go_aheads
 import ./jobs
 import ./main { play }
@@ -12,10 +12,6 @@ import ./hazards
 with scenarios
 
 const shelf = deep_shelf(50)
-
-fn log_lines() -> List<Text> {
-  owner().send(Server.log.page(none)).lines.map(line => "{line.person} {line.deed}")
-}
 
 test "a job that's handed over is the new worker's to change, until he hands it back" {
   play(() => {

@@ -2,7 +2,8 @@ import calls { Edit }
 import server/scenarios { kill, start }
 import ../share/details { JobPlan, NoteDetails }
 import ./farmhouse {
-  acknowledge_all, box, brief, cold_feed, owner, race, shelf, shelf_behind_pipe, status_of,
+  acknowledge_all, box, brief, cold_feed, log_lines, owner, race, shelf, shelf_behind_pipe,
+  status_of,
 }
 import ./main { play }
 
@@ -124,10 +125,10 @@ test "a job that races a new note is marked done only if it gets there first" {
       else => site.pia.post_call(Server.notes.add(site.wall_id, cold_feed))
     })
 
-    deeds = site.carl.send(Server.log.page(none)).lines.map(line => line.deed)
-    expect deeds[0] == "recorded “Cold feed”"
+    lines = log_lines()
+    expect lines[0] == "pia recorded “Cold feed”"
     if replies[0].status() == 200 {
-      expect site.status() is :done and deeds[1] == "finished “Jam shelf”"
+      expect site.status() is :done and lines[1] == "carl finished “Jam shelf”"
     } else {
       expect site.status() is :not_briefed and replies[0].contains("you haven't acknowledged")
     }

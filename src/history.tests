@@ -3,13 +3,12 @@ import test_tabs { BrowserTab, css }
 import server/scenarios { anonymous, kill, start, wait }
 import ./account { joined }
 import ./farmhouse {
-  Site, acknowledge_all, add_wall, box, deep_pipe, deep_shelf, kitchen_wall, owner,
+  Site, acknowledge_all, add_wall, box, change_wall, deep_pipe, deep_shelf, owner,
 }
 import ./hazards
 import ./jobs
 import ./main { play }
 import ./notes
-import ./walls
 import ../share/depths { Depth }
 import ../share/details { JobPlan }
 import ../share/geometry { Measurement }
@@ -96,9 +95,11 @@ test "a version keeps its own kind, title, corner and room, whatever happens to 
     }
 
     id = olga.send(Server.notes.add(wall_id, lights))
-    var altered = WallDetails { ..kitchen_wall, front_room: "Scullery", back_room: "Larder" }
-    altered.size.width = 4100
-    _ = olga.send(Server.walls.change(wall_id, Edit.of(kitchen_wall, altered)))
+    change_wall(wall_id, wall => {
+      wall = farmhouse.between("Sink wall", "Scullery", "Larder")
+      wall.size.width = 4100
+    })
+
     _ = olga.send(Server.notes.change(id, Edit.of(lights, hot_feed)))
     expect olga.open_tab("/notes/{id}").texts(css(".version p")) == [
       "Pipe: Hot feed",
@@ -149,9 +150,7 @@ test "a closed job shows what was acknowledged, whatever then happens to the not
 
     wait(1h)
     _ = site.pia.send(Server.notes.change(site.note_id, Edit.of(hot_feed, corrected)))
-    var wider = copy kitchen_wall
-    wider.size.width = 4100
-    _ = owner().send(Server.walls.change(site.wall_id, Edit.of(kitchen_wall, wider)))
+    change_wall(site.wall_id, wall => { wall.size.width = 4100 })
     since = as_first_shown
       + ["The note has changed since.", "The wall's size or rooms have changed since."]
     tab.reload()
@@ -159,10 +158,7 @@ test "a closed job shows what was acknowledged, whatever then happens to the not
 
     gas = NoteDetails { ..corrected, kind: :cable, title: "Ring main" }
     _ = site.pia.send(Server.notes.change(site.note_id, Edit.of(corrected, gas)))
-    _ = owner().send(Server.walls.change(site.wall_id, Edit.of(wider, WallDetails {
-      ..wider,
-      back_room: "Larder",
-    })))
+    change_wall(site.wall_id, wall => { wall.back_room = "Larder" })
 
     kill()
     start([])
@@ -230,10 +226,10 @@ test "a closed job keeps each acknowledgement's depth, hole and reach, though th
     site = farmhouse.job_by_deep_pipe(deep_shelf(50))
     acknowledge_all(site.carl, site.job_id)
     _ = site.carl.send(Server.jobs.change(site.job_id, Edit.of(deep_shelf(50), deep_shelf(140))))
-    farmhouse.set_thickness(site.wall_id, 200)
+    change_wall(site.wall_id, wall => { wall.size.thickness = 200 })
     acknowledge_all(site.carl, site.job_id)
     site.carl.send(Server.jobs.cancel(site.job_id, Seen.of(deep_shelf(140)), Seen.of(0)))
-    farmhouse.set_thickness(site.wall_id, none)
+    change_wall(site.wall_id, wall => { wall.size.thickness = none })
 
     tab = site.open_as(site.pia)
     expect tab.texts(css(".record :is(.depth, .reach)"))
@@ -284,10 +280,10 @@ test "a canceled job tells a go-ahead that had lapsed from one that still stood"
   play(() => {
     site = farmhouse.job_by_deep_pipe(deep_shelf(100))
     site.give(site.pia)
-    farmhouse.set_thickness(site.wall_id, 140)
+    change_wall(site.wall_id, wall => { wall.size.thickness = 140 })
     site.give(site.pia)
     owner().send(Server.jobs.cancel(site.job_id, Seen.of(deep_shelf(100)), Seen.of(0)))
-    farmhouse.set_thickness(site.wall_id, 150)
+    change_wall(site.wall_id, wall => { wall.size.thickness = 150 })
     expect site.open_as(site.carl).texts(css(".past-go-aheads p:last-child"))
       == ["Still stood when the job closed.", "Had lapsed when the job closed."]
   })

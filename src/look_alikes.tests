@@ -1,24 +1,13 @@
 // Names that differ only in spaces, apostrophes, quotation marks, hyphens or dashes.
-import calls { Edit }
 import test_tabs { css }
 import server/scenarios
-import ../share/details { Name, WallDetails, unconfirmed_wall }
-import ./farmhouse { add_wall, kitchen_wall, owner, shelf }
+import ../share/details { unconfirmed_wall }
+import ./farmhouse { add_wall, between, change_wall, owner, shelf }
 import ./jobs
 import ./main { play }
 import ./walls
 
 with scenarios, test_tabs
-
-pub fn between(name: Name, front_room: Name, back_room: Name) -> WallDetails {
-  WallDetails { ..kitchen_wall, name, front_room, back_room }
-}
-
-pub fn change_wall(id: Str, changed: WallDetails) {
-  saved = owner().send(Server.walls.one(id)).details
-  answer = owner().send(Server.walls.change(id, Edit.of(saved, changed)))
-  expect answer == changed
-}
 
 const toms_wall = between("Tom's wall", "Tom's room", "En-suite 2")
 
@@ -66,13 +55,13 @@ test "a wall between look-alike rooms is asked about, and its jobs link the othe
 test "rooms can't swap sides under look-alike names, but one can be spelled another way" {
   set_time_limit(120s)
   play(() => {
-    id = add_wall(toms_wall)
-    expect change_wall(id, between("Tom's wall", "En suite 2", "Tom’s room")) fails e
+    (id, swapped) = (add_wall(toms_wall), between("Tom's wall", "En suite 2", "Tom’s room"))
+    expect change_wall(id, wall => { wall = swapped }) fails e
       and e.message.starts_with("A room can't change sides")
     expect add_wall(between("Stud wall", "Bedroom 2", "Bedroom2")) fails e
       and e.message.starts_with("Give the two sides different names")
 
-    change_wall(id, between("Tom's wall", "Tom’s room", "En-suite 2"))
+    change_wall(id, wall => { wall.front_room = "Tom’s room" })
     expect owner().open_tab("/").texts(css(".sides")) == ["Tom’s room, with En-suite 2 behind"]
   })
 }

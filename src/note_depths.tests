@@ -5,7 +5,7 @@ import ../share/depths { Depth }
 import ../share/details { NoteDetails }
 import ../share/geometry
 import ./account { joined }
-import ./farmhouse { add_wall, deep_pipe, owner, set_thickness, thick_wall }
+import ./farmhouse { add_wall, change_wall, deep_pipe, owner, thick_wall }
 import ./main { play }
 import ./notes
 
@@ -84,7 +84,7 @@ test "a note keeps its depth from its own face, and the other follows from the t
   play(() => {
     (wall_id, olga) = (add_wall(thick_wall), owner())
     tab = olga.open_tab("/notes/{olga.send(Server.notes.add(wall_id, deep_pipe))}")
-    expect set_thickness(wall_id, 51) fails e
+    expect change_wall(wall_id, wall => { wall.size.thickness = 51 }) fails e
       and e.message == "At that thickness, the note “Hot feed” wouldn't fit in the wall."
     (thickness, from_pantry) = each(
       (some(geometry.Thickness(150)), "98–120 mm deep from the Pantry side"),
@@ -93,7 +93,7 @@ test "a note keeps its depth from its own face, and the other follows from the t
       (none, "Depth from the Pantry side isn't known without the wall's thickness"),
     )
 
-    set_thickness(wall_id, thickness)
+    change_wall(wall_id, wall => { wall.size.thickness = thickness })
     tab.reload()
     expect tab.texts(css(".facts .depth")) == ["30–52 mm deep from the Kitchen side", from_pantry]
     tab.click("Sink wall")
@@ -114,7 +114,7 @@ test "a note isn't changed to go deeper than its wall, or brought back to one th
         and e.message == "That goes deeper than the wall, which is 150 mm thick."
     }
 
-    set_thickness(wall_id, 51)
+    change_wall(wall_id, wall => { wall.size.thickness = 51 })
     _ = pia.send(Server.notes.change(id, Edit.of(deep_pipe, NoteDetails {
       ..deep_pipe,
       remarks: "Cut",

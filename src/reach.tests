@@ -2,7 +2,7 @@ import test_tabs { BrowserTab, css }
 import server/scenarios
 import ../share/depths { Hole }
 import ../share/details { JobPlan, NoteDetails }
-import ./farmhouse { box, deep_pipe, deep_shelf, job_by_deep_pipe, kitchen_wall }
+import ./farmhouse { box, change_wall, deep_pipe, deep_shelf, job_by_deep_pipe, kitchen_wall }
 import ./main { play }
 import ./notes
 import ./jobs
@@ -147,7 +147,7 @@ test "a section shows a hole that goes right through, or may, and needs a thickn
     site = job_by_deep_pipe(plan)
     tab = site.open_as(site.carl)
     expect tab.texts(css(".lane.area")) == [label] and in_section(tab, ".area .bar") == (0.0, 150.0)
-    farmhouse.set_thickness(site.wall_id, none)
+    change_wall(site.wall_id, wall => { wall.size.thickness = none })
     tab.reload()
     expect tab.count(css(".section")) == 0
   })

@@ -2,11 +2,12 @@
 import calls { Edit, Seen }
 import test_tabs { BrowserTab, css }
 import server/scenarios { becomes_true, wait }
-import ../share/details { Name, WallDetails, unconfirmed_wall }
+import ../share/details { WallDetails, unconfirmed_wall }
 import ../share/geometry { WallSize }
-import ./farmhouse { add_wall, cold_feed, kitchen_wall, owner, shelf }
+import ./farmhouse {
+  add_wall, between, change_wall, cold_feed, kitchen_wall, log_lines, owner, shelf,
+}
 import ./jobs
-import ./log
 import ./main { play }
 import ./notes
 import ./people { invited }
@@ -14,17 +15,12 @@ import ./walls { Wall }
 
 with scenarios, test_tabs
 
-fn between(name: Name, front_room: Name, back_room: Name) -> WallDetails {
-  WallDetails { name, size: WallSize { width: 3000, height: 2300 }, front_room, back_room }
-}
-
-const shelf_wall = between("Shelf wall", "pantry", "KITCHEN")
-const door_wall = between("Door wall", "Kitchen", "Hall")
-const nook_wall = between("Nook wall", "Kitchen", "Pantry")
+const small = WallSize { width: 3000, height: 2300 }
+const shelf_wall = between("Shelf wall", "pantry", "KITCHEN", size: small)
+const door_wall = between("Door wall", "Kitchen", "Hall", size: small)
+const nook_wall = between("Nook wall", "Kitchen", "Pantry", size: small)
 
 fn listed() -> List<WallDetails> { owner().send(Server.walls.list()).map(wall => wall.details) }
-
-fn log_size() -> Int { owner().send(Server.log.page(none)).lines.size }
 
 const labels: List<Text> = [
   "Name", "Room on one side", "Room on the other", "Width in mm", "Height in mm",
@@ -56,7 +52,7 @@ test "a second wall between two rooms is saved only once the owner says that it'
     tab = try_to_add(shelf_wall)
     expect asks_about(tab, sink)
     tab.click("Go back")
-    expect listed() == [kitchen_wall] and log_size() == 1
+    expect listed() == [kitchen_wall] and log_lines().size == 1
     expect labels.map(label => tab.value(label)) == entries(shelf_wall)
     expect tab.count(css(".form-error")) == 0
 
@@ -65,7 +61,7 @@ test "a second wall between two rooms is saved only once the owner says that it'
     tab.set_network(each(:ok, :lost_reply(1)))
     tab.click("It's a different wall")
     expect becomes_true(45s, () => tab.texts(css("h1")) == ["Shelf wall"])
-    expect listed() == [shelf_wall, kitchen_wall] and log_size() == 2
+    expect listed() == [shelf_wall, kitchen_wall] and log_lines().size == 2
 
     // Neither a new height nor a new spelling moves it to other rooms.
     tab.click("Change")
@@ -91,7 +87,7 @@ test "changing a wall's room asks too, and asks again if another wall appears me
     expect asks_about(tab, sink)
     tab.click("It's a different wall")
     expect asks_about(tab, nook_and_sink)
-    expect listed() == [door_wall, nook_wall, kitchen_wall] and log_size() == 3
+    expect listed() == [door_wall, nook_wall, kitchen_wall] and log_lines().size == 3
 
     if each(true, false) {
       tab.click("Go back")
@@ -113,7 +109,7 @@ test "a confirmation doesn't save over a change that another owner made meanwhil
     tab.type("Room on the other", "Pantry")
     tab.click("Save")
     brick = WallDetails { ..door_wall, construction: "Brick" }
-    _ = owner().send(Server.walls.change(id, Edit.of(door_wall, brick)))
+    change_wall(id, wall => { wall = brick })
     wait(each(0s, 5s))
     tab.click("It's a different wall")
     expect listed()[0] == brick and tab.value("Room on the other") == "Pantry"
@@ -146,7 +142,7 @@ test "a confirmation covers a wall only with the name and size that were shown" 
       (WallDetails { ..kitchen_wall, name: "Range wall", back_room: "Hall" }, true),
     )
 
-    _ = olga.send(Server.walls.change(id, Edit.of(kitchen_wall, changed)))
+    change_wall(id, wall => { wall = changed })
     expect is_covered != (olga.send(adding) fails e and e.code == unconfirmed_wall)
     expect listed().has(shelf_wall) == is_covered
   })

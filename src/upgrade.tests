@@ -10,11 +10,10 @@ import test_tabs { BrowserTab, css }
 import server/scenarios { kill, start, wait }
 import ../share/details { JobPlan, NoteDetails, WallDetails }
 import ./account { signed_in }
-import ./farmhouse { kitchen_wall, owner, shelf }
+import ./farmhouse { between, change_wall, owner, shelf }
 import ./handovers
 import ./hazards
 import ./jobs { Job }
-import ./look_alikes { between, change_wall }
 import ./main { play_on }
 import ./notes { Note }
 import ./people { id_of }
@@ -150,8 +149,7 @@ test "an earlier release's walls between the same rooms stay listed, and each na
       expect tab.texts(css(".other-walls a")) == [other] and tab.is_visible("Briefed.")
     }
 
-    brick = Edit.of(kitchen_wall, WallDetails { ..kitchen_wall, construction: "Brick" })
-    expect owner().send(Server.walls.change(job("Jam shelf").wall_id, brick)) succeeds
+    expect change_wall(job("Jam shelf").wall_id, wall => { wall.construction = "Brick" }) succeeds
   })
 }
 
@@ -237,12 +235,6 @@ fn id_of_wall(wall: WallDetails) -> Text {
   listed.first_where(it => it.details.name == wall.name)?.id else panic("no wall")
 }
 
-fn raised(wall: WallDetails) -> WallDetails {
-  var higher = copy wall
-  higher.size.height = 2500
-  higher
-}
-
 test "an earlier release's look-alike walls stay as they were, link each other and can be corrected" {
   set_time_limit(120s)
   play_on_data(alike_0, alike_1, alike_end, () => {
@@ -253,14 +245,14 @@ test "an earlier release's look-alike walls stay as they were, link each other a
     tab = olga.open_tab("/jobs/{olga.send(Server.jobs.post(second, shelf))}")
     expect tab.texts(css(".other-walls a")) == ["Tom's wall"]
 
-    for wall in [party_wall, stud_wall, straight_wall, curly_wall] {
-      change_wall(id_of_wall(wall), raised(wall))
+    for listed in [party_wall, stud_wall, straight_wall, curly_wall] {
+      change_wall(id_of_wall(listed), wall => { wall.size.height = 2500 })
     }
 
-    change_wall(second, WallDetails { ..curly_wall, name: "Landing wall" })
+    change_wall(second, wall => { wall.name = "Landing wall" })
     kill()
     start([])
-    change_wall(first, straight_wall)
+    change_wall(first, wall => { wall = straight_wall })
     expect farmhouse.add_wall(between("Toms wall", "Hall", "Snug")) fails e
       and e.message == "Another wall already has that name."
   })
@@ -270,21 +262,24 @@ test "an earlier release's look-alikes can be told apart, but no change brings i
   set_time_limit(120s)
   play_on_data(alike_0, alike_1, alike_end, () => {
     (stud, second) = (id_of_wall(stud_wall), id_of_wall(curly_wall))
-    expect change_wall(stud, WallDetails { ..stud_wall, name: "Toms wall" }) fails e
+    expect change_wall(stud, wall => { wall.name = "Toms wall" }) fails e
       and e.message == "Another wall already has that name."
-    expect change_wall(stud, between("Stud wall", "Bedroom2", "Bedroom 2")) fails e
-      and e.message.starts_with("A room can't change sides")
-    expect change_wall(stud, between("Stud wall", "Bedroom 2", "Bedroom 2")) fails e
-      and e.message.starts_with("Give the two sides different names")
-    change_wall(stud, between("Stud wall", "Bedroom 2", "Bedroom 3"))
-    change_wall(stud, raised(between("Stud wall", "Bedroom 2", "Bedroom 3")))
-    expect change_wall(stud, stud_wall) fails e and e.message.starts_with("Give the two sides")
+    expect change_wall(stud, wall => {
+      wall = between("Stud wall", "Bedroom2", "Bedroom 2")
+    }) fails e and e.message.starts_with("A room can't change sides")
 
-    expect change_wall(second, WallDetails { ..curly_wall, name: "Tom's wall" }) fails e
+    expect change_wall(stud, wall => { wall.back_room = "Bedroom 2" }) fails e
+      and e.message.starts_with("Give the two sides different names")
+    change_wall(stud, wall => { wall.back_room = "Bedroom 3" })
+    change_wall(stud, wall => { wall.size.height = 2500 })
+    expect change_wall(stud, wall => { wall = stud_wall }) fails e
+      and e.message.starts_with("Give the two sides")
+
+    expect change_wall(second, wall => { wall.name = "Tom's wall" }) fails e
       and e.message == "Another wall already has that name."
-    change_wall(second, WallDetails { ..curly_wall, name: "Toms Wall" })
-    change_wall(second, WallDetails { ..curly_wall, name: "Landing wall" })
-    expect change_wall(second, curly_wall) fails e
+    change_wall(second, wall => { wall.name = "Toms Wall" })
+    change_wall(second, wall => { wall.name = "Landing wall" })
+    expect change_wall(second, wall => { wall = curly_wall }) fails e
       and e.message == "Another wall already has that name."
   })
 }

@@ -3,7 +3,8 @@ import server/scenarios { anonymous, kill, start }
 import ../share/details { Name }
 import ./account { joined }
 import ./farmhouse {
-  acknowledge_all, add_wall, cold_feed, drawn, kitchen_wall, owner, shelf, shelf_behind_pipe,
+  acknowledge_all, add_wall, between, change_wall, cold_feed, drawn, kitchen_wall, log_lines, owner,
+  shelf, shelf_behind_pipe,
 }
 import ./jobs
 import ./main { play }
@@ -84,10 +85,6 @@ test "an owner adds a wall, after typing its width in meters by mistake" with te
   })
 }
 
-fn resizing(width: geometry.WallLength, height: geometry.WallLength) -> Edit<WallDetails> {
-  Edit.of(kitchen_wall, WallDetails { ..kitchen_wall, size: WallSize { width, height } })
-}
-
 test "correcting a wall's width keeps each measurement from its own corner, and ends briefings"
     with test_tabs {
   play(() => {
@@ -123,8 +120,7 @@ test "a wall's thickness is optional, and giving or clearing it is a change of s
     tab.click("Save")
     expect tab.is_visible("4,000 × 2,400 mm, 150 mm thick")
       and site.hazards()[0].standing is :lapsed
-    expect site.carl.send(Server.log.page(none)).lines[0].deed
-      == "changed “Sink wall”, which is 4000 × 2400 mm, 150 mm thick"
+    expect log_lines()[0] == "Owner changed “Sink wall”, which is 4000 × 2400 mm, 150 mm thick"
 
     acknowledge_all(site.carl, site.job_id)
     tab.click("Change")
@@ -137,37 +133,30 @@ test "a wall's thickness is optional, and giving or clearing it is a change of s
 test "a wall can't shrink past a note or a job, swap its rooms, or be removed from under them" {
   play(() => {
     (id, olga) = (shelf_behind_pipe().wall_id, owner())
-    expect olga.send(Server.walls.change(id, resizing(4000, 1499))) fails e
+    expect change_wall(id, wall => { wall.size.height = 1499 }) fails e
       and e.message == "At that size, the note “Cold feed” would be off the wall."
-    expect olga.send(Server.walls.change(id, resizing(2999, 2400))) fails e
+    expect change_wall(id, wall => { wall.size.width = 2999 }) fails e
       and e.message == "At that size, the job “Jam shelf” would be off the wall."
-    swapped = WallDetails { ..kitchen_wall, front_room: "pantry", back_room: "Hall" }
-    expect olga.send(Server.walls.change(id, Edit.of(kitchen_wall, swapped))) fails e
+    expect change_wall(id, wall => { wall = between("Sink wall", "pantry", "Hall") }) fails e
       and e.message.starts_with("A room can't change sides")
     expect olga.send(Server.walls.remove(Seen.of(Wall { id, details: kitchen_wall }))) fails e
       and e.message == "This wall has notes or jobs, so it stays in the record."
   })
 }
 
-fn rename_rooms(id: Str, front_room: Name, back_room: Name) {
-  saved = owner().send(Server.walls.one(id)).details
-  renamed = WallDetails { ..saved, front_room, back_room }
-  _ = owner().send(Server.walls.change(id, Edit.of(saved, renamed)))
-}
-
 test "a room can't change sides by way of other names, but may have its old name back" {
   play(() => {
     id = shelf_behind_pipe().wall_id
-    rename_rooms(id, "X", "Y")
-    rename_rooms(id, "Scullery", "Larder")
+    change_wall(id, wall => { wall = between("Sink wall", "X", "Y") })
+    change_wall(id, wall => { wall = between("Sink wall", "Scullery", "Larder") })
     kill()
     start([])
     for (front, back) in [("Pantry", "Kitchen"), (" PANTRY", "Larder"), ("Scullery", "x")] {
-      expect rename_rooms(id, front, back) fails e
+      expect change_wall(id, wall => { wall = between("Sink wall", front, back) }) fails e
         and e.message.starts_with("A room can't change sides")
     }
 
-    rename_rooms(id, "Kitchen", "Pantry")
+    change_wall(id, wall => { wall = between("Sink wall", "Kitchen", "Pantry") })
     expect owner().send(Server.walls.one(id)).details == kitchen_wall
   })
 }
@@ -175,21 +164,16 @@ test "a room can't change sides by way of other names, but may have its old name
 test "a name that's pasted with a no-break space is still the same name" {
   play(() => {
     id = add_wall(WallDetails { ..kitchen_wall, front_room: "Back kitchen" })
-    expect rename_rooms(id, "Hall", "Back\u{a0}kitchen") fails e
-      and e.message.starts_with("A room can't change sides")
+    expect change_wall(id, wall => {
+      wall = between("Sink wall", "Hall", "Back\u{a0}kitchen")
+    }) fails e and e.message.starts_with("A room can't change sides")
+
     expect add_wall(WallDetails { ..kitchen_wall, name: "Sink\u{a0}wall" }) fails e
       and e.message == "Another wall already has that name."
   })
 }
 
-fn rename(id: Str, name: Name) {
-  saved = owner().send(Server.walls.one(id)).details
-  _ = owner().send(Server.walls.change(id, Edit.of(saved, WallDetails { ..saved, name })))
-}
-
-fn in_the_snug(name: Name) -> WallDetails {
-  WallDetails { ..kitchen_wall, name, front_room: "Hall", back_room: "Snug" }
-}
+fn in_the_snug(name: Name) -> WallDetails { between(name, "Hall", "Snug") }
 
 fn now_called(name: Str) -> Text {
   "The wall that's now called “{name}” used to have that name. Choose another, so that nobody mixes them up."
@@ -198,19 +182,23 @@ fn now_called(name: Str) -> Text {
 test "a wall can't take a name that another has had, but may take back its own" {
   play(() => {
     sink = add_wall()
-    rename(sink, "Range wall")
+    change_wall(sink, wall => { wall.name = "Range wall" })
     expect add_wall(in_the_snug("sink  wall")) fails e and e.message == now_called("Range wall")
     other = add_wall(in_the_snug("Door wall"))
-    expect rename(other, "Sink wall") fails e and e.message == now_called("Range wall")
+    expect change_wall(other, wall => { wall.name = "Sink wall" }) fails e
+      and e.message == now_called("Range wall")
     kill()
     start([])
-    expect rename(other, "Sink wall") fails e and e.message == now_called("Range wall")
+    expect change_wall(other, wall => { wall.name = "Sink wall" }) fails e
+      and e.message == now_called("Range wall")
 
-    rename(sink, "Sink wall")
-    expect rename(other, "Range wall") fails e and e.message == now_called("Sink wall")
-    rename(sink, "Pier")
+    change_wall(sink, wall => { wall.name = "Sink wall" })
+    expect change_wall(other, wall => { wall.name = "Range wall" }) fails e
+      and e.message == now_called("Sink wall")
+    change_wall(sink, wall => { wall.name = "Pier" })
     for name in ["Sink wall", "Range wall"] {
-      expect rename(other, name) fails e and e.message == now_called("Pier")
+      expect change_wall(other, wall => { wall.name = name }) fails e
+        and e.message == now_called("Pier")
     }
   })
 }
@@ -218,7 +206,7 @@ test "a wall can't take a name that another has had, but may take back its own" 
 test "a removed wall's names are free again" {
   play(() => {
     id = add_wall(in_the_snug("Spare"))
-    rename(id, "Extra")
+    change_wall(id, wall => { wall.name = "Extra" })
     owner().send(Server.walls.remove(Seen.of(Wall { id, details: in_the_snug("Extra") })))
     name: Name = each("Spare", "Extra")
     expect owner().send(Server.walls.one(add_wall(in_the_snug(name)))).details.name == name
@@ -245,7 +233,7 @@ test "a retired note isn't brought back to a wall that has shrunk past it" {
   play(() => {
     site = shelf_behind_pipe()
     farmhouse.retire(site.pia, site.note_id)
-    _ = owner().send(Server.walls.change(site.wall_id, resizing(4000, 1499)))
+    change_wall(site.wall_id, wall => { wall.size.height = 1499 })
     expect farmhouse.restore(site.pia, site.note_id) fails e and e.message.contains("runs off")
   })
 }
@@ -254,7 +242,8 @@ test "only an owner changes or removes a wall" with test_tabs {
   play(() => {
     (id, pia) = (add_wall(), joined("pia"))
     expect not pia.open_tab("/walls/{id}").is_visible("Change")
-    expect pia.send(Server.walls.change(id, resizing(3000, 2400))) fails e and e.kind is :forbidden
+    thickening = Edit.of(kitchen_wall, farmhouse.thick_wall)
+    expect pia.send(Server.walls.change(id, thickening)) fails e and e.kind is :forbidden
     expect pia.send(Server.walls.remove(Seen.of(Wall { id, details: kitchen_wall }))) fails e
       and e.kind is :forbidden
 
