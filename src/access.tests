@@ -80,20 +80,15 @@ fn do_some_work(user: TestClient, wall_id: Str) {
   farmhouse.restore(user, note_id)
 
   hook = JobPlan { title: "Hook", area: farmhouse.box(:back, 0, 0, 10, 10) }
-  user.send(Server.jobs.finish(user.send(Server.jobs.post(wall_id, hook)), Seen.of(hook)))
-  user.send(
-    Server.jobs.cancel(user.send(Server.jobs.post(wall_id, hook)), Seen.of(hook), Seen.of(0))
-  )
+  farmhouse.finish(user, user.send(Server.jobs.post(wall_id, hook)))
+  farmhouse.cancel(user, user.send(Server.jobs.post(wall_id, hook)))
   for corner in Corner.all {
-    job_id = user.send(Server.jobs.post(wall_id, hook))
-    var moved = JobPlan {
-      ..shelf,
-      day: if corner.is_top { time.Date.parse("2030-01-01") } else { none },
-      hole: if corner.is_right { 50 } else { none },
-    }
-
-    moved.area.corner = corner
-    _ = user.send(Server.jobs.change(job_id, Edit.of(hook, moved)))
+    farmhouse.change_job(user, user.send(Server.jobs.post(wall_id, hook)), plan => {
+      plan = shelf
+      plan.area.corner = corner
+      if corner.is_top { plan.day = time.Date.parse("2030-01-01") }
+      if corner.is_right { plan.hole = 50 }
+    })
   }
 
   // A second wall is confirmed as it's added, and again as it comes back from another room.

@@ -1,19 +1,15 @@
 // Canceling a job that changes while the question is open.
-import calls { Edit, Seen }
 import test_tabs { BrowserTab, css }
 import time
 import server/scenarios { wait }
 import ./account { joined }
-import ./farmhouse { Site, deep_shelf, job_by_deep_pipe, log_lines, owner }
+import ./farmhouse { Site, change_job, job_by_deep_pipe, log_lines, owner, reaching_shelf }
 import ./handovers
-import ./jobs
 import ./main { play }
 import ./notes
 import ./people { id_of }
 
 with scenarios, test_tabs
-
-const shelf = deep_shelf(100)
 
 fn expect_stopped(site: Site, tab: BrowserTab) {
   earlier = log_lines()
@@ -30,7 +26,7 @@ fn expect_stopped(site: Site, tab: BrowserTab) {
 test "a handover stops an owner's cancel, shown yet or not, even if the job has come back" {
   set_time_limit(120s)
   play(() => {
-    (site, eli) = (job_by_deep_pipe(shelf), joined("eli"))
+    (site, eli) = (job_by_deep_pipe(reaching_shelf), joined("eli"))
     tab = site.open_as(owner())
     tab.click("Cancel job")
     expect tab.is_visible("It's carl's job.")
@@ -44,10 +40,11 @@ test "a handover stops an owner's cancel, shown yet or not, even if the job has 
 test "of a cancel and a handover at the same time, just the first is saved" {
   set_time_limit(120s)
   play(() => {
-    (site, _, olga) = (job_by_deep_pipe(shelf), joined("eli"), owner())
+    (site, _, olga) = (job_by_deep_pipe(reaching_shelf), joined("eli"), owner())
     to_eli = Server.handovers.hand_over(site.job_id, site.seen(), id_of(olga, "eli"))
+    cancellation = farmhouse.canceling(olga, site.job_id)
     replies = farmhouse.race(2, i => match i {
-      0 => olga.post_call(Server.jobs.cancel(site.job_id, Seen.of(shelf), Seen.of(0)))
+      0 => olga.post_call(cancellation)
       else => site.carl.post_call(to_eli)
     })
 
@@ -72,19 +69,14 @@ fn make(change: Change, site: Site, eli: scenarios.TestClient, count: Int) {
     (copy eli, "carl")
   }
 
-  saved = site.seen().value.plan
-  var plan = copy saved
   match change {
     :hand_over => site.hand_over(worker, to: other)
-    :retitle => plan.title = "Shelf {count}"
-    :move => plan.area.across = 2701 + count
-    :reschedule => plan.day = time.Date.parse("2027-03-1{count}")
+    :retitle => change_job(worker, site.job_id, plan => { plan.title = "Shelf {count}" })
+    :move => change_job(worker, site.job_id, plan => { plan.area.across = 2701 + count })
+    :reschedule =>
+      change_job(worker, site.job_id, plan => { plan.day = time.Date.parse("2027-03-1{count}") })
     :acknowledge => farmhouse.acknowledge_all(worker, site.job_id)
     :record_note => _ = site.pia.send(Server.notes.add(site.wall_id, farmhouse.cold_feed))
-  }
-
-  if plan != saved {
-    _ = worker.send(Server.jobs.change(site.job_id, Edit.of(saved, plan)))
   }
 }
 
@@ -95,7 +87,7 @@ test "a job is canceled just if its worker and plan haven't changed since the qu
 ) {
   set_time_limit(120s)
   play(() => {
-    (site, eli) = (job_by_deep_pipe(shelf), joined("eli"))
+    (site, eli) = (job_by_deep_pipe(reaching_shelf), joined("eli"))
     tab = site.open_as(owner())
     if is_handed_over_first { site.hand_over(site.carl, to: "eli") }
     wait(5s)

@@ -1,18 +1,14 @@
 // Leaving a form before it's saved, and coming back to it.
-import calls { Edit }
 import test_tabs { BrowserTab, css }
 import server/scenarios { wait }
 import ../share/depths { Depth }
-import ../share/details { JobPlan, NoteDetails, WallDetails }
+import ../share/details { NoteDetails }
 import ../share/geometry { Rect }
-import ./farmhouse { Site, box, deep_pipe, deep_shelf, job_by_deep_pipe, owner, thick_wall }
-import ./jobs
+import ./farmhouse { Site, box, deep_pipe, job_by_deep_pipe, owner, reaching_shelf, thick_wall }
 import ./main { play }
 import ./notes
 
 with scenarios, test_tabs
-
-const shelf = deep_shelf(100)
 
 type Way = reload | back
 
@@ -33,7 +29,7 @@ fn saved_notes(site: Site) -> List<NoteDetails> {
 test "a job's figures come back with a corner that was chosen after them" {
   set_time_limit(120s)
   play(() => {
-    site = job_by_deep_pipe(shelf)
+    site = job_by_deep_pipe(reaching_shelf)
     tab = site.open_as(site.carl)
     tab.click("Change")
     tab.type("From the left in mm", "900")
@@ -52,7 +48,7 @@ test "a job's figures come back with a corner that was chosen after them" {
 test "a note's figure comes back with a corner that was chosen after it" {
   set_time_limit(120s)
   play(() => {
-    site = job_by_deep_pipe(shelf)
+    site = job_by_deep_pipe(reaching_shelf)
     tab = site.pia.open_tab("/notes/{site.note_id}/edit")
     tab.type("From the left in mm", "2950")
     tab.type("Measuring from", "Bottom right")
@@ -68,7 +64,7 @@ test "a note's figure comes back with a corner that was chosen after it" {
 test "a new note comes back with its depth, or with half of it" {
   set_time_limit(120s)
   play(() => {
-    site = job_by_deep_pipe(shelf)
+    site = job_by_deep_pipe(reaching_shelf)
     tab = site.pia.open_tab("/walls/{site.wall_id}/notes/new")
     typed: List<(Text, Text)> = [
       ("What is it?", "Cold feed"),
@@ -105,7 +101,7 @@ test "a new note comes back with its depth, or with half of it" {
 test "a changed note comes back with its depth cleared, and is saved with none" {
   set_time_limit(120s)
   play(() => {
-    site = job_by_deep_pipe(shelf)
+    site = job_by_deep_pipe(reaching_shelf)
     tab = site.pia.open_tab("/notes/{site.note_id}/edit")
     typed = [
       ("What is it?", "Old feed"),
@@ -208,7 +204,7 @@ test "a form comes back as it was left, in whatever order it was filled in" (
 ) {
   set_time_limit(120s)
   play(() => {
-    (tab, controls) = (form.open(job_by_deep_pipe(shelf)), form.controls())
+    (tab, controls) = (form.open(job_by_deep_pipe(reaching_shelf)), form.controls())
     for step in steps {
       match step {
         :enter(at, entry) => {
@@ -227,7 +223,7 @@ test "each form comes back with every control changed, and Cancel forgets it all
   set_time_limit(120s)
   play(() => {
     form = each(Form.all)
-    tab = form.open(job_by_deep_pipe(shelf))
+    tab = form.open(job_by_deep_pipe(reaching_shelf))
     (address, fresh) = (tab.address(), form.contents(tab))
     form.fill_in(tab)
     for way in Way.all { form.expect_kept(tab, way) }
@@ -242,7 +238,7 @@ test "a form that has added something opens blank the next time" {
   set_time_limit(120s)
   play(() => {
     form = each(Form.new_note, Form.new_job, Form.new_wall)
-    tab = form.open(job_by_deep_pipe(shelf))
+    tab = form.open(job_by_deep_pipe(reaching_shelf))
     (address, fresh) = (tab.address(), form.contents(tab))
     form.fill_in(tab)
     if form is :new_note {
@@ -262,7 +258,7 @@ test "a rectangle that was dragged out comes back" {
   set_time_limit(120s)
   play(() => {
     form = each(Form.changed_job, Form.new_note)
-    tab = form.open(job_by_deep_pipe(shelf))
+    tab = form.open(job_by_deep_pipe(reaching_shelf))
     tab.point_at(css(".sketchpad"), 400.0, 600.0)
     tab.pointer_down()
     tab.point_at(css(".sketchpad"), 2000.0, 1200.0)
@@ -275,13 +271,9 @@ test "a rectangle that was dragged out comes back" {
 // Changes a part of the record that the next test doesn't type in.
 fn change_on_another_device(site: Site, form: Form) {
   if form is :changed_job {
-    var plan = copy shelf
-    plan.area.corner = :bottom_right
-    _ = site.carl.send(Server.jobs.change(site.job_id, Edit.of(shelf, plan)))
+    site.change_job(plan => { plan.area.corner = :bottom_right })
   } else if form is :changed_note {
-    var note = copy deep_pipe
-    note.place.corner = :bottom_right
-    _ = site.pia.send(Server.notes.change(site.note_id, Edit.of(deep_pipe, note)))
+    site.change_note(note => { note.place.corner = :bottom_right })
   } else {
     farmhouse.change_wall(site.wall_id, wall => { wall.size.height = 2500 })
   }
@@ -293,8 +285,10 @@ const started_afresh =
 test "a form whose record has changed meanwhile starts wholly afresh, and says so" {
   set_time_limit(120s)
   play(() => {
-    (site, form) =
-      (job_by_deep_pipe(shelf), each(Form.changed_job, Form.changed_note, Form.changed_wall))
+    (site, form) = (
+      job_by_deep_pipe(reaching_shelf),
+      each(Form.changed_job, Form.changed_note, Form.changed_wall),
+    )
     tab = form.open(site)
     tab.type("Width in mm", "4321")
     if each(Way.all) is :back {

@@ -1,5 +1,5 @@
 // The house that the scenes work on.
-import calls { Edit, Seen }
+import calls { Edit, ExportCall, Seen }
 import tasks
 import test_tabs { BrowserTab, css }
 import server/scenarios { Reply, TestClient, wait }
@@ -10,7 +10,7 @@ import ./account { joined, signed_in }
 import ./go_aheads
 import ./handovers { Assignment }
 import ./hazards { Hazard }
-import ./jobs { Status }
+import ./jobs { Job, Status }
 import ./log
 import ./notes
 import ./people { id_of }
@@ -72,7 +72,7 @@ pub fn add_wall(details: WallDetails = kitchen_wall) -> Text {
   olga.send(Server.walls.add(details, olga.send(Server.walls.list())))
 }
 
-// The owner edits the wall as it's now saved.
+// Each of the `change_` helpers edits what's now saved, and fails if the server refuses that.
 pub fn change_wall(id: Str, make_edit: fn(edit WallDetails)) {
   olga = owner()
   saved = olga.send(Server.walls.one(id)).details
@@ -87,6 +87,14 @@ pub fn log_lines() -> List<Text> {
   owner().send(Server.log.page(none)).lines.map(line => "{line.person} {line.deed}")
 }
 
+pub fn change_note(client: TestClient, id: Str, make_edit: fn(edit NoteDetails)) {
+  saved = client.send(Server.notes.in_context(id)).note.details
+  var changed = copy saved
+  make_edit(edit changed)
+  answer = client.send(Server.notes.change(id, Edit.of(saved, changed)))
+  expect answer == changed
+}
+
 pub fn retire(client: TestClient, note_id: Str, reason: Name = "Taken out") {
   seen = Seen.of(client.send(Server.notes.in_context(note_id)).note.revision)
   client.send(Server.notes.retire(note_id, seen, reason))
@@ -97,10 +105,33 @@ pub fn restore(client: TestClient, note_id: Str) {
   client.send(Server.notes.restore(note_id, seen))
 }
 
-pub fn status_of(client: TestClient, job_id: Str) -> Status {
-  (client.send(Server.jobs.list()).first_where(job => job.id == job_id)
-    else panic("not listed")).status
+pub fn job_of(client: TestClient, id: Str) -> Job {
+  client.send(Server.jobs.list()).first_where(job => job.id == id) else panic("not listed")
 }
+
+pub fn status_of(client: TestClient, job_id: Str) -> Status { job_of(client, job_id).status }
+
+pub fn change_job(client: TestClient, id: Str, make_edit: fn(edit JobPlan)) {
+  saved = job_of(client, id).plan
+  var changed = copy saved
+  make_edit(edit changed)
+  answer = client.send(Server.jobs.change(id, Edit.of(saved, changed)))
+  expect answer == changed
+}
+
+// The call that would mark the job done as it is now. A race makes its calls before it starts.
+pub fn finishing(client: TestClient, job_id: Str) -> ExportCall<()> {
+  Server.jobs.finish(job_id, Seen.of(job_of(client, job_id).plan))
+}
+
+pub fn canceling(client: TestClient, job_id: Str) -> ExportCall<()> {
+  seen = client.send(Server.hazards.for_job(job_id)).assignment
+  Server.jobs.cancel(job_id, Seen.of(seen.plan), Seen.of(seen.turn))
+}
+
+pub fn finish(client: TestClient, job_id: Str) { client.send(finishing(client, job_id)) }
+
+pub fn cancel(client: TestClient, job_id: Str) { client.send(canceling(client, job_id)) }
 
 pub fn acknowledge_all(client: TestClient, job_id: Str) {
   for hazard in client.send(Server.hazards.for_job(job_id)).hazards {
@@ -138,6 +169,9 @@ pub fn deep_shelf(hole: Hole?) -> JobPlan {
   JobPlan { title: "Shelf", area: box(:back, 2700, 1200, 400, 50), margin: 150, hole }
 }
 
+pub const reaching_shelf = deep_shelf(100)
+pub const shallow_shelf = deep_shelf(50)  // Its hole stops 48 mm short of that pipe.
+
 // Pia has recorded the deep pipe, and Carl has posted this job.
 pub fn job_by_deep_pipe(plan: JobPlan, wall: WallDetails = thick_wall) -> Site {
   (pia, carl, wall_id) = (joined("pia"), joined("carl"), add_wall(wall))
@@ -150,6 +184,14 @@ pub fn Site.open_as(self, client: TestClient) -> BrowserTab { client.open_tab("/
 
 pub fn Site.status(self) -> Status { status_of(@carl, @job_id) }
 
+// Carl changes his job.
+pub fn Site.change_job(self, make_edit: fn(edit JobPlan)) { change_job(@carl, @job_id, make_edit) }
+
+// Pia changes her note.
+pub fn Site.change_note(self, make_edit: fn(edit NoteDetails)) {
+  change_note(@pia, @note_id, make_edit)
+}
+
 pub fn Site.hazards(self) -> List<Hazard> { @carl.send(Server.hazards.for_job(@job_id)).hazards }
 
 // Gives a go-ahead for the nearest note.
@@ -161,7 +203,7 @@ pub fn Site.withdraw(self, person: TestClient, position: Int) {
   person.send(Server.go_aheads.withdraw(@job_id, position))
 }
 
-pub fn Site.worker(self) -> Text { @pia.send(Server.hazards.for_job(@job_id)).job.worker }
+pub fn Site.worker(self) -> Text { job_of(@pia, @job_id).worker }
 
 pub fn Site.seen(self) -> Seen<Assignment> {
   Seen.of(@pia.send(Server.hazards.for_job(@job_id)).assignment)

@@ -1,17 +1,16 @@
-import calls { Edit, Seen }
 import test_tabs { BrowserTab, css }
 import server/scenarios { TestClient, becomes_true, wait }
 import ../share/details { JobPlan, NoteDetails }
 import ./account { joined }
-import ./farmhouse { acknowledge_all, deep_shelf, job_by_deep_pipe, owner }
+import ./farmhouse {
+  acknowledge_all, cancel, deep_shelf, job_by_deep_pipe, owner, reaching_shelf, shallow_shelf,
+}
 import ./jobs
 import ./main { play }
 import ./notes
 import ./people { set_disabled_by_name }
 
 with scenarios, test_tabs
-
-const shelf = deep_shelf(100)
 
 fn give_in(tab: BrowserTab, reason: Str, title: Str = "Hot feed") {
   tab.type("Reason to drill at {title}", reason)
@@ -25,7 +24,7 @@ const in_path = "In the drill's path"
 test "a job's page says who can give a go-ahead, and offers it only to them" {
   set_time_limit(120s)
   play(() => {
-    site = job_by_deep_pipe(shelf)
+    site = job_by_deep_pipe(reaching_shelf)
     people = [
       (copy site.carl, false),
       (joined("eli"), false),
@@ -45,7 +44,7 @@ test "a job's page says who can give a go-ahead, and offers it only to them" {
       expect tab.is_visible("Withdraw the go-ahead for Hot feed") == may_withdraw
     }
 
-    own = site.pia.open_tab("/jobs/{site.pia.send(Server.jobs.post(site.wall_id, shelf))}")
+    own = site.pia.open_tab("/jobs/{site.pia.send(Server.jobs.post(site.wall_id, reaching_shelf))}")
     expect go_ahead_lines(own) == [in_path, "Needs a go-ahead from an owner."]
     expect not own.is_visible("Give a go-ahead for Hot feed")
   })
@@ -54,8 +53,8 @@ test "a job's page says who can give a go-ahead, and offers it only to them" {
 test "a disabled author isn't named as someone who can give a go-ahead, until she's enabled" {
   set_time_limit(120s)
   play(() => {
-    site = job_by_deep_pipe(deep_shelf(50))
-    _ = site.carl.send(Server.jobs.change(site.job_id, Edit.of(deep_shelf(50), shelf)))
+    site = job_by_deep_pipe(shallow_shelf)
+    site.change_job(plan => { plan.hole = 100 })
     acknowledge_all(site.carl, site.job_id)
     tab = site.open_as(site.carl)
     expect go_ahead_lines(tab) == [in_path, "Needs a go-ahead from pia or an owner."]
@@ -70,7 +69,7 @@ test "a disabled author isn't named as someone who can give a go-ahead, until sh
 test "a go-ahead takes a reason of up to 80 characters, and is saved once if its reply is lost" {
   set_time_limit(120s)
   play(() => {
-    site = job_by_deep_pipe(shelf)
+    site = job_by_deep_pipe(reaching_shelf)
     tab = site.open_as(site.pia)
     for reason in [" ", "é".repeat(81)] {
       give_in(tab, reason)
@@ -94,18 +93,17 @@ test "a go-ahead takes a reason of up to 80 characters, and is saved once if its
 test "a hole that's deepened while someone is looking stops their go-ahead, shown yet or not" {
   set_time_limit(120s)
   play(() => {
-    site = job_by_deep_pipe(shelf)
+    site = job_by_deep_pipe(reaching_shelf)
     tab = site.open_as(site.pia)
     tab.type("Reason to drill at Hot feed", "Water off first")
-    deepening = Server.jobs.change(site.job_id, Edit.of(shelf, deep_shelf(120)))
     if each(false, true) {
-      _ = site.carl.send(deepening)
+      site.change_job(plan => { plan.hole = 120 })
       expect becomes_true(15s, () => tab.is_visible("Within reach of a hole of 120 mm."))
       tab.click("Give a go-ahead for Hot feed")
     } else {
       tab.set_network(:late_request(2s))
       tab.click("Give a go-ahead for Hot feed")
-      _ = site.carl.send(deepening)
+      site.change_job(plan => { plan.hole = 120 })
     }
 
     wait(10s)
@@ -117,7 +115,7 @@ test "a hole that's deepened while someone is looking stops their go-ahead, show
 test "someone whose go-ahead comes second is told that their condition wasn't saved" {
   set_time_limit(120s)
   play(() => {
-    site = job_by_deep_pipe(shelf)
+    site = job_by_deep_pipe(reaching_shelf)
     tab = site.open_as(site.pia)
     tab.set_network(each(:late_request(2s), :late_request(100ms)))
     give_in(tab, "Water off first")
@@ -153,7 +151,7 @@ test "a job that lacks only a go-ahead says so on every screen, and isn't green"
 test "a briefed job's verdict has each go-ahead's condition, until one is withdrawn" {
   set_time_limit(120s)
   play(() => {
-    site = job_by_deep_pipe(shelf)
+    site = job_by_deep_pipe(reaching_shelf)
     lights = NoteDetails { ..farmhouse.deep_pipe, kind: :cable, title: "Lights" }
     _ = site.pia.send(Server.notes.add(site.wall_id, lights))
     acknowledge_all(site.carl, site.job_id)
@@ -185,11 +183,12 @@ fn requests_for(person: TestClient) -> List<Text> {
 test "each person's first screen lists the go-aheads that are waiting which they could give" {
   set_time_limit(120s)
   play(() => {
-    site = job_by_deep_pipe(shelf)
-    _ = site.pia.send(Server.jobs.post(site.wall_id, JobPlan { ..shelf, title: "Bracket" }))
-    _ = site.carl.send(Server.jobs.post(site.wall_id, deep_shelf(50)))
-    canceled = site.carl.send(Server.jobs.post(site.wall_id, shelf))
-    site.carl.send(Server.jobs.cancel(canceled, Seen.of(shelf), Seen.of(0)))
+    site = job_by_deep_pipe(reaching_shelf)
+    bracket = JobPlan { ..reaching_shelf, title: "Bracket" }
+    _ = site.pia.send(Server.jobs.post(site.wall_id, bracket))
+    _ = site.carl.send(Server.jobs.post(site.wall_id, shallow_shelf))
+    canceled = site.carl.send(Server.jobs.post(site.wall_id, reaching_shelf))
+    cancel(site.carl, canceled)
 
     carls: List<Text> = ["Shelf, at Hot feed", "carl · Sink wall"]
     pias: List<Text> = ["Bracket, at Hot feed", "pia · Sink wall"]

@@ -1,19 +1,15 @@
-import calls { Edit }
 import server/scenarios
 import ../share/details { JobPlan, NoteDetails }
 import ./account { joined }
 import ./farmhouse {
-  Site, acknowledge_all, box, brief, change_wall, deep_shelf, job_by_deep_pipe, log_lines, owner,
-  race,
+  Site, acknowledge_all, box, brief, cancel, change_wall, deep_shelf, finish, job_by_deep_pipe,
+  log_lines, owner, race, reaching_shelf,
 }
 import ./jobs
 import ./notes
 import ./main { play }
-import ./hazards
 
 with scenarios
-
-const shelf = deep_shelf(100)
 
 // The pipe's standing go-ahead.
 fn standing(site: Site) -> Text? {
@@ -23,7 +19,7 @@ fn standing(site: Site) -> Text? {
 
 test "only a note's author or an owner gives or withdraws a go-ahead, and each is logged" {
   play(() => {
-    (site, eli) = (job_by_deep_pipe(shelf), joined("eli"))
+    (site, eli) = (job_by_deep_pipe(reaching_shelf), joined("eli"))
     for other in [copy site.carl, copy eli] {
       expect site.give(other) fails e and e.kind is :forbidden
     }
@@ -52,14 +48,14 @@ test "only a note's author or an owner gives or withdraws a go-ahead, and each i
 
 test "a tradesperson gives no go-ahead for her own job, even at her own note, but an owner may" {
   play(() => {
-    carls = job_by_deep_pipe(shelf)
-    pias = Site { ..carls, job_id: carls.pia.send(Server.jobs.post(carls.wall_id, shelf)) }
+    carls = job_by_deep_pipe(reaching_shelf)
+    pias = Site { ..carls, job_id: carls.pia.send(Server.jobs.post(carls.wall_id, reaching_shelf)) }
     refusal = "You can't give or withdraw a go-ahead for your own job."
     expect pias.give(pias.pia) fails e and e.message == refusal
     pias.give(owner())
     expect pias.withdraw(pias.pia, 0) fails e and e.message == refusal
 
-    olgas = Site { ..carls, job_id: owner().send(Server.jobs.post(carls.wall_id, shelf)) }
+    olgas = Site { ..carls, job_id: owner().send(Server.jobs.post(carls.wall_id, reaching_shelf)) }
     olgas.give(owner())
     expect standing(olgas) == "Owner: Water off first" and standing(carls) is none
   })
@@ -67,10 +63,10 @@ test "a tradesperson gives no go-ahead for her own job, even at her own note, bu
 
 test "a go-ahead for a job as it no longer stands saves nothing" {
   play(() => {
-    site = job_by_deep_pipe(shelf)
+    site = job_by_deep_pipe(reaching_shelf)
     late =
       Server.go_aheads.give(site.job_id, Seen.of(site.hazards()[0].occasion), "Water off first")
-    _ = site.carl.send(Server.jobs.change(site.job_id, Edit.of(shelf, deep_shelf(120))))
+    site.change_job(plan => { plan.hole = 120 })
     expect site.pia.send(late) fails e and e.code == "changed_elsewhere"
     expect standing(site) is none and log_lines()[0] == "carl changed the job “Shelf”"
   })
@@ -79,7 +75,7 @@ test "a go-ahead for a job as it no longer stands saves nothing" {
 test "a pipe that's 1 mm from the area, or out of reach, takes no go-ahead" {
   play(() => {
     site = job_by_deep_pipe(
-      each(JobPlan { ..shelf, area: box(:back, 2577, 1200, 400, 50) }, deep_shelf(87))
+      each(JobPlan { ..reaching_shelf, area: box(:back, 2577, 1200, 400, 50) }, deep_shelf(87))
     )
     expect site.hazards()[0].permission is :not_needed
     expect site.give(owner()) fails e and e.message.contains("isn't in the drill's path")
@@ -88,10 +84,10 @@ test "a pipe that's 1 mm from the area, or out of reach, takes no go-ahead" {
 
 test "a closed job takes no go-ahead, and none of its own is withdrawn" {
   play(() => {
-    site = job_by_deep_pipe(shelf)
+    site = job_by_deep_pipe(reaching_shelf)
     is_given = each(false, true)
     if is_given { site.give(site.pia) }
-    site.carl.send(Server.jobs.cancel(site.job_id, Seen.of(shelf), Seen.of(0)))
+    cancel(site.carl, site.job_id)
     expect site.give(owner()) fails e and e.message == "That job has been canceled."
     if is_given {
       expect site.withdraw(owner(), 0) fails e and e.message == "That job has been canceled."
@@ -101,11 +97,11 @@ test "a closed job takes no go-ahead, and none of its own is withdrawn" {
 
 test "a late withdrawal leaves a newer go-ahead standing" {
   play(() => {
-    site = job_by_deep_pipe(shelf)
+    site = job_by_deep_pipe(reaching_shelf)
     site.give(site.pia)
     site.withdraw(site.pia, 0)
     site.give(site.pia)
-    _ = site.carl.send(Server.jobs.change(site.job_id, Edit.of(shelf, deep_shelf(120))))
+    site.change_job(plan => { plan.hole = 120 })
     site.give(owner(), reason: "Pipe drained")
     expect site.withdraw(owner(), 0) fails e and e.message.contains("already been withdrawn")
     expect site.withdraw(owner(), 1) fails e and e.message.contains("already lapsed")
@@ -120,7 +116,7 @@ test "a late withdrawal leaves a newer go-ahead standing" {
 test "of two go-aheads at once, one stands and the other's giver is told" {
   set_time_limit(120s)
   play(() => {
-    site = job_by_deep_pipe(shelf)
+    site = job_by_deep_pipe(reaching_shelf)
     (givers, seen) = ([copy site.pia, owner()], Seen.of(site.hazards()[0].occasion))
     replies = race(2, i => givers[i].post_call(Server.go_aheads.give(site.job_id, seen, "{i}")))
     first = if replies[0].status() == 200 { 0 } else { 1 }
@@ -147,18 +143,16 @@ test "a job needs both the acknowledgement and the go-ahead, in either order" {
     expect site.status() is :briefed
     site.withdraw(owner(), 0)
     expect site.status() is :needs_go_ahead and site.hazards()[0].standing is :acknowledged
-    plan = site.carl.send(Server.hazards.for_job(site.job_id)).job.plan
-    expect site.carl.send(Server.jobs.finish(site.job_id, Seen.of(plan))) fails e
+    expect finish(site.carl, site.job_id) fails e
       and e.message == "A pipe or cable in the drill's path needs a go-ahead."
   })
 }
 
 test "a go-ahead outlasts a new title, but lapses for good with the wall's thickness" {
   play(() => {
-    site = job_by_deep_pipe(shelf)
+    site = job_by_deep_pipe(reaching_shelf)
     brief(site.carl, site.job_id)
-    retitling = Edit.of(shelf, JobPlan { ..shelf, title: "Spice rack" })
-    _ = site.carl.send(Server.jobs.change(site.job_id, retitling))
+    site.change_job(plan => { plan.title = "Spice rack" })
     expect site.status() is :briefed
 
     change_wall(site.wall_id, wall => { wall.size.thickness = 200 })
@@ -183,12 +177,11 @@ test "a wall with no thickness leaves a pipe from its other side in the path of 
 
 test "a pipe or a cable that touches the area needs a go-ahead, and a weak spot doesn't" {
   play(() => {
-    touching = JobPlan { ..shelf, area: box(:back, 2578, 1200, 400, 50) }
+    touching = JobPlan { ..reaching_shelf, area: box(:back, 2578, 1200, 400, 50) }
     (site, eli) = (job_by_deep_pipe(touching), joined("eli"))
     acknowledge_all(site.carl, site.job_id)
     expect site.status() is :needs_go_ahead
-    clear = JobPlan { ..shelf, area: box(:back, 2577, 1200, 400, 50) }
-    _ = site.carl.send(Server.jobs.change(site.job_id, Edit.of(touching, clear)))
+    site.change_job(plan => { plan.area.across = 2577 })
     acknowledge_all(site.carl, site.job_id)
     expect site.status() is :briefed
 
@@ -215,10 +208,11 @@ test "a pipe or a cable that touches the area needs a go-ahead, and a weak spot 
 test "a job that races a withdrawal is marked done only if it gets there first" {
   set_time_limit(120s)
   play(() => {
-    site = job_by_deep_pipe(shelf)
+    site = job_by_deep_pipe(reaching_shelf)
     brief(site.carl, site.job_id)
+    marking_done = farmhouse.finishing(site.carl, site.job_id)
     replies = race(2, i => match i {
-      0 => site.carl.post_call(Server.jobs.finish(site.job_id, Seen.of(shelf)))
+      0 => site.carl.post_call(marking_done)
       else => site.pia.post_call(Server.go_aheads.withdraw(site.job_id, 0))
     })
 

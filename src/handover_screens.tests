@@ -1,15 +1,14 @@
-import calls { Edit, Seen }
 import test_tabs { BrowserTab, css }
 import server/scenarios { becomes_true, kill, start, wait }
 import ./account { joined }
-import ./farmhouse { acknowledge_all, deep_shelf, job_by_deep_pipe, owner }
+import ./farmhouse {
+  acknowledge_all, cancel, change_job, finish, job_by_deep_pipe, owner, shallow_shelf,
+}
 import ./jobs
 import ./main { play }
 import ./people { set_disabled_by_name }
 
 with scenarios, test_tabs
-
-const shelf = deep_shelf(50)
 
 fn listed_handovers(tab: BrowserTab) -> List<Text> { tab.texts(css(".handovers :is(p, small)")) }
 
@@ -21,7 +20,7 @@ fn choose(tab: BrowserTab, name: Str) {
 test "a job that's handed over is the new worker's on every screen, and he finishes it" {
   set_time_limit(120s)
   play(() => {
-    (site, eli) = (job_by_deep_pipe(shelf), joined("eli"))
+    (site, eli) = (job_by_deep_pipe(shallow_shelf), joined("eli"))
     carls = site.open_as(site.carl)
     figures = carls.texts(css("h1, .caption, .stack > h2"))
     expect carls.texts(css("nav .badge")) == ["1"]
@@ -65,7 +64,7 @@ fn offered(tab: BrowserTab) -> List<Text> { tab.texts(css("dialog option")) }
 test "only its worker and owners are offered a handover, to the others who can sign in" {
   set_time_limit(120s)
   play(() => {
-    (site, _) = (job_by_deep_pipe(shelf), joined("eli"))
+    (site, _) = (job_by_deep_pipe(shallow_shelf), joined("eli"))
     owner().send(Server.people.invite("tom", "tom@example.com", :tradesperson))
     expect not site.open_as(site.pia).is_visible("Hand over")
     (tab, office) = (site.open_as(site.carl), site.open_as(owner()))
@@ -90,7 +89,8 @@ test "only its worker and owners are offered a handover, to the others who can s
 test "an owner who is alone is told that there's nobody to hand a job to" {
   set_time_limit(120s)
   play(() => {
-    tab = owner().open_tab("/jobs/{owner().send(Server.jobs.post(farmhouse.add_wall(), shelf))}")
+    tab = owner()
+      .open_tab("/jobs/{owner().send(Server.jobs.post(farmhouse.add_wall(), shallow_shelf))}")
     tab.click("Hand over")
     expect offered(tab) == ["Nobody else can sign in"] and tab.is_disabled("Hand it over")
   })
@@ -99,7 +99,7 @@ test "an owner who is alone is told that there's nobody to hand a job to" {
 test "a handover while an owner is looking stops hers, shown yet or not" {
   set_time_limit(120s)
   play(() => {
-    (site, _) = (job_by_deep_pipe(shelf), joined("eli"))
+    (site, _) = (job_by_deep_pipe(shallow_shelf), joined("eli"))
     tab = site.open_as(owner())
     choose(tab, "pia")
     if each(false, true) {
@@ -125,7 +125,7 @@ test "a handover while an owner is looking stops hers, shown yet or not" {
 test "a job's page lists each handover, newest first, after a restart" {
   set_time_limit(120s)
   play(() => {
-    (site, _) = (job_by_deep_pipe(shelf), joined("eli"))
+    (site, _) = (job_by_deep_pipe(shallow_shelf), joined("eli"))
     expect not site.open_as(site.pia).is_visible("Handovers")
     set_disabled_by_name("carl", true)
     site.hand_over(owner(), to: "eli")
@@ -149,10 +149,10 @@ fn signatures(tab: BrowserTab, list: Str) -> List<Text> {
 test "a closed job doesn't put an earlier worker's acknowledgement in the new one's name" {
   set_time_limit(120s)
   play(() => {
-    (site, _) = (job_by_deep_pipe(shelf), joined("eli"))
+    (site, _) = (job_by_deep_pipe(shallow_shelf), joined("eli"))
     acknowledge_all(site.carl, site.job_id)
     site.hand_over(site.carl, to: "eli")
-    owner().send(Server.jobs.cancel(site.job_id, Seen.of(shelf), Seen.of(1)))
+    cancel(owner(), site.job_id)
     tab = site.open_as(site.pia)
     expect tab.texts(css("main h2")) == ["What its workers acknowledged", "Handovers"]
     expect signatures(tab, ".record") == ["Acknowledged by carl, Mar 1, 2027, 9:00 AM"]
@@ -162,14 +162,14 @@ test "a closed job doesn't put an earlier worker's acknowledgement in the new on
 test "a closed job keeps each worker's acknowledgements, and the go-ahead that a handover ended" {
   set_time_limit(120s)
   play(() => {
-    (site, eli, deep) = (job_by_deep_pipe(shelf), joined("eli"), deep_shelf(100))
+    (site, eli) = (job_by_deep_pipe(shallow_shelf), joined("eli"))
     acknowledge_all(site.carl, site.job_id)
     site.hand_over(site.carl, to: "eli")
-    _ = eli.send(Server.jobs.change(site.job_id, Edit.of(shelf, deep)))
+    change_job(eli, site.job_id, plan => { plan.hole = 100 })
     farmhouse.brief(eli, site.job_id)
     site.hand_over(eli, to: "pia")
     farmhouse.brief(site.pia, site.job_id)
-    site.pia.send(Server.jobs.finish(site.job_id, Seen.of(deep)))
+    finish(site.pia, site.job_id)
 
     (tab, time) = (site.open_as(site.carl), "Mar 1, 2027, 9:00 AM")
     expect signatures(tab, ".record") == ["Acknowledged by pia, {time}"]

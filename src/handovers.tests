@@ -1,8 +1,10 @@
-import calls { Edit }
 import time
-import server/scenarios { TestClient, wait }
+import server/scenarios { wait }
 import ./account { joined }
-import ./farmhouse { acknowledge_all, deep_shelf, job_by_deep_pipe, log_lines, owner, race }
+import ./farmhouse {
+  acknowledge_all, cancel, change_job, finish, job_by_deep_pipe, log_lines, owner, race,
+  reaching_shelf, shallow_shelf,
+}
 import ./go_aheads
 import ./jobs
 import ./main { play }
@@ -11,43 +13,36 @@ import ./hazards
 
 with scenarios
 
-const shelf = deep_shelf(50)
-
 test "a job that's handed over is the new worker's to change, until he hands it back" {
   play(() => {
-    (site, eli) = (job_by_deep_pipe(shelf), joined("eli"))
+    (site, eli) = (job_by_deep_pipe(shallow_shelf), joined("eli"))
     earlier = log_lines()
     site.hand_over(site.carl, to: "eli")
     expect log_lines() == ["carl handed “Shelf” over from carl to eli"] + earlier
     expect site.carl.send(Server.jobs.mine()).is_empty()
     expect eli.send(Server.jobs.mine()).map(job => (copy job.id, copy job.plan))
-      == [(site.job_id, shelf)]
+      == [(site.job_id, shallow_shelf)]
 
-    var moved = copy shelf
-    moved.area.across = 500
-    moving = Server.jobs.change(site.job_id, Edit.of(shelf, moved))
     acknowledging = Server.hazards.acknowledge(site.job_id, Seen.of(site.hazards()[0].stamp))
-    expect site.carl.send(moving) fails e and e.kind is :forbidden
+    expect site.change_job(plan => { plan.area.across = 500 }) fails e and e.kind is :forbidden
     expect site.carl.send(acknowledging) fails e and e.kind is :forbidden
-    expect site.carl.send(Server.jobs.cancel(site.job_id, Seen.of(shelf), Seen.of(1))) fails e
-      and e.kind is :forbidden
-    expect site.carl.send(Server.jobs.finish(site.job_id, Seen.of(shelf))) fails e
-      and e.kind is :forbidden
+    expect cancel(site.carl, site.job_id) fails e and e.kind is :forbidden
+    expect finish(site.carl, site.job_id) fails e and e.kind is :forbidden
     for name in ["pia", "carl"] {
       expect site.hand_over(site.carl, to: name) fails e and e.kind is :forbidden
     }
 
-    _ = eli.send(moving)
+    change_job(eli, site.job_id, plan => { plan.area.across = 500 })
     site.hand_over(eli, to: "carl")
-    moving_back = Server.jobs.change(site.job_id, Edit.of(moved, shelf))
-    expect eli.send(moving_back) fails e and e.kind is :forbidden
-    expect site.carl.send(moving_back) == shelf
+    expect change_job(eli, site.job_id, plan => { plan = shallow_shelf }) fails e
+      and e.kind is :forbidden
+    expect site.change_job(plan => { plan = shallow_shelf }) succeeds
   })
 }
 
 test "a job keeps a day that has gone by when it's handed over" {
   play(() => {
-    late = JobPlan { ..shelf, day: time.Date.parse("2027-03-01") }
+    late = JobPlan { ..shallow_shelf, day: time.Date.parse("2027-03-01") }
     site = job_by_deep_pipe(late)
     wait(72h)
     site.hand_over(owner(), to: "pia")
@@ -57,7 +52,7 @@ test "a job keeps a day that has gone by when it's handed over" {
 
 test "a job isn't handed to its worker or to someone who can't sign in, or once it's closed" {
   play(() => {
-    (site, _) = (job_by_deep_pipe(shelf), joined("eli"))
+    (site, _) = (job_by_deep_pipe(shallow_shelf), joined("eli"))
     set_disabled_by_name("eli", true)
     owner().send(Server.people.invite("tom", "tom@example.com", :tradesperson))
     earlier = log_lines()
@@ -74,12 +69,7 @@ test "a job isn't handed to its worker or to someone who can't sign in, or once 
     expect log_lines() == earlier and site.worker() == "carl"
 
     acknowledge_all(site.carl, site.job_id)
-    site.carl.send(
-      each(
-        Server.jobs.cancel(site.job_id, Seen.of(shelf), Seen.of(0)),
-        Server.jobs.finish(site.job_id, Seen.of(shelf)),
-      )
-    )
+    if each(false, true) { cancel(site.carl, site.job_id) } else { finish(site.carl, site.job_id) }
     for person in [copy site.carl, owner()] {
       expect site.hand_over(person, to: "pia") fails e and e.kind is :forbidden
     }
@@ -90,14 +80,11 @@ type Meanwhile = handed_on | handed_on_and_back | renamed
 
 test "a handover saves nothing if the worker or the plan has changed since it was shown" {
   play(() => {
-    (site, eli) = (job_by_deep_pipe(shelf), joined("eli"))
+    (site, eli) = (job_by_deep_pipe(shallow_shelf), joined("eli"))
     stale = Server.handovers.hand_over(site.job_id, site.seen(), id_of(owner(), "pia"))
     meanwhile = each(Meanwhile.all)
     if meanwhile is :renamed {
-      _ = site.carl.send(Server.jobs.change(site.job_id, Edit.of(shelf, JobPlan {
-        ..shelf,
-        title: "Rail",
-      })))
+      site.change_job(plan => { plan.title = "Rail" })
     } else {
       site.hand_over(site.carl, to: "eli")
       if meanwhile is :handed_on_and_back { site.hand_over(eli, to: "carl") }
@@ -112,7 +99,7 @@ test "a handover saves nothing if the worker or the plan has changed since it wa
 
 test "a handover ends the briefing and the go-aheads, and handing it back revives neither" {
   play(() => {
-    (site, eli) = (job_by_deep_pipe(deep_shelf(100)), joined("eli"))
+    (site, eli) = (job_by_deep_pipe(reaching_shelf), joined("eli"))
     for (worker, name, next) in [
       (copy site.carl, "eli", copy eli),
       (copy eli, "carl", copy site.carl),
@@ -124,15 +111,14 @@ test "a handover ends the briefing and the go-aheads, and handing it back revive
       site.hand_over(worker, to: name)
       expect site.status() is :not_briefed
       expect site.hazards()[0].standing is :unread and site.hazards()[0].permission is :waiting
-      expect next.send(Server.jobs.finish(site.job_id, Seen.of(deep_shelf(100)))) fails e
-        and e.message.contains("you haven't acknowledged")
+      expect finish(next, site.job_id) fails e and e.message.contains("you haven't acknowledged")
     }
   })
 }
 
 test "a note's author who is handed the job can't drill on her own go-ahead" {
   play(() => {
-    site = job_by_deep_pipe(deep_shelf(100))
+    site = job_by_deep_pipe(reaching_shelf)
     site.give(site.pia)
     site.hand_over(site.carl, to: "pia")
     acknowledge_all(site.pia, site.job_id)
@@ -151,15 +137,16 @@ test "a note's author who is handed the job can't drill on her own go-ahead" {
 test "of two handovers and a finish at the same time, just one is saved" {
   set_time_limit(120s)
   play(() => {
-    (site, _, olga) = (job_by_deep_pipe(shelf), joined("eli"), owner())
+    (site, _, olga) = (job_by_deep_pipe(shallow_shelf), joined("eli"), owner())
     acknowledge_all(site.carl, site.job_id)
     to_eli = Server.handovers.hand_over(site.job_id, site.seen(), id_of(olga, "eli"))
     to_pia = Server.handovers.hand_over(site.job_id, site.seen(), id_of(olga, "pia"))
     earlier = log_lines()
+    marking_done = farmhouse.finishing(site.carl, site.job_id)
     replies = race(3, i => match i {
       0 => site.carl.post_call(to_eli)
       1 => olga.post_call(to_pia)
-      else => site.carl.post_call(Server.jobs.finish(site.job_id, Seen.of(shelf)))
+      else => site.carl.post_call(marking_done)
     })
 
     winner = replies.find_where(reply => reply.status() == 200) else panic("one is saved")

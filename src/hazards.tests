@@ -2,8 +2,8 @@ import calls { Edit }
 import server/scenarios { kill, start }
 import ../share/details { JobPlan, NoteDetails }
 import ./farmhouse {
-  acknowledge_all, box, brief, cold_feed, log_lines, owner, race, shelf, shelf_behind_pipe,
-  status_of,
+  acknowledge_all, box, brief, cancel, cold_feed, finish, log_lines, owner, race, shelf,
+  shelf_behind_pipe, status_of,
 }
 import ./main { play }
 
@@ -17,7 +17,7 @@ test "acknowledging every hazard briefs a job, through a restart, and only that 
     kill()
     start([])
     expect site.status() is :briefed and status_of(site.carl, second_job) is :not_briefed
-    site.carl.send(Server.jobs.finish(site.job_id, Seen.of(shelf)))
+    finish(site.carl, site.job_id)
   })
 }
 
@@ -37,11 +37,10 @@ test "a changed note has to be read again, but one that's saved as it was doesn'
     site = shelf_behind_pipe()
     old_stamp = site.hazards()[0].stamp
     brief(site.carl, site.job_id)
-    _ = site.pia.send(Server.notes.change(site.note_id, Edit.of(cold_feed, cold_feed)))
+    site.change_note(note => { note = cold_feed })
     expect site.status() is :briefed
 
-    gas = NoteDetails { ..cold_feed, remarks: "It's gas!" }
-    _ = site.pia.send(Server.notes.change(site.note_id, Edit.of(cold_feed, gas)))
+    site.change_note(note => { note.remarks = "It's gas!" })
     expect site.carl.send(Server.hazards.acknowledge(site.job_id, Seen.of(old_stamp))) fails e
       and e.code == "changed_elsewhere"
     expect site.status() is :not_briefed and site.hazards()[0].standing is :lapsed
@@ -71,7 +70,7 @@ test "moving a job or changing its margin ends its briefing, but renaming it doe
       (JobPlan { ..shelf, area: box(:back, 2210, 1200, 800, 100) }, jobs.Status.not_briefed),
     )
 
-    _ = site.carl.send(Server.jobs.change(site.job_id, Edit.of(shelf, changed)))
+    site.change_job(plan => { plan = changed })
     expect site.status() == expected
   })
 }
@@ -91,7 +90,7 @@ test "a note that's changed or added while the worker acknowledges is never take
     expect replies[1].status() == 200 and replies[2].status() == 200
     sent = site.carl.send(Server.hazards.for_job(site.job_id))
     expect sent.job.status is :not_briefed
-    site.carl.send(Server.jobs.cancel(site.job_id, Seen.of(shelf), Seen.of(0)))
+    cancel(site.carl, site.job_id)
     record = site.carl.send(Server.hazards.for_job(site.job_id)).record
     (standings, titles) = (sent.hazards.map(it => it.standing), record.map(it => it.title))
     if replies[0].status() == 200 {
@@ -120,8 +119,9 @@ test "a job that races a new note is marked done only if it gets there first" {
   play(() => {
     site = shelf_behind_pipe()
     brief(site.carl, site.job_id)
+    marking_done = farmhouse.finishing(site.carl, site.job_id)
     replies = race(2, i => match i {
-      0 => site.carl.post_call(Server.jobs.finish(site.job_id, Seen.of(shelf)))
+      0 => site.carl.post_call(marking_done)
       else => site.pia.post_call(Server.notes.add(site.wall_id, cold_feed))
     })
 

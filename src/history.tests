@@ -1,9 +1,9 @@
-import calls { Edit, Seen }
 import test_tabs { BrowserTab, css }
 import server/scenarios { anonymous, kill, start, wait }
 import ./account { joined }
 import ./farmhouse {
-  Site, acknowledge_all, add_wall, box, change_wall, deep_pipe, deep_shelf, owner,
+  Site, acknowledge_all, add_wall, box, cancel, change_note, change_wall, deep_pipe, finish, owner,
+  reaching_shelf, shallow_shelf,
 }
 import ./hazards
 import ./jobs
@@ -35,9 +35,9 @@ test "a note's page lists each version, retirement and bringing back, newest fir
     id = pia.send(Server.notes.add(wall_id, hot_feed))
     _ = pia.send(Server.notes.add(wall_id, NoteDetails { ..corrected, title: "Another" }))
     wait(1h)
-    _ = pia.send(Server.notes.change(id, Edit.of(hot_feed, corrected)))
+    change_note(pia, id, note => { note = corrected })
     wait(1h)
-    _ = pia.send(Server.notes.change(id, Edit.of(corrected, corrected)))
+    change_note(pia, id, note => { note = corrected })
     farmhouse.retire(owner(), id, reason: "Capped off")
     wait(1h)
     farmhouse.restore(pia, id)
@@ -74,7 +74,7 @@ test "an earlier version is in no briefing" {
   play(() => {
     (wall_id, pia, carl) = (add_wall(), joined("pia"), joined("carl"))
     id = pia.send(Server.notes.add(wall_id, hot_feed))
-    _ = pia.send(Server.notes.change(id, Edit.of(hot_feed, corrected)))
+    change_note(pia, id, note => { note = corrected })
     farmhouse.retire(owner(), id)
     farmhouse.restore(pia, id)
     hook = JobPlan { title: "Hook", area: box(:front, 1000, 1200, 20, 50), margin: 100 }
@@ -100,7 +100,7 @@ test "a version keeps its own kind, title, corner and room, whatever happens to 
       wall.size.width = 4100
     })
 
-    _ = olga.send(Server.notes.change(id, Edit.of(lights, hot_feed)))
+    change_note(olga, id, note => { note = hot_feed })
     expect olga.open_tab("/notes/{id}").texts(css(".version p")) == [
       "Pipe: Hot feed",
       "22 mm wide and 2,400 mm high, 1,000 mm across and 0 mm up from the bottom left corner of the Scullery side",
@@ -113,12 +113,12 @@ test "a version keeps its own kind, title, corner and room, whatever happens to 
 
 // ## A closed job's record
 
-const carls_shelf = JobPlan { title: "Shelf", area: box(:back, 2700, 1200, 200, 50), margin: 150 }
+const narrow_shelf = JobPlan { title: "Shelf", area: box(:back, 2700, 1200, 200, 50), margin: 150 }
 
 fn acknowledged_pipe() -> Site {
   (wall_id, pia, carl) = (add_wall(), joined("pia"), joined("carl"))
   note_id = pia.send(Server.notes.add(wall_id, hot_feed))
-  job_id = carl.send(Server.jobs.post(wall_id, carls_shelf))
+  job_id = carl.send(Server.jobs.post(wall_id, narrow_shelf))
   acknowledge_all(carl, job_id)
   Site { pia, carl, wall_id, note_id, job_id }
 }
@@ -141,15 +141,12 @@ test "a closed job shows what was acknowledged, whatever then happens to the not
   set_time_limit(120s)
   play(() => {
     site = acknowledged_pipe()
-    seen = Seen.of(carls_shelf)
-    site.carl.send(
-      each(Server.jobs.finish(site.job_id, seen), Server.jobs.cancel(site.job_id, seen, Seen.of(0)))
-    )
+    if each(false, true) { finish(site.carl, site.job_id) } else { cancel(site.carl, site.job_id) }
     tab = site.pia.open_tab("/jobs/{site.job_id}")
     expect lines_in(tab, ".record") == as_first_shown
 
     wait(1h)
-    _ = site.pia.send(Server.notes.change(site.note_id, Edit.of(hot_feed, corrected)))
+    site.change_note(note => { note = corrected })
     change_wall(site.wall_id, wall => { wall.size.width = 4100 })
     since = as_first_shown
       + ["The note has changed since.", "The wall's size or rooms have changed since."]
@@ -157,7 +154,7 @@ test "a closed job shows what was acknowledged, whatever then happens to the not
     expect lines_in(tab, ".record") == since
 
     gas = NoteDetails { ..corrected, kind: :cable, title: "Ring main" }
-    _ = site.pia.send(Server.notes.change(site.note_id, Edit.of(corrected, gas)))
+    site.change_note(note => { note = gas })
     change_wall(site.wall_id, wall => { wall.back_room = "Larder" })
 
     kill()
@@ -173,13 +170,13 @@ test "a closed job tells a note that has been retired from one that has been cha
   set_time_limit(120s)
   play(() => {
     site = acknowledged_pipe()
-    site.carl.send(Server.jobs.finish(site.job_id, Seen.of(carls_shelf)))
+    finish(site.carl, site.job_id)
     tab = site.carl.open_tab("/jobs/{site.job_id}")
     farmhouse.retire(site.pia, site.note_id)
     expect warnings(tab) == ["The note has been retired since."]
     farmhouse.restore(site.pia, site.note_id)
     expect warnings(tab) == ["The note has been retired since, and brought back."]
-    _ = site.pia.send(Server.notes.change(site.note_id, Edit.of(hot_feed, corrected)))
+    site.change_note(note => { note = corrected })
     farmhouse.retire(site.pia, site.note_id)
     expect warnings(tab) == ["The note has changed since, and has been retired."]
   })
@@ -195,15 +192,14 @@ test "an acknowledgement that was given again is kept too, but is in no briefing
   play(() => {
     site = acknowledged_pipe()
     wait(1h)
-    _ = site.pia.send(Server.notes.change(site.note_id, Edit.of(hot_feed, corrected)))
-    lower = JobPlan { ..carls_shelf, area: box(:back, 2700, 900, 200, 50) }
-    _ = site.carl.send(Server.jobs.change(site.job_id, Edit.of(carls_shelf, lower)))
+    site.change_note(note => { note = corrected })
+    site.change_job(plan => { plan.area.up_or_down = 900 })
     briefing = Server.hazards.for_job(site.job_id)
     expect not site.carl.post_call(briefing).contains("15 mm copper")
     farmhouse.brief(site.carl, site.job_id)
     expect not site.carl.post_call(briefing).contains("15 mm copper")
 
-    site.carl.send(Server.jobs.finish(site.job_id, Seen.of(lower)))
+    finish(site.carl, site.job_id)
     tab = site.carl.open_tab("/jobs/{site.job_id}")
     expect lines_in(tab, ".record") == [
       "Hot feed",
@@ -223,12 +219,12 @@ test "an acknowledgement that was given again is kept too, but is in no briefing
 test "a closed job keeps each acknowledgement's depth, hole and reach, though they've all changed" {
   set_time_limit(120s)
   play(() => {
-    site = farmhouse.job_by_deep_pipe(deep_shelf(50))
+    site = farmhouse.job_by_deep_pipe(shallow_shelf)
     acknowledge_all(site.carl, site.job_id)
-    _ = site.carl.send(Server.jobs.change(site.job_id, Edit.of(deep_shelf(50), deep_shelf(140))))
+    site.change_job(plan => { plan.hole = 140 })
     change_wall(site.wall_id, wall => { wall.size.thickness = 200 })
     acknowledge_all(site.carl, site.job_id)
-    site.carl.send(Server.jobs.cancel(site.job_id, Seen.of(deep_shelf(140)), Seen.of(0)))
+    cancel(site.carl, site.job_id)
     change_wall(site.wall_id, wall => { wall.size.thickness = none })
 
     tab = site.open_as(site.pia)
@@ -242,16 +238,16 @@ test "a closed job keeps each acknowledgement's depth, hole and reach, though th
 test "a done job keeps its depths and go-aheads, whatever then happens to the note" {
   set_time_limit(120s)
   play(() => {
-    site = farmhouse.job_by_deep_pipe(deep_shelf(100))
+    site = farmhouse.job_by_deep_pipe(reaching_shelf)
     acknowledge_all(site.carl, site.job_id)
     site.give(site.pia, reason: "Water off first")
     wait(1h)
     site.withdraw(owner(), 0)
     wait(1h)
     site.give(owner(), reason: "Pipe drained")
-    site.carl.send(Server.jobs.finish(site.job_id, Seen.of(deep_shelf(100))))
+    finish(site.carl, site.job_id)
     shallower = NoteDetails { ..deep_pipe, title: "Gas", depth: Depth { start: 20, end: 42 } }
-    _ = site.pia.send(Server.notes.change(site.note_id, Edit.of(deep_pipe, shallower)))
+    site.change_note(note => { note = shallower })
     kill()
     start([])
 
@@ -278,11 +274,11 @@ test "a done job keeps its depths and go-aheads, whatever then happens to the no
 test "a canceled job tells a go-ahead that had lapsed from one that still stood" {
   set_time_limit(120s)
   play(() => {
-    site = farmhouse.job_by_deep_pipe(deep_shelf(100))
+    site = farmhouse.job_by_deep_pipe(reaching_shelf)
     site.give(site.pia)
     change_wall(site.wall_id, wall => { wall.size.thickness = 140 })
     site.give(site.pia)
-    owner().send(Server.jobs.cancel(site.job_id, Seen.of(deep_shelf(100)), Seen.of(0)))
+    cancel(owner(), site.job_id)
     change_wall(site.wall_id, wall => { wall.size.thickness = 150 })
     expect site.open_as(site.carl).texts(css(".past-go-aheads p:last-child"))
       == ["Still stood when the job closed.", "Had lapsed when the job closed."]

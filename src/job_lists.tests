@@ -1,8 +1,7 @@
-import calls { Seen }
 import test_tabs { css }
 import server/scenarios { becomes_true }
 import ../share/details { JobPlan, WallDetails }
-import ./farmhouse { Site, brief, add_wall, drawn, kitchen_wall, owner, shelf }
+import ./farmhouse { Site, add_wall, brief, cancel, drawn, kitchen_wall, owner, shelf }
 import ./jobs
 import ./main { play }
 
@@ -14,8 +13,7 @@ fn busy_site() -> Site {
   door_wall = add_wall(WallDetails { ..kitchen_wall, name: "Door wall" })
   _ = site.pia.send(Server.jobs.post(door_wall, JobPlan { ..shelf, title: "Radiator" }))
   hook = JobPlan { ..shelf, title: "Hook" }
-  hook_id = site.carl.send(Server.jobs.post(site.wall_id, hook))
-  site.carl.send(Server.jobs.cancel(hook_id, Seen.of(hook), Seen.of(0)))
+  cancel(site.carl, site.carl.send(Server.jobs.post(site.wall_id, hook)))
   site
 }
 

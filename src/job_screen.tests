@@ -1,8 +1,7 @@
-import calls { Edit }
 import test_tabs { css }
 import server/scenarios { becomes_true, consistently, wait }
 import ../share/details { JobPlan, NoteDetails }
-import ./farmhouse { brief, box, cold_feed, drawn, owner, shelf, shelf_behind_pipe }
+import ./farmhouse { brief, box, drawn, owner, shelf, shelf_behind_pipe }
 import ./jobs
 import ./main { play }
 import ./notes
@@ -114,8 +113,7 @@ test "a briefing in a hidden tab catches up when it's looked at again" {
     tab = site.carl.open_tab("/jobs/{site.job_id}")
     tab.hide()
     wait(1m)
-    gas = NoteDetails { ..cold_feed, remarks: "It's gas!" }
-    _ = site.pia.send(Server.notes.change(site.note_id, Edit.of(cold_feed, gas)))
+    site.change_note(note => { note.remarks = "It's gas!" })
     wait(1m)
     tab.show()
     expect becomes_true(
@@ -132,8 +130,7 @@ test "an acknowledgement that's overtaken by a change to the note is refused" {
     tab = site.carl.open_tab("/jobs/{site.job_id}")
     tab.set_network(:late_request(2s))
     tab.click("Acknowledge Cold feed")
-    gas = NoteDetails { ..cold_feed, remarks: "It's gas!" }
-    _ = site.pia.send(Server.notes.change(site.note_id, Edit.of(cold_feed, gas)))
+    site.change_note(note => { note.remarks = "It's gas!" })
     expect becomes_true(10s, () => tab.has_text(css("body"), "has changed since"))
     expect site.status() is :not_briefed
   })

@@ -1,6 +1,6 @@
-import server/scenarios { TestClient, wait }
+import server/scenarios { wait }
 import ./account { joined }
-import ./farmhouse { add_wall, box, cold_feed, owner, shelf, status_of }
+import ./farmhouse { add_wall, box, cancel, change_job, cold_feed, finish, owner, shelf, status_of }
 import ./main { play }
 import ./notes
 
@@ -14,8 +14,7 @@ test "a job stops being briefed when anyone adds a nearby note, and then can't b
       expect status_of(carl, id) is :briefed
       note_id = author.send(Server.notes.add(wall_id, cold_feed))
       expect status_of(carl, id) is :not_briefed
-      expect carl.send(Server.jobs.finish(id, Seen.of(shelf))) fails e
-        and e.message.contains("you haven't acknowledged")
+      expect finish(carl, id) fails e and e.message.contains("you haven't acknowledged")
       farmhouse.retire(author, note_id)
     }
   })
@@ -25,11 +24,10 @@ test "a job that's done stays as it is" {
   play(() => {
     (wall_id, carl) = (add_wall(), joined("carl"))
     id = carl.send(Server.jobs.post(wall_id, shelf))
-    carl.send(Server.jobs.finish(id, Seen.of(shelf)))
+    finish(carl, id)
     _ = carl.send(Server.notes.add(wall_id, cold_feed))
-    expect owner().send(Server.jobs.cancel(id, Seen.of(shelf), Seen.of(0))) fails e
-      and e.message == "That job has already been marked done."
-    expect carl.send(Server.jobs.change(id, Edit.of(shelf, JobPlan { ..shelf, margin: 0 }))) fails _
+    expect cancel(owner(), id) fails e and e.message == "That job has already been marked done."
+    expect change_job(carl, id, plan => { plan.margin = 0 }) fails _
     expect status_of(carl, id) is :done
   })
 }
@@ -38,17 +36,14 @@ test "only its worker changes or finishes a job, and an owner may also cancel it
   play(() => {
     (carl, pia) = (joined("carl"), joined("pia"))
     id = carl.send(Server.jobs.post(add_wall(), shelf))
-    narrowing = Server.jobs.change(id, Edit.of(shelf, JobPlan { ..shelf, margin: 0 }))
     for other in [copy pia, owner()] {
-      expect other.send(narrowing) fails e and e.kind is :forbidden
-      expect other.send(Server.jobs.finish(id, Seen.of(shelf))) fails e and e.kind is :forbidden
+      expect change_job(other, id, plan => { plan.margin = 0 }) fails e and e.kind is :forbidden
+      expect finish(other, id) fails e and e.kind is :forbidden
     }
 
-    expect pia.send(Server.jobs.cancel(id, Seen.of(shelf), Seen.of(0))) fails e
-      and e.kind is :forbidden
-    owner().send(Server.jobs.cancel(id, Seen.of(shelf), Seen.of(0)))
-    expect carl.send(Server.jobs.finish(id, Seen.of(shelf))) fails e
-      and e.message == "That job has been canceled."
+    expect cancel(pia, id) fails e and e.kind is :forbidden
+    cancel(owner(), id)
+    expect finish(carl, id) fails e and e.message == "That job has been canceled."
   })
 }
 
@@ -58,7 +53,7 @@ test "a job can't be put or moved off its wall" {
     too_high = JobPlan { ..shelf, area: box(:back, 0, 2301, 800, 100) }
     expect carl.send(Server.jobs.post(wall_id, too_high)) fails e and e.message.contains("runs off")
     id = carl.send(Server.jobs.post(wall_id, shelf))
-    expect carl.send(Server.jobs.change(id, Edit.of(shelf, too_high))) fails e
+    expect change_job(carl, id, plan => { plan = too_high }) fails e
       and e.message.contains("runs off")
   })
 }
@@ -71,10 +66,10 @@ test "a day that has passed can't be chosen, but a late job can be changed and i
     expect carl.send(Server.jobs.post(wall_id, past)) fails e
       and e.message == "That day has already passed."
     id = carl.send(Server.jobs.post(wall_id, today))
-    expect carl.send(Server.jobs.change(id, Edit.of(today, past))) fails _
+    expect change_job(carl, id, plan => { plan = past }) fails _
 
     wait(48h)
-    _ = carl.send(Server.jobs.change(id, Edit.of(today, JobPlan { ..today, title: "Late shelf" })))
+    change_job(carl, id, plan => { plan.title = "Late shelf" })
     _ = carl.send(Server.notes.add(wall_id, cold_feed))
     expect status_of(carl, id) is :not_briefed
   })
@@ -87,7 +82,7 @@ test "a day can be chosen until it has ended in the last time zone, at noon UTC"
     yesterday = JobPlan { ..shelf, day: time.Date.parse("2027-02-28") }
     wait(2h + 58m)
     id = olga.send(Server.jobs.post(wall_id, shelf))
-    _ = olga.send(Server.jobs.change(id, Edit.of(shelf, yesterday)))
+    change_job(olga, id, plan => { plan = yesterday })
     expect olga.send(Server.jobs.list()).map(job => job.plan) == [yesterday]
     wait(2m)
     expect olga.send(Server.jobs.post(wall_id, yesterday)) fails e

@@ -1,9 +1,6 @@
-import calls { Edit, Seen }
 import test_tabs { css }
 import server/scenarios
-import ../share/details { NoteDetails }
-import ./farmhouse { brief, add_wall, cold_feed, owner, shelf, shelf_behind_pipe }
-import ./jobs
+import ./farmhouse { add_wall, brief, cold_feed, finish, owner, shelf, shelf_behind_pipe }
 import ./main { play }
 import ./notes
 
@@ -13,12 +10,11 @@ test "the log says who did what, and leaves out what changed nothing" {
   play(() => {
     site = shelf_behind_pipe()
     for title in ["Cold feed", "Gas"] {
-      renamed = NoteDetails { ..cold_feed, title }
-      _ = site.pia.send(Server.notes.change(site.note_id, Edit.of(cold_feed, renamed)))
+      site.change_note(note => { note.title = title })
     }
 
     for _ in 0..2 { brief(site.carl, site.job_id) }
-    site.carl.send(Server.jobs.finish(site.job_id, Seen.of(shelf)))
+    finish(site.carl, site.job_id)
     farmhouse.retire(owner(), site.note_id)
     expect site.pia.open_tab("/log").texts(css(".log p")) == [
       "Owner retired “Gas”: Taken out",

@@ -1,24 +1,18 @@
 // What changing a job's day does to its briefing.
-import calls { Edit, Seen }
 import test_tabs { BrowserTab, css }
 import time
 import server/scenarios { becomes_true, kill, start, wait }
 import ../share/details { JobPlan }
-import ./farmhouse { Site, acknowledge_all, deep_shelf, job_by_deep_pipe }
-import ./jobs
+import ./farmhouse { Site, acknowledge_all, finish, job_by_deep_pipe, reaching_shelf }
 import ./main { play }
 
 with scenarios, test_tabs
 
-const shelf = JobPlan { ..deep_shelf(100), day: time.Date.parse("2027-03-02") }
-
-fn plan_of(site: Site) -> JobPlan { site.carl.send(Server.jobs.mine())[0].plan }
+const tuesday_shelf = JobPlan { ..reaching_shelf, day: time.Date.parse("2027-03-02") }
 
 // A blank day clears it.
 fn move_to(site: Site, day: Str) {
-  saved = plan_of(site)
-  moved = JobPlan { ..saved, day: time.Date.parse(day) }
-  _ = site.carl.send(Server.jobs.change(site.job_id, Edit.of(saved, moved)))
+  site.change_job(plan => { plan.day = time.Date.parse(day) })
 }
 
 fn change_in(tab: BrowserTab, label: Str, text: Str) {
@@ -30,7 +24,7 @@ fn change_in(tab: BrowserTab, label: Str, text: Str) {
 test "a go-ahead lapses for good with its job's day, and the acknowledgement stands" {
   set_time_limit(120s)
   play(() => {
-    site = job_by_deep_pipe(shelf)
+    site = job_by_deep_pipe(tuesday_shelf)
     acknowledge_all(site.carl, site.job_id)
     site.give(site.pia, reason: "Water is off on Tuesday")
     tab = site.open_as(site.carl)
@@ -40,7 +34,7 @@ test "a go-ahead lapses for good with its job's day, and the acknowledgement sta
     change_in(tab, "Day (optional)", "2027-03-19")
     expect tab.is_visible("Needs a go-ahead.") and tab.is_visible("Acknowledged")
     expect tab.is_disabled("Mark done")
-    expect site.carl.send(Server.jobs.finish(site.job_id, Seen.of(plan_of(site)))) fails e
+    expect finish(site.carl, site.job_id) fails e
       and e.message == "A pipe or cable in the drill's path needs a go-ahead."
     expect site.pia.open_tab("/").texts(css(".requests a")) == ["Spice rack, at Hot feed"]
 
@@ -65,7 +59,7 @@ test "a go-ahead lapses for good with its job's day, and the acknowledgement sta
 
 test "the form warns that a new day ends a job's go-aheads" {
   play(() => {
-    site = job_by_deep_pipe(shelf)
+    site = job_by_deep_pipe(tuesday_shelf)
     tab = site.carl.open_tab("/jobs/{site.job_id}/edit")
     expect tab.has_text(css("hgroup"), "If you change, set or clear its day, its go-aheads lapse")
   })
@@ -74,7 +68,7 @@ test "the form warns that a new day ends a job's go-aheads" {
 test "a new day while someone is looking stops their go-ahead, shown yet or not" {
   set_time_limit(120s)
   play(() => {
-    site = job_by_deep_pipe(shelf)
+    site = job_by_deep_pipe(tuesday_shelf)
     tab = site.open_as(site.pia)
     tab.type("Reason to drill at Hot feed", "Water is off on Tuesday")
     if each(false, true) {
@@ -101,7 +95,7 @@ test "a new day while someone is looking stops their go-ahead, shown yet or not"
 
 test "a go-ahead lapses when the day is cleared or set, but not when it goes by" {
   play(() => {
-    site = job_by_deep_pipe(shelf)
+    site = job_by_deep_pipe(tuesday_shelf)
     acknowledge_all(site.carl, site.job_id)
     for day in ["", "2027-03-02"] {
       site.give(site.pia)
@@ -119,7 +113,7 @@ test "a go-ahead lapses when the day is cleared or set, but not when it goes by"
 test "a new day on another device doesn't stop an acknowledgement" {
   set_time_limit(120s)
   play(() => {
-    site = job_by_deep_pipe(shelf)
+    site = job_by_deep_pipe(tuesday_shelf)
     tab = site.open_as(site.carl)
     move_to(site, "2027-03-19")
     wait(each(0s, 5s))

@@ -1,11 +1,10 @@
-import calls { Edit }
 import test_tabs { BrowserTab, css }
 import server/scenarios { TestClient }
 import ../share/depths { Depth }
 import ../share/details { NoteDetails }
 import ../share/geometry
 import ./account { joined }
-import ./farmhouse { add_wall, change_wall, deep_pipe, owner, thick_wall }
+import ./farmhouse { add_wall, change_note, change_wall, deep_pipe, owner, thick_wall }
 import ./main { play }
 import ./notes
 
@@ -110,16 +109,12 @@ test "a note isn't changed to go deeper than its wall, or brought back to one th
     deeper = NoteDetails { ..deep_pipe, depth: Depth { start: 30, end: 151 } }
     for is_retired in [false, true] {
       if is_retired { farmhouse.retire(pia, id) }
-      expect pia.send(Server.notes.change(id, Edit.of(deep_pipe, deeper))) fails e
+      expect change_note(pia, id, note => { note = deeper }) fails e
         and e.message == "That goes deeper than the wall, which is 150 mm thick."
     }
 
     change_wall(wall_id, wall => { wall.size.thickness = 51 })
-    _ = pia.send(Server.notes.change(id, Edit.of(deep_pipe, NoteDetails {
-      ..deep_pipe,
-      remarks: "Cut",
-    })))
-
+    change_note(pia, id, note => { note.remarks = "Cut" })
     expect farmhouse.restore(pia, id) fails e
       and e.message == "That goes deeper than the wall, which is 51 mm thick."
   })

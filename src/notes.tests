@@ -1,7 +1,7 @@
 import tasks
 import server/scenarios { kill, start }
 import ./account { joined }
-import ./farmhouse { add_wall, box, cold_feed, kitchen_wall, owner }
+import ./farmhouse { add_wall, box, change_note, cold_feed, kitchen_wall, owner }
 import ./main { play }
 
 with scenarios
@@ -42,8 +42,7 @@ test "a note can't be put or moved off its wall" {
     reason = "That runs off the wall, which is 4000 mm wide and 2400 mm high."
     expect pia.send(Server.notes.add(wall_id, too_far)) fails e and e.message == reason
     id = pia.send(Server.notes.add(wall_id, cold_feed))
-    expect pia.send(Server.notes.change(id, Edit.of(cold_feed, too_far))) fails e
-      and e.message == reason
+    expect change_note(pia, id, note => { note = too_far }) fails e and e.message == reason
     expect pia.send(Server.notes.add("nowhere", cold_feed)) fails e and e.kind is :not_found
   })
 }
@@ -74,11 +73,7 @@ test "a note isn't retired or overwritten from a screen that's out of date" {
   play(() => {
     (wall_id, pia) = (add_wall(), joined("pia"))
     id = pia.send(Server.notes.add(wall_id, cold_feed))
-    _ = pia.send(Server.notes.change(id, Edit.of(cold_feed, NoteDetails {
-      ..cold_feed,
-      title: "Gas",
-    })))
-
+    change_note(pia, id, note => { note.title = "Gas" })
     expect owner().send(Server.notes.retire(id, Seen.of(1), "Drained")) fails e
       and e.code == "changed_elsewhere"
     late = Edit.of(cold_feed, NoteDetails { ..cold_feed, title: "Hot feed" })
@@ -98,7 +93,7 @@ test "everyone reads a changed note as it was sent, under its author's name" {
       remarks: "Live",
     }
 
-    _ = pia.send(Server.notes.change(id, Edit.of(cold_feed, ring_main)))
+    change_note(pia, id, note => { note = ring_main })
     farmhouse.retire(owner(), id)
     shown = joined("carl").send(Server.notes.in_context(id)).note
     expect shown.details == ring_main and shown.author == "pia"

@@ -1,10 +1,8 @@
 // How the screens are laid out on a phone. These run in Chromium.
-import calls { Seen }
 import test_tabs { BrowserTab, css }
 import server/scenarios
 import ../share/details { NoteDetails }
-import ./farmhouse { Site, box, deep_shelf, job_by_deep_pipe }
-import ./jobs
+import ./farmhouse { Site, box, finish, job_by_deep_pipe, shallow_shelf }
 import ./main { play }
 import ./notes
 
@@ -17,7 +15,7 @@ const lights = NoteDetails {
 }
 
 fn shelf_by_pipe_and_cable() -> Site {
-  site = job_by_deep_pipe(deep_shelf(50))
+  site = job_by_deep_pipe(shallow_shelf)
   _ = site.pia.send(Server.notes.add(site.wall_id, lights))
   site
 }
@@ -71,7 +69,7 @@ test "no range breaks across lines" {
     tab.resize(each(390, 320), 800)
     expect_whole_ranges(tab)
     farmhouse.brief(site.carl, site.job_id)
-    site.carl.send(Server.jobs.finish(site.job_id, Seen.of(deep_shelf(50))))
+    finish(site.carl, site.job_id)
     for address in [
       "/jobs/{site.job_id}",
       "/walls/{site.wall_id}",
@@ -93,7 +91,7 @@ fn expect_level_depths(tab: BrowserTab) {
 test "a note's two depth boxes are level, even while one has a message" {
   set_time_limit(120s)
   play(() => {
-    site = job_by_deep_pipe(deep_shelf(50))
+    site = job_by_deep_pipe(shallow_shelf)
     tab = site.pia.open_tab("/notes/{site.note_id}/edit")
     tab.resize(each(320, 390, 1200), 800)
     expect_level_depths(tab)

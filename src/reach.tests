@@ -2,7 +2,9 @@ import test_tabs { BrowserTab, css }
 import server/scenarios
 import ../share/depths { Hole }
 import ../share/details { JobPlan, NoteDetails }
-import ./farmhouse { box, change_wall, deep_pipe, deep_shelf, job_by_deep_pipe, kitchen_wall }
+import ./farmhouse {
+  box, change_wall, deep_pipe, deep_shelf, job_by_deep_pipe, kitchen_wall, shallow_shelf,
+}
 import ./main { play }
 import ./notes
 import ./jobs
@@ -18,7 +20,7 @@ fn from_kitchen(hole: Hole?) -> JobPlan {
 test "a pipe that's out of reach is still listed, and has to be acknowledged" {
   set_time_limit(120s)
   play(() => {
-    site = job_by_deep_pipe(deep_shelf(50))
+    site = job_by_deep_pipe(shallow_shelf)
     tab = site.open_as(site.carl)
     expect tab.texts(css(".gap")) == ["In the drilling area"]
     expect soundings(tab)
@@ -116,7 +118,7 @@ test "a section has both rooms, the hole and the notes within the margin, from t
   set_time_limit(120s)
   play(() => {
     (plan, rooms, pipe, label) = each(
-      (deep_shelf(50), ["Pantry", "Kitchen"], (98.0, 120.0), "1. Hot feed, 98–120 mm"),
+      (shallow_shelf, ["Pantry", "Kitchen"], (98.0, 120.0), "1. Hot feed, 98–120 mm"),
       (from_kitchen(50), ["Kitchen", "Pantry"], (30.0, 52.0), "1. Hot feed, 30–52 mm"),
     )
 

@@ -5,7 +5,7 @@ import server/scenarios { becomes_true, wait }
 import ../share/details { WallDetails, unconfirmed_wall }
 import ../share/geometry { WallSize }
 import ./farmhouse {
-  add_wall, between, change_wall, cold_feed, kitchen_wall, log_lines, owner, shelf,
+  add_wall, between, change_wall, cold_feed, finish, kitchen_wall, log_lines, owner, shelf,
 }
 import ./jobs
 import ./main { play }
@@ -193,7 +193,7 @@ test "an open job's briefing links the other walls between its rooms, and is bri
     tab.click("Sink wall")
     expect tab.texts(css("h1")) == ["Sink wall"] and tab.is_visible("Cold feed")
 
-    olga.send(Server.jobs.finish(job_id, Seen.of(shelf)))
+    finish(olga, job_id)
     tab.visit("/jobs/{job_id}")
     expect tab.is_visible("Done") and tab.count(css(".other-walls")) == 0
   })

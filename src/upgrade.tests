@@ -5,12 +5,12 @@
 //   two feeds for "Done shelf", and finished it.
 // - At 9:01 Pia changed the hot feed from 1,000 across to 1,200. The owner retired the rot, and Pia
 //   brought it back. The owner posted "Jam shelf" and was briefed, and posted "Hook" on the other.
-import calls { Edit, Seen }
+import calls { Seen }
 import test_tabs { BrowserTab, css }
 import server/scenarios { kill, start, wait }
-import ../share/details { JobPlan, NoteDetails, WallDetails }
+import ../share/details { WallDetails }
 import ./account { signed_in }
-import ./farmhouse { between, change_wall, owner, shelf }
+import ./farmhouse { between, cancel, change_job, change_note, change_wall, owner, shelf }
 import ./handovers
 import ./hazards
 import ./jobs { Job }
@@ -110,9 +110,7 @@ test "an earlier release's changed note has its present version, which later cha
 
     var later = List<Text>()
     for remarks in ["Lead", "Plastic"] {
-      saved = note("Hot feed")
-      change = Edit.of(saved.details, NoteDetails { ..saved.details, remarks })
-      _ = signed_in("pia").send(Server.notes.change(saved.id, change))
+      change_note(signed_in("pia"), note("Hot feed").id, details => { details.remarks = remarks })
       later = [early[0], "Mar 3, 2027, 10:00 AM", early[2], early[3], remarks] + later
     }
 
@@ -210,7 +208,7 @@ test "an earlier release's go-aheads stand, and its acknowledgements stay their 
     seen = Seen.of(olga.send(Server.hazards.for_job(jam.id)).assignment)
     olga.send(Server.handovers.hand_over(jam.id, seen, id_of(olga, "pia")))
     expect job("Jam shelf").status is :not_briefed
-    olga.send(Server.jobs.cancel(jam.id, Seen.of(jam.plan), Seen.of(1)))
+    cancel(olga, jam.id)
     tab.visit("/jobs/{jam.id}")
     expect record(tab).last() == "Acknowledged by carl, Mar 1, 2027, 9:00 AM"
     expect tab.is_visible("Had lapsed when the job closed.")
@@ -300,8 +298,7 @@ test "an earlier release's go-ahead stands though its day had changed, until tha
   play_on_data(alike_0, alike_1, alike_end, () => {
     moved = job("Shelf")
     expect moved.status is :briefed
-    clearing = Edit.of(moved.plan, JobPlan { ..moved.plan, day: none })
-    _ = signed_in("carl").send(Server.jobs.change(moved.id, clearing))
+    change_job(signed_in("carl"), moved.id, plan => { plan.day = none })
     expect job("Shelf").status is :needs_go_ahead
   })
 }

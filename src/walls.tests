@@ -219,9 +219,7 @@ test "a wall stays in the record for a retired note alone, or for a canceled job
     if each(true, false) {
       farmhouse.retire(olga, olga.send(Server.notes.add(id, cold_feed)))
     } else {
-      olga.send(
-        Server.jobs.cancel(olga.send(Server.jobs.post(id, shelf)), Seen.of(shelf), Seen.of(0))
-      )
+      farmhouse.cancel(olga, olga.send(Server.jobs.post(id, shelf)))
     }
 
     expect olga.send(Server.walls.remove(Seen.of(Wall { id, details: kitchen_wall }))) fails e
