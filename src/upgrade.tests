@@ -1,10 +1,5 @@
-// These scenes start on data that was saved by the last release that kept no versions, in a scene
-// of its own. The files are as it left them, less their trailing zeros. This is what happened:
-// - The owner added "Sink wall" and, between the same rooms, "North wall", renamed "Shelf wall".
-// - At 9:00 Pia recorded "Cold feed", "Hot feed" and "Rot" on the first. The owner acknowledged the
-//   two feeds for "Done shelf", and finished it.
-// - At 9:01 Pia changed the hot feed from 1,000 across to 1,200. The owner retired the rot, and Pia
-//   brought it back. The owner posted "Jam shelf" and was briefed, and posted "Hook" on the other.
+// These scenes start on data that earlier releases saved, each in a scene of its own. The files in
+// earlier_data/ are as that release left them, less their trailing zeros.
 import calls { Seen }
 import test_tabs { BrowserTab, css }
 import server/scenarios { kill, start, wait }
@@ -21,19 +16,17 @@ import ./walls
 
 with scenarios, test_tabs
 
-const journal: [u8] = embed "earlier_data/state.0"
-const spare_journal: [u8] = embed "earlier_data/state.1"
-const journal_end: [u8] = embed "earlier_data/state.end"
+const earlier_data = embed "earlier_data/"
 
-fn play_after_upgrade(scene: fn()) { play_on_data(journal, spare_journal, journal_end, scene) }
+// Each has the folder of that name.
+type Release = without_versions | without_depths | without_handovers | with_look_alikes
 
-fn play_on_data(first: [u8], second: [u8], end: [u8], scene: fn()) {
-  files: [(Str, [u8])] = [
-    ("data/state.0", first),
-    ("data/state.1", second),
-    ("data/state.end", end),
-  ]
-  play_on(files, () => {
+fn play_after(release: Release, scene: fn()) {
+  files = earlier_data.filter_map(((path, bytes)) => {
+    ("data/{try path.strip_prefix("{release.name}/")}", bytes)
+  })
+
+  play_on(files.map(((path, bytes)) => (path[..], bytes)), () => {
     // Every scene's clients use the same idempotency keys, so this waits for the old ones to
     // expire.
     wait(49h)
@@ -52,11 +45,18 @@ fn note(title: Str) -> Note {
 
 fn record(tab: BrowserTab) -> List<Text> { tab.texts(css(".record :is(h3, p, .gap)")) }
 
+// ## Data from the last release that kept no versions
+// - The owner added "Sink wall" and, between the same rooms, "North wall", renamed "Shelf wall".
+// - At 9:00 Pia recorded "Cold feed", "Hot feed" and "Rot" on the first. The owner acknowledged the
+//   two feeds for "Done shelf", and finished it.
+// - At 9:01 Pia changed the hot feed from 1,000 across to 1,200. The owner retired the rot, and Pia
+//   brought it back. The owner posted "Jam shelf" and was briefed, and posted "Hook" on the other.
+
 const rest_not_kept = "The rest of what the briefing showed wasn't kept."
 
 test "an earlier release's acknowledgements stand, and gain no details when their job is done" {
   set_time_limit(120s)
-  play_after_upgrade(() => {
+  play_after(:without_versions, () => {
     expect job("Jam shelf").status is :needs_go_ahead
     farmhouse.give_all(owner(), job("Jam shelf").id)
     tab = owner().open_tab("/jobs/{job("Jam shelf").id}")
@@ -70,7 +70,7 @@ test "an earlier release's acknowledgements stand, and gain no details when thei
 
 test "an earlier release's done job has each title and time, and says that the rest wasn't kept" {
   set_time_limit(120s)
-  play_after_upgrade(() => {
+  play_after(:without_versions, () => {
     time = "Acknowledged Mar 1, 2027, 9:00 AM"
     expect record(owner().open_tab("/jobs/{job("Done shelf").id}")) == [
       "Cold feed",
@@ -94,7 +94,7 @@ fn measured(size: Str, across: Str) -> Text {
 
 test "an earlier release's changed note has its present version, which later changes keep" {
   set_time_limit(120s)
-  play_after_upgrade(() => {
+  play_after(:without_versions, () => {
     early: List<Text> = [
       "pia changed the note “Hot feed”",
       "Mar 1, 2027, 9:01 AM",
@@ -122,7 +122,7 @@ test "an earlier release's changed note has its present version, which later cha
 
 test "an earlier release's note that was never changed has its whole history" {
   set_time_limit(120s)
-  play_after_upgrade(() => {
+  play_after(:without_versions, () => {
     expect history_of("Rot") == [
       "pia brought back “Rot”",
       "Mar 1, 2027, 9:01 AM",
@@ -138,7 +138,7 @@ test "an earlier release's note that was never changed has its whole history" {
 
 test "an earlier release's walls between the same rooms stay listed, and each names the other" {
   set_time_limit(120s)
-  play_after_upgrade(() => {
+  play_after(:without_versions, () => {
     farmhouse.give_all(owner(), job("Jam shelf").id)
     tab = owner().open_tab("/")
     expect tab.texts(css(".wall-card h3")) == ["Shelf wall", "Sink wall"]
@@ -152,17 +152,12 @@ test "an earlier release's walls between the same rooms stay listed, and each na
 }
 
 // ## Data from the last release that had no depths
-// It was saved in the same way. Pia recorded "Hot feed", and Carl acknowledged it for three jobs.
-// It's 78 mm from "Near shelf", and in the area of "Jam shelf" and of "Done shelf", which he
-// finished.
-
-const depthless_0: [u8] = embed "earlier_data/without_depths/state.0"
-const depthless_1: [u8] = embed "earlier_data/without_depths/state.1"
-const depthless_end: [u8] = embed "earlier_data/without_depths/state.end"
+// Pia recorded "Hot feed", and Carl acknowledged it for three jobs. It's 78 mm from "Near shelf",
+// and in the area of "Jam shelf" and of "Done shelf", which he finished.
 
 test "an earlier release's open job needs a go-ahead for a pipe in its area, and nothing more" {
   set_time_limit(120s)
-  play_on_data(depthless_0, depthless_1, depthless_end, () => {
+  play_after(:without_depths, () => {
     expect job("Near shelf").status is :briefed and job("Jam shelf").status is :needs_go_ahead
     tab = signed_in("pia").open_tab("/")
     tab.click("Jam shelf, at Hot feed")
@@ -175,7 +170,7 @@ test "an earlier release's open job needs a go-ahead for a pipe in its area, and
 
 test "an earlier release's done job stays done, and shows no depths or go-aheads" {
   set_time_limit(120s)
-  play_on_data(depthless_0, depthless_1, depthless_end, () => {
+  play_after(:without_depths, () => {
     tab = owner().open_tab("/jobs/{job("Done shelf").id}")
     expect tab.is_visible("Done")
       and record(tab) == [
@@ -193,13 +188,9 @@ test "an earlier release's done job stays done, and shows no depths or go-aheads
 // Pia recorded "Hot feed". Carl acknowledged it for "Jam shelf" and "Done shelf", and she gave each
 // a go-ahead. He finished the second.
 
-const unhanded_0: [u8] = embed "earlier_data/without_handovers/state.0"
-const unhanded_1: [u8] = embed "earlier_data/without_handovers/state.1"
-const unhanded_end: [u8] = embed "earlier_data/without_handovers/state.end"
-
 test "an earlier release's go-aheads stand, and its acknowledgements stay their worker's" {
   set_time_limit(120s)
-  play_on_data(unhanded_0, unhanded_1, unhanded_end, () => {
+  play_after(:without_handovers, () => {
     (olga, jam) = (owner(), job("Jam shelf"))
     tab = olga.open_tab("/jobs/{job("Done shelf").id}")
     expect tab.texts(css("main h2")) == ["What carl acknowledged", "Go-aheads"]
@@ -219,10 +210,6 @@ test "an earlier release's go-aheads stand, and its acknowledgements stay their 
 // Carl acknowledged "Hot feed" for "Shelf", Pia gave a go-ahead, and he then changed its day. The
 // owner added the walls below. "Party wall" was first between "Ann's room" and "Bo's room".
 
-const alike_0: [u8] = embed "earlier_data/with_look_alikes/state.0"
-const alike_1: [u8] = embed "earlier_data/with_look_alikes/state.1"
-const alike_end: [u8] = embed "earlier_data/with_look_alikes/state.end"
-
 const party_wall = between("Party wall", "Bo’s room", "Ann’s room")
 const stud_wall = between("Stud wall", "Bedroom 2", "Bedroom2")
 const straight_wall = between("Tom's wall", "Tom's room", "Landing")
@@ -235,7 +222,7 @@ fn id_of_wall(wall: WallDetails) -> Text {
 
 test "an earlier release's look-alike walls stay as they were, link each other and can be corrected" {
   set_time_limit(120s)
-  play_on_data(alike_0, alike_1, alike_end, () => {
+  play_after(:with_look_alikes, () => {
     olga = owner()
     expect olga.send(Server.walls.list()).map(wall => wall.details)
       == [party_wall, farmhouse.thick_wall, stud_wall, straight_wall, curly_wall]
@@ -258,7 +245,7 @@ test "an earlier release's look-alike walls stay as they were, link each other a
 
 test "an earlier release's look-alikes can be told apart, but no change brings in another clash" {
   set_time_limit(120s)
-  play_on_data(alike_0, alike_1, alike_end, () => {
+  play_after(:with_look_alikes, () => {
     (stud, second) = (id_of_wall(stud_wall), id_of_wall(curly_wall))
     expect change_wall(stud, wall => { wall.name = "Toms wall" }) fails e
       and e.message == "Another wall already has that name."
@@ -284,7 +271,7 @@ test "an earlier release's look-alikes can be told apart, but no change brings i
 
 test "an earlier release's wall with one name on both sides is seen from the side that's spelled so" {
   set_time_limit(120s)
-  play_on_data(alike_0, alike_1, alike_end, () => {
+  play_after(:with_look_alikes, () => {
     tab = owner().open_tab("/")
     for room in ["Bedroom 2", "Bedroom2"] {
       tab.visit("/?room={room.replace(" ", "%20")}")
@@ -295,7 +282,7 @@ test "an earlier release's wall with one name on both sides is seen from the sid
 
 test "an earlier release's go-ahead stands though its day had changed, until that changes again" {
   set_time_limit(120s)
-  play_on_data(alike_0, alike_1, alike_end, () => {
+  play_after(:with_look_alikes, () => {
     moved = job("Shelf")
     expect moved.status is :briefed
     change_job(signed_in("carl"), moved.id, plan => { plan.day = none })
