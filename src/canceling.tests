@@ -1,7 +1,7 @@
 // Canceling a job that changes while the question is open.
 import test_tabs { BrowserTab, css }
 import time
-import server/scenarios { wait }
+import server/scenarios { becomes_true, wait }
 import ./account { joined }
 import ./farmhouse { Site, change_job, job_by_deep_pipe, log_lines, owner, reaching_shelf }
 import ./handovers
@@ -34,6 +34,44 @@ test "a handover stops an owner's cancel, shown yet or not, even if the job has 
     if each(false, true) { site.hand_over(eli, to: "carl") }
     wait(each(0s, 5s))
     expect_stopped(site, tab)
+  })
+}
+
+test "a plan that's changed and changed back stops a cancel only if the page showed it" {
+  set_time_limit(120s)
+  play(() => {
+    (site, is_shown) = (job_by_deep_pipe(reaching_shelf), each(true, false))
+    tab = site.open_as(owner())
+    tab.click("Cancel job")
+    for title in ["Rail", "Shelf"] {
+      site.change_job(plan => { plan.title = title })
+      if is_shown {
+        expect becomes_true(15s, () => tab.texts(css("h1")) == [title])
+      }
+    }
+
+    if is_shown { return expect_stopped(site, tab) }
+    tab.click("Cancel it")
+    expect site.status() is :canceled
+  })
+}
+
+test "a new plan that came before the question stops one press, whether to cancel or to finish" {
+  set_time_limit(120s)
+  play(() => {
+    site = job_by_deep_pipe(reaching_shelf)
+    farmhouse.brief(site.carl, site.job_id)
+    tab = site.open_as(site.carl)
+    site.change_job(plan => { plan.title = "Rail" })
+    expect becomes_true(15s, () => tab.is_visible("Rail"))
+    for label in each(["Cancel job", "Cancel it"], ["Mark done", "It's finished"]) {
+      tab.click(label)
+    }
+
+    expect site.status() is :briefed and tab.has_text(css("body"), "has changed since")
+    tab.click("Cancel job")
+    tab.click("Cancel it")
+    expect site.status() is :canceled
   })
 }
 

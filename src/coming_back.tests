@@ -1,9 +1,10 @@
 // Leaving a form before it's saved, and coming back to it.
-import test_tabs { BrowserTab, css }
+import test_tabs { BrowserTab, css, open_tab }
 import server/scenarios { wait }
 import ../share/depths { Depth }
 import ../share/details { NoteDetails }
 import ../share/geometry { Rect }
+import ./account { sign_in_by_form }
 import ./farmhouse { Site, box, deep_pipe, job_by_deep_pipe, owner, reaching_shelf, thick_wall }
 import ./main { play }
 import ./notes
@@ -114,6 +115,56 @@ test "a changed note comes back with its depth cleared, and is saved with none" 
 
     tab.click("Save")
     expect saved_notes(site) == [NoteDetails { ..deep_pipe, title: "Old feed", depth: none }]
+  })
+}
+
+test "a job that was begun in the other room is offered, and continues from there" {
+  set_time_limit(120s)
+  play(() => {
+    site = job_by_deep_pipe(reaching_shelf)
+    tab = site.carl.open_tab("/walls/{site.wall_id}?side=back")
+    tab.click("Plan to drill")
+    figures = [
+      ("From the left in mm", "2700"),
+      ("From the floor in mm", "1200"),
+      ("Width in mm", "400"),
+      ("Height in mm", "50"),
+    ]
+
+    tab.type("What's the job?", "Rail")
+    for (label, text) in figures { tab.type(label, text) }
+    for link in ["Walls", "Sink wall", "Plan to drill"] { tab.click(link) }
+    expect tab.is_visible("Seen from the Kitchen side, with Pantry behind")
+    for (label, _) in figures { expect tab.value(label) == "" }
+    expect tab.has_text(css("main"), "Rail") and tab.has_text(css("main"), "2700")
+
+    tab.click("Continue here")
+    expect tab.is_visible("Seen from the Pantry side, with Kitchen behind")
+    for (label, text) in figures { expect tab.value(label) == text }
+    tab.click("Post the job")
+    expect tab.is_visible("Don't drill yet. You have 1 note to acknowledge.")
+  })
+}
+
+test "an unsaved note comes back only on its own wall, and for its own author" {
+  set_time_limit(120s)
+  play(() => {
+    site = job_by_deep_pipe(reaching_shelf)
+    door_wall = farmhouse.add_wall(farmhouse.between("Door wall", "Kitchen", "Hall"))
+    (tab, address) = (open_tab("/"), "/walls/{site.wall_id}/notes/new")
+    sign_in_by_form(tab, "pia", "a-password")
+    tab.visit(address)
+    tab.type("What is it?", "Cold feed")
+    tab.visit("/walls/{door_wall}/notes/new")
+    expect tab.value("What is it?") == ""
+
+    for (name, title) in [("carl", ""), ("pia", "Cold feed")] {
+      tab.click("Sign out")
+      sign_in_by_form(tab, name, "a-password")
+      tab.visit(address)
+      expect tab.value("What is it?") == title
+      if name == "carl" { expect not tab.has_text(css("body"), "Cold feed") }
+    }
   })
 }
 

@@ -176,6 +176,22 @@ test "a briefed job's verdict has each go-ahead's condition, until one is withdr
   })
 }
 
+test "a go-ahead outlasts its giver being disabled, and then only an owner can give another" {
+  set_time_limit(120s)
+  play(() => {
+    site = job_by_deep_pipe(reaching_shelf)
+    acknowledge_all(site.carl, site.job_id)
+    site.give(site.pia, reason: "Water off first")
+    set_disabled_by_name("pia", true)
+    tab = site.open_as(owner())
+    expect tab.texts(css(".verdict :is(strong, li)"))
+      == ["Briefed.", "Go-ahead at Hot feed from pia: “Water off first”"]
+    tab.click("Withdraw the go-ahead for Hot feed")
+    expect tab.texts(css(".verdict :is(strong, li)"))
+      == ["Needs a go-ahead.", "Hot feed, from an owner"]
+  })
+}
+
 fn requests_for(person: TestClient) -> List<Text> {
   person.open_tab("/").texts(css(".requests :is(a, small)"))
 }

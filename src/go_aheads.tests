@@ -167,6 +167,19 @@ test "a go-ahead outlasts a new title, but lapses for good with the wall's thick
   })
 }
 
+test "a briefing outlasts a new name for its wall, but not new capitals for a room" {
+  play(() => {
+    site = job_by_deep_pipe(reaching_shelf)
+    acknowledge_all(site.carl, site.job_id)
+    site.give(site.pia)
+    change_wall(site.wall_id, wall => { wall.name = "Sink-wall" })
+    expect site.status() is :briefed
+    change_wall(site.wall_id, wall => { wall.back_room = "PANTRY" })
+    expect site.status() is :not_briefed
+    expect site.hazards().map(it => (it.standing, copy it.permission)) == [(:lapsed, :waiting)]
+  })
+}
+
 test "a wall with no thickness leaves a pipe from its other side in the path of any hole" {
   play(() => {
     site = job_by_deep_pipe(deep_shelf(10), wall: farmhouse.kitchen_wall)

@@ -2,7 +2,8 @@ import test_tabs { BrowserTab, css }
 import server/scenarios { becomes_true, kill, start, wait }
 import ./account { joined }
 import ./farmhouse {
-  acknowledge_all, cancel, change_job, finish, job_by_deep_pipe, owner, shallow_shelf,
+  acknowledge_all, cancel, change_job, finish, job_by_deep_pipe, owner, reaching_shelf,
+  shallow_shelf,
 }
 import ./jobs
 import ./main { play }
@@ -119,6 +120,43 @@ test "a handover while an owner is looking stops hers, shown yet or not" {
     tab.set_network(:ok)
     tab.click("Hand it over")
     expect site.worker() == "pia" and tab.count(css("dialog")) == 0
+  })
+}
+
+test "a plan that's changed and changed back stops a handover only if the page showed it" {
+  set_time_limit(120s)
+  play(() => {
+    (site, is_shown) = (job_by_deep_pipe(reaching_shelf), each(true, false))
+    tab = site.open_as(owner())
+    choose(tab, "pia")
+    for title in ["Rail", "Shelf"] {
+      site.change_job(plan => { plan.title = title })
+      if is_shown {
+        expect becomes_true(15s, () => tab.texts(css("h1")) == [title])
+      }
+    }
+
+    tab.click("Hand it over")
+    expect tab.has_text(css("body"), "has changed since") == is_shown
+    expect site.worker() == (if is_shown { "carl" } else { "pia" })
+  })
+}
+
+test "a new plan and a new worker together stop just one press" {
+  set_time_limit(120s)
+  play(() => {
+    (site, _) = (job_by_deep_pipe(shallow_shelf), joined("eli"))
+    tab = site.open_as(owner())
+    choose(tab, "pia")
+    site.change_job(plan => { plan.title = "Rail" })
+    wait(each(0s, 5s))
+    site.hand_over(site.carl, to: "eli")
+    wait(each(0s, 5s))
+    tab.click("Hand it over")
+    expect tab.has_text(css("dialog"), "has changed since") and site.worker() == "eli"
+    wait(5s)
+    tab.click("Hand it over")
+    expect site.worker() == "pia"
   })
 }
 

@@ -284,3 +284,27 @@ test "a canceled job tells a go-ahead that had lapsed from one that still stood"
       == ["Still stood when the job closed.", "Had lapsed when the job closed."]
   })
 }
+
+test "a done job draws a later note within its margin, but doesn't record it or wait for it" {
+  set_time_limit(120s)
+  play(() => {
+    site = farmhouse.job_by_deep_pipe(reaching_shelf)
+    farmhouse.brief(site.carl, site.job_id)
+    finish(site.carl, site.job_id)
+    socket = NoteDetails { kind: :cable, title: "Socket", place: box(:back, 2800, 1200, 50, 50) }
+    _ = site.pia.send(Server.notes.add(site.wall_id, socket))
+    tab = site.open_as(site.carl)
+    expect tab.is_visible("Done") and tab.texts(css(".record h3")) == ["Hot feed"]
+    expect tab.texts(css(".face .pin")) == ["1", "2"] and tab.count(css(".faded")) == 0
+    expect site.pia.open_tab("/").count(css(".requests")) == 0
+
+    // One that's further off is faint, there and on the job's form.
+    far_off = NoteDetails { ..socket, place: box(:back, 0, 0, 50, 50) }
+    _ = site.pia.send(Server.notes.add(site.wall_id, far_off))
+    for address in ["/jobs/{site.job_id}", "/jobs/{site.job_id}/edit"] {
+      tab.visit(address)
+      expect tab.texts(css(".face .pin")) == ["3", "1", "2"]
+      expect tab.texts(css(".pin.faded")) == ["3"]
+    }
+  })
+}

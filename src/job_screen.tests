@@ -166,6 +166,19 @@ test "others can read a briefing but not act on it, though an owner can cancel t
   })
 }
 
+test "a drawing stays zoomed in when its job is closed" {
+  set_time_limit(120s)
+  play(() => {
+    site = shelf_behind_pipe()
+    tab = site.open_as(site.pia)
+    expect tab.is_disabled("Zoom out")
+    tab.click("Zoom in")
+    farmhouse.cancel(site.carl, site.job_id)
+    expect becomes_true(15s, () => tab.is_visible("Canceled"))
+    expect not tab.is_disabled("Zoom out")
+  })
+}
+
 test "a briefing says what the log can't know" {
   set_time_limit(120s)
   play(() => {

@@ -1,8 +1,10 @@
+import calls { Seen }
 import test_tabs { css }
 import server/scenarios
 import ./farmhouse { add_wall, brief, cold_feed, finish, owner, shelf, shelf_behind_pipe }
 import ./main { play }
 import ./notes
+import ./walls { Wall }
 
 with scenarios, test_tabs
 
@@ -26,6 +28,19 @@ test "the log says who did what, and leaves out what changed nothing" {
       "pia recorded “Cold feed”",
       "Owner added “Sink wall”",
     ]
+  })
+}
+
+test "a line keeps its words, under what its wall is called now" {
+  play(() => {
+    (site, door_wall) = (shelf_behind_pipe(), farmhouse.between("Door wall", "Kitchen", "Hall"))
+    owner().send(Server.walls.remove(Seen.of(Wall { id: add_wall(door_wall), details: door_wall })))
+    farmhouse.change_wall(site.wall_id, wall => { wall.name = "Range wall" })
+    lines = owner().open_tab("/log").texts(css(".log :is(p, small)"))
+    (removed, renamed) =
+      ("A removed wall · Mar 1, 2027, 9:00 AM", "Range wall · Mar 1, 2027, 9:00 AM")
+    expect lines[2..6] == ["Owner removed “Door wall”", removed, "Owner added “Door wall”", removed]
+    expect lines[10..] == ["Owner added “Sink wall”", renamed]
   })
 }
 

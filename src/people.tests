@@ -1,4 +1,4 @@
-import test_tabs { open_tab }
+import test_tabs { css }
 import server/scenarios { TestClient, anonymous, checkpoint }
 import ./account { mailed_code, signed_in }
 import ./main { play }
@@ -40,6 +40,20 @@ test "an owner invites another, demotes them, and disables them" with scenarios,
     expect ann.send(Server.people.list()) fails e and e.kind is :forbidden
     office.click("Disable ann@example.com")
     expect ann.send(Server.people.list()) fails e and e.kind is :signed_out
+  })
+}
+
+test "deleting an invitation ends its link and frees its address" with scenarios, test_tabs {
+  play(() => {
+    (_, admin, since) = (invited("carl"), signed_in("admin"), checkpoint())
+    admin.send(Server.people.invite("Tom", "tom@example.com", :tradesperson))
+    (code, office) = (mailed_code("tom", since), admin.open_tab("/people"))
+    expect not office.is_visible("Delete carl@example.com")
+    office.click("Delete tom@example.com")
+    expect not office.has_text(css("main"), "tom@example.com")
+    expect anonymous().send(Server.reset.set_password(code, "a-password")) fails _
+    expect admin.send(Server.people.invite("Tom", "tom@example.com", :tradesperson)) succeeds
+    expect admin.send(Server.people.list()).any(it => it.name == "Tom" and it.is_invited)
   })
 }
 
