@@ -3,7 +3,7 @@
 // to take it away.
 import ../share/depths
 import ../share/geometry
-import ./state { Job, Note, Stamp, State, Wall }
+import ./state { Job, Note, Occasion, Stamp, State, Wall }
 
 // What the worker would be acknowledging if they did so now.
 pub fn stamp(wall: Wall, job: Job, note_id: Str, note: Note) -> Stamp {
@@ -14,6 +14,11 @@ pub fn stamp(wall: Wall, job: Job, note_id: Str, note: Note) -> Stamp {
     wall_revision: wall.revision,
     turn: job.turn(),
   }
+}
+
+// What a go-ahead would be for if it were given now.
+pub fn occasion(wall: Wall, job: Job, note_id: Str, note: Note) -> Occasion {
+  job.occasion(stamp(wall, job, note_id, note))
 }
 
 pub fn is_nearby(wall: Wall, job: Job, note: Note) -> Bool {
@@ -48,10 +53,8 @@ pub fn is_in_path(wall: Wall, job: Job, note: Note) -> Bool {
 
 // The position of the note's standing go-ahead among the job's.
 pub fn find_go_ahead(wall: Wall, job: Job, note_id: Str, note: Note) -> Int? {
-  current = stamp(wall, job, note_id, note)
-  job.go_aheads.find_where(given => {
-    given.stamp == current and given.day_revision == job.day_revision and given.withdrawal is none
-  })
+  current = occasion(wall, job, note_id, note)
+  job.go_aheads.find_where(given => given.stands_on(current))
 }
 
 pub fn awaits_go_ahead(wall: Wall, job: Job, note_id: Str, note: Note) -> Bool {
@@ -111,6 +114,28 @@ pub fn readiness(db: State, wall: Wall, job: Job) -> Readiness {
 }
 
 pub fn is_briefed(db: State, wall: Wall, job: Job) -> Bool { readiness(db, wall, job) is :briefed }
+
+// ## What's proved about them
+
+// How far a note is from a job. It's none unless the note is in force on the job's wall.
+pub spec fn gap_to(db: State, job_id: Str, note_id: Str) -> Int? {
+  job = try db.jobs.row(job_id)
+  wall = try db.walls.row(job.wall_id)
+  note = try db.notes.row(note_id)
+  if note.wall_id != job.wall_id or note.why_retired is not none { return none }
+  geometry.gap(note.details.place, job.plan.area, wall.details.size)
+}
+
+// Whether the stamp is of a note within the job's margin, just as they and the wall now stand.
+pub spec fn is_current(stamp: Stamp, db: State, job_id: Str) -> Bool {
+  job = db.jobs.row(job_id) else return false
+  gap_to(db, job_id, stamp.note_id) is some(gap)
+    and gap <= job.plan.margin
+    and db.notes.row(stamp.note_id)?.revision == stamp.note_revision
+    and db.walls.row(job.wall_id)?.revision == stamp.wall_revision
+    and job.revision == stamp.job_revision
+    and job.handovers.size == stamp.turn
+}
 
 // This is the harm to rule out, in terms that share no helper with this module. A note is in force
 // within the margin, and whatever the worker has acknowledged was another note, or came before a

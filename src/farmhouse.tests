@@ -135,7 +135,7 @@ pub fn cancel(client: TestClient, job_id: Str) { client.send(canceling(client, j
 
 pub fn acknowledge_all(client: TestClient, job_id: Str) {
   for hazard in client.send(Server.hazards.for_job(job_id)).hazards {
-    client.send(Server.hazards.acknowledge(job_id, Seen.of(hazard.stamp)))
+    client.send(Server.hazards.acknowledge(job_id, Seen.of(hazard.occasion.stamp)))
   }
 }
 

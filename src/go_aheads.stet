@@ -5,9 +5,8 @@ import ../share/details { Name }
 import ./access
 import ./account
 import ./briefing
-import ./hazards
 import ./log
-import ./state { Job, Note, Stamp, State, Wall, Withdrawal }
+import ./state { Job, Note, Occasion, State, Wall, Withdrawal }
 
 // `position` is its place among its job's.
 pub data GoAhead {
@@ -146,13 +145,14 @@ pub data PastGoAhead { given: GoAhead, outcome: Outcome }
 pub fn record(db: State, job: Job) -> List<PastGoAhead> {
   claim is_record_of(result, job)
 
+  at_close = job.path_at_close.map(stamp => job.occasion(stamp))
   List.filled_by(job.go_aheads.size, position => {
     saved = job.go_aheads[position]
     PastGoAhead {
       given: shown(db, job, position),
       outcome: if saved.withdrawal is some(withdrawal) {
         :withdrawn(account.name_of(db, withdrawal.person_id), withdrawal.at)
-      } else if job.path_at_close.has(saved.stamp) and saved.day_revision == job.day_revision {
+      } else if at_close.any(occasion => saved.stands_on(occasion)) {
         :stood
       } else {
         :lapsed
@@ -172,13 +172,6 @@ pub spec fn is_record_of(sent: [PastGoAhead], job: Job) -> Bool {
   }
 }
 
-// All that a go-ahead is given for.
-pub data Occasion { stamp: Stamp, day_revision: Int }
-
-pub fn occasion(wall: Wall, job: Job, note_id: Str, note: Note) -> Occasion {
-  Occasion { stamp: briefing.stamp(wall, job, note_id, note), day_revision: job.day_revision }
-}
-
 // `seen` is what was on the giver's screen, so it never covers a change that they missed.
 export mutation give(
   user: User,
@@ -190,7 +183,7 @@ export mutation give(
 ) {
   claim succeeds
     == (could_give(user, old db, id, seen.value.stamp.note_id)
-      and hazards.is_current(seen.value.stamp, old db, id)
+      and briefing.is_current(seen.value.stamp, old db, id)
       and (old db).jobs.row(id)?.day_revision == seen.value.day_revision)
 
   // It saves that one, and leaves the rest of the job as it was.
@@ -213,7 +206,7 @@ export mutation give(
     fail calls.invalid("That note isn't in the drill's path, so it needs no go-ahead.")
   }
 
-  current = occasion(wall, job, note_id, note)
+  current = briefing.occasion(wall, job, note_id, note)
   seen.check_unchanged(current)
   if briefing.find_go_ahead(wall, job, note_id, note) is not none {
     fail calls.invalid("That note already has a go-ahead, so yours wasn't saved.")
@@ -264,8 +257,7 @@ export mutation withdraw(user: User, edit db: State, edit tx: Tx, id: Text, posi
     fail calls.invalid("That go-ahead has already been withdrawn.")
   }
 
-  if given.stamp != briefing.stamp(wall, job, given.stamp.note_id, note)
-      or given.day_revision != job.day_revision {
+  if not given.stands_on(briefing.occasion(wall, job, given.stamp.note_id, note)) {
     fail calls.invalid("That go-ahead has already lapsed.")
   }
 

@@ -23,7 +23,8 @@ test "a job that's handed over is the new worker's to change, until he hands it 
     expect eli.send(Server.jobs.mine()).map(job => (copy job.id, copy job.plan))
       == [(site.job_id, shallow_shelf)]
 
-    acknowledging = Server.hazards.acknowledge(site.job_id, Seen.of(site.hazards()[0].stamp))
+    acknowledging =
+      Server.hazards.acknowledge(site.job_id, Seen.of(site.hazards()[0].occasion.stamp))
     expect site.change_job(plan => { plan.area.across = 500 }) fails e and e.kind is :forbidden
     expect site.carl.send(acknowledging) fails e and e.kind is :forbidden
     expect cancel(site.carl, site.job_id) fails e and e.kind is :forbidden

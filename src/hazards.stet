@@ -5,14 +5,14 @@ import server/members { Members }
 import ../share/depths { Sounding }
 import ../share/geometry
 import ./access
-import ./briefing
-import ./go_aheads { Occasion, PastGoAhead, Permission }
+import ./briefing { gap_to, is_current }
+import ./go_aheads { PastGoAhead, Permission }
 import ./handovers { Assignment, Handover, Successor }
 import ./history { Receipt }
 import ./jobs { Job }
 import ./log
 import ./notes { Note }
-import ./state { Acknowledgement, Sighting, Stamp, State, database }
+import ./state { Acknowledgement, Occasion, Sighting, Stamp, State, database }
 import ./walls { Wall }
 
 // A hazard's acknowledgement has `lapsed` if the note, the job or the wall has changed since.
@@ -21,12 +21,11 @@ pub type Standing = unread | lapsed | acknowledged
 
 pub data Hazard {
   note: Note,
-  stamp: Stamp,
+  occasion: Occasion,  // A go-ahead is given for this, and an acknowledgement for its stamp.
   gap: Int,
   sounding: Sounding,
   standing: Standing,
   permission: Permission,
-  occasion: Occasion,
   may_decide: Bool,  // Whether the user may give or withdraw its go-ahead.
   author_may_decide: Bool,
 }
@@ -174,12 +173,11 @@ fn nearest_first(
 
   hazards = briefing.nearby_notes(db, wall, job).map(((note_id, note)) => Hazard {
     note: notes.shown(db, user, note_id, note),
-    stamp: briefing.stamp(wall, job, note_id, note),
+    occasion: briefing.occasion(wall, job, note_id, note),
     gap: geometry.gap(note.details.place, job.plan.area, wall.details.size),
     sounding: job.plan.sounding(note.details, wall.details.size),
     standing: standing(wall, job, note_id, note),
     permission: go_aheads.permission(db, wall, job, note_id, note),
-    occasion: go_aheads.occasion(wall, job, note_id, note),
     may_decide: access.go_ahead_refusal(user, job, note) is none,
     author_may_decide: access.author_may_decide(accounts, job, note),
   })
@@ -187,30 +185,11 @@ fn nearest_first(
   hazards.sorted_by(hazard => hazard.gap)
 }
 
-// How far a note is from a job. It's none unless the note is in force on the job's wall.
-spec fn gap_to(db: State, job_id: Str, note_id: Str) -> Int? {
-  job = try db.jobs.row(job_id)
-  wall = try db.walls.row(job.wall_id)
-  note = try db.notes.row(note_id)
-  if note.wall_id != job.wall_id or note.why_retired is not none { return none }
-  geometry.gap(note.details.place, job.plan.area, wall.details.size)
-}
-
-// Whether the stamp is of a note within the job's margin, just as they and the wall now stand.
-pub spec fn is_current(stamp: Stamp, db: State, job_id: Str) -> Bool {
-  job = db.jobs.row(job_id) else return false
-  gap_to(db, job_id, stamp.note_id) is some(gap)
-    and gap <= job.plan.margin
-    and db.notes.row(stamp.note_id)?.revision == stamp.note_revision
-    and db.walls.row(job.wall_id)?.revision == stamp.wall_revision
-    and job.revision == stamp.job_revision
-    and job.handovers.size == stamp.turn
-}
-
 spec fn Hazard.is_true_to(self, db: State, job_id: Str) -> Bool {
   job = db.jobs.row(job_id) else return false
   note = db.notes.row(@note.id) else return false
   wall = db.walls.row(job.wall_id) else return false
+  stamp = @occasion.stamp
   @note.is_copy_of(note)
     and @sounding == depths.sounding(
       note.details.depth, note.details.place.face, job.plan.hole, job.plan.area.face,
@@ -218,14 +197,12 @@ spec fn Hazard.is_true_to(self, db: State, job_id: Str) -> Bool {
     )
     and @permission.is_true_to(wall, job, @note.id, note)
     and gap_to(db, job_id, @note.id) == @gap
-    and @stamp.note_id == @note.id
-    and is_current(@stamp, db, job_id)
-    and @occasion.stamp == @stamp
+    and stamp.note_id == @note.id
+    and is_current(stamp, db, job_id)
     and @occasion.day_revision == job.day_revision
-    and (@standing is :acknowledged)
-      == (any given in job.acknowledgements { given.stamp == @stamp })
+    and (@standing is :acknowledged) == (any given in job.acknowledgements { given.stamp == stamp })
     and (@standing is :unread) == (every given in job.acknowledgements {
-      given.stamp.note_id != @note.id or given.stamp.turn != @stamp.turn
+      given.stamp.note_id != @note.id or given.stamp.turn != stamp.turn
     })
 }
 

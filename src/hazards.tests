@@ -35,7 +35,7 @@ test "nobody acknowledges a note for someone else, not even an owner" {
 test "a changed note has to be read again, but one that's saved as it was doesn't" {
   play(() => {
     site = shelf_behind_pipe()
-    old_stamp = site.hazards()[0].stamp
+    old_stamp = site.hazards()[0].occasion.stamp
     brief(site.carl, site.job_id)
     site.change_note(note => { note = cold_feed })
     expect site.status() is :briefed
@@ -50,7 +50,8 @@ test "a changed note has to be read again, but one that's saved as it was doesn'
 test "a retired note can't be acknowledged, and has to be read again if it's brought back" {
   play(() => {
     site = shelf_behind_pipe()
-    acknowledging = Server.hazards.acknowledge(site.job_id, Seen.of(site.hazards()[0].stamp))
+    acknowledging =
+      Server.hazards.acknowledge(site.job_id, Seen.of(site.hazards()[0].occasion.stamp))
     site.carl.send(acknowledging)
     farmhouse.retire(site.pia, site.note_id)
     expect site.carl.send(acknowledging) fails e
@@ -79,7 +80,8 @@ test "a note that's changed or added while the worker acknowledges is never take
   set_time_limit(120s)
   play(() => {
     site = shelf_behind_pipe()
-    acknowledging = Server.hazards.acknowledge(site.job_id, Seen.of(site.hazards()[0].stamp))
+    acknowledging =
+      Server.hazards.acknowledge(site.job_id, Seen.of(site.hazards()[0].occasion.stamp))
     gas = NoteDetails { ..cold_feed, title: "Gas" }
     replies = race(3, i => match i {
       0 => site.carl.post_call(acknowledging)
@@ -108,7 +110,8 @@ test "two acknowledgements at once are both kept" {
     site = shelf_behind_pipe()
     _ = site.pia.send(Server.notes.add(site.wall_id, cold_feed))
     farmhouse.give_all(site.pia, site.job_id)
-    presses = site.hazards().map(it => Server.hazards.acknowledge(site.job_id, Seen.of(it.stamp)))
+    presses =
+      site.hazards().map(it => Server.hazards.acknowledge(site.job_id, Seen.of(it.occasion.stamp)))
     expect race(2, i => site.carl.post_call(presses[i])).all(reply => reply.status() == 200)
     expect site.status() is :briefed
   })

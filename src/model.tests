@@ -372,7 +372,7 @@ fn Model.acknowledge(edit self, at: Int, most: Size) {
   listed = @client.send(Server.hazards.for_job(job.id)).hazards
   unread = listed.filter(hazard => not job.read.has(hazard.note.id))
   for hazard in unread[..min(most, unread.size)] {
-    call = Server.hazards.acknowledge(job.id, Seen.of(hazard.stamp))
+    call = Server.hazards.acknowledge(job.id, Seen.of(hazard.occasion.stamp))
     if @agrees(job.closed_as is none, client => client.send(call), by: job.worker) {
       @jobs[at].read.add(hazard.note.id)
       @jobs[at].ever_read.add(hazard.note.id)

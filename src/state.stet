@@ -61,8 +61,12 @@ pub data Sighting {
   sounding: Sounding? = none,
 }
 
-// Leave to drill at the pipe or cable in `stamp`. Like an acknowledgement, it lapses once that
-// stamp is out of date. It also lapses once its job has a later `day_revision`.
+// All that a go-ahead is given for. An acknowledgement outlasts a new day, so it goes by the stamp
+// alone.
+pub data Occasion { stamp: Stamp, day_revision: Int }
+
+// Leave to drill at one pipe or cable. Its `stamp` and `day_revision` are its Occasion, which
+// earlier releases saved in these two fields.
 pub data GoAhead {
   stamp: Stamp,
   title: Text,
@@ -71,6 +75,10 @@ pub data GoAhead {
   reason: Name,
   withdrawal: Withdrawal? = none,
   day_revision: Int = 0,
+}
+
+pub fn GoAhead.stands_on(self, occasion: Occasion) -> Bool {
+  @stamp == occasion.stamp and @day_revision == occasion.day_revision and @withdrawal is none
 }
 
 pub data Withdrawal { person_id: Text, at: Moment }
@@ -98,6 +106,10 @@ pub data Job {
 pub fn Job.turn(self) -> Int { @handovers.size }
 
 pub fn Job.worker_in(self, turn: Int) -> Text { @handovers.get(turn)?.from_id else @worker_id }
+
+pub fn Job.occasion(self, take stamp: Stamp) -> Occasion {
+  Occasion { stamp, day_revision: @day_revision }
+}
 
 pub data JobIndexes { wall: store.Index<Text> }
 

@@ -111,7 +111,7 @@ pub view HazardList(briefing: Briefing) {
 }
 
 view HazardRow(hazard: Hazard, job: Job, may_acknowledge: Bool) {
-  live decision = calls.deciding_on(hazard.stamp)
+  live decision = calls.deciding_on(hazard.occasion.stamp)
 
   <NoteSummary note={hazard.note} wall={job.wall} face={job.plan.area.face}>
     <p class="reach">{words.reach(hazard.sounding)}</p>
