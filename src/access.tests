@@ -1,4 +1,4 @@
-import calls { Edit, Seen }
+import calls { Edit }
 import time
 import server/access_test { Customer }
 import server/scenarios { TestClient, anonymous }
@@ -8,7 +8,6 @@ import ../share/geometry { Corner }
 import ./account { joined, signed_in }
 import ./farmhouse { change_wall, cold_feed, kitchen_wall, shelf }
 import ./go_aheads
-import ./handovers { Assignment }
 import ./jobs
 import ./main { play }
 import ./notes
@@ -110,7 +109,6 @@ fn do_some_work(user: TestClient, wall_id: Str) {
   farmhouse.give_all(user, olgas_hook)
   user.send(Server.go_aheads.withdraw(olgas_hook, 0))
 
-  (own_hook, seen) =
-    (user.send(Server.jobs.post(other_wall, hook)), Assignment { turn: 0, plan: hook })
-  user.send(Server.handovers.hand_over(own_hook, Seen.of(seen), id_of(olga, "admin")))
+  own_hook = user.send(Server.jobs.post(other_wall, hook))
+  user.send(farmhouse.handing_over(user, own_hook, id_of(olga, "admin")))
 }

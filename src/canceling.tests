@@ -4,10 +4,8 @@ import time
 import server/scenarios { becomes_true, wait }
 import ./account { joined }
 import ./farmhouse { Site, change_job, job_by_deep_pipe, log_lines, owner, reaching_shelf }
-import ./handovers
 import ./main { play }
 import ./notes
-import ./people { id_of }
 
 with scenarios, test_tabs
 
@@ -79,7 +77,7 @@ test "of a cancel and a handover at the same time, just the first is saved" {
   set_time_limit(120s)
   play(() => {
     (site, _, olga) = (job_by_deep_pipe(reaching_shelf), joined("eli"), owner())
-    to_eli = Server.handovers.hand_over(site.job_id, site.seen(), id_of(olga, "eli"))
+    to_eli = site.handing_over(to: "eli")
     cancellation = farmhouse.canceling(olga, site.job_id)
     replies = farmhouse.race(2, i => match i {
       0 => olga.post_call(cancellation)

@@ -8,9 +8,9 @@ import ../share/details { JobPlan, Name, NoteDetails, WallDetails }
 import ../share/geometry { Extent, Face, Measurement, Offset, WallSize }
 import ./account { joined, signed_in }
 import ./go_aheads
-import ./handovers { Assignment }
+import ./handovers
 import ./hazards { Hazard }
-import ./jobs { Job, Status }
+import ./jobs { Assignment, Job, Status }
 import ./log
 import ./notes
 import ./people { id_of }
@@ -125,8 +125,16 @@ pub fn finishing(client: TestClient, job_id: Str) -> ExportCall<()> {
 }
 
 pub fn canceling(client: TestClient, job_id: Str) -> ExportCall<()> {
-  seen = client.send(Server.hazards.for_job(job_id)).assignment
-  Server.jobs.cancel(job_id, Seen.of(seen.plan), Seen.of(seen.turn))
+  seen = assignment_of(client, job_id)
+  Server.jobs.cancel(job_id, Seen.of(seen.turn), Seen.of(seen.plan))
+}
+
+pub fn handing_over(client: TestClient, job_id: Str, worker_id: Str) -> ExportCall<()> {
+  Server.handovers.hand_over(job_id, Seen.of(assignment_of(client, job_id)), worker_id)
+}
+
+fn assignment_of(client: TestClient, job_id: Str) -> Assignment {
+  client.send(Server.hazards.for_job(job_id)).assignment
 }
 
 pub fn finish(client: TestClient, job_id: Str) { client.send(finishing(client, job_id)) }
@@ -205,13 +213,11 @@ pub fn Site.withdraw(self, person: TestClient, position: Int) {
 
 pub fn Site.worker(self) -> Text { job_of(@pia, @job_id).worker }
 
-pub fn Site.seen(self) -> Seen<Assignment> {
-  Seen.of(@pia.send(Server.hazards.for_job(@job_id)).assignment)
+pub fn Site.handing_over(self, to: Str) -> ExportCall<()> {
+  handing_over(@pia, @job_id, id_of(owner(), to))
 }
 
-pub fn Site.hand_over(self, person: TestClient, to: Str) {
-  person.send(Server.handovers.hand_over(@job_id, @seen(), id_of(owner(), to)))
-}
+pub fn Site.hand_over(self, person: TestClient, to: Str) { person.send(@handing_over(to)) }
 
 // The x, y, width and height of a rectangle in a drawing, in millimeters from its top left corner.
 pub fn drawn(tab: BrowserTab, class: Str) -> Text {

@@ -142,6 +142,19 @@ test "a plan that's changed and changed back stops a handover only if the page s
   })
 }
 
+test "a new plan stops a handover, even long after the page showed it" {
+  set_time_limit(120s)
+  play(() => {
+    site = job_by_deep_pipe(shallow_shelf)
+    tab = site.open_as(owner())
+    choose(tab, "pia")
+    site.change_job(plan => { plan.title = "Rail" })
+    wait(11m)
+    tab.click("Hand it over")
+    expect tab.has_text(css("dialog"), "has changed since") and site.worker() == "carl"
+  })
+}
+
 test "a new plan and a new worker together stop just one press" {
   set_time_limit(120s)
   play(() => {

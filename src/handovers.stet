@@ -2,9 +2,10 @@
 import calls { Seen }
 import server/backend { Tx, User }
 import server/members { Members }
-import ../share/details { JobPlan, spelling }
+import ../share/details { spelling }
 import ./access
 import ./account
+import ./jobs { Assignment }
 import ./log
 import ./state { Job, State }
 
@@ -42,12 +43,6 @@ pub fn successors(db: State, accounts: Members, job: Job) -> List<Successor> {
     .sorted_by(it => spelling(it.name))
 }
 
-// What someone saw when they chose to hand a job over. The turn stands for its worker, and is new
-// even if the job has gone away and come back.
-pub data Assignment { turn: Int, plan: JobPlan }
-
-pub fn assignment(job: Job) -> Assignment { Assignment { turn: job.turn(), plan: job.plan } }
-
 export mutation hand_over(
   user: User,
   edit db: State,
@@ -74,7 +69,7 @@ export mutation hand_over(
   }
 
   var job = access.job(db, user, id, :hand_over)
-  seen.check_unchanged(assignment(job))
+  seen.check_unchanged(jobs.assignment(job))
   if access.successor_refusal(tx.members, job, worker_id) is some(reason) {
     fail calls.invalid(reason)
   }

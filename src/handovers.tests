@@ -1,5 +1,6 @@
 import time
 import server/scenarios { wait }
+import ../share/details { JobPlan }
 import ./account { joined }
 import ./farmhouse {
   acknowledge_all, cancel, change_job, finish, job_by_deep_pipe, log_lines, owner, race,
@@ -8,7 +9,7 @@ import ./farmhouse {
 import ./go_aheads
 import ./jobs
 import ./main { play }
-import ./people { id_of, set_disabled_by_name }
+import ./people { set_disabled_by_name }
 import ./hazards
 
 with scenarios
@@ -62,7 +63,7 @@ test "a job isn't handed to its worker or to someone who can't sign in, or once 
         expect site.hand_over(person, to: name) fails e and e.kind is :invalid
       }
 
-      to_nobody = Server.handovers.hand_over(site.job_id, site.seen(), "nobody")
+      to_nobody = farmhouse.handing_over(person, site.job_id, "nobody")
       expect person.send(to_nobody) fails e and e.kind is :invalid
     }
 
@@ -82,7 +83,7 @@ type Meanwhile = handed_on | handed_on_and_back | renamed
 test "a handover saves nothing if the worker or the plan has changed since it was shown" {
   play(() => {
     (site, eli) = (job_by_deep_pipe(shallow_shelf), joined("eli"))
-    stale = Server.handovers.hand_over(site.job_id, site.seen(), id_of(owner(), "pia"))
+    stale = site.handing_over(to: "pia")
     meanwhile = each(Meanwhile.all)
     if meanwhile is :renamed {
       site.change_job(plan => { plan.title = "Rail" })
@@ -140,8 +141,8 @@ test "of two handovers and a finish at the same time, just one is saved" {
   play(() => {
     (site, _, olga) = (job_by_deep_pipe(shallow_shelf), joined("eli"), owner())
     acknowledge_all(site.carl, site.job_id)
-    to_eli = Server.handovers.hand_over(site.job_id, site.seen(), id_of(olga, "eli"))
-    to_pia = Server.handovers.hand_over(site.job_id, site.seen(), id_of(olga, "pia"))
+    to_eli = site.handing_over(to: "eli")
+    to_pia = site.handing_over(to: "pia")
     earlier = log_lines()
     marking_done = farmhouse.finishing(site.carl, site.job_id)
     replies = race(3, i => match i {

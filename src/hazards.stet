@@ -7,9 +7,9 @@ import ../share/geometry
 import ./access
 import ./briefing { gap_to, is_current }
 import ./go_aheads { PastGoAhead, Permission }
-import ./handovers { Assignment, Handover, Successor }
+import ./handovers { Handover, Successor }
 import ./history { Receipt }
-import ./jobs { Job }
+import ./jobs { Assignment, Job }
 import ./log
 import ./notes { Note }
 import ./state { Acknowledgement, Occasion, Sighting, Stamp, State, database }
@@ -138,7 +138,7 @@ fn briefing_for(user: User, db: State, accounts: Members, id: Text) -> Briefing 
     superseded: if is_open { [] } else { history.receipts(db, user, wall, job, job.superseded) },
     past_go_aheads: if is_open { [] } else { go_aheads.record(db, job) },
     handovers: handovers.record(db, job),
-    assignment: handovers.assignment(job),
+    assignment: jobs.assignment(job),
     successors: if may_hand_over { handovers.successors(db, accounts, job) } else { [] },
     may_work: access.job_refusal(user, job, :work_on) is none,
     may_cancel: access.job_refusal(user, job, :cancel) is none,

@@ -199,14 +199,21 @@ export mutation finish(user: User, edit db: State, edit tx: Tx, id: Text, plan: 
   log.write(edit db, edit tx, job.wall_id, :job(id), "finished “{job.plan.title}”")
 }
 
-// The `turn` stands for its worker, and is new even if the job has gone away and come back.
+// What someone saw when they chose to cancel a job, or to hand it over. The turn stands for its
+// worker, and is new even if the job has gone away and come back.
+pub data Assignment { turn: Int, plan: JobPlan }
+
+pub fn assignment(job: state.Job) -> Assignment { Assignment { turn: job.turn(), plan: job.plan } }
+
+// The Assignment comes as a Seen for each part. The page watches the plan from when it shows the
+// job, but the turn only from when it asks, and one Seen can't do both.
 export mutation cancel(
   user: User,
   edit db: State,
   edit tx: Tx,
   id: Text,
-  plan: Seen<JobPlan>,
   turn: Seen<Int>,
+  plan: Seen<JobPlan>,
 ) {
   claim succeeds
     == ((old db).jobs.row(id) is some(saved)
@@ -218,11 +225,12 @@ export mutation cancel(
   claim if succeeds { db.jobs.row(id)?.stage is some(:canceled) }
 
   job = access.job(db, user, id, :cancel)
+  current = assignment(job)
   turn.check_unchanged(
-    job.turn(),
+    current.turn,
     message: "This job has changed since you were asked. It was handed over, so it wasn't canceled.",
   )
-  plan.check_unchanged(job.plan)
+  plan.check_unchanged(current.plan)
   path_at_close = briefing.path(db, access.wall(db, user, job.wall_id), job)
   db.jobs.put(id, state.Job { ..job, stage: :canceled, path_at_close })
   log.write(edit db, edit tx, job.wall_id, :job(id), "canceled “{job.plan.title}”")

@@ -434,7 +434,7 @@ fn Model.close(edit self, at: Int, status: Status) {
     (Server.jobs.finish(job.id, Seen.of(job.plan)), @status(job) is :briefed)
   } else {
     (
-      Server.jobs.cancel(job.id, Seen.of(job.plan), Seen.of(job.handovers.size)),
+      Server.jobs.cancel(job.id, Seen.of(job.handovers.size), Seen.of(job.plan)),
       job.closed_as is none,
     )
   }

@@ -1,13 +1,10 @@
 // These scenes start on data that earlier releases saved, each in a scene of its own. The files in
 // earlier_data/ are as that release left them, less their trailing zeros.
-import calls { Seen }
 import test_tabs { BrowserTab, css }
 import server/scenarios { kill, start, wait }
 import ../share/details { WallDetails }
 import ./account { signed_in }
 import ./farmhouse { between, cancel, change_job, change_note, change_wall, owner, shelf }
-import ./handovers
-import ./hazards
 import ./jobs { Job }
 import ./main { play_on }
 import ./notes { Note }
@@ -196,8 +193,7 @@ test "an earlier release's go-aheads stand, and its acknowledgements stay their 
     expect tab.texts(css("main h2")) == ["What carl acknowledged", "Go-aheads"]
     expect tab.is_visible("Still stood when the job closed.") and jam.status is :briefed
 
-    seen = Seen.of(olga.send(Server.hazards.for_job(jam.id)).assignment)
-    olga.send(Server.handovers.hand_over(jam.id, seen, id_of(olga, "pia")))
+    olga.send(farmhouse.handing_over(olga, jam.id, id_of(olga, "pia")))
     expect job("Jam shelf").status is :not_briefed
     cancel(olga, jam.id)
     tab.visit("/jobs/{jam.id}")

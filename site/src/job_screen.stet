@@ -88,7 +88,7 @@ view JobButtons(briefing: Briefing) {
 
     // The page follows changes while the question is open, so these are taken before it.
     // allow(unchecked-edit): the question itself says whose job it is.
-    (plan, turn) = (@decision.seen, Seen.of(briefing.assignment.turn))
+    (turn, plan) = (Seen.of(briefing.assignment.turn), @decision.seen)
     if await dialog.confirm(
       "Cancel this job?",
       detail: "It's {@job.worker}'s job.",
@@ -96,7 +96,7 @@ view JobButtons(briefing: Briefing) {
       decline: "Keep it",
       is_destructive: true,
     ) {
-      await Server.jobs.cancel(@job.id, plan, turn)
+      await Server.jobs.cancel(@job.id, turn, plan)
     }
   }
 
