@@ -2,7 +2,7 @@
 import calls { Seen }
 import server/backend { Tx, User }
 import server/members { Members }
-import ../share/details { spelling }
+import ../share/names { sort_key }
 import ./access
 import ./account
 import ./jobs { Assignment }
@@ -40,7 +40,7 @@ pub fn successors(db: State, accounts: Members, job: Job) -> List<Successor> {
   able = accounts.list().items.filter(it => access.successor_refusal(accounts, job, it.id) is none)
   able
     .map(it => Successor { id: it.id, name: account.name_of(db, it.id) })
-    .sorted_by(it => spelling(it.name))
+    .sorted_by(it => sort_key(it.name))
 }
 
 export mutation hand_over(

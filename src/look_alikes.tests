@@ -11,7 +11,7 @@ with scenarios, test_tabs
 
 const toms_wall = between("Tom's wall", "Tom's room", "En-suite 2")
 
-test "a wall can't take a look-alike of another's name, but another spelling is another wall" {
+test "a wall can't take a look-alike of another's name, but another word is another wall" {
   play(() => {
     _ = add_wall(toms_wall)
     for name in ["Tom’s wall", "Toms wall", "TOM'SWALL"] {
@@ -21,6 +21,14 @@ test "a wall can't take a look-alike of another's name, but another spelling is 
 
     expect owner()
       .send(Server.walls.add(between("Tim's wall", "Tim's room", "En-suite 2"))) succeeds
+  })
+}
+
+test "identical names are refused, even where a stray accent keeps them from being the same" {
+  play(() => {
+    _ = add_wall(between("Cafe´\u{301}", "Hall", "Snug"))
+    expect add_wall(between("Cafe\u{1ffd}\u{301}", "Hall", "Porch")) fails e
+      and e.message == "Another wall already has that name."
   })
 }
 
@@ -52,7 +60,7 @@ test "a wall between look-alike rooms is asked about, and its jobs link the othe
   })
 }
 
-test "rooms can't swap sides under look-alike names, but one can be spelled another way" {
+test "rooms can't swap sides under look-alike names, but one can be typed another way" {
   set_time_limit(120s)
   play(() => {
     (id, swapped) = (add_wall(toms_wall), between("Tom's wall", "En suite 2", "Tom’s room"))

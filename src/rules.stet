@@ -1,8 +1,9 @@
 // The tests that `State.rules` makes of each change. Each is true if the change keeps its rule.
 import server/saved_state { Tx }
 import ../share/depths { Depth, Sounding }
-import ../share/details { WallDetails, is_same_name, is_same_spelling }
+import ../share/details { WallDetails }
 import ../share/geometry { Face, Measurement }
+import ../share/names { is_identical, is_same_name }
 import ./briefing
 import ./roles { Role }
 import ./state {
@@ -37,6 +38,18 @@ pub fn layout_is_revised(before: State, after: State) -> Bool {
   })
 }
 
+// ## Names of walls
+
+// Today's rules go by the first. The second is for the allowance for old data, which follows them.
+pub type Comparison = same_name | identical
+
+fn Comparison.matches(self, a: Str, b: Str) -> Bool {
+  match self {
+    :same_name => is_same_name(a, b)
+    :identical => is_identical(a, b)
+  }
+}
+
 // The next rule goes by this memory, so a name can't be handed on over several changes.
 pub fn names_are_remembered(before: State, after: State) -> Bool {
   after.walls.all_changes(before.walls, (_, old_wall, new_wall) => {
@@ -51,7 +64,7 @@ fn remembers_names(wall: Wall, earlier: Wall) -> Bool {
     and earlier.former_names.all(name => wall.former_names.has(name))
 }
 
-// An earlier release may have saved look-alikes, so this tests only a name that's being taken.
+// This tests each name that a wall takes, and not one that it keeps.
 pub fn names_stay_with_their_walls(before: State, after: State) -> Bool {
   after.walls.all_changes(before.walls, (id, old_wall, new_wall) => {
     wall = new_wall else return true
@@ -59,27 +72,16 @@ pub fn names_stay_with_their_walls(before: State, after: State) -> Bool {
       return true
     }
 
-    all_walls(after)
-      .all(((other_id, other)) => other_id == id or not has_had_name(other, wall.details.name))
+    is_name_free(after, id, wall.details.name, by: :same_name)
   })
 }
 
-pub fn has_had_name(wall: Wall, name: Str) -> Bool {
-  is_same_name(name, wall.details.name) or wall.former_names.any(it => is_same_name(name, it))
+fn is_name_free(db: State, id: Str, name: Str, by: Comparison) -> Bool {
+  all_walls(db).all(((other_id, other)) => other_id == id or not has_been_called(other, name, by))
 }
 
-// Even those look-alikes are never spelled the same.
-pub fn spellings_stay_with_their_walls(before: State, after: State) -> Bool {
-  after.walls.all_changes(before.walls, (id, _, new_wall) => {
-    wall = new_wall else return true
-    all_walls(after)
-      .all(((other_id, other)) => other_id == id or not has_had_spelling(other, wall.details.name))
-  })
-}
-
-pub fn has_had_spelling(wall: Wall, name: Str) -> Bool {
-  is_same_spelling(name, wall.details.name)
-    or wall.former_names.any(it => is_same_spelling(name, it))
+pub fn has_been_called(wall: Wall, name: Str, by: Comparison) -> Bool {
+  by.matches(name, wall.details.name) or wall.former_names.any(it => by.matches(name, it))
 }
 
 fn all_walls(db: State) -> List<(Text, Wall)> {
@@ -111,26 +113,28 @@ proof fn names_last(versions: [Wall], at: Int) {
   if at > 0 { names_last(versions, at - 1) }
 }
 
+// ## Names of rooms
+
 // The next rule goes by this memory, so a swap can't be spread over several changes.
 pub fn rooms_are_remembered(before: State, after: State) -> Bool {
   after.walls.all_changes(before.walls, (_, old_wall, new_wall) => {
     previous = old_wall else return true
     wall = new_wall else return true
-    remembers(wall, previous)
+    remembers_rooms(wall, previous)
   })
 }
 
-fn remembers(wall: Wall, earlier: Wall) -> Bool {
-  has_had(wall, Side { face: :front, room: earlier.details.front_room })
-    and has_had(wall, Side { face: :back, room: earlier.details.back_room })
+fn remembers_rooms(wall: Wall, earlier: Wall) -> Bool {
+  has_had_room(wall, Side { face: :front, room: earlier.details.front_room })
+    and has_had_room(wall, Side { face: :back, room: earlier.details.back_room })
     and earlier.former_rooms.all(side => wall.former_rooms.has(side))
 }
 
-fn has_had(wall: Wall, side: Side) -> Bool {
+fn has_had_room(wall: Wall, side: Side) -> Bool {
   wall.details.room(side.face) == side.room or wall.former_rooms.has(side)
 }
 
-// As for a wall's name, this tests only one that's being taken, and the next rule every spelling.
+// This too tests each name that a side takes, and not one that it keeps.
 pub fn rooms_keep_their_sides(before: State, after: State) -> Bool {
   after.walls.all_changes(before.walls, (_, old_wall, new_wall) => {
     wall = new_wall else return true
@@ -141,19 +145,14 @@ pub fn rooms_keep_their_sides(before: State, after: State) -> Bool {
 fn keeps_to_its_side(wall: Wall, previous: Wall?, face: Face) -> Bool {
   room = wall.details.room(face)
   if previous is some(earlier) and is_same_name(earlier.details.room(face), room) { return true }
-  not is_same_name(room, wall.details.room(face.other()))
-    and wall.former_rooms.all(side => side.face == face or not is_same_name(room, side.room))
+  is_room_free(wall, face, by: :same_name)
 }
 
-pub fn spellings_keep_their_sides(before: State, after: State) -> Bool {
-  after.walls.all_new_values(before.walls, wall => wall, wall => has_distinct_sides(wall))
-}
-
-fn has_distinct_sides(wall: Wall) -> Bool {
-  not is_same_spelling(wall.details.front_room, wall.details.back_room)
-    and wall.former_rooms.all(side => {
-      not is_same_spelling(wall.details.room(side.face.other()), side.room)
-    })
+// Whether the other side has never had this side's name.
+fn is_room_free(wall: Wall, face: Face, by: Comparison) -> Bool {
+  room = wall.details.room(face)
+  not by.matches(room, wall.details.room(face.other()))
+    and wall.former_rooms.all(side => side.face == face or not by.matches(room, side.room))
 }
 
 // This is the harm to rule out. However many changes come between two versions of a wall, neither
@@ -162,7 +161,7 @@ pub proof fn rooms_never_swap(versions: [Wall], face: Face) {
   require versions.size > 0
   require not is_same_name(versions[0].details.front_room, versions[0].details.back_room)
   require every i in 1..versions.size {
-    remembers(versions[i], versions[i - 1])
+    remembers_rooms(versions[i], versions[i - 1])
       and keeps_to_its_side(versions[i], versions[i - 1], face)
   }
 
@@ -172,28 +171,47 @@ pub proof fn rooms_never_swap(versions: [Wall], face: Face) {
   )
 
   if versions.size > 1 { rooms_never_swap(versions[..versions.size - 1], face) }
-  memory_lasts(versions, versions.size - 1)
+  rooms_last(versions, versions.size - 1)
 }
 
-// If it did begin on both, its two spellings don't swap.
-pub proof fn spellings_never_swap(versions: [Wall]) {
+proof fn rooms_last(versions: [Wall], at: Int) {
+  require 0 <= at < versions.size
+  require every i in 1..versions.size { remembers_rooms(versions[i], versions[i - 1]) }
+  claim remembers_rooms(versions[at], versions[0])
+
+  if at > 0 { rooms_last(versions, at - 1) }
+}
+
+// ## The allowance for old data
+// An earlier release may have saved look-alikes, which is why the rules above let a name be kept.
+// These make the same tests of every wall, by the comparison that its data does pass.
+
+pub fn no_walls_are_identical(before: State, after: State) -> Bool {
+  after.walls.all_changes(before.walls, (id, _, new_wall) => {
+    wall = new_wall else return true
+    is_name_free(after, id, wall.details.name, by: :identical)
+  })
+}
+
+pub fn no_sides_are_identical(before: State, after: State) -> Bool {
+  after.walls.all_new_values(before.walls, wall => wall, wall => has_distinct_sides(wall))
+}
+
+fn has_distinct_sides(wall: Wall) -> Bool {
+  is_room_free(wall, :front, by: :identical) and is_room_free(wall, :back, by: :identical)
+}
+
+// Even a wall that began with look-alikes on its two sides never has them swapped.
+pub proof fn look_alikes_never_swap(versions: [Wall]) {
   require versions.size > 0 and has_distinct_sides(versions[versions.size - 1])
-  require every i in 1..versions.size { remembers(versions[i], versions[i - 1]) }
+  require every i in 1..versions.size { remembers_rooms(versions[i], versions[i - 1]) }
 
   spec first = versions[0].details
   spec last = versions[versions.size - 1].details
-  claim not is_same_spelling(last.front_room, first.back_room)
-  claim not is_same_spelling(last.back_room, first.front_room)
+  claim not is_identical(last.front_room, first.back_room)
+  claim not is_identical(last.back_room, first.front_room)
 
-  memory_lasts(versions, versions.size - 1)
-}
-
-proof fn memory_lasts(versions: [Wall], at: Int) {
-  require 0 <= at < versions.size
-  require every i in 1..versions.size { remembers(versions[i], versions[i - 1]) }
-  claim remembers(versions[at], versions[0])
-
-  if at > 0 { memory_lasts(versions, at - 1) }
+  rooms_last(versions, versions.size - 1)
 }
 
 // ## Notes

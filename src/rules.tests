@@ -238,7 +238,7 @@ test "a change to a wall's size or rooms gives it a new revision" {
   expect rule.allows("olga", db => db.walls.put("wall", wall)) == (wall.revision == 2)
 }
 
-test "no two walls share a name" {
+test "no wall takes a name that another has" {
   rule = Rule { words: "another has or has had" }
   var wall = Wall { ..sink_wall, former_names: [kitchen_wall.name] }
   wall.details.name = each("Pier", " BARE", "Range-wall")
@@ -284,7 +284,7 @@ test "a wall's room has never been on its other side" {
   }))
 }
 
-test "a look-alike that an earlier release saved may stay, but isn't given the other's spelling" {
+test "a look-alike that an earlier release saved may stay, but isn't made identical to the other" {
   var wall = Wall { ..look_alike, revision: 2, former_names: [look_alike.details.name] }
   wall.former_rooms = [Side { face: :front, room: "Bedroom 2" }]
   wall.details.name = each("Sink-wall", "Sinkwall", "sink wall")

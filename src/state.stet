@@ -325,7 +325,7 @@ pub State is saved_state.Stored {
   fn invariants(before: State, after: State, edit checks: saved_state.Checks) {
     kept_names = checks.keeps_rule(
       "no wall's name is spelled as another's is or has been",
-      rules.spellings_stay_with_their_walls(before, after),
+      rules.no_walls_are_identical(before, after),
     )
     proved require kept_names
 
@@ -337,7 +337,7 @@ pub State is saved_state.Stored {
 
     kept_sides = checks.keeps_rule(
       "no room is spelled as the one behind it is or has been",
-      rules.spellings_keep_their_sides(before, after),
+      rules.no_sides_are_identical(before, after),
     )
     proved require kept_sides
 

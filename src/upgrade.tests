@@ -265,7 +265,7 @@ test "an earlier release's look-alikes can be told apart, but no change brings i
   })
 }
 
-test "an earlier release's wall with one name on both sides is seen from the side that's spelled so" {
+test "an earlier release's wall with one name on both sides is seen from the identical side" {
   set_time_limit(120s)
   play_after(:with_look_alikes, () => {
     tab = owner().open_tab("/")

@@ -2,8 +2,9 @@
 import calls { Edit, Seen }
 import server/backend { Staff, Tx, User }
 import ../share/depths
-import ../share/details { WallDetails, is_same_name, is_same_spelling, spelling, unconfirmed_wall }
+import ../share/details { WallDetails, unconfirmed_wall }
 import ../share/geometry { Measurement, WallSize }
+import ../share/names { is_identical, is_same_name, sort_key }
 import ./access
 import ./log
 import ./rules
@@ -13,7 +14,7 @@ pub data Wall { key id: Text, details: WallDetails }
 
 export query list(user: User, db: State) -> List<Wall> {
   found = access.walls(db, user).map(((id, saved)) => Wall { id, details: saved.details })
-  found.sorted_by(wall => spelling(wall.details.name))
+  found.sorted_by(wall => sort_key(wall.details.name))
 }
 
 export query one(user: User, db: State, id: Text) -> Wall {
@@ -116,11 +117,18 @@ fn remember_former_names(edit wall: state.Wall, changed: WallDetails) {
   if changed.name != wall.details.name { wall.former_names.push(wall.details.name) }
 }
 
-// Whether a wall or a side that `was` called one thing can't have `name`, because of `other`. One
-// that an earlier release gave a look-alike may keep it, so long as they're spelled differently.
+// Whether a wall or a side that `was` called one thing can't have `name`, because of `other`.
 fn clashes(name: Str, was: Str?, other: Str) -> Bool {
-  is_same_spelling(name, other)
-    or (is_same_name(name, other) and not (was is some(kept) and is_same_name(kept, name)))
+  if is_same_name(name, other) { return not is_old_look_alike(name, was, other) }
+
+  // With a stray accent, two names can be identical without being the same.
+  is_identical(name, other)
+}
+
+// The allowance for old data. A look-alike that an earlier release saved may keep its name, or type
+// it another way, so long as that isn't identical to the other.
+fn is_old_look_alike(name: Str, was: Str?, other: Str) -> Bool {
+  was is some(kept) and is_same_name(kept, name) and not is_identical(name, other)
 }
 
 fn check_same_sides(wall: state.Wall, changed: WallDetails) {
@@ -178,18 +186,19 @@ fn check_names(db: State, id: Str, details: WallDetails, previous: WallDetails?)
       and not clashes(details.back_room, previous?.back_room, details.front_room)
   }
 
-  claim if succeeds {
+  claim if succeeds and not (previous is some(was) and is_same_name(was.name, details.name)) {
     every other_id: Text {
       if other_id != id and db.walls.row(other_id) is some(other) {
-        not rules.has_had_spelling(other, details.name)
+        not rules.has_been_called(other, details.name, by: :same_name)
       }
     }
   }
 
-  claim if succeeds and not (previous is some(was) and is_same_name(was.name, details.name)) {
+  // This holds even for an old look-alike.
+  claim if succeeds {
     every other_id: Text {
       if other_id != id and db.walls.row(other_id) is some(other) {
-        not rules.has_had_name(other, details.name)
+        not rules.has_been_called(other, details.name, by: :identical)
       }
     }
   }
@@ -212,7 +221,9 @@ fn check_names(db: State, id: Str, details: WallDetails, previous: WallDetails?)
     )
   }
 
-  prove every listed in others { not rules.has_had_spelling(listed.1, details.name) }
+  prove every listed in others {
+    not rules.has_been_called(listed.1, details.name, by: :identical)
+  }
 }
 
 // Two rooms can share two walls. But if one wall is listed twice, its notes warn only half its

@@ -1,7 +1,7 @@
 // The first screen, which has every wall of the house.
 import icons { Icon }
-import ../../share/details { is_same_name }
 import ../../share/geometry { Face }
+import ../../share/names { is_same_name }
 import ../../src/account
 import ../../src/go_aheads
 import ../../src/house { WallSummary }
@@ -47,7 +47,7 @@ view HomeScreen(edit room: Text = "") at "/" in Shell {
   } else {
     <div class="rooms" role="group" aria-label="Room">
       <button aria-pressed={@room.is_empty()} on.click={@room = ""}>"Whole house"</button>
-      for name in rooms.names(@overview.map(it => it.wall)) key name {
+      for name in rooms.listed(@overview.map(it => it.wall)) key name {
         <button
           aria-pressed={not @room.is_empty() and is_same_name(@room, name)}
           on.click={@room = name}

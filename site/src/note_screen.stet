@@ -1,8 +1,9 @@
 // One note in full.
 import calls
 import locale
-import ../../share/details { WallDetails, is_same_name }
+import ../../share/details { WallDetails }
 import ../../share/geometry { Face }
+import ../../share/names { is_same_name }
 import ../../src/history { Event }
 import ../../src/notes { Note }
 import ./drawing { Drawing, Legend, Mark, Viewpoint }

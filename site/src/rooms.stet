@@ -1,9 +1,9 @@
 // There's no list of rooms to keep up. A room exists while a wall names it.
-import ../../share/details { is_same_name, is_same_spelling, spelling }
 import ../../share/geometry { Face }
+import ../../share/names { is_identical, is_same_name, sort_key }
 import ../../src/walls { Wall }
 
-pub fn names(all_walls: [Wall]) -> List<Text> {
+pub fn listed(all_walls: [Wall]) -> List<Text> {
   var found = List<Text>()
   for wall in all_walls {
     for face in Face.all {
@@ -12,12 +12,11 @@ pub fn names(all_walls: [Wall]) -> List<Text> {
     }
   }
 
-  found.sorted_by(name => spelling(name))
+  found.sorted_by(name => sort_key(name))
 }
 
-// Only their spelling tells the sides apart if an earlier release gave both the same name.
+// Old data can have look-alikes on both sides of a wall, and then this prefers the identical one.
 pub fn face_toward(room: Str, wall: Wall) -> Face? {
   facing = Face.all.filter(face => is_same_name(wall.details.room(face), room))
-  facing.first_where(face => is_same_spelling(wall.details.room(face), room))
-    else try facing.first()
+  facing.first_where(face => is_identical(wall.details.room(face), room)) else try facing.first()
 }

@@ -153,6 +153,6 @@ view WallFields(edit wall: Draft<WallDetails>) {
     placeholder="Lath and plaster on oak studs"
   />
   <datalist id="rooms">
-    for name in rooms.names(@all_walls else []) key name { <option value={name}></option> }
+    for name in rooms.listed(@all_walls else []) key name { <option value={name}></option> }
   </datalist>
 }
