@@ -95,7 +95,7 @@ Data from before there were handovers opens with none. Earlier acknowledgements 
 - Look-alike names stay as they were typed, even on two walls or on both sides of one. Those walls can be used and corrected, and briefings link any that now share both rooms. Rooms that had swapped sides under look-alike names stay swapped.
 
 ## Finding your way
-- share/geometry.stet resolves measurements, share/depths.stet works out depth and reach, and src/briefing.stet decides who is briefed. src/handovers.stet hands a job over, and src/history.stet reads a note's versions from the log, and a closed job's record.
+- share/geometry.stet resolves measurements, share/depths.stet works out depth and reach, and src/readiness.stet decides who is briefed. src/handovers.stet hands a job over, and src/history.stet reads a note's versions from the log, and a closed job's record.
 - src/state.stet has the saved data and names its rules, which are in src/rules.stet. src/access.stet says who may do what. No table is private, since everyone who is invited should see every note.
 - share/details.stet says which names are the same, and site/src/unsaved.stet when a form's draft comes back.
 - The other files in src/ export what the screens in site/src/ call. The scenes share src/farmhouse.tests. src/model.tests and src/walls_model.tests have the plain models, src/faces.tests reads each screen from both rooms, src/phone.tests checks the layout on a phone, and src/upgrade.tests starts on four earlier releases' data.

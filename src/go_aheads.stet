@@ -4,7 +4,7 @@ import server/backend { Tx, User }
 import ../share/details { Name }
 import ./access
 import ./account
-import ./briefing
+import ./readiness
 import ./log
 import ./state { Job, Note, Occasion, State, Wall, Withdrawal }
 
@@ -42,14 +42,14 @@ pub type Permission = not_needed | waiting | given(GoAhead)
 pub fn permission(db: State, wall: Wall, job: Job, note_id: Str, note: Note) -> Permission {
   claim result.is_true_to(wall, job, note_id, note)
 
-  if not briefing.is_in_path(wall, job, note) { return :not_needed }
-  position = briefing.find_go_ahead(wall, job, note_id, note) else return :waiting
+  if not readiness.is_in_path(wall, job, note) { return :not_needed }
+  position = readiness.find_go_ahead(wall, job, note_id, note) else return :waiting
   :given(shown(db, job, position))
 }
 
 pub spec fn Permission.is_true_to(self, wall: Wall, job: Job, note_id: Str, note: Note) -> Bool {
-  (self is not :not_needed) == briefing.is_in_path(wall, job, note)
-    and (self is :waiting) == briefing.awaits_go_ahead(wall, job, note_id, note)
+  (self is not :not_needed) == readiness.is_in_path(wall, job, note)
+    and (self is :waiting) == readiness.awaits_go_ahead(wall, job, note_id, note)
     and if self is :given(sent) {
       job.go_aheads.get(sent.position) is some(saved)
         and sent.is_copy_of(saved)
@@ -59,7 +59,7 @@ pub spec fn Permission.is_true_to(self, wall: Wall, job: Job, note_id: Str, note
 
 spec fn stands(given: state.GoAhead, wall: Wall, job: Job, note_id: Str, note: Note) -> Bool {
   given.withdrawal is none
-    and given.stamp == briefing.stamp(wall, job, note_id, note)
+    and given.stamp == readiness.stamp(wall, job, note_id, note)
     and given.day_revision == job.day_revision
 }
 
@@ -109,8 +109,8 @@ fn waiting_for(db: State, user: User, job_id: Str, job: Job) -> List<Request> {
   }
 
   wall = db.walls.get(job.wall_id) else panic("a wall that has a job isn't removed")
-  awaited = briefing.nearby_notes(db, wall, job).filter(((note_id, note)) => {
-    briefing.awaits_go_ahead(wall, job, note_id, note)
+  awaited = readiness.nearby_notes(db, wall, job).filter(((note_id, note)) => {
+    readiness.awaits_go_ahead(wall, job, note_id, note)
       and access.go_ahead_refusal(user, job, note) is none
   })
 
@@ -128,7 +128,7 @@ spec fn could_give(user: User, db: State, job_id: Str, note_id: Str) -> Bool {
   job = db.jobs.row(job_id) else return false
   wall = db.walls.row(job.wall_id) else return false
   note = db.notes.row(note_id) else return false
-  may_decide(user, job, note) and briefing.awaits_go_ahead(wall, job, note_id, note)
+  may_decide(user, job, note) and readiness.awaits_go_ahead(wall, job, note_id, note)
 }
 
 spec fn may_decide(user: User, job: Job, note: Note) -> Bool {
@@ -183,7 +183,7 @@ export mutation give(
 ) {
   claim succeeds
     == (could_give(user, old db, id, seen.value.stamp.note_id)
-      and briefing.is_current(seen.value.stamp, old db, id)
+      and readiness.is_current(seen.value.stamp, old db, id)
       and (old db).jobs.row(id)?.day_revision == seen.value.day_revision)
 
   // It saves that one, and leaves the rest of the job as it was.
@@ -202,13 +202,13 @@ export mutation give(
   wall = access.wall(db, user, job.wall_id)
   note_id = seen.value.stamp.note_id
   note = access.note_to_decide_on(db, user, job, note_id)
-  if not briefing.is_in_path(wall, job, note) {
+  if not readiness.is_in_path(wall, job, note) {
     fail calls.invalid("That note isn't in the drill's path, so it needs no go-ahead.")
   }
 
-  current = briefing.occasion(wall, job, note_id, note)
+  current = readiness.occasion(wall, job, note_id, note)
   seen.check_unchanged(current)
-  if briefing.find_go_ahead(wall, job, note_id, note) is not none {
+  if readiness.find_go_ahead(wall, job, note_id, note) is not none {
     fail calls.invalid("That note already has a go-ahead, so yours wasn't saved.")
   }
 
@@ -257,7 +257,7 @@ export mutation withdraw(user: User, edit db: State, edit tx: Tx, id: Text, posi
     fail calls.invalid("That go-ahead has already been withdrawn.")
   }
 
-  if not given.stands_on(briefing.occasion(wall, job, given.stamp.note_id, note)) {
+  if not given.stands_on(readiness.occasion(wall, job, given.stamp.note_id, note)) {
     fail calls.invalid("That go-ahead has already lapsed.")
   }
 

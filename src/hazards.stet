@@ -5,7 +5,7 @@ import server/members { Members }
 import ../share/depths { Sounding }
 import ../share/geometry
 import ./access
-import ./briefing { gap_to, is_current }
+import ./readiness { gap_to, is_current }
 import ./go_aheads { PastGoAhead, Permission }
 import ./handovers { Handover, Successor }
 import ./history { Receipt }
@@ -157,23 +157,23 @@ fn nearest_first(
   proved require db.jobs.row(id) == job and db.walls.row(job.wall_id) == wall
   claim every hazard in result { hazard.is_true_to(db, id) }
   claim every note_id: Text {
-    if db.notes.row(note_id) is some(note) and briefing.is_nearby(wall, job, note) {
+    if db.notes.row(note_id) is some(note) and readiness.is_nearby(wall, job, note) {
       any hazard in result { hazard.note.id == note_id }
     }
   }
 
   claim every i in 1..result.size { result[i - 1].gap <= result[i].gap }
 
-  spec readiness = briefing.readiness(db, wall, job)
-  claim (readiness is :needs_acknowledging)
+  spec verdict = readiness.of(db, wall, job)
+  claim (verdict is :needs_acknowledging)
     == any hazard in result { hazard.standing is not :acknowledged }
-  claim (readiness is :briefed) == every hazard in result {
+  claim (verdict is :briefed) == every hazard in result {
     hazard.standing is :acknowledged and hazard.permission is not :waiting
   }
 
-  hazards = briefing.nearby_notes(db, wall, job).map(((note_id, note)) => Hazard {
+  hazards = readiness.nearby_notes(db, wall, job).map(((note_id, note)) => Hazard {
     note: notes.shown(db, user, note_id, note),
-    occasion: briefing.occasion(wall, job, note_id, note),
+    occasion: readiness.occasion(wall, job, note_id, note),
     gap: geometry.gap(note.details.place, job.plan.area, wall.details.size),
     sounding: job.plan.sounding(note.details, wall.details.size),
     standing: standing(wall, job, note_id, note),
@@ -207,7 +207,7 @@ spec fn Hazard.is_true_to(self, db: State, job_id: Str) -> Bool {
 }
 
 fn standing(wall: state.Wall, job: state.Job, note_id: Str, note: state.Note) -> Standing {
-  if briefing.is_acknowledged(wall, job, note_id, note) { return :acknowledged }
+  if readiness.is_acknowledged(wall, job, note_id, note) { return :acknowledged }
   was_read = job.acknowledgements.any(
     given => given.stamp.note_id == note_id and given.stamp.turn == job.turn()
   )
@@ -236,13 +236,13 @@ export mutation acknowledge(user: User, edit db: State, edit tx: Tx, id: Text, s
   wall = access.wall(db, user, job.wall_id)
   note_id = seen.value.note_id
   note = access.note(db, user, note_id, :read)
-  if not briefing.is_nearby(wall, job, note) {
+  if not readiness.is_nearby(wall, job, note) {
     fail calls.invalid("That note isn't in this job's briefing. It may have been moved or retired.")
   }
 
-  stamp = briefing.stamp(wall, job, note_id, note)
+  stamp = readiness.stamp(wall, job, note_id, note)
   seen.check_unchanged(stamp)
-  if briefing.is_acknowledged(wall, job, note_id, note) { return }
+  if readiness.is_acknowledged(wall, job, note_id, note) { return }
 
   shown = Sighting {
     kind: note.details.kind,

@@ -5,7 +5,7 @@ import server/backend { Tx, User }
 import ../share/details { JobPlan, WallDetails }
 import ./access
 import ./account
-import ./briefing
+import ./readiness
 import ./log
 import ./rules
 import ./state { State }
@@ -32,9 +32,9 @@ pub spec fn Job.is_true_to(self, db: State) -> Bool {
     and @plan == saved.plan
     and (@status is :done) == (saved.stage is :done)
     and (@status is :canceled) == (saved.stage is :canceled)
-    and (@status is :briefed) == (saved.stage is :open and briefing.is_briefed(db, wall, saved))
+    and (@status is :briefed) == (saved.stage is :open and readiness.is_briefed(db, wall, saved))
     and (@status is :needs_go_ahead)
-      == (saved.stage is :open and briefing.readiness(db, wall, saved) is :needs_go_ahead)
+      == (saved.stage is :open and readiness.of(db, wall, saved) is :needs_go_ahead)
 }
 
 pub fn shown(db: State, user: User, id: Str, saved: state.Job) -> Job {
@@ -53,7 +53,7 @@ pub fn shown(db: State, user: User, id: Str, saved: state.Job) -> Job {
     is_mine: saved.worker_id == user.id,
     plan: saved.plan,
     status: match saved.stage {
-      :open => match briefing.readiness(db, wall, saved) {
+      :open => match readiness.of(db, wall, saved) {
         :needs_acknowledging => :not_briefed
         :needs_go_ahead => :needs_go_ahead
         :briefed => :briefed
@@ -181,13 +181,13 @@ export mutation finish(user: User, edit db: State, edit tx: Tx, id: Text, plan: 
       and saved.worker_id == user.id
       and saved.plan == plan.value
       and db.walls.row(saved.wall_id) is some(wall)
-      and briefing.is_briefed(old db, wall, saved))
+      and readiness.is_briefed(old db, wall, saved))
   claim if succeeds { db.jobs.row(id)?.stage is some(:done) }
 
   job = access.job(db, user, id, :work_on)
   plan.check_unchanged(job.plan)
   wall = access.wall(db, user, job.wall_id)
-  match briefing.readiness(db, wall, job) {
+  match readiness.of(db, wall, job) {
     :needs_acknowledging => fail calls.invalid(
       "There's a note near this job that you haven't acknowledged. Read it first."
     )
@@ -195,7 +195,7 @@ export mutation finish(user: User, edit db: State, edit tx: Tx, id: Text, plan: 
     :briefed => {}
   }
 
-  db.jobs.put(id, state.Job { ..job, stage: :done, path_at_close: briefing.path(db, wall, job) })
+  db.jobs.put(id, state.Job { ..job, stage: :done, path_at_close: readiness.path(db, wall, job) })
   log.write(edit db, edit tx, job.wall_id, :job(id), "finished “{job.plan.title}”")
 }
 
@@ -231,7 +231,7 @@ export mutation cancel(
     message: "This job has changed since you were asked. It was handed over, so it wasn't canceled.",
   )
   plan.check_unchanged(current.plan)
-  path_at_close = briefing.path(db, access.wall(db, user, job.wall_id), job)
+  path_at_close = readiness.path(db, access.wall(db, user, job.wall_id), job)
   db.jobs.put(id, state.Job { ..job, stage: :canceled, path_at_close })
   log.write(edit db, edit tx, job.wall_id, :job(id), "canceled “{job.plan.title}”")
 }

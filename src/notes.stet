@@ -6,7 +6,7 @@ import ../share/depths { Depth }
 import ../share/geometry { WallSize }
 import ./access
 import ./account
-import ./briefing
+import ./readiness
 import ./history
 import ./log
 import ./state { State }
@@ -103,7 +103,7 @@ export mutation add(
         and every given in job.acknowledgements {
           (old db).notes.row(given.stamp.note_id) is not none
         } {
-      not briefing.is_briefed(db, wall, job)
+      not readiness.is_briefed(db, wall, job)
     }
   }
 

@@ -4,7 +4,7 @@ import ../share/depths { Depth, Sounding }
 import ../share/details { WallDetails }
 import ../share/geometry { Face, Measurement }
 import ../share/names { is_identical, is_same_name }
-import ./briefing
+import ./readiness
 import ./roles { Role }
 import ./state {
   Acknowledgement, Entry, GoAhead, Handover, Job, Note, Side, Stamp, State, Subject, Wall,
@@ -335,7 +335,7 @@ pub fn acknowledged_as_it_stands(before: State, after: State, tx: Tx) -> Bool {
   })
 }
 
-// This shares no helper with the mutation, so a slip in src/briefing.stet can't be in both.
+// This shares no helper with the mutation, so a slip in src/readiness.stet can't be in both.
 fn is_of_a_hazard(db: State, job: Job, given: Acknowledgement) -> Bool {
   note = db.notes.get(given.stamp.note_id) else return false
   wall = db.walls.get(job.wall_id) else return false
@@ -401,7 +401,7 @@ pub fn done_when_briefed(before: State, after: State) -> Bool {
 }
 
 fn is_briefed_in(db: State, job: Job) -> Bool {
-  db.walls.get(job.wall_id) is some(wall) and briefing.is_briefed(db, wall, job)
+  db.walls.get(job.wall_id) is some(wall) and readiness.is_briefed(db, wall, job)
 }
 
 // ## Go-aheads
@@ -460,7 +460,7 @@ fn may_decide(db: State, job: Job, given: GoAhead, tx: Tx) -> Bool {
 }
 
 // Whether the stamp is of a note in the drill's path, just as it, the job and the wall stand. This
-// too shares no helper with src/briefing.stet.
+// too shares no helper with src/readiness.stet.
 fn is_in_path(db: State, job: Job, stamp: Stamp) -> Bool {
   note = db.notes.get(stamp.note_id) else return false
   wall = db.walls.get(job.wall_id) else return false

@@ -71,10 +71,10 @@ test "an acknowledgement and a go-ahead each lapse when the note, the job or the
     (pipe, Wall { ..wall, revision: 2 }, briefed_job()),
   )
 
-  expect readiness(house_with(note), revised_wall, job) is :needs_acknowledging
+  expect of(house_with(note), revised_wall, job) is :needs_acknowledging
   var reread = copy job
   reread.acknowledgements[0].stamp = stamp(revised_wall, job, "pipe", note)
-  expect readiness(house_with(note), revised_wall, reread) is :needs_go_ahead
+  expect of(house_with(note), revised_wall, reread) is :needs_go_ahead
 }
 
 test "a job with nothing nearby is briefed" {

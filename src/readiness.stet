@@ -90,7 +90,7 @@ pub fn path(db: State, wall: Wall, job: Job) -> List<Stamp> {
 
 pub type Readiness = needs_acknowledging | needs_go_ahead | briefed
 
-pub fn readiness(db: State, wall: Wall, job: Job) -> Readiness {
+pub fn of(db: State, wall: Wall, job: Job) -> Readiness {
   claim (result is :needs_acknowledging) == any id: Text {
     db.notes.row(id) is some(note)
       and is_nearby(wall, job, note)
@@ -113,7 +113,7 @@ pub fn readiness(db: State, wall: Wall, job: Job) -> Readiness {
   }
 }
 
-pub fn is_briefed(db: State, wall: Wall, job: Job) -> Bool { readiness(db, wall, job) is :briefed }
+pub fn is_briefed(db: State, wall: Wall, job: Job) -> Bool { of(db, wall, job) is :briefed }
 
 // ## What's proved about them
 
