@@ -32,7 +32,7 @@ test "each route keeps users apart" with scenarios {
     :shared("/_calls/jobs/open_on_wall"),
     :shared("/_calls/jobs/post"),
     :shared("/_calls/log/page"),
-    :shared("/_calls/hazards/for_job"),
+    :shared("/_calls/job_page/one"),
     :shared("/_calls/go_aheads/waiting"),
   ])
 }

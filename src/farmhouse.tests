@@ -7,13 +7,16 @@ import ../share/depths { Depth, Hole }
 import ../share/details { JobPlan, Name, NoteDetails, WallDetails }
 import ../share/geometry { Extent, Face, Measurement, Offset, WallSize }
 import ./account { joined, signed_in }
+import ./briefing { Briefing }
 import ./go_aheads
 import ./handovers
 import ./hazards { Hazard }
+import ./job_page
 import ./jobs { Assignment, Job, Status }
 import ./log
 import ./notes
 import ./people { id_of }
+import ./records { Record }
 import ./walls
 
 pub const kitchen_wall = WallDetails {
@@ -111,6 +114,16 @@ pub fn job_of(client: TestClient, id: Str) -> Job {
 
 pub fn status_of(client: TestClient, job_id: Str) -> Status { job_of(client, job_id).status }
 
+pub fn briefing_of(client: TestClient, job_id: Str) -> Briefing {
+  :open(sent) = client.send(Server.job_page.one(job_id)) else panic("the job is closed")
+  sent
+}
+
+pub fn record_of(client: TestClient, job_id: Str) -> Record {
+  :closed(sent) = client.send(Server.job_page.one(job_id)) else panic("the job is open")
+  sent
+}
+
 pub fn change_job(client: TestClient, id: Str, make_edit: fn(edit JobPlan)) {
   saved = job_of(client, id).plan
   var changed = copy saved
@@ -133,8 +146,12 @@ pub fn handing_over(client: TestClient, job_id: Str, worker_id: Str) -> ExportCa
   Server.handovers.hand_over(job_id, Seen.of(assignment_of(client, job_id)), worker_id)
 }
 
+// A closed job's page isn't sent this, but a late call would still have it.
 fn assignment_of(client: TestClient, job_id: Str) -> Assignment {
-  client.send(Server.hazards.for_job(job_id)).assignment
+  match client.send(Server.job_page.one(job_id)) {
+    :open(sent) => sent.assignment
+    :closed(sent) => Assignment { turn: sent.handovers.size, plan: sent.job.plan }
+  }
 }
 
 pub fn finish(client: TestClient, job_id: Str) { client.send(finishing(client, job_id)) }
@@ -142,14 +159,14 @@ pub fn finish(client: TestClient, job_id: Str) { client.send(finishing(client, j
 pub fn cancel(client: TestClient, job_id: Str) { client.send(canceling(client, job_id)) }
 
 pub fn acknowledge_all(client: TestClient, job_id: Str) {
-  for hazard in client.send(Server.hazards.for_job(job_id)).hazards {
+  for hazard in briefing_of(client, job_id).hazards {
     client.send(Server.hazards.acknowledge(job_id, Seen.of(hazard.occasion.stamp)))
   }
 }
 
 // Gives a go-ahead for each note that's waiting for one.
 pub fn give_all(client: TestClient, job_id: Str, reason: Name = "Water off first") {
-  for hazard in client.send(Server.hazards.for_job(job_id)).hazards {
+  for hazard in briefing_of(client, job_id).hazards {
     if hazard.permission is :waiting {
       client.send(Server.go_aheads.give(job_id, Seen.of(hazard.occasion), reason))
     }
@@ -200,7 +217,7 @@ pub fn Site.change_note(self, make_edit: fn(edit NoteDetails)) {
   change_note(@pia, @note_id, make_edit)
 }
 
-pub fn Site.hazards(self) -> List<Hazard> { @carl.send(Server.hazards.for_job(@job_id)).hazards }
+pub fn Site.hazards(self) -> List<Hazard> { briefing_of(@carl, @job_id).hazards }
 
 // Gives a go-ahead for the nearest note.
 pub fn Site.give(self, giver: TestClient, reason: Name = "Water off first") {

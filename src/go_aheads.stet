@@ -4,8 +4,8 @@ import server/backend { Tx, User }
 import ../share/details { Name }
 import ./access
 import ./account
-import ./readiness
 import ./log
+import ./readiness
 import ./state { Job, Note, Occasion, State, Wall, Withdrawal }
 
 // `position` is its place among its job's.

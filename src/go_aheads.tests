@@ -87,8 +87,9 @@ test "a closed job takes no go-ahead, and none of its own is withdrawn" {
     site = job_by_deep_pipe(reaching_shelf)
     is_given = each(false, true)
     if is_given { site.give(site.pia) }
+    late = Server.go_aheads.give(site.job_id, Seen.of(site.hazards()[0].occasion), "Pipe drained")
     cancel(site.carl, site.job_id)
-    expect site.give(owner()) fails e and e.message == "That job has been canceled."
+    expect owner().send(late) fails e and e.message == "That job has been canceled."
     if is_given {
       expect site.withdraw(owner(), 0) fails e and e.message == "That job has been canceled."
     }

@@ -1,19 +1,15 @@
-// A job's briefing. Each note within the job's margin is a hazard, for its worker to acknowledge.
+// Each note within an open job's margin is a hazard, for its worker to acknowledge.
 import calls { Seen }
-import server/backend { Request, Tx, User }
+import server/backend { Tx, User }
 import server/members { Members }
 import ../share/depths { Sounding }
 import ../share/geometry
 import ./access
-import ./readiness { gap_to, is_current }
-import ./go_aheads { PastGoAhead, Permission }
-import ./handovers { Handover, Successor }
-import ./history { Receipt }
-import ./jobs { Assignment, Job }
+import ./go_aheads { Permission }
 import ./log
 import ./notes { Note }
-import ./state { Acknowledgement, Occasion, Sighting, Stamp, State, database }
-import ./walls { Wall }
+import ./readiness { gap_to, is_current }
+import ./state { Acknowledgement, Occasion, Sighting, Stamp, State }
 
 // A hazard's acknowledgement has `lapsed` if the note, the job or the wall has changed since.
 // After a handover, each is `unread` again.
@@ -30,123 +26,7 @@ pub data Hazard {
   author_may_decide: Bool,
 }
 
-pub data Briefing {
-  job: Job,
-  hazards: List<Hazard>,  // Nearest first.
-  further_off: List<Note>,
-  other_walls: List<Wall>,  // Those between the same two rooms, whose notes aren't included.
-  // A closed job's latest acknowledgement of each note, and those that came before them. An open
-  // job is sent neither, since they may be of earlier versions.
-  record: List<Receipt>,
-  superseded: List<Receipt>,
-  past_go_aheads: List<PastGoAhead>,  // All of a closed job's, oldest first.
-  handovers: List<Handover>,
-  assignment: Assignment,
-  successors: List<Successor>,  // It's empty unless the user may hand the job over.
-  may_work: Bool,
-  may_cancel: Bool,
-  may_hand_over: Bool,
-}
-
-// A briefing depends on who can sign in, which a query that takes the State can't ask.
-export query for_job(request: Request, user: User, id: Text) -> Briefing {
-  accounts = database.members()
-  database.read(request, db => briefing_for(user, db, accounts, id))
-}
-
-fn briefing_for(user: User, db: State, accounts: Members, id: Text) -> Briefing {
-  claim succeeds == (db.jobs.row(id) is some(saved) and db.walls.row(saved.wall_id) is not none)
-  claim if succeeds { result.job.id == id and result.job.is_true_to(db) }
-  claim if succeeds and db.jobs.row(id) is some(saved) {
-    if saved.stage is :open {
-      result.record.is_empty() and result.superseded.is_empty() and result.past_go_aheads.is_empty()
-    } else {
-      history.are_receipts_for(result.record, saved.acknowledgements, db)
-        and history.are_receipts_for(result.superseded, saved.superseded, db)
-        and go_aheads.is_record_of(result.past_go_aheads, saved)
-    }
-  }
-
-  claim if succeeds and db.jobs.row(id) is some(saved) {
-    handovers.is_record_of(result.handovers, saved, db)
-  }
-
-  // Each note in force on the wall is in the list that its distance calls for, and nothing else is.
-  claim if succeeds {
-    every note_id: Text {
-      if gap_to(db, id, note_id) is some(gap) and gap <= result.job.plan.margin {
-        any hazard in result.hazards { hazard.note.id == note_id }
-      }
-    }
-  }
-
-  claim if succeeds {
-    every hazard in result.hazards { hazard.is_true_to(db, id) }
-  }
-
-  claim if succeeds {
-    every note_id: Text {
-      if gap_to(db, id, note_id) is some(gap) and gap > result.job.plan.margin {
-        any note in result.further_off { note.id == note_id }
-      }
-    }
-  }
-
-  claim if succeeds {
-    every note in result.further_off {
-      gap_to(db, id, note.id) is some(gap)
-        and gap > result.job.plan.margin
-        and db.notes.row(note.id) is some(saved)
-        and note.is_copy_of(saved)
-    }
-  }
-
-  claim if succeeds {
-    every i in 1..result.hazards.size { result.hazards[i - 1].gap <= result.hazards[i].gap }
-  }
-
-  // The verdict at the top of the page never disagrees with the list below it.
-  claim if succeeds and result.job.status is not :done | :canceled {
-    (result.job.status is :needs_go_ahead | :briefed)
-      == every hazard in result.hazards { hazard.standing is :acknowledged }
-  }
-
-  claim if succeeds and result.job.status is :needs_go_ahead | :briefed {
-    (result.job.status is :briefed)
-      == every hazard in result.hazards { hazard.permission is not :waiting }
-  }
-
-  claim if succeeds {
-    result.other_walls == walls.sharing_rooms(db, user, result.job.wall_id, result.job.wall)
-  }
-
-  job = access.job(db, user, id, :read)
-  wall = access.wall(db, user, job.wall_id)
-  hazards = nearest_first(db, accounts, user, id, wall, job)
-  further_off = notes.on_wall(user, db, job.wall_id).filter(note => {
-    note.why_retired is none and not hazards.any(hazard => hazard.note.id == note.id)
-  })
-
-  is_open = job.stage is :open
-  may_hand_over = access.job_refusal(user, job, :hand_over) is none
-  Briefing {
-    job: jobs.shown(db, user, id, job),
-    hazards,
-    further_off,
-    other_walls: walls.sharing_rooms(db, user, job.wall_id, wall.details),
-    record: if is_open { [] } else { history.receipts(db, user, wall, job, job.acknowledgements) },
-    superseded: if is_open { [] } else { history.receipts(db, user, wall, job, job.superseded) },
-    past_go_aheads: if is_open { [] } else { go_aheads.record(db, job) },
-    handovers: handovers.record(db, job),
-    assignment: jobs.assignment(job),
-    successors: if may_hand_over { handovers.successors(db, accounts, job) } else { [] },
-    may_work: access.job_refusal(user, job, :work_on) is none,
-    may_cancel: access.job_refusal(user, job, :cancel) is none,
-    may_hand_over,
-  }
-}
-
-fn nearest_first(
+pub fn nearest_first(
   db: State,
   accounts: Members,
   user: User,
@@ -171,7 +51,7 @@ fn nearest_first(
     hazard.standing is :acknowledged and hazard.permission is not :waiting
   }
 
-  hazards = readiness.nearby_notes(db, wall, job).map(((note_id, note)) => Hazard {
+  readiness.nearest_first(db, wall, job).map(((note_id, note)) => Hazard {
     note: notes.shown(db, user, note_id, note),
     occasion: readiness.occasion(wall, job, note_id, note),
     gap: geometry.gap(note.details.place, job.plan.area, wall.details.size),
@@ -181,11 +61,9 @@ fn nearest_first(
     may_decide: access.go_ahead_refusal(user, job, note) is none,
     author_may_decide: access.author_may_decide(accounts, job, note),
   })
-
-  hazards.sorted_by(hazard => hazard.gap)
 }
 
-spec fn Hazard.is_true_to(self, db: State, job_id: Str) -> Bool {
+pub spec fn Hazard.is_true_to(self, db: State, job_id: Str) -> Bool {
   job = db.jobs.row(job_id) else return false
   note = db.notes.row(@note.id) else return false
   wall = db.walls.row(job.wall_id) else return false

@@ -2,9 +2,10 @@ import calls { Edit }
 import server/scenarios { kill, start }
 import ../share/details { JobPlan, NoteDetails }
 import ./farmhouse {
-  acknowledge_all, box, brief, cancel, cold_feed, finish, log_lines, owner, race, shelf,
-  shelf_behind_pipe, status_of,
+  acknowledge_all, box, brief, briefing_of, cancel, cold_feed, finish, log_lines, owner, race,
+  shelf, shelf_behind_pipe, status_of,
 }
+import ./jobs
 import ./main { play }
 
 with scenarios
@@ -25,7 +26,7 @@ test "nobody acknowledges a note for someone else, not even an owner" {
   play(() => {
     site = shelf_behind_pipe()
     for other in [copy site.pia, owner()] {
-      expect not other.send(Server.hazards.for_job(site.job_id)).may_work
+      expect not briefing_of(other, site.job_id).may_work
       expect acknowledge_all(other, site.job_id) fails e
         and e.message == "Only the job's own worker can do that."
     }
@@ -90,10 +91,10 @@ test "a note that's changed or added while the worker acknowledges is never take
     })
 
     expect replies[1].status() == 200 and replies[2].status() == 200
-    sent = site.carl.send(Server.hazards.for_job(site.job_id))
+    sent = briefing_of(site.carl, site.job_id)
     expect sent.job.status is :not_briefed
     cancel(site.carl, site.job_id)
-    record = site.carl.send(Server.hazards.for_job(site.job_id)).record
+    record = farmhouse.record_of(site.carl, site.job_id).latest
     (standings, titles) = (sent.hazards.map(it => it.standing), record.map(it => it.title))
     if replies[0].status() == 200 {
       expect standings == [:lapsed, :unread] and titles == ["Cold feed"]

@@ -5,7 +5,7 @@ import ./farmhouse {
   Site, acknowledge_all, add_wall, box, cancel, change_note, change_wall, deep_pipe, finish, owner,
   reaching_shelf, shallow_shelf,
 }
-import ./hazards
+import ./job_page
 import ./jobs
 import ./main { play }
 import ./notes
@@ -78,7 +78,7 @@ test "an earlier version is in no briefing" {
     farmhouse.retire(owner(), id)
     farmhouse.restore(pia, id)
     hook = JobPlan { title: "Hook", area: box(:front, 1000, 1200, 20, 50), margin: 100 }
-    sent = carl.send(Server.hazards.for_job(carl.send(Server.jobs.post(wall_id, hook))))
+    sent = farmhouse.briefing_of(carl, carl.send(Server.jobs.post(wall_id, hook)))
     expect sent.job.status is :briefed and sent.hazards.is_empty()
     expect sent.further_off.map(note => note.details) == [corrected]
   })
@@ -194,7 +194,7 @@ test "an acknowledgement that was given again is kept too, but is in no briefing
     wait(1h)
     site.change_note(note => { note = corrected })
     site.change_job(plan => { plan.area.up_or_down = 900 })
-    briefing = Server.hazards.for_job(site.job_id)
+    briefing = Server.job_page.one(site.job_id)
     expect not site.carl.post_call(briefing).contains("15 mm copper")
     farmhouse.brief(site.carl, site.job_id)
     expect not site.carl.post_call(briefing).contains("15 mm copper")

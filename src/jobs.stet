@@ -5,8 +5,8 @@ import server/backend { Tx, User }
 import ../share/details { JobPlan, WallDetails }
 import ./access
 import ./account
-import ./readiness
 import ./log
+import ./readiness
 import ./rules
 import ./state { State }
 import ./walls

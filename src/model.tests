@@ -7,16 +7,18 @@ import server/scenarios { TestClient, kill, start }
 import ../share/depths { Depth, Hole }
 import ../share/details { JobPlan, Kind, NoteDetails, WallDetails }
 import ../share/geometry { Corner, Face, Measurement, Thickness, WallSize }
-import ./farmhouse { box, cold_feed, kitchen_wall, owner, shelf }
+import ./briefing { Briefing }
+import ./farmhouse { box, briefing_of, cold_feed, kitchen_wall, owner, record_of, shelf }
 import ./go_aheads { Outcome }
-import ./handovers
-import ./hazards { Standing }
+import ./handovers { Handover }
+import ./hazards { Hazard, Standing }
 import ./history { Fate, Receipt, Said }
-import ./jobs { Status }
+import ./jobs { Assignment, Job, Status }
 import ./log
 import ./main { play }
-import ./notes
+import ./notes { Note }
 import ./people { id_of, invited }
+import ./records { Record }
 import ./state { Version }
 import ./walls
 import ./house
@@ -140,6 +142,7 @@ data PlainJob {
   latest: List<Reading> = [],
   earlier: List<Reading> = [],
   go_aheads: List<PlainGoAhead> = [],
+  last_listed: List<Hazard> = [],  // What a page still has, once the job is closed.
 }
 
 // For a change to one note, or with none, for a change that affects them all.
@@ -367,9 +370,13 @@ fn Model.replan(edit self, at: Int, plan: JobPlan) {
   }
 }
 
+fn Model.listed(self, job: PlainJob) -> List<Hazard> {
+  if job.closed_as is none { briefing_of(@client, job.id).hazards } else { job.last_listed }
+}
+
 fn Model.acknowledge(edit self, at: Int, most: Size) {
   job = copy @jobs[at]
-  listed = @client.send(Server.hazards.for_job(job.id)).hazards
+  listed = @listed(job)
   unread = listed.filter(hazard => not job.read.has(hazard.note.id))
   for hazard in unread[..min(most, unread.size)] {
     call = Server.hazards.acknowledge(job.id, Seen.of(hazard.occasion.stamp))
@@ -389,13 +396,13 @@ fn Model.acknowledge(edit self, at: Int, most: Size) {
 
 fn Model.give(edit self, at: Int, pick: Pick) {
   job = copy @jobs[at]
-  listed = @client.send(Server.hazards.for_job(job.id)).hazards
+  listed = @listed(job)
   if listed.is_empty() { return }
-  chosen = pick.among(listed.size)
-  (row, reason) = (copy @rows(job)[chosen], "Reason {@log_size}")
+  (chosen, reason) = (pick.among(listed.size), "Reason {@log_size}")
+  is_allowed = job.closed_as is none and @rows(job)[chosen].is_waiting
   call = Server.go_aheads.give(job.id, Seen.of(listed[chosen].occasion), reason)
-  if @agrees(row.is_waiting, client => client.send(call)) {
-    @jobs[at].go_aheads.push(PlainGoAhead { note_id: row.note_id, reason })
+  if @agrees(is_allowed, client => client.send(call)) {
+    @jobs[at].go_aheads.push(PlainGoAhead { note_id: @rows(job)[chosen].note_id, reason })
   }
 }
 
@@ -412,7 +419,7 @@ fn Model.withdraw(edit self, at: Int, pick: Pick) {
 fn Model.hand_over(edit self, at: Int, by: Person, to: Person) {
   job = copy @jobs[at]
   is_allowed = job.closed_as is none and (by == job.worker or by is :admin) and to != job.worker
-  seen = Seen.of(@client.send(Server.hazards.for_job(job.id)).assignment)
+  seen = Seen.of(Assignment { turn: job.handovers.size, plan: job.plan })
   call = Server.handovers.hand_over(job.id, seen, id_of(@client, to.name))
   if not @agrees(is_allowed, client => client.send(call), by: by) { return }
   edit handed = @jobs[at]
@@ -439,6 +446,7 @@ fn Model.close(edit self, at: Int, status: Status) {
     )
   }
 
+  @jobs[at].last_listed = @listed(job)
   if @agrees(is_allowed, client => client.send(call), by: job.worker) {
     @jobs[at].closed_as = status
   }
@@ -516,31 +524,42 @@ fn Model.take_step(edit self, step: Step) {
   }
 }
 
+fn Model.compare_briefing(self, job: PlainJob, sent: Briefing) {
+  @compare_job(job, sent.job, sent.handovers, sent.further_off)
+  expect @rows(job) == sent.hazards.map(it => Row {
+    note_id: it.note.id,
+    gap: it.gap,
+    short_by: short_by_in(it.sounding),
+    standing: it.standing,
+    is_waiting: it.permission is :waiting,
+  })
+}
+
+fn Model.compare_record(self, job: PlainJob, sent: Record) {
+  @compare_job(job, sent.job, sent.handovers, sent.further_off)
+  expect sent.nearby.map(note => note.id) == @rows(job).map(row => row.note_id)
+  expect sent.latest.map(reading_in) == job.latest
+  expect sent.superseded.map(reading_in) == job.earlier
+  expect job.go_aheads == sent.go_aheads.map(past => PlainGoAhead {
+    note_id: past.given.note_id,
+    reason: past.given.reason,
+    ending: ending_of(past.outcome),
+  })
+}
+
+fn Model.compare_job(self, job: PlainJob, sent: Job, handed: [Handover], further_off: [Note]) {
+  expect sent.status == @status(job) and sent.plan == job.plan and sent.wall == @wall
+  expect sent.worker == job.worker.shown_as
+  expect handed.map(it => [copy it.from, copy it.to, copy it.person]) == job.handovers
+  expect @rows(job).size + further_off.size == @notes.count(note => not note.is_retired)
+}
+
 fn Model.compare(self) {
   for job in @jobs {
-    sent = @client.send(Server.hazards.for_job(job.id))
-    expect sent.job.status == @status(job) and sent.job.plan == job.plan and sent.job.wall == @wall
-    expect sent.job.worker == job.worker.shown_as
-    expect sent.handovers.map(it => [copy it.from, copy it.to, copy it.person]) == job.handovers
-    rows = sent.hazards.map(it => Row {
-      note_id: it.note.id,
-      gap: it.gap,
-      short_by: short_by_in(it.sounding),
-      standing: it.standing,
-      is_waiting: job.closed_as is none and it.permission is :waiting,
-    })
-
-    expect rows == @rows(job)
-    expect rows.size + sent.further_off.size == @notes.count(note => not note.is_retired)
-    expect sent.record.size == (if job.closed_as is none { 0 } else { job.latest.size })
-    if job.closed_as is not none {
-      expect sent.record.map(reading_in) == job.latest
-      expect sent.superseded.map(reading_in) == job.earlier
-      expect job.go_aheads == sent.past_go_aheads.map(past => PlainGoAhead {
-        note_id: past.given.note_id,
-        reason: past.given.reason,
-        ending: ending_of(past.outcome),
-      })
+    if job.closed_as is none {
+      @compare_briefing(job, briefing_of(@client, job.id))
+    } else {
+      @compare_record(job, record_of(@client, job.id))
     }
   }
 

@@ -6,9 +6,9 @@ import ../share/depths { Depth }
 import ../share/geometry { WallSize }
 import ./access
 import ./account
-import ./readiness
 import ./history
 import ./log
+import ./readiness { gap_to }
 import ./state { State }
 import ./walls
 
@@ -65,6 +65,39 @@ export query on_wall(user: User, db: State, wall_id: Text) -> List<Note> {
   }
 
   access.notes_on(db, user, wall_id).map(((id, saved)) => shown(db, user, id, saved))
+}
+
+// The wall's notes in force that are outside the job's margin, oldest first.
+pub fn further_off(
+  db: State,
+  user: User,
+  job_id: Str,
+  wall: state.Wall,
+  job: state.Job,
+) -> List<Note> {
+  proved require db.jobs.row(job_id) == job and db.walls.row(job.wall_id) == wall
+  claim are_just_those(result, db, job_id, is_within: false)
+
+  outside = access.notes_on(db, user, job.wall_id)
+    .filter(((_, note)) => note.why_retired is none and not readiness.is_nearby(wall, job, note))
+  outside.map(((id, note)) => shown(db, user, id, note))
+}
+
+// Whether these are all the notes in force on that side of the job's margin, as saved, and no
+// other.
+pub spec fn are_just_those(listed: [Note], db: State, job_id: Str, is_within: Bool) -> Bool {
+  job = db.jobs.row(job_id) else return false
+  every note in listed {
+    gap_to(db, job_id, note.id) is some(gap)
+      and (gap <= job.plan.margin) == is_within
+      and db.notes.row(note.id) is some(saved)
+      and note.is_copy_of(saved)
+  }
+    and every id: Text {
+      if gap_to(db, job_id, id) is some(gap) and (gap <= job.plan.margin) == is_within {
+        any note in listed { note.id == id }
+      }
+    }
 }
 
 pub data NoteInContext { note: Note, wall: WallDetails, others: List<Note> }

@@ -75,6 +75,12 @@ pub fn nearby_notes(db: State, wall: Wall, job: Job) -> List<(Text, Note)> {
   on_wall.filter(((_, note)) => is_nearby(wall, job, note))
 }
 
+pub fn nearest_first(db: State, wall: Wall, job: Job) -> List<(Text, Note)> {
+  var nearby = nearby_notes(db, wall, job)
+  nearby.sort_by(((_, note)) => geometry.gap(note.details.place, job.plan.area, wall.details.size))
+  nearby
+}
+
 // The notes that are in the drill's path, as they stand.
 pub fn path(db: State, wall: Wall, job: Job) -> List<Stamp> {
   claim every wanted: Stamp {

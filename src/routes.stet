@@ -8,6 +8,7 @@ import ./handovers
 import ./hazards
 import ./history
 import ./house
+import ./job_page
 import ./jobs
 import ./log
 import ./notes
@@ -31,6 +32,7 @@ pub fn add(edit router: backend.Router) {
   hazards.add_routes(edit router)
   history.add_routes(edit router)
   house.add_routes(edit router)
+  job_page.add_routes(edit router)
   jobs.add_routes(edit router)
   log.add_routes(edit router)
   notes.add_routes(edit router)

@@ -2,8 +2,8 @@
 import calls
 import locale
 import widgets/dialog
+import ../../src/briefing { Briefing }
 import ../../src/handovers { Handover }
-import ../../src/hazards { Briefing }
 
 pub view HandOverButton(briefing: Briefing) {
   var is_choosing = false

@@ -1,7 +1,8 @@
 // The part of a briefing that the worker reads and acknowledges.
 import calls
 import icons { Icon }
-import ../../src/hazards { Briefing, Hazard }
+import ../../src/briefing { Briefing }
+import ../../src/hazards { Hazard }
 import ../../src/jobs { Job }
 import ./contact
 import ./go_ahead_parts { Conditions, GoAheadControls }

@@ -4,7 +4,7 @@ import editing { Draft }
 import router
 import ../../share/details { JobPlan, WallDetails }
 import ../../share/geometry { Face }
-import ../../src/hazards
+import ../../src/job_page
 import ../../src/jobs
 import ../../src/notes { Note }
 import ../../src/walls
@@ -49,10 +49,19 @@ view NewJobScreen(id: Text, side: Face = :front) at "/walls/{id}/jobs/new" in Sh
 }
 
 view EditJobScreen(id: Text) at "/jobs/{id}/edit" in Shell {
-  live briefing = await Server.hazards.for_job(id)
-  live known = @briefing.further_off + @briefing.hazards.map(hazard => hazard.note)
-  var draft = Draft.of(@briefing.job.plan)
-  var draft_name = unsaved.draft_name(:job(@briefing.job.plan))
+  live page = await Server.job_page.one(id)
+  live job = match @page {
+    :open(briefing) => briefing.job
+    :closed(record) => record.job
+  }
+
+  live known = match @page {
+    :open(briefing) => briefing.further_off + briefing.hazards.map(hazard => hazard.note)
+    :closed(record) => record.further_off + record.nearby
+  }
+
+  var draft = Draft.of(@job.plan)
+  var draft_name = unsaved.draft_name(:job(@job.plan))
 
   <title>"Change a job"</title>
   <hgroup>
@@ -71,7 +80,7 @@ view EditJobScreen(id: Text) at "/jobs/{id}/edit" in Shell {
     }
   >
     <drafts.Autosave name={@draft_name}/>
-    <JobFields wall={@briefing.job.wall} known={@known} plan={edit @draft}>
+    <JobFields wall={@job.wall} known={@known} plan={edit @draft}>
       <button class="primary">"Save"</button>
       <button
         type="button"

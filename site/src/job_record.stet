@@ -1,34 +1,34 @@
 // What a closed job's workers acknowledged, as their briefing showed it then, and its go-aheads.
 import locale
 import ../../src/go_aheads { PastGoAhead }
-import ../../src/hazards { Briefing }
 import ../../src/history { Fate, Receipt }
+import ../../src/records { Record }
 import ./ranges { DepthFrom, Position }
 import ./words
 
-pub view Record(briefing: Briefing) {
-  live has_changed_hands = not briefing.handovers.is_empty()
-  live workers = if @has_changed_hands { "its workers" } else { briefing.job.worker }
+pub view RecordLists(record: Record) {
+  live has_changed_hands = not record.handovers.is_empty()
+  live workers = if @has_changed_hands { "its workers" } else { record.job.worker }
 
   <h2>"What {@workers} acknowledged"</h2>
-  if briefing.record.is_empty() { <p class="empty">"No notes were acknowledged."</p> }
+  if record.latest.is_empty() { <p class="empty">"No notes were acknowledged."</p> }
   <ul class="notes record">
-    for given in briefing.record key given.stamp.note_id {
+    for given in record.latest key given.stamp.note_id {
       <ReceiptRow given={given} names_worker={@has_changed_hands}/>
     }
   </ul>
-  if not briefing.superseded.is_empty() {
+  if not record.superseded.is_empty() {
     <h2>"Earlier acknowledgements"</h2>
     <ul class="notes superseded">
-      for i, given in briefing.superseded.reversed() key i {
+      for i, given in record.superseded.reversed() key i {
         <ReceiptRow given={given} names_worker={@has_changed_hands}/>
       }
     </ul>
   }
-  if not briefing.past_go_aheads.is_empty() {
+  if not record.go_aheads.is_empty() {
     <h2>"Go-aheads"</h2>
     <ul class="notes past-go-aheads">
-      for past in briefing.past_go_aheads.reversed() key past.given.position {
+      for past in record.go_aheads.reversed() key past.given.position {
         <GoAheadRow past={past}/>
       }
     </ul>

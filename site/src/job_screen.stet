@@ -1,68 +1,93 @@
-// A job's briefing, with the wall drawn from its worker's side.
+// An open job's briefing or a closed one's record, with the wall drawn from its worker's side.
 import calls { Seen }
 import locale
-import extra/zoomable { Zoomable }
+import extra/zoomable { Zoom, Zoomable }
 import widgets/dialog
-import ../../src/hazards { Briefing }
-import ../../src/jobs
+import ../../src/briefing { Briefing }
+import ../../src/job_page
+import ../../src/jobs { Job }
+import ../../src/records { Record }
 import ./drawing { Drawing, Legend, Mark, Viewpoint }
 import ./handover_parts { HandOverButton, HandoverList }
 import ./hazard_list { HazardList, OtherWalls, Verdict }
 import ./job_parts { StatusBadge }
-import ./job_record { Record }
+import ./job_record { RecordLists }
 import ./layout { Shell }
 import ./ranges { Position }
 import ./section { Section }
 import ./words
 
 view JobScreen(id: Text) at "/jobs/{id}" in Shell {
-  live briefing = await Server.hazards.for_job(id)
-  live job = @briefing.job
-  live area = @job.plan.area
-  live is_open = @job.status is :not_briefed | :needs_go_ahead | :briefed
-  live marks =
-    drawing.backdrop(@briefing.further_off) + @briefing.hazards.map(hazard => Mark(hazard.note))
+  live page = await Server.job_page.one(id)
+  var zoom = Zoom.new()  // It's kept here, so that it outlasts the job being closed.
 
-  <title>{@job.plan.title}</title>
+  match @page {
+    :open(briefing) => <OpenJob briefing={briefing} zoom={edit @zoom}/>
+    :closed(record) => <ClosedJob record={record} zoom={edit @zoom}/>
+  }
+}
+
+view OpenJob(briefing: Briefing, edit zoom: Zoom) {
+  live marks =
+    drawing.backdrop(briefing.further_off) + briefing.hazards.map(hazard => Mark(hazard.note))
+
+  <Heading job={briefing.job}><JobButtons briefing={briefing}/></Heading>
+  <Verdict briefing={briefing}/>
+  <OtherWalls briefing={briefing}/>
+  <div class="workbench">
+    <Board job={briefing.job} marks={@marks} zoom={edit @zoom}/>
+    <div class="stack">
+      if briefing.job.wall.size.thickness is some(thickness) {
+        <Section briefing={briefing} thickness={thickness}/>
+      }
+      <HazardList briefing={briefing}/>
+      <HandoverList listed={briefing.handovers}/>
+    </div>
+  </div>
+}
+
+view ClosedJob(record: Record, edit zoom: Zoom) {
+  live marks = drawing.backdrop(record.further_off) + record.nearby.map(note => Mark(note))
+
+  <Heading job={record.job}><StatusBadge status={record.job.status}/></Heading>
+  <div class="workbench">
+    <Board job={record.job} marks={@marks} zoom={edit @zoom}/>
+    <div class="stack">
+      <RecordLists record={record}/>
+      <HandoverList listed={record.handovers}/>
+    </div>
+  </div>
+}
+
+// The children go beside the title.
+view Heading(job: Job, children: view()) {
+  <title>{job.plan.title}</title>
   <header>
     <hgroup>
-      <h1>{@job.plan.title}</h1>
+      <h1>{job.plan.title}</h1>
       <p>
-        "{@job.worker} · "
-        <a href="/walls/{@job.wall_id}?side={@area.face.name}">{@job.wall.name}</a>
-        if @job.plan.day is some(day) { " · {locale.date(day)}" }
+        "{job.worker} · "
+        <a href="/walls/{job.wall_id}?side={job.plan.area.face.name}">{job.wall.name}</a>
+        if job.plan.day is some(day) { " · {locale.date(day)}" }
       </p>
     </hgroup>
-    if @is_open { <JobButtons briefing={@briefing}/> } else { <StatusBadge status={@job.status}/> }
+    children()
   </header>
-  if @is_open {
-    <Verdict briefing={@briefing}/>
-    <OtherWalls briefing={@briefing}/>
-  }
-  <div class="workbench">
-    <div class="board">
-      <Viewpoint wall={@job.wall} face={@area.face}/>
-      <Zoomable label="Drawing">
-        <Drawing
-          wall={@job.wall}
-          face={@area.face}
-          marks={@marks}
-          targets={[job_parts.target(@job)]}
-        />
-      </Zoomable>
-      <Legend has_targets={true}/>
-      <p class="caption">
-        "Drilling " <strong><Position rect={@area.seen_from(@area.face, @job.wall.size)}/></strong>
-        if @job.plan.hole is some(hole) { ", to a depth of " <strong>{words.mm(hole)}</strong> }
-      </p>
-    </div>
-    <div class="stack">
-      if @is_open and @job.wall.size.thickness is some(thickness) {
-        <Section briefing={@briefing} thickness={thickness}/>
-      }
-      if @is_open { <HazardList briefing={@briefing}/> } else { <Record briefing={@briefing}/> }
-      <HandoverList listed={@briefing.handovers}/>
-    </div>
+}
+
+view Board(job: Job, marks: List<Mark>, edit zoom: Zoom) {
+  live area = job.plan.area
+
+  <div class="board">
+    <Viewpoint wall={job.wall} face={@area.face}/>
+    <Zoomable label="Drawing" zoom={edit @zoom}>
+      <Drawing wall={job.wall} face={@area.face} marks={marks} targets={[job_parts.target(job)]}/>
+    </Zoomable>
+    <Legend has_targets={true}/>
+    <p class="caption">
+      "Drilling " <strong><Position rect={@area.seen_from(@area.face, job.wall.size)}/></strong>
+      if job.plan.hole is some(hole) { ", to a depth of " <strong>{words.mm(hole)}</strong> }
+    </p>
   </div>
 }
 

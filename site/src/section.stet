@@ -2,7 +2,7 @@
 // have a lane of their own.
 import ../../share/depths { Span }
 import ../../share/geometry { Thickness }
-import ../../src/hazards { Briefing }
+import ../../src/briefing { Briefing }
 import ./drawing { percent }
 import ./ranges { Range }
 import ./words
