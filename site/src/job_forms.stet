@@ -11,7 +11,7 @@ import ../../src/walls
 import ./drawing { Drawing, Legend, Mark, Target, Viewpoint }
 import ./layout { Field, LengthField, Shell }
 import ./measuring { PlaceFields, Sketchpad }
-import ./unsaved
+import ./unsaved { CancelButton }
 
 view NewJobScreen(id: Text, side: Face = :front) at "/walls/{id}/jobs/new" in Shell {
   live wall = await Server.walls.one(id)
@@ -35,15 +35,7 @@ view NewJobScreen(id: Text, side: Face = :front) at "/walls/{id}/jobs/new" in Sh
     <drafts.Autosave name="new"/>
     <JobFields wall={@wall.details} known={drawing.in_force(@all_notes)} plan={edit @draft}>
       <button class="primary">"Post the job"</button>
-      <button
-        type="button"
-        on.click={
-          form.reset()
-          router.push("/walls/{id}?side={side.name}")
-        }
-      >
-        "Cancel"
-      </button>
+      <CancelButton to="/walls/{id}?side={side.name}"/>
     </JobFields>
   </form>
 }
@@ -82,15 +74,7 @@ view EditJobScreen(id: Text) at "/jobs/{id}/edit" in Shell {
     <drafts.Autosave name={@draft_name}/>
     <JobFields wall={@job.wall} known={@known} plan={edit @draft}>
       <button class="primary">"Save"</button>
-      <button
-        type="button"
-        on.click={
-          form.reset()
-          router.push("/jobs/{id}")
-        }
-      >
-        "Cancel"
-      </button>
+      <CancelButton to="/jobs/{id}"/>
     </JobFields>
   </form>
 }

@@ -9,7 +9,7 @@ import ../../src/walls
 import ./drawing { Drawing, Legend, Mark, Viewpoint }
 import ./layout { Field, Shell }
 import ./measuring { DepthFields, PlaceFields, Sketchpad }
-import ./unsaved
+import ./unsaved { CancelButton }
 
 view NewNoteScreen(id: Text, side: Face = :front) at "/walls/{id}/notes/new" in Shell {
   live wall = await Server.walls.one(id)
@@ -35,15 +35,7 @@ view NewNoteScreen(id: Text, side: Face = :front) at "/walls/{id}/notes/new" in 
     <drafts.Autosave name="new"/>
     <NoteFields wall={@wall.details} others={@others} number={@others.size + 1} note={edit @draft}>
       <button class="primary">"Pin it to the wall"</button>
-      <button
-        type="button"
-        on.click={
-          form.reset()
-          router.push("/walls/{id}?side={side.name}")
-        }
-      >
-        "Cancel"
-      </button>
+      <CancelButton to="/walls/{id}?side={side.name}"/>
     </NoteFields>
   </form>
 }
@@ -77,15 +69,7 @@ view EditNoteScreen(id: Text) at "/notes/{id}/edit" in Shell {
       note={edit @draft}
     >
       <button class="primary">"Save"</button>
-      <button
-        type="button"
-        on.click={
-          form.reset()
-          router.push("/notes/{id}")
-        }
-      >
-        "Cancel"
-      </button>
+      <CancelButton to="/notes/{id}"/>
     </NoteFields>
   </form>
 }

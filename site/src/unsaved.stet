@@ -1,7 +1,10 @@
 // What was entered in a form and not yet saved. Each form that edits a draft keeps it whole with
-// `drafts.Autosave`.
+// `drafts.Autosave`, which Stet only allows in the view that declares the draft. So each screen has
+// its own `<form>`. One that both added and changed would store its drafts in another shape, and
+// those that are on people's devices wouldn't match it.
 import drafts
 import json { Json }
+import router
 import ../../share/details { JobPlan, NoteDetails, WallDetails }
 
 // What a form changes.
@@ -13,6 +16,19 @@ Original is Json
 // So it's named for the value that it began from, and never goes back over any other. Keep the name
 // in a var, or a change from elsewhere would empty the form while it's open.
 pub fn draft_name(began_from: Original) -> Text { json.encode(began_from) }
+
+// It resets the form that it's in, or the draft would be back when that next opens.
+pub view CancelButton(to: Href) {
+  <button
+    type="button"
+    on.click={
+      form.reset()
+      router.push(to)
+    }
+  >
+    "Cancel"
+  </button>
+}
 
 // This screen's drafts that began from some other value.
 pub view SetAsideDrafts() {

@@ -8,7 +8,7 @@ import ../../share/details { WallDetails, unconfirmed_wall }
 import ../../src/walls { Wall }
 import ./layout { Field, LengthField, Shell }
 import ./rooms
-import ./unsaved
+import ./unsaved { CancelButton }
 import ./words
 
 view NewWallScreen() at "/walls/new" in Shell {
@@ -16,15 +16,7 @@ view NewWallScreen() at "/walls/new" in Shell {
 
   // Returns its id, or none if the owner went back.
   fn add(details: WallDetails) -> Text? {
-    var different_from = List<Wall>()
-    loop {
-      id = await Server.walls.add(details, different_from) catch refusal {
-        different_from = await ask_if_different(refusal, details) else return none
-        continue
-      }
-
-      return id
-    }
+    await with_confirmation(details, others => await Server.walls.add(details, others))
   }
 
   <title>"Add a wall"</title>
@@ -42,15 +34,7 @@ view NewWallScreen() at "/walls/new" in Shell {
     <drafts.Autosave name="new"/>
     <WallFields wall={edit @draft}/>
     <footer>
-      <button
-        type="button"
-        on.click={
-          form.reset()
-          router.push("/")
-        }
-      >
-        "Cancel"
-      </button>
+      <CancelButton to="/"/>
       <button class="primary">"Add the wall"</button>
     </footer>
   </form>
@@ -64,15 +48,9 @@ view EditWallScreen(id: Text) at "/walls/{id}/edit" in Shell {
 
   fn save(change: Edit<WallDetails>) {
     details = @draft.value() else return
-    var different_from = List<Wall>()
-    loop {
-      await Server.walls.change(id, change, different_from) catch refusal {
-        different_from = await ask_if_different(refusal, details) else return
-        continue
-      }
-
-      return router.push("/walls/{id}")
-    }
+    await with_confirmation(details, others => await Server.walls.change(id, change, others))
+      else return
+    router.push("/walls/{id}")
   }
 
   action remove() {
@@ -94,18 +72,27 @@ view EditWallScreen(id: Text) at "/walls/{id}/edit" in Shell {
     </p>
     <footer>
       <button type="button" class="ghost" on.click={remove()}>"Remove the wall"</button>
-      <button
-        type="button"
-        on.click={
-          form.reset()
-          router.push("/walls/{id}")
-        }
-      >
-        "Cancel"
-      </button>
+      <CancelButton to="/walls/{id}"/>
       <button class="primary">"Save"</button>
     </footer>
   </form>
+}
+
+// Saves a wall, first confirming any others that lie between its rooms. It returns what `save`
+// does, or none if the owner went back.
+fn with_confirmation<T: Owned>(
+  details: WallDetails,
+  save: fn(List<Wall>) -> T fails CallError,
+) -> T? {
+  var different_from = List<Wall>()
+  loop {
+    saved = await save(different_from) catch refusal {
+      different_from = await ask_if_different(refusal, details) else return none
+      continue
+    }
+
+    return saved
+  }
 }
 
 // If a save was refused for the walls that are already between its rooms, this shows them. It
