@@ -70,20 +70,6 @@ pub fn Measurement.seen_from(self, face: Face, wall: WallSize) -> Rect {
   Rect { left, right: left + @width, bottom, top: bottom + @height }
 }
 
-// What a tape would read for the same rectangle from another corner. It's none if the rectangle
-// isn't on the wall.
-pub fn Measurement.taken_from(self, face: Face, corner: Corner, wall: WallSize) -> Measurement? {
-  claim (result is not none) == @fits(wall)
-  claim if result is some(taken) {
-    taken.face == face
-      and taken.corner == corner
-      and every side: Face { taken.seen_from(side, wall) == @seen_from(side, wall) }
-  }
-
-  if not @fits(wall) { return none }
-  @seen_from(face, wall).measured_from(face, corner, wall)
-}
-
 // Measures a rectangle that's seen on `face`.
 pub fn Rect.measured_from(self, face: Face, corner: Corner, wall: WallSize) -> Measurement? {
   claim if is_on_wall(self, wall) and @left < @right and @bottom < @top { result is not none }
@@ -181,6 +167,18 @@ pub proof fn gap_never_overstates(
   spec longer = max(slip.0.abs(), slip.1.abs())
   prove 0 <= shown <= longer
   prove shown * shown <= longer * longer
+}
+
+// A rectangle can be measured afresh from any corner of either face, just if it's on the wall. The
+// new figures then give the same place on both.
+pub proof fn corners_agree(place: Measurement, face: Face, corner: Corner, wall: WallSize) {
+  spec again = place.seen_from(face, wall).measured_from(face, corner, wall)
+  claim (again is some(measured) and measured.fits(wall)) == place.fits(wall)
+  claim if again is some(measured) {
+    measured.face == face and measured.corner == corner and every side: Face {
+      measured.seen_from(side, wall) == place.seen_from(side, wall)
+    }
+  }
 }
 
 // A drill that goes in through a rectangle on one face comes out through it on the other.

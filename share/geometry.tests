@@ -18,7 +18,8 @@ test "one spot, measured from each of the eight corners, is the same place" {
 
   expect spot.seen_from(:front, wall) == Rect { left: 1000, right: 1100, bottom: 300, top: 350 }
   expect spot.seen_from(:back, wall) == Rect { left: 2901, right: 3001, bottom: 300, top: 350 }
-  expect spot.taken_from(:back, :top_left, wall) == box(:back, :top_left, 2901, 2050)
+  expect spot.seen_from(:back, wall).measured_from(:back, :top_left, wall)
+    == box(:back, :top_left, 2901, 2050)
 }
 
 test "a rectangle may reach the wall's edge, but not pass it" {

@@ -25,7 +25,6 @@ h1, h2, h3, p, dd { overflow-wrap: anywhere }
 .sign-in-again[open] { display: grid; gap: 1rem }
 .sign-in-again > .row { order: -1 }
 .sign-in-again::backdrop { background: var(--background) }
-fieldset[name=code] { display: contents }
 
 /* A drawing, with a list or a form beside it */
 .workbench { display: grid; max-width: none; gap: 1.5rem 2rem; grid-template-columns: minmax(0, 1fr); align-items: start }
